@@ -1,0 +1,186 @@
+// The days in one appeal: what each donor has offered, and whose day covered each absence. All the
+// arithmetic is here, and knows nothing of accounts or the store.
+import time { Date }
+import server/store
+import ../share/days { Days, SomeDays }
+
+// One colleague's part. A Share with more used than offered can't be made, or read from the disk.
+pub data Share { allowed: Days = 0, offered: Days = 0, used: Days = 0 }
+  where used <= offered and offered <= allowed
+
+pub fn Share.unused(self) -> Days { @offered - @used }
+
+pub type Refusal =
+  | closed
+  | over_limit(room: Int)
+  | not_unused(unused: Int)
+  | below_used(used: Int)
+  | too_few(available: Int)
+  | already_covered(date: Date)
+  | not_covered
+
+pub type Pool {
+  pub readonly shares: Map<Text, Share> = Map(),  // by donor, in the order that they were added
+  pub readonly covered: Map<Date, Text> = Map(),  // the donor who gave each day of absence
+  pub readonly is_closed: Bool = false,
+}
+  // A donor is charged one day for each absence that they covered, and for nothing else.
+  claim every donor, share in @shares { share.used == @covered.values().count(it => it == donor) }
+  claim every _, donor in @covered { @shares.has(donor) }
+
+pub Pool is store.Row
+
+pub fn Pool.new() -> Pool { Pool {} }
+
+// Someone who hasn't been asked is allowed no days.
+pub fn Pool.share(self, donor: Str) -> Share { @shares.get(donor) else Share {} }
+
+// A donor's unused days are on offer until the appeal closes, and are then theirs again.
+pub fn Pool.remaining(self, donor: Str) -> Days {
+  if @is_closed { 0 } else { @share(donor).unused() }
+}
+
+pub fn Pool.released(self, donor: Str) -> Days {
+  if @is_closed { @share(donor).unused() } else { 0 }
+}
+
+pub fn Pool.offered(self) -> Int { @shares.values().sum(share => Int(share.offered)) }
+
+pub fn Pool.available(self) -> Int {
+  if @is_closed { 0 } else { @shares.values().sum(share => Int(share.unused())) }
+}
+
+spec fn only_changes(was: Pool, now: Pool, donor: Str) -> Bool {
+  now.is_closed == was.is_closed and every other: Text {
+    other == donor or now.shares.get(other) == was.shares.get(other)
+  }
+}
+
+// A lower limit cuts the offer to match, and a higher one never raises it.
+pub fn Pool.allow(edit self, donor: Str, limit: Days) {
+  spec was = old @share(donor)
+  claim succeeds == (not old @is_closed and limit >= was.used)
+  claim if fails {
+    identical(self, old self)
+  } else {
+    @share(donor).allowed == limit and @share(donor).offered == min(was.offered, limit)
+  }
+
+  claim only_changes(old self, self, donor) and identical(@covered, old @covered)
+
+  if @is_closed { fail Refusal.closed }
+  Share { offered, used, .. } = @share(donor)
+  if limit < used { fail Refusal.below_used(used) }
+  @shares[donor] = Share { allowed: limit, offered: min(offered, limit), used }
+}
+
+pub fn Pool.offer(edit self, donor: Str, count: SomeDays) {
+  spec was = old @share(donor)
+  claim succeeds == (not old @is_closed and was.offered + count <= was.allowed)
+  claim if fails {
+    identical(self, old self)
+  } else {
+    @share(donor).offered == was.offered + count and @share(donor).allowed == was.allowed
+  }
+
+  claim only_changes(old self, self, donor) and identical(@covered, old @covered)
+
+  if @is_closed { fail Refusal.closed }
+  share = @share(donor)
+  room = share.allowed - share.offered
+  if count > room { fail Refusal.over_limit(room) }
+  @shares[donor] = Share { ..share, offered: share.offered + count }
+}
+
+pub fn Pool.withdraw(edit self, donor: Str, count: SomeDays) {
+  spec was = old @share(donor)
+  claim succeeds == (not old @is_closed and was.used + count <= was.offered)
+  claim if fails {
+    identical(self, old self)
+  } else {
+    @share(donor).offered == was.offered - count and @share(donor).allowed == was.allowed
+  }
+
+  claim only_changes(old self, self, donor) and identical(@covered, old @covered)
+
+  if @is_closed { fail Refusal.closed }
+  share = @share(donor)
+  if count > share.unused() { fail Refusal.not_unused(share.unused()) }
+  @shares[donor] = Share { ..share, offered: share.offered - count }
+}
+
+// Of those who have given the fewest, the one with the most left goes first.
+pub fn Pool.next_donor(self) -> Text? {
+  claim (result is none) == (every donor: Text { @remaining(donor) == 0 })
+  claim if result is some(chosen) {
+    @remaining(chosen) > 0 and every other: Text {
+      @remaining(other) == 0 or @share(chosen).used <= @share(other).used
+    }
+  }
+
+  willing = @shares.keys().filter(donor => @remaining(donor) > 0)
+  willing.min_by(donor => (Int(@share(donor).used), -Int(@remaining(donor))))
+}
+
+fn Pool.cover(edit self, date: Date) {
+  spec next = old @next_donor()
+  claim succeeds == (next is not none and not (old @covered).has(date))
+  claim if fails {
+    identical(self, old self)
+  } else {
+    next is some(donor)
+      and @covered.get(date) == donor
+      and only_changes(old self, self, donor)
+      and @share(donor).used == (old self).share(donor).used + 1
+      and @share(donor).offered == (old self).share(donor).offered
+  }
+
+  if @is_closed { fail Refusal.closed }
+  if @covered.has(date) { fail Refusal.already_covered(date) }
+  donor = @next_donor() else fail Refusal.too_few(0)
+  share = @share(donor)
+  @shares[donor] = Share { ..share, used: share.used + 1 }
+  @covered[date] = donor
+}
+
+// An absence is covered whole or not at all, and its earliest day is drawn first.
+pub fn Pool.cover_all(edit self, dates: [Date]) {
+  claim if fails { identical(self, old self) }
+
+  if @is_closed { fail Refusal.closed }
+  if dates.first_where(date => @covered.has(date)) is some(date) {
+    fail Refusal.already_covered(date)
+  }
+
+  if dates.size > @available() { fail Refusal.too_few(@available()) }
+  var drawn = copy self
+  for date in dates.sorted() { drawn.cover(date) }
+  self = drawn
+}
+
+// Undoes an absence that was entered by mistake. The day goes back to the donor who gave it.
+pub fn Pool.uncover(edit self, date: Date) {
+  claim succeeds == (old @covered).has(date)
+  claim if (old @covered).get(date) is some(donor) {
+    only_changes(old self, self, donor)
+      and @share(donor).used == (old self).share(donor).used - 1
+      and @share(donor).offered == (old self).share(donor).offered
+  }
+
+  donor = @covered.get(date) else fail Refusal.not_covered
+  share = @share(donor)
+  @shares[donor] = Share { ..share, used: share.used - 1 }
+  _ = @covered.swap_remove(date)
+}
+
+pub fn Pool.close(edit self) {
+  claim fails == old @is_closed
+  claim if succeeds {
+    every donor: Text {
+      @released(donor) == (old self).remaining(donor) and @remaining(donor) == 0
+    }
+  }
+
+  if @is_closed { fail Refusal.closed }
+  @is_closed = true
+}
