@@ -1,21 +1,27 @@
 // Who may see and do what. Appeals are private rows, so queries and mutations can only get at them
 // through these functions.
 import calls
-import server/backend { Staff }
+import server/backend { User }
 import server/private_rows { Private }
 import ./appeal { Appeal }
+import ./roles { Role }
+
+pub fn check_officer(user: User) {
+  if user.role < Role.officer.rank() { fail calls.forbidden("That's only for personnel officers.") }
+}
 
 // An officer sees all of an appeal, unless it's their own.
-pub fn as_officer(officer: Staff, stored: Private<Appeal>) -> read Appeal? {
+pub fn as_officer(user: User, stored: Private<Appeal>) -> read Appeal? {
   from stored
-  claim (result is none) == (stored.owner == officer.id)
+  claim (result is not none) == (user.role >= Role.officer.rank() and user.id != stored.owner)
 
-  if stored.owner == officer.id { return none }
+  if user.role < Role.officer.rank() or stored.owner == user.id { return none }
   stored.read(private_rows.read_as(stored.owner))
 }
 
-pub fn check_may_open(officer: Staff, recipient_id: Str) {
-  if recipient_id == officer.id {
+pub fn check_may_open(user: User, recipient_id: Str) {
+  check_officer(user)
+  if recipient_id == user.id {
     fail calls.forbidden("Another officer has to open an appeal for you.")
   }
 }

@@ -6,6 +6,7 @@ import server/saved_state
 import server/store
 import ./appeal { Appeal }
 import ./roles { Role }
+import ./rules
 
 // A form shows the message that follows each `where`.
 pub type UserName = Text
@@ -49,12 +50,10 @@ pub State is saved_state.Stored {
   // nothing is saved.
   fn rules(before: State, after: State, edit tx: saved_state.Tx) {
     State { names, appeals } = after
+    (user_id, is_officer) = (Text(tx.user_id), tx.role >= Role.officer.rank())
 
-    only_own_name = names.all_changes(before.names, (member_id, _, _) => member_id == tx.user_id)
-    tx.guard_rule(
-      "only an officer can set someone else's name",
-      only_own_name or tx.role >= Role.officer.rank(),
-    )
+    only_own_name = names.all_changes(before.names, (member_id, _, _) => member_id == user_id)
+    tx.guard_rule("only an officer can set someone else's name", only_own_name or is_officer)
 
     same_recipient = appeals.all_changes(before.appeals, (_, was, now) => {
       was is none or was?.owner == now?.owner
@@ -64,12 +63,38 @@ pub State is saved_state.Stored {
       tx.keeps_rule("an appeal is never deleted, or handed to someone else", same_recipient)
     proved require kept_same_recipient
 
-    not_own = appeals.all_changes(before.appeals, (_, _, now) => now?.owner != tx.user_id)
+    not_own = appeals.all_changes(before.appeals, (_, _, now) => now?.owner != user_id)
     kept_not_own = tx.keeps_rule("nobody opens or changes their own appeal", not_own)
     proved require kept_not_own
 
-    by_officer = appeals.all_changes(before.appeals, (_, _, _) => tx.role >= Role.officer.rank())
-    kept_by_officer = tx.keeps_rule("only an officer runs an appeal", by_officer)
+    not_a_donor =
+      appeals.all_changes(before.appeals, (_, _, now) => rules.recipient_is_no_donor(now))
+    kept_not_a_donor = tx.keeps_rule("nobody gives to their own appeal", not_a_donor)
+    proved require kept_not_a_donor
+
+    by_officer = is_officer
+      or rules.all_pool_changes(
+        before,
+        after,
+        (was, now) => rules.only_own_offer_changes(was, now, user_id),
+      )
+    kept_by_officer = tx.keeps_rule("only an officer changes more than their own offer", by_officer)
     proved require kept_by_officer
+
+    is_willing = rules.all_pool_changes(
+      before,
+      after,
+      (was, now) => rules.only_own_offer_rises(was, now, user_id),
+    )
+    kept_is_willing = tx.keeps_rule("only a donor can add to their own offer", is_willing)
+    proved require kept_is_willing
+
+    is_even = rules.all_pool_changes(before, after, rules.is_drawn_evenly)
+    kept_is_even = tx.keeps_rule("days are drawn evenly", is_even)
+    proved require kept_is_even
+
+    stays_closed = rules.all_pool_changes(before, after, rules.stays_closed)
+    kept_stays_closed = tx.keeps_rule("a closed appeal never reopens or takes a day", stays_closed)
+    proved require kept_stays_closed
   }
 }

@@ -1,20 +1,26 @@
 // These tests break each rule on purpose. The mutations never do, so nothing else would notice if
 // a rule were weakened or removed.
 import ./appeal { Details }
+import ./pool { Pool, february, pool_of }
 
-fn sample() -> Appeal {
-  Appeal { details: Details { days_needed: 9, message: "" }, opened_at: Moment.epoch() }
+fn sample(pool: Pool = pool_of([("ann", 4), ("bo", 4)])) -> Appeal {
+  Appeal { details: Details { days_needed: 9, message: "" }, opened_at: Moment.epoch(), pool }
 }
 
 // Returns the rule that an edit breaks, or "". Rae has appeal "1", and Olga and Rae are officers.
-fn broken_by(user_id: Str, make_edit: fn(edit State)) -> Text {
+fn broken_by(user_id: Str, start: Appeal = sample(), make_edit: fn(edit State)) -> Text {
   var before = State {}
-  before.appeals.insert("1", Private("rae", sample()))
+  before.appeals.insert("1", Private("rae", start))
   role: Role = if user_id is "olga" | "rae" { :officer } else { :employee }
   var after = copy before, tx = saved_state.fake_tx(user_id, Moment.epoch(), role.rank())
   make_edit(edit after)
   saved_state.run_rules(before, after, edit tx)
   if tx.broken_rule is some(rule) { "{rule.text()}" } else { "" }
+}
+
+// The same, for an edit that leaves Rae's appeal with this pool.
+fn broken_by_saving(user_id: Str, pool: Pool, start: Appeal = sample()) -> Text {
+  broken_by(user_id, start, db => db.appeals.put("1", Private("rae", sample(pool))))
 }
 
 test "only an officer can set someone else's name" {
@@ -28,9 +34,54 @@ test "an appeal is never deleted, or handed to someone else" {
 }
 
 test "only an officer opens an appeal, and not their own" {
-  expect broken_by("olga", db => db.appeals.put("2", Private("di", sample()))) == ""
-  expect broken_by("ann", db => db.appeals.put("2", Private("di", sample())))
+  expect broken_by("olga", db => db.appeals.put("2", Private("di", sample(Pool())))) == ""
+  expect broken_by("ann", db => db.appeals.put("2", Private("di", sample(Pool()))))
     .contains("only an officer")
-  expect broken_by("olga", db => db.appeals.put("2", Private("olga", sample())))
+  expect broken_by("olga", db => db.appeals.put("2", Private("olga", sample(Pool()))))
     .contains("their own")
+}
+
+test "nobody changes or gives to their own appeal" {
+  expect broken_by_saving("rae", pool_of([("ann", 1)])).contains("changes their own")
+  var pool = sample().pool
+  pool.allow("rae", 3)
+  expect broken_by_saving("olga", pool).contains("gives to their own")
+}
+
+test "a donor can change their own offer, and nothing else" {
+  expect broken_by_saving("ann", pool_of([("ann", each(1, 9)), ("bo", 4)])) == ""
+
+  var pool = sample().pool
+  match each(0..5) {
+    0 => pool.withdraw("bo", 1)
+    1 => pool.allow("ann", 20)
+    2 => pool.allow("cy", 1)
+    3 => pool.cover_all([february(1)])
+    else => pool.close()
+  }
+
+  expect broken_by_saving("ann", pool).contains("only an officer")
+}
+
+test "not even an officer can add to someone's offer" {
+  expect broken_by_saving("olga", pool_of([("ann", 4), (each("bo", "cy"), 5)]))
+    .contains("only a donor")
+}
+
+test "nobody gives a second day while someone else could give a first" {
+  var pool = pool_of([("ann", 4)])
+  pool.cover_all([february(1), february(2)])
+  pool.allow("bo", 10)
+  pool.offer("bo", 4)
+  expect broken_by_saving("olga", pool).contains("evenly")
+}
+
+test "a closed appeal never reopens or takes a day" {
+  var closed = sample().pool, drawn = sample().pool
+  closed.close()
+  drawn.cover_all([february(1)])
+  drawn.close()
+  expect broken_by_saving("olga", sample().pool, sample(closed)).contains("never reopens")
+  expect broken_by_saving("olga", drawn, sample(closed)).contains("takes a day")
+  expect broken_by_saving("olga", closed, sample(drawn)) == ""
 }

@@ -1,0 +1,59 @@
+// What State.rules asks of an appeal that has changed. These are written apart from pool.stet, and
+// call none of its methods, so that one slip can't be in both.
+import server/private_rows { Private }
+import ./appeal { Appeal }
+import ./pool { Pool }
+import ./state { State }
+
+// Tests each pool that has changed, as it was and as it is now. A new appeal's was empty.
+pub fn all_pool_changes(before: State, after: State, rule: fn(Pool, Pool) -> Bool) -> Bool {
+  after.appeals.all_changes(before.appeals, (_, was, now) => rule(pool_in(was), pool_in(now)))
+}
+
+fn pool_in(row: Private<Appeal>?) -> Pool {
+  stored = row else return Pool()
+  stored.read(private_rows.read_as(stored.owner))?.pool else panic("its owner can read it")
+}
+
+pub fn recipient_is_no_donor(row: Private<Appeal>?) -> Bool {
+  stored = row else return true
+  not pool_in(row).shares.has(stored.owner)
+}
+
+pub fn only_own_offer_rises(was: Pool, now: Pool, user_id: Str) -> Bool {
+  every donor, share in now.shares {
+    donor == user_id or share.offered <= (was.shares.get(donor)?.offered else 0)
+  }
+}
+
+pub fn only_own_offer_changes(was: Pool, now: Pool, user_id: Str) -> Bool {
+  own = was.shares.get(user_id) else return false
+  others_stay = every donor, share in was.shares {
+    donor == user_id or now.shares.get(donor) == share
+  }
+
+  nobody_is_added = every donor, _ in now.shares { was.shares.has(donor) }
+  others_stay
+    and nobody_is_added
+    and now.shares.get(user_id)?.allowed == own.allowed
+    and now.covered == was.covered
+    and now.is_closed == was.is_closed
+}
+
+// Nobody who has just given is more than a day ahead of someone who could have given instead.
+pub fn is_drawn_evenly(was: Pool, now: Pool) -> Bool {
+  every donor, share in now.shares {
+    share.used <= (was.shares.get(donor)?.used else 0) or every _, other in now.shares {
+      other.used == other.offered or share.used <= other.used + 1
+    }
+  }
+}
+
+pub fn stays_closed(was: Pool, now: Pool) -> Bool {
+  if not was.is_closed { return true }
+  now.is_closed and every donor, share in now.shares {
+    was.shares.get(donor) is some(earlier)
+      and share.offered == earlier.offered
+      and share.used <= earlier.used
+  }
+}
