@@ -5,6 +5,7 @@ import server/backend { User }
 import server/private_rows { Private }
 import ./appeal { Appeal }
 import ./roles { Role }
+import ./state { State }
 
 pub fn check_officer(user: User) {
   if user.role < Role.officer.rank() { fail calls.forbidden("That's only for personnel officers.") }
@@ -25,3 +26,29 @@ pub fn check_may_open(user: User, recipient_id: Str) {
     fail calls.forbidden("Another officer has to open an appeal for you.")
   }
 }
+
+// An appeal that an officer may run.
+pub data Case { id: Text, recipient_id: Text, appeal: Appeal }
+
+// The newest comes first.
+pub fn cases(db: State, user: User) -> List<Case> {
+  check_officer(user)
+  var found = List<Case>()
+  for row in db.appeals.all().reversed() {
+    stored = row.value()
+    appeal = as_officer(user, stored) else continue
+    found.push(Case { id: row.key(), recipient_id: stored.owner, appeal })
+  }
+
+  found
+}
+
+pub fn case(db: State, user: User, id: Str) -> Case {
+  check_officer(user)
+  stored = db.appeals.get(id) else fail calls.not_found("There's no such appeal.")
+  appeal = as_officer(user, stored)
+    else fail calls.forbidden("This appeal is for you, so another officer looks after it.")
+  Case { id, recipient_id: stored.owner, appeal }
+}
+
+pub fn Case.save(self, edit db: State) { db.appeals.put(@id, Private(@recipient_id, @appeal)) }

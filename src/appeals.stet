@@ -1,12 +1,60 @@
 // What officers do to an appeal as a whole.
+import calls { Edit, Seen }
+import fields
 import server/backend { Tx, User }
 import server/private_rows { Private }
-import ./access
+import ./access { Case }
+import ./account
 import ./appeal { Appeal }
 import ./people
+import ./pool { Pool }
+import ./refusals
 import ./state { State }
 
 pub type Details = appeal.Details
+
+pub type Status = open | closed
+pub data Totals { offered: Int, used: Int, available: Int, released: Int }
+
+pub data Summary {
+  id: Text,
+  recipient: Text,
+  status: Status,
+  opened_at: Moment,
+  details: Details,
+  totals: Totals,
+}
+
+pub Summary is fields.Fields
+
+fn Totals.new(pool: Pool) -> Totals {
+  Totals {
+    offered: pool.offered(),
+    used: pool.covered.size,
+    available: pool.available(),
+    released: pool.shares.keys().sum(donor => Int(pool.released(donor))),
+  }
+}
+
+fn Summary.new(db: State, case: Case) -> Summary {
+  Appeal { details, opened_at, pool } = case.appeal
+  Summary {
+    id: case.id,
+    recipient: account.name_of(db, case.recipient_id),
+    status: if pool.is_closed { :closed } else { :open },
+    opened_at,
+    details,
+    totals: Totals(pool),
+  }
+}
+
+export query list(user: User, db: State) -> List<Summary> {
+  access.cases(db, user).map(case => Summary(db, case))
+}
+
+export query one(user: User, db: State, id: Text) -> Summary {
+  Summary(db, access.case(db, user, id))
+}
 
 export mutation open(
   user: User,
@@ -17,7 +65,28 @@ export mutation open(
 ) -> Text {
   access.check_may_open(user, recipient_id)
   people.check_works_here(tx, recipient_id)
+  if db.appeals.find(it => it.open_for, recipient_id) is not none {
+    fail calls.invalid("{account.name_of(db, recipient_id)} already has an open appeal.")
+  }
+
   id = tx.new_id()
   db.appeals.insert(id, Private(recipient_id, Appeal { details, opened_at: tx.now }))
   id
+}
+
+export mutation update(user: User, edit db: State, id: Text, change: Edit<Details>) -> Details {
+  var case = access.case(db, user, id)
+  if case.appeal.pool.is_closed { fail refusals.explain(:closed) }
+  case.appeal.details = change.over(case.appeal.details)
+  case.save(edit db)
+  case.appeal.details
+}
+
+// Closing is final, so it's refused if the totals have changed since the officer saw them.
+export mutation close(user: User, edit db: State, id: Text, seen: Seen<Totals>) {
+  var case = access.case(db, user, id)
+  totals = Totals(case.appeal.pool)
+  case.appeal.pool.close() catch refusal { fail refusals.explain(refusal) }
+  seen.check_unchanged(totals)
+  case.save(edit db)
 }

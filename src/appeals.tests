@@ -1,7 +1,8 @@
 import server/scenarios { anonymous }
 import ./main { play }
-import ./office { open_for }
+import ./office { Office, open_for }
 import ./people { invited }
+import ./roles { Role }
 
 with scenarios
 
@@ -17,5 +18,40 @@ test "only an officer opens an appeal, and only for someone else who works here"
     expect open_for(olga, leaver_id) fails e and e.message.contains("no longer has an account")
     expect open_for(olga, "nobody") fails e and e.message.contains("no longer has an account")
     _ = open_for(olga, rae_id)
+  })
+}
+
+test "an employee has one open appeal at a time" {
+  play(() => {
+    office = Office()
+    expect open_for(office.olga, office.rae_id) fails e
+      and e.message == "rae already has an open appeal."
+    office.close()
+    _ = open_for(office.olga, office.rae_id)
+    expect office.olga.send(Server.appeals.list()).map(it => it.status) == [:open, :closed]
+  })
+}
+
+test "a closed appeal can't be edited, or closed again" {
+  play(() => {
+    office = Office()
+    details = office.olga.send(Server.appeals.one(office.id)).details
+    office.close()
+    expect office.close() fails e and e.message.contains("has closed")
+    expect office.olga.send(Server.appeals.update(office.id, Edit.of(details, details))) fails e
+      and e.message.contains("has closed")
+  })
+}
+
+test "an officer or an admin can't see into, edit or close their own appeal" {
+  play(() => {
+    office = Office(rae_role: each(Role.officer, Role.admin))
+    Summary { id, details, totals, .. } = office.olga.send(Server.appeals.one(office.id))
+    expect office.rae.send(Server.appeals.list()).is_empty()
+    expect office.rae.send(Server.appeals.one(id)) fails e and e.message.contains("is for you")
+    expect office.rae.send(Server.appeals.update(id, Edit.of(details, details))) fails e
+      and e.kind is :forbidden
+    expect office.rae.send(Server.appeals.close(id, Seen.of(totals))) fails e
+      and e.kind is :forbidden
   })
 }

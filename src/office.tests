@@ -1,6 +1,21 @@
 // What the scenes share.
+import calls { Seen }
 import server/scenarios { TestClient }
-import ./appeals { Details }
+import ./appeals { Details, Totals }
+import ./people { invited }
+import ./roles { Role }
+
+// Olga is an officer, and has opened the appeal `id` for Rae.
+pub data Office { olga: TestClient, rae: TestClient, rae_id: Text, id: Text }
+
+pub fn Office.new(rae_role: Role = :employee) -> Office {
+  ((olga, _), (rae, rae_id)) = (invited("olga", :officer), invited("rae", rae_role))
+  id = open_for(olga, rae_id)
+  Office { olga, rae, rae_id, id }
+}
+
+pub fn Office.totals(self) -> Totals { @olga.send(Server.appeals.one(@id)).totals }
+pub fn Office.close(self) { @olga.send(Server.appeals.close(@id, Seen.of(@totals()))) }
 
 pub fn open_for(
   officer: TestClient,

@@ -15,9 +15,9 @@ fn pool_in(row: Private<Appeal>?) -> Pool {
   stored.read(private_rows.read_as(stored.owner))?.pool else panic("its owner can read it")
 }
 
-pub fn recipient_is_no_donor(row: Private<Appeal>?) -> Bool {
-  stored = row else return true
-  not pool_in(row).shares.has(stored.owner)
+pub fn recipient_is_not_added(was: Private<Appeal>?, now: Private<Appeal>?) -> Bool {
+  stored = now else return true
+  pool_in(was).shares.has(stored.owner) or not pool_in(now).shares.has(stored.owner)
 }
 
 pub fn only_own_offer_rises(was: Pool, now: Pool, user_id: Str) -> Bool {

@@ -12,10 +12,13 @@ import ./rules
 pub type UserName = Text
   where not it.is_blank() and it.char_count() <= 100, "Enter a name of up to 100 characters."
 
-pub data AppealIndexes { recipient: store.Index<Text> }
+pub data AppealIndexes { recipient: store.Index<Text>, open_for: store.Index<Text> }
 
 pub AppealIndexes is store.Indexes<Text, Private<Appeal>> {
-  fn add_keys(edit self, _id: Text, stored: Private<Appeal>) { @recipient.add(stored.owner) }
+  fn add_keys(edit self, _id: Text, stored: Private<Appeal>) {
+    @recipient.add(stored.owner)
+    if not stored.read_for_index(@open_for).pool.is_closed { @open_for.add_unique(stored.owner) }
+  }
 }
 
 pub type State {
@@ -68,7 +71,7 @@ pub State is saved_state.Stored {
     proved require kept_not_own
 
     not_a_donor =
-      appeals.all_changes(before.appeals, (_, _, now) => rules.recipient_is_no_donor(now))
+      appeals.all_changes(before.appeals, (_, was, now) => rules.recipient_is_not_added(was, now))
     kept_not_a_donor = tx.keeps_rule("nobody gives to their own appeal", not_a_donor)
     proved require kept_not_a_donor
 
