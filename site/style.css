@@ -9,6 +9,7 @@
 }
 
 .person { display: inline-flex; align-items: center; gap: .6rem; color: inherit; text-decoration: none }
+.message { max-width: 44rem; padding-inline-start: 1rem; border-inline-start: 3px solid var(--border); font: italic 1.1rem / 1.5 var(--font-heading); white-space: pre-line; overflow-wrap: anywhere }
 
 /* Signing in */
 .entrance { display: grid; grid-template-columns: 1fr 1fr; min-height: 100dvh }

@@ -1,3 +1,4 @@
+import test_tabs { css }
 import server/scenarios { anonymous }
 import ./main { play }
 import ./office { Office, open_for }
@@ -53,5 +54,45 @@ test "an officer or an admin can't see into, edit or close their own appeal" {
       and e.kind is :forbidden
     expect office.rae.send(Server.appeals.close(id, Seen.of(totals))) fails e
       and e.kind is :forbidden
+  })
+}
+
+// ## Through the page
+
+test "an officer opens an appeal, corrects it and closes it" with test_tabs {
+  play(() => {
+    _ = invited("rae")
+    tab = invited("olga", :officer).0.open_tab("/appeals")
+    expect tab.screen().contains("There are no appeals yet.")
+    tab.click("Open an appeal")
+    tab.type("Who needs leave?", "ra")
+    tab.click("rae (rae@example.com)")
+    tab.type("Days needed, roughly", "0")
+    tab.click("Open appeal")
+    expect tab.is_visible("Enter a whole number of days, from 1 to 365.")
+    tab.type("Days needed, roughly", "15")
+    tab.click("Open appeal")
+    expect tab.is_visible("Appeal for rae") and tab.texts(css("dd")) == ["15", "0", "0", "0"]
+
+    tab.click("Edit")
+    tab.type("Message to colleagues", "Rae is caring for her father.")
+    tab.click("Save")
+    expect tab.texts(css(".message")) == ["Rae is caring for her father."]
+
+    tab.click("Close appeal")
+    tab.click("Cancel")
+    expect tab.is_visible("Needs days")
+    tab.click("Close appeal")
+    tab.click("Close and release")
+    expect tab.is_visible("Closed") and not tab.is_visible("Edit")
+  })
+}
+
+test "an employee has no link to the appeals, and is told why at their address" with test_tabs {
+  play(() => {
+    tab = invited("ann").0.open_tab("/")
+    expect not tab.is_visible("Appeals")
+    tab.visit("/appeals")
+    expect tab.is_visible("That's only for personnel officers.")
   })
 }

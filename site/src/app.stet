@@ -4,6 +4,8 @@ import calls { CallError }
 import site
 import ./layout { Entrance }
 import ./account_screen
+import ./appeal_screen
+import ./appeals_screen
 import ./home_screen
 import ./people_screen
 import ./reset_screens

@@ -42,13 +42,10 @@ pub view Shell(children: view()) in Layout {
     <header>
       <a class="brand" href="/"><Icon name={icons.calendar_heart}/>"Donated Days Off"</a>
       <nav>
-        <a href="/" aria-current={if is_in("") { "page" }}>
-          <Icon name={icons.hand_heart}/>"Your days"
-        </a>
+        <NavLink section=""><Icon name={icons.hand_heart}/>"Your days"</NavLink>
         if @is_officer {
-          <a href="/people" aria-current={if is_in("people") { "page" }}>
-            <Icon name={icons.users}/>"People"
-          </a>
+          <NavLink section="appeals"><Icon name={icons.clipboard_list}/>"Appeals"</NavLink>
+          <NavLink section="people"><Icon name={icons.users}/>"People"</NavLink>
         }
       </nav>
       <div class="row">
@@ -64,7 +61,13 @@ pub view Shell(children: view()) in Layout {
   <toasts.ToastList/>
 }
 
-fn is_in(section: Str) -> Bool { (router.segments().first() else "") == section }
+view NavLink(section: Str, children: view()) {
+  live is_current = (router.segments().first() else "") == section
+
+  <a href="/{section}" aria-current={if @is_current { "page" }}>
+    children()
+  </a>
+}
 
 // An input and its label. If what's typed is refused, Stet puts the reason after the label, inside
 // the div.
