@@ -10,6 +10,17 @@
 
 .person { display: inline-flex; align-items: center; gap: .6rem; color: inherit; text-decoration: none }
 .message { max-width: 44rem; padding-inline-start: 1rem; border-inline-start: 3px solid var(--border); font: italic 1.1rem / 1.5 var(--font-heading); white-space: pre-line; overflow-wrap: anywhere }
+.picker { display: grid; grid-template-columns: 1fr auto; gap: .4rem }
+.picker .multi-select { grid-column: 1 / -1; max-height: 12rem; overflow-y: auto }
+
+/* Each mark is a day, drawn as a leaf of a calendar. */
+.day-marks { display: flex; flex-wrap: wrap; gap: .25em }
+td .day-marks { width: 16rem }
+.mark { flex: none; width: 1em; height: 1.1em; border: 1px solid var(--edge); border-top-width: .25em; border-radius: .2em; print-color-adjust: exact }
+.mark.used { --edge: var(--primary-text); background: var(--primary-text) }
+.mark.remaining { --edge: var(--primary-text); background: var(--selected) }
+.mark.released { --edge: var(--success-mark); background: var(--success-soft) }
+.mark.spare { border: 1px dashed var(--input) }
 
 /* Signing in */
 .entrance { display: grid; grid-template-columns: 1fr 1fr; min-height: 100dvh }

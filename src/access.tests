@@ -5,6 +5,7 @@ import ./account { joined, signed_in }
 import ./main { play }
 import ./office { open_for }
 import ./people { id_of, invited }
+import ./donors
 
 // This fails if a user can see or change what's another's, or use what's only for staff. It finds
 // each export by itself.
@@ -44,11 +45,12 @@ fn set_up_users(name: Str) -> Customer {
   expect signed_out.post("/_calls/sign_out", "").status() == 204
   ((clerk, _), (leaver, leaver_id)) =
     (invited("clerk-{name}", :officer), invited("left-{name}", :officer))
-  _ = open_for(clerk, id_of(admin, name), message: "{name} is unwell.")
+  id = open_for(clerk, id_of(admin, name), message: "{name} is unwell.")
+  clerk.send(Server.donors.ask(id, [leaver_id], 5))
   Customer {
     people: [user],
     staff: [copy admin, copy clerk],  // They may see every user's data.
-    staff_only: ["/_calls/people/* /_calls/appeals/*"],
+    staff_only: ["/_calls/people/* /_calls/appeals/* /_calls/donors/*"],
     refused: [(signed_out, "/_calls/account/my_name"), (clerk, only_for_admins)],
     leavers: [(leaver, admin.new_call(Server.people.set_disabled(leaver_id, true)))],
   }

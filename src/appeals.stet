@@ -18,6 +18,7 @@ pub data Totals { offered: Int, used: Int, available: Int, released: Int }
 
 pub data Summary {
   id: Text,
+  recipient_id: Text,
   recipient: Text,
   status: Status,
   opened_at: Moment,
@@ -40,6 +41,7 @@ fn Summary.new(db: State, case: Case) -> Summary {
   Appeal { details, opened_at, pool } = case.appeal
   Summary {
     id: case.id,
+    recipient_id: case.recipient_id,
     recipient: account.name_of(db, case.recipient_id),
     status: if pool.is_closed { :closed } else { :open },
     opened_at,

@@ -6,11 +6,14 @@ import ../../share/days { in_days }
 import ../../src/appeals { Summary }
 import ./appeal_forms { EditDialog }
 import ./appeals_screen { StatusBadge }
+import ./donors_section { DonorsSection }
 import ./layout { Shell }
 import ./parts { Stat }
+import ../../src/donors
 
 view AppealScreen(id: Text) at "/appeals/{id}" in Shell {
   live summary = await Server.appeals.one(id)
+  live asked = await Server.donors.list(id)
   live totals = @summary.totals
   live is_open = @summary.status is :open
   var is_editing = false
@@ -42,6 +45,7 @@ view AppealScreen(id: Text) at "/appeals/{id}" in Shell {
       <Stat label="Released" count={@totals.released}/>
     }
   </dl>
+  <DonorsSection summary={@summary} donors={@asked}/>
   if @is_editing {
     <EditDialog summary={@summary} on.close={@is_editing = false}/>
   }

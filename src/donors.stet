@@ -1,0 +1,67 @@
+// Whom an officer has asked to give, and how many days each of them may.
+import calls { Edit }
+import fields
+import server/backend { Tx, User }
+import ../share/days { Days, SomeDays }
+import ./access
+import ./account
+import ./people
+import ./refusals
+import ./standing { Standing }
+import ./state { State }
+
+pub data Donor { id: Text, name: Text, days: Standing, is_next: Bool }
+
+pub Donor is fields.Fields
+
+export query list(user: User, db: State, id: Text) -> List<Donor> {
+  pool = access.case(db, user, id).appeal.pool
+  next = pool.next_donor()
+  pool.shares.keys().map(donor_id => Donor {
+    id: donor_id,
+    name: account.name_of(db, donor_id),
+    days: Standing(pool, donor_id),
+    is_next: next == donor_id,
+  })
+}
+
+export mutation ask(
+  user: User,
+  edit db: State,
+  edit tx: Tx,
+  id: Text,
+  donor_ids: List<Text>,
+  limit: SomeDays,
+) {
+  var case = access.case(db, user, id)
+  if donor_ids.is_empty() { fail calls.invalid("Choose at least one colleague.") }
+  for donor_id in donor_ids {
+    people.check_works_here(tx, donor_id)
+    if donor_id == case.recipient_id { fail calls.invalid("Nobody can give to their own appeal.") }
+
+    // Otherwise an old screen could overwrite a limit that another officer has set.
+    if case.appeal.pool.share(donor_id).allowed > 0 {
+      fail calls.invalid("{account.name_of(db, donor_id)} has already been asked.")
+    }
+
+    case.appeal.pool.allow(donor_id, limit) catch refusal { fail refusals.explain(refusal) }
+  }
+
+  case.save(edit db)
+}
+
+export mutation set_limit(
+  user: User,
+  edit db: State,
+  id: Text,
+  donor_id: Text,
+  change: Edit<Days>,
+) -> Days {
+  var case = access.case(db, user, id)
+  saved = case.appeal.pool.shares.get(donor_id)?.allowed
+    else fail calls.not_found("That colleague hasn't been asked.")
+  limit = change.over(saved)
+  case.appeal.pool.allow(donor_id, limit) catch refusal { fail refusals.explain(refusal) }
+  case.save(edit db)
+  limit
+}

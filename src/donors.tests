@@ -1,0 +1,66 @@
+import test_tabs { css }
+import server/scenarios
+import ./main { play }
+import ./office { Office }
+import ./people { invited }
+
+with scenarios
+
+test "nobody is asked if one of them is the recipient, unknown or already asked" {
+  play(() => {
+    (Office { olga, id, rae_id, .. }, ann_id, bo_id) = (Office(), invited("ann").1, invited("bo").1)
+    olga.send(Server.donors.ask(id, [ann_id], 5))
+    for (other, reason) in [
+      (rae_id, "their own appeal"),
+      (Text("nobody"), "no longer has"),
+      (ann_id, "already been asked"),
+    ] {
+      expect olga.send(Server.donors.ask(id, [bo_id, other], 2)) fails e
+        and e.message.contains(reason)
+    }
+
+    expect olga.send(Server.donors.set_limit(id, rae_id, Edit.of(0, 3))) fails e
+      and e.kind is :not_found
+    expect olga.send(Server.donors.list(id)).map(it => "{it.name} {it.days.allowed}") == ["ann 5"]
+  })
+}
+
+test "an old screen doesn't overwrite a limit" {
+  play(() => {
+    (Office { olga, id, .. }, ann_id) = (Office(), invited("ann").1)
+    olga.send(Server.donors.ask(id, [ann_id], 5))
+    _ = olga.send(Server.donors.set_limit(id, ann_id, Edit.of(5, 2)))
+    expect olga.send(Server.donors.set_limit(id, ann_id, Edit.of(5, 9))) fails e
+      and e.code == "changed_elsewhere"
+  })
+}
+
+test "an officer asks one colleague and then the rest, and changes a limit" with test_tabs {
+  play(() => {
+    office = Office()
+    (_, bo_id) = (invited("ann"), invited("bo").1)
+    tab = office.olga.open_tab("/appeals/{office.id}")
+    tab.click("Ask colleagues")
+    tab.type("Days that each may give", "5")
+    tab.click("Ask")
+    expect tab.is_visible("Choose at least one colleague.")
+    tab.type("Colleagues", "ann")
+    tab.click("ann (ann@example.com)")
+    tab.click("Ask")
+
+    // That leaves the admin, Bo and Olga herself.
+    tab.click("Ask colleagues")
+    tab.click("Choose all 3")
+    tab.type("Days that each may give", "2")
+    tab.click("Ask")
+    tab.click("Change the limit for bo")
+    tab.type("Days that they may give", "7")
+    tab.click("Save")
+    expect tab.texts(css("#donors .name")) == ["Admin", "ann", "bo", "olga"]
+    expect tab.texts(css("#donors tbody tr > :nth-child(3)")) == ["2", "5", "7", "2"]
+
+    office.olga.send(Server.people.set_disabled(bo_id, true))
+    tab.reload()
+    expect tab.texts(css("#donors .badge")) == ["Account disabled"]
+  })
+}

@@ -1,0 +1,21 @@
+// How one donor's days stand, as both they and an officer are shown it.
+import ../share/days { Days }
+import ./pool { Pool }
+
+pub data Standing { allowed: Days, offered: Days, used: Days, remaining: Days, released: Days }
+
+pub fn Standing.new(pool: Pool, donor: Str) -> Standing {
+  // No day that a donor offered goes missing, and none is taken without an absence to show for it.
+  claim result.used + result.remaining + result.released == result.offered
+  claim result.offered <= result.allowed
+  claim result.used == pool.covered.values().count(it => it == donor)
+
+  share = pool.share(donor)
+  Standing {
+    allowed: share.allowed,
+    offered: share.offered,
+    used: share.used,
+    remaining: pool.remaining(donor),
+    released: pool.released(donor),
+  }
+}
