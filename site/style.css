@@ -22,6 +22,24 @@ td .day-marks { width: 16rem }
 .mark.released { --edge: var(--success-mark); background: var(--success-soft) }
 .mark.spare { border: 1px dashed var(--input) }
 
+/* The first screen */
+.card.halves { display: grid; grid-template-columns: repeat(auto-fit, minmax(min(100%, 24rem), 1fr)); gap: 0; padding: 0; overflow: hidden }
+.halves > * { padding: clamp(1rem, 3vw, 1.75rem); align-content: start }
+.halves > :last-child { background: var(--muted) }
+.halves h3 { font-size: 1.35rem }
+.aside { display: flex; align-items: center; gap: .5rem; color: var(--muted-foreground); font-size: .9em }
+.gift .day-marks { font-size: 1.6rem }
+.key { display: flex; flex-wrap: wrap; gap: .5rem 1.5rem; margin: 0 }
+.key dt { display: flex; align-items: center; gap: .4rem; color: var(--muted-foreground); font-size: .9em }
+.key dd { margin: 0; font: 600 1.6rem / 1.3 var(--font-heading) }
+.offer-forms { display: grid; grid-template-columns: repeat(auto-fill, minmax(14rem, 1fr)); align-items: start; gap: 1rem 1.5rem }
+.offer-forms form { display: grid; grid-template-columns: 1fr auto; align-items: end; gap: .5rem }
+.offer-forms :is(.field-error, .form-error) { order: 1; grid-column: 1 / -1 }
+.steps { display: grid; grid-template-columns: repeat(auto-fit, minmax(14rem, 1fr)); gap: 1rem 3rem; padding-inline-start: 1.25rem; color: var(--muted-foreground) }
+.steps li { margin: 0 }
+.steps strong { display: block; color: var(--foreground) }
+.steps ::marker { color: var(--primary-text); font-weight: 600 }
+
 /* Signing in */
 .entrance { display: grid; grid-template-columns: 1fr 1fr; min-height: 100dvh }
 .entrance > aside { display: grid; align-content: center; gap: 1.25rem; padding: clamp(1.5rem, 6vw, 6rem); background: #7c2f1c; color: #ffeee6; font-size: 1.1rem }

@@ -3,9 +3,14 @@
 import calls
 import server/backend { User }
 import server/private_rows { Private }
-import ./appeal { Appeal }
+import ../share/days { SomeDays }
+import ./appeal { Appeal, Details }
+import ./refusals
 import ./roles { Role }
+import ./standing { Standing }
 import ./state { State }
+
+// ## Officers
 
 pub fn check_officer(user: User) {
   if user.role < Role.officer.rank() { fail calls.forbidden("That's only for personnel officers.") }
@@ -52,3 +57,40 @@ pub fn case(db: State, user: User, id: Str) -> Case {
 }
 
 pub fn Case.save(self, edit db: State) { db.appeals.put(@id, Private(@recipient_id, @appeal)) }
+
+// ## Donors
+
+// All that a colleague who has been asked may know of an appeal.
+pub data DonorView { details: Details, is_closed: Bool, offered_in_all: Int, days: Standing }
+
+pub fn as_donor(user: User, stored: Private<Appeal>) -> DonorView? {
+  claim if result is some(shown) { shown.days.allowed > 0 and user.id != stored.owner }
+
+  if stored.owner == user.id { return none }
+  Appeal { details, pool, .. } = try stored.read(private_rows.read_as(stored.owner))
+  days = Standing(pool, user.id)
+  if days.allowed == 0 { return none }
+  DonorView { details, is_closed: pool.is_closed, offered_in_all: pool.offered(), days }
+}
+
+pub type OfferChange = add(SomeDays) | withdraw(SomeDays)
+
+// Changes the user's own offer, without handing the rest of the appeal to the caller. Returns how
+// many days they had offered before.
+pub fn change_offer(edit db: State, user: User, id: Str, change: OfferChange) -> Int {
+  not_asked = calls.not_found("You aren't on the list of colleagues who may give to that appeal.")
+  stored = db.appeals.get(id) else fail not_asked
+  before = as_donor(user, stored) else fail not_asked
+  var appeal = copy (stored.read(private_rows.read_as(stored.owner)) else fail not_asked)
+  {
+    match change {
+      :add(count) => appeal.pool.offer(user.id, count)
+      :withdraw(count) => appeal.pool.withdraw(user.id, count)
+    }
+  } catch refusal {
+    fail refusals.explain(refusal)
+  }
+
+  db.appeals.put(id, Private(stored.owner, appeal))
+  before.days.offered
+}

@@ -1,3 +1,4 @@
+import calls { Seen }
 import server/access_test { Customer }
 import server/scenarios { anonymous }
 import server/two_worlds
@@ -6,6 +7,7 @@ import ./main { play }
 import ./office { open_for }
 import ./people { id_of, invited }
 import ./donors
+import ./giving
 
 // This fails if a user can see or change what's another's, or use what's only for staff. It finds
 // each export by itself.
@@ -45,10 +47,13 @@ fn set_up_users(name: Str) -> Customer {
   expect signed_out.post("/_calls/sign_out", "").status() == 204
   ((clerk, _), (leaver, leaver_id)) =
     (invited("clerk-{name}", :officer), invited("left-{name}", :officer))
+  (donor, donor_id) = invited("donor-{name}")
   id = open_for(clerk, id_of(admin, name), message: "{name} is unwell.")
-  clerk.send(Server.donors.ask(id, [leaver_id], 5))
+  clerk.send(Server.donors.ask(id, [leaver_id, donor_id], 5))
+  donor.send(Server.giving.offer(id, Seen.of(0), 4))
+  donor.send(Server.giving.withdraw(id, Seen.of(4), 1))
   Customer {
-    people: [user],
+    people: [donor, user],
     staff: [copy admin, copy clerk],  // They may see every user's data.
     staff_only: ["/_calls/people/* /_calls/appeals/* /_calls/donors/*"],
     refused: [(signed_out, "/_calls/account/my_name"), (clerk, only_for_admins)],

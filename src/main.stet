@@ -18,7 +18,12 @@ import ./routes
 import ./state { database }
 
 // Only these can look inside a saved appeal, so no query can get round access.stet.
-claim never uses private_rows.read_as except [access.as_officer, state.State.rules]
+claim never uses private_rows.read_as except [
+  access.as_officer,
+  access.as_donor,
+  access.change_offer,
+  state.State.rules,
+]
 
 fn main() {
   system.private_file_modes()  // so that this machine's other users can't read what it saves

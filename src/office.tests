@@ -4,6 +4,9 @@ import server/scenarios { TestClient }
 import ./appeals { Details, Totals }
 import ./people { invited }
 import ./roles { Role }
+import ./standing { Standing }
+import ./donors
+import ./giving
 
 // Olga is an officer, and has opened the appeal `id` for Rae.
 pub data Office { olga: TestClient, rae: TestClient, rae_id: Text, id: Text }
@@ -24,3 +27,14 @@ pub fn open_for(
 ) -> Text {
   officer.send(Server.appeals.open(recipient_id, Details { days_needed: 12, message }))
 }
+
+// Invites a colleague who is allowed ten days, and has them offer some.
+pub fn Office.donor(self, name: Str, offered: Int) -> TestClient {
+  (donor, donor_id) = invited(name)
+  @olga.send(Server.donors.ask(@id, [donor_id], 10))
+  if offered > 0 { donor.send(Server.giving.offer(@id, Seen.of(0), offered)) }
+  donor
+}
+
+// Their days in the newest appeal that they've been asked to give to.
+pub fn days_of(donor: TestClient) -> Standing { donor.send(Server.giving.mine())[0].appeal.days }

@@ -1,7 +1,47 @@
 // The first screen, for everyone.
+import ../../src/giving
+import ./giving_card { GivingCard }
 import ./layout { Shell }
 
 view HomeScreen() at "/" in Shell {
+  live requests = await Server.giving.mine()
+  live current = @requests.filter(it => not it.appeal.is_closed)
+  live past = @requests.filter(it => it.appeal.is_closed)
+
   <title>"Your days"</title>
   <h1>"Your days"</h1>
+  <section>
+    <h2>"Colleagues who need days"</h2>
+    if @current.is_empty() {
+      <p class="empty">"You aren't being asked for any days right now."</p>
+    }
+    for request in @current { <GivingCard request={request}/> }
+  </section>
+  if not @past.is_empty() {
+    <section>
+      <h2>"Closed appeals"</h2>
+      for request in @past { <GivingCard request={request}/> }
+    </section>
+  }
+  <HowItWorks/>
+}
+
+view HowItWorks() {
+  <section>
+    <h2>"How it works"</h2>
+    <ol class="steps">
+      <li>
+        <strong>"Offer a few days"</strong>
+        "An offer costs you nothing until your colleague is actually away."
+      </li>
+      <li>
+        <strong>"Everyone takes turns"</strong>
+        "Each day of absence comes from whoever has given the fewest so far."
+      </li>
+      <li>
+        <strong>"Keep what isn't used"</strong>
+        "Withdraw unused days at any time, or get them back when the appeal closes."
+      </li>
+    </ol>
+  </section>
 }

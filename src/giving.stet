@@ -1,0 +1,42 @@
+// What a colleague sees of the appeals that they've been asked to give to, and their offers.
+import calls { Seen }
+import server/backend { User }
+import ../share/days { SomeDays }
+import ./access { DonorView }
+import ./account
+import ./state { State }
+
+pub data Request { key id: Text, recipient: Text, appeal: DonorView }
+
+// The newest comes first. A closed appeal is only listed if the user had offered days to it.
+export query mine(user: User, db: State) -> List<Request> {
+  var requests = List<Request>()
+  for row in db.appeals.all().reversed() {
+    stored = row.value()
+    appeal = access.as_donor(user, stored) else continue
+    if appeal.is_closed and appeal.days.offered == 0 { continue }
+    requests.push(Request { id: row.key(), recipient: account.name_of(db, stored.owner), appeal })
+  }
+
+  requests
+}
+
+const offer_changed = "Your offer has changed since this screen showed it. Check it, and try again."
+
+// `offered` is the offer that the screen showed. Without it, someone who had offered days on their
+// phone could offer them a second time from a tab that they'd left open.
+export mutation offer(user: User, edit db: State, id: Text, offered: Seen<Int>, count: SomeDays) {
+  before = access.change_offer(edit db, user, id, :add(count))
+  offered.check_unchanged(before, message: offer_changed)
+}
+
+export mutation withdraw(
+  user: User,
+  edit db: State,
+  id: Text,
+  offered: Seen<Int>,
+  count: SomeDays,
+) {
+  before = access.change_offer(edit db, user, id, :withdraw(count))
+  offered.check_unchanged(before, message: offer_changed)
+}

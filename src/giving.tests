@@ -1,0 +1,98 @@
+import calls { Edit }
+import test_tabs { css }
+import server/scenarios { wait }
+import ./main { play }
+import ./office { Office, days_of }
+import ./people { id_of, invited }
+import ./donors
+import ./appeals
+
+with scenarios
+
+test "only a colleague who was asked can see an appeal, or offer days to it" {
+  play(() => {
+    office = Office()
+    for outsider in [invited("ann").0, copy office.rae, copy office.olga] {
+      expect outsider.send(Server.giving.mine()).is_empty()
+      expect outsider.send(Server.giving.offer(office.id, Seen.of(0), 1)) fails e
+        and e.kind is :not_found
+    }
+  })
+}
+
+test "an old screen can't offer or withdraw the same days a second time" {
+  play(() => {
+    office = Office()
+    ann = office.donor("ann", 4)
+    expect ann.send(Server.giving.offer(office.id, Seen.of(0), 4)) fails e
+      and e.message == offer_changed
+    ann.send(Server.giving.withdraw(office.id, Seen.of(4), 1))
+    expect ann.send(Server.giving.withdraw(office.id, Seen.of(4), 1)) fails e
+      and e.message == offer_changed
+    expect days_of(ann).offered == 3
+  })
+}
+
+test "a lower limit cuts an offer, a higher one doesn't restore it, and 0 hides the appeal" {
+  play(() => {
+    office = Office()
+    (ann, ann_id) = (office.donor("ann", 6), id_of(office.olga, "ann"))
+    for (from, to) in [(10, 2), (2, 9)] {
+      _ = office.olga.send(Server.donors.set_limit(office.id, ann_id, Edit.of(from, to)))
+      expect days_of(ann).offered == 2
+    }
+
+    _ = office.olga.send(Server.donors.set_limit(office.id, ann_id, Edit.of(9, 0)))
+    expect ann.send(Server.giving.mine()).is_empty()
+  })
+}
+
+test "an appeal isn't closed on old totals, and once it's closed no offer changes" {
+  play(() => {
+    office = Office()
+    old_totals = office.totals()
+    ann = office.donor("ann", 4)
+    expect office.olga.send(Server.appeals.close(office.id, Seen.of(old_totals))) fails e
+      and e.code == "changed_elsewhere"
+    office.close()
+    expect ann.send(Server.giving.offer(office.id, Seen.of(4), 1)) fails e
+      and e.message.contains("has closed")
+    expect ann.send(Server.giving.withdraw(office.id, Seen.of(4), 1)) fails e
+      and e.message.contains("has closed")
+  })
+}
+
+// ## Through the page
+
+test "a colleague offers days, is stopped at their limit, and withdraws some" with test_tabs {
+  play(() => {
+    office = Office()
+    _ = office.donor("bo", 2)
+    tab = office.donor("ann", 0).open_tab("/")
+    expect tab.is_visible("You may give up to 10 days") and not tab.is_visible("Withdraw from rae")
+    for _ in 0..2 {
+      tab.type("Days to offer", "7")
+      tab.click("Offer to rae")
+    }
+
+    expect tab.is_visible("That's over your limit, which leaves room for 3 days.")
+    tab.type("Days to withdraw", "1")
+    tab.click("Withdraw from rae")
+    expect tab.is_visible("You offered 6 days of the 10 allowed")
+    expect tab.is_visible("Colleagues have offered 8 of about 12 days needed")
+    expect tab.texts(css("dd")) == ["0", "6", "4"]
+    expect tab.count(css(".day-marks .remaining")) == 6 and tab.count(css(".day-marks .spare")) == 4
+  })
+}
+
+test "an offer is made once, whatever the network does" with test_tabs {
+  play(() => {
+    ann = Office().donor("ann", 0)
+    tab = ann.open_tab("/")
+    tab.type("Days to offer", "3")
+    tab.set_network(each(:lost_request(1), :lost_reply(1), :repeat(5s)))
+    tab.click("Offer to rae")
+    wait(45s)
+    expect days_of(ann).offered == 3 and tab.value("Days to offer") == ""
+  })
+}
