@@ -6,8 +6,10 @@ import ./account { joined, signed_in }
 import ./main { play }
 import ./office { open_for }
 import ./people { id_of, invited }
+import ./pool { february }
 import ./donors
 import ./giving
+import ./absences
 
 // This fails if a user can see or change what's another's, or use what's only for staff. It finds
 // each export by itself.
@@ -52,10 +54,11 @@ fn set_up_users(name: Str) -> Customer {
   clerk.send(Server.donors.ask(id, [leaver_id, donor_id], 5))
   donor.send(Server.giving.offer(id, Seen.of(0), 4))
   donor.send(Server.giving.withdraw(id, Seen.of(4), 1))
+  clerk.send(Server.absences.enter(id, [february(1)]))
   Customer {
     people: [donor, user],
     staff: [copy admin, copy clerk],  // They may see every user's data.
-    staff_only: ["/_calls/people/* /_calls/appeals/* /_calls/donors/*"],
+    staff_only: ["/_calls/people/* /_calls/appeals/* /_calls/donors/* /_calls/absences/*"],
     refused: [(signed_out, "/_calls/account/my_name"), (clerk, only_for_admins)],
     leavers: [(leaver, admin.new_call(Server.people.set_disabled(leaver_id, true)))],
   }

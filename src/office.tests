@@ -3,10 +3,12 @@ import calls { Seen }
 import server/scenarios { TestClient }
 import ./appeals { Details, Totals }
 import ./people { invited }
+import ./pool { february }
 import ./roles { Role }
 import ./standing { Standing }
 import ./donors
 import ./giving
+import ./absences
 
 // Olga is an officer, and has opened the appeal `id` for Rae.
 pub data Office { olga: TestClient, rae: TestClient, rae_id: Text, id: Text }
@@ -38,3 +40,8 @@ pub fn Office.donor(self, name: Str, offered: Int) -> TestClient {
 
 // Their days in the newest appeal that they've been asked to give to.
 pub fn days_of(donor: TestClient) -> Standing { donor.send(Server.giving.mine())[0].appeal.days }
+
+// A scene starts on the 1st of March, so its absences are on these days of February.
+pub fn Office.enter(self, days: [Int]) {
+  @olga.send(Server.absences.enter(@id, days.map(february)))
+}

@@ -1,5 +1,6 @@
 // What the server saves, and the rules that it follows. Rows are held in memory, and each change is
 // synced to a log on disk before the reply is sent.
+import time { Date }
 import server/members
 import server/private_rows { Private }
 import server/saved_state
@@ -12,12 +13,20 @@ import ./rules
 pub type UserName = Text
   where not it.is_blank() and it.char_count() <= 100, "Enter a name of up to 100 characters."
 
-pub data AppealIndexes { recipient: store.Index<Text>, open_for: store.Index<Text> }
+// Any query can read an index's keys, so none of these has a donor in it.
+pub data AppealIndexes {
+  recipient: store.Index<Text>,
+  open_for: store.Index<Text>,         // so that an employee has one open appeal at a time
+  absence: store.Index<(Text, Date)>,  // so that two appeals can't cover the same absence
+}
 
 pub AppealIndexes is store.Indexes<Text, Private<Appeal>> {
   fn add_keys(edit self, _id: Text, stored: Private<Appeal>) {
     @recipient.add(stored.owner)
     if not stored.read_for_index(@open_for).pool.is_closed { @open_for.add_unique(stored.owner) }
+    for date, _ in stored.read_for_index(@absence).pool.covered {
+      @absence.add_unique((stored.owner, date))
+    }
   }
 }
 

@@ -1,0 +1,57 @@
+// The absences that an officer enters, each of which takes a day from a donor.
+import calls { Seen }
+import fields
+import time { Date }
+import server/backend { Now, User }
+import ../share/days { max_days_ago }
+import ./access
+import ./account
+import ./refusals { in_words }
+import ./state { State }
+
+pub data Absence { date: Date, donor: Text }
+
+pub Absence is fields.Fields
+
+// The latest comes first.
+export query list(user: User, db: State, id: Text) -> List<Absence> {
+  covered = access.case(db, user, id).appeal.pool.covered
+  all = covered.map((date, donor_id) => Absence { date, donor: account.name_of(db, donor_id) })
+  all.sorted_by(absence => absence.date).reversed()
+}
+
+export mutation enter(user: User, now: Now, edit db: State, id: Text, dates: List<Date>) {
+  var case = access.case(db, user, id)
+  if dates.is_empty() { fail calls.invalid("Pick the days that they were away.") }
+  for date in dates {
+    check_has_happened(date, now)
+
+    // This finds a date that an earlier appeal covered, too.
+    if db.appeals.find(it => it.absence, (case.recipient_id, date)) is not none {
+      fail refusals.explain(:already_covered(date))
+    }
+  }
+
+  case.appeal.pool.cover_all(dates) catch refusal { fail refusals.explain(refusal) }
+  case.save(edit db)
+}
+
+// The server doesn't know the office's time zone, so it goes by the one that's furthest ahead.
+fn check_has_happened(date: Date, now: Moment) {
+  days_ago = time.days_between(date, time.date(now + 14h))
+  if days_ago < 0 {
+    fail calls.invalid("{in_words(date)} hasn't come yet. Enter absences as they happen.")
+  }
+
+  if days_ago > max_days_ago { fail calls.invalid("{in_words(date)} is over a year ago.") }
+}
+
+// This works after closing too, so that a mistake never costs a donor a day.
+export mutation remove(user: User, edit db: State, id: Text, seen: Seen<Absence>) {
+  var case = access.case(db, user, id)
+  date = seen.value.date
+  donor_id = case.appeal.pool.covered.get(date) else fail refusals.explain(:not_covered)
+  seen.check_unchanged(Absence { date, donor: account.name_of(db, donor_id) })
+  case.appeal.pool.uncover(date) catch refusal { fail refusals.explain(refusal) }
+  case.save(edit db)
+}

@@ -1,0 +1,109 @@
+import calls { Edit }
+import tasks
+import server/scenarios { kill, start }
+import ./main { play }
+import ./office { Office, days_of, open_for }
+import ./people { id_of }
+import ./pool { february }
+import ./giving
+import ./donors
+
+with scenarios
+
+test "an absence is refused whole if it's too long, in the future, too old or already covered" {
+  play(() => {
+    office = Office()
+    expect office.enter([1]) fails e and e.message.contains("No days are on offer")
+    _ = office.donor("ann", 3)
+    office.enter([1])
+    expect office.enter([]) fails e and e.message == "Pick the days that they were away."
+    expect office.enter([2, 3, 4]) fails e and e.message.contains("cover only 2 days")
+    expect office.enter([2, 1]) fails e and e.message.contains("Feb 1, 2027 is already covered")
+    expect office.enter([2, 2]) fails e and e.message.contains("Feb 2, 2027 is already covered")
+    for (text, reason) in [("2027-03-02", "hasn't come yet"), ("2026-02-27", "over a year ago")] {
+      dates: List<Date> = [february(2), Date.parse(text) else panic("that's a date")]
+      expect office.olga.send(Server.absences.enter(office.id, dates)) fails e
+        and e.message.contains(reason)
+    }
+
+    expect office.totals().used == 1
+  })
+}
+
+test "an office in New Zealand can enter today's absence, though it's yesterday in UTC" {
+  check_has_happened(february(2), february(1).start_of_day() + 11h)
+}
+
+test "a second appeal doesn't cover a date that the first did" {
+  play(() => {
+    var office = Office()
+    _ = office.donor("ann", 3)
+    office.enter([1])
+    office.close()
+    office.id = open_for(office.olga, office.rae_id)
+    _ = office.donor("bo", 3)
+    expect office.enter([1]) fails e and e.message.contains("already covered")
+    office.enter([2])
+  })
+}
+
+test "a used day can't be withdrawn, or taken away by a lower limit" {
+  play(() => {
+    office = Office()
+    ann = office.donor("ann", 4)
+    office.enter([1, 2, 3])
+    expect ann.send(Server.giving.withdraw(office.id, Seen.of(4), 2)) fails e
+      and e.message.contains("only 1 day still unused")
+    lowering = Server.donors.set_limit(office.id, id_of(office.olga, "ann"), Edit.of(10, 2))
+    expect office.olga.send(lowering) fails e and e.message.contains("already given 3 days")
+  })
+}
+
+test "closing releases each donor's own days, and a mistake can still be undone" {
+  play(() => {
+    office = Office()
+    everyone = [office.donor("ann", 6), office.donor("bo", 1), office.donor("cy", 3)]
+    office.enter([1, 2, 3, 4])
+    office.close()
+    expect everyone.map(donor => Int(days_of(donor).released)) == [4, 0, 2]
+    expect office.enter([5]) fails e and e.message.contains("has closed")
+
+    removal = Server.absences.remove(office.id, Seen.of(Absence { date: february(3), donor: "bo" }))
+    office.olga.send(removal)
+    expect office.olga.send(removal) fails e and e.message.contains("already been removed")
+    kill()
+    start([])
+    expect everyone.map(donor => Int(days_of(donor).released)) == [4, 1, 2]
+  })
+}
+
+test "when a withdrawal and absences race for three days, each day goes to just one of them" {
+  play(() => {
+    office = Office()
+    ann = office.donor("ann", 3)
+    simulate(only: [], () => {
+      replies = tasks.map_index(4, i => if i == 0 {
+        ann.post_call(Server.giving.withdraw(office.id, Seen.of(3), 2))
+      } else {
+        office.olga.post_call(Server.absences.enter(office.id, [february(i)]))
+      })
+
+      kept = if replies[0].status() == 200 { 1 } else { 3 }
+      expect replies[1..].count(reply => reply.status() == 200) == kept
+      expect days_of(ann).offered == kept and days_of(ann).used == kept
+    })
+  })
+}
+
+test "an absence is saved once, even if the server crashes or its disk fails" {
+  set_time_limit(2m)
+  play(() => {
+    office = Office()
+    (ann, bo) = (office.donor("ann", 5), office.donor("bo", 4))
+    same_call = office.olga.with_header("idempotency-key", "first-absence")
+    entry = Server.absences.enter(office.id, [1, 2, 3].map(february))
+    _ = simulate(() => same_call.post_call(entry))
+    same_call.send(entry)
+    expect days_of(ann).used == 2 and days_of(bo).used == 1
+  })
+}
