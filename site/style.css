@@ -22,6 +22,17 @@ td .day-marks { width: 16rem }
 .mark.released { --edge: var(--success-mark); background: var(--success-soft) }
 .mark.spare { border: 1px dashed var(--input) }
 
+/* The calendar */
+.month { display: grid; grid-template-columns: repeat(7, 1fr); gap: 4px; margin-top: .5rem; text-align: center }
+.month > small { color: var(--muted-foreground) }
+.month .day { display: grid; place-items: center; height: 2.5rem; border-radius: 8px; font-variant-numeric: tabular-nums }
+.month button.day:enabled { background: var(--secondary) }
+.month button.day:enabled:hover { background: var(--accent) }
+.month button.day:enabled[aria-pressed=true] { background: var(--selected); box-shadow: inset 0 0 0 2px var(--primary-text); font-weight: 600 }
+.month .day[aria-current] { font-weight: 700; text-decoration: underline; text-underline-offset: .25em }
+.month .day.covered { background: var(--primary); color: var(--primary-foreground); opacity: 1; print-color-adjust: exact }
+@media screen { .scrolling { max-height: 28rem } }
+
 /* The first screen */
 .card.halves { display: grid; grid-template-columns: repeat(auto-fit, minmax(min(100%, 24rem), 1fr)); gap: 0; padding: 0; overflow: hidden }
 .halves > * { padding: clamp(1rem, 3vw, 1.75rem); align-content: start }

@@ -1,8 +1,9 @@
 import calls { Edit }
 import tasks
-import server/scenarios { kill, start }
+import test_tabs { css }
+import server/scenarios { becomes_true, kill, start, wait }
 import ./main { play }
-import ./office { Office, days_of, open_for }
+import ./office { Office, days_of, open_for, rows }
 import ./people { id_of }
 import ./pool { february }
 import ./giving
@@ -105,5 +106,78 @@ test "an absence is saved once, even if the server crashes or its disk fails" {
     _ = simulate(() => same_call.post_call(entry))
     same_call.send(entry)
     expect days_of(ann).used == 2 and days_of(bo).used == 1
+  })
+}
+
+// ## Through the page
+
+test "an officer picks days, and each figure follows the draw, a removal and closing"
+    with test_tabs {
+  play(() => {
+    office = Office()
+    (ann, _, _) = (office.donor("ann", 7), office.donor("bo", 1), office.donor("cy", 3))
+    tab = office.olga.open_tab("/appeals/{office.id}")
+    tab.click("Previous month")
+    for day in [22, 17, 18, 19, 16, 18] { tab.click("Feb {day}, 2027") }
+    expect tab.is_visible("Feb 16, Feb 17, Feb 19, and Feb 22: that takes 4 days and leaves 7.")
+    tab.click("Enter absence")
+
+    expect tab.texts(css(".stats dd")) == ["12", "11", "4", "7"]
+    expect tab.texts(css(".day.covered")) == ["16", "17", "19", "22"]
+    expect rows(tab, "#absences") == [
+      "Mon, Feb 22, 2027 | ann",
+      "Fri, Feb 19, 2027 | bo",
+      "Wed, Feb 17, 2027 | cy",
+      "Tue, Feb 16, 2027 | ann",
+    ]
+    expect rows(tab, "#donors")
+      == ["ann | 10 | 7 | 2 | 5", "bo | 10 | 1 | 1 | 0", "cy Gives next | 10 | 3 | 1 | 2"]
+
+    tab.click("Remove Feb 19, 2027")
+    tab.click("Remove absence")
+    tab.click("Appeals")
+    expect rows(tab, "main") == ["rae | Open | Mar 1, 2027 | 12 | 11 | 3 | 8"]
+
+    tab.back()
+    tab.click("Close appeal")
+    expect tab.screen().contains("get back the 8 days still unused")
+    tab.click("Close and release")
+    expect tab.texts(css(".stats dd")) == ["12", "11", "3", "8"]
+    expect rows(tab, "#donors")
+      == ["ann | 10 | 7 | 2 | 5", "bo | 10 | 1 | 0 | 1", "cy | 10 | 3 | 1 | 2"]
+    expect ann.open_tab("/").texts(css(".key dt, .key dd")) == ["Used", "2", "Released to you", "5"]
+  })
+}
+
+test "the calendar puts each date under its weekday, and offers a day once it has come"
+    with test_tabs {
+  play(() => {
+    office = Office()
+    _ = office.donor("ann", 1)
+    wait(14h + 50m)
+    tab = office.olga.open_tab("/appeals/{office.id}")
+    cells = tab.texts(css(".month > *"))
+    expect cells[1] == "Mon" and cells[8] == "1" and cells.last() == "31"
+    expect tab.is_disabled("Mar 2, 2027") and not tab.is_disabled("Mar 1, 2027")
+    wait(15m)
+    tab.click("Mar 1, 2027")
+    tab.click("Mar 2, 2027")
+    expect tab.is_visible("Mar 1 and Mar 2: that's 1 day more than the offers can cover.")
+  })
+}
+
+test "a donor whose screen is behind is told that their days have been used" with test_tabs {
+  play(() => {
+    office = Office()
+    tab = office.donor("ann", 4).open_tab("/")
+    tab.type("Days to withdraw", "4")
+    tab.set_network(:late_request(2s))
+    tab.click("Withdraw from rae")
+    office.enter([1, 2, 3])
+    expect becomes_true(
+      15s,
+      () => tab.is_visible("You have only 1 day still unused, so nothing was withdrawn."),
+    )
+    expect becomes_true(15s, () => tab.texts(css("dd")) == ["3", "1", "6"])
   })
 }

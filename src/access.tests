@@ -54,7 +54,7 @@ fn set_up_users(name: Str) -> Customer {
   clerk.send(Server.donors.ask(id, [leaver_id, donor_id], 5))
   donor.send(Server.giving.offer(id, Seen.of(0), 4))
   donor.send(Server.giving.withdraw(id, Seen.of(4), 1))
-  clerk.send(Server.absences.enter(id, [february(1)]))
+  clerk.send(Server.absences.enter(id, [february(1), february(2)]))
   Customer {
     people: [donor, user],
     staff: [copy admin, copy clerk],  // They may see every user's data.

@@ -1,5 +1,6 @@
 // What the scenes share.
 import calls { Seen }
+import test_tabs { BrowserTab, css }
 import server/scenarios { TestClient }
 import ./appeals { Details, Totals }
 import ./people { invited }
@@ -44,4 +45,13 @@ pub fn days_of(donor: TestClient) -> Standing { donor.send(Server.giving.mine())
 // A scene starts on the 1st of March, so its absences are on these days of February.
 pub fn Office.enter(self, days: [Int]) {
   @olga.send(Server.absences.enter(@id, days.map(february)))
+}
+
+// Reads back the table inside an element, leaving out avatars' initials and empty cells.
+pub fn rows(tab: BrowserTab, inside: Str) -> List<Text> {
+  cells = tab.texts(css("{inside} tbody tr:not([aria-hidden]) > *"))
+  width = tab.count(css("{inside} thead th"))
+  lines = cells.chunks(width).map(row => row.filter(cell => not cell.is_blank()).join(" | "))
+  if tab.count(css("{inside} tbody .avatar")) == 0 { return lines }
+  lines.map(line => Text(line.cut(' ').1 else ""))
 }

@@ -4,16 +4,19 @@ import locale
 import widgets/dialog
 import ../../share/days { in_days }
 import ../../src/appeals { Summary }
+import ./absences_section { AbsencesSection }
 import ./appeal_forms { EditDialog }
 import ./appeals_screen { StatusBadge }
 import ./donors_section { DonorsSection }
 import ./layout { Shell }
 import ./parts { Stat }
 import ../../src/donors
+import ../../src/absences
 
 view AppealScreen(id: Text) at "/appeals/{id}" in Shell {
   live summary = await Server.appeals.one(id)
   live asked = await Server.donors.list(id)
+  live covered = await Server.absences.list(id)
   live totals = @summary.totals
   live is_open = @summary.status is :open
   var is_editing = false
@@ -46,6 +49,7 @@ view AppealScreen(id: Text) at "/appeals/{id}" in Shell {
     }
   </dl>
   <DonorsSection summary={@summary} donors={@asked}/>
+  if not @asked.is_empty() { <AbsencesSection summary={@summary} covered={@covered}/> }
   if @is_editing {
     <EditDialog summary={@summary} on.close={@is_editing = false}/>
   }
