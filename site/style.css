@@ -39,7 +39,12 @@ td .day-marks { width: 16rem }
 .halves > :last-child { background: var(--muted) }
 .halves h3 { font-size: 1.35rem }
 .aside { display: flex; align-items: center; gap: .5rem; color: var(--muted-foreground); font-size: .9em }
-.gift .day-marks { font-size: 1.6rem }
+.halves .day-marks { font-size: 1.6rem }
+.available { font-size: 1.15rem }
+.available strong { display: block; color: var(--primary-text); font: 600 3.5rem / 1.15 var(--font-heading) }
+.leaves { display: flex; flex-wrap: wrap; gap: .5rem }
+.leaf { width: 3rem; overflow: hidden; border: 1px solid var(--border); border-radius: 8px; background: var(--card); font: 600 1.25rem / 1.8 var(--font-heading); text-align: center }
+.leaf small { display: block; background: var(--primary); color: var(--primary-foreground); font: .75rem / 1.6 var(--font-sans); print-color-adjust: exact }
 .key { display: flex; flex-wrap: wrap; gap: .5rem 1.5rem; margin: 0 }
 .key dt { display: flex; align-items: center; gap: .4rem; color: var(--muted-foreground); font-size: .9em }
 .key dd { margin: 0; font: 600 1.6rem / 1.3 var(--font-heading) }

@@ -1,10 +1,12 @@
 // Who may see and do what. Appeals are private rows, so queries and mutations can only get at them
 // through these functions.
 import calls
+import time { Date }
 import server/backend { User }
 import server/private_rows { Private }
 import ../share/days { SomeDays }
 import ./appeal { Appeal, Details }
+import ./pool { Pool }
 import ./refusals
 import ./roles { Role }
 import ./standing { Standing }
@@ -93,4 +95,35 @@ pub fn change_offer(edit db: State, user: User, id: Str, change: OfferChange) ->
 
   db.appeals.put(id, Private(stored.owner, appeal))
   before.days.offered
+}
+
+// ## The recipient
+
+// All that someone may know of their own appeal. There's no count of donors, since in a small
+// office that could be enough to name them.
+pub data RecipientView { message: Text, is_closed: Bool, available: Int, covered: List<Date> }
+
+pub fn as_recipient(user: User, stored: Private<Appeal>) -> RecipientView? {
+  claim (result is not none) == (user.id == stored.owner)
+
+  Appeal { details, pool, .. } = try stored.read(private_rows.read_as(user.id))
+  RecipientView {
+    message: details.message,
+    is_closed: pool.is_closed,
+    available: pool.available(),
+    covered: pool.covered.keys().sorted(),
+  }
+}
+
+// Two appeals that have the same days available and the same dates covered look the same to their
+// recipient, whoever gave. Nor can the recipient read one in any other role.
+pub proof fn hides_donors(user: User, appeal: Appeal, other_pool: Pool) {
+  require other_pool.available() == appeal.pool.available()
+  require other_pool.covered.keys() == appeal.pool.covered.keys()
+  require other_pool.is_closed == appeal.pool.is_closed
+
+  spec own = Private(user.id, appeal)
+  spec other = Private(user.id, Appeal { ..appeal, pool: other_pool })
+  claim as_recipient(user, own) == as_recipient(user, other)
+  claim as_officer(user, own) is none and as_donor(user, own) is none
 }

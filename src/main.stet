@@ -21,6 +21,7 @@ import ./state { database }
 claim never uses private_rows.read_as except [
   access.as_officer,
   access.as_donor,
+  access.as_recipient,
   access.change_offer,
   state.State.rules,
 ]

@@ -8,6 +8,7 @@ import ./appeals
 import ./donors
 import ./giving
 import ./people
+import ./receiving
 import ./reset
 import ./state { database }
 
@@ -26,6 +27,7 @@ pub fn add(edit router: backend.Router) {
   donors.add_routes(edit router)
   giving.add_routes(edit router)
   people.add_routes(edit router)
+  receiving.add_routes(edit router)
   reset.add_routes(edit router)
   backend.add_sign_out(edit router, database)
   router.background(() => account_mail.send_codes(database))

@@ -11,7 +11,7 @@ pub view GivingCard(request: Request) {
   live appeal = request.appeal
   live needed = @appeal.details.days_needed
 
-  <article class="card halves gift">
+  <article class="card halves">
     <div class="stack">
       <h3 class="person">
         <Avatar name={request.recipient}/><span class="name">{request.recipient}</span>

@@ -1,29 +1,40 @@
 // The first screen, for everyone.
 import ../../src/giving
+import ../../src/receiving
 import ./giving_card { GivingCard }
 import ./layout { Shell }
+import ./receiving_card { ReceivingCard }
 
 view HomeScreen() at "/" in Shell {
   live requests = await Server.giving.mine()
   live current = @requests.filter(it => not it.appeal.is_closed)
   live past = @requests.filter(it => it.appeal.is_closed)
+  live own = await Server.receiving.mine()
+  live own_current = @own.first_where(it => not it.is_closed)
+  live own_past = @own.filter(it => it.is_closed)
 
   <title>"Your days"</title>
   <h1>"Your days"</h1>
-  <section>
-    <h2>"Colleagues who need days"</h2>
-    if @current.is_empty() {
-      <p class="empty">"You aren't being asked for any days right now."</p>
-    }
-    for request in @current { <GivingCard request={request}/> }
-  </section>
-  if not @past.is_empty() {
+  if @own_current is some(appeal) { <ReceivingCard appeal={appeal}/> }
+
+  // Someone who needs days themselves only hears about giving if they've been asked to.
+  if @own_current is none or not @current.is_empty() {
+    <section>
+      <h2>"Colleagues who need days"</h2>
+      if @current.is_empty() {
+        <p class="empty">"You aren't being asked for any days right now."</p>
+      }
+      for request in @current { <GivingCard request={request}/> }
+    </section>
+    <HowItWorks/>
+  }
+  if not (@past.is_empty() and @own_past.is_empty()) {
     <section>
       <h2>"Closed appeals"</h2>
+      for i, appeal in @own_past key i { <ReceivingCard appeal={appeal}/> }
       for request in @past { <GivingCard request={request}/> }
     </section>
   }
-  <HowItWorks/>
 }
 
 view HowItWorks() {

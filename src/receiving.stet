@@ -1,0 +1,10 @@
+// What someone sees of their own appeals.
+import server/backend { User }
+import ./access { RecipientView }
+import ./state { State }
+
+// The newest comes first.
+export query mine(user: User, db: State) -> List<RecipientView> {
+  own = db.appeals.all_with_key(it => it.recipient, user.id).reversed().values()
+  own.filter_map(stored => access.as_recipient(user, stored))
+}
