@@ -10,6 +10,7 @@
 
 .person { display: inline-flex; align-items: center; gap: .6rem; color: inherit; text-decoration: none }
 .message { max-width: 44rem; padding-inline-start: 1rem; border-inline-start: 3px solid var(--border); font: italic 1.1rem / 1.5 var(--font-heading); white-space: pre-line; overflow-wrap: anywhere }
+.problem { display: grid; gap: 1rem; padding: 20vh 1.5rem; text-align: center }
 .picker { display: grid; grid-template-columns: 1fr auto; gap: .4rem }
 .picker .multi-select { grid-column: 1 / -1; max-height: 12rem; overflow-y: auto }
 
@@ -23,6 +24,7 @@ td .day-marks { width: 16rem }
 .mark.spare { border: 1px dashed var(--input) }
 
 /* The calendar */
+.beside { display: grid; grid-template-columns: repeat(auto-fit, minmax(min(100%, 24rem), 1fr)); align-items: start; gap: 1.5rem 2.5rem }
 .month { display: grid; grid-template-columns: repeat(7, 1fr); gap: 4px; margin-top: .5rem; text-align: center }
 .month > small { color: var(--muted-foreground) }
 .month .day { display: grid; place-items: center; height: 2.5rem; border-radius: 8px; font-variant-numeric: tabular-nums }
@@ -37,7 +39,8 @@ td .day-marks { width: 16rem }
 .card.halves { display: grid; grid-template-columns: repeat(auto-fit, minmax(min(100%, 24rem), 1fr)); gap: 0; padding: 0; overflow: hidden }
 .halves > * { padding: clamp(1rem, 3vw, 1.75rem); align-content: start }
 .halves > :last-child { background: var(--muted) }
-.halves h3 { font-size: 1.35rem }
+.halves h3 { font: 600 1.5rem / 1.2 var(--font-heading) }
+.halves .avatar { font-family: var(--font-sans) }
 .aside { display: flex; align-items: center; gap: .5rem; color: var(--muted-foreground); font-size: .9em }
 .halves .day-marks { font-size: 1.6rem }
 .available { font-size: 1.15rem }
@@ -50,6 +53,8 @@ td .day-marks { width: 16rem }
 .key dd { margin: 0; font: 600 1.6rem / 1.3 var(--font-heading) }
 .offer-forms { display: grid; grid-template-columns: repeat(auto-fill, minmax(14rem, 1fr)); align-items: start; gap: 1rem 1.5rem }
 .offer-forms form { display: grid; grid-template-columns: 1fr auto; align-items: end; gap: .5rem }
+.offer-forms button { align-self: end }
+.offer-forms button:not(.primary) { border: 1px solid var(--input) }
 .offer-forms :is(.field-error, .form-error) { order: 1; grid-column: 1 / -1 }
 .steps { display: grid; grid-template-columns: repeat(auto-fit, minmax(14rem, 1fr)); gap: 1rem 3rem; padding-inline-start: 1.25rem; color: var(--muted-foreground) }
 .steps li { margin: 0 }

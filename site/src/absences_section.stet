@@ -21,7 +21,7 @@ pub view AbsencesSection(summary: Summary, covered: List<Absence>) {
         </p>
       }
     </hgroup>
-    <div class="columns">
+    <div class="beside">
       if summary.status is :open {
         <AbsenceForm summary={summary} covered={covered.map(it => it.date)}/>
       }
@@ -109,7 +109,6 @@ view AbsenceTable(id: Str, covered: List<Absence>) {
     table={@table}
     label="Covered absences"
     empty="No absences have been entered."
-    cards={false}
     class="scrolling"
   >
     view cell(absence, field) {

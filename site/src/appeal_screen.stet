@@ -48,8 +48,8 @@ view AppealScreen(id: Text) at "/appeals/{id}" in Shell {
       <Stat label="Released" count={@totals.released}/>
     }
   </dl>
+  if @totals.offered > 0 { <AbsencesSection summary={@summary} covered={@covered}/> }
   <DonorsSection summary={@summary} donors={@asked}/>
-  if not @asked.is_empty() { <AbsencesSection summary={@summary} covered={@covered}/> }
   if @is_editing {
     <EditDialog summary={@summary} on.close={@is_editing = false}/>
   }

@@ -19,8 +19,11 @@ pub view Layout(children: view()) {
   if Server.session_ended { <title>"Sign in again"</title> }
 }
 
-// Goes around the screens that a visitor can reach.
-pub view Entrance(children: view()) in Layout {
+// Goes around the screens for choosing a password.
+pub view EntranceLayout(children: view()) in Layout { <Entrance>children()</Entrance> }
+
+// Says what the app is for, beside a form that a visitor can reach.
+pub view Entrance(children: view()) {
   <div class="entrance">
     <aside>
       <p class="wordmark"><Icon name={icons.calendar_heart}/>"Donated Days Off"</p>

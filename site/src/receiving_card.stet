@@ -39,7 +39,9 @@ view Available(appeal: RecipientView) {
     <h4>"What colleagues were told"</h4>
     <p class="message">{appeal.message}</p>
   }
-  <p class="aside"><Icon name={icons.eye_off}/>"Every gift is anonymous."</p>
+  <p class="aside">
+    <Icon name={icons.eye_off}/>"You won't be shown who gave, so you owe nobody anything."
+  </p>
 }
 
 view CoveredDates(dates: List<Date>) {
