@@ -5,7 +5,7 @@ The brief is silent on these. Each says what the app does today.
 
 - **Who gives the odd day when donors are tied?** The one with the most days still on offer, and then the one who was added to the appeal first.
 - **Does "fewest so far" count a donor's other appeals?** No, only this one. So someone who offers late gives each day until they've caught up.
-- **Is a colleague's limit for one appeal or for all?** For one. The app doesn't know anyone's vacation balance, so the officer has to allow for what they've offered elsewhere.
+- **Is a colleague's limit for one appeal or for all?** For one. The app doesn't know anyone's vacation balance, so the officer has to allow for what they've offered elsewhere, which the Deductions screen shows.
 - **What if an absence is longer than the days available?** None of it is entered, and the officer is told how many days can be covered.
 - **What if an absence was entered by mistake?** The officer removes it, even after the appeal has closed, and the day goes back to the donor who gave it. The other days aren't drawn again, so the donors can be uneven until later absences level them.
 - **May donors see the total?** They see how many days have been offered in all, so that they can tell whether more are needed.
@@ -35,5 +35,6 @@ The brief is silent on these. Each says what the app does today.
 - An employee has one open appeal at a time, and appeals are never deleted.
 - The days needed are an estimate, and limit neither offers nor absences.
 - An absence can be on any day of the week. Its date has to have begun somewhere on Earth, and be at most 366 days ago.
+- A deduction counts in the month of the absence, so a late entry or a removal changes that month's figures. An officer's report leaves out their own appeals, and says so.
 - Lowering a limit below an offer cuts the offer to match. A limit can't go below the days that were used.
 - Disabling an account leaves its offers in place, since a drop in the total would tell the recipient who gave. The officer sees a mark beside that donor, and can lower their limit.

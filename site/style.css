@@ -25,6 +25,7 @@ td .day-marks { width: 16rem }
 
 /* The calendar */
 .beside { display: grid; grid-template-columns: repeat(auto-fit, minmax(min(100%, 24rem), 1fr)); align-items: start; gap: 1.5rem 2.5rem }
+.month-stepper { min-width: 14rem }
 .month { display: grid; grid-template-columns: repeat(7, 1fr); gap: 4px; margin-top: .5rem; text-align: center }
 .month > small { color: var(--muted-foreground) }
 .month .day { display: grid; place-items: center; height: 2.5rem; border-radius: 8px; font-variant-numeric: tabular-nums }

@@ -36,6 +36,10 @@ test "only staff can tell what a member's email address is" with scenarios {
   })
 }
 
+const only_for_officers = """
+  /_calls/absences/* /_calls/appeals/* /_calls/deductions/* /_calls/donors/* /_calls/people/*
+  """
+
 // List what a lower role may use after `except`, so that a route that's added later is refused too.
 const only_for_admins = """
   /_calls/people/* except /_calls/people/list /_calls/people/invite /_calls/people/withdraw
@@ -58,7 +62,7 @@ fn set_up_users(name: Str) -> Customer {
   Customer {
     people: [donor, user],
     staff: [copy admin, copy clerk],  // They may see every user's data.
-    staff_only: ["/_calls/people/* /_calls/appeals/* /_calls/donors/* /_calls/absences/*"],
+    staff_only: [only_for_officers],
     refused: [(signed_out, "/_calls/account/my_name"), (clerk, only_for_admins)],
     leavers: [(leaver, admin.new_call(Server.people.set_disabled(leaver_id, true)))],
   }

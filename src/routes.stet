@@ -5,6 +5,7 @@ import ./absences
 import ./account
 import ./account_mail
 import ./appeals
+import ./deductions
 import ./donors
 import ./giving
 import ./people
@@ -24,6 +25,7 @@ pub fn add(edit router: backend.Router) {
   absences.add_routes(edit router)
   account.add_routes(edit router)
   appeals.add_routes(edit router)
+  deductions.add_routes(edit router)
   donors.add_routes(edit router)
   giving.add_routes(edit router)
   people.add_routes(edit router)

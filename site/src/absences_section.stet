@@ -9,7 +9,7 @@ import widgets/toasts
 import ../../share/days { in_days, max_days_ago }
 import ../../src/absences { Absence }
 import ../../src/appeals { Summary }
-import ./calendar { Calendar }
+import ./calendar { Calendar, local_today }
 
 pub view AbsencesSection(summary: Summary, covered: List<Absence>) {
   <section id="absences">
@@ -29,8 +29,6 @@ pub view AbsencesSection(summary: Summary, covered: List<Absence>) {
     </div>
   </section>
 }
-
-fn local_today() -> Date { locale.local_date(Clock.now()) else time.date(Clock.now()) }
 
 view AbsenceForm(summary: Summary, covered: List<Date>) {
   var today = local_today()

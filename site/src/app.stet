@@ -6,6 +6,7 @@ import ./layout { Entrance, Layout }
 import ./account_screen
 import ./appeal_screen
 import ./appeals_screen
+import ./deductions_screen
 import ./home_screen
 import ./people_screen
 import ./reset_screens

@@ -48,6 +48,7 @@ pub view Shell(children: view()) in Layout {
         <NavLink section=""><Icon name={icons.hand_heart}/>"Your days"</NavLink>
         if @is_officer {
           <NavLink section="appeals"><Icon name={icons.clipboard_list}/>"Appeals"</NavLink>
+          <NavLink section="deductions"><Icon name={icons.calendar_minus}/>"Deductions"</NavLink>
           <NavLink section="people"><Icon name={icons.users}/>"People"</NavLink>
         }
       </nav>

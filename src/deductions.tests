@@ -1,0 +1,52 @@
+import calls { Seen }
+import test_tabs
+import time
+import server/scenarios
+import ./absences
+import ./donors
+import ./giving
+import ./main { play }
+import ./office { Office, open_for, rows }
+import ./people { id_of, invited }
+import ./pool { february }
+
+with scenarios
+
+// Rae, an officer, has a closed appeal to which Ann gave two days and Bo one. Tom has an open one,
+// to which Ann has given a day in February and a day in March, with three left on offer.
+fn two_appeals() -> Office {
+  office = Office(rae_role: :officer)
+  (ann, _, _) = (office.donor("ann", 6), office.donor("bo", 2), office.donor("cy", 0))
+  office.enter([1, 2, 3])
+  office.close()
+
+  toms = open_for(office.olga, invited("tom").1)
+  office.olga.send(Server.donors.ask(toms, [id_of(office.olga, "ann")], 5))
+  ann.send(Server.giving.offer(toms, Seen.of(0), 5))
+  office.olga.send(Server.absences.enter(toms, [february(28), time.date(Clock.now())]))
+  office
+}
+
+test "deductions add up across appeals, by month, on the screen and in the file" with test_tabs {
+  play(() => {
+    tab = two_appeals().olga.open_tab("/deductions")
+    expect rows(tab, "main")
+      == ["ann | ann@example.com | 1 | 4 | 3", "bo | bo@example.com | 0 | 1 | 0"]
+    tab.click("Previous month")
+    expect rows(tab, "main")
+      == ["ann | ann@example.com | 3 | 4 | 3", "bo | bo@example.com | 1 | 1 | 0"]
+    tab.click("Download for payroll")
+    file = tab.downloads()[0]
+    expect file.name == "deductions-2027-02.csv"
+    expect file.text().replace("\"", "").lines()[1..]
+      == ["ann,ann@example.com,3", "bo,bo@example.com,1"]
+  })
+}
+
+test "an officer's report leaves out the days that were given to them" with test_tabs {
+  play(() => {
+    tab = two_appeals().rae.open_tab("/deductions")
+    expect rows(tab, "main") == ["ann | ann@example.com | 1 | 2 | 3"]
+    expect tab.screen().contains("This leaves out the days given to you.")
+  })
+}
