@@ -4,12 +4,13 @@ import server/scenarios { anonymous }
 import server/two_worlds
 import ./account { joined, signed_in }
 import ./main { play }
-import ./office { open_for }
+import ./office { open_for, try_dated_calls }
 import ./people { id_of, invited }
 import ./pool { february }
 import ./donors
 import ./giving
 import ./absences
+import ./deductions
 
 // This fails if a user can see or change what's another's, or use what's only for staff. It finds
 // each export by itself.
@@ -29,10 +30,11 @@ test "only staff can tell what a member's email address is" with scenarios {
     (admin, (bo, _)) = (signed_in("admin"), invited("bo"))
     _ = worlds.secretly_either(
       owner: admin,
-      outsiders: [bo, anonymous()],
+      outsiders: [copy bo, anonymous()],
       () => admin.post_call(Server.people.invite("Ann", "ann@example.com", :employee)),
       () => admin.post_call(Server.people.invite("Ann", "amy@example.com", :employee)),
     )
+    for outsider in [copy bo, anonymous()] { try_dated_calls(outsider, "") }
   })
 }
 
@@ -59,6 +61,8 @@ fn set_up_users(name: Str) -> Customer {
   donor.send(Server.giving.offer(id, Seen.of(0), 4))
   donor.send(Server.giving.withdraw(id, Seen.of(4), 1))
   clerk.send(Server.absences.enter(id, [february(1), february(2)]))
+  _ = clerk.send(Server.deductions.report(february(1).year_month()))
+  _ = open_for(clerk, donor_id, message: "{name}'s donor is unwell too.")
   Customer {
     people: [donor, user],
     staff: [copy admin, copy clerk],  // They may see every user's data.

@@ -10,6 +10,7 @@ import ./standing { Standing }
 import ./donors
 import ./giving
 import ./absences
+import ./deductions
 
 // Olga is an officer, and has opened the appeal `id` for Rae.
 pub data Office { olga: TestClient, rae: TestClient, rae_id: Text, id: Text }
@@ -54,4 +55,10 @@ pub fn rows(tab: BrowserTab, inside: Str) -> List<Text> {
   lines = cells.chunks(width).map(row => row.filter(cell => not cell.is_blank()).join(" | "))
   if tab.count(css("{inside} tbody .avatar")) == 0 { return lines }
   lines.map(line => Text(line.cut(' ').1 else ""))
+}
+
+// The tests for leaks make every other call by themselves, but can't make up a date.
+pub fn try_dated_calls(outsider: TestClient, id: Str) {
+  _ = outsider.post_call(Server.deductions.report(february(1).year_month()))
+  _ = outsider.post_call(Server.absences.enter(id, [february(9)]))
 }

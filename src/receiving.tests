@@ -5,8 +5,8 @@ import server/two_worlds
 import ./donors
 import ./giving
 import ./main { play }
-import ./office { Office }
-import ./people { invited }
+import ./office { Office, try_dated_calls }
+import ./people { id_of, invited }
 import ./roles { Role }
 
 with scenarios
@@ -40,15 +40,21 @@ test "nothing that the recipient reads or does says who gave, even if they're an
   rae_role = each(Role.employee, Role.admin)
   two_worlds.run(play, worlds => {
     office = Office(rae_role)
-    (ann, bo) = (office.donor("ann", 0), office.donor("bo", 0))
+    (ann, bo, cy) = (office.donor("ann", 0), office.donor("bo", 0), office.donor("cy", 1))
     offer = Server.giving.offer(office.id, Seen.of(0), 3)
     _ = worlds.secretly_either(
       owner: office.olga,
-      outsiders: [copy office.rae, office.donor("cy", 1)],
+      outsiders: [copy office.rae, copy cy],
       () => ann.post_call(offer),
       () => bo.post_call(offer),
     )
     office.enter([1, 2])
+    for outsider in [copy office.rae, cy] { try_dated_calls(outsider, office.id) }
+
+    // If getting rid of a donor lowered the total, that would give them away.
+    ann_id = id_of(office.olga, "ann")
+    _ = office.rae.post_call(Server.people.set_disabled(ann_id, true))
+    _ = office.rae.post_call(Server.people.withdraw(ann_id))
   })
 }
 
@@ -59,5 +65,7 @@ test "nor can the recipient find out who was asked" {
     asking = Server.donors.ask(id, [ann_id], 5)
     _ = worlds.secretly(owner: olga, outsiders: [copy rae], () => olga.post_call(asking))
     expect rae.send(asking) fails e and e.kind is :forbidden
+    try_dated_calls(rae, id)
+    _ = rae.post_call(Server.people.withdraw(ann_id))
   })
 }
