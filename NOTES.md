@@ -26,7 +26,7 @@ The brief is silent on these. Each says what the app does today.
 | An employee | No appeal, unless it's theirs or they've been asked to give | Change their password |
 | A colleague who's been asked | Who it's for, its message, the days needed and offered in all, and their own days. Not the other donors, or the dates of absence | Offer days, and withdraw unused ones |
 | The recipient | The message, the days available, and the dates that were covered | Nothing more |
-| A personnel officer | Every appeal but their own, and the list of people | Open, edit and close appeals, set limits, enter and remove absences, and invite and disable employees |
+| A personnel officer | Every appeal but their own, and the list of people | Open, edit and close appeals, set limits, enter and remove absences, invite and disable employees, and correct anyone's name |
 | An admin | The same as an officer | The same, and give roles |
 
 ## Other rules

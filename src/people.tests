@@ -1,10 +1,12 @@
-import test_tabs { open_tab }
+import test_tabs { css }
 import server/scenarios { TestClient, anonymous, checkpoint }
 import ./account { mailed_code, signed_in }
 import ./main { play }
+import ./office { open_for, rows }
 import ./people
 import ./reset
 import ./roles { Role }
+import ./appeals
 
 // Returns someone whom the admin has invited, and their account's id.
 pub fn invited(name: Str, role: Role = :employee) -> (TestClient, Text) {
@@ -24,6 +26,7 @@ test "an admin invites someone as an officer, demotes them, and disables them"
   play(() => {
     (office, since) = (signed_in("admin").open_tab("/"), checkpoint())
     office.click("People")
+    office.click("Invite someone")
     office.type("Their name", "ann")
     office.type("Their email", "ann@example.com")
     office.type("Their role", "officer")
@@ -32,9 +35,15 @@ test "an admin invites someone as an officer, demotes them, and disables them"
 
     ann = signed_in("ann")
     expect ann.send(Server.people.list()).size == 2
-    office.click("Make ann@example.com employee")
+    office.click("Change ann@example.com")
+    office.click("Make employee")
     expect ann.send(Server.people.list()) fails e and e.kind is :forbidden
-    office.click("Disable ann@example.com")
+    office.click("Change ann@example.com")
+    office.click("Disable")
+    expect rows(office, "main") == [
+      "Admin | admin@example.com | Admin | Active",
+      "ann | ann@example.com | Employee | Disabled",
+    ]
     expect ann.send(Server.people.list()) fails e and e.kind is :signed_out
   })
 }
@@ -56,5 +65,23 @@ test "an admin can disable another, even the first, but not themselves" with sce
     ann.send(Server.people.set_disabled(id_of(ann, "admin"), true))
     expect first.send(Server.people.list()) fails e and e.kind is :signed_out
     expect ann.send(Server.people.set_disabled(ann_id, true)) fails e and e.kind is :forbidden
+  })
+}
+
+test "an appeal shows a corrected name, even once the invitation is canceled"
+    with scenarios, test_tabs {
+  play(() => {
+    admin = signed_in("admin")
+    admin.send(Server.people.invite("Ray", "rae@example.com", :employee))
+    id = open_for(admin, id_of(admin, "rae"))
+    tab = admin.open_tab("/people")
+    tab.click("Change rae@example.com")
+    tab.click("Rename")
+    tab.type("Their name", "Rae Okafor")
+    tab.click("Save")
+    tab.click("Change rae@example.com")
+    tab.click("Cancel invitation")
+    expect tab.texts(css("tbody .name")) == ["Admin"]
+    expect admin.send(Server.appeals.one(id)).recipient == "Rae Okafor"
   })
 }

@@ -1,76 +1,77 @@
-// The staff's list of accounts. For anyone else the query is refused, and they get the error page.
+// The officers' list of accounts. For anyone else the query is refused, and they get the error
+// page.
+import icons { Icon }
+import extra/data_table { DataTable, column }
+import widgets/menus { Menu, MenuItem }
 import ../../src/account
 import ../../src/people { Person }
 import ../../src/roles { Role }
-import ./layout { Field, Shell }
+import ./layout { Shell }
+import ./parts { Named }
+import ./people_forms { InviteDialog, RenameDialog, title_of }
 
 view PeopleScreen() at "/people" in Shell {
   live everyone = await Server.people.list()
   live is_admin = await Server.account.is_admin()
+  live columns = [
+    column("name", "Name"),
+    column("email", "Email"),
+    column("role", "Role"),
+    column("account", "Account", has_data: false),
+    data_table.actions_column("Change"),
+  ]
+  live table = data_table.table(@everyone, it => it.id, @columns, default_sort: "name")
+  var is_inviting = false
+  var renaming_id: Text? = none
 
   <title>"People"</title>
-  <h1>"People"</h1>
-  <ul class="list">
-    for person in @everyone { <PersonRow person={person} is_admin={@is_admin}/> }
-  </ul>
-  <h2>"Invite someone"</h2>
-  <form
-    class="card"
-    on.submit={
-      await Server.people.invite(form)
-      form.reset()
+  <header>
+    <hgroup><h1>"People"</h1><p>"Everyone who can give or receive days."</p></hgroup>
+    <button class="primary" on.click={@is_inviting = true}>
+      <Icon name={icons.user_plus}/>"Invite someone"
+    </button>
+  </header>
+  <DataTable table={@table} label="People">
+    view cell(person, field) {
+      match field {
+        "name" => <Named name={person.name}/>
+        "email" => "{person.email}"
+        "role" => "{title_of(person.role)}"
+        "account" if person.is_disabled => <span class="badge">"Disabled"</span>
+        "account" if person.is_invited => <span class="badge warning">"Invited"</span>
+        "account" => <span class="badge success">"Active"</span>
+        else => <PersonMenu
+          person={person}
+          is_admin={@is_admin}
+          on.rename={@renaming_id = person.id}
+        />
+      }
     }
-  >
-    <Field label="Their name" name="name" required autocomplete="off"/>
-    <Field label="Their email" name="email" type="email" required autocomplete="off"/>
-    <label>
-      "Their role"
-      <select name="role">
-        for role in Role.all.filter(it => @is_admin or it is :employee) key role {
-          <option value={role}>{role.name}</option>
-        }
-      </select>
-    </label>
-    if @is_admin {
-      <p class="muted">"An admin can demote or disable any other admin, including you."</p>
-    }
-    <button class="primary">"Invite"</button>
-  </form>
+  </DataTable>
+  if @is_inviting {
+    <InviteDialog is_admin={@is_admin} on.close={@is_inviting = false}/>
+  }
+  if @everyone.first_where(it => @renaming_id == it.id) is some(person) {
+    <RenameDialog person={person} on.close={@renaming_id = none}/>
+  }
 }
 
-view PersonRow(person: Person, is_admin: Bool) {
-  <li tabindex="-1">
-    <div>
-      "{person.name} ({person.email})"
-      <small>
-        {person.role.name}
-        if person.is_invited { ", invited" }
-      </small>
-    </div>
+view PersonMenu(person: Person, is_admin: Bool, on.rename) {
+  <Menu class="ghost icon small" aria-label="Change {person.email}">
+    view label() { <Icon name={icons.ellipsis}/> }
+    <MenuItem on.click={on.rename()}>"Rename"</MenuItem>
     if person.may_change {
       for role in Role.all.filter(it => is_admin and it != person.role) key role {
-        <button
-          aria-label="Make {person.email} {role.name}"
-          on.click={await Server.people.set_role(person.id, role)}
-        >
+        <MenuItem on.click={await Server.people.set_role(person.id, role)}>
           "Make {role.name}"
-        </button>
+        </MenuItem>
       }
-      verb = if person.is_disabled { "Enable" } else { "Disable" }
-      <button
-        aria-label="{verb} {person.email}"
-        on.click={await Server.people.set_disabled(person.id, not person.is_disabled)}
-      >
-        {verb}
-      </button>
+      <MenuItem on.click={await Server.people.set_disabled(person.id, not person.is_disabled)}>
+        if person.is_disabled { "Enable" } else { "Disable" }
+      </MenuItem>
       if person.is_invited {
-        <button
-          aria-label="Delete {person.email}"
-          on.click={await Server.people.withdraw(person.id)}
-        >
-          "Delete"
-        </button>
+        <MenuItem on.click={await Server.people.withdraw(person.id)}>"Cancel invitation"</MenuItem>
       }
     }
-  </li>
+  </Menu>
 }
