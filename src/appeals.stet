@@ -6,9 +6,11 @@ import server/private_rows { Private }
 import ./access { Case }
 import ./account
 import ./appeal { Appeal }
+import ./letters
 import ./people
 import ./pool { Pool }
 import ./refusals
+import ./standing { Standing }
 import ./state { State }
 
 pub type Details = appeal.Details
@@ -85,10 +87,19 @@ export mutation update(user: User, edit db: State, id: Text, change: Edit<Detail
 }
 
 // Closing is final, so it's refused if the totals have changed since the officer saw them.
-export mutation close(user: User, edit db: State, id: Text, seen: Seen<Totals>) {
+export mutation close(user: User, edit db: State, edit tx: Tx, id: Text, seen: Seen<Totals>) {
   var case = access.case(db, user, id)
   totals = Totals(case.appeal.pool)
   case.appeal.pool.close() catch refusal { fail refusals.explain(refusal) }
   seen.check_unchanged(totals)
   case.save(edit db)
+  thank_donors(edit tx, account.name_of(db, case.recipient_id), case.appeal.pool)
+}
+
+fn thank_donors(edit tx: Tx, recipient: Str, pool: Pool) {
+  for donor_id, share in pool.shares {
+    if share.offered > 0 {
+      letters.tell_closed(edit tx, donor_id, recipient, Standing(pool, donor_id))
+    }
+  }
 }

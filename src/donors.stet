@@ -5,6 +5,7 @@ import server/backend { Tx, User }
 import ../share/days { Days, SomeDays }
 import ./access
 import ./account
+import ./letters
 import ./people
 import ./refusals
 import ./standing { Standing }
@@ -45,6 +46,7 @@ export mutation ask(
     }
 
     case.appeal.pool.allow(donor_id, limit) catch refusal { fail refusals.explain(refusal) }
+    letters.tell_asked(edit tx, donor_id, limit)
   }
 
   case.save(edit db)

@@ -8,6 +8,7 @@ import ./appeals
 import ./deductions
 import ./donors
 import ./giving
+import ./letters
 import ./people
 import ./receiving
 import ./reset
@@ -34,6 +35,7 @@ pub fn add(edit router: backend.Router) {
   backend.add_sign_out(edit router, database)
   router.background(() => account_mail.send_codes(database))
   router.background(() => account_mail.send_links(database))
+  router.background(() => letters.send_all())
 }
 
 // Says who sent each request.
