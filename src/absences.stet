@@ -7,6 +7,7 @@ import ../share/days { max_days_ago }
 import ./access
 import ./account
 import ./refusals { in_words }
+import ./rules
 import ./state { State }
 
 pub data Absence { date: Date, donor: Text }
@@ -32,7 +33,9 @@ export mutation enter(user: User, now: Now, edit db: State, id: Text, dates: Lis
     }
   }
 
+  spec was = case.appeal.pool
   case.appeal.pool.cover_all(dates) catch refusal { fail refusals.explain(refusal) }
+  prove rules.is_drawn_evenly(was, case.appeal.pool)  // State.rules needs this step.
   case.save(edit db)
 }
 

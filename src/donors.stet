@@ -36,7 +36,10 @@ export mutation ask(
 ) {
   var case = access.case(db, user, id)
   if donor_ids.is_empty() { fail calls.invalid("Choose at least one colleague.") }
+  spec was = case.appeal.pool
   for donor_id in donor_ids {
+    invariant every donor: Text { case.appeal.pool.share(donor).used == was.share(donor).used }
+
     people.check_works_here(tx, donor_id)
     if donor_id == case.recipient_id { fail calls.invalid("Nobody can give to their own appeal.") }
 

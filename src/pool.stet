@@ -143,9 +143,28 @@ fn Pool.cover(edit self, date: Date) {
   @covered[date] = donor
 }
 
+// No offer has changed, and nobody who has given is over a day ahead of someone with days left.
+spec fn is_fair_draw(was: Pool, now: Pool) -> Bool {
+  same_offers = every donor: Text {
+    now.shares.get(donor)?.offered == was.shares.get(donor)?.offered
+  }
+
+  is_even = every donor, share in now.shares {
+    if share.used > was.share(donor).used {
+      every _, other in now.shares { other.unused() == 0 or share.used <= other.used + 1 }
+    }
+  }
+
+  same_offers and is_even and not was.is_closed and not now.is_closed
+}
+
 // An absence is covered whole or not at all, and its earliest day is drawn first.
 pub fn Pool.cover_all(edit self, dates: [Date]) {
-  claim if fails { identical(self, old self) }
+  claim if fails {
+    identical(self, old self)
+  } else {
+    is_fair_draw(old self, self) and @covered.size == old @covered.size + dates.size
+  }
 
   if @is_closed { fail Refusal.closed }
   if dates.first_where(date => @covered.has(date)) is some(date) {
@@ -154,7 +173,12 @@ pub fn Pool.cover_all(edit self, dates: [Date]) {
 
   if dates.size > @available() { fail Refusal.too_few(@available()) }
   var drawn = copy self
-  for date in dates.sorted() { drawn.cover(date) }
+  for done, date in dates.sorted() {
+    invariant is_fair_draw(self, drawn) and drawn.covered.size == @covered.size + done
+
+    drawn.cover(date)
+  }
+
   self = drawn
 }
 

@@ -33,10 +33,12 @@ pub fn only_own_offer_changes(was: Pool, now: Pool, user_id: Str) -> Bool {
   }
 
   nobody_is_added = every donor, _ in now.shares { was.shares.has(donor) }
+  absences_stay = now.covered.size == was.covered.size
+    and every date, donor in was.covered { now.covered.get(date) == donor }
   others_stay
     and nobody_is_added
     and now.shares.get(user_id)?.allowed == own.allowed
-    and now.covered == was.covered
+    and absences_stay
     and now.is_closed == was.is_closed
 }
 

@@ -7,6 +7,7 @@ pub data Standing { allowed: Days, offered: Days, used: Days, remaining: Days, r
 pub fn Standing.new(pool: Pool, donor: Str) -> Standing {
   // No day that a donor offered goes missing, and none is taken without an absence to show for it.
   claim result.used + result.remaining + result.released == result.offered
+  claim if pool.is_closed { result.remaining == 0 } else { result.released == 0 }
   claim result.offered <= result.allowed
   claim result.used == pool.covered.values().count(it => it == donor)
 

@@ -21,7 +21,8 @@ pub view AskDialog(summary: Summary, donors: List<Donor>, on.close) {
   <dialog.Dialog aria-label="Ask colleagues to give" on.close={on.close()}>
     <form
       on.submit={
-        await Server.donors.ask(summary.id, @chosen.map(it => it.value), form)
+        // allow(unchecked-edit): this only adds donors, and the server refuses any who are there.
+        await Server.donors.ask(summary.id, form)
         on.close()
       }
     >
@@ -33,6 +34,7 @@ pub view AskDialog(summary: Summary, donors: List<Donor>, on.close) {
         </button>
         <MultiSelect
           id="colleagues"
+          name="donor_ids"
           placeholder="Type a name"
           autofocus
           chosen={@chosen}
