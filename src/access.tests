@@ -1,16 +1,17 @@
-import calls { Seen }
+import calls { Edit, Seen }
 import server/access_test { Customer }
 import server/scenarios { anonymous }
 import server/two_worlds
 import ./account { joined, signed_in }
 import ./main { play }
-import ./office { open_for, try_dated_calls }
+import ./office { Office, open_for, try_dated_calls }
 import ./people { id_of, invited }
 import ./pool { february }
 import ./donors
 import ./giving
-import ./absences
+import ./absences { Absence }
 import ./deductions
+import ./appeals
 
 // This fails if a user can see or change what's another's, or use what's only for staff. It finds
 // each export by itself.
@@ -38,6 +39,30 @@ test "only staff can tell what a member's email address is" with scenarios {
   })
 }
 
+test "a donor, the recipient and an officer who has left are refused all of an officer's calls"
+    with scenarios {
+  play(() => {
+    (office, (leaver, leaver_id)) = (Office(rae_role: :officer), invited("lee", :officer))
+    (id, ann, ann_id) = (office.id, office.donor("ann", 3), id_of(office.olga, "ann"))
+    office.enter([1])
+    signed_in("admin").send(Server.people.set_disabled(leaver_id, true))
+
+    absence = Seen.of(Absence { date: february(1), donor: "ann" })
+    for (caller, status) in [(ann, 403), (copy office.rae, 403), (leaver, 401)] {
+      replies = [
+        caller.post_call(Server.donors.list(id)),
+        caller.post_call(Server.donors.ask(id, [id_of(office.olga, "olga")], 1)),
+        caller.post_call(Server.donors.set_limit(id, ann_id, Edit.of(10, 20))),
+        caller.post_call(Server.absences.list(id)),
+        caller.post_call(Server.absences.enter(id, [february(2)])),
+        caller.post_call(Server.absences.remove(id, absence)),
+        caller.post_call(Server.appeals.close(id, Seen.of(office.totals()))),
+      ]
+      expect replies.all(reply => reply.status() == status)
+    }
+  })
+}
+
 const only_for_officers = """
   /_calls/absences/* /_calls/appeals/* /_calls/deductions/* /_calls/donors/* /_calls/people/*
   """
@@ -56,13 +81,13 @@ fn set_up_users(name: Str) -> Customer {
   ((clerk, _), (leaver, leaver_id)) =
     (invited("clerk-{name}", :officer), invited("left-{name}", :officer))
   (donor, donor_id) = invited("donor-{name}")
+  _ = open_for(clerk, donor_id, message: "{name}'s donor is unwell too.")
   id = open_for(clerk, id_of(admin, name), message: "{name} is unwell.")
   clerk.send(Server.donors.ask(id, [leaver_id, donor_id], 5))
   donor.send(Server.giving.offer(id, Seen.of(0), 4))
   donor.send(Server.giving.withdraw(id, Seen.of(4), 1))
   clerk.send(Server.absences.enter(id, [february(1), february(2)]))
   _ = clerk.send(Server.deductions.report(february(1).year_month()))
-  _ = open_for(clerk, donor_id, message: "{name}'s donor is unwell too.")
   Customer {
     people: [donor, user],
     staff: [copy admin, copy clerk],  // They may see every user's data.
