@@ -11,6 +11,8 @@
 .person { display: inline-flex; align-items: center; gap: .6rem; color: inherit; text-decoration: none }
 .message { max-width: 44rem; padding-inline-start: 1rem; border-inline-start: 3px solid var(--border); font: italic 1.1rem / 1.5 var(--font-heading); white-space: pre-line; overflow-wrap: anywhere }
 .problem { display: grid; gap: 1rem; padding: 20vh 1.5rem; text-align: center }
+.short-form { max-width: 28rem }
+label input[role=combobox] { width: 100% }
 .picker { display: grid; grid-template-columns: 1fr auto; gap: .4rem }
 .picker .multi-select { grid-column: 1 / -1; max-height: 12rem; overflow-y: auto }
 
@@ -25,7 +27,7 @@ td .day-marks { width: 16rem }
 
 /* The calendar */
 .beside { display: grid; grid-template-columns: repeat(auto-fit, minmax(min(100%, 24rem), 1fr)); align-items: start; gap: 1.5rem 2.5rem }
-.month-stepper { min-width: 14rem }
+.month-stepper { min-width: 14.5rem; padding-inline-start: .5rem }
 .month { display: grid; grid-template-columns: repeat(7, 1fr); gap: 4px; margin-top: .5rem; text-align: center }
 .month > small { color: var(--muted-foreground) }
 .month .day { display: grid; place-items: center; height: 2.5rem; border-radius: 8px; font-variant-numeric: tabular-nums }
@@ -42,6 +44,7 @@ td .day-marks { width: 16rem }
 .halves > :last-child { background: var(--muted) }
 .halves h3 { font: 600 1.5rem / 1.2 var(--font-heading) }
 .halves .avatar { font-family: var(--font-sans) }
+.aside svg { flex: none }
 .aside { display: flex; align-items: center; gap: .5rem; color: var(--muted-foreground); font-size: .9em }
 .halves .day-marks { font-size: 1.6rem }
 .available { font-size: 1.15rem }
@@ -66,6 +69,7 @@ td .day-marks { width: 16rem }
 .entrance { display: grid; grid-template-columns: 1fr 1fr; min-height: 100dvh }
 .entrance > aside { display: grid; align-content: center; gap: 1.25rem; padding: clamp(1.5rem, 6vw, 6rem); background: #7c2f1c; color: #ffeee6; font-size: 1.1rem }
 .entrance > main { place-self: center; width: min(100%, 27rem); padding: 1.5rem }
+.entrance > aside > p { margin: 0 }
 .wordmark { display: flex; align-items: center; gap: .5rem; font-weight: 600 }
 .motto { font: clamp(1.6rem, 3.4vw, 3rem) / 1.15 var(--font-heading) }
 @media (width < 48rem) {

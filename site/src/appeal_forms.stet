@@ -70,7 +70,8 @@ view DetailsFields(edit details: Draft<Details>) {
   <Field label="Days needed, roughly" type="number" value={edit @details.days_needed} required/>
   <div>
     <label>
-      "Message to colleagues" <textarea rows="3" value={edit @details.message}></textarea>
+      "Message to colleagues"
+      <textarea rows="3" data-never-store="" value={edit @details.message}></textarea>
     </label>
     <small class="muted">
       "Everyone you ask will read this, so say only what the employee agrees to share."

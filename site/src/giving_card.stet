@@ -30,7 +30,8 @@ pub view GivingCard(request: Request) {
         </label>
       }
       <p class="aside">
-        <Icon name={icons.eye_off}/>"{request.recipient} is never shown who gave."
+        <Icon name={icons.eye_off}/>
+        "Personnel can see who gave, but {request.recipient} is never shown."
       </p>
     </div>
     <div class="stack">

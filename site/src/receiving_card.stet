@@ -29,11 +29,16 @@ pub view ReceivingCard(appeal: RecipientView) {
   </article>
 }
 
+// More marks than this would fill the screen, and say no more than the number does.
+const max_marks = 100
+
 view Available(appeal: RecipientView) {
   <p class="available"><strong>{in_days(appeal.available)}</strong>" available to you"</p>
-  <span class="day-marks" aria-hidden="true">
-    for i in 0..appeal.available key i { <i class="mark remaining"></i> }
-  </span>
+  if appeal.available <= max_marks {
+    <span class="day-marks" aria-hidden="true">
+      for i in 0..appeal.available key i { <i class="mark remaining"></i> }
+    </span>
+  }
   <p class="muted">"Colleagues can add days or withdraw unused ones, so this may change."</p>
   if not appeal.message.is_blank() {
     <h4>"What colleagues were told"</h4>
