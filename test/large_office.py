@@ -1,0 +1,49 @@
+#!/usr/bin/env python3
+"""Runs the built server with 1,000 colleagues in one appeal, and a year of absence entered at once."""
+import contextlib, datetime, json, os, subprocess, tempfile, time, urllib.error, urllib.request, uuid
+
+site = os.environ["URL"].rstrip("/")
+browser = urllib.request.build_opener(urllib.request.ProxyHandler({}), urllib.request.HTTPCookieProcessor())
+
+
+def call(export, **arguments):
+    headers = {"content-type": "application/json", "origin": site, "idempotency-key": str(uuid.uuid4())}
+    request = urllib.request.Request(f"{site}/_calls/{export}", json.dumps(arguments).encode(), headers)
+    try:
+        return json.load(browser.open(request, timeout=30))
+    except urllib.error.HTTPError as refusal:
+        raise SystemExit(f"{export}: {refusal.code} {refusal.read().decode()}")
+
+
+@contextlib.contextmanager
+def serving(data):
+    settings = dict(os.environ, DATA=data, SMTP="log",
+                    ADMIN_EMAIL="admin@example.com", ADMIN_PASSWORD="a-long-password")
+    server = subprocess.Popen([os.environ["PROGRAM"]], env=settings, stderr=subprocess.DEVNULL)
+    try:
+        for _ in range(300):
+            with contextlib.suppress(OSError):
+                browser.open(f"{site}/healthz", timeout=5)
+                break
+            time.sleep(0.1)
+        call("account/sign_in", email="admin@example.com", password="a-long-password")
+        yield
+    finally:
+        server.terminate()
+        server.wait()
+
+
+with tempfile.TemporaryDirectory() as data:
+    with serving(data):
+        for number in range(1000):
+            call("people/invite", name=f"Colleague {number}", email=f"c{number}@example.com", role="employee")
+        ids = {person["name"]: person["id"] for person in call("people/list")}
+        appeal = call("appeals/open", recipient_id=ids.pop("Colleague 0"), details={"days_needed": 365, "message": ""})
+        call("donors/ask", id=appeal, donor_ids=list(ids.values()), limit=365)
+        call("giving/offer", id=appeal, offered=0, count=365)
+        year = [str(datetime.date.today() - datetime.timedelta(days)) for days in range(365)]
+        call("absences/enter", id=appeal, dates=year)
+
+    with serving(data):
+        assert len(call("donors/list", id=appeal)) == 1000
+        assert call("appeals/one", id=appeal)["totals"] == {"offered": 365, "used": 365, "available": 0, "released": 0}
