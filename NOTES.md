@@ -8,6 +8,7 @@ The brief is silent on these. Each says what the app does today.
 - **Is a colleague's limit for one appeal or for all?** For one. The app doesn't know anyone's vacation balance, so the officer has to allow for what they've offered elsewhere, which the Deductions screen shows.
 - **What if an absence is longer than the days available?** None of it is entered, and the officer is told how many days can be covered.
 - **What if an absence was entered by mistake?** The officer removes it, even after the appeal has closed, and the day goes back to the donor who gave it. The other days aren't drawn again, so the donors can be uneven until later absences level them.
+- **May an officer give?** Yes, to anyone else's appeal, and they may record their own limit.
 - **May donors see the total?** They see how many days have been offered in all, so that they can tell whether more are needed.
 
 ## Rules that must always hold
