@@ -145,7 +145,9 @@ test "an officer picks days, and each figure follows the draw, a removal and clo
     expect tab.texts(css(".stats dd")) == ["12", "11", "3", "8"]
     expect rows(tab, "#donors")
       == ["ann | 10 | 7 | 2 | 5", "bo | 10 | 1 | 0 | 1", "cy | 10 | 3 | 1 | 2"]
-    expect ann.open_tab("/").texts(css(".key dt, .key dd")) == ["Used", "2", "Released to you", "5"]
+    own = ann.open_tab("/")
+    expect own.texts(css(".key dt, .key dd")) == ["Used", "2", "Released to you", "5"]
+    expect own.count(css(".day-marks .used")) == 2 and own.count(css(".day-marks .released")) == 5
   })
 }
 

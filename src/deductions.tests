@@ -40,6 +40,10 @@ test "deductions add up across appeals, by month, on the screen and in the file"
     expect file.name == "deductions-2027-02.csv"
     expect file.text().replace("\"", "").lines()[1..]
       == ["ann,ann@example.com,3", "bo,bo@example.com,1"]
+
+    for _ in 0..12 { tab.click("Next month") }
+    expect tab.is_visible("February 2028")
+      and rows(tab, "main")[0] == "ann | ann@example.com | 0 | 4 | 3"
   })
 }
 

@@ -80,6 +80,8 @@ test "a colleague offers days, is stopped at their limit, and withdraws some" wi
     tab.click("Withdraw from rae")
     expect tab.is_visible("You offered 6 days of the 10 allowed")
     expect tab.is_visible("Colleagues have offered 8 of about 12 days needed")
+    expect tab.attribute(css("progress"), "value") == "8"
+      and tab.attribute(css("progress"), "max") == "12"
     expect tab.texts(css("dd")) == ["0", "6", "4"]
     expect tab.count(css(".day-marks .remaining")) == 6 and tab.count(css(".day-marks .spare")) == 4
   })
