@@ -27,7 +27,7 @@ These are proved of the functions that decide. That the queries and mutations ca
 - Each day comes from a donor who has given the fewest and still has some on offer.
 - An offer is accepted exactly when the appeal is open and it's within the limit, and a withdrawal exactly when it's open and those days are unused. Neither touches another donor's days.
 - Closing releases to each donor just what they had remaining, and a donor's days used, remaining and released add up to their offer.
-- A recipient's view is the same whoever gave, and they can't read their appeal as an officer or a donor.
+- For the same total and dates, a recipient's view is the same whoever gave, and they can't read their appeal as an officer or a donor.
 
 That days used never exceed days offered, nor an offer its limit, is part of the saved type, so no row can break it.
 
