@@ -56,6 +56,12 @@ spec fn only_changes(was: Pool, now: Pool, donor: Str) -> Bool {
   }
 }
 
+spec fn only_changes_date(was: Pool, now: Pool, date: Date) -> Bool {
+  every other: Date {
+    other == date or now.covered.get(other) == was.covered.get(other)
+  }
+}
+
 // A lower limit cuts the offer to match, and a higher one never raises it.
 pub fn Pool.allow(edit self, donor: Str, limit: Days) {
   spec was = old @share(donor)
@@ -131,8 +137,11 @@ fn Pool.cover(edit self, date: Date) {
     next is some(donor)
       and @covered.get(date) == donor
       and only_changes(old self, self, donor)
+      and only_changes_date(old self, self, date)
       and @share(donor).used == (old self).share(donor).used + 1
       and @share(donor).offered == (old self).share(donor).offered
+      and @share(donor).allowed == (old self).share(donor).allowed
+      and @available() == old @available() - 1
   }
 
   if @is_closed { fail Refusal.closed }
@@ -160,11 +169,27 @@ spec fn is_fair_draw(was: Pool, now: Pool) -> Bool {
 
 // An absence is covered whole or not at all, and its earliest day is drawn first.
 pub fn Pool.cover_all(edit self, dates: [Date]) {
+  spec are_new = dates.all_distinct(date => date)
+    and every date in dates { not (old @covered).has(date) }
+  claim succeeds == (not old @is_closed and are_new and dates.size <= old @available())
   claim if fails {
     identical(self, old self)
   } else {
     is_fair_draw(old self, self) and @covered.size == old @covered.size + dates.size
   }
+
+  // The dates that were entered are added, and no others, and each takes one day.
+  claim if succeeds {
+    every date: Date {
+      @covered.has(date) == ((old @covered).has(date) or dates.has(date))
+    }
+  }
+
+  claim if succeeds { @available() == old @available() - dates.size }
+
+  // Earlier absences keep their donors, and nobody's limit changes.
+  claim every date, donor in old @covered { @covered.get(date) == donor }
+  claim every donor: Text { @share(donor).allowed == (old self).share(donor).allowed }
 
   if @is_closed { fail Refusal.closed }
   if dates.first_where(date => @covered.has(date)) is some(date) {
@@ -173,8 +198,17 @@ pub fn Pool.cover_all(edit self, dates: [Date]) {
 
   if dates.size > @available() { fail Refusal.too_few(@available()) }
   var drawn = copy self
-  for done, date in dates.sorted() {
+  in_order = dates.sorted()
+  for done, date in in_order {
     invariant is_fair_draw(self, drawn) and drawn.covered.size == @covered.size + done
+    invariant drawn.available() == @available() - done
+    invariant in_order[..done].all_distinct(day => day)
+    invariant every day: Date {
+      drawn.covered.has(day) == (@covered.has(day) or in_order[..done].has(day))
+    }
+
+    invariant every day, donor in @covered { drawn.covered.get(day) == donor }
+    invariant every donor: Text { drawn.share(donor).allowed == @share(donor).allowed }
 
     drawn.cover(date)
   }
@@ -185,10 +219,13 @@ pub fn Pool.cover_all(edit self, dates: [Date]) {
 // Undoes an absence that was entered by mistake. The day goes back to the donor who gave it.
 pub fn Pool.uncover(edit self, date: Date) {
   claim succeeds == (old @covered).has(date)
+  claim if fails { identical(self, old self) }
+  claim not @covered.has(date) and only_changes_date(old self, self, date)
   claim if (old @covered).get(date) is some(donor) {
     only_changes(old self, self, donor)
       and @share(donor).used == (old self).share(donor).used - 1
       and @share(donor).offered == (old self).share(donor).offered
+      and @share(donor).allowed == (old self).share(donor).allowed
   }
 
   donor = @covered.get(date) else fail Refusal.not_covered
@@ -199,6 +236,9 @@ pub fn Pool.uncover(edit self, date: Date) {
 
 pub fn Pool.close(edit self) {
   claim fails == old @is_closed
+
+  // Every offer, day used and date covered stays as it was.
+  claim @is_closed and identical(@shares, old @shares) and identical(@covered, old @covered)
   claim if succeeds {
     every donor: Text {
       @released(donor) == (old self).remaining(donor) and @remaining(donor) == 0
