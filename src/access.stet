@@ -9,8 +9,13 @@ import ./appeal { Appeal, Details }
 import ./pool { Pool }
 import ./refusals
 import ./roles { Role }
-import ./standing { Standing }
+import ./standing { Standing, standings }
 import ./state { State }
+
+// What's in a row, whoever is asking. Only a claim can call this.
+pub spec fn saved_pool(stored: Private<Appeal>) -> Pool {
+  stored.read(private_rows.read_as(stored.owner))?.pool else Pool()
+}
 
 // ## Officers
 
@@ -66,7 +71,14 @@ pub fn Case.save(self, edit db: State) { db.appeals.put(@id, Private(@recipient_
 pub data DonorView { details: Details, is_closed: Bool, offered_in_all: Int, days: Standing }
 
 pub fn as_donor(user: User, stored: Private<Appeal>) -> DonorView? {
+  spec saved = saved_pool(stored)
   claim if result is some(shown) { shown.days.allowed > 0 and user.id != stored.owner }
+  claim (result is not none) == (user.id != stored.owner and saved.share(user.id).allowed > 0)
+  claim if result is some(shown) {
+    shown.days == Standing(saved, user.id)
+      and shown.offered_in_all == standings(saved).sum(days => Int(days.offered))
+      and shown.is_closed == saved.is_closed
+  }
 
   if stored.owner == user.id { return none }
   Appeal { details, pool, .. } = try stored.read(private_rows.read_as(stored.owner))
@@ -104,7 +116,13 @@ pub fn change_offer(edit db: State, user: User, id: Str, change: OfferChange) ->
 pub data RecipientView { message: Text, is_closed: Bool, available: Int, covered: List<Date> }
 
 pub fn as_recipient(user: User, stored: Private<Appeal>) -> RecipientView? {
+  spec saved = saved_pool(stored)
   claim (result is not none) == (user.id == stored.owner)
+  claim if result is some(shown) {
+    shown.available == standings(saved).sum(days => Int(days.remaining))
+      and is_permutation(shown.covered, saved.covered.keys())
+      and shown.is_closed == saved.is_closed
+  }
 
   Appeal { details, pool, .. } = try stored.read(private_rows.read_as(user.id))
   RecipientView {

@@ -8,9 +8,9 @@ import ./account
 import ./appeal { Appeal }
 import ./letters
 import ./people
-import ./pool { Pool }
+import ./pool { Pool, used_adds_up }
 import ./refusals
-import ./standing { Standing }
+import ./standing { Standing, standings }
 import ./state { State }
 
 pub type Details = appeal.Details
@@ -31,6 +31,15 @@ pub data Summary {
 pub Summary is fields.Fields
 
 fn Totals.new(pool: Pool) -> Totals {
+  claim result.offered == standings(pool).sum(days => Int(days.offered))
+  claim result.used == standings(pool).sum(days => Int(days.used))
+  claim result.available == standings(pool).sum(days => Int(days.remaining))
+  claim result.released == standings(pool).sum(days => Int(days.released))
+
+  // No day is lost, or counted twice.
+  claim result.used + result.available + result.released == result.offered
+
+  proof used_adds_up(pool)
   Totals {
     offered: pool.offered(),
     used: pool.covered.size,

@@ -44,9 +44,15 @@ pub fn Pool.released(self, donor: Str) -> Days {
   if @is_closed { @share(donor).unused() } else { 0 }
 }
 
-pub fn Pool.offered(self) -> Int { @shares.values().sum(share => Int(share.offered)) }
+pub fn Pool.offered(self) -> Int {
+  claim result == @shares.keys().sum(donor => Int(@share(donor).offered))
+
+  @shares.values().sum(share => Int(share.offered))
+}
 
 pub fn Pool.available(self) -> Int {
+  claim result == @shares.keys().sum(donor => Int(@remaining(donor)))
+
   if @is_closed { 0 } else { @shares.values().sum(share => Int(share.unused())) }
 }
 
@@ -247,4 +253,23 @@ pub fn Pool.close(edit self) {
 
   if @is_closed { fail Refusal.closed }
   @is_closed = true
+}
+
+// The days that the donors have used add up to the absences that were covered.
+pub proof fn used_adds_up(pool: Pool) {
+  claim pool.shares.keys().sum(donor => Int(pool.share(donor).used)) == pool.covered.size
+
+  spec donors = pool.shares.keys()
+  spec givers = pool.covered.values()
+  counts_add_up(donors, givers)
+  prove every giver in givers { donors.has(giver) }
+  prove givers.count(it => donors.has(it)) == givers.size
+  sum_same(donors, donor => Int(pool.share(donor).used), donor => givers.count(it => it == donor))
+}
+
+proof fn counts_add_up(donors: [Text], givers: [Text]) {
+  require donors.all_distinct(donor => donor)
+  claim donors.sum(donor => givers.count(it => it == donor)) == givers.count(it => donors.has(it))
+
+  if donors.size > 0 { counts_add_up(donors[..donors.size - 1], givers) }
 }
