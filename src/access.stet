@@ -42,8 +42,28 @@ pub fn check_may_open(user: User, recipient_id: Str) {
 // An appeal that an officer may run.
 pub data Case { id: Text, recipient_id: Text, appeal: Appeal }
 
+pub spec fn Case.is_saved_in(self, db: State) -> Bool {
+  identical(db.appeals.row(@id), some(Private(@recipient_id, @appeal)))
+}
+
 // The newest comes first.
 pub fn cases(db: State, user: User) -> List<Case> {
+  claim succeeds == (user.role >= Role.officer.rank())
+
+  // It has every appeal but their own, once each.
+  claim if succeeds {
+    every found in result { found.is_saved_in(db) and found.recipient_id != user.id }
+  }
+
+  claim if succeeds { result.all_distinct(found => found.id) }
+  claim if succeeds {
+    every id: Text {
+      if db.appeals.row(id) is some(stored) and stored.owner != user.id {
+        any found in result { found.id == id }
+      }
+    }
+  }
+
   check_officer(user)
   var found = List<Case>()
   for row in db.appeals.all().reversed() {

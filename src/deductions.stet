@@ -1,7 +1,7 @@
 // The days to take off each donor's vacation balance, for payroll.
 import time { YearMonth }
 import server/backend { User }
-import ./access
+import ./access { Case }
 import ./account
 import ./state { State }
 
@@ -16,11 +16,56 @@ pub data Deduction {
 // An officer's own appeals are left out, since the figures would show them who gave.
 pub data Report { rows: List<Deduction>, omits_own: Bool }
 
+spec data Figures { in_month: Int, in_all: Int, on_offer: Int }
+
+// What payroll should be told of a donor, counted from the absences themselves.
+spec fn due(cases: [Case], donor: Text, month: YearMonth) -> Figures {
+  Figures {
+    in_month: cases.sum(case => {
+      case.appeal.pool.covered.count((date, giver) => giver == donor and date.year_month() == month)
+    }),
+    in_all: cases.sum(case => case.appeal.pool.covered.values().count(giver => giver == donor)),
+    on_offer: cases.sum(case => Int(case.appeal.pool.remaining(donor))),
+  }
+}
+
+spec fn figures(row: Deduction?) -> Figures {
+  Figures {
+    in_month: row?.in_month else 0,
+    in_all: row?.in_all else 0,
+    on_offer: row?.on_offer else 0,
+  }
+}
+
 export query report(user: User, db: State, month: YearMonth) -> Report {
+  claim if access.cases(db, user) returns all {
+    succeeds and every row in result.rows { figures(row) == due(all, row.donor_id, month) }
+  }
+
+  // Nobody is charged twice, and nobody is left out.
+  claim if succeeds { result.rows.all_distinct(row => row.donor_id) }
+  claim if succeeds and access.cases(db, user) returns all {
+    every donor: Text {
+      due(all, donor, month) == figures(none) or any row in result.rows { row.donor_id == donor }
+    }
+  }
+
   var by_donor = Map<Text, Deduction>()
-  for case in access.cases(db, user) {
+  cases = access.cases(db, user)
+  for done, case in cases {
+    invariant every donor, row in by_donor { row.donor_id == donor }
+    invariant every donor: Text {
+      figures(by_donor.get(donor)) == due(cases[..done], donor, month)
+    }
+
     pool = case.appeal.pool
     for donor_id, share in pool.shares {
+      invariant every donor, row in by_donor { row.donor_id == donor }
+      invariant every donor: Text {
+        figures(by_donor.get(donor))
+          == due(cases[..if _rest.has(donor) { done } else { done + 1 }], donor, month)
+      }
+
       edit row = by_donor.get_or_insert(donor_id, Deduction {
         donor_id,
         name: account.name_of(db, donor_id),
