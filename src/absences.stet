@@ -4,7 +4,7 @@ import fields
 import time { Date }
 import server/backend { Now, User }
 import ../share/days { max_days_ago }
-import ./access
+import ./access { pool_at }
 import ./account
 import ./refusals { in_words }
 import ./rules
@@ -22,6 +22,21 @@ export query list(user: User, db: State, id: Text) -> List<Absence> {
 }
 
 export mutation enter(user: User, now: Now, edit db: State, id: Text, dates: List<Date>) {
+  spec was = pool_at(old db, id)
+  claim if succeeds {
+    every date: Date {
+      pool_at(db, id).covered.has(date) == (was.covered.has(date) or dates.has(date))
+    }
+  }
+
+  claim every date, donor in was.covered { pool_at(db, id).covered.get(date) == donor }
+  claim rules.is_drawn_evenly(was, pool_at(db, id))
+  claim every donor: Text {
+    pool_at(db, id).share(donor).offered == was.share(donor).offered
+  }
+
+  claim db.appeals.differs_only_at(old db.appeals, id)
+
   var case = access.case(db, user, id)
   if dates.is_empty() { fail calls.invalid("Pick the days that they were away.") }
   for date in dates {
@@ -33,9 +48,7 @@ export mutation enter(user: User, now: Now, edit db: State, id: Text, dates: Lis
     }
   }
 
-  spec was = case.appeal.pool
   case.appeal.pool.cover_all(dates) catch refusal { fail refusals.explain(refusal) }
-  prove rules.is_drawn_evenly(was, case.appeal.pool)  // State.rules needs this step.
   case.save(edit db)
 }
 
@@ -51,6 +64,15 @@ fn check_has_happened(date: Date, now: Moment) {
 
 // This works after closing too, so that a mistake never costs a donor a day.
 export mutation remove(user: User, edit db: State, id: Text, seen: Seen<Absence>) {
+  spec before = pool_at(old db, id).covered
+  claim db.appeals.differs_only_at(old db.appeals, id)
+  claim if succeeds {
+    every day: Date {
+      pool_at(db, id).covered.get(day)
+        == if day == seen.value.date { none } else { before.get(day) }
+    }
+  }
+
   var case = access.case(db, user, id)
   date = seen.value.date
   donor_id = case.appeal.pool.covered.get(date) else fail refusals.explain(:not_covered)

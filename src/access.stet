@@ -17,6 +17,11 @@ pub spec fn saved_pool(stored: Private<Appeal>) -> Pool {
   stored.read(private_rows.read_as(stored.owner))?.pool else Pool()
 }
 
+pub spec fn pool_at(db: State, id: Text) -> Pool {
+  stored = db.appeals.row(id) else return Pool()
+  saved_pool(stored)
+}
+
 // ## Officers
 
 pub fn check_officer(user: User) {
@@ -44,6 +49,10 @@ pub data Case { id: Text, recipient_id: Text, appeal: Appeal }
 
 pub spec fn Case.is_saved_in(self, db: State) -> Bool {
   identical(db.appeals.row(@id), some(Private(@recipient_id, @appeal)))
+}
+
+pub spec fn may_run(db: State, user: User, id: Text) -> Bool {
+  user.role >= Role.officer.rank() and db.appeals.row(id) is some(row) and row.owner != user.id
 }
 
 // The newest comes first.
@@ -76,6 +85,9 @@ pub fn cases(db: State, user: User) -> List<Case> {
 }
 
 pub fn case(db: State, user: User, id: Str) -> Case {
+  claim succeeds == may_run(db, user, id)
+  claim if succeeds { result.id == id and result.is_saved_in(db) }
+
   check_officer(user)
   stored = db.appeals.get(id) else fail calls.not_found("There's no such appeal.")
   appeal = as_officer(user, stored)

@@ -3,10 +3,11 @@ import calls { Edit }
 import fields
 import server/backend { Tx, User }
 import ../share/days { Days, SomeDays }
-import ./access
+import ./access { pool_at }
 import ./account
 import ./letters
 import ./people
+import ./pool { only_changes }
 import ./refusals
 import ./standing { Standing }
 import ./state { State }
@@ -62,6 +63,15 @@ export mutation set_limit(
   donor_id: Text,
   change: Edit<Days>,
 ) -> Days {
+  spec was = pool_at(old db, id).share(donor_id)
+  claim if succeeds {
+    pool_at(db, id).share(donor_id).allowed == result
+      and pool_at(db, id).share(donor_id).offered == min(was.offered, result)
+  }
+
+  claim only_changes(pool_at(old db, id), pool_at(db, id), donor_id)
+  claim db.appeals.differs_only_at(old db.appeals, id)
+
   var case = access.case(db, user, id)
   saved = case.appeal.pool.shares.get(donor_id)?.allowed
     else fail calls.not_found("That colleague hasn't been asked.")

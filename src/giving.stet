@@ -2,8 +2,9 @@
 import calls { Seen }
 import server/backend { User }
 import ../share/days { SomeDays }
-import ./access { DonorView }
+import ./access { DonorView, pool_at }
 import ./account
+import ./pool { only_changes }
 import ./state { State }
 
 pub data Request { key id: Text, recipient: Text, appeal: DonorView }
@@ -23,9 +24,25 @@ export query mine(user: User, db: State) -> List<Request> {
 
 const offer_changed = "Your offer has changed since this screen showed it. Check it, and try again."
 
+// The appeal is open, it's someone else's, and the screen showed the offer as it stands.
+spec fn may_change(db: State, user: User, id: Text, offered: Seen<Int>) -> Bool {
+  not pool_at(db, id).is_closed
+    and db.appeals.row(id)?.owner != user.id
+    and offered.value == pool_at(db, id).share(user.id).offered
+}
+
 // `offered` is the offer that the screen showed. Without it, someone who had offered days on their
 // phone could offer them a second time from a tab that they'd left open.
 export mutation offer(user: User, edit db: State, id: Text, offered: Seen<Int>, count: SomeDays) {
+  spec was = pool_at(old db, id).share(user.id)
+  claim succeeds == (may_change(old db, user, id, offered) and was.offered + count <= was.allowed)
+  claim if succeeds {
+    pool_at(db, id).share(user.id).offered == was.offered + count
+  }
+
+  claim only_changes(pool_at(old db, id), pool_at(db, id), user.id)
+  claim db.appeals.differs_only_at(old db.appeals, id)
+
   before = access.change_offer(edit db, user, id, :add(count))
   offered.check_unchanged(before, message: offer_changed)
 }
@@ -37,6 +54,15 @@ export mutation withdraw(
   offered: Seen<Int>,
   count: SomeDays,
 ) {
+  spec was = pool_at(old db, id).share(user.id)
+  claim succeeds == (may_change(old db, user, id, offered) and was.used + count <= was.offered)
+  claim if succeeds {
+    pool_at(db, id).share(user.id).offered == was.offered - count
+  }
+
+  claim only_changes(pool_at(old db, id), pool_at(db, id), user.id)
+  claim db.appeals.differs_only_at(old db.appeals, id)
+
   before = access.change_offer(edit db, user, id, :withdraw(count))
   offered.check_unchanged(before, message: offer_changed)
 }

@@ -56,7 +56,7 @@ pub fn Pool.available(self) -> Int {
   if @is_closed { 0 } else { @shares.values().sum(share => Int(share.unused())) }
 }
 
-spec fn only_changes(was: Pool, now: Pool, donor: Str) -> Bool {
+pub spec fn only_changes(was: Pool, now: Pool, donor: Str) -> Bool {
   now.is_closed == was.is_closed and every other: Text {
     other == donor or now.shares.get(other) == was.shares.get(other)
   }
