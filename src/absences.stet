@@ -4,8 +4,9 @@ import fields
 import time { Date }
 import server/backend { Now, User }
 import ../share/days { max_days_ago }
-import ./access { pool_at }
+import ./access { only_changes_pool, pool_at }
 import ./account
+import ./pool { gives_back_a_day, only_changes_date }
 import ./refusals { in_words }
 import ./rules
 import ./state { State }
@@ -35,7 +36,7 @@ export mutation enter(user: User, now: Now, edit db: State, id: Text, dates: Lis
     pool_at(db, id).share(donor).offered == was.share(donor).offered
   }
 
-  claim db.appeals.differs_only_at(old db.appeals, id)
+  claim only_changes_pool(old db, db, id) and pool_at(db, id).is_closed == was.is_closed
 
   var case = access.case(db, user, id)
   if dates.is_empty() { fail calls.invalid("Pick the days that they were away.") }
@@ -64,14 +65,15 @@ fn check_has_happened(date: Date, now: Moment) {
 
 // This works after closing too, so that a mistake never costs a donor a day.
 export mutation remove(user: User, edit db: State, id: Text, seen: Seen<Absence>) {
-  spec before = pool_at(old db, id).covered
-  claim db.appeals.differs_only_at(old db.appeals, id)
+  spec was = pool_at(old db, id)
   claim if succeeds {
-    every day: Date {
-      pool_at(db, id).covered.get(day)
-        == if day == seen.value.date { none } else { before.get(day) }
-    }
+    was.covered.get(seen.value.date) is some(donor)
+      and not pool_at(db, id).covered.has(seen.value.date)
+      and only_changes_date(was, pool_at(db, id), seen.value.date)
+      and gives_back_a_day(was, pool_at(db, id), donor)
   }
+
+  claim only_changes_pool(old db, db, id)
 
   var case = access.case(db, user, id)
   date = seen.value.date

@@ -9,17 +9,25 @@ import ./appeal { Appeal, Details }
 import ./pool { Pool }
 import ./refusals
 import ./roles { Role }
+import ./rules
 import ./standing { Standing, standings }
 import ./state { State }
 
 // What's in a row, whoever is asking. Only a claim can call this.
-pub spec fn saved_pool(stored: Private<Appeal>) -> Pool {
+spec fn saved_pool(stored: Private<Appeal>) -> Pool {
   stored.read(private_rows.read_as(stored.owner))?.pool else Pool()
 }
 
 pub spec fn pool_at(db: State, id: Text) -> Pool {
   stored = db.appeals.row(id) else return Pool()
   saved_pool(stored)
+}
+
+// This appeal keeps its recipient and its details, and no other appeal changes at all.
+pub spec fn only_changes_pool(was: State, now: State, id: Text) -> Bool {
+  now.appeals.differs_only_at(was.appeals, id)
+    and now.appeals.row(id)?.owner == was.appeals.row(id)?.owner
+    and rules.details_stay(was.appeals.row(id), now.appeals.row(id))
 }
 
 // ## Officers

@@ -3,7 +3,7 @@ import calls { Edit, Seen }
 import fields
 import server/backend { Tx, User }
 import server/private_rows { Private }
-import ./access { Case, pool_at }
+import ./access { Case, only_changes_pool, pool_at }
 import ./account
 import ./appeal { Appeal }
 import ./letters
@@ -97,12 +97,15 @@ export mutation update(user: User, edit db: State, id: Text, change: Edit<Detail
 
 // Closing is final, so it's refused if the totals have changed since the officer saw them.
 export mutation close(user: User, edit db: State, edit tx: Tx, id: Text, seen: Seen<Totals>) {
-  claim db.appeals.differs_only_at(old db.appeals, id)
   claim if succeeds {
     pool_at(db, id).is_closed and every donor: Text {
       pool_at(db, id).released(donor) == pool_at(old db, id).remaining(donor)
     }
   }
+
+  claim identical(pool_at(db, id).shares, pool_at(old db, id).shares)
+  claim identical(pool_at(db, id).covered, pool_at(old db, id).covered)
+  claim only_changes_pool(old db, db, id)
 
   var case = access.case(db, user, id)
   totals = Totals(case.appeal.pool)

@@ -3,7 +3,7 @@ import calls { Edit }
 import fields
 import server/backend { Tx, User }
 import ../share/days { Days, SomeDays }
-import ./access { pool_at }
+import ./access { only_changes_pool, pool_at }
 import ./account
 import ./letters
 import ./people
@@ -70,7 +70,8 @@ export mutation set_limit(
   }
 
   claim only_changes(pool_at(old db, id), pool_at(db, id), donor_id)
-  claim db.appeals.differs_only_at(old db.appeals, id)
+  claim identical(pool_at(db, id).covered, pool_at(old db, id).covered)
+  claim only_changes_pool(old db, db, id)
 
   var case = access.case(db, user, id)
   saved = case.appeal.pool.shares.get(donor_id)?.allowed

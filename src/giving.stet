@@ -2,7 +2,7 @@
 import calls { Seen }
 import server/backend { User }
 import ../share/days { SomeDays }
-import ./access { DonorView, pool_at }
+import ./access { DonorView, only_changes_pool, pool_at }
 import ./account
 import ./pool { only_changes }
 import ./state { State }
@@ -31,6 +31,14 @@ spec fn may_change(db: State, user: User, id: Text, offered: Seen<Int>) -> Bool 
     and offered.value == pool_at(db, id).share(user.id).offered
 }
 
+spec fn only_changes_offer(before: State, after: State, user: User, id: Text) -> Bool {
+  (was, now) = (pool_at(before, id), pool_at(after, id))
+  only_changes_pool(before, after, id)
+    and only_changes(was, now, user.id)
+    and now.shares.get(user.id)?.allowed == was.shares.get(user.id)?.allowed
+    and identical(now.covered, was.covered)
+}
+
 // `offered` is the offer that the screen showed. Without it, someone who had offered days on their
 // phone could offer them a second time from a tab that they'd left open.
 export mutation offer(user: User, edit db: State, id: Text, offered: Seen<Int>, count: SomeDays) {
@@ -40,8 +48,7 @@ export mutation offer(user: User, edit db: State, id: Text, offered: Seen<Int>, 
     pool_at(db, id).share(user.id).offered == was.offered + count
   }
 
-  claim only_changes(pool_at(old db, id), pool_at(db, id), user.id)
-  claim db.appeals.differs_only_at(old db.appeals, id)
+  claim only_changes_offer(old db, db, user, id)
 
   before = access.change_offer(edit db, user, id, :add(count))
   offered.check_unchanged(before, message: offer_changed)
@@ -60,8 +67,7 @@ export mutation withdraw(
     pool_at(db, id).share(user.id).offered == was.offered - count
   }
 
-  claim only_changes(pool_at(old db, id), pool_at(db, id), user.id)
-  claim db.appeals.differs_only_at(old db.appeals, id)
+  claim only_changes_offer(old db, db, user, id)
 
   before = access.change_offer(edit db, user, id, :withdraw(count))
   offered.check_unchanged(before, message: offer_changed)

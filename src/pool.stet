@@ -62,7 +62,7 @@ pub spec fn only_changes(was: Pool, now: Pool, donor: Str) -> Bool {
   }
 }
 
-spec fn only_changes_date(was: Pool, now: Pool, date: Date) -> Bool {
+pub spec fn only_changes_date(was: Pool, now: Pool, date: Date) -> Bool {
   every other: Date {
     other == date or now.covered.get(other) == was.covered.get(other)
   }
@@ -222,17 +222,20 @@ pub fn Pool.cover_all(edit self, dates: [Date]) {
   self = drawn
 }
 
+pub spec fn gives_back_a_day(was: Pool, now: Pool, donor: Str) -> Bool {
+  only_changes(was, now, donor)
+    and now.shares.get(donor) is some(share)
+    and share.used == was.share(donor).used - 1
+    and share.offered == was.share(donor).offered
+    and share.allowed == was.share(donor).allowed
+}
+
 // Undoes an absence that was entered by mistake. The day goes back to the donor who gave it.
 pub fn Pool.uncover(edit self, date: Date) {
   claim succeeds == (old @covered).has(date)
   claim if fails { identical(self, old self) }
   claim not @covered.has(date) and only_changes_date(old self, self, date)
-  claim if (old @covered).get(date) is some(donor) {
-    only_changes(old self, self, donor)
-      and @share(donor).used == (old self).share(donor).used - 1
-      and @share(donor).offered == (old self).share(donor).offered
-      and @share(donor).allowed == (old self).share(donor).allowed
-  }
+  claim if (old @covered).get(date) is some(donor) { gives_back_a_day(old self, self, donor) }
 
   donor = @covered.get(date) else fail Refusal.not_covered
   share = @share(donor)

@@ -1,7 +1,7 @@
 // What State.rules asks of an appeal that has changed. These are written apart from pool.stet, and
 // call none of its methods, so that one slip can't be in both.
 import server/private_rows { Private }
-import ./appeal { Appeal }
+import ./appeal { Appeal, Details }
 import ./pool { Pool }
 import ./state { State }
 
@@ -13,6 +13,15 @@ pub fn all_pool_changes(before: State, after: State, rule: fn(Pool, Pool) -> Boo
 fn pool_in(row: Private<Appeal>?) -> Pool {
   stored = row else return Pool()
   stored.read(private_rows.read_as(stored.owner))?.pool else panic("its owner can read it")
+}
+
+fn details_in(row: Private<Appeal>?) -> Details? {
+  stored = try row
+  stored.read(private_rows.read_as(stored.owner))?.details
+}
+
+pub fn details_stay(was: Private<Appeal>?, now: Private<Appeal>?) -> Bool {
+  details_in(was) == details_in(now)
 }
 
 pub fn recipient_is_not_added(was: Private<Appeal>?, now: Private<Appeal>?) -> Bool {
@@ -51,9 +60,20 @@ pub fn is_drawn_evenly(was: Pool, now: Pool) -> Bool {
   }
 }
 
+pub fn dates_keep_donors(was: Pool, now: Pool) -> Bool {
+  every date, donor in was.covered { not now.covered.has(date) or now.covered.get(date) == donor }
+}
+
+// Each donor is then released just the days that they had remaining.
+pub fn closing_moves_no_day(was: Pool, now: Pool) -> Bool {
+  was.is_closed or not now.is_closed or (now.shares == was.shares and now.covered == was.covered)
+}
+
 pub fn stays_closed(was: Pool, now: Pool) -> Bool {
   if not was.is_closed { return true }
-  now.is_closed and every donor, share in now.shares {
+  no_date_is_added = every date, _ in now.covered { was.covered.has(date) }
+  no_donor_is_lost = every donor, _ in was.shares { now.shares.has(donor) }
+  now.is_closed and no_date_is_added and no_donor_is_lost and every donor, share in now.shares {
     was.shares.get(donor) is some(earlier)
       and share.offered == earlier.offered
       and share.used <= earlier.used

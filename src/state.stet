@@ -93,6 +93,11 @@ pub State is saved_state.Stored {
     kept_by_officer = tx.keeps_rule("only an officer changes more than their own offer", by_officer)
     proved require kept_by_officer
 
+    details_by_officer = is_officer
+      or appeals.all_changes(before.appeals, (_, was, now) => rules.details_stay(was, now))
+    kept_details_by_officer = tx.keeps_rule("only an officer edits the details", details_by_officer)
+    proved require kept_details_by_officer
+
     is_willing = rules.all_pool_changes(
       before,
       after,
@@ -104,6 +109,14 @@ pub State is saved_state.Stored {
     is_even = rules.all_pool_changes(before, after, rules.is_drawn_evenly)
     kept_is_even = tx.keeps_rule("days are drawn evenly", is_even)
     proved require kept_is_even
+
+    same_donors = rules.all_pool_changes(before, after, rules.dates_keep_donors)
+    kept_same_donors = tx.keeps_rule("an absence keeps its donor", same_donors)
+    proved require kept_same_donors
+
+    only_closes = rules.all_pool_changes(before, after, rules.closing_moves_no_day)
+    kept_only_closes = tx.keeps_rule("closing changes no offer or absence", only_closes)
+    proved require kept_only_closes
 
     stays_closed = rules.all_pool_changes(before, after, rules.stays_closed)
     kept_stays_closed = tx.keeps_rule("a closed appeal never reopens or takes a day", stays_closed)

@@ -63,6 +63,12 @@ test "a donor can change their own offer, and nothing else" {
   expect broken_by_saving("ann", pool).contains("only an officer")
 }
 
+test "only an officer edits an appeal's message" {
+  edited = Appeal { ..sample(), details: Details { days_needed: 9, message: "From Ann" } }
+  expect broken_by("olga", db => db.appeals.put("1", Private("rae", edited))) == ""
+  expect broken_by("ann", db => db.appeals.put("1", Private("rae", edited))).contains("details")
+}
+
 test "not even an officer can add to someone's offer" {
   expect broken_by_saving("olga", pool_of([("ann", 4), (each("bo", "cy"), 5)]))
     .contains("only a donor")
@@ -84,4 +90,51 @@ test "a closed appeal never reopens or takes a day" {
   expect broken_by_saving("olga", sample().pool, sample(closed)).contains("never reopens")
   expect broken_by_saving("olga", drawn, sample(closed)).contains("takes a day")
   expect broken_by_saving("olga", closed, sample(drawn)) == ""
+}
+
+// Ann covers the first of these days, and Bo the second.
+fn covering(days: [Int], is_closed: Bool = false) -> Pool {
+  var pool = sample().pool
+  for day in days { pool.cover_all([february(day)]) }
+  if is_closed { pool.close() }
+  pool
+}
+
+test "two donors can't swap absences, though each would have used as many days" {
+  expect broken_by_saving("olga", covering([2, 1]), sample(covering([1, 2]))).contains("keeps")
+  expect broken_by_saving("olga", covering([1, 2]), sample(covering([1]))) == ""
+}
+
+test "closing can't take a last day, drop an absence or cut an offer" {
+  start = sample(covering([1]))
+  expect broken_by_saving("olga", covering([1], is_closed: true), start) == ""
+
+  var pool = covering([1])
+  match each(0..3) {
+    0 => pool.cover_all([february(2)])
+    1 => pool.uncover(february(1))
+    else => pool.withdraw("bo", 1)
+  }
+
+  pool.close()
+  expect broken_by_saving("olga", pool, start).contains("closing")
+}
+
+test "a closed appeal can't move a day to another date, or forget a donor" {
+  start = sample(covering([1], is_closed: true))
+  expect broken_by_saving("olga", covering([2], is_closed: true), start).contains("closed appeal")
+
+  var without_bo = pool_of([("ann", 4)])
+  without_bo.cover_all([february(1)])
+  without_bo.close()
+  expect broken_by_saving("olga", without_bo, start).contains("closed appeal")
+}
+
+test "the store refuses an employee's second open appeal, and a date that's covered twice" {
+  var db = State {}
+  db.appeals.insert("1", Private("rae", sample(covering([1]))))
+  expect db.appeals.has_conflict("2", Private("rae", sample()))
+  expect db.appeals.has_conflict("2", Private("rae", sample(covering([1], is_closed: true))))
+  expect not db.appeals.has_conflict("2", Private("rae", sample(covering([2], is_closed: true))))
+  expect not db.appeals.has_conflict("2", Private("tom", sample(covering([1]))))
 }
