@@ -48,6 +48,12 @@ pub fn Office.enter(self, days: [Int]) {
   @olga.send(Server.absences.enter(@id, days.map(february)))
 }
 
+pub fn Office.remove(self, day: Int) {
+  listed = @olga.send(Server.absences.list(@id))
+  absence = listed.first_where(it => it.date == february(day)) else panic("it isn't covered")
+  @olga.send(Server.absences.remove(@id, Seen.of(absence)))
+}
+
 // Reads back the table inside an element, leaving out avatars' initials and empty cells.
 pub fn rows(tab: BrowserTab, inside: Str) -> List<Text> {
   cells = tab.texts(css("{inside} tbody tr:not([aria-hidden]) > *"))

@@ -16,6 +16,13 @@ pub fn invited(name: Str, role: Role = :employee) -> (TestClient, Text) {
   (signed_in(name), id_of(admin, name))
 }
 
+// Returns the id of someone who has been invited, and hasn't accepted.
+pub fn not_yet_joined(name: Str) -> Text {
+  admin = signed_in("admin")
+  admin.send(Server.people.invite(name, "{name}@example.com", :employee))
+  id_of(admin, name)
+}
+
 pub fn id_of(staff: TestClient, name: Str) -> Text {
   everyone = staff.send(Server.people.list())
   copy (everyone.first_where(it => it.email == "{name}@example.com") else panic("not listed")).id

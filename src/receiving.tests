@@ -1,12 +1,14 @@
-import calls { Seen }
+import calls { Edit, Seen }
 import test_tabs { css }
-import server/scenarios { becomes_true }
+import server/scenarios { becomes_true, checkpoint, wait }
 import server/two_worlds
+import ./absences { Absence }
 import ./donors
 import ./giving
 import ./main { play }
-import ./office { Office, try_dated_calls }
-import ./people { id_of, invited }
+import ./office { Office, open_for, try_dated_calls }
+import ./people { id_of, invited, not_yet_joined }
+import ./pool { february }
 import ./roles { Role }
 
 with scenarios
@@ -49,12 +51,17 @@ test "nothing that the recipient reads or does says who gave, even if they're an
       () => bo.post_call(offer),
     )
     office.enter([1, 2])
-    for outsider in [copy office.rae, cy] { try_dated_calls(outsider, office.id) }
+    for outsider in [copy office.rae, copy cy] { try_dated_calls(outsider, office.id) }
 
     // If getting rid of a donor lowered the total, that would give them away.
     ann_id = id_of(office.olga, "ann")
     _ = office.rae.post_call(Server.people.set_disabled(ann_id, true))
     _ = office.rae.post_call(Server.people.withdraw(ann_id))
+
+    // Only an invitation that's still waiting can be withdrawn, so try one of those too.
+    di_id = not_yet_joined("di")
+    office.olga.send(Server.donors.ask(office.id, [di_id], 5))
+    for outsider in [cy, copy office.rae] { _ = outsider.post_call(Server.people.withdraw(di_id)) }
   })
 }
 
@@ -67,5 +74,61 @@ test "nor can the recipient find out who was asked" {
     expect rae.send(asking) fails e and e.kind is :forbidden
     try_dated_calls(rae, id)
     _ = rae.post_call(Server.people.withdraw(ann_id))
+  })
+}
+
+// How far Rae's own appeal has got by the time that she's looking for its donors.
+type Stage = open | closed | opened_again
+
+// Here the secret is also how many gave: Ann alone, or Bo and Cy between them.
+test "an officer can't tell who gave to them by running another appeal with the same donors" {
+  set_time_limit(10m)
+  (rae_role, stage) = each((Role.officer, Stage.open), (:admin, :closed), (:officer, :opened_again))
+  two_worlds.run(play, worlds => {
+    (office, since) = (Office(rae_role), checkpoint())
+    Office { olga, rae, rae_id, id } = office
+    (ann, bo, cy) = (office.donor("ann", 0), office.donor("bo", 0), office.donor("cy", 0))
+    donor_ids = ["ann", "bo", "cy"].map(name => id_of(olga, name))
+    _ = worlds.secretly_either(
+      owner: olga,
+      outsiders: [copy rae],
+      () => ann.post_call(Server.giving.offer(id, Seen.of(0), 9)),
+      () => {
+        bo.send(Server.giving.offer(id, Seen.of(0), 8))
+        cy.post_call(Server.giving.offer(id, Seen.of(0), 1))
+      },
+    )
+    office.enter([1, 2, 3, 4, 5])
+    office.remove(3)
+    if stage is not :open {
+      office.close()
+      office.remove(1)
+    }
+
+    wait(1m)
+    expect since.outgoing_calls("MAIL rae@example.com").is_empty()
+
+    // Rae runs Tom's appeal from start to end, and gives to it too.
+    everyone = [ann, bo, cy]
+    toms = Office { ..office, olga: rae, id: open_for(rae, invited("tom").1) }
+    rae.send(Server.donors.ask(toms.id, donor_ids + [rae_id], 10))
+    for donor in everyone[..] + [rae] { donor.send(Server.giving.offer(toms.id, Seen.of(0), 5)) }
+    toms.enter([1, 2, 3])
+    toms.remove(2)
+    _ = rae.send(Server.donors.set_limit(toms.id, donor_ids[0], Edit.of(10, 1)))
+    if stage is :opened_again {
+      toms.close()
+      second = Office { ..office, id: open_for(olga, rae_id) }
+      olga.send(Server.donors.ask(second.id, donor_ids, 10))
+      for donor in everyone { donor.send(Server.giving.offer(second.id, Seen.of(0), 10)) }
+      second.enter([1, 6])
+    }
+
+    // A refusal mustn't tell her that she has guessed a donor, or their days.
+    guess = Absence { date: february(2), donor: "ann" }
+    _ = rae.post_call(Server.absences.remove(id, Seen.of(guess)))
+    _ = rae.post_call(Server.donors.set_limit(id, donor_ids[0], Edit.of(10, 0)))
+    for appeal_id in [id, toms.id] { try_dated_calls(rae, appeal_id) }
+    rae.send(Server.people.withdraw(not_yet_joined("di")))
   })
 }
