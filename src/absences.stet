@@ -17,6 +17,16 @@ pub Absence is fields.Fields
 
 // The latest comes first.
 export query list(user: User, db: State, id: Text) -> List<Absence> {
+  spec saved = pool_at(db, id).covered
+  claim succeeds == access.may_run(db, user, id)
+  claim if succeeds {
+    result.size == saved.size and every date, giver in saved {
+      any absence in result {
+        absence.date == date and db.names.row(giver) == absence.donor
+      }
+    }
+  }
+
   covered = access.case(db, user, id).appeal.pool.covered
   all = covered.map((date, donor_id) => Absence { date, donor: account.name_of(db, donor_id) })
   all.sorted_by(absence => absence.date).reversed()

@@ -1,6 +1,6 @@
 // Who may see and do what. Appeals are private rows, so queries and mutations can only get at them
 // through these functions.
-import calls
+import calls { CallError }
 import time { Date }
 import server/backend { User }
 import server/private_rows { Private }
@@ -32,8 +32,14 @@ pub spec fn only_changes_pool(was: State, now: State, id: Text) -> Bool {
 
 // ## Officers
 
+pub fn not_an_officer() -> CallError { calls.forbidden("That's only for personnel officers.") }
+
+pub fn own_appeal() -> CallError {
+  calls.forbidden("This appeal is for you, so another officer looks after it.")
+}
+
 pub fn check_officer(user: User) {
-  if user.role < Role.officer.rank() { fail calls.forbidden("That's only for personnel officers.") }
+  if user.role < Role.officer.rank() { fail not_an_officer() }
 }
 
 // An officer sees all of an appeal, unless it's their own.
@@ -98,8 +104,7 @@ pub fn case(db: State, user: User, id: Str) -> Case {
 
   check_officer(user)
   stored = db.appeals.get(id) else fail calls.not_found("There's no such appeal.")
-  appeal = as_officer(user, stored)
-    else fail calls.forbidden("This appeal is for you, so another officer looks after it.")
+  appeal = as_officer(user, stored) else fail own_appeal()
   Case { id, recipient_id: stored.owner, appeal }
 }
 
@@ -127,15 +132,18 @@ pub fn as_donor(user: User, stored: Private<Appeal>) -> DonorView? {
   DonorView { details, is_closed: pool.is_closed, offered_in_all: pool.offered(), days }
 }
 
+pub fn not_asked() -> CallError {
+  calls.not_found("You aren't on the list of colleagues who may give to that appeal.")
+}
+
 pub type OfferChange = add(SomeDays) | withdraw(SomeDays)
 
 // Changes the user's own offer, without handing the rest of the appeal to the caller. Returns how
 // many days they had offered before.
 pub fn change_offer(edit db: State, user: User, id: Str, change: OfferChange) -> Int {
-  not_asked = calls.not_found("You aren't on the list of colleagues who may give to that appeal.")
-  stored = db.appeals.get(id) else fail not_asked
-  before = as_donor(user, stored) else fail not_asked
-  var appeal = copy (stored.read(private_rows.read_as(stored.owner)) else fail not_asked)
+  stored = db.appeals.get(id) else fail not_asked()
+  before = as_donor(user, stored) else fail not_asked()
+  var appeal = copy (stored.read(private_rows.read_as(stored.owner)) else fail not_asked())
   {
     match change {
       :add(count) => appeal.pool.offer(user.id, count)
@@ -177,7 +185,7 @@ pub fn as_recipient(user: User, stored: Private<Appeal>) -> RecipientView? {
 // recipient, whoever gave. Nor can the recipient read one in any other role.
 pub proof fn hides_donors(user: User, appeal: Appeal, other_pool: Pool) {
   require other_pool.available() == appeal.pool.available()
-  require other_pool.covered.keys() == appeal.pool.covered.keys()
+  require is_permutation(other_pool.covered.keys(), appeal.pool.covered.keys())
   require other_pool.is_closed == appeal.pool.is_closed
 
   spec own = Private(user.id, appeal)

@@ -48,7 +48,17 @@ fn Totals.new(pool: Pool) -> Totals {
   }
 }
 
+spec fn Summary.describes(self, case: Case) -> Bool {
+  @id == case.id
+    and @recipient_id == case.recipient_id
+    and (@status is :closed) == case.appeal.pool.is_closed
+    and @details == case.appeal.details
+    and @totals == Totals(case.appeal.pool)
+}
+
 fn Summary.new(db: State, case: Case) -> Summary {
+  claim if succeeds { result.describes(case) }
+
   Appeal { details, opened_at, pool } = case.appeal
   Summary {
     id: case.id,
@@ -62,10 +72,17 @@ fn Summary.new(db: State, case: Case) -> Summary {
 }
 
 export query list(user: User, db: State) -> List<Summary> {
+  claim if access.cases(db, user) returns all {
+    succeeds and result.size == all.size and every i, case in all { result[i].describes(case) }
+  }
+
   access.cases(db, user).map(case => Summary(db, case))
 }
 
 export query one(user: User, db: State, id: Text) -> Summary {
+  claim succeeds == access.may_run(db, user, id)
+  claim if succeeds { result.describes(access.case(db, user, id)) }
+
   Summary(db, access.case(db, user, id))
 }
 

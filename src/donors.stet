@@ -17,6 +17,16 @@ pub data Donor { id: Text, name: Text, days: Standing, is_next: Bool }
 pub Donor is fields.Fields
 
 export query list(user: User, db: State, id: Text) -> List<Donor> {
+  spec saved = pool_at(db, id)
+  claim succeeds == access.may_run(db, user, id)
+  claim if succeeds {
+    result.map(donor => donor.id) == saved.shares.keys() and every donor in result {
+      db.names.row(donor.id) == donor.name
+        and donor.days == Standing(saved, donor.id)
+        and donor.is_next == (saved.next_donor() == donor.id)
+    }
+  }
+
   pool = access.case(db, user, id).appeal.pool
   next = pool.next_donor()
   pool.shares.keys().map(donor_id => Donor {

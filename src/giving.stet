@@ -9,10 +9,40 @@ import ./state { State }
 
 pub data Request { key id: Text, recipient: Text, appeal: DonorView }
 
-// The newest comes first. A closed appeal is only listed if the user had offered days to it.
+// A closed appeal is only listed if the user had offered days to it.
+spec fn is_listed(db: State, user: User, id: Text) -> Bool {
+  share = pool_at(db, id).share(user.id)
+  db.appeals.row(id)?.owner != user.id
+    and if pool_at(db, id).is_closed { share.offered > 0 } else { share.allowed > 0 }
+}
+
+// The newest comes first.
 export query mine(user: User, db: State) -> List<Request> {
+  // It has just what `as_donor` shows of each appeal, which is nothing of the user's own.
+  claim if succeeds { result.all_distinct(request => request.id) }
+  claim if succeeds {
+    every request in result {
+      db.appeals.row(request.id) is some(saved)
+        and access.as_donor(user, saved) == request.appeal
+        and db.names.row(saved.owner) == request.recipient
+    }
+  }
+
+  claim if succeeds {
+    every id: Text {
+      is_listed(db, user, id) == any request in result { request.id == id }
+    }
+  }
+
   var requests = List<Request>()
   for row in db.appeals.all().reversed() {
+    invariant every request in requests { is_listed(db, user, request.id) }
+    invariant every id: Text {
+      if is_listed(db, user, id) and not _rest.rows_left().has(id) {
+        any request in requests { request.id == id }
+      }
+    }
+
     stored = row.value()
     appeal = access.as_donor(user, stored) else continue
     if appeal.is_closed and appeal.days.offered == 0 { continue }

@@ -5,6 +5,14 @@ import ./state { State }
 
 // The newest comes first.
 export query mine(user: User, db: State) -> List<RecipientView> {
+  claim if succeeds {
+    every shown in result {
+      any id: Text {
+        db.appeals.row(id) is some(saved) and access.as_recipient(user, saved) == shown
+      }
+    }
+  }
+
   own = db.appeals.all_with_key(it => it.recipient, user.id).reversed().values()
   own.filter_map(stored => access.as_recipient(user, stored))
 }
