@@ -5,7 +5,7 @@ import server/two_worlds
 import ./account { joined, signed_in }
 import ./main { play }
 import ./office { Office, open_for, try_dated_calls }
-import ./people { id_of, invited }
+import ./people { id_of, invited, not_yet_joined }
 import ./pool { february }
 import ./donors
 import ./giving
@@ -80,14 +80,21 @@ fn set_up_users(name: Str) -> Customer {
   expect signed_out.post("/_calls/sign_out", "").status() == 204
   ((clerk, _), (leaver, leaver_id)) =
     (invited("clerk-{name}", :officer), invited("left-{name}", :officer))
-  (donor, donor_id) = invited("donor-{name}")
-  _ = open_for(clerk, donor_id, message: "{name}'s donor is unwell too.")
+  ((donor, donor_id), spare_id) = (invited("donor-{name}"), not_yet_joined("spare-{name}"))
+
+  // The first opening and asking are undone, so that they work again when the test copies them.
+  spares = open_for(clerk, spare_id, message: "{name}'s colleague is unwell.")
+  clerk.send(Server.appeals.close(spares, Seen.of(clerk.send(Server.appeals.one(spares)).totals)))
+  donors_own = open_for(clerk, donor_id, message: "{name}'s donor is unwell too.")
+  clerk.send(Server.donors.ask(donors_own, [leaver_id], 5))
+  _ = clerk.send(Server.donors.set_limit(donors_own, leaver_id, Edit.of(5, 0)))
+
   id = open_for(clerk, id_of(admin, name), message: "{name} is unwell.")
   clerk.send(Server.donors.ask(id, [leaver_id, donor_id], 5))
   donor.send(Server.giving.offer(id, Seen.of(0), 4))
   donor.send(Server.giving.withdraw(id, Seen.of(4), 1))
-  clerk.send(Server.absences.enter(id, [february(1), february(2)]))
   _ = clerk.send(Server.deductions.report(february(1).year_month()))
+  clerk.send(Server.absences.enter(id, [february(1), february(2)]))
   Customer {
     people: [donor, user],
     staff: [copy admin, copy clerk],  // They may see every user's data.
