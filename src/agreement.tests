@@ -1,0 +1,175 @@
+// Makes the same changes to the server and to the model, and compares every figure that's shown.
+import calls { Edit, Seen }
+import server/scenarios { TestClient, kill, start }
+import ./absences { Absence }
+import ./appeals { Details, Totals }
+import ./deductions
+import ./donors
+import ./giving
+import ./main { play }
+import ./model { Absent, Change, Model, Person, PlainAppeal, Which, date_of }
+import ./office { open_for }
+import ./people { invited }
+import ./receiving
+import ./standing { Standing }
+
+with scenarios
+
+data Step { which: Which, change: Change, from_old_screen: Bool = false }
+
+// Olga runs the appeals. Rae is an officer too, and she and Tom each give to the other.
+data Staff { olga: TestClient, people: List<(TestClient, Text)> }
+
+fn Staff.client(self, person: Person) -> TestClient { @people[Int(person)].0 }
+fn Staff.id(self, person: Person) -> Text { @people[Int(person)].1 }
+
+// The oldest comes first, as in the model.
+fn Staff.appeal_ids(self) -> List<Text> {
+  @olga.send(Server.appeals.list()).map(it => it.id).reversed()
+}
+
+fn campaign(which: Which, third_donor: Person, absent: Absent) -> List<Step> {
+  asking: List<Change> = [:ask(:ann, 4), :ask(:bo, 4), :ask(third_donor, 3)]
+  (asking + [:offer(:ann, 2), :offer(:bo, 3), :enter(absent)]).map(change => Step { which, change })
+}
+
+// Rae has a closed appeal and an open one, and Tom has an open one.
+fn three_appeals() -> (Staff, Model) {
+  staff = Staff {
+    olga: invited("olga", :officer).0,
+    people: Person.all.map(it => invited(it.name, if it is :rae { :officer } else { :employee })),
+  }
+
+  recipients = [Person.rae, Person.tom]
+  for recipient in recipients { _ = open_for(staff.olga, staff.id(recipient)) }
+  var model = Model { appeals: recipients.map(recipient => PlainAppeal { recipient }) }
+  history = campaign(:raes, :tom, [0, 5])
+    + campaign(:toms, :rae, [5, 6])
+    + [Step { which: :raes, change: :close }, Step { which: :raes, change: :open_another }]
+    + campaign(:newest, :tom, [1, 2])
+  for step in history {
+    expect staff.send(model, staff.appeal_ids(), step)
+    expect model.apply(copy model, step.which, step.change)
+  }
+
+  (staff, model)
+}
+
+// Returns whether the change was accepted.
+fn Staff.send(self, screen: Model, ids: [Text], step: Step) -> Bool {
+  at = screen.position(step.which)
+  (seen, id) = (screen.appeals[at], ids[at])
+  reply = match step.change {
+    :ask(donor, limit) => @olga.post_call(Server.donors.ask(id, [@id(donor)], limit))
+    :set_limit(donor, limit) => @olga.post_call(
+      Server.donors.set_limit(id, @id(donor), Edit.of(seen.pledge(donor).allowed, limit))
+    )
+    :offer(donor, count) =>
+      @client(donor).post_call(Server.giving.offer(id, Seen.of(seen.pledge(donor).offered), count))
+    :withdraw(donor, count) => @client(donor)
+      .post_call(Server.giving.withdraw(id, Seen.of(seen.pledge(donor).offered), count))
+    :enter(days) => @olga.post_call(Server.absences.enter(id, days.map(date_of)))
+    :remove(day) => {
+      absence = Absence { date: date_of(day), donor: seen.giver(date_of(day))?.name else "" }
+      @olga.post_call(Server.absences.remove(id, Seen.of(absence)))
+    }
+    :close => @olga.post_call(Server.appeals.close(id, Seen.of(totals(seen))))
+    :open_another => @olga.post_call(Server.appeals.open(@id(seen.recipient), Details {
+      days_needed: 5,
+      message: "",
+    }))
+  }
+
+  expect reply.status() < 500
+  reply.status() == 200
+}
+
+fn totals(appeal: PlainAppeal) -> Totals {
+  (offered, used) = (appeal.offered(), appeal.gifts.size)
+  released = if appeal.is_closed { offered - used } else { 0 }
+  Totals { offered, used, available: offered - used - released, released }
+}
+
+fn days(appeal: PlainAppeal, donor: Person) -> Standing {
+  (pledge, unused) = (appeal.pledge(donor), appeal.unused(donor))
+  Standing {
+    allowed: pledge.allowed,
+    offered: pledge.offered,
+    used: appeal.used(donor),
+    remaining: if appeal.is_closed { 0 } else { unused },
+    released: if appeal.is_closed { unused } else { 0 },
+  }
+}
+
+fn Staff.check_screens(self, model: Model) {
+  summaries = @olga.send(Server.appeals.list()).reversed()
+  expect summaries.map(it => (it.recipient, it.status is :closed, it.totals))
+    == model.appeals.map(it => (Text(it.recipient.name), it.is_closed, totals(it)))
+  for at, appeal in model.appeals {
+    id = summaries[at].id
+    expect @olga.send(Server.donors.list(id)).map(it => (it.name, it.days))
+      == appeal.pledges.map(it => (Text(it.donor.name), days(appeal, it.donor)))
+    expect @olga.send(Server.absences.list(id)).map(it => "{it.date} {it.donor}")
+      == appeal.gifts.map(it => "{it.date} {it.donor.name}").sorted().reversed()
+  }
+
+  for person in Person.all {
+    check_home(@client(person), person, model.appeals.reversed())
+  }
+
+  check_deductions(@olga, model.appeals, omits_own: false)
+  check_deductions(@client(:rae), model.appeals.filter(it => it.recipient != :rae), omits_own: true)
+}
+
+fn check_home(client: TestClient, person: Person, newest_first: [PlainAppeal]) {
+  asked = newest_first.filter(
+    it => it.pledge(person).offered > 0 or (it.pledge(person).allowed > 0 and not it.is_closed)
+  )
+  expect client.send(Server.giving.mine())
+      .map(it => (it.recipient, it.appeal.offered_in_all, it.appeal.days))
+    == asked.map(it => (Text(it.recipient.name), it.offered(), days(it, person)))
+
+  own = newest_first.filter(it => it.recipient == person)
+  expect client.send(Server.receiving.mine()).map(it => (it.is_closed, it.available, it.covered))
+    == own.map(it => (it.is_closed, totals(it).available, it.gifts.map(gift => gift.date).sorted()))
+}
+
+fn check_deductions(officer: TestClient, counted: [PlainAppeal], omits_own: Bool) {
+  march = date_of(6).year_month()
+  gifts = counted.flat_map(it => it.gifts)
+  expected = Person.all.map(
+    donor => (
+      Text(donor.name),
+      Int(gifts.count(it => it.donor == donor and it.date == date_of(6))),
+      Int(gifts.count(it => it.donor == donor)),
+      counted.sum(it => Int(days(it, donor).remaining)),
+    )
+  )
+
+  report = officer.send(Server.deductions.report(march))
+  expect report.rows.map(it => (it.name, it.in_month, it.in_all, it.on_offer)).sorted()
+    == expected.filter(((_, _, in_all, on_offer)) => in_all + on_offer > 0)
+  expect report.omits_own == omits_own
+}
+
+type Steps = List<Step> where it.size <= 30
+
+test "the server accepts what the model does, and shows everyone its figures" (steps: Steps) {
+  set_time_limit(5m)
+  play(() => {
+    (staff, first) = three_appeals()
+    var model = copy first, earlier = first
+    for step in steps {
+      before = copy model
+      screen = copy if step.from_old_screen { earlier } else { before }
+      expect staff.send(screen, staff.appeal_ids(), step)
+        == model.apply(screen, step.which, step.change)
+      staff.check_screens(model)
+      if model != before { earlier = before }
+    }
+
+    kill()
+    start([])
+    staff.check_screens(model)
+  })
+}

@@ -1,0 +1,128 @@
+// A plain version of the rules in NOTES.md, which shares no code with the server.
+import time { Date }
+
+pub type Person = ann | bo | rae | tom
+pub type Few = Int where 1 <= it <= 4
+pub type Limit = Int where 0 <= it <= 5
+
+// Rae's first appeal, Tom's, or whichever was opened last.
+pub type Which = raes | toms | newest
+
+// These span two months, and one is in the same month of another year.
+const calendar: [Str] = [
+  "2026-03-01", "2027-02-23", "2027-02-24", "2027-02-25", "2027-02-26", "2027-02-28", "2027-03-01",
+]
+
+pub type Day = Int where 0 <= it <= 6
+pub type Absent = List<Day> where it.size <= 3
+
+pub fn date_of(day: Day) -> Date { Date.parse(calendar[day]) else panic("that's a date") }
+
+pub type Change =
+  | ask(Person, Few)
+  | set_limit(Person, Limit)
+  | offer(Person, Few)
+  | withdraw(Person, Few)
+  | enter(Absent)
+  | remove(Day)
+  | close
+  | open_another
+
+pub data Pledge { donor: Person, allowed: Int = 0, offered: Int = 0 }
+pub data Gift { date: Date, donor: Person }
+
+pub data PlainAppeal {
+  recipient: Person,
+  is_closed: Bool = false,
+  pledges: List<Pledge> = [],
+  gifts: List<Gift> = [],
+}
+
+pub fn PlainAppeal.pledge(self, donor: Person) -> Pledge {
+  @pledges.first_where(it => it.donor == donor) else Pledge { donor }
+}
+
+pub fn PlainAppeal.giver(self, date: Date) -> Person? {
+  @gifts.first_where(it => it.date == date)?.donor
+}
+
+pub fn PlainAppeal.offered(self) -> Int { @pledges.sum(it => it.offered) }
+pub fn PlainAppeal.used(self, donor: Person) -> Int { @gifts.count(it => it.donor == donor) }
+pub fn PlainAppeal.unused(self, donor: Person) -> Int { @pledge(donor).offered - @used(donor) }
+
+fn PlainAppeal.set(edit self, pledge: Pledge) -> Bool {
+  if pledge.donor == @recipient or not @used(pledge.donor) <= pledge.offered <= pledge.allowed {
+    return false
+  }
+
+  match @pledges.find_where(it => it.donor == pledge.donor) {
+    some(at) => @pledges[at] = pledge
+    none => @pledges.push(pledge)
+  }
+
+  true
+}
+
+fn PlainAppeal.draw(edit self, days: [Day]) -> Bool {
+  var drawn = copy self
+  for date in days.map(date_of).sorted() {
+    queue = @pledges.map(it => it.donor)
+      .filter(donor => drawn.unused(donor) > 0)
+      .sorted_by(donor => -drawn.unused(donor))
+      .sorted_by(donor => drawn.used(donor))
+    if queue.is_empty() or drawn.giver(date) is not none { return false }
+    drawn.gifts.push(Gift { date, donor: queue[0] })
+  }
+
+  self = drawn
+  not days.is_empty()
+}
+
+pub data Model { appeals: List<PlainAppeal> }
+
+pub fn Model.position(self, which: Which) -> Int {
+  if which is :newest { @appeals.size - 1 } else { Int(which) }
+}
+
+// Returns whether the change is accepted. `screen` is how things stood when its sender last looked.
+pub fn Model.apply(edit self, screen: Model, which: Which, change: Change) -> Bool {
+  at = screen.position(which)
+  seen = screen.appeals[at]
+  theirs = @appeals.filter(it => it.recipient == seen.recipient)
+  if change is :open_another {
+    if not theirs.all(it => it.is_closed) { return false }
+    @appeals.push(PlainAppeal { recipient: seen.recipient })
+    return true
+  }
+
+  edit appeal = @appeals[at]
+  if appeal.is_closed and change is not :remove(_) { return false }
+  match change {
+    :ask(donor, allowed) => appeal.pledge(donor).allowed == 0 and appeal.set(Pledge { donor, allowed })
+    :set_limit(donor, allowed) => {
+      was = appeal.pledge(donor)
+      appeal.pledges.has(was)
+        and was.allowed == seen.pledge(donor).allowed
+        and appeal.set(Pledge { donor, allowed, offered: min(was.offered, allowed) })
+    }
+    :offer(donor, count) | :withdraw(donor, count) => {
+      was = appeal.pledge(donor)
+      offered = if change is :offer(_, _) { was.offered + count } else { was.offered - count }
+      was.offered == seen.pledge(donor).offered and appeal.set(Pledge { ..was, offered })
+    }
+    :enter(days) => {
+      days.all(day => theirs.all(it => it.giver(date_of(day)) is none)) and appeal.draw(days)
+    }
+    :remove(day) => {
+      date = date_of(day)
+      if appeal.giver(date) is none or appeal.giver(date) != seen.giver(date) { return false }
+      appeal.gifts.retain(it => it.date != date)
+      true
+    }
+    :close => {
+      appeal.is_closed = appeal.offered() == seen.offered() and appeal.gifts.size == seen.gifts.size
+      appeal.is_closed
+    }
+    :open_another => panic("that's dealt with above")
+  }
+}
