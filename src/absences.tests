@@ -78,14 +78,18 @@ test "closing releases each donor's own days, and a mistake can still be undone"
   })
 }
 
+// A scene is too long for `simulate` to try many orders, so each timing gets a search of its own.
 test "when a withdrawal and absences race for three days, each day goes to just one of them" {
+  (withdrawal_lag, entry_gap) = (1ms * each(0..8), each(0ms, 2ms))
   play(() => {
     office = Office()
     ann = office.donor("ann", 3)
     simulate(only: [], () => {
       replies = tasks.map_index(4, i => if i == 0 {
+        wait(withdrawal_lag)
         ann.post_call(Server.giving.withdraw(office.id, Seen.of(3), 2))
       } else {
+        wait(entry_gap * i)
         office.olga.post_call(Server.absences.enter(office.id, [february(i)]))
       })
 

@@ -1,6 +1,7 @@
 // Makes the same changes to the server and to the model, and compares every figure that's shown.
 import calls { Edit, Seen }
-import server/scenarios { TestClient, kill, start }
+import tasks
+import server/scenarios { TestClient, kill, start, wait }
 import ./absences { Absence }
 import ./appeals { Details, Totals }
 import ./deductions
@@ -101,18 +102,28 @@ fn days(appeal: PlainAppeal, donor: Person) -> Standing {
   }
 }
 
+// An appeal's donors and absences, as an officer sees them.
+data Ledger { donors: List<(Text, Standing)>, absences: List<Text> }
+
+fn Staff.ledger(self, id: Str) -> Ledger {
+  Ledger {
+    donors: @olga.send(Server.donors.list(id)).map(it => (it.name, it.days)),
+    absences: @olga.send(Server.absences.list(id)).map(it => "{it.date} {it.donor}"),
+  }
+}
+
+fn ledger(appeal: PlainAppeal) -> Ledger {
+  Ledger {
+    donors: appeal.pledges.map(it => (Text(it.donor.name), days(appeal, it.donor))),
+    absences: appeal.gifts.map(it => "{it.date} {it.donor.name}").sorted().reversed(),
+  }
+}
+
 fn Staff.check_screens(self, model: Model) {
   summaries = @olga.send(Server.appeals.list()).reversed()
   expect summaries.map(it => (it.recipient, it.status is :closed, it.totals))
     == model.appeals.map(it => (Text(it.recipient.name), it.is_closed, totals(it)))
-  for at, appeal in model.appeals {
-    id = summaries[at].id
-    expect @olga.send(Server.donors.list(id)).map(it => (it.name, it.days))
-      == appeal.pledges.map(it => (Text(it.donor.name), days(appeal, it.donor)))
-    expect @olga.send(Server.absences.list(id)).map(it => "{it.date} {it.donor}")
-      == appeal.gifts.map(it => "{it.date} {it.donor.name}").sorted().reversed()
-  }
-
+  for at, appeal in model.appeals { expect @ledger(summaries[at].id) == ledger(appeal) }
   for person in Person.all {
     check_home(@client(person), person, model.appeals.reversed())
   }
@@ -172,4 +183,46 @@ test "the server accepts what the model does, and shows everyone its figures" (s
     start([])
     staff.check_screens(model)
   })
+}
+
+// ## Races
+
+type Lag = Int where 0 <= it <= 3  // in milliseconds
+
+// Sends the changes together, from the same screen, and expects some order of them in the model to
+// explain both the replies and all that's shown afterward.
+fn race(changes: [(Change, Lag); 3]) {
+  play(() => {
+    (staff, screen) = three_appeals()
+    ids = staff.appeal_ids()
+    accepted = simulate(only: [], () => tasks.map(changes, ((change, lag)) => {
+      wait(1ms * lag)
+      staff.send(screen, ids, Step { which: :newest, change })
+    }))
+
+    saved = staff.ledger(ids[2])
+    for order in [[0, 1, 2], [0, 2, 1], [1, 0, 2], [1, 2, 0], [2, 0, 1], [2, 1, 0]] {
+      var model = copy screen, fits = true
+      for at in order {
+        if model.apply(screen, :newest, changes[at].0) != accepted[at] { fits = false }
+      }
+
+      if fits and ledger(model.appeals[2]) == saved { return staff.check_screens(model) }
+    }
+
+    panic("no order of the changes explains what happened")
+  })
+}
+
+test "any three changes that race take effect one at a time" (changes: [(Change, Lag); 3]) {
+  set_time_limit(5m)
+  race(changes)
+}
+
+// Ann has one unused day, and Bo two.
+test "a day that's being withdrawn or drawn is never also cut, released or taken again" {
+  set_time_limit(5m)
+  rival: Change = each(:withdraw(:bo, 1), :set_limit(:bo, 1), :enter([4]), :remove(1), :close)
+  lags: [Lag; 3] = each([0, 0, 0], [0, 1, 2], [0, 2, 1], [1, 0, 2], [1, 2, 0], [2, 0, 1], [2, 1, 0])
+  race([(:withdraw(:bo, 2), lags[0]), (:enter([3, 4]), lags[1]), (rival, lags[2])])
 }
