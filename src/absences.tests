@@ -35,6 +35,15 @@ test "an office in New Zealand can enter today's absence, though it's yesterday 
   check_has_happened(february(2), february(1).start_of_day() + 11h)
 }
 
+test "a date can be entered from when it first begins anywhere, until it's 366 days ago" {
+  begins = february(1).start_of_day() + 10h
+  too_late = begins + 24h * 367
+  expect check_has_happened(february(2), begins - 1s) fails e and e.message.contains("hasn't come")
+  check_has_happened(february(2), begins)
+  check_has_happened(february(2), too_late - 1s)
+  expect check_has_happened(february(2), too_late) fails e and e.message.contains("over a year")
+}
+
 test "a second appeal doesn't cover a date that the first did" {
   play(() => {
     var office = Office()

@@ -130,6 +130,12 @@ pub fn Pool.next_donor(self) -> Text? {
     }
   }
 
+  claim if result is some(chosen) {
+    every other: Text {
+      @share(other).used != @share(chosen).used or @remaining(other) <= @remaining(chosen)
+    }
+  }
+
   willing = @shares.keys().filter(donor => @remaining(donor) > 0)
   willing.min_by(donor => (Int(@share(donor).used), -Int(@remaining(donor))))
 }
