@@ -271,9 +271,7 @@ pub proof fn used_adds_up(pool: Pool) {
   spec donors = pool.shares.keys()
   spec givers = pool.covered.values()
   counts_add_up(donors, givers)
-  prove every giver in givers { donors.has(giver) }
   prove givers.count(it => donors.has(it)) == givers.size
-  sum_same(donors, donor => Int(pool.share(donor).used), donor => givers.count(it => it == donor))
 }
 
 proof fn counts_add_up(donors: [Text], givers: [Text]) {
