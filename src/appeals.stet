@@ -105,6 +105,11 @@ export mutation open(
 }
 
 export mutation update(user: User, edit db: State, id: Text, change: Edit<Details>) -> Details {
+  // Editing the details moves no day.
+  claim identical(pool_at(db, id), pool_at(old db, id))
+  claim db.appeals.differs_only_at(old db.appeals, id)
+  claim db.appeals.row(id)?.owner == (old db).appeals.row(id)?.owner
+
   var case = access.case(db, user, id)
   if case.appeal.pool.is_closed { fail refusals.explain(:closed) }
   case.appeal.details = change.over(case.appeal.details)

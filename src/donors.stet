@@ -7,7 +7,7 @@ import ./access { only_changes_pool, pool_at }
 import ./account
 import ./letters
 import ./people
-import ./pool { only_changes }
+import ./pool { Pool, only_changes }
 import ./refusals
 import ./standing { Standing }
 import ./state { State }
@@ -37,6 +37,16 @@ export query list(user: User, db: State, id: Text) -> List<Donor> {
   })
 }
 
+// Those who were asked get the limit, and no offer or absence changes.
+spec fn only_asks(was: Pool, now: Pool, asked: [Text], limit: Int) -> Bool {
+  identical(now.covered, was.covered) and now.is_closed == was.is_closed and every donor: Text {
+    now.share(donor).offered == was.share(donor).offered
+      and now.share(donor).used == was.share(donor).used
+      and now.share(donor).allowed
+        == if asked.has(donor) { limit } else { was.share(donor).allowed }
+  }
+}
+
 export mutation ask(
   user: User,
   edit db: State,
@@ -45,11 +55,14 @@ export mutation ask(
   donor_ids: List<Text>,
   limit: SomeDays,
 ) {
+  spec was = pool_at(old db, id)
+  claim if succeeds { only_asks(was, pool_at(db, id), donor_ids, limit) }
+  claim only_changes_pool(old db, db, id)
+
   var case = access.case(db, user, id)
   if donor_ids.is_empty() { fail calls.invalid("Choose at least one colleague.") }
-  spec was = case.appeal.pool
-  for donor_id in donor_ids {
-    invariant every donor: Text { case.appeal.pool.share(donor).used == was.share(donor).used }
+  for done, donor_id in donor_ids {
+    invariant only_asks(was, case.appeal.pool, donor_ids[..done], limit)
 
     people.check_works_here(tx, donor_id)
     if donor_id == case.recipient_id { fail calls.invalid("Nobody can give to their own appeal.") }

@@ -66,7 +66,8 @@ fn PlainAppeal.set(edit self, pledge: Pledge) -> Bool {
 fn PlainAppeal.draw(edit self, days: [Day]) -> Bool {
   var drawn = copy self
   for date in days.map(date_of).sorted() {
-    queue = @pledges.map(it => it.donor)
+    queue = @pledges
+      .map(it => it.donor)
       .filter(donor => drawn.unused(donor) > 0)
       .sorted_by(donor => -drawn.unused(donor))
       .sorted_by(donor => drawn.used(donor))
@@ -98,7 +99,8 @@ pub fn Model.apply(edit self, screen: Model, which: Which, change: Change) -> Bo
   edit appeal = @appeals[at]
   if appeal.is_closed and change is not :remove(_) { return false }
   match change {
-    :ask(donor, allowed) => appeal.pledge(donor).allowed == 0 and appeal.set(Pledge { donor, allowed })
+    :ask(donor, allowed) =>
+      appeal.pledge(donor).allowed == 0 and appeal.set(Pledge { donor, allowed })
     :set_limit(donor, allowed) => {
       was = appeal.pledge(donor)
       appeal.pledges.has(was)
