@@ -15,9 +15,9 @@ The brief is silent on these. Each says what the app does today.
 1. Nobody has more days used than they offered, or offers more than they're allowed.
 2. Only a donor can add to their own offer.
 3. Each day of absence takes one day, from a donor who has given the fewest so far and still has some on offer.
-4. A day is only taken for an absence, and nobody's absence is covered twice, even by two appeals.
+4. A day is only taken for an absence, and nobody's absence is covered twice, even by two appeals. An absence keeps its donor until it's removed.
 5. A donor can withdraw only unused days, even from an old screen.
-6. Closing an appeal releases every unused day to its own donor. It never reopens, and never takes another day.
+6. Closing an appeal releases every unused day to its own donor, and changes no offer or absence. It never reopens, and never takes another day.
 7. The recipient is never shown who gave or who was asked, even if the recipient is an officer or an admin.
 8. Only an officer runs an appeal, and nobody runs or gives to their own.
 

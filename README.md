@@ -16,26 +16,47 @@ Open http://127.0.0.1:8081 and sign in. Invite a few people under People, and th
     stet accept                       # records the saved types, after they change
 
 ## What's proved
-These are proved for every mutation, including any that's added later:
-- A donor's days used equal the absences that they covered in that appeal.
+**Of every mutation,** including any that's added later:
+- A donor's days used equal the absences that they covered in that appeal, and an absence keeps its donor until it's removed.
 - Nobody who has just given a day is more than one ahead of a donor who still has days on offer.
-- Only a donor can add to their own offer, and only an officer can change any other days or limits.
+- Only a donor can add to their own offer. Only an officer can change any other days, a limit, the message or the days needed.
 - Nobody opens, changes or gives to their own appeal. No appeal is deleted, or handed to someone else.
-- A closed appeal never reopens, and takes no more days from anyone.
+- Closing changes no offer or absence. A closed appeal never reopens, covers no new date, takes no more days, and keeps every offer on record.
 
-These are proved of the functions that decide. That the queries and mutations call them rightly is only tested.
-- Each day comes from a donor who has given the fewest and still has some on offer.
-- An offer is accepted exactly when the appeal is open and it's within the limit, and a withdrawal exactly when it's open and those days are unused. Neither touches another donor's days.
-- Closing releases to each donor just what they had remaining, and a donor's days used, remaining and released add up to their offer.
-- For the same total and dates, a recipient's view is the same whoever gave, and they can't read their appeal as an officer or a donor.
+**Of today's mutations:**
+- An offer or a withdrawal is accepted exactly when the appeal is open and someone else's, the screen showed the current offer, and the days are within the limit or unused. It moves that offer by that many days, and changes no other days.
+- Entering absences adds just the dates that were entered, and changes no offer. Earlier dates keep their donors.
+- Removing an absence removes just that date, and gives the day back to its own donor.
+- Closing releases to each donor just what they had remaining.
+- Setting a limit changes only that donor's, and cuts their offer if it's over. Asking colleagues, or editing the details, changes no offer or absence.
 
-That days used never exceed days offered, nor an offer its limit, is part of the saved type, so no row can break it.
+**Of the draw,** in src/pool.stet:
+- It succeeds exactly when the appeal is open, no date is repeated or already covered by it, and there are enough days. It then takes one day for each date, and otherwise takes none.
+- A single day comes from a donor who has given the fewest and still has some on offer, and of those, from one with the most left.
+
+**Of the figures that the server sends:**
+- A donor's days used, remaining and released add up to their offer.
+- The recipient's total available is the sum of the donors' remaining days, and their dates are those that were covered. Each of an officer's totals is the sum of the donors' figures too.
+- A donor's deduction for a month is the number of absences that they covered in that month, in every appeal but the officer's own. No donor who gave is left out or listed twice.
+
+**Of what a recipient is told,** even if they're an officer or an admin:
+- Two appeals with the same message, status, total and dates look the same to them, whoever gave.
+- Each call that names their own appeal is refused, in words that depend only on the call and their role. That covers the calls listed in src/privacy.stet, which today are all that take an appeal's id.
+- Their own appeals aren't among those that they're shown as an officer or a donor, or counted in their report.
+
+The proofs take Stet's store and sign-in on trust. They stop at what a query or a mutation returns, and say nothing of a call that panics, or of how long one takes.
+
+## What's checked as it runs
+- That days used never exceed days offered, nor an offer its limit. That's part of the saved type, so no row can break it.
+- That an employee has one open appeal, that two appeals never cover the same absence, and that only an officer sets someone else's name. The store refuses any save that breaks those.
 
 ## What's only tested
-- That no reply tells the recipient who gave or was asked, even if they're an admin. The tests play a scene twice with different donors, and compare the replies.
-- The totals, the deductions, the emails, who gives in a tie, and that an absence is accepted whenever there are days for it.
-- That no date is covered twice, which the store also checks on every save.
-- Old screens, races, lost replies, crashes and restarts, and everything that the page shows.
+- That nothing else tells the recipient who gave, how many did, or who was asked, such as a list's order or what happens when they run another appeal. The tests play a scene twice with different donors, and compare the replies. They do that with the appeal open, closed and followed by a second, and with absences removed.
+- That the days of a longer absence are drawn earliest first, and that the donor who was added first settles a full tie.
+- Which dates may be entered. That an officer's valid change is accepted, and one from an old screen refused.
+- The order of each list, that a recipient sees all their appeals, and the report's warning that it leaves some out.
+- Races. Three changes are sent together with many timings, and the result has to match some order of them in a plain model.
+- The emails, lost replies, crashes and restarts, and everything that the page shows, including the file for payroll.
 
 ## What it can't stop
 - A recipient can watch their total change, so in a very small office they may guess who gave.
@@ -43,7 +64,7 @@ That days used never exceed days offered, nor an offer its limit, is part of the
 - Admins can demote or disable each other.
 
 ## Reading the code
-Start at src/pool.stet, which has all the arithmetic of days. src/state.stet and src/rules.stet have the rules that every change must pass, and src/access.stet is the only way for a query or a mutation to see inside an appeal. The other files in src/ export what the screens in site/src/ call, and each has its tests beside it.
+Start at src/pool.stet, which has all the arithmetic of days. src/state.stet and src/rules.stet have the rules that every change must pass, and src/access.stet is the only way for a query or a mutation to see inside an appeal. The other files in src/ export what the screens in site/src/ call, and each has its tests beside it. src/model.tests is a plain version of the rules, which src/agreement.tests compares with the server.
 
 The page uses Stet's look, data table, dialogs, menus, comboboxes, toasts, avatars and icons. The calendar and the marks for days are drawn by hand, since Stet has no part for them here. The tabs widget isn't used, so that an officer sees absences and donors change together.
 
