@@ -40,7 +40,7 @@ Open http://127.0.0.1:8081 and sign in. Invite a few people under People, and th
 - A donor's deduction for a month is the number of absences that they covered in that month, in every appeal but the officer's own. No donor who gave is left out or listed twice.
 
 **Of what a recipient is told,** even if they're an officer or an admin:
-- Two appeals with the same message, status, total and dates look the same to them, whoever gave.
+- For the same total and dates, their appeal looks the same whoever gave.
 - Each call that names their own appeal is refused, in words that depend only on the call and their role. That covers the calls listed in src/privacy.stet, which today are all that take an appeal's id.
 - Their own appeals aren't among those that they're shown as an officer or a donor, or counted in their report.
 
