@@ -9,6 +9,7 @@ import ./letters
 import ./people
 import ./pool { Pool, only_changes }
 import ./refusals
+import ./rules
 import ./standing { Standing }
 import ./state { State }
 
@@ -57,12 +58,14 @@ export mutation ask(
 ) {
   spec was = pool_at(old db, id)
   claim if succeeds { only_asks(was, pool_at(db, id), donor_ids, limit) }
+  claim rules.recipient_is_not_added((old db).appeals.row(id), db.appeals.row(id))
   claim only_changes_pool(old db, db, id)
 
   var case = access.case(db, user, id)
   if donor_ids.is_empty() { fail calls.invalid("Choose at least one colleague.") }
   for done, donor_id in donor_ids {
     invariant only_asks(was, case.appeal.pool, donor_ids[..done], limit)
+    invariant case.appeal.pool.shares.has(case.recipient_id) == was.shares.has(case.recipient_id)
 
     people.check_works_here(tx, donor_id)
     if donor_id == case.recipient_id { fail calls.invalid("Nobody can give to their own appeal.") }
