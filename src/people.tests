@@ -1,12 +1,14 @@
 import test_tabs { css }
-import server/scenarios { TestClient, anonymous, checkpoint }
+import server/scenarios { TestClient, anonymous, checkpoint, wait }
 import ./account { mailed_code, signed_in }
 import ./main { play }
-import ./office { open_for, rows }
+import ./office { Office, open_for, rows }
 import ./people
+import ./receiving
 import ./reset
 import ./roles { Role }
 import ./appeals
+import ./donors
 
 // Returns someone whom the admin has invited, and their account's id.
 pub fn invited(name: Str, role: Role = :employee) -> (TestClient, Text) {
@@ -90,5 +92,26 @@ test "an appeal shows a corrected name, even once the invitation is canceled"
     tab.click("Cancel invitation")
     expect tab.texts(css("tbody .name")) == ["Admin"]
     expect admin.send(Server.appeals.one(id)).recipient == "Rae Okafor"
+  })
+}
+
+test "a recipient whose invitation has run out still has their appeal when they're invited afresh"
+    with scenarios {
+  play(() => {
+    admin = signed_in("admin")
+    rae_id = not_yet_joined("rae")
+    var office = Office { olga: admin, rae: anonymous(), rae_id, id: open_for(admin, rae_id) }
+    _ = office.donor("ann", 5)
+    office.enter([1])
+    wait(24h * 8)
+    _ = admin.post_call(Server.people.withdraw(rae_id))
+    (rae, joined_id) = invited("rae", :officer)
+
+    expect rae.send(Server.donors.list(office.id)) fails e and e.message.contains("is for you")
+    expect rae.send(Server.receiving.mine()).map(it => it.available) == [4]
+    office.close()
+    office.id = open_for(admin, joined_id)
+    _ = office.donor("bo", 5)
+    expect office.enter([1]) fails e and e.message.contains("already covered")
   })
 }
