@@ -10,6 +10,7 @@ import server/compression
 import server/config
 import server/earlier_pages
 import server/http
+import server/members
 import server/private_rows
 import server/saved_state
 import ./access
@@ -26,6 +27,11 @@ claim never uses private_rows.read_as except [
   access.change_offer,
   state.State.rules,
 ]
+
+// An appeal knows its recipient by their account, so only people.withdraw may remove one.
+claim never uses members.withdraw_invitation except [people.withdraw]
+claim never uses members.remove_account
+claim never uses members.delete_account
 
 fn main() {
   system.private_file_modes()  // so that this machine's other users can't read what it saves
