@@ -31,7 +31,7 @@ The brief is silent on these. Each says what the app does today.
 | An admin | The same as an officer | The same, and give roles |
 
 ## Other rules
-- People join only by invitation.
+- People join only by invitation. One can't be canceled once that person has an appeal, even a closed one. Inviting the same address again sends a new link, and disabling the account stops the link from working.
 - Days are whole. A limit or an estimate is at most 365 days.
 - An employee has one open appeal at a time, and appeals are never deleted.
 - The days needed are an estimate, and limit neither offers nor absences.

@@ -29,6 +29,7 @@ Open http://127.0.0.1:8081 and sign in. Invite a few people under People, and th
 - Removing an absence removes just that date, and gives the day back to its own donor.
 - Closing releases to each donor just what they had remaining.
 - Setting a limit changes only that donor's, and cuts their offer if it's over. Asking colleagues, or editing the details, changes no offer or absence.
+- Nobody who has an appeal loses their account. Canceling an invitation is the only way to remove one.
 
 **Of the draw,** in src/pool.stet:
 - It succeeds exactly when the appeal is open, no date is repeated or already covered by it, and there are enough days. It then takes one day for each date, and otherwise takes none.

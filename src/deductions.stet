@@ -81,6 +81,6 @@ export query report(user: User, db: State, month: YearMonth) -> Report {
 
   Report {
     rows: by_donor.values().filter(row => row.in_all > 0 or row.on_offer > 0),
-    omits_own: db.appeals.count_by(it => it.recipient, user.id) > 0,
+    omits_own: db.has_appeal_for(user.id),
   }
 }

@@ -73,12 +73,18 @@ Invitation is backend.Change {
 }
 
 // Removes someone who hasn't accepted, which ends their link and frees their address. Their name
-// stays, since an appeal may show it.
+// stays, since they may have been asked to give.
 export mutation withdraw(staff: Staff, edit db: State, edit tx: Tx, id: Text) {
   // No appeal loses its recipient. In a new account they'd be a stranger to it, so they could be
   // shown who gave, or have an absence covered twice.
   claim if succeeds {
     every appeal_id: Text { db.appeals.row(appeal_id)?.owner != id }
+  }
+
+  if db.has_appeal_for(id) {
+    fail calls.invalid(
+      "They have an appeal, which needs this account. To send a new link, invite the same address again. To keep them out, disable it."
+    )
   }
 
   members.withdraw_invitation(edit tx, id, members.as_staff(staff), database)

@@ -77,12 +77,13 @@ test "an admin can disable another, even the first, but not themselves" with sce
   })
 }
 
-test "an appeal shows a corrected name, even once the invitation is canceled"
+test "an appeal shows a corrected name, and keeps that of a donor whose invitation is canceled"
     with scenarios, test_tabs {
   play(() => {
     admin = signed_in("admin")
     admin.send(Server.people.invite("Ray", "rae@example.com", :employee))
     id = open_for(admin, id_of(admin, "rae"))
+    admin.send(Server.donors.ask(id, [not_yet_joined("di")], 5))
     tab = admin.open_tab("/people")
     tab.click("Change rae@example.com")
     tab.click("Rename")
@@ -90,7 +91,11 @@ test "an appeal shows a corrected name, even once the invitation is canceled"
     tab.click("Save")
     tab.click("Change rae@example.com")
     tab.click("Cancel invitation")
-    expect tab.texts(css("tbody .name")) == ["Admin"]
+    expect tab.screen().contains("They have an appeal, which needs this account.")
+    tab.click("Change di@example.com")
+    tab.click("Cancel invitation")
+    expect tab.texts(css("tbody .name")) == ["Admin", "Rae Okafor"]
+    expect admin.send(Server.donors.list(id)).map(it => it.name) == ["di"]
     expect admin.send(Server.appeals.one(id)).recipient == "Rae Okafor"
   })
 }
@@ -113,5 +118,16 @@ test "a recipient whose invitation has run out still has their appeal when they'
     office.id = open_for(admin, joined_id)
     _ = office.donor("bo", 5)
     expect office.enter([1]) fails e and e.message.contains("already covered")
+  })
+}
+
+test "disabling keeps out whoever got a recipient's invitation by mistake" with scenarios {
+  play(() => {
+    (admin, since) = (signed_in("admin"), checkpoint())
+    rae_id = not_yet_joined("rae")
+    (code, _) = (mailed_code("rae", since), open_for(admin, rae_id))
+    admin.send(Server.people.set_disabled(rae_id, true))
+    expect anonymous().send(Server.reset.set_password(code, "a-password")) fails e
+      and e.kind is :invalid
   })
 }

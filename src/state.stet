@@ -22,6 +22,8 @@ pub data AppealIndexes {
 
 pub AppealIndexes is store.Indexes<Text, Private<Appeal>> {
   fn add_keys(edit self, _id: Text, stored: Private<Appeal>) {
+    claim every user_id: Text { @recipient.has(user_id) == ((old @recipient).has(user_id) or user_id == stored.owner) }
+
     @recipient.add(stored.owner)
     if not stored.read_for_index(@open_for).pool.is_closed { @open_for.add_unique(stored.owner) }
     for date, _ in stored.read_for_index(@absence).pool.covered {
@@ -39,6 +41,13 @@ pub type State {
 }
 
 pub State is store.Tables
+
+// A closed appeal counts too.
+pub fn State.has_appeal_for(self, user_id: Str) -> Bool {
+  claim result == any id: Text { @appeals.row(id)?.owner == user_id }
+
+  @appeals.count_by(it => it.recipient, user_id) > 0
+}
 
 pub const database = saved_state.Database<State>.new()
 
