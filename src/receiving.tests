@@ -3,6 +3,7 @@ import test_tabs { css }
 import server/scenarios { becomes_true, checkpoint, wait }
 import server/two_worlds
 import ./absences { Absence }
+import ./account { signed_in }
 import ./donors
 import ./giving
 import ./main { play }
@@ -130,5 +131,26 @@ test "an officer can't tell who gave to them by running another appeal with the 
     _ = rae.post_call(Server.donors.set_limit(id, donor_ids[0], Edit.of(10, 0)))
     for appeal_id in [id, toms.id] { try_dated_calls(rae, appeal_id) }
     rae.send(Server.people.withdraw(not_yet_joined("di")))
+  })
+}
+
+test "an admin who has had an appeal can't make a second account of theirs an officer" {
+  (role, is_closed) = (each(Role.officer, Role.admin), each(false, true))
+  play(() => {
+    office = Office(rae_role: :admin)
+    if is_closed { office.close() }
+    expect office.rae.send(Server.people.invite("Al", "al@example.com", role)) fails e
+      and e.kind is :forbidden
+      and e.message.contains("another admin")
+
+    office.rae.send(Server.people.invite("Al", "al@example.com", :employee))
+    al_id = id_of(office.rae, "al")
+    expect office.rae.send(Server.people.set_role(al_id, role)) fails e
+      and e.kind is :forbidden
+      and e.message.contains("another admin")
+
+    // Another admin can give the role, and Rae can still take it away.
+    signed_in("admin").send(Server.people.set_role(al_id, role))
+    office.rae.send(Server.people.set_role(al_id, :employee))
   })
 }
