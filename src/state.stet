@@ -22,7 +22,9 @@ pub data AppealIndexes {
 
 pub AppealIndexes is store.Indexes<Text, Private<Appeal>> {
   fn add_keys(edit self, _id: Text, stored: Private<Appeal>) {
-    claim every user_id: Text { @recipient.has(user_id) == ((old @recipient).has(user_id) or user_id == stored.owner) }
+    claim every user_id: Text {
+      @recipient.has(user_id) == ((old @recipient).has(user_id) or user_id == stored.owner)
+    }
 
     @recipient.add(stored.owner)
     if not stored.read_for_index(@open_for).pool.is_closed { @open_for.add_unique(stored.owner) }
@@ -75,6 +77,13 @@ pub State is saved_state.Stored {
 
     only_own_name = names.all_changes(before.names, (member_id, _, _) => member_id == user_id)
     tx.guard_rule("only an officer can set someone else's name", only_own_name or is_officer)
+
+    // An officer whom a recipient appoints could be a second account of their own.
+    appoints = tx.members.new_roles().any(it => it.role >= Role.officer.rank())
+    tx.guard_rule(
+      "no recipient appoints an officer",
+      not (appoints and after.has_appeal_for(user_id)),
+    )
 
     same_recipient = appeals.all_changes(before.appeals, (_, was, now) => {
       was is none or was?.owner == now?.owner

@@ -28,6 +28,16 @@ test "only an officer can set someone else's name" {
   expect broken_by("bo", db => db.names.put("ann", "Ann")).contains("someone else's name")
 }
 
+test "someone who has an appeal can make an account an employee's, and nothing higher" {
+  (user_id, role) = (each("rae", "adam"), each(Role.all))
+  var db = State {}, tx = saved_state.fake_tx(user_id, Moment.epoch(), Role.admin.rank())
+  db.appeals.insert("1", Private("rae", sample()))
+  added = members.add_account(edit tx, "al", members.no_password(), database)
+  members.set_role(edit tx, added.id, role.rank(), members.allowed_by_app(), database)
+  saved_state.run_rules(db, db, edit tx)
+  expect (tx.broken_rule is none) == (user_id == "adam" or role is :employee)
+}
+
 test "an appeal is never deleted, or handed to someone else" {
   expect broken_by("olga", db => db.appeals.remove("1")).contains("never deleted")
   expect broken_by("olga", db => db.appeals.put("1", Private("di", sample()))).contains("handed")
