@@ -28,7 +28,7 @@ The brief is silent on these. Each says what the app does today.
 | A colleague who's been asked | Who it's for, its message, the days needed and offered in all, and their own days. Not the other donors, or the dates of absence | Offer days, and withdraw unused ones |
 | The recipient | The message, the days available, and the dates that were covered | Nothing more |
 | A personnel officer | Every appeal but their own, and the list of people | Open, edit and close appeals, set limits, enter and remove absences, invite and disable employees, and correct anyone's name |
-| An admin | The same as an officer | The same, and give roles |
+| An admin | The same as an officer | The same, and give roles. Once they've had an appeal, they can't make anyone an officer or an admin |
 
 ## Other rules
 - People join only by invitation. One can't be canceled once that person has an appeal, even a closed one. Inviting the same address again sends a new link, and disabling the account stops the link from working.

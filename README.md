@@ -49,7 +49,7 @@ The proofs take Stet's store and sign-in on trust. They stop at what a query or 
 
 ## What's checked as it runs
 - That days used never exceed days offered, nor an offer its limit. That's part of the saved type, so no row can break it.
-- That an employee has one open appeal, that two appeals never cover the same absence, and that only an officer sets someone else's name. The store refuses any save that breaks those.
+- That an employee has one open appeal, that two appeals never cover the same absence, that only an officer sets someone else's name, and that nobody who has had an appeal appoints an officer or an admin. The store refuses any save that breaks those.
 
 ## What's only tested
 - That nothing else tells the recipient who gave, how many did, or who was asked, such as a list's order or what happens when they run another appeal. The tests play a scene twice with different donors, and compare the replies. They do that with the appeal open, closed and followed by a second, and with absences removed.
@@ -61,7 +61,7 @@ The proofs take Stet's store and sign-in on trust. They stop at what a query or 
 
 ## What it can't stop
 - A recipient can watch their total change, so in a very small office they may guess who gave.
-- An admin who is a recipient could invite a second account of their own as an officer. Whoever runs the server can read its data and its mail.
+- The app knows a person only by their account. A recipient sees who gave if they have a second one that's an officer's, from before their appeal or from another admin. Whoever runs the server can read its data and its mail.
 - Admins can demote or disable each other.
 
 ## Reading the code
@@ -76,5 +76,5 @@ For a hosting service, run `stet release --verify --target x86_64-linux-gnu` and
 - HOST=0.0.0.0 serves other machines, and PORT is 8080 by default. HOSTS lists the names that people call it by, separated by commas, such as notes.example.com or a router's nas.lan or nas.fritz.box. The server refuses any other, apart from an address or a local name such as localhost.
 - STET_BEHIND_PROXY=https says that a proxy in front of it handles TLS. With no proxy, as on a local network, set it to `none`. Passwords and cookies then travel unencrypted.
 - DATA is the folder that it saves in, which has to be on a disk that lasts. After the first start, set DATA_THERE=1, so that it won't start empty if that disk is missing. Back it up with `out/backup --from FOLDER --to NEW_FOLDER`, and never with cp.
-- ADMIN_EMAIL and ADMIN_PASSWORD add an admin. Use an address that's yours, since its mail can reset the password. If no admin can sign in, a new address adds another.
+- ADMIN_EMAIL and ADMIN_PASSWORD add an admin. Use an address that's yours, since its mail can reset the password. If no admin can sign in, or each has had an appeal and so can't appoint officers, a new address adds another.
 - SMTP is the mail relay's HOST:PORT, and SMTP_LOGIN is user:password@HOST if it needs a login. MAIL_FROM is the sender's address, and SITE_URL is where a mail's links lead.

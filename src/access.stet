@@ -2,7 +2,7 @@
 // through these functions.
 import calls { CallError }
 import time { Date }
-import server/backend { User }
+import server/backend { Staff, User }
 import server/private_rows { Private }
 import ../share/days { SomeDays }
 import ./appeal { Appeal, Details }
@@ -55,6 +55,13 @@ pub fn check_may_open(user: User, recipient_id: Str) {
   check_officer(user)
   if recipient_id == user.id {
     fail calls.forbidden("Another officer has to open an appeal for you.")
+  }
+}
+
+// Otherwise an admin could read their own appeal from a second account.
+pub fn check_may_appoint(db: State, staff: Staff, role: Role) {
+  if role.rank() >= Role.officer.rank() and db.has_appeal_for(staff.id) {
+    fail calls.forbidden("That role can see who gave to you, so another admin has to give it.")
   }
 }
 

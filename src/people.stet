@@ -9,6 +9,7 @@ import fields
 import server/backend { After, Staff, Tx }
 import server/members
 import server/password_reset
+import ./access
 import ./account
 import ./account { UserName }
 import ./account_mail
@@ -66,6 +67,7 @@ data Invitation { name: UserName, email: Text, role: Role }
 Invitation is backend.Change {
   fn save(self, staff: Staff, edit db: State, edit tx: Tx) {
     if @role is not :employee { roles.check_at_least(staff.role, :admin) }
+    access.check_may_appoint(db, staff, @role)
     member = password_reset.invite(edit tx, @email, members.as_staff(staff), database)
     members.set_role(edit tx, member.id, @role.rank(), members.as_staff(staff), database)
     db.names.put(member.id, @name)
@@ -96,8 +98,9 @@ export mutation rename(_: Staff, edit db: State, id: Text, change: Edit<UserName
   name
 }
 
-export mutation set_role(staff: Staff, edit _db: State, edit tx: Tx, id: Text, role: Role) {
+export mutation set_role(staff: Staff, edit db: State, edit tx: Tx, id: Text, role: Role) {
   roles.check_at_least(staff.role, :admin)
+  access.check_may_appoint(db, staff, role)
   members.set_role(edit tx, id, role.rank(), members.as_staff(staff), database)
 }
 
