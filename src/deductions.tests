@@ -52,5 +52,8 @@ test "an officer's report leaves out the days that were given to them" with test
     tab = two_appeals().rae.open_tab("/deductions")
     expect rows(tab, "main") == ["ann | ann@example.com | 1 | 2 | 3"]
     expect tab.screen().contains("This leaves out the days given to you.")
+    tab.click("Previous month")
+    tab.click("Download for payroll")
+    expect tab.downloads()[0].name == "deductions-2027-02-incomplete.csv"
   })
 }
