@@ -3,6 +3,7 @@ import test_tabs
 import time
 import server/scenarios
 import ./absences
+import ./account { signed_in }
 import ./donors
 import ./giving
 import ./main { play }
@@ -55,5 +56,23 @@ test "an officer's report leaves out the days that were given to them" with test
     tab.click("Previous month")
     tab.click("Download for payroll")
     expect tab.downloads()[0].name == "deductions-2027-02-incomplete.csv"
+  })
+}
+
+test "whoever downloads it, payroll's file has all of the month's days or says that it hasn't"
+    with test_tabs {
+  set_time_limit(2m)
+  (months_ago, days_used) = each((0, 1), (1, 4))
+  name = each("olga", "rae", "tom")
+  play(() => {
+    tom_id = id_of(two_appeals().olga, "tom")
+    signed_in("admin").send(Server.people.set_role(tom_id, :admin))
+    tab = signed_in(name).open_tab("/deductions")
+    for _ in 0..months_ago { tab.click("Previous month") }
+    tab.click("Download for payroll")
+    file = tab.downloads()[0]
+    lines = file.text().replace("\"", "").lines().map(line => Text(line))
+    in_file = lines[1..].sum(line => line.cut_last(',').1?.to_int() else panic("it's a number"))
+    expect in_file == days_used or file.name.contains("incomplete")
   })
 }
