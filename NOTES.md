@@ -36,7 +36,7 @@ The brief is silent on these. Each says what the app does today.
 - An employee has one open appeal at a time, and appeals are never deleted.
 - The days needed are an estimate, and limit neither offers nor absences.
 - An absence can be on any day of the week. Its date has to have begun somewhere on Earth, and be at most 366 days ago.
-- A deduction counts in the month of the absence, so a late entry or a removal changes that month's figures. An officer's report leaves out their own appeals, and says so.
+- A deduction counts in the month of the absence, so a late entry or a removal changes that month's figures. An officer's report leaves out their own appeals, and says so on the screen and in the file's name.
 - A colleague gets an email when they're asked, and another at closing if they had an offer. A closed appeal stays on their screen only if they had one.
 - Lowering a limit below an offer cuts the offer to match. A limit can't go below the days that were used, and a limit of 0 hides the appeal from that colleague.
 - Disabling an account leaves its offers in place, since a drop in the total would tell the recipient who gave. The officer sees a mark beside that donor, and can lower their limit.

@@ -22,6 +22,7 @@ view DeductionsScreen() at "/deductions" in Shell {
   var shown = local_today()
   live month = @shown.year_month()
   live report = Server.deductions.report(@month)
+  live omits_own = @report?.omits_own == true
   live emails = Map.of(@everyone, person => (person.id, person.email))
   live lines = @report?.rows.map(days => Line { email: @emails.get(days.donor_id) else "", days })
   live columns = [
@@ -42,12 +43,12 @@ view DeductionsScreen() at "/deductions" in Shell {
     <button
       class="primary"
       disabled={@lines is none}
-      on.click={download(@month, @lines else return)}
+      on.click={download(@month, @lines else return, @omits_own)}
     >
       <Icon name={icons.download}/>"Download for payroll"
     </button>
   </header>
-  if @report?.omits_own == true {
+  if @omits_own {
     <p class="alert warning">
       "This leaves out the days given to you. Another officer has the full figures."
     </p>
@@ -57,13 +58,16 @@ view DeductionsScreen() at "/deductions" in Shell {
   </DataTable>
 }
 
-fn download(month: YearMonth, lines: [Line]) {
+fn download(month: YearMonth, lines: [Line], omits_own: Bool) {
   var sheet = csv.Writer.for_people(',', [:words, :words])
   sheet.write_row(["Name", "Email", "Days used in {month}"])
   for line in lines.filter(it => it.days.in_month > 0).sorted_by(it => it.days.name[..]) {
     sheet.write_row([line.days.name, line.email, "{line.days.in_month}"])
   }
 
+  // Payroll gets the file without the screen's warning.
+  suffix = if omits_own { "-incomplete" } else { "" }
+
   // Without the byte-order mark, Excel garbles accented names.
-  Files.download(File(["\u{feff}{sheet.take_text()}"], "deductions-{month}.csv"))
+  Files.download(File(["\u{feff}{sheet.take_text()}"], "deductions-{month}{suffix}.csv"))
 }
