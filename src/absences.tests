@@ -181,6 +181,21 @@ test "the calendar puts each date under its weekday, and offers a day once it ha
   })
 }
 
+test "the oldest day that the calendar offers can still be entered in the afternoon"
+    with test_tabs {
+  play(() => {
+    office = Office()
+    _ = office.donor("ann", 1)
+    wait(6h)
+    tab = office.olga.open_tab("/appeals/{office.id}")
+    for _ in 0..13 { tab.click("Previous month") }
+    expect tab.is_disabled("Feb 27, 2026")
+    tab.click("Feb 28, 2026")
+    tab.click("Enter absence")
+    expect office.totals().used == 1
+  })
+}
+
 test "a donor whose screen is behind is told that their days have been used" with test_tabs {
   play(() => {
     office = Office()
