@@ -35,6 +35,13 @@ test "an office in New Zealand can enter today's absence, though it's yesterday 
   check_has_happened(february(2), february(1).start_of_day() + 11h)
 }
 
+test "an office in any zone can enter its own today, or 366 days before that, at any hour" {
+  now = february(1).start_of_day() + 1h * each(0..24)
+  today = time.date(now + 1h * each(-12..=14))
+  check_has_happened(today, now)
+  check_has_happened(today.plus_days(-366) else panic("that's a date"), now)
+}
+
 test "a date can be entered from when it first begins anywhere, until it's 366 days ago" {
   begins = february(1).start_of_day() + 10h
   too_late = begins + 24h * 367
