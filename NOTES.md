@@ -35,7 +35,7 @@ The brief is silent on these. Each says what the app does today.
 - Days are whole. A limit or an estimate is at most 365 days.
 - An employee has one open appeal at a time, and appeals are never deleted.
 - The days needed are an estimate, and limit neither offers nor absences.
-- An absence can be on any day of the week. Its date has to have begun somewhere on Earth, and be at most 366 days ago.
+- An absence can be on any day of the week. Its date has to have begun somewhere on Earth, and be at most 366 days ago somewhere.
 - A deduction counts in the month of the absence, so a late entry or a removal changes that month's figures. An officer's report leaves out their own appeals, and says so on the screen and in the file's name.
 - A colleague gets an email when they're asked, and another at closing if they had an offer. A closed appeal stays on their screen only if they had one.
 - Lowering a limit below an offer cuts the offer to match. A limit can't go below the days that were used, and a limit of 0 hides the appeal from that colleague.

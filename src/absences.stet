@@ -63,14 +63,16 @@ export mutation enter(user: User, now: Now, edit db: State, id: Text, dates: Lis
   case.save(edit db)
 }
 
-// The server doesn't know the office's time zone, so it goes by the one that's furthest ahead.
+// The server doesn't know the office's time zone, so it accepts a date that would do in any.
 fn check_has_happened(date: Date, now: Moment) {
-  days_ago = time.days_between(date, time.date(now + 14h))
-  if days_ago < 0 {
+  (earliest_today, latest_today) = (time.date(now - 12h), time.date(now + 14h))
+  if date > latest_today {
     fail calls.invalid("{in_words(date)} hasn't come yet. Enter absences as they happen.")
   }
 
-  if days_ago > max_days_ago { fail calls.invalid("{in_words(date)} is over a year ago.") }
+  if time.days_between(date, earliest_today) > max_days_ago {
+    fail calls.invalid("{in_words(date)} is over a year ago.")
+  }
 }
 
 // This works after closing too, so that a mistake never costs a donor a day.

@@ -21,7 +21,7 @@ test "an absence is refused whole if it's too long, in the future, too old or al
     expect office.enter([2, 3, 4]) fails e and e.message.contains("cover only 2 days")
     expect office.enter([2, 1]) fails e and e.message.contains("Feb 1, 2027 is already covered")
     expect office.enter([2, 2]) fails e and e.message.contains("Feb 2, 2027 is already covered")
-    for (text, reason) in [("2027-03-02", "hasn't come yet"), ("2026-02-27", "over a year ago")] {
+    for (text, reason) in [("2027-03-02", "hasn't come yet"), ("2026-02-26", "over a year ago")] {
       dates: List<Date> = [february(2), Date.parse(text) else panic("that's a date")]
       expect office.olga.send(Server.absences.enter(office.id, dates)) fails e
         and e.message.contains(reason)
@@ -42,9 +42,9 @@ test "an office in any zone can enter its own today, or 366 days before that, at
   check_has_happened(today.plus_days(-366) else panic("that's a date"), now)
 }
 
-test "a date can be entered from when it first begins anywhere, until it's 366 days ago" {
+test "a date can be entered from when it first begins anywhere, while it's 366 days ago anywhere" {
   begins = february(1).start_of_day() + 10h
-  too_late = begins + 24h * 367
+  too_late = february(2).start_of_day() + 12h + 24h * 367
   expect check_has_happened(february(2), begins - 1s) fails e and e.message.contains("hasn't come")
   check_has_happened(february(2), begins)
   check_has_happened(february(2), too_late - 1s)
