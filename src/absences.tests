@@ -203,6 +203,20 @@ test "the oldest day that the calendar offers can still be entered in the aftern
   })
 }
 
+test "the days that an officer has picked stay picked when the only donor withdraws"
+    with test_tabs {
+  play(() => {
+    office = Office()
+    ann = office.donor("ann", 4)
+    tab = office.olga.open_tab("/appeals/{office.id}")
+    tab.click("Previous month")
+    for day in [3, 4] { tab.click("Feb {day}, 2027") }
+    ann.send(Server.giving.withdraw(office.id, Seen.of(4), 4))
+    wait(5s)
+    expect tab.texts(css(".day[aria-pressed=true]")) == ["3", "4"]
+  })
+}
+
 test "a donor whose screen is behind is told that their days have been used" with test_tabs {
   play(() => {
     office = Office()
