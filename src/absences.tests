@@ -203,15 +203,26 @@ test "the oldest day that the calendar offers can still be entered in the aftern
   })
 }
 
-test "the days that an officer has picked stay picked when the only donor withdraws"
-    with test_tabs {
+test "the days that an officer has picked stay picked, whatever others change" with test_tabs {
+  set_time_limit(2m)
   play(() => {
     office = Office()
-    ann = office.donor("ann", 4)
+    (ann, ann_id) = (office.donor("ann", 4), id_of(office.olga, "ann"))
     tab = office.olga.open_tab("/appeals/{office.id}")
     tab.click("Previous month")
     for day in [3, 4] { tab.click("Feb {day}, 2027") }
-    ann.send(Server.giving.withdraw(office.id, Seen.of(4), 4))
+    match each(0..5) {
+      0 => ann.send(Server.giving.withdraw(office.id, Seen.of(4), 4))
+      1 => ann.send(Server.giving.withdraw(office.id, Seen.of(4), 3))
+      2 => _ = office.olga.send(Server.donors.set_limit(office.id, ann_id, Edit.of(10, 0)))
+      3 => _ = office.donor("bo", 2)
+      else => {
+        office.enter([9])
+        wait(5s)
+        office.remove(9)
+      }
+    }
+
     wait(5s)
     expect tab.texts(css(".day[aria-pressed=true]")) == ["3", "4"]
   })
