@@ -48,7 +48,9 @@ view AppealScreen(id: Text) at "/appeals/{id}" in Shell {
       <Stat label="Released" count={@totals.released}/>
     }
   </dl>
-  if @totals.offered > 0 { <AbsencesSection summary={@summary} covered={@covered}/> }
+
+  // This list never shrinks, so the calendar can't vanish with days picked in it.
+  if not @asked.is_empty() { <AbsencesSection summary={@summary} covered={@covered}/> }
   <DonorsSection summary={@summary} donors={@asked}/>
   if @is_editing {
     <EditDialog summary={@summary} on.close={@is_editing = false}/>
