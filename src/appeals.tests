@@ -88,6 +88,17 @@ test "an officer opens an appeal, corrects it and closes it" with test_tabs {
   })
 }
 
+test "wherever an officer writes the message, they're told that the recipient reads it"
+    with test_tabs {
+  play(() => {
+    office = Office()
+    (address, button) = each((Text("/appeals"), "Open an appeal"), ("/appeals/{office.id}", "Edit"))
+    tab = office.olga.open_tab(address)
+    tab.click(button)
+    expect tab.screen().contains("The employee sees it too, so don't name any donor.")
+  })
+}
+
 test "an employee has no link to the appeals, and is told why at their address" with test_tabs {
   play(() => {
     tab = invited("ann").0.open_tab("/")
