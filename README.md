@@ -41,7 +41,7 @@ Open http://127.0.0.1:8081 and sign in. Invite a few people under People, and th
 - A donor's deduction for a month is the number of absences that they covered in that month, in every appeal but the officer's own. No donor who gave is left out or listed twice.
 
 **Of what a recipient is told,** even if they're an officer or an admin:
-- For the same total and dates, their appeal looks the same whoever gave.
+- For the same total, dates and message, their appeal looks the same whoever gave.
 - Each call that names their own appeal is refused, in words that depend only on the call and their role. That covers the calls listed in src/privacy.stet, which today are all that take an appeal's id.
 - Their own appeals aren't among those that they're shown as an officer or a donor, or counted in their report.
 
@@ -62,6 +62,7 @@ The proofs take Stet's store and sign-in on trust. They stop at what a query or 
 ## What it can't stop
 - A recipient can watch their total change, so in a very small office they may guess who gave.
 - The app knows a person only by their account. A recipient sees who gave if they have a second one that's an officer's, from before their appeal or from another admin. Whoever runs the server can read its data and its mail.
+- An officer can name a donor in the message, which the recipient reads. The form warns them.
 - Admins can demote or disable each other.
 
 ## Reading the code
