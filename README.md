@@ -27,7 +27,8 @@ Open http://127.0.0.1:8081 and sign in. Invite a few people under People, and th
 - An offer or a withdrawal is accepted exactly when the appeal is open and someone else's, the screen showed the current offer, and the days are within the limit or unused. It moves that offer by that many days, and changes no other days.
 - Entering absences adds just the dates that were entered, and changes no offer. Earlier dates keep their donors.
 - Removing an absence removes just that date, and gives the day back to its own donor.
-- Closing releases to each donor just what they had remaining.
+- Opening adds an appeal for the chosen employee, with no donors, and changes no other.
+- Closing is accepted exactly when an officer may run that open appeal and saw its current totals. It releases to each donor just what they had remaining.
 - Setting a limit changes only that donor's, and cuts their offer if it's over. Asking colleagues, or editing the details, changes no offer or absence.
 - Nobody who has an appeal loses their account. Canceling an invitation is the only way to remove one.
 
@@ -37,8 +38,8 @@ Open http://127.0.0.1:8081 and sign in. Invite a few people under People, and th
 
 **Of the figures that the server sends:**
 - A donor's days used, remaining and released add up to their offer.
-- The recipient's total available is the sum of the donors' remaining days, and their dates are those that were covered. Each of an officer's totals is the sum of the donors' figures too.
-- A donor's deduction for a month is the number of absences that they covered in that month, in every appeal but the officer's own. No donor who gave is left out or listed twice.
+- A recipient is sent each of their appeals. Its total available is the sum of the donors' remaining days, and its dates are those that were covered. Each of an officer's totals is the sum of the donors' figures too.
+- A donor's deduction for a month is the number of absences that they covered in that month, in every appeal but the officer's own. No donor who gave is left out or listed twice, and the report says exactly when it omits an appeal.
 
 **Of what a recipient is told,** even if they're an officer or an admin:
 - For the same total, dates and message, their appeal looks the same whoever gave.
@@ -54,8 +55,8 @@ The proofs take Stet's store and sign-in on trust. They stop at what a query or 
 ## What's only tested
 - That nothing else tells the recipient who gave, how many did, or who was asked, such as a list's order or what happens when they run another appeal. The tests play a scene twice with different donors, and compare the replies. They do that with the appeal open, closed and followed by a second, and with absences removed.
 - That the days of a longer absence are drawn earliest first, and that the donor who was added first settles a full tie.
-- Which dates may be entered. That an officer's valid change is accepted, and one from an old screen refused.
-- The order of each list, that a recipient sees all their appeals, and the report's warning that it leaves some out.
+- Which dates may be entered. That an officer's other valid changes are accepted, and those from an old screen refused. That a limit or a message is saved as it was typed.
+- The order of each list, and that a recipient's has no appeal twice.
 - Races. Three changes are sent together with many timings, and the result has to match some order of them in a plain model.
 - The emails, lost replies, crashes and restarts, and everything that the page shows, including the file for payroll.
 

@@ -93,6 +93,13 @@ export mutation open(
   recipient_id: Text,
   details: Details,
 ) -> Text {
+  // It's for the employee who was chosen, and starts with no donors.
+  claim if succeeds {
+    db.appeals.row(result)?.owner == recipient_id
+      and identical(pool_at(db, result), Pool())
+      and db.appeals.differs_only_at(old db.appeals, result)
+  }
+
   access.check_may_open(user, recipient_id)
   people.check_works_here(tx, recipient_id)
   if db.appeals.find(it => it.open_for, recipient_id) is not none {
@@ -119,14 +126,16 @@ export mutation update(user: User, edit db: State, id: Text, change: Edit<Detail
 
 // Closing is final, so it's refused if the totals have changed since the officer saw them.
 export mutation close(user: User, edit db: State, edit tx: Tx, id: Text, seen: Seen<Totals>) {
+  spec was = pool_at(old db, id)
+  claim succeeds
+    == (access.may_run(old db, user, id) and not was.is_closed and seen.value == Totals(was))
   claim if succeeds {
-    pool_at(db, id).is_closed and every donor: Text {
-      pool_at(db, id).released(donor) == pool_at(old db, id).remaining(donor)
-    }
+    pool_at(db, id).is_closed
+      and every donor: Text { pool_at(db, id).released(donor) == was.remaining(donor) }
   }
 
-  claim identical(pool_at(db, id).shares, pool_at(old db, id).shares)
-  claim identical(pool_at(db, id).covered, pool_at(old db, id).covered)
+  claim identical(pool_at(db, id).shares, was.shares)
+  claim identical(pool_at(db, id).covered, was.covered)
   claim only_changes_pool(old db, db, id)
 
   var case = access.case(db, user, id)

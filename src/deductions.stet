@@ -50,6 +50,11 @@ export query report(user: User, db: State, month: YearMonth) -> Report {
     }
   }
 
+  // A report that leaves an appeal out says so.
+  claim if succeeds {
+    result.omits_own == any id: Text { db.appeals.row(id)?.owner == user.id }
+  }
+
   var by_donor = Map<Text, Deduction>()
   cases = access.cases(db, user)
   for done, case in cases {

@@ -199,6 +199,9 @@ pub fn Pool.cover_all(edit self, dates: [Date]) {
 
   claim if succeeds { @available() == old @available() - dates.size }
 
+  // A single day comes from the donor who was shown as giving next.
+  claim if succeeds and dates.size == 1 { @covered.get(dates[0]) == old @next_donor() }
+
   // Earlier absences keep their donors, and nobody's limit changes.
   claim every date, donor in old @covered { @covered.get(date) == donor }
   claim every donor: Text { @share(donor).allowed == (old self).share(donor).allowed }
@@ -221,6 +224,11 @@ pub fn Pool.cover_all(edit self, dates: [Date]) {
 
     invariant every day, donor in @covered { drawn.covered.get(day) == donor }
     invariant every donor: Text { drawn.share(donor).allowed == @share(donor).allowed }
+    invariant if done == 0 {
+      identical(drawn, self)
+    } else {
+      drawn.covered.get(in_order[0]) == @next_donor()
+    }
 
     drawn.cover(date)
   }

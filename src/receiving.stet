@@ -13,6 +13,13 @@ export query mine(user: User, db: State) -> List<RecipientView> {
     }
   }
 
+  // None of their appeals is left out.
+  claim succeeds and every id: Text {
+    if db.appeals.row(id) is some(saved) and saved.owner == user.id {
+      any shown in result { access.as_recipient(user, saved) == shown }
+    }
+  }
+
   own = db.appeals.all_with_key(it => it.recipient, user.id).reversed().values()
   own.filter_map(stored => access.as_recipient(user, stored))
 }

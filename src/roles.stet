@@ -11,6 +11,9 @@ pub table Role.rank(self) -> Int {
   :admin    => 5
 }
 
+// The claims about officers compare ranks, and a new account's is 0.
+claim 0 == Role.employee.rank() and 0 < Role.officer.rank() < Role.admin.rank()
+
 pub fn with_rank(rank: Int) -> Role {
   Role.all.filter(role => role.rank() <= rank).max_by(role => role.rank()) else :employee
 }
