@@ -1,14 +1,26 @@
 # Notes
 
 ## Open questions
-The brief is silent on these. Each says what the app does today.
+The brief doesn't settle these. Each says what the app does today.
 
+### To decide before a release
+Each of these can cost a donor days or their privacy.
+
+- **Should removing an absence even out the other days?** It doesn't. The day goes back to the donor who gave it, even after closing. So if Ann and Bo cover six days and Bo's three were mistakes, Ann has given three and Bo none, for good if no more absences come. Drawing the rest again would be even, but would change deductions that payroll may have made.
+- **Should a disabled donor's days still be drawn?** They are, though that donor can't sign in to withdraw them. The officer sees a mark beside them, and can lower their limit. Releasing the days would lower the total, which tells the recipient who gave.
+- **Should an officer with an open appeal be able to disable colleagues?** They can, so that nobody who has left keeps an account. But they could lock donors out of withdrawing, or lock out all but one and watch the total.
+- **Should the recipient see their total change at once?** They do, so whoever sees a colleague at the screen can guess who gave. A daily figure would hide more, but be out of date.
+- **Should the recipient see the message?** They do, to know what's said about them, and the officer is warned not to name a donor in it. Hiding it would rule that slip out.
+- **How is a recipient's mistyped address corrected?** It can't be. The officer closes the appeal, disables the account, and starts again with a new one. The app takes those for two people, so the same date could be covered in both, and if the new one is an officer's it can read the old appeal. Letting an admin change an invitee's address would keep one account, but let that admin sign in as them.
+- **How does payroll hear of a late change?** It doesn't. A deduction counts in the month of the absence, so a late entry or a removal changes a month that may have been sent, and the officer has to send it again. Counting by the month of entry would need a record of corrections.
+- **Is a colleague's limit for one appeal or for all?** For one, so someone who is allowed ten days in each of two appeals can give twenty. The app doesn't know anyone's balance. Deductions shows what they've offered elsewhere, apart from the officer's own appeals.
+- **May an officer record their own limit?** Yes, up to 365 days, in anyone else's appeal. Needing a second officer would stop an only officer from giving.
+
+### Others
+- **May an admin who has had an appeal ever appoint officers again?** No, even if it was opened by mistake, since that officer could be a second account of theirs. Another admin has to. The alternative is to record who appointed whom, and hide the appeal from those.
 - **Who gives the odd day when donors are tied?** The one with the most days still on offer, and then the one who was added to the appeal first.
 - **Does "fewest so far" count a donor's other appeals?** No, only this one. So someone who offers late gives each day until they've caught up.
-- **Is a colleague's limit for one appeal or for all?** For one. The app doesn't know anyone's vacation balance, so the officer has to allow for what they've offered elsewhere, which the Deductions screen shows.
 - **What if an absence is longer than the days available?** None of it is entered, and the officer is told how many days can be covered.
-- **What if an absence was entered by mistake?** The officer removes it, even after the appeal has closed, and the day goes back to the donor who gave it. The other days aren't drawn again, so the donors can be uneven until later absences level them.
-- **May an officer give?** Yes, to anyone else's appeal, and they may record their own limit.
 - **May donors see the total?** They see how many days have been offered in all, so that they can tell whether more are needed.
 
 ## Rules that must always hold
@@ -20,6 +32,7 @@ The brief is silent on these. Each says what the app does today.
 6. Closing an appeal releases every unused day to its own donor, and changes no offer or absence. It never reopens, and never takes another day.
 7. The recipient is never shown who gave or who was asked, even if the recipient is an officer or an admin.
 8. Only an officer runs an appeal, and nobody runs or gives to their own.
+9. Someone who has had an appeal keeps their account, and never appoints an officer or an admin.
 
 | Who | May see | May do |
 |-|-|-|
@@ -36,7 +49,6 @@ The brief is silent on these. Each says what the app does today.
 - An employee has one open appeal at a time, and appeals are never deleted.
 - The days needed are an estimate, and limit neither offers nor absences.
 - An absence can be on any day of the week. Its date has to have begun somewhere on Earth, and be at most 366 days ago somewhere.
-- A deduction counts in the month of the absence, so a late entry or a removal changes that month's figures. An officer's report leaves out their own appeals, and says so on the screen and in the file's name.
+- An officer's report leaves out their own appeals, and says so on the screen and in the file's name.
 - A colleague gets an email when they're asked, and another at closing if they had an offer. A closed appeal stays on their screen only if they had one.
 - Lowering a limit below an offer cuts the offer to match. A limit can't go below the days that were used, and a limit of 0 hides the appeal from that colleague.
-- Disabling an account leaves its offers in place, since a drop in the total would tell the recipient who gave. The officer sees a mark beside that donor, and can lower their limit.

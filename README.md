@@ -62,7 +62,7 @@ The proofs take Stet's store and sign-in on trust. They stop at what a query or 
 
 ## What it can't stop
 - A recipient can watch their total change, so in a very small office they may guess who gave.
-- The app knows a person only by their account. A recipient sees who gave if they have a second one that's an officer's, from before their appeal or from another admin. Whoever runs the server can read its data and its mail.
+- The app knows a person only by their account. A recipient sees who gave if they have a second one that's an officer's, from before their appeal or from another admin. So does one who handles payroll's file, or who can read the server's data, log or mail.
 - An officer can name a donor in the message, which the recipient reads. The form warns them.
 - Admins can demote or disable each other.
 
