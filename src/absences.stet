@@ -60,6 +60,13 @@ export mutation enter(user: User, now: Now, edit db: State, id: Text, dates: Lis
   }
 
   case.appeal.pool.cover_all(dates) catch refusal { fail refusals.explain(refusal) }
+
+  // These steps keep the proof quick.
+  prove every donor: Text {
+    case.appeal.pool.share(donor).offered == was.share(donor).offered
+  }
+
+  prove rules.is_drawn_evenly(was, case.appeal.pool)
   case.save(edit db)
 }
 

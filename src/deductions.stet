@@ -84,6 +84,11 @@ export query report(user: User, db: State, month: YearMonth) -> Report {
     }
   }
 
+  // So a row that's filtered out has no days in the month.
+  prove every donor: Text {
+    0 <= due(cases, donor, month).in_month <= due(cases, donor, month).in_all
+  }
+
   Report {
     rows: by_donor.values().filter(row => row.in_all > 0 or row.on_offer > 0),
     omits_own: db.has_appeal_for(user.id),
