@@ -65,6 +65,18 @@ pub fn check_may_appoint(db: State, staff: Staff, role: Role) {
   }
 }
 
+pub spec fn has_open_appeal(db: State, user_id: Text) -> Bool {
+  any id: Text {
+    db.appeals.row(id)?.owner == user_id and not pool_at(db, id).is_closed
+  }
+}
+
+pub fn may_not_disable() -> CallError {
+  calls.forbidden(
+    "While you have an open appeal, another officer or admin has to disable or enable accounts."
+  )
+}
+
 // An appeal that an officer may run.
 pub data Case { id: Text, recipient_id: Text, appeal: Appeal }
 

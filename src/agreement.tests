@@ -10,7 +10,7 @@ import ./giving
 import ./main { play }
 import ./model { Absent, Change, Model, Person, PlainAppeal, Which, date_of }
 import ./office { open_for }
-import ./people { invited }
+import ./people { invited, not_yet_joined }
 import ./receiving
 import ./standing { Standing }
 
@@ -19,7 +19,7 @@ with scenarios
 data Step { which: Which, change: Change, from_old_screen: Bool = false }
 
 // Olga runs the appeals. Rae is an officer too, and she and Tom each give to the other.
-data Staff { olga: TestClient, people: List<(TestClient, Text)> }
+data Staff { olga: TestClient, people: List<(TestClient, Text)>, lee_id: Text }
 
 fn Staff.client(self, person: Person) -> TestClient { @people[Int(person)].0 }
 fn Staff.id(self, person: Person) -> Text { @people[Int(person)].1 }
@@ -39,6 +39,7 @@ fn three_appeals() -> (Staff, Model) {
   staff = Staff {
     olga: invited("olga", :officer).0,
     people: Person.all.map(it => invited(it.name, if it is :rae { :officer } else { :employee })),
+    lee_id: not_yet_joined("lee"),
   }
 
   recipients = [Person.rae, Person.tom]
@@ -79,6 +80,8 @@ fn Staff.send(self, screen: Model, ids: [Text], step: Step) -> Bool {
       days_needed: 5,
       message: "",
     }))
+    :set_disabled(is_disabled) =>
+      @client(:rae).post_call(Server.people.set_disabled(@lee_id, is_disabled))
   }
 
   expect reply.status() < 500
@@ -119,7 +122,12 @@ fn ledger(appeal: PlainAppeal) -> Ledger {
   }
 }
 
+fn Staff.is_lee_disabled(self) -> Bool {
+  @olga.send(Server.people.list()).any(it => it.id == @lee_id and it.is_disabled)
+}
+
 fn Staff.check_screens(self, model: Model) {
+  expect @is_lee_disabled() == model.is_lee_disabled
   summaries = @olga.send(Server.appeals.list()).reversed()
   expect summaries.map(it => (it.recipient, it.status is :closed, it.totals))
     == model.appeals.map(it => (Text(it.recipient.name), it.is_closed, totals(it)))
@@ -200,14 +208,16 @@ fn race(changes: [(Change, Lag); 3]) {
       staff.send(screen, ids, Step { which: :newest, change })
     }))
 
-    saved = staff.ledger(ids[2])
+    saved = (staff.ledger(ids[2]), staff.is_lee_disabled())
     for order in [[0, 1, 2], [0, 2, 1], [1, 0, 2], [1, 2, 0], [2, 0, 1], [2, 1, 0]] {
       var model = copy screen, fits = true
       for at in order {
         if model.apply(screen, :newest, changes[at].0) != accepted[at] { fits = false }
       }
 
-      if fits and ledger(model.appeals[2]) == saved { return staff.check_screens(model) }
+      if fits and (ledger(model.appeals[2]), model.is_lee_disabled) == saved {
+        return staff.check_screens(model)
+      }
     }
 
     panic("no order of the changes explains what happened")

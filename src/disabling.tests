@@ -1,6 +1,6 @@
 // A donor who is disabled can't withdraw, so their recipient mustn't be able to disable them.
 import calls { Seen }
-import test_tabs { css }
+import test_tabs
 import server/scenarios { TestClient }
 import ./giving
 import ./main { play }

@@ -27,6 +27,7 @@ pub type Change =
   | remove(Day)
   | close
   | open_another
+  | set_disabled(Bool)  // Rae does this to Lee, who has no part in any appeal.
 
 pub data Pledge { donor: Person, allowed: Int = 0, offered: Int = 0 }
 pub data Gift { date: Date, donor: Person }
@@ -79,7 +80,7 @@ fn PlainAppeal.draw(edit self, days: [Day]) -> Bool {
   not days.is_empty()
 }
 
-pub data Model { appeals: List<PlainAppeal> }
+pub data Model { appeals: List<PlainAppeal>, is_lee_disabled: Bool = false }
 
 pub fn Model.position(self, which: Which) -> Int {
   if which is :newest { @appeals.size - 1 } else { Int(which) }
@@ -87,6 +88,12 @@ pub fn Model.position(self, which: Which) -> Int {
 
 // Returns whether the change is accepted. `screen` is how things stood when its sender last looked.
 pub fn Model.apply(edit self, screen: Model, which: Which, change: Change) -> Bool {
+  if change is :set_disabled(is_disabled) {
+    if @appeals.any(it => it.recipient == :rae and not it.is_closed) { return false }
+    @is_lee_disabled = is_disabled
+    return true
+  }
+
   at = screen.position(which)
   seen = screen.appeals[at]
   theirs = @appeals.filter(it => it.recipient == seen.recipient)
@@ -125,6 +132,6 @@ pub fn Model.apply(edit self, screen: Model, which: Which, change: Change) -> Bo
       appeal.is_closed = appeal.offered() == seen.offered() and appeal.gifts.size == seen.gifts.size
       appeal.is_closed
     }
-    :open_another => panic("that's dealt with above")
+    :open_another | :set_disabled(_) => panic("that's dealt with above")
   }
 }

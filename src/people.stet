@@ -4,12 +4,12 @@
 //
 // Nothing here sets a password or an address, since whoever can do that can sign in as anyone, and
 // read what's private to them. People choose their own passwords, by a link that's mailed to them.
-import calls { Edit }
+import calls { CallError, Edit }
 import fields
 import server/backend { After, Staff, Tx }
 import server/members
 import server/password_reset
-import ./access
+import ./access { pool_at }
 import ./account
 import ./account { UserName }
 import ./account_mail
@@ -107,11 +107,25 @@ export mutation set_role(staff: Staff, edit db: State, edit tx: Tx, id: Text, ro
 // For someone who has left. They're signed out and can't sign in, and their rows stay.
 export mutation set_disabled(
   staff: Staff,
-  edit _db: State,
+  edit db: State,
   edit tx: Tx,
   id: Text,
   is_disabled: Bool,
 ) {
+  // Whoever has an open appeal gets one refusal, whomever they name. Anyone else is judged by rank.
+  claim if access.has_open_appeal(old db, staff.id) {
+    fails CallError(refusal) and identical(refusal, access.may_not_disable())
+  } else {
+    members.disable called or members.enable called
+  }
+
+  // Nobody is locked out by a colleague who could still use their days.
+  claim if succeeds {
+    every appeal_id: Text {
+      db.appeals.row(appeal_id)?.owner != staff.id or pool_at(db, appeal_id).remaining(id) == 0
+    }
+  }
+
   if is_disabled {
     members.disable(edit tx, id, members.as_staff(staff), database)
   } else {
