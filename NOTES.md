@@ -8,7 +8,6 @@ Each of these can cost a donor days or their privacy.
 
 - **Should removing an absence even out the other days?** It doesn't. The day goes back to the donor who gave it, even after closing. So if Ann and Bo cover six days and Bo's three were mistakes, Ann has given three and Bo none, for good if no more absences come. Drawing the rest again would be even, but would change deductions that payroll may have made.
 - **Should a disabled donor's days still be drawn?** They are, though that donor can't sign in to withdraw them. The officer sees a mark beside them, and can lower their limit. Releasing the days would lower the total, which tells the recipient who gave.
-- **Should an officer with an open appeal be able to disable colleagues?** They can, so that nobody who has left keeps an account. But they could lock donors out of withdrawing, or lock out all but one and watch the total.
 - **Should the recipient see their total change at once?** They do, so whoever sees a colleague at the screen can guess who gave. A daily figure would hide more, but be out of date.
 - **Should the recipient see the message?** They do, to know what's said about them, and the officer is warned not to name a donor in it. Hiding it would rule that slip out.
 - **How is a recipient's mistyped address corrected?** It can't be. The officer closes the appeal, disables the account, and starts again with a new one. The app takes those for two people, so the same date could be covered in both, and if the new one is an officer's it can read the old appeal. Letting an admin change an invitee's address would keep one account, but let that admin sign in as them.
@@ -33,6 +32,7 @@ Each of these can cost a donor days or their privacy.
 7. The recipient is never shown who gave or who was asked, even if the recipient is an officer or an admin.
 8. Only an officer runs an appeal, and nobody runs or gives to their own.
 9. Someone who has had an appeal keeps their account, and never appoints an officer or an admin.
+10. Nobody with an open appeal can disable or enable an account, even an admin. The refusal is the same whoever's account it is.
 
 | Who | May see | May do |
 |-|-|-|
@@ -40,7 +40,7 @@ Each of these can cost a donor days or their privacy.
 | An employee | No appeal, unless it's theirs or they've been asked to give | Change their password |
 | A colleague who's been asked | Who it's for, its message, the days needed and offered in all, and their own days. Not the other donors, or the dates of absence | Offer days, and withdraw unused ones |
 | The recipient | The message, the days available, and the dates that were covered | Nothing more |
-| A personnel officer | Every appeal but their own, and the list of people | Open, edit and close appeals, set limits, enter and remove absences, invite and disable employees, and correct anyone's name |
+| A personnel officer | Every appeal but their own, and the list of people | Open, edit and close appeals, set limits, enter and remove absences, invite employees, and correct anyone's name. Disable and enable employees, unless they have an open appeal themselves |
 | An admin | The same as an officer | The same, and give roles. Once they've had an appeal, they can't make anyone an officer or an admin |
 
 ## Other rules

@@ -31,6 +31,7 @@ Open http://127.0.0.1:8081 and sign in. Invite a few people under People, and th
 - Closing is accepted exactly when an officer may run that open appeal and saw its current totals. It releases to each donor just what they had remaining.
 - Setting a limit changes only that donor's, and cuts their offer if it's over. Asking colleagues, or editing the details, changes no offer or absence.
 - Nobody who has an appeal loses their account. Canceling an invitation is the only way to remove one.
+- Nobody with an open appeal can disable or enable an account. An officer or an admin gets the same refusal whomever they name, and gets it only while their appeal is open.
 
 **Of the draw,** in src/pool.stet:
 - It succeeds exactly when the appeal is open, no date is repeated or already covered by it, and there are enough days. It then takes one day for each date, and otherwise takes none.

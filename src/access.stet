@@ -14,7 +14,7 @@ import ./standing { Standing, standings }
 import ./state { State }
 
 // What's in a row, whoever is asking. Only a claim can call this.
-spec fn saved_pool(stored: Private<Appeal>) -> Pool {
+pub spec fn saved_pool(stored: Private<Appeal>) -> Pool {
   stored.read(private_rows.read_as(stored.owner))?.pool else Pool()
 }
 
@@ -75,6 +75,12 @@ pub fn may_not_disable() -> CallError {
   calls.forbidden(
     "While you have an open appeal, another officer or admin has to disable or enable accounts."
   )
+}
+
+// A disabled donor can't withdraw. This isn't told whose account it is, since refusing only for
+// donors would name them.
+pub fn check_may_disable(db: State, staff: Staff) {
+  if db.appeals.find(it => it.open_for, staff.id) is not none { fail may_not_disable() }
 }
 
 // An appeal that an officer may run.

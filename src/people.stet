@@ -126,6 +126,7 @@ export mutation set_disabled(
     }
   }
 
+  access.check_may_disable(db, staff)
   if is_disabled {
     members.disable(edit tx, id, members.as_staff(staff), database)
   } else {

@@ -56,7 +56,10 @@ test "nothing that the recipient reads or does says who gave, even if they're an
 
     // If getting rid of a donor lowered the total, that would give them away.
     ann_id = id_of(office.olga, "ann")
-    _ = office.rae.post_call(Server.people.set_disabled(ann_id, true))
+    for officer in [copy office.rae, copy office.olga] {
+      _ = officer.post_call(Server.people.set_disabled(ann_id, true))
+    }
+
     _ = office.rae.post_call(Server.people.withdraw(ann_id))
 
     // Only an invitation that's still waiting can be withdrawn, so try one of those too.

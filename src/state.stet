@@ -5,6 +5,7 @@ import server/members
 import server/private_rows { Private }
 import server/saved_state
 import server/store
+import ./access { saved_pool }
 import ./appeal { Appeal }
 import ./roles { Role }
 import ./rules
@@ -24,6 +25,12 @@ pub AppealIndexes is store.Indexes<Text, Private<Appeal>> {
   fn add_keys(edit self, _id: Text, stored: Private<Appeal>) {
     claim every user_id: Text {
       @recipient.has(user_id) == ((old @recipient).has(user_id) or user_id == stored.owner)
+    }
+
+    claim every user_id: Text {
+      @open_for.has(user_id)
+        == ((old @open_for).has(user_id)
+          or (user_id == stored.owner and not saved_pool(stored).is_closed))
     }
 
     @recipient.add(stored.owner)
