@@ -10,7 +10,6 @@ Each of these can cost a donor days or their privacy.
 - **Should a disabled donor's days still be drawn?** They are, though that donor can't sign in to withdraw them. The officer sees a mark beside them, and can lower their limit. Releasing the days would lower the total, which tells the recipient who gave.
 - **Should the recipient see their total change at once?** They do, so whoever sees a colleague at the screen can guess who gave. A daily figure would hide more, but be out of date.
 - **Should the recipient see the message?** They do, to know what's said about them, and the officer is warned not to name a donor in it. Hiding it would rule that slip out.
-- **How is a recipient's mistyped address corrected?** It can't be. The officer closes the appeal, disables the account, and starts again with a new one. The app takes those for two people, so the same date could be covered in both, and if the new one is an officer's it can read the old appeal. Letting an admin change an invitee's address would keep one account, but let that admin sign in as them.
 - **How does payroll hear of a late change?** It doesn't. A deduction counts in the month of the absence, so a late entry or a removal changes a month that may have been sent, and the officer has to send it again. Counting by the month of entry would need a record of corrections.
 - **Is a colleague's limit for one appeal or for all?** For one, so someone who is allowed ten days in each of two appeals can give twenty. The app doesn't know anyone's balance. Deductions shows what they've offered elsewhere, apart from the officer's own appeals.
 - **May an officer record their own limit?** Yes, up to 365 days, in anyone else's appeal. Needing a second officer would stop an only officer from giving.
@@ -33,6 +32,7 @@ Each of these can cost a donor days or their privacy.
 8. Only an officer runs an appeal, and nobody runs or gives to their own.
 9. Someone who has had an appeal keeps their account, and never appoints an officer or an admin.
 10. Nobody with an open appeal can disable or enable an account, even an admin. The refusal is the same whoever's account it is.
+11. Correcting an address changes no day, offer or absence, and never touches an account whose invitation was accepted.
 
 | Who | May see | May do |
 |-|-|-|
@@ -41,10 +41,11 @@ Each of these can cost a donor days or their privacy.
 | A colleague who's been asked | Who it's for, its message, the days needed and offered in all, and their own days. Not the other donors, or the dates of absence | Offer days, and withdraw unused ones |
 | The recipient | The message, the days available, and the dates that were covered | Nothing more |
 | A personnel officer | Every appeal but their own, and the list of people | Open, edit and close appeals, set limits, enter and remove absences, invite employees, and correct anyone's name. Disable and enable employees, unless they have an open appeal themselves |
-| An admin | The same as an officer | The same, and give roles. Once they've had an appeal, they can't make anyone an officer or an admin |
+| An admin | The same as an officer | The same, give roles, and correct a recipient's address. Once they've had an appeal, they can't make anyone an officer or an admin, or correct an address |
 
 ## Other rules
 - People join only by invitation. One can't be canceled once that person has an appeal, even a closed one. Inviting the same address again sends a new link, and disabling the account stops the link from working.
+- An address can be corrected only for someone who has an appeal, open or closed, has never accepted their invitation, and isn't disabled. The new one has to be valid, and no other account's. They keep their account, name, role and appeals. Earlier links stop working, a new invitation goes to the new address, and the old address is free again. Saving the same address just sends a new link.
 - Days are whole. A limit or an estimate is at most 365 days.
 - An employee has one open appeal at a time, and appeals are never deleted.
 - The days needed are an estimate, and limit neither offers nor absences.

@@ -63,7 +63,8 @@ The proofs take Stet's store and sign-in on trust. They stop at what a query or 
 
 ## What it can't stop
 - A recipient can watch their total change, so in a very small office they may guess who gave.
-- The app knows a person only by their account. A recipient sees who gave if they have a second one that's an officer's, from before their appeal or from another admin. So does one who handles payroll's file, or who can read the server's data, log or mail.
+- An admin who corrects an invitee's address could choose one of their own, and sign in as that invitee.
+- The app knows a person only by their account, so two accounts still count as two people, and the same date can be covered in each. If a recipient's address was mistyped, correct it under People, and don't invite them a second time. A recipient sees who gave if they have a second one that's an officer's, from before their appeal or from another admin. So does one who handles payroll's file, or who can read the server's data, log or mail.
 - An officer can name a donor in the message, which the recipient reads. The form warns them.
 - Admins can demote or disable each other.
 
@@ -79,5 +80,5 @@ For a hosting service, run `stet release --verify --target x86_64-linux-gnu` and
 - HOST=0.0.0.0 serves other machines, and PORT is 8080 by default. HOSTS lists the names that people call it by, separated by commas, such as notes.example.com or a router's nas.lan or nas.fritz.box. The server refuses any other, apart from an address or a local name such as localhost.
 - STET_BEHIND_PROXY=https says that a proxy in front of it handles TLS. With no proxy, as on a local network, set it to `none`. Passwords and cookies then travel unencrypted.
 - DATA is the folder that it saves in, which has to be on a disk that lasts. After the first start, set DATA_THERE=1, so that it won't start empty if that disk is missing. Back it up with `out/backup --from FOLDER --to NEW_FOLDER`, and never with cp.
-- ADMIN_EMAIL and ADMIN_PASSWORD add an admin. Use an address that's yours, since its mail can reset the password. If no admin can sign in, or each has had an appeal and so can't appoint officers, a new address adds another.
+- ADMIN_EMAIL and ADMIN_PASSWORD add an admin. Use an address that's yours, since its mail can reset the password. If no admin can sign in, or each has had an appeal and so can't appoint officers or correct an address, a new address adds another.
 - SMTP is the mail relay's HOST:PORT, and SMTP_LOGIN is user:password@HOST if it needs a login. MAIL_FROM is the sender's address, and SITE_URL is where a mail's links lead.

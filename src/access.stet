@@ -65,6 +65,14 @@ pub fn check_may_appoint(db: State, staff: Staff, role: Role) {
   }
 }
 
+// Whoever chooses an invitee's address can sign in as them, and they may be an officer.
+pub fn check_may_correct_address(db: State, staff: Staff) {
+  if staff.role < Role.admin.rank() { fail calls.forbidden("Only an admin can correct an address.") }
+  if db.has_appeal_for(staff.id) {
+    fail calls.forbidden("You've had an appeal, so another admin has to correct an address.")
+  }
+}
+
 pub spec fn has_open_appeal(db: State, user_id: Text) -> Bool {
   any id: Text {
     db.appeals.row(id)?.owner == user_id and not pool_at(db, id).is_closed

@@ -1,13 +1,13 @@
 // A recipient who was invited at the wrong address has to end up in the account that has their
 // appeal. The app would take a second one for another person, and cover the same absence again.
-import calls { Seen }
+import calls { Edit, ExportCall, Seen }
 import test_tabs { BrowserTab }
 import server/scenarios { TestClient, anonymous, checkpoint, kill, start, wait }
 import ./account { mailed_code, signed_in }
 import ./deductions
 import ./main { play }
 import ./office { Office, open_for, rows }
-import ./people { id_of, invited }
+import ./people { id_of, invited, not_yet_joined }
 import ./pool { february }
 import ./receiving
 import ./reset
@@ -41,11 +41,14 @@ fn fill_in(tab: BrowserTab, from: Str, to: Str) {
   tab.type("Their email", "{to}@example.com")
 }
 
+fn correction(id: Str, from: Str, to: Str) -> ExportCall<Text> {
+  Server.people.correct_address(id, Edit.of(Text(from), Text(to)))
+}
+
 // Returns the code in the new link.
-fn correct_by_form(tab: BrowserTab, from: Str, to: Str) -> Text {
+fn correct(admin: TestClient, id: Str, from: Str, to: Str) -> Text {
   since = checkpoint()
-  fill_in(tab, from, to)
-  tab.click("Save and invite")
+  _ = admin.send(correction(id, "{from}@example.com", "{to}@example.com"))
   mailed_code(to, since)
 }
 
@@ -57,9 +60,10 @@ fn deductions_of(officer: TestClient) -> List<Text> {
 test "an admin corrects a recipient's address, and their absence is charged once" with test_tabs {
   play(() => {
     (office, first_code) = mistyped()
-    tab = signed_in("admin").open_tab("/people")
-    code = correct_by_form(tab, "sma", "sam")
-    expect not accept(first_code) and accept(code)
+    (tab, since) = (signed_in("admin").open_tab("/people"), checkpoint())
+    fill_in(tab, "sma", "sam")
+    tab.click("Save and invite")
+    expect not accept(first_code) and accept(mailed_code("sam", since))
 
     for _ in 0..2 {
       expect not accept(first_code)
@@ -86,20 +90,19 @@ test "whatever came before, a corrected recipient has one account, and each abse
   has_link_expired: Bool,
   steps: Steps,
   is_closed: Bool,
-) with test_tabs {
+) {
   set_time_limit(5m)
   play(() => {
     (first, first_code) = mistyped(role)
     if has_link_expired { wait(24h * 8) }
-    admin = signed_in("admin")
-    (tab, bo) = (admin.open_tab("/people"), signed_in("bo"))
+    (admin, bo) = (signed_in("admin"), signed_in("bo"))
     var office = first, address = Address.sma, absent = Set.of([28])
     var old_codes: List<Text> = [first_code]
     bo.send(Server.giving.offer(office.id, Seen.of(2), 1))
     for step in steps {
       match step {
         :correct(to) => {
-          old_codes.push(correct_by_form(tab, address.name, to.name))
+          old_codes.push(correct(admin, office.rae_id, address.name, to.name))
           address = to
         }
         :invite_again => {
@@ -124,7 +127,7 @@ test "whatever came before, a corrected recipient has one account, and each abse
     }
 
     if is_closed { office.close() }
-    code = correct_by_form(tab, address.name, "samuel")
+    code = correct(admin, office.rae_id, address.name, "samuel")
     expect not old_codes.any(accept) and accept(code)
 
     sams = admin.send(Server.people.list()).filter(it => it.name == "Sam")
@@ -135,5 +138,86 @@ test "whatever came before, a corrected recipient has one account, and each abse
     expect own.flat_map(it => it.covered).sorted()
       == [26, 27, 28].filter(day => absent.has(day)).map(february)
     expect deductions_of(office.olga) == ["bo {absent.size}"]
+  })
+}
+
+// ## Refusals
+
+table Obstacle      | reason: Str {
+  by_officer        | "Only an admin"
+  by_recipient      | "another admin has to"
+  by_past_recipient | "another admin has to"
+  taken             | "already has an account"
+  taken_by_invitee  | "already has an account"
+  invalid           | "isn't a valid"
+  disabled          | "is disabled"
+  accepted          | "accepted their invitation"
+  no_appeal         | "cancel their invitation"
+  no_account        | "no longer have an account"
+}
+
+test "a correction that's refused says why, changes nothing and sends no mail" {
+  obstacle = each(Obstacle.all)
+  play(() => {
+    ((office, code), admin, di_id) = (mistyped(), signed_in("admin"), not_yet_joined("di"))
+    var caller = copy admin, id = copy office.rae_id
+    var from: Text = "sma@example.com", to: Text = "sam@example.com"
+    match obstacle {
+      :by_officer => caller = office.olga
+      :by_recipient | :by_past_recipient => {
+        (al, al_id) = invited("al", :admin)
+        als = Office { ..office, id: open_for(office.olga, al_id) }
+        if obstacle is :by_past_recipient { als.close() }
+        caller = al
+      }
+      :taken => to = "bo@example.com"
+      :taken_by_invitee => to = "DI@example.com"
+      :invalid => to = "sam"
+      :disabled => admin.send(Server.people.set_disabled(id, true))
+      :accepted => { expect accept(code) }
+      :no_appeal => (id, from) = (di_id, "di@example.com")
+      :no_account => id = "nobody"
+    }
+
+    wait(1m)
+    (everyone, since) = (admin.send(Server.people.list()), checkpoint())
+    expect caller.send(correction(id, from, to)) fails e and e.message.contains(obstacle.reason)
+    wait(1m)
+    expect admin.send(Server.people.list()) == everyone and since.outgoing_calls("MAIL").is_empty()
+    expect accept(code) == (obstacle is not :disabled | :accepted)
+  })
+}
+
+test "someone who accepts while the form is open keeps the address that they accepted at"
+    with test_tabs {
+  play(() => {
+    (_, code) = mistyped()
+    tab = signed_in("admin").open_tab("/people")
+    fill_in(tab, "sma", "sam")
+    expect accept(code)
+    wait(each(0s, 15s))  // By then the list behind the form has caught up.
+    tab.click("Save and invite")
+    expect tab.is_visible("They've accepted their invitation, so their address can't be changed.")
+    expect signed_in("sma").send(Server.account.my_name()) == "Sam"
+  })
+}
+
+test "an officer is told of the way out when canceling is refused, but can't take it"
+    with test_tabs {
+  play(() => {
+    tab = mistyped().0.olga.open_tab("/people")
+    tab.click("Change sma@example.com")
+    expect not tab.is_visible("Correct address")
+    tab.click("Cancel invitation")
+    expect tab.screen().contains("If the address is wrong, an admin can correct it under People.")
+  })
+}
+
+test "the old address is free for someone else, who gets none of the recipient's appeals" {
+  play(() => {
+    office = mistyped().0
+    _ = correct(signed_in("admin"), office.rae_id, "sma", "sam")
+    (other, other_id) = invited("sma")
+    expect other_id != office.rae_id and other.send(Server.receiving.mine()).is_empty()
   })
 }

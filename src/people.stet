@@ -2,8 +2,9 @@
 // and admins can also demote or disable each other. Nobody can change their own, so an admin is
 // always left.
 //
-// Nothing here sets a password or an address, since whoever can do that can sign in as anyone, and
-// read what's private to them. People choose their own passwords, by a link that's mailed to them.
+// Nothing here sets a password, or the address of someone who has accepted their invitation, since
+// whoever can do that can sign in as them, and read what's private to them. People choose their own
+// passwords, by a link that's mailed to them.
 import calls { CallError, Edit }
 import fields
 import server/backend { After, Staff, Tx }
@@ -85,11 +86,42 @@ export mutation withdraw(staff: Staff, edit db: State, edit tx: Tx, id: Text) {
 
   if db.has_appeal_for(id) {
     fail calls.invalid(
-      "They have an appeal, which needs this account. To send a new link, invite the same address again. To keep them out, disable it."
+      "They have an appeal, which needs this account. To send a new link, invite the same address again. If the address is wrong, an admin can correct it under People. To keep them out, disable it."
     )
   }
 
   members.withdraw_invitation(edit tx, id, members.as_staff(staff), database)
+}
+
+// For a recipient who was invited at the wrong address, and whose appeal keeps them in this account.
+// It ends their earlier links, mails them a new one, and frees the old address.
+export mutation correct_address(_: Staff, id: Text, change: Edit<Text>) -> After<Correction, Text> {
+  account_mail.check_can_send()
+  After(Correction { id, change })
+}
+
+data Correction { id: Text, change: Edit<Text> }
+
+Correction is backend.Change {
+  fn save(self, staff: Staff, edit db: State, edit tx: Tx) -> Text {
+    access.check_may_correct_address(db, staff)
+    member = tx.members.get(@id) else fail calls.not_found("They no longer have an account here.")
+    if not member.invited {
+      fail calls.invalid("They've accepted their invitation, so their address can't be changed.")
+    }
+
+    if not db.has_appeal_for(@id) {
+      fail calls.invalid("They have no appeal, so cancel their invitation and send a new one.")
+    }
+
+    if member.disabled { fail calls.invalid("Their account is disabled. Enable it first.") }
+    email = @change.over(member.name)
+
+    // `as_staff` wouldn't cover someone who was invited as an admin.
+    members.set_name(edit tx, @id, email, members.allowed_by_app(), database)
+    password_reset.queue_code(edit tx, @id, database)
+    email
+  }
 }
 
 export mutation rename(_: Staff, edit db: State, id: Text, change: Edit<UserName>) -> UserName {

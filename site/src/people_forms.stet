@@ -1,4 +1,4 @@
-// The dialogs that invite someone and correct a name.
+// The dialogs that invite someone and correct a name or an address.
 import editing { Draft }
 import widgets/dialog
 import widgets/toasts
@@ -62,6 +62,32 @@ pub view RenameDialog(person: Person, on.close) {
       <footer>
         <button type="button" on.click={on.close()}>"Cancel"</button>
         <button class="primary">"Save"</button>
+      </footer>
+    </form>
+  </dialog.Dialog>
+}
+
+pub view AddressDialog(person: Person, on.close) {
+  var draft = Draft.of(person.email)
+
+  <dialog.Dialog aria-label="Correct an address" on.close={on.close()}>
+    <form
+      edits={edit @draft}
+      key={person.id}
+      on.submit={
+        await Server.people.correct_address(person.id, form)
+        toasts.show("Their new invitation is on its way.", kind: :success)
+        on.close()
+      }
+    >
+      <h2>"Correct the address of {person.name}"</h2>
+      <Field label="Their email" type="email" value={edit @draft} required autocomplete="off"/>
+      <p class="muted">
+        "They keep their account and their appeals. A new invitation goes to this address, and earlier links stop working."
+      </p>
+      <footer>
+        <button type="button" on.click={on.close()}>"Cancel"</button>
+        <button class="primary">"Save and invite"</button>
       </footer>
     </form>
   </dialog.Dialog>

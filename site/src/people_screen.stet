@@ -8,7 +8,7 @@ import ../../src/people { Person }
 import ../../src/roles { Role }
 import ./layout { Shell }
 import ./parts { Named }
-import ./people_forms { InviteDialog, RenameDialog, title_of }
+import ./people_forms { AddressDialog, InviteDialog, RenameDialog, title_of }
 
 view PeopleScreen() at "/people" in Shell {
   live everyone = await Server.people.list()
@@ -23,6 +23,7 @@ view PeopleScreen() at "/people" in Shell {
   live table = data_table.table(@everyone, it => it.id, @columns, default_sort: "name")
   var is_inviting = false
   var renaming_id: Text? = none
+  var correcting_id: Text? = none
 
   <title>"People"</title>
   <header>
@@ -44,6 +45,7 @@ view PeopleScreen() at "/people" in Shell {
           person={person}
           is_admin={@is_admin}
           on.rename={@renaming_id = person.id}
+          on.correct_address={@correcting_id = person.id}
         />
       }
     }
@@ -54,9 +56,12 @@ view PeopleScreen() at "/people" in Shell {
   if @everyone.first_where(it => @renaming_id == it.id) is some(person) {
     <RenameDialog person={person} on.close={@renaming_id = none}/>
   }
+  if @everyone.first_where(it => @correcting_id == it.id) is some(person) {
+    <AddressDialog person={person} on.close={@correcting_id = none}/>
+  }
 }
 
-view PersonMenu(person: Person, is_admin: Bool, on.rename) {
+view PersonMenu(person: Person, is_admin: Bool, on.rename, on.correct_address) {
   <Menu class="ghost icon small" aria-label="Change {person.email}">
     view label() { <Icon name={icons.ellipsis}/> }
     <MenuItem on.click={on.rename()}>"Rename"</MenuItem>
@@ -70,6 +75,7 @@ view PersonMenu(person: Person, is_admin: Bool, on.rename) {
         if person.is_disabled { "Enable" } else { "Disable" }
       </MenuItem>
       if person.is_invited {
+        if is_admin { <MenuItem on.click={on.correct_address()}>"Correct address"</MenuItem> }
         <MenuItem on.click={await Server.people.withdraw(person.id)}>"Cancel invitation"</MenuItem>
       }
     }
