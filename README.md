@@ -32,6 +32,7 @@ Open http://127.0.0.1:8081 and sign in. Invite a few people under People, and th
 - Setting a limit changes only that donor's, and cuts their offer if it's over. Asking colleagues, or editing the details, changes no offer or absence.
 - Nobody who has an appeal loses their account. Canceling an invitation is the only way to remove one.
 - Nobody with an open appeal can disable or enable an account. An officer or an admin gets the same refusal whomever they name, and gets it only while their appeal is open.
+- Correcting an address changes no day, offer, absence or name, and no other call changes an address. It's accepted only from an admin who has never had an appeal, and only for someone who has one, hasn't accepted their invitation, and isn't disabled. It then queues a new invitation for them.
 
 **Of the draw,** in src/pool.stet:
 - It succeeds exactly when the appeal is open, no date is repeated or already covered by it, and there are enough days. It then takes one day for each date, and otherwise takes none.
@@ -57,6 +58,7 @@ The proofs take Stet's store and sign-in on trust. They stop at what a query or 
 - That nothing else tells the recipient who gave, how many did, or who was asked, such as a list's order or what happens when they run another appeal. The tests play a scene twice with different donors, and compare the replies. They do that with the appeal open, closed and followed by a second, and with absences removed.
 - That the days of a longer absence are drawn earliest first, and that the donor who was added first settles a full tie.
 - Which dates may be entered. That an officer's other valid changes are accepted, and those from an old screen refused. That a limit or a message is saved as it was typed.
+- That a valid correction of an address is accepted and saved as typed, keeps their role, ends earlier links and frees the old address, even in a race with the old link or another admin. That an invalid or taken address is refused.
 - The order of each list, and that a recipient's has no appeal twice.
 - Races. Three changes are sent together with many timings, and the result has to match some order of them in a plain model.
 - The emails, lost replies, crashes and restarts, and everything that the page shows, including the file for payroll.

@@ -37,6 +37,11 @@ claim never uses members.delete_account
 claim never uses members.disable except [people.set_disabled]
 claim never uses members.enable except [people.set_disabled]
 
+// Whoever sets an account's address can sign in as its owner, so there's one way to do that.
+claim never uses members.set_name except [people.Correction.save]
+claim never uses members.change_name
+claim never uses backend.change_name
+
 fn main() {
   system.private_file_modes()  // so that this machine's other users can't read what it saves
   host = settings.host("HOST") else "127.0.0.1"

@@ -1,8 +1,9 @@
 // A recipient who was invited at the wrong address has to end up in the account that has their
 // appeal. The app would take a second one for another person, and cover the same absence again.
 import calls { Edit, ExportCall, Seen }
+import tasks
 import test_tabs { BrowserTab }
-import server/scenarios { TestClient, anonymous, checkpoint, kill, start, wait }
+import server/scenarios { TestClient, anonymous, checkpoint, kill, set_peer, start, wait }
 import ./account { mailed_code, signed_in }
 import ./deductions
 import ./main { play }
@@ -219,5 +220,47 @@ test "the old address is free for someone else, who gets none of the recipient's
     _ = correct(signed_in("admin"), office.rae_id, "sma", "sam")
     (other, other_id) = invited("sma")
     expect other_id != office.rae_id and other.send(Server.receiving.mine()).is_empty()
+  })
+}
+
+// ## At the same time
+
+type Lag = Int where 0 <= it <= 3  // in milliseconds
+
+test "if the old link is used as two admins correct the address, just one of them wins" (
+  lags: [Lag; 3],
+) {
+  set_time_limit(5m)
+  play(() => {
+    ((office, code), admin, (al, _)) = (mistyped(), signed_in("admin"), invited("al", :admin))
+    won = simulate(only: [], () => tasks.map(Address.all, address => {
+      wait(1ms * lags[Int(address)])
+      correcting = correction(office.rae_id, "sma@example.com", "{address.name}@example.com")
+      match address {
+        :sma => accept(code)
+        :sam => admin.post_call(correcting).status() == 200
+        :sym => al.post_call(correcting).status() == 200
+      }
+    }))
+
+    winners = Address.all.filter(it => won[Int(it)])
+    sams = admin.send(Server.people.list()).filter(it => it.id == office.rae_id)
+    expect sams.map(it => (it.email, it.is_invited))
+      == winners.map(it => (Text("{it.name}@example.com"), it is not :sma))
+  })
+}
+
+test "a first invitation that's still on its way doesn't work once the address is corrected" (
+  lag: Lag,
+) {
+  play(() => {
+    (admin, since) = (signed_in("admin"), checkpoint())
+    set_peer("smtp", :slow(2s))
+    sam_id = not_yet_joined("sma")
+    _ = open_for(admin, sam_id)
+    wait(1s * lag)
+    _ = admin.send(correction(sam_id, "sma@example.com", "sam@example.com"))
+    wait(5m)
+    expect not accept(mailed_code("sma", since)) and accept(mailed_code("sam", since))
   })
 }

@@ -104,6 +104,27 @@ data Correction { id: Text, change: Edit<Text> }
 
 Correction is backend.Change {
   fn save(self, staff: Staff, edit db: State, edit tx: Tx) -> Text {
+    // No day, offer, absence or name changes.
+    claim identical(db, old db)
+
+    // An account is only touched if its invitation is waiting, and it has an appeal.
+    claim before members.set_name(id: id) {
+      id == @id
+        and (old tx).members.get(id) is some(invitee)
+        and invitee.invited
+        and not invitee.disabled
+        and (old db).has_appeal_for(id)
+    }
+
+    claim if succeeds {
+      members.set_name(id: @id, name: result) returned _ and password_reset.queue_code(member_id: @id) returned _
+    }
+
+    // Nobody whom colleagues may have given to gets a way into someone else's account.
+    claim if succeeds {
+      staff.role >= Role.admin.rank() and every id: Text { db.appeals.row(id)?.owner != staff.id }
+    }
+
     access.check_may_correct_address(db, staff)
     member = tx.members.get(@id) else fail calls.not_found("They no longer have an account here.")
     if not member.invited {
