@@ -36,6 +36,31 @@ test "the recipient sees the total and the dates as they change, and no names" w
   })
 }
 
+test "a message that names a donor reaches the colleagues and the officer, and not the recipient"
+    with test_tabs {
+  rae_role = each(Role.employee, Role.admin)
+  play(() => {
+    office = Office(rae_role)
+    (ann, bo) = (office.donor("ann", 5), office.donor("bo", 0))
+    office.enter([3])
+    olgas = office.olga.open_tab("/appeals/{office.id}")
+    olgas.click("Edit")
+    olgas.type("Message to colleagues", "Thank you, Ann!")
+    olgas.click("Save")
+    for tab in [olgas, ann.open_tab("/"), bo.open_tab("/")] {
+      expect tab.texts(css(".message")) == ["Thank you, Ann!"]
+    }
+
+    for is_closed in [false, true] {
+      if is_closed { office.close() }
+      tab = office.rae.open_tab("/")
+      expect not tab.screen().contains("Ann") and tab.texts(css(".leaf")) == ["Wed 3"]
+      expect tab.is_visible("4 days available to you") == not is_closed
+      expect not office.rae.post_call(Server.receiving.mine()).contains("Ann")
+    }
+  })
+}
+
 // This plays the scene twice, with a different donor each time. Rae then makes every call that the
 // server has, including any that's added later, and the test fails if any reply differs.
 test "nothing that the recipient reads or does says who gave, even if they're an admin" {
