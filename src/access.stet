@@ -215,14 +215,15 @@ pub fn as_recipient(user: User, stored: Private<Appeal>) -> RecipientView? {
 }
 
 // Two appeals that have the same days available and the same dates covered look the same to their
-// recipient, whoever gave. Nor can the recipient read one in any other role.
-pub proof fn hides_donors(user: User, appeal: Appeal, other_pool: Pool) {
-  require other_pool.available() == appeal.pool.available()
-  require is_permutation(other_pool.covered.keys(), appeal.pool.covered.keys())
-  require other_pool.is_closed == appeal.pool.is_closed
+// recipient, whoever gave and whatever an officer wrote. Nor can the recipient read one in any other
+// role.
+pub proof fn hides_donors(user: User, appeal: Appeal, other_appeal: Appeal) {
+  require other_appeal.pool.available() == appeal.pool.available()
+  require is_permutation(other_appeal.pool.covered.keys(), appeal.pool.covered.keys())
+  require other_appeal.pool.is_closed == appeal.pool.is_closed
 
   spec own = Private(user.id, appeal)
-  spec other = Private(user.id, Appeal { ..appeal, pool: other_pool })
+  spec other = Private(user.id, other_appeal)
   claim as_recipient(user, own) == as_recipient(user, other)
   claim as_officer(user, own) is none and as_donor(user, own) is none
 }

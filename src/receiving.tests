@@ -4,6 +4,7 @@ import server/scenarios { becomes_true, checkpoint, wait }
 import server/two_worlds
 import ./absences { Absence }
 import ./account { signed_in }
+import ./appeals { Details }
 import ./donors
 import ./giving
 import ./main { play }
@@ -103,6 +104,31 @@ test "nor can the recipient find out who was asked" {
     expect rae.send(asking) fails e and e.kind is :forbidden
     try_dated_calls(rae, id)
     _ = rae.post_call(Server.people.withdraw(ann_id))
+  })
+}
+
+test "nothing that the recipient is sent depends on the message" {
+  set_time_limit(5m)
+  (rae_role, is_closed) = each((Role.employee, false), (Role.admin, false), (Role.admin, true))
+  two_worlds.run(play, worlds => {
+    (office, since) = (Office(rae_role), checkpoint())
+    _ = office.donor("ann", 5)
+    was = office.olga.send(Server.appeals.one(office.id)).details
+    editing =
+      Server.appeals.update(office.id, Edit.of(was, Details { ..was, message: "Thank you, Ann!" }))
+    _ = worlds.secretly(
+      owner: office.olga,
+      outsiders: [copy office.rae],
+      () => office.olga.post_call(editing),
+    )
+    office.enter([1])
+    if is_closed { office.close() }
+
+    // If this were refused for being out of date, she'd know that the message had changed.
+    _ = office.rae.post_call(editing)
+    try_dated_calls(office.rae, office.id)
+    wait(1m)
+    expect since.outgoing_calls("MAIL rae@example.com").is_empty()
   })
 }
 
