@@ -9,7 +9,6 @@ Each of these can cost a donor days or their privacy.
 - **Should removing an absence even out the other days?** It doesn't. The day goes back to the donor who gave it, even after closing. So if Ann and Bo cover six days and Bo's three were mistakes, Ann has given three and Bo none, for good if no more absences come. Drawing the rest again would be even, but would change deductions that payroll may have made.
 - **Should a disabled donor's days still be drawn?** They are, though that donor can't sign in to withdraw them. The officer sees a mark beside them, and can lower their limit. Releasing the days would lower the total, which tells the recipient who gave.
 - **Should the recipient see their total change at once?** They do, so whoever sees a colleague at the screen can guess who gave. A daily figure would hide more, but be out of date.
-- **Should the recipient see the message?** They do, to know what's said about them, and the officer is warned not to name a donor in it. Hiding it would rule that slip out.
 - **How does payroll hear of a late change?** It doesn't. A deduction counts in the month of the absence, so a late entry or a removal changes a month that may have been sent, and the officer has to send it again. Counting by the month of entry would need a record of corrections.
 - **Is a colleague's limit for one appeal or for all?** For one, so someone who is allowed ten days in each of two appeals can give twenty. The app doesn't know anyone's balance. Deductions shows what they've offered elsewhere, apart from the officer's own appeals.
 - **May an officer record their own limit?** Yes, up to 365 days, in anyone else's appeal. Needing a second officer would stop an only officer from giving.
@@ -28,7 +27,7 @@ Each of these can cost a donor days or their privacy.
 4. A day is only taken for an absence, and nobody's absence is covered twice, even by two appeals. An absence keeps its donor until it's removed.
 5. A donor can withdraw only unused days, even from an old screen.
 6. Closing an appeal releases every unused day to its own donor, and changes no offer or absence. It never reopens, and never takes another day.
-7. The recipient is never shown who gave or who was asked, even if the recipient is an officer or an admin.
+7. The recipient is never shown who gave or who was asked, even if the recipient is an officer or an admin. Nothing that they're sent about their appeal depends on its message, or on who gave.
 8. Only an officer runs an appeal, and nobody runs or gives to their own.
 9. Someone who has had an appeal keeps their account, and never appoints an officer or an admin.
 10. Nobody with an open appeal can disable or enable an account, even an admin. The refusal is the same whoever's account it is.
@@ -39,7 +38,7 @@ Each of these can cost a donor days or their privacy.
 | A visitor | The sign-in form | Sign in, or reset a password |
 | An employee | No appeal, unless it's theirs or they've been asked to give | Change their password |
 | A colleague who's been asked | Who it's for, its message, the days needed and offered in all, and their own days. Not the other donors, or the dates of absence | Offer days, and withdraw unused ones |
-| The recipient | The message, the days available, and the dates that were covered | Nothing more |
+| The recipient | The dates that were covered, and while it's open, the days available. Not the message | Nothing more |
 | A personnel officer | Every appeal but their own, and the list of people | Open, edit and close appeals, set limits, enter and remove absences, invite employees, and correct anyone's name. Disable and enable employees, unless they have an open appeal themselves |
 | An admin | The same as an officer | The same, give roles, and correct a recipient's address. Once they've had an appeal, they can't make anyone an officer or an admin, or correct an address |
 

@@ -44,7 +44,7 @@ Open http://127.0.0.1:8081 and sign in. Invite a few people under People, and th
 - A donor's deduction for a month is the number of absences that they covered in that month, in every appeal but the officer's own. No donor who gave is left out or listed twice, and the report says exactly when it omits an appeal.
 
 **Of what a recipient is told,** even if they're an officer or an admin:
-- For the same total, dates and message, their appeal looks the same whoever gave.
+- For the same total and dates, their appeal looks the same whoever gave, and whatever its message says.
 - Each call that names their own appeal is refused, in words that depend only on the call and their role. That covers the calls listed in src/privacy.stet, which today are all that take an appeal's id.
 - Their own appeals aren't among those that they're shown as an officer or a donor, or counted in their report.
 
@@ -55,7 +55,7 @@ The proofs take Stet's store and sign-in on trust. They stop at what a query or 
 - That an employee has one open appeal, that two appeals never cover the same absence, that only an officer sets someone else's name, and that nobody who has had an appeal appoints an officer or an admin. The store refuses any save that breaks those.
 
 ## What's only tested
-- That nothing else tells the recipient who gave, how many did, or who was asked, such as a list's order or what happens when they run another appeal. The tests play a scene twice with different donors, and compare the replies. They do that with the appeal open, closed and followed by a second, and with absences removed.
+- That nothing else tells the recipient who gave, how many did, who was asked or what the message says, such as a list's order or what happens when they run another appeal. The tests play a scene twice with different donors or messages, and compare the replies. They do that with the appeal open, closed and followed by a second, and with absences removed.
 - That the days of a longer absence are drawn earliest first, and that the donor who was added first settles a full tie.
 - Which dates may be entered. That an officer's other valid changes are accepted, and those from an old screen refused. That a limit or a message is saved as it was typed.
 - That a valid correction of an address is accepted and saved as typed, keeps their role, ends earlier links and frees the old address, even in a race with the old link or another admin. That an invalid or taken address is refused.
@@ -67,7 +67,7 @@ The proofs take Stet's store and sign-in on trust. They stop at what a query or 
 - A recipient can watch their total change, so in a very small office they may guess who gave.
 - An admin who corrects an invitee's address could choose one of their own, and sign in as that invitee.
 - The app knows a person only by their account, so two accounts still count as two people, and the same date can be covered in each. If a recipient's address was mistyped, correct it under People, and don't invite them a second time. A recipient sees who gave if they have a second one that's an officer's, from before their appeal or from another admin. So does one who handles payroll's file, or who can read the server's data, log or mail.
-- An officer can name a donor in the message, which the recipient reads. The form warns them.
+- An officer can name a donor in the message. The recipient isn't sent it, but the colleagues who were asked read it.
 - Admins can demote or disable each other.
 
 ## Reading the code

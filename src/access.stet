@@ -193,8 +193,8 @@ pub fn change_offer(edit db: State, user: User, id: Str, change: OfferChange) ->
 // ## The recipient
 
 // All that someone may know of their own appeal. There's no count of donors, since in a small
-// office that could be enough to name them.
-pub data RecipientView { message: Text, is_closed: Bool, available: Int, covered: List<Date> }
+// office that could be enough to name them, and no message, since an officer could name one in it.
+pub data RecipientView { is_closed: Bool, available: Int, covered: List<Date> }
 
 pub fn as_recipient(user: User, stored: Private<Appeal>) -> RecipientView? {
   spec saved = saved_pool(stored)
@@ -205,9 +205,8 @@ pub fn as_recipient(user: User, stored: Private<Appeal>) -> RecipientView? {
       and shown.is_closed == saved.is_closed
   }
 
-  Appeal { details, pool, .. } = try stored.read(private_rows.read_as(user.id))
+  Appeal { pool, .. } = try stored.read(private_rows.read_as(user.id))
   RecipientView {
-    message: details.message,
     is_closed: pool.is_closed,
     available: pool.available(),
     covered: pool.covered.keys().sorted(),

@@ -88,14 +88,16 @@ test "an officer opens an appeal, corrects it and closes it" with test_tabs {
   })
 }
 
-test "wherever an officer writes the message, they're told that the recipient reads it"
+test "wherever an officer writes the message, they're told who reads it, and to agree it"
     with test_tabs {
   play(() => {
     office = Office()
     (address, button) = each((Text("/appeals"), "Open an appeal"), ("/appeals/{office.id}", "Edit"))
     tab = office.olga.open_tab(address)
     tab.click(button)
-    expect tab.screen().contains("The employee sees it too, so don't name any donor.")
+    expect tab.is_visible(
+      "The colleagues you ask will read this. The employee isn't shown it, so agree its wording with them first."
+    )
   })
 }
 

@@ -56,7 +56,8 @@ test "a message that names a donor reaches the colleagues and the officer, and n
       if is_closed { office.close() }
       tab = office.rae.open_tab("/")
       expect not tab.screen().contains("Ann") and tab.texts(css(".leaf")) == ["Wed 3"]
-      expect tab.is_visible("4 days available to you") == not is_closed
+      expect tab.texts(css(".available")).join("")
+        == if is_closed { "" } else { "4 days available to you" }
       expect not office.rae.post_call(Server.receiving.mine()).contains("Ann")
     }
   })
@@ -126,6 +127,7 @@ test "nothing that the recipient is sent depends on the message" {
 
     // If this were refused for being out of date, she'd know that the message had changed.
     _ = office.rae.post_call(editing)
+    _ = office.rae.post_call(Server.people.withdraw(not_yet_joined("di")))
     try_dated_calls(office.rae, office.id)
     wait(1m)
     expect since.outgoing_calls("MAIL rae@example.com").is_empty()

@@ -74,7 +74,7 @@ view DetailsFields(edit details: Draft<Details>) {
       <textarea rows="3" data-never-store="" value={edit @details.message}></textarea>
     </label>
     <small class="muted">
-      "Everyone you ask will read this, so say only what the employee agrees to share. The employee sees it too, so don't name any donor."
+      "The colleagues you ask will read this. The employee isn't shown it, so agree its wording with them first."
     </small>
   </div>
 }

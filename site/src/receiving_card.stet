@@ -40,10 +40,6 @@ view Available(appeal: RecipientView) {
     </span>
   }
   <p class="muted">"Colleagues can add days or withdraw unused ones, so this may change."</p>
-  if not appeal.message.is_blank() {
-    <h4>"What colleagues were told"</h4>
-    <p class="message">{appeal.message}</p>
-  }
   <p class="aside">
     <Icon name={icons.eye_off}/>"You won't be shown who gave, so you owe nobody anything."
   </p>
