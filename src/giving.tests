@@ -70,6 +70,7 @@ test "a colleague offers days, is stopped at their limit, and withdraws some" wi
     _ = office.donor("bo", 2)
     tab = office.donor("ann", 0).open_tab("/")
     expect tab.is_visible("You may give up to 10 days") and not tab.is_visible("Withdraw from rae")
+    expect tab.is_visible("Personnel can see who gave. rae is never told who did.")
     for _ in 0..2 {
       tab.type("Days to offer", "7")
       tab.click("Offer to rae")
