@@ -31,7 +31,7 @@ pub view GivingCard(request: Request) {
       }
       <p class="aside">
         <Icon name={icons.eye_off}/>
-        "Personnel can see who gave, but {request.recipient} is never shown."
+        "Personnel can see who gave. {request.recipient} is never told who did."
       </p>
     </div>
     <div class="stack">
