@@ -38,12 +38,18 @@ with tempfile.TemporaryDirectory() as data:
         for number in range(1000):
             call("people/invite", name=f"Colleague {number}", email=f"c{number}@example.com", role="employee")
         ids = {person["name"]: person["id"] for person in call("people/list")}
-        appeal = call("appeals/open", recipient_id=ids.pop("Colleague 0"), details={"days_needed": 365, "message": ""})
+        recipient = ids.pop("Colleague 0")
+        appeal = call("appeals/open", recipient_id=recipient, details={"days_needed": 365, "message": ""})
         call("donors/ask", id=appeal, donor_ids=list(ids.values()), limit=365)
         call("giving/offer", id=appeal, offered=0, count=365)
         year = [str(datetime.date.today() - datetime.timedelta(days)) for days in range(365)]
         call("absences/enter", id=appeal, dates=year)
+        longest = f"{'s' * 64}@{'a' * 61}.{'b' * 61}.{'c' * 61}.com"  # 254 bytes
+        call("people/correct_address", id=recipient, change={"was": "c0@example.com", "now": longest})
+        call("people/set_disabled", id=ids["Colleague 1"], is_disabled=True)
 
     with serving(data):
         assert len(call("donors/list", id=appeal)) == 1000
         assert call("appeals/one", id=appeal)["totals"] == {"offered": 365, "used": 365, "available": 0, "released": 0}
+        people = {person["name"]: person for person in call("people/list")}
+        assert people["Colleague 0"]["email"] == longest and people["Colleague 1"]["is_disabled"]
