@@ -46,6 +46,7 @@ export mutation enter(user: User, now: Now, edit db: State, id: Text, dates: Lis
     pool_at(db, id).share(donor).offered == was.share(donor).offered
   }
 
+  claim rules.recipient_is_not_added((old db).appeals.row(id), db.appeals.row(id))
   claim only_changes_pool(old db, db, id) and pool_at(db, id).is_closed == was.is_closed
 
   var case = access.case(db, user, id)
