@@ -67,7 +67,10 @@ pub fn check_may_appoint(db: State, staff: Staff, role: Role) {
 
 // Whoever chooses an invitee's address can sign in as them, and they may be an officer.
 pub fn check_may_correct_address(db: State, staff: Staff) {
-  if staff.role < Role.admin.rank() { fail calls.forbidden("Only an admin can correct an address.") }
+  if staff.role < Role.admin.rank() {
+    fail calls.forbidden("Only an admin can correct an address.")
+  }
+
   if db.has_appeal_for(staff.id) {
     fail calls.forbidden("You've had an appeal, so another admin has to correct an address.")
   }
@@ -214,8 +217,8 @@ pub fn as_recipient(user: User, stored: Private<Appeal>) -> RecipientView? {
 }
 
 // Two appeals that have the same days available and the same dates covered look the same to their
-// recipient, whoever gave and whatever an officer wrote. Nor can the recipient read one in any other
-// role.
+// recipient, whoever gave and whatever an officer wrote. Nor can the recipient read one in any
+// other role.
 pub proof fn hides_donors(user: User, appeal: Appeal, other_appeal: Appeal) {
   require other_appeal.pool.available() == appeal.pool.available()
   require is_permutation(other_appeal.pool.covered.keys(), appeal.pool.covered.keys())

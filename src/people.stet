@@ -86,15 +86,15 @@ export mutation withdraw(staff: Staff, edit db: State, edit tx: Tx, id: Text) {
 
   if db.has_appeal_for(id) {
     fail calls.invalid(
-      "They have an appeal, which needs this account. To send a new link, invite the same address again. If the address is wrong, an admin can correct it under People. To keep them out, disable it."
+      "They have an appeal, which needs this account. To send a new link, invite the same address again. If the address is wrong, an admin can correct it under People. To keep them out, disable the account."
     )
   }
 
   members.withdraw_invitation(edit tx, id, members.as_staff(staff), database)
 }
 
-// For a recipient who was invited at the wrong address, and whose appeal keeps them in this account.
-// It ends their earlier links, mails them a new one, and frees the old address.
+// For a recipient who was invited at the wrong address, and whose appeal keeps them in this
+// account. It ends their earlier links, mails them a new one, and frees the old address.
 export mutation correct_address(_: Staff, id: Text, change: Edit<Text>) -> After<Correction, Text> {
   account_mail.check_can_send()
   After(Correction { id, change })
@@ -117,7 +117,8 @@ Correction is backend.Change {
     }
 
     claim if succeeds {
-      members.set_name(id: @id, name: result) returned _ and password_reset.queue_code(member_id: @id) returned _
+      members.set_name(id: @id, name: result) returned _
+        and password_reset.queue_code(member_id: @id) returned _
     }
 
     // Nobody whom colleagues may have given to gets a way into someone else's account.
@@ -135,7 +136,10 @@ Correction is backend.Change {
       fail calls.invalid("They have no appeal, so cancel their invitation and send a new one.")
     }
 
-    if member.disabled { fail calls.invalid("Their account is disabled. Enable it first.") }
+    if member.disabled {
+      fail calls.invalid("Their account is disabled. Enable it first.")
+    }
+
     email = @change.over(member.name)
 
     // `as_staff` wouldn't cover someone who was invited as an admin.
@@ -169,7 +173,7 @@ export mutation set_disabled(
   claim if access.has_open_appeal(old db, staff.id) {
     fails CallError(refusal) and identical(refusal, access.may_not_disable())
   } else {
-    members.disable called or members.enable called
+    succeeds or members.disable failed or members.enable failed
   }
 
   // Nobody is locked out by a colleague who could still use their days.

@@ -75,7 +75,9 @@ view PersonMenu(person: Person, is_admin: Bool, on.rename, on.correct_address) {
         if person.is_disabled { "Enable" } else { "Disable" }
       </MenuItem>
       if person.is_invited {
-        if is_admin { <MenuItem on.click={on.correct_address()}>"Correct address"</MenuItem> }
+        if is_admin {
+          <MenuItem on.click={on.correct_address()}>"Correct address"</MenuItem>
+        }
         <MenuItem on.click={await Server.people.withdraw(person.id)}>"Cancel invitation"</MenuItem>
       }
     }
