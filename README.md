@@ -58,7 +58,7 @@ The proofs take Stet's store and sign-in on trust. They stop at what a query or 
 - That nothing else tells the recipient who gave, how many did, who was asked or what the message says, such as a list's order or what happens when they run another appeal. The tests play a scene twice with different donors or messages, and compare the replies. They do that with the appeal open, closed and followed by a second, and with absences removed.
 - That the days of a longer absence are drawn earliest first, and that the donor who was added first settles a full tie.
 - Which dates may be entered. That an officer's other valid changes are accepted, and those from an old screen refused. That a limit or a message is saved as it was typed.
-- That a valid correction of an address is accepted and saved as typed, keeps their role, ends earlier links and frees the old address, even in a race with the old link or another admin. That an invalid or taken address is refused.
+- That a valid correction of an address is accepted and saved as typed, keeps their role, ends earlier links and frees the old address. That an invalid or taken address is refused. That if a correction races with the old link or another admin's, just one of them works.
 - The order of each list, and that a recipient's has no appeal twice.
 - Races. Three changes are sent together with many timings, and the result has to match some order of them in a plain model.
 - The emails, lost replies, crashes and restarts, and everything that the page shows, including the file for payroll.
@@ -66,7 +66,8 @@ The proofs take Stet's store and sign-in on trust. They stop at what a query or 
 ## What it can't stop
 - A recipient can watch their total change, so in a very small office they may guess who gave.
 - An admin who corrects an invitee's address could choose one of their own, and sign in as that invitee.
-- The app knows a person only by their account, so two accounts still count as two people, and the same date can be covered in each. If a recipient's address was mistyped, correct it under People, and don't invite them a second time. A recipient sees who gave if they have a second one that's an officer's, from before their appeal or from another admin. So does one who handles payroll's file, or who can read the server's data, log or mail.
+- The app knows a person only by their account, so two accounts still count as two people, and the same date can be covered in each. If a recipient's address was mistyped, correct it under People, and don't invite them at a second one.
+- A recipient sees who gave if they have a second account that's an officer's, from before their appeal or from another admin. So does one who handles payroll's file, or who can read the server's data, log or mail.
 - An officer can name a donor in the message. The recipient isn't sent it, but the colleagues who were asked read it.
 - Admins can demote or disable each other.
 

@@ -14,7 +14,8 @@ import ./deductions
 import ./appeals
 
 // This fails if a user can see or change what's another's, or use what's only for staff. It finds
-// each export by itself.
+// each export by itself. It knows a leak by a name in some text, and receiving.mine sends no text,
+// so that's left to its claims and to agreement.tests.
 test "each route keeps users apart" with scenarios {
   set_time_limit(5m)
   access_test.run(play, set_up_users, [
