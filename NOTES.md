@@ -1,7 +1,7 @@
 # Notes
 
 ## Open questions
-None.
+- Should a card stay on a donor's screen while they await a refund? It's hidden, as it was before payroll runs, if their limit is cut to 0, or if the appeal closes after they've withdrawn everything. The next run refunds them all the same.
 
 ## Rules that must always hold
 1. Nobody has more days used than they offered, or offers more than they're allowed.
@@ -15,14 +15,17 @@ None.
 9. Someone who has had an appeal keeps their account, and never appoints an officer or an admin, even if the appeal was opened by mistake. Another admin has to.
 10. Nobody with an open appeal can disable or enable an account, even an admin. The refusal is the same whoever's account it is.
 11. Correcting an address changes no day, offer or absence, and never touches an account whose invitation was accepted.
+12. After each payroll run, each donor's Net over all runs equals the absences that they cover up to its cutoff, and each of those dates is paid to its recipient exactly once. A first run that payroll already had counts too.
+13. A run never changes, and making one changes no offer, limit or absence. Only a run changes what has been sent.
+14. No run tells a recipient anything about who gave. So nobody who has ever had an appeal can preview, confirm, list or download runs, and the refusal is the same whatever runs exist.
 
 | Who | May see | May do |
 |-|-|-|
 | A visitor | The sign-in form | Sign in, or reset a password |
 | An employee | No appeal, unless it's theirs or they've been asked to give | Change their password |
-| A colleague who's been asked | Who it's for, its message, the days needed and offered in all, and their own days. Not the other donors, or the dates of absence | Offer days, and withdraw unused ones |
+| A colleague who's been asked | Who it's for, its message, the days needed and offered in all, and their own days, with how many have been sent to payroll and how many of those await a refund. Not the other donors, or the dates of absence | Offer days, and withdraw unused ones |
 | The recipient | The dates that were covered, and while it's open, the days available. Not the message | Nothing more |
-| A personnel officer | Every appeal but their own, and the list of people | Open, edit and close appeals, set limits, enter and remove absences, invite employees, and correct anyone's name. Disable and enable employees, unless they have an open appeal themselves |
+| A personnel officer | Every appeal but their own, which of its absences have been sent, the monthly table, and the list of people. Payroll runs, if they've never had an appeal | Open, edit and close appeals, set limits, enter and remove absences, invite employees, and correct anyone's name. Disable and enable employees, unless they have an open appeal themselves. Make payroll runs, if they've never had an appeal |
 | An admin | The same as an officer | The same, give roles, and correct a recipient's address. Once they've had an appeal, they can't make anyone an officer or an admin, or correct an address |
 
 ## Other rules
@@ -38,7 +41,17 @@ None.
 - Removing absences can leave the donors uneven.
 - A disabled donor's offer stands, and is drawn from, until an officer lowers their limit. The officer sees a mark beside them.
 - The recipient's total changes at once.
-- A deduction counts in the month of the absence. So after a late entry or a removal, the officer has to send payroll that month again.
-- An officer's report leaves out their own appeals, and says so on the screen and in the file's name.
+- The monthly table is for reference, and has no download. It counts a day in the month of the absence. It leaves out an officer's own appeals, and says so.
 - A colleague gets an email when they're asked, and another at closing if they had an offer. A closed appeal stays on their screen only if they had one.
 - Lowering a limit below an offer cuts the offer to match. A limit can't go below the days that were used, and a limit of 0 hides the appeal from that colleague.
+
+## Payroll runs
+- A run covers every appeal, open or closed. It deducts each unsent absence up to and including its cutoff, however old. It refunds each sent absence that has been removed, to the donor who was charged, even one who has withdrawn everything or is disabled. A run with neither is refused.
+- An absence counts as sent if payroll has been told of that date, in that appeal, from that donor, and hasn't been told to refund it. So one that's removed and entered again needs nothing if all three are the same, and otherwise it's a refund and a deduction.
+- The cutoff starts at the end of last month on the officer's own calendar, or at the last run's if that's later. It can't be before the last run's, and has to have begun somewhere on Earth. It may be over a year ago.
+- Confirming is refused if any deduction or refund differs from the preview in its appeal, date or donor, even if the sheets would read the same. Nothing else stops it, so a name that's corrected meanwhile goes into the run as corrected.
+- The donors' sheet has Name, Email, Deduct, Refund and Net, with one line for each donor who has a deduction or a refund, and doesn't say for whom. The recipients' has Name, Email, Date and Days, which is 1 for a date that's newly paid for and -1 for one that no longer is. A date that only changed donor or appeal has no line. Net and Days add up to the same total.
+- The sheets are sorted by name, then email, then date. Capitals and accents count only between names that are otherwise the same. The files are payroll-run-N-donors.csv and payroll-run-N-recipients.csv. Dates are written as 2027-01-28, and negative figures open as numbers.
+- Runs are numbered from 1, and listed newest first. Each keeps the names and addresses as they were when it was confirmed, including the officer's name.
+- Data from before there were runs opens with nothing sent. Only the first run can be marked "Payroll already has these". It counts as sent, and has no downloads.
+- Before a sent absence is removed, the officer is told that the next run refunds it. If it was sent after their screen showed it, the removal is refused, so that they are told.
