@@ -59,7 +59,7 @@ spec fn Summary.describes(self, case: Case) -> Bool {
 fn Summary.new(db: State, case: Case) -> Summary {
   claim if succeeds { result.describes(case) }
 
-  Appeal { details, opened_at, pool } = case.appeal
+  Appeal { details, opened_at, pool, .. } = case.appeal
   Summary {
     id: case.id,
     recipient_id: case.recipient_id,

@@ -1,0 +1,48 @@
+import ./changes { Charge }
+import ./pool { february }
+
+fn charge(recipient_id: Str, day: Int, donor_id: Str, appeal_id: Str = "1") -> Charge {
+  Charge { appeal_id, recipient_id, date: february(day), donor_id }
+}
+
+// Here a person's id is their name, a slash and their address.
+fn sheets_for(deductions: List<Charge>, refunds: List<Charge> = []) -> Sheets {
+  Sheets(Changes { deductions, refunds }, id => {
+    (name, email) = id.cut('/')
+    Contact { name, email: email else "" }
+  })
+}
+
+// Both sheets, a line at a time, without the addresses.
+fn Sheets.lines(self) -> List<Text> {
+  @donors.map(it => "{it.contact.name} {it.deduct} {it.refund} {it.net}")
+    + @recipients.map(it => "{it.contact.name} {it.date} {it.days}")
+}
+
+test "a donor has one line across all appeals, even if it comes to nothing" {
+  sheets = sheets_for(
+    [charge("sam", 9, "ann", "2"), charge("rae", 2, "ann"), charge("rae", 3, "bo")],
+    [charge("rae", 1, "ann"), charge("rae", 4, "bo")],
+  )
+  expect sheets.lines() == [
+    "ann 2 1 1", "bo 1 1 0",
+    "rae 2027-02-01 -1", "rae 2027-02-02 1", "rae 2027-02-03 1", "rae 2027-02-04 -1",
+    "sam 2027-02-09 1",
+  ]
+}
+
+test "a date that only changed donor or appeal has no line, but one that changed recipient has two" {
+  refunds: List<Charge> = [charge("rae", 1, "ann")]
+  expect sheets_for([charge("rae", 1, "bo")], refunds).lines() == ["ann 0 1 -1", "bo 1 0 1"]
+  expect sheets_for([charge("rae", 1, "ann", "2")], refunds).lines() == ["ann 1 1 0"]
+  expect sheets_for([charge("sam", 1, "ann", "2")], refunds).lines()
+    == ["ann 1 1 0", "rae 2027-02-01 -1", "sam 2027-02-01 1"]
+}
+
+test "lines are sorted by name as a person would, then by address, and then by date" {
+  in_order: List<Text> = ["Al/z@x", "de Vries/d@x", "Émile/e@x", "Sam/a@x", "Sam/b@x", "Zoe/c@x"]
+  sheets = sheets_for(in_order.reversed().flat_map(id => [charge(id, 10, id), charge(id, 9, id)]))
+  expect sheets.donors.map(it => it.donor_id) == in_order
+  expect sheets.recipients.map(it => "{it.recipient_id} {it.date.day}")
+    == in_order.flat_map(id => ["{id} 9", "{id} 10"])
+}
