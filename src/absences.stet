@@ -72,12 +72,14 @@ export mutation enter(user: User, now: Now, edit db: State, id: Text, dates: Lis
 }
 
 // The server doesn't know the office's time zone, so it accepts a date that would do in any.
+pub fn has_begun(date: Date, now: Moment) -> Bool { date <= time.date(now + 14h) }
+
 fn check_has_happened(date: Date, now: Moment) {
-  (earliest_today, latest_today) = (time.date(now - 12h), time.date(now + 14h))
-  if date > latest_today {
+  if not has_begun(date, now) {
     fail calls.invalid("{in_words(date)} hasn't come yet. Enter absences as they happen.")
   }
 
+  earliest_today = time.date(now - 12h)
   if time.days_between(date, earliest_today) > max_days_ago {
     fail calls.invalid("{in_words(date)} is over a year ago.")
   }

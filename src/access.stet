@@ -1,5 +1,5 @@
-// Who may see and do what. Appeals are private rows, so queries and mutations can only get at them
-// through these functions.
+// Who may see and do what. Appeals and runs are private rows, so queries and mutations can only get
+// at them through these functions.
 import calls { CallError }
 import time { Date }
 import server/backend { Staff, User }
@@ -10,6 +10,7 @@ import ./pool { Pool }
 import ./refusals
 import ./roles { Role }
 import ./rules
+import ./run { Run }
 import ./standing { Standing, standings }
 import ./state { State }
 
@@ -145,6 +146,24 @@ pub fn case(db: State, user: User, id: Str) -> Case {
 }
 
 pub fn Case.save(self, edit db: State) { db.appeals.put(@id, Private(@recipient_id, @appeal)) }
+
+// ## Payroll runs
+
+pub fn payroll_is_for_another() -> CallError {
+  calls.forbidden("You've had an appeal, so another officer must make and download payroll runs.")
+}
+
+// A run covers every appeal, so even whether there is one to make could say who gave to them.
+pub fn check_may_do_payroll(db: State, user: User) {
+  check_officer(user)
+  if db.has_appeal_for(user.id) { fail payroll_is_for_another() }
+}
+
+pub fn run(db: State, user: User, number: Int) -> Run {
+  check_may_do_payroll(db, user)
+  stored = db.runs.get(number) else fail calls.not_found("There's no such run.")
+  copy (stored.read(private_rows.read_as(stored.owner)) else panic("its owner can read it"))
+}
 
 // ## Donors
 

@@ -12,6 +12,7 @@ import ./giving
 import ./absences { Absence }
 import ./deductions
 import ./appeals
+import ./payroll
 
 // This fails if a user can see or change what's another's, or use what's only for staff. It finds
 // each export by itself. It knows a leak by a name in some text, and receiving.mine sends no text,
@@ -66,6 +67,7 @@ test "a donor, the recipient and an officer who has left are refused all of an o
 
 const only_for_officers = """
   /_calls/absences/* /_calls/appeals/* /_calls/deductions/* /_calls/donors/* /_calls/people/*
+  /_calls/payroll/*
   """
 
 // List what a lower role may use after `except`, so that a route that's added later is refused too.
@@ -95,6 +97,7 @@ fn set_up_users(name: Str) -> Customer {
   donor.send(Server.giving.offer(id, Seen.of(0), 4))
   donor.send(Server.giving.withdraw(id, Seen.of(4), 1))
   _ = clerk.send(Server.deductions.report(february(1).year_month()))
+  _ = clerk.send(Server.payroll.preview(february(28)))
   clerk.send(Server.absences.enter(id, [february(1), february(2)]))
   Customer {
     people: [donor, user],

@@ -19,12 +19,13 @@ import ./privacy  // so that its claims are proved
 import ./routes
 import ./state { database }
 
-// Only these can look inside a saved appeal, so no query can get round access.stet.
+// Only these can look inside a saved appeal or run, so no query can get round access.stet.
 claim never uses private_rows.read_as except [
   access.as_officer,
   access.as_donor,
   access.as_recipient,
   access.change_offer,
+  access.run,
   state.State.rules,
 ]
 

@@ -1,6 +1,7 @@
 // What the scenes share.
 import calls { Seen }
 import test_tabs { BrowserTab, css }
+import time { Date }
 import server/scenarios { TestClient }
 import ./appeals { Details, Totals }
 import ./people { invited }
@@ -11,6 +12,7 @@ import ./donors
 import ./giving
 import ./absences
 import ./deductions
+import ./payroll
 
 // Olga is an officer, and has opened the appeal `id` for Rae.
 pub data Office { olga: TestClient, rae: TestClient, rae_id: Text, id: Text }
@@ -54,6 +56,12 @@ pub fn Office.remove(self, day: Int) {
   @olga.send(Server.absences.remove(@id, Seen.of(absence)))
 }
 
+// Previews a run and confirms it. Returns its number.
+pub fn make_run(officer: TestClient, cutoff: Date, payroll_had_it: Bool = false) -> Int {
+  shown = officer.send(Server.payroll.preview(cutoff))
+  officer.send(Server.payroll.confirm(cutoff, Seen.of(shown.fingerprint), payroll_had_it))
+}
+
 // Reads back the table inside an element, leaving out avatars' initials and empty cells.
 pub fn rows(tab: BrowserTab, inside: Str) -> List<Text> {
   cells = tab.texts(css("{inside} tbody tr:not([aria-hidden]) > *"))
@@ -67,4 +75,6 @@ pub fn rows(tab: BrowserTab, inside: Str) -> List<Text> {
 pub fn try_dated_calls(outsider: TestClient, id: Str) {
   _ = outsider.post_call(Server.deductions.report(february(1).year_month()))
   _ = outsider.post_call(Server.absences.enter(id, [february(9)]))
+  _ = outsider.post_call(Server.payroll.preview(february(28)))
+  _ = outsider.post_call(Server.payroll.confirm(february(28), Seen.of(""), false))
 }

@@ -9,6 +9,7 @@ import ./deductions
 import ./donors
 import ./giving
 import ./letters
+import ./payroll
 import ./people
 import ./receiving
 import ./reset
@@ -29,6 +30,7 @@ pub fn add(edit router: backend.Router) {
   deductions.add_routes(edit router)
   donors.add_routes(edit router)
   giving.add_routes(edit router)
+  payroll.add_routes(edit router)
   people.add_routes(edit router)
   receiving.add_routes(edit router)
   reset.add_routes(edit router)

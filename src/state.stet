@@ -9,6 +9,7 @@ import ./access { saved_pool }
 import ./appeal { Appeal }
 import ./roles { Role }
 import ./rules
+import ./run { Run }
 
 // A form shows the message that follows each `where`.
 pub type UserName = Text
@@ -47,6 +48,9 @@ pub type State {
 
   // By id. Each row's owner is its recipient, and access.stet says who may see what's inside.
   pub appeals: store.Table<Text, Private<Appeal>, store.InMemory, AppealIndexes> = store.Table(),
+
+  // By number, from 1. A run says who gave, so access.stet keeps it from every recipient.
+  pub runs: store.Table<Int, Private<Run>> = store.Table(),
 }
 
 pub State is store.Tables
@@ -79,7 +83,7 @@ pub State is saved_state.Stored {
   // This runs after every change, whichever mutation, job or sign-up made it. If a rule is broken,
   // nothing is saved.
   fn rules(before: State, after: State, edit tx: saved_state.Tx) {
-    State { names, appeals } = after
+    State { names, appeals, runs: _ } = after
     (user_id, is_officer) = (Text(tx.user_id), tx.role >= Role.officer.rank())
 
     only_own_name = names.all_changes(before.names, (member_id, _, _) => member_id == user_id)
