@@ -1,5 +1,6 @@
 // What State.rules asks of an appeal that has changed. These are written apart from pool.stet, and
 // call none of its methods, so that one slip can't be in both.
+import time { Date }
 import server/private_rows { Private }
 import ./appeal { Appeal, Details }
 import ./pool { Pool }
@@ -22,6 +23,15 @@ fn details_in(row: Private<Appeal>?) -> Details? {
 
 pub fn details_stay(was: Private<Appeal>?, now: Private<Appeal>?) -> Bool {
   details_in(was) == details_in(now)
+}
+
+fn sent_in(row: Private<Appeal>?) -> Map<Date, Text> {
+  stored = row else return Map()
+  stored.read(private_rows.read_as(stored.owner))?.sent else panic("its owner can read it")
+}
+
+pub fn sent_stays(was: Private<Appeal>?, now: Private<Appeal>?) -> Bool {
+  sent_in(was) == sent_in(now)
 }
 
 pub fn recipient_is_not_added(was: Private<Appeal>?, now: Private<Appeal>?) -> Bool {

@@ -83,7 +83,7 @@ pub State is saved_state.Stored {
   // This runs after every change, whichever mutation, job or sign-up made it. If a rule is broken,
   // nothing is saved.
   fn rules(before: State, after: State, edit tx: saved_state.Tx) {
-    State { names, appeals, runs: _ } = after
+    State { names, appeals, runs } = after
     (user_id, is_officer) = (Text(tx.user_id), tx.role >= Role.officer.rank())
 
     only_own_name = names.all_changes(before.names, (member_id, _, _) => member_id == user_id)
@@ -150,5 +150,24 @@ pub State is saved_state.Stored {
     stays_closed = rules.all_pool_changes(before, after, rules.stays_closed)
     kept_stays_closed = tx.keeps_rule("a closed appeal never reopens or takes a day", stays_closed)
     proved require kept_stays_closed
+
+    runs_stay = runs.all_old_rows(before.runs, _ => false)
+    kept_runs_stay = tx.keeps_rule("a run is never changed or removed", runs_stay)
+    proved require kept_runs_stay
+
+    no_run = runs.all_changes(before.runs, (_, _, _) => false)
+    by_outsider = no_run or (is_officer and not before.has_appeal_for(user_id))
+    kept_by_outsider =
+      tx.keeps_rule("only an officer who has never had an appeal makes a run", by_outsider)
+    proved require kept_by_outsider
+
+    only_sends = no_run or rules.all_pool_changes(before, after, (was, now) => was == now)
+    kept_only_sends = tx.keeps_rule("a run changes no offer, limit or absence", only_sends)
+    proved require kept_only_sends
+
+    sent_by_run =
+      not no_run or appeals.all_changes(before.appeals, (_, was, now) => rules.sent_stays(was, now))
+    kept_sent_by_run = tx.keeps_rule("only a run changes what has been sent", sent_by_run)
+    proved require kept_sent_by_run
   }
 }

@@ -2,15 +2,28 @@
 // a rule were weakened or removed.
 import ./appeal { Details }
 import ./pool { Pool, february, pool_of }
+import ./sheets { Sheets }
 
 fn sample(pool: Pool = pool_of([("ann", 4), ("bo", 4)])) -> Appeal {
   Appeal { details: Details { days_needed: 9, message: "" }, opened_at: Moment.epoch(), pool }
 }
 
-// Returns the rule that an edit breaks, or "". Rae has appeal "1", and Olga and Rae are officers.
+fn run_to(day: Int) -> Private<Run> {
+  Private("olga", Run {
+    cutoff: february(day),
+    confirmed_by: "Olga",
+    confirmed_at: Moment.epoch(),
+    payroll_had_it: false,
+    sheets: Sheets { donors: [], recipients: [] },
+  })
+}
+
+// Returns the rule that an edit breaks, or "". Rae has appeal "1", Olga and Rae are officers, and
+// there has been one run.
 fn broken_by(user_id: Str, start: Appeal = sample(), make_edit: fn(edit State)) -> Text {
   var before = State {}
   before.appeals.insert("1", Private("rae", start))
+  before.runs.insert(1, run_to(1))
   role: Role = if user_id is "olga" | "rae" { :officer } else { :employee }
   var after = copy before, tx = saved_state.fake_tx(user_id, Moment.epoch(), role.rank())
   make_edit(edit after)
@@ -147,4 +160,44 @@ test "the store refuses an employee's second open appeal, and a date that's cove
   expect db.appeals.has_conflict("2", Private("rae", sample(covering([1], is_closed: true))))
   expect not db.appeals.has_conflict("2", Private("rae", sample(covering([2], is_closed: true))))
   expect not db.appeals.has_conflict("2", Private("tom", sample(covering([1]))))
+}
+
+test "a run is never changed or removed" {
+  expect broken_by("olga", db => db.runs.put(1, run_to(2))).contains("never changed")
+  expect broken_by("olga", db => db.runs.remove(1)).contains("never changed")
+}
+
+test "only an officer who has never had an appeal makes a run" {
+  start = sample(covering([], is_closed: each(false, true)))
+  expect broken_by("olga", start, db => db.runs.put(2, run_to(2))) == ""
+  expect broken_by(each("ann", "rae"), start, db => db.runs.put(2, run_to(2))).contains("never had")
+}
+
+test "a run changes no offer, limit or absence" {
+  var pool = covering([1])
+  match each(0..4) {
+    0 => pool.withdraw("bo", 1)
+    1 => pool.allow("ann", 20)
+    2 => pool.cover_all([february(2)])
+    else => pool.uncover(february(1))
+  }
+
+  broken = broken_by("olga", sample(covering([1])), db => {
+    db.runs.put(2, run_to(2))
+    db.appeals.put("1", Private("rae", sample(pool)))
+  })
+
+  expect broken.contains("a run changes no")
+}
+
+test "only a run changes what has been sent" {
+  unsent = sample(covering([1]))
+  sent = Appeal { ..unsent, sent: unsent.pool.covered }
+  (was, now, with_run) = (each(unsent, sent), each(unsent, sent), each(false, true))
+  broken = broken_by("olga", was, db => {
+    if with_run { db.runs.put(2, run_to(2)) }
+    db.appeals.put("1", Private("rae", now))
+  })
+
+  expect broken == if with_run or was == now { "" } else { "only a run changes what has been sent" }
 }
