@@ -6,14 +6,20 @@ import server/backend { Now, User }
 import ../share/days { max_days_ago }
 import ./access { only_changes_pool, pool_at }
 import ./account
+import ./appeal { Appeal }
 import ./pool { gives_back_a_day, only_changes_date }
 import ./refusals { in_words }
 import ./rules
 import ./state { State }
 
-pub data Absence { date: Date, donor: Text }
+// A removal is given this as it was seen, so it's refused if the officer wasn't told of a refund.
+pub data Absence { date: Date, donor: Text, is_sent: Bool = false }
 
 pub Absence is fields.Fields
+
+fn Absence.new(db: State, appeal: Appeal, date: Date, donor_id: Str) -> Absence {
+  Absence { date, donor: account.name_of(db, donor_id), is_sent: appeal.sent.get(date) == donor_id }
+}
 
 // The latest comes first.
 export query list(user: User, db: State, id: Text) -> List<Absence> {
@@ -27,8 +33,8 @@ export query list(user: User, db: State, id: Text) -> List<Absence> {
     }
   }
 
-  covered = access.case(db, user, id).appeal.pool.covered
-  all = covered.map((date, donor_id) => Absence { date, donor: account.name_of(db, donor_id) })
+  appeal = access.case(db, user, id).appeal
+  all = appeal.pool.covered.map((date, donor_id) => Absence(db, appeal, date, donor_id))
   all.sorted_by(absence => absence.date).reversed()
 }
 
@@ -100,7 +106,7 @@ export mutation remove(user: User, edit db: State, id: Text, seen: Seen<Absence>
   var case = access.case(db, user, id)
   date = seen.value.date
   donor_id = case.appeal.pool.covered.get(date) else fail refusals.explain(:not_covered)
-  seen.check_unchanged(Absence { date, donor: account.name_of(db, donor_id) })
+  seen.check_unchanged(Absence(db, case.appeal, date, donor_id))
   case.appeal.pool.uncover(date) catch refusal { fail refusals.explain(refusal) }
   case.save(edit db)
 }

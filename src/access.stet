@@ -168,7 +168,14 @@ pub fn run(db: State, user: User, number: Int) -> Run {
 // ## Donors
 
 // All that a colleague who has been asked may know of an appeal.
-pub data DonorView { details: Details, is_closed: Bool, offered_in_all: Int, days: Standing }
+pub data DonorView {
+  details: Details,
+  is_closed: Bool,
+  offered_in_all: Int,
+  days: Standing,
+  sent: Int,             // the days that payroll has been told to take, less the refunds made
+  awaiting_refund: Int,  // those of them that the donor no longer covers
+}
 
 pub fn as_donor(user: User, stored: Private<Appeal>) -> DonorView? {
   spec saved = saved_pool(stored)
@@ -181,10 +188,19 @@ pub fn as_donor(user: User, stored: Private<Appeal>) -> DonorView? {
   }
 
   if stored.owner == user.id { return none }
-  Appeal { details, pool, .. } = try stored.read(private_rows.read_as(stored.owner))
+  Appeal { details, pool, sent, .. } = try stored.read(private_rows.read_as(stored.owner))
   days = Standing(pool, user.id)
   if days.allowed == 0 { return none }
-  DonorView { details, is_closed: pool.is_closed, offered_in_all: pool.offered(), days }
+  DonorView {
+    details,
+    is_closed: pool.is_closed,
+    offered_in_all: pool.offered(),
+    days,
+    sent: sent.count((_, donor) => donor == user.id),
+    awaiting_refund: sent.count(
+      (date, donor) => donor == user.id and pool.covered.get(date) != donor
+    ),
+  }
 }
 
 pub fn not_asked() -> CallError {

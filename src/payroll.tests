@@ -1,15 +1,17 @@
 // The numbered cases are the ticket's. A scene starts on the 1st of March.
 import calls { Edit }
 import tasks
-import server/scenarios { TestClient, kill, start, wait }
+import test_tabs { css }
+import server/scenarios { TestClient, becomes_true, kill, start, wait }
 import ./account { signed_in }
 import ./giving
 import ./main { play }
-import ./office { Office, make_run, open_for }
+import ./office { Office, make_run, open_for, rows }
 import ./people { id_of, invited }
 import ./pool { february }
 import ./roles { Role }
 import ./receiving
+import ./donors
 
 with scenarios
 
@@ -54,6 +56,16 @@ pub fn Story.history(self) -> List<(Int, Int, Int)> {
   @olga.send(Server.payroll.list()).map(it => (it.number, it.deducted, it.refunded))
 }
 
+fn Story.sent_dates(self) -> List<Date> {
+  @olga.send(Server.absences.list(@office.id)).filter(it => it.is_sent).map(it => it.date)
+}
+
+// The days used, sent and awaiting a refund, on each of their cards.
+fn cards(donor: TestClient) -> List<(Int, Int, Int)> {
+  donor.send(Server.giving.mine())
+    .map(it => (Int(it.appeal.days.used), it.appeal.sent, it.appeal.awaiting_refund))
+}
+
 pub fn lines(sheets: Sheets) -> List<Text> {
   sheets.donors.map(it => "{it.contact.name} {it.deduct} {it.refund} {it.net}")
     + sheets.recipients.map(it => "{it.contact.name} {it.date} {it.days}")
@@ -64,6 +76,7 @@ test "case 1: a run takes what's due, and an empty, earlier or future one is ref
     story = before_any_run()
     expect story.run(1, january(31))
       == ["ann 1 0 1", "bo 1 0 1", "rae 2027-01-28 1", "rae 2027-01-29 1"]
+    expect story.sent_dates() == [january(29), january(28)] and cards(story.ann) == [(2, 1, 0)]
 
     expect make_run(story.olga, january(31)) fails e and e.message.contains("nothing to deduct")
     march_5 = february(28).plus_days(5) else panic("that's a date")
@@ -74,6 +87,55 @@ test "case 1: a run takes what's due, and an empty, earlier or future one is ref
     }
 
     expect story.history() == [(1, 2, 0)]
+  })
+}
+
+test "case 2: a donor who has left is refunded, and a late entry is deducted" {
+  play(() => {
+    story = after_run_1()
+    story.remove(january(29))
+    expect cards(story.bo) == [(0, 1, 1)]
+    story.bo.send(Server.giving.withdraw(story.office.id, Seen.of(3), 3))
+    story.olga.send(Server.people.set_disabled(id_of(story.olga, "bo"), true))
+    story.enter([january(15)])
+    expect story.run(2, february(28))
+      == ["ann 2 0 2", "bo 0 1 -1", "rae 2027-01-15 1", "rae 2027-01-29 -1", "rae 2027-02-01 1"]
+    expect story.history() == [(2, 2, 1), (1, 2, 0)]
+  })
+}
+
+test "case 3: an absence that's entered again needs nothing, unless it falls to another donor" {
+  play(() => {
+    story = after_run_1()
+    story.remove(january(29))
+    story.enter([january(29)])
+    story.enter([january(20)])
+    story.remove(january(20))
+    expect story.sent_dates() == [january(29), january(28)] and cards(story.bo) == [(1, 1, 0)]
+    expect make_run(story.olga, january(31)) fails e and e.message.contains("nothing to deduct")
+
+    cy = story.office.donor("cy", 5)
+    story.remove(january(29))
+    story.enter([january(29)])
+    expect story.sent_dates() == [january(28)]
+    expect cards(story.bo) == [(0, 1, 1)] and cards(cy) == [(1, 0, 0)]
+    expect story.run(2, january(31)) == ["bo 0 1 -1", "cy 1 0 1"]
+    expect cards(story.bo) == [(0, 0, 0)] and cards(cy) == [(1, 1, 0)]
+  })
+}
+
+test "case 4: a run covers closed appeals too, and gives a donor one line" {
+  play(() => {
+    story = after_run_1()
+    story.office.close()
+    story.remove(january(28))
+    sams = Office { ..story.office, id: open_for(story.olga, invited("sam").1) }
+    story.olga.send(Server.donors.ask(sams.id, [id_of(story.olga, "ann")], 2))
+    story.ann.send(Server.giving.offer(sams.id, Seen.of(0), 2))
+    sams.enter([28])
+    expect story.run(2, february(28))
+      == ["ann 2 1 1", "rae 2027-01-28 -1", "rae 2027-02-01 1", "sam 2027-02-28 1"]
+    expect cards(story.ann) == [(1, 1, 0), (1, 1, 0)]
   })
 }
 
@@ -169,10 +231,12 @@ test "case 7: an employee is refused, and so is anyone who has had an appeal, in
 test "case 8: only the first run can be one that payroll already has, and it has no downloads" {
   play(() => {
     story = before_any_run()
-    expect story.history().is_empty()
+    expect story.history().is_empty() and story.sent_dates().is_empty()
     expect make_run(story.olga, january(31), payroll_had_it: true) == 1
     expect story.olga.send(Server.payroll.download(1)) fails e
       and e.message.contains("no downloads")
+
+    expect cards(story.ann) == [(2, 1, 0)]
 
     story.remove(january(29))
     expect make_run(story.olga, february(28), payroll_had_it: true) fails e
@@ -180,5 +244,41 @@ test "case 8: only the first run can be one that payroll already has, and it has
     expect story.run(2, february(28))
       == ["ann 1 0 1", "bo 0 1 -1", "rae 2027-01-29 -1", "rae 2027-02-01 1"]
     expect story.olga.send(Server.payroll.list()).map(it => it.payroll_had_it) == [false, true]
+  })
+}
+
+test "an absence isn't removed from a screen that showed it as unsent, once it has been sent" {
+  play(() => {
+    story = before_any_run()
+    seen = Seen.of(story.olga.send(Server.absences.list(story.office.id))[0])
+    _ = make_run(story.olga, february(1))
+    expect story.olga.send(Server.absences.remove(story.office.id, seen)) fails e
+      and e.code == "changed_elsewhere"
+  })
+}
+
+test "the officer sees what's sent and is told of a refund, which the donor sees too"
+    with test_tabs {
+  play(() => {
+    story = after_run_1()
+    (tab, bos) = (story.olga.open_tab("/appeals/{story.office.id}"), story.bo.open_tab("/"))
+    expect rows(tab, "#absences") == [
+      "Mon, Feb 1, 2027 | ann",
+      "Fri, Jan 29, 2027 | bo | Sent",
+      "Thu, Jan 28, 2027 | ann | Sent",
+    ]
+    expect bos.texts(css(".payroll")) == ["1 day sent to payroll, with 0 awaiting a refund."]
+
+    for (date, is_sent) in [("Feb 1, 2027", false), ("Jan 29, 2027", true)] {
+      tab.click("Remove {date}")
+      expect tab.screen().contains("the next run refunds it") == is_sent
+      tab.click("Remove absence")
+    }
+
+    expect becomes_true(
+      15s,
+      () => bos.is_visible("1 day sent to payroll, with 1 awaiting a refund."),
+    )
+    expect bos.texts(css(".key dd"))[0] == "0"
   })
 }

@@ -98,7 +98,8 @@ view PickedDays(picked: List<Date>, available: Int) {
 
 view AbsenceTable(id: Str, covered: List<Absence>) {
   live columns = [
-    column("date", "Day away"), column("donor", "Given by"), data_table.actions_column("Remove"),
+    column("date", "Day away"), column("donor", "Given by"), column("is_sent", "Payroll"),
+    data_table.actions_column("Remove"),
   ]
   live table =
     data_table.table(covered, it => "{it.date}", @columns, default_sort: "-date", is_paged: false)
@@ -113,6 +114,7 @@ view AbsenceTable(id: Str, covered: List<Absence>) {
       match field {
         "date" => "{locale.date(absence.date, :short_weekday)}, {locale.date(absence.date)}"
         "donor" => "{absence.donor}"
+        "is_sent" => if absence.is_sent { <span class="badge success">"Sent"</span> }
         else => <RemoveButton id={id} absence={absence}/>
       }
     }
@@ -122,6 +124,11 @@ view AbsenceTable(id: Str, covered: List<Absence>) {
 view RemoveButton(id: Str, absence: Absence) {
   live decision = calls.deciding_on(absence)
   live date = locale.date(absence.date)
+  live refund = if absence.is_sent {
+    " It has been sent to payroll, so the next run refunds it."
+  } else {
+    ""
+  }
 
   <button
     class="ghost icon small"
@@ -129,7 +136,7 @@ view RemoveButton(id: Str, absence: Absence) {
     on.click={
       is_sure = await dialog.confirm(
         "Remove the absence on {@date}?",
-        detail: "This is for one that was entered by mistake. The day goes back to {absence.donor}.",
+        detail: "This is for one that was entered by mistake. The day goes back to {absence.donor}.{@refund}",
         accept: "Remove absence",
         is_destructive: true,
       )

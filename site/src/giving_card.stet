@@ -63,6 +63,10 @@ view OwnDays(request: Request) {
       </div>
     }
   </dl>
+  <p class="aside payroll">
+    <Icon name={icons.send}/>
+    "{in_days(request.appeal.sent)} sent to payroll, with {request.appeal.awaiting_refund} awaiting a refund."
+  </p>
 }
 
 // The fields have no `max`, since the figures may be out of date. The server decides, and says why.
