@@ -38,6 +38,9 @@ td .day-marks { width: 16rem }
 .month .day.covered { background: var(--primary); color: var(--primary-foreground); opacity: 1; print-color-adjust: exact }
 @media screen { .scrolling { max-height: 28rem } }
 
+/* Payroll runs */
+.sheet-preview { display: grid; grid-template-columns: minmax(0, 1fr); gap: .5rem; margin-top: 1.5rem }
+
 /* The first screen */
 .card.halves { display: grid; grid-template-columns: repeat(auto-fit, minmax(min(100%, 24rem), 1fr)); gap: 0; padding: 0; overflow: hidden }
 .halves > * { padding: clamp(1rem, 3vw, 1.75rem); align-content: start }

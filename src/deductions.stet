@@ -1,4 +1,4 @@
-// The days to take off each donor's vacation balance, for payroll.
+// The monthly table of each donor's days, which is for reference. Payroll is told by payroll.stet.
 import time { YearMonth }
 import server/backend { User }
 import ./access { Case }
@@ -18,7 +18,7 @@ pub data Report { rows: List<Deduction>, omits_own: Bool }
 
 spec data Figures { in_month: Int, in_all: Int, on_offer: Int }
 
-// What payroll should be told of a donor, counted from the absences themselves.
+// What the table should say of a donor, counted from the absences themselves.
 spec fn due(cases: [Case], donor: Text, month: YearMonth) -> Figures {
   Figures {
     in_month: cases.sum(case => {

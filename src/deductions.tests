@@ -1,13 +1,14 @@
-import calls { Seen }
-import test_tabs
+import calls { Edit, Seen }
+import test_tabs { BrowserTab, css }
 import time
-import server/scenarios
+import server/scenarios { kill, start, wait }
 import ./absences
 import ./account { signed_in }
 import ./donors
 import ./giving
 import ./main { play }
-import ./office { Office, open_for, rows }
+import ./office { Office, make_run, open_for, rows }
+import ./payroll { after_run_1, before_any_run, january }
 import ./people { id_of, invited }
 import ./pool { february }
 
@@ -28,38 +29,32 @@ fn two_appeals() -> Office {
   office
 }
 
-test "deductions add up across appeals, by month, on the screen and in the file" with test_tabs {
+test "deductions add up across appeals, by month" with test_tabs {
   play(() => {
     tab = two_appeals().olga.open_tab("/deductions")
-    expect rows(tab, "main")
+    expect rows(tab, "#monthly")
       == ["ann | ann@example.com | 1 | 4 | 3", "bo | bo@example.com | 0 | 1 | 0"]
     tab.click("Previous month")
-    expect rows(tab, "main")
+    expect rows(tab, "#monthly")
       == ["ann | ann@example.com | 3 | 4 | 3", "bo | bo@example.com | 1 | 1 | 0"]
-    tab.click("Download for payroll")
-    file = tab.downloads()[0]
-    expect file.name == "deductions-2027-02.csv"
-    expect file.text().replace("\"", "").lines()[1..]
-      == ["ann,ann@example.com,3", "bo,bo@example.com,1"]
 
     for _ in 0..12 { tab.click("Next month") }
     expect tab.is_visible("February 2028")
-      and rows(tab, "main")[0] == "ann | ann@example.com | 0 | 4 | 3"
+      and rows(tab, "#monthly")[0] == "ann | ann@example.com | 0 | 4 | 3"
   })
 }
 
 test "an officer's report leaves out the days that were given to them" with test_tabs {
   play(() => {
     tab = two_appeals().rae.open_tab("/deductions")
-    expect rows(tab, "main") == ["ann | ann@example.com | 1 | 2 | 3"]
+    expect rows(tab, "#monthly") == ["ann | ann@example.com | 1 | 2 | 3"]
     expect tab.screen().contains("This leaves out the days given to you.")
-    tab.click("Previous month")
-    tab.click("Download for payroll")
-    expect tab.downloads()[0].name == "deductions-2027-02-incomplete.csv"
+    expect tab.is_visible(access.payroll_is_for_another().message)
+      and tab.count(css("section")) == 1
   })
 }
 
-test "whoever downloads it, payroll's file has all of the month's days or says that it hasn't"
+test "whoever reads it, the table has all of the month's days or says that it hasn't"
     with test_tabs {
   set_time_limit(2m)
   (months_ago, days_used) = each((0, 1), (1, 4))
@@ -69,10 +64,143 @@ test "whoever downloads it, payroll's file has all of the month's days or says t
     signed_in("admin").send(Server.people.set_role(tom_id, :admin))
     tab = signed_in(name).open_tab("/deductions")
     for _ in 0..months_ago { tab.click("Previous month") }
-    tab.click("Download for payroll")
-    file = tab.downloads()[0]
-    lines = file.text().replace("\"", "").lines().map(line => Text(line))
-    in_file = lines[1..].sum(line => line.cut_last(',').1?.to_int() else panic("it's a number"))
-    expect in_file == days_used or file.name.contains("incomplete")
+    in_table = rows(tab, "#monthly")
+      .sum(row => row.split('|').list()[2].trim().to_int() else panic("it's a number"))
+    expect in_table == days_used or tab.screen().contains("This leaves out the days given to you.")
+  })
+}
+
+// ## Payroll runs, through the page
+
+// Returns a file's lines, without the quotes that a spreadsheet ignores.
+fn downloaded(tab: BrowserTab, number: Int, sheet: Str) -> List<Text> {
+  tab.click("Download run {number}'s {sheet}")
+  file = tab.downloads().last() else panic("nothing was downloaded")
+  expect file.name == "payroll-run-{number}-{sheet}.csv"
+  expect file.body.starts_with("\u{feff}") and file.text().ends_with("\r\n")
+  file.text().replace("\u{feff}", "").replace("\"", "").lines().map(line => Text(line))
+}
+
+test "an officer previews runs, confirms them, and downloads their sheets" with test_tabs {
+  set_time_limit(2m)
+  play(() => {
+    story = before_any_run()
+    tab = story.olga.open_tab("/deductions")
+    expect tab.value("Cutoff date") == "2027-02-28" and tab.is_visible("No runs have been made.")
+    tab.type("Cutoff date", "2027-01-31")
+    expect rows(tab, "#donors-sheet")
+      == ["ann | ann@example.com | 1 | 0 | 1", "bo | bo@example.com | 1 | 0 | 1"]
+    tab.double_click("Confirm run")
+    expect story.history() == [(1, 2, 0)] and tab.is_disabled("Confirm run")
+    expect tab.is_visible("There's nothing to deduct or refund up to Jan 31, 2027.")
+    for (cutoff, reason) in [("2027-01-30", "earlier than"), ("2027-03-05", "hasn't come yet")] {
+      tab.type("Cutoff date", cutoff)
+      expect tab.screen().contains(reason) and not tab.is_visible("Confirm run")
+    }
+
+    story.remove(january(29))
+    tab.type("Cutoff date", "2027-03-01")
+    expect rows(tab, "#donors-sheet")
+      == ["ann | ann@example.com | 1 | 0 | 1", "bo | bo@example.com | 0 | 1 | -1"]
+    expect rows(tab, "#recipients-sheet")
+      == ["rae | rae@example.com | 2027-01-29 | -1", "rae | rae@example.com | 2027-02-01 | 1"]
+    tab.click("Confirm run")
+    expect rows(tab, "#past-runs") == [
+      "2 | Mar 1, 2027 | olga | Mar 1, 2027, 9:00 AM | 1 | 1 | Donors Recipients",
+      "1 | Jan 31, 2027 | olga | Mar 1, 2027, 9:00 AM | 2 | 0 | Donors Recipients",
+    ]
+    expect downloaded(tab, 2, "donors")
+      == ["Name,Email,Deduct,Refund,Net", "ann,ann@example.com,1,0,1", "bo,bo@example.com,0,1,-1"]
+    expect downloaded(tab, 2, "recipients") == [
+      "Name,Email,Date,Days", "rae,rae@example.com,2027-01-29,-1",
+      "rae,rae@example.com,2027-02-01,1",
+    ]
+
+    // The last run's cutoff is now later than the end of last month.
+    tab.reload()
+    expect tab.value("Cutoff date") == "2027-03-01"
+  })
+}
+
+test "a sheet downloads as it first did, and a name in it can't run as a formula" with test_tabs {
+  set_time_limit(2m)
+  play(() => {
+    story = after_run_1()
+    tab = story.olga.open_tab("/deductions")
+    first = (downloaded(tab, 1, "donors"), downloaded(tab, 1, "recipients"))
+    _ = story.olga.send(Server.people.rename(id_of(story.olga, "bo"), Edit.of("bo", "=Bö")))
+    _ = story.office.donor("cy", 5)
+    story.remove(january(29))
+    story.enter([january(29)])
+    _ = make_run(story.olga, january(31))
+    kill()
+    start([])
+    tab.reload()
+    expect (downloaded(tab, 1, "donors"), downloaded(tab, 1, "recipients")) == first
+    expect downloaded(tab, 2, "donors")[1..]
+      == ["'=Bö,bo@example.com,0,1,-1", "cy,cy@example.com,1,0,1"]
+    expect downloaded(tab, 2, "recipients") == ["Name,Email,Date,Days"]
+  })
+}
+
+test "a preview that has changed isn't confirmed, and the officer sees the new one" with test_tabs {
+  set_time_limit(2m)
+  has_reached_screen = each(false, true)
+  play(() => {
+    story = after_run_1()
+    tab = story.olga.open_tab("/deductions")
+    expect rows(tab, "#donors-sheet") == ["ann | ann@example.com | 1 | 0 | 1"]
+    if has_reached_screen {
+      story.enter([february(2)])
+      wait(10s)
+      tab.click("Confirm run")
+    } else {
+      tab.set_network(:late_request(2s))
+      tab.click("Confirm run")
+      story.enter([february(2)])
+      tab.set_network(:ok)
+      wait(10s)
+    }
+
+    expect story.history() == [(1, 2, 0)] and tab.screen().contains("changed")
+    expect rows(tab, "#donors-sheet")
+      == ["ann | ann@example.com | 1 | 0 | 1", "bo | bo@example.com | 1 | 0 | 1"]
+    tab.click("Confirm run")
+    expect story.history() == [(2, 2, 0), (1, 2, 0)]
+  })
+}
+
+test "a run that payroll already has is listed with that mark, and the next can't have it"
+    with test_tabs {
+  set_time_limit(2m)
+  play(() => {
+    story = before_any_run()
+    tab = story.olga.open_tab("/deductions")
+    tab.click("Payroll already has these")
+    tab.type("Cutoff date", "2027-01-31")
+    tab.click("Confirm run")
+    expect rows(tab, "#past-runs")[0].ends_with("| 2 | 0 | Payroll already has these")
+    expect tab.count(css("#past-runs tbody button, #next-run [type=checkbox]")) == 0
+
+    tab.type("Cutoff date", "2027-02-28")
+    tab.click("Confirm run")
+    expect downloaded(tab, 2, "donors")[1..] == ["ann,ann@example.com,1,0,1"]
+  })
+}
+
+test "an open screen loses its runs when an appeal is opened for the officer" with test_tabs {
+  set_time_limit(2m)
+  button = each("Download run 1's donors", "Confirm run")
+  play(() => {
+    (story, admin) = (after_run_1(), signed_in("admin"))
+    (tab, olga_id) = (story.olga.open_tab("/deductions"), id_of(admin, "olga"))
+    tab.set_network(:late_request(2s), only: "/payroll/")
+    tab.click(button)
+    _ = open_for(admin, olga_id)
+    tab.set_network(:ok)
+    wait(15s)
+    expect tab.downloads().is_empty() and admin.send(Server.payroll.list()).size == 1
+    expect tab.count(css("#next-run, #past-runs")) == 0 and rows(tab, "#monthly").size == 2
+    expect tab.screen().contains("another officer must")
   })
 }

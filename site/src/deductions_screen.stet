@@ -1,18 +1,16 @@
-// What an officer passes on to payroll each month.
-import browser
-import csv
+// Payroll runs, and each month's deductions for reference.
 import fields
-import icons { Icon }
 import locale
-import time { YearMonth }
 import extra/data_table { DataTable, column }
 import ../../src/deductions { Deduction }
 import ../../src/people
 import ./calendar { MonthStepper, local_today }
 import ./layout { Shell }
-import ./parts { Named }
+import ./next_run_section { NextRunSection }
+import ./past_runs_section { PastRunsSection }
+import ../../src/payroll
 
-// Payroll needs the email address, since two people may share a name.
+// It has the email address, since two people may share a name.
 data Line { email: Text, days: Deduction }
 
 Line is fields.Fields
@@ -35,39 +33,37 @@ view DeductionsScreen() at "/deductions" in Shell {
   live table = data_table.table(@lines, it => it.days.donor_id, @columns, default_sort: "days.name")
 
   <title>"Deductions"</title>
-  <header>
+  <hgroup>
+    <h1>"Deductions"</h1>
+    <p>"The days to take off each donor's vacation balance, and to pay each recipient for."</p>
+  </hgroup>
+  <PayrollRuns/>
+  <section id="monthly">
     <hgroup>
-      <h1>"Deductions"</h1>
-      <p>"The days to take off each donor's vacation balance, by the month of the absence."</p>
+      <h2>"By month"</h2>
+      <p>
+        "For reference, each donor's days by the month of the absence, whether or not they've been sent."
+      </p>
     </hgroup>
-    <button
-      class="primary"
-      disabled={@lines is none}
-      on.click={download(@month, @lines else return, @omits_own)}
-    >
-      <Icon name={icons.download}/>"Download for payroll"
-    </button>
-  </header>
-  if @omits_own {
-    <p class="alert warning">
-      "This leaves out the days given to you. Another officer has the full figures."
-    </p>
-  }
-  <DataTable table={@table} label="Deductions" empty="No days have been used or are on offer.">
-    view filters() { <MonthStepper shown={edit @shown}/> }
-  </DataTable>
+    if @omits_own {
+      <p class="alert warning">
+        "This leaves out the days given to you. Another officer has the full figures."
+      </p>
+    }
+    <DataTable table={@table} label="Deductions" empty="No days have been used or are on offer.">
+      view filters() { <MonthStepper shown={edit @shown}/> }
+    </DataTable>
+  </section>
 }
 
-fn download(month: YearMonth, lines: [Line], omits_own: Bool) {
-  var sheet = csv.Writer.for_people(',', [:words, :words])
-  sheet.write_row(["Name", "Email", "Days used in {month}"])
-  for line in lines.filter(it => it.days.in_month > 0).sorted_by(it => it.days.name[..]) {
-    sheet.write_row([line.days.name, line.email, "{line.days.in_month}"])
+// The list isn't awaited, so that an officer who is refused it keeps the monthly table.
+view PayrollRuns() {
+  live runs = Server.payroll.list()
+
+  if @runs.failure is some(refusal) {
+    <p class="alert">{refusal.message}</p>
+  } else if @runs is some(newest_first) {
+    <NextRunSection last_cutoff={newest_first.first()?.cutoff}/>
+    <PastRunsSection runs={newest_first}/>
   }
-
-  // Payroll gets the file without the screen's warning.
-  suffix = if omits_own { "-incomplete" } else { "" }
-
-  // Without the byte-order mark, Excel garbles accented names.
-  Files.download(File(["\u{feff}{sheet.take_text()}"], "deductions-{month}{suffix}.csv"))
 }
