@@ -1,6 +1,7 @@
 // Makes the same changes to the server and to the model, and compares every figure that's shown.
 import calls { Edit, Seen }
 import tasks
+import time { Date }
 import server/scenarios { TestClient, kill, start, wait }
 import ./absences { Absence }
 import ./appeals { Details, Totals }
@@ -8,8 +9,9 @@ import ./deductions
 import ./donors
 import ./giving
 import ./main { play }
-import ./model { Absent, Change, Model, Person, PlainAppeal, Which, date_of }
+import ./model { Absent, Change, Cutoff, Model, Person, PlainAppeal, PlainRun, Which, date_of }
 import ./office { open_for }
+import ./payroll { lines }
 import ./people { invited, not_yet_joined }
 import ./receiving
 import ./standing { Standing }
@@ -29,12 +31,24 @@ fn Staff.appeal_ids(self) -> List<Text> {
   @olga.send(Server.appeals.list()).map(it => it.id).reversed()
 }
 
+// What a page would have kept from a preview to each cutoff.
+fn Staff.fingerprints(self) -> List<Text> {
+  Cutoff.all.map(cutoff => @preview(cutoff)?.fingerprint else "")
+}
+
+fn Staff.preview(self, cutoff: Cutoff) -> payroll.Preview? {
+  @olga.send(Server.payroll.preview(date_of(cutoff.day()))) catch refusal {
+    expect refusal.message.contains("earlier than the last")
+    return none
+  }
+}
+
 fn campaign(which: Which, third_donor: Person, absent: Absent) -> List<Step> {
   asking: List<Change> = [:ask(:ann, 4), :ask(:bo, 4), :ask(third_donor, 3)]
   (asking + [:offer(:ann, 2), :offer(:bo, 3), :enter(absent)]).map(change => Step { which, change })
 }
 
-// Rae has a closed appeal and an open one, and Tom has an open one.
+// Rae has a closed appeal and an open one, and Tom has an open one. There has been one run.
 fn three_appeals() -> (Staff, Model) {
   staff = Staff {
     olga: invited("olga", :officer).0,
@@ -49,8 +63,9 @@ fn three_appeals() -> (Staff, Model) {
     + campaign(:toms, :rae, [5, 6])
     + [Step { which: :raes, change: :close }, Step { which: :raes, change: :open_another }]
     + campaign(:newest, :tom, [1, 2])
+    + [Step { which: :newest, change: :run(:february_24) }]
   for step in history {
-    expect staff.send(model, staff.appeal_ids(), step)
+    expect staff.send(model, staff.fingerprints(), staff.appeal_ids(), step)
     expect model.apply(copy model, step.which, step.change)
   }
 
@@ -58,7 +73,7 @@ fn three_appeals() -> (Staff, Model) {
 }
 
 // Returns whether the change was accepted.
-fn Staff.send(self, screen: Model, ids: [Text], step: Step) -> Bool {
+fn Staff.send(self, screen: Model, fingerprints: [Text], ids: [Text], step: Step) -> Bool {
   at = screen.position(step.which)
   (seen, id) = (screen.appeals[at], ids[at])
   reply = match step.change {
@@ -72,7 +87,12 @@ fn Staff.send(self, screen: Model, ids: [Text], step: Step) -> Bool {
       .post_call(Server.giving.withdraw(id, Seen.of(seen.pledge(donor).offered), count))
     :enter(days) => @olga.post_call(Server.absences.enter(id, days.map(date_of)))
     :remove(day) => {
-      absence = Absence { date: date_of(day), donor: seen.giver(date_of(day))?.name else "" }
+      absence = Absence {
+        date: date_of(day),
+        donor: seen.giver(date_of(day))?.name else "",
+        is_sent: screen.is_sent(at, date_of(day)),
+      }
+
       @olga.post_call(Server.absences.remove(id, Seen.of(absence)))
     }
     :close => @olga.post_call(Server.appeals.close(id, Seen.of(totals(seen))))
@@ -80,6 +100,9 @@ fn Staff.send(self, screen: Model, ids: [Text], step: Step) -> Bool {
       days_needed: 5,
       message: "",
     }))
+    :run(cutoff) => @olga.post_call(
+      Server.payroll.confirm(date_of(cutoff.day()), Seen.of(fingerprints[Int(cutoff)]), false)
+    )
     :set_disabled(is_disabled) =>
       @client(:rae).post_call(Server.people.set_disabled(@lee_id, is_disabled))
   }
@@ -111,14 +134,18 @@ data Ledger { donors: List<(Text, Standing)>, absences: List<Text> }
 fn Staff.ledger(self, id: Str) -> Ledger {
   Ledger {
     donors: @olga.send(Server.donors.list(id)).map(it => (it.name, it.days)),
-    absences: @olga.send(Server.absences.list(id)).map(it => "{it.date} {it.donor}"),
+    absences: @olga.send(Server.absences.list(id)).map(it => "{it.date} {it.donor} {it.is_sent}"),
   }
 }
 
-fn ledger(appeal: PlainAppeal) -> Ledger {
+fn ledger(model: Model, at: Int) -> Ledger {
+  appeal = model.appeals[at]
   Ledger {
     donors: appeal.pledges.map(it => (Text(it.donor.name), days(appeal, it.donor))),
-    absences: appeal.gifts.map(it => "{it.date} {it.donor.name}").sorted().reversed(),
+    absences: appeal.gifts
+      .map(it => "{it.date} {it.donor.name} {model.is_sent(at, it.date)}")
+      .sorted()
+      .reversed(),
   }
 }
 
@@ -131,10 +158,13 @@ fn Staff.check_screens(self, model: Model) {
   summaries = @olga.send(Server.appeals.list()).reversed()
   expect summaries.map(it => (it.recipient, it.status is :closed, it.totals))
     == model.appeals.map(it => (Text(it.recipient.name), it.is_closed, totals(it)))
-  for at, appeal in model.appeals { expect @ledger(summaries[at].id) == ledger(appeal) }
+  for at, summary in summaries { expect @ledger(summary.id) == ledger(model, at) }
   for person in Person.all {
     check_home(@client(person), person, model.appeals.reversed())
+    check_cards(@client(person), person, model, summaries.map(it => it.id))
   }
+
+  @check_runs(model)
 
   check_deductions(@olga, model.appeals, omits_own: false)
   check_deductions(@client(:rae), model.appeals.filter(it => it.recipient != :rae), omits_own: true)
@@ -151,6 +181,76 @@ fn check_home(client: TestClient, person: Person, newest_first: [PlainAppeal]) {
   own = newest_first.filter(it => it.recipient == person)
   expect client.send(Server.receiving.mine()).map(it => (it.is_closed, it.available, it.covered))
     == own.map(it => (it.is_closed, totals(it).available, it.gifts.map(gift => gift.date).sorted()))
+}
+
+fn check_cards(client: TestClient, person: Person, model: Model, ids: [Text]) {
+  for card in client.send(Server.giving.mine()) {
+    sent = model.sent().filter(it => it.donor == person and ids[it.appeal] == card.id)
+    expect card.appeal.sent == sent.size
+    expect card.appeal.awaiting_refund == sent.count(it => not model.absences().has(it))
+  }
+}
+
+fn sheet_lines(model: Model, run: PlainRun) -> List<Text> {
+  var donors = List<Text>(), recipients = List<Text>()
+  for person in Person.all {
+    deduct = run.deductions.count(it => it.donor == person)
+    refund = run.refunds.count(it => it.donor == person)
+    if deduct + refund > 0 {
+      donors.push("{person.name} {deduct} {refund} {deduct - refund}")
+    }
+
+    for day in 0..=6 {
+      date = date_of(day)
+      is_paid =
+        run.deductions.any(it => model.appeals[it.appeal].recipient == person and it.date == date)
+      was_paid =
+        run.refunds.any(it => model.appeals[it.appeal].recipient == person and it.date == date)
+      if is_paid != was_paid {
+        recipients.push("{person.name} {date} {if is_paid { 1 } else { -1 }}")
+      }
+    }
+  }
+
+  donors + recipients
+}
+
+fn Staff.check_runs(self, model: Model) {
+  expect @olga.send(Server.payroll.list())
+      .reversed()
+      .map(it => (it.cutoff, it.deducted, it.refunded))
+    == model.runs.map(it => (it.cutoff, Int(it.deductions.size), Int(it.refunds.size)))
+  for at, run in model.runs {
+    expect lines(@olga.send(Server.payroll.download(at + 1))) == sheet_lines(model, run)
+  }
+
+  for cutoff in Cutoff.all {
+    expect @preview(cutoff).map(shown => lines(shown.sheets))
+      == model.preview(cutoff).map(run => sheet_lines(model, run))
+  }
+}
+
+// Adds up the files as payroll would, after a run. This doesn't use the model's idea of what's
+// sent.
+fn Staff.check_payroll_is_right(self, model: Model, cutoff: Date) {
+  files =
+    @olga.send(Server.payroll.list()).map(run => @olga.send(Server.payroll.download(run.number)))
+  for file in files {
+    expect file.donors.sum(it => it.net) == file.recipients.sum(it => it.days)
+  }
+
+  due = model.absences().filter(it => it.date <= cutoff)
+  for person in Person.all {
+    charged = files.flat_map(it => it.donors).filter(it => it.contact.name == person.name)
+    expect charged.sum(it => it.net) == due.count(it => it.donor == person)
+
+    paid = files.flat_map(it => it.recipients).filter(it => it.contact.name == person.name)
+    for day in 0..=6 {
+      is_due =
+        due.any(it => model.appeals[it.appeal].recipient == person and it.date == date_of(day))
+      expect paid.filter(it => it.date == date_of(day)).sum(it => it.days) == Int(is_due)
+    }
+  }
 }
 
 fn check_deductions(officer: TestClient, counted: [PlainAppeal], omits_own: Bool) {
@@ -177,14 +277,18 @@ test "the server accepts what the model does, and shows everyone its figures" (s
   set_time_limit(5m)
   play(() => {
     (staff, first) = three_appeals()
-    var model = copy first, earlier = first
-    for step in steps {
-      before = copy model
-      screen = copy if step.from_old_screen { earlier } else { before }
-      expect staff.send(screen, staff.appeal_ids(), step)
-        == model.apply(screen, step.which, step.change)
+    var model = copy first, earlier = (first, staff.fingerprints())
+    for step in steps + [Step { which: :newest, change: :run(:march_1) }] {
+      before = (copy model, staff.fingerprints())
+      (screen, fingerprints) = copy if step.from_old_screen { earlier } else { before }
+      is_accepted = staff.send(screen, fingerprints, staff.appeal_ids(), step)
+      expect is_accepted == model.apply(screen, step.which, step.change)
       staff.check_screens(model)
-      if model != before { earlier = before }
+      if is_accepted and step.change is :run(cutoff) {
+        staff.check_payroll_is_right(model, date_of(cutoff.day()))
+      }
+
+      if model != before.0 { earlier = before }
     }
 
     kill()
@@ -202,10 +306,10 @@ type Lag = Int where 0 <= it <= 3  // in milliseconds
 fn race(changes: [(Change, Lag); 3]) {
   play(() => {
     (staff, screen) = three_appeals()
-    ids = staff.appeal_ids()
+    (ids, fingerprints) = (staff.appeal_ids(), staff.fingerprints())
     accepted = simulate(only: [], () => tasks.map(changes, ((change, lag)) => {
       wait(1ms * lag)
-      staff.send(screen, ids, Step { which: :newest, change })
+      staff.send(screen, fingerprints, ids, Step { which: :newest, change })
     }))
 
     saved = (staff.ledger(ids[2]), staff.is_lee_disabled())
@@ -215,7 +319,7 @@ fn race(changes: [(Change, Lag); 3]) {
         if model.apply(screen, :newest, changes[at].0) != accepted[at] { fits = false }
       }
 
-      if fits and (ledger(model.appeals[2]), model.is_lee_disabled) == saved {
+      if fits and (ledger(model, 2), model.is_lee_disabled) == saved {
         return staff.check_screens(model)
       }
     }
@@ -235,4 +339,12 @@ test "a day that's being withdrawn or drawn is never also cut, released or taken
   rival: Change = each(:withdraw(:bo, 1), :set_limit(:bo, 1), :enter([4]), :remove(1), :close)
   lags: [Lag; 3] = each([0, 0, 0], [0, 1, 2], [0, 2, 1], [1, 0, 2], [1, 2, 0], [2, 0, 1], [2, 1, 0])
   race([(:withdraw(:bo, 2), lags[0]), (:enter([3, 4]), lags[1]), (rival, lags[2])])
+}
+
+// The 23rd has been sent, and the 28th hasn't.
+test "a run that races with another, or with a change to its absences, is the one that was previewed" {
+  set_time_limit(5m)
+  rival: Change = each(:run(:february_28), :run(:march_1), :enter([4]))
+  lags: [Lag; 3] = each([0, 0, 0], [0, 1, 2], [1, 0, 2], [2, 1, 0])
+  race([(:run(:february_28), lags[0]), (rival, lags[1]), (:remove(1), lags[2])])
 }

@@ -18,6 +18,14 @@ pub type Absent = List<Day> where it.size <= 3
 
 pub fn date_of(day: Day) -> Date { Date.parse(calendar[day]) else panic("that's a date") }
 
+pub type Cutoff = february_24 | february_28 | march_1
+
+pub table Cutoff.day(self) -> Day {
+  :february_24 => 2
+  :february_28 => 5
+  :march_1     => 6
+}
+
 pub type Change =
   | ask(Person, Few)
   | set_limit(Person, Limit)
@@ -27,6 +35,7 @@ pub type Change =
   | remove(Day)
   | close
   | open_another
+  | run(Cutoff)
   | set_disabled(Bool)  // Rae does this to Lee, who has no part in any appeal.
 
 pub data Pledge { donor: Person, allowed: Int = 0, offered: Int = 0 }
@@ -80,7 +89,48 @@ fn PlainAppeal.draw(edit self, days: [Day]) -> Bool {
   not days.is_empty()
 }
 
-pub data Model { appeals: List<PlainAppeal>, is_lee_disabled: Bool = false }
+// An absence, as payroll knows it. `appeal` is a position among the model's appeals.
+pub data Entry { appeal: Int, date: Date, donor: Person }
+
+pub data PlainRun { cutoff: Date, deductions: List<Entry>, refunds: List<Entry> }
+
+pub data Model {
+  appeals: List<PlainAppeal>,
+  is_lee_disabled: Bool = false,
+  runs: List<PlainRun> = [],
+}
+
+pub fn Model.absences(self) -> List<Entry> {
+  var all = List<Entry>()
+  for at, appeal in @appeals {
+    for gift in appeal.gifts { all.push(Entry { appeal: at, date: gift.date, donor: gift.donor }) }
+  }
+
+  all.sorted_by(it => (it.appeal, it.date))
+}
+
+// What has been deducted, and not refunded since.
+pub fn Model.sent(self) -> List<Entry> {
+  var sent = List<Entry>()
+  for run in @runs { sent = sent.filter(it => not run.refunds.has(it)) + run.deductions }
+
+  sent.sorted_by(it => (it.appeal, it.date))
+}
+
+// Returns none if the cutoff is refused.
+pub fn Model.preview(self, cutoff: Cutoff) -> PlainRun? {
+  (last_day, absences, sent) = (date_of(cutoff.day()), @absences(), @sent())
+  if @runs.any(run => run.cutoff > last_day) { return none }
+  PlainRun {
+    cutoff: last_day,
+    deductions: absences.filter(it => it.date <= last_day and not sent.has(it)),
+    refunds: sent.filter(it => not absences.has(it)),
+  }
+}
+
+pub fn Model.is_sent(self, appeal: Int, date: Date) -> Bool {
+  @appeals[appeal].giver(date) is some(donor) and @sent().has(Entry { appeal, date, donor })
+}
 
 pub fn Model.position(self, which: Which) -> Int {
   if which is :newest { @appeals.size - 1 } else { Int(which) }
@@ -94,6 +144,13 @@ pub fn Model.apply(edit self, screen: Model, which: Which, change: Change) -> Bo
     return true
   }
 
+  if change is :run(cutoff) {
+    run = @preview(cutoff) else return false
+    if run != screen.preview(cutoff) or (run.deductions + run.refunds).is_empty() { return false }
+    @runs.push(run)
+    return true
+  }
+
   at = screen.position(which)
   seen = screen.appeals[at]
   theirs = @appeals.filter(it => it.recipient == seen.recipient)
@@ -101,6 +158,10 @@ pub fn Model.apply(edit self, screen: Model, which: Which, change: Change) -> Bo
     if not theirs.all(it => it.is_closed) { return false }
     @appeals.push(PlainAppeal { recipient: seen.recipient })
     return true
+  }
+
+  if change is :remove(day) and @is_sent(at, date_of(day)) != screen.is_sent(at, date_of(day)) {
+    return false
   }
 
   edit appeal = @appeals[at]
@@ -132,6 +193,6 @@ pub fn Model.apply(edit self, screen: Model, which: Which, change: Change) -> Bo
       appeal.is_closed = appeal.offered() == seen.offered() and appeal.gifts.size == seen.gifts.size
       appeal.is_closed
     }
-    :open_another | :set_disabled(_) => panic("that's dealt with above")
+    :open_another | :run(_) | :set_disabled(_) => panic("that's dealt with above")
   }
 }

@@ -8,7 +8,7 @@ import ./appeals { Details }
 import ./donors
 import ./giving
 import ./main { play }
-import ./office { Office, open_for, try_dated_calls }
+import ./office { Office, make_run, open_for, try_dated_calls }
 import ./people { id_of, invited, not_yet_joined }
 import ./pool { february }
 import ./roles { Role }
@@ -79,6 +79,7 @@ test "nothing that the recipient reads or does says who gave, even if they're an
       () => bo.post_call(offer),
     )
     office.enter([1, 2])
+    _ = make_run(office.olga, february(1))
     for outsider in [copy office.rae, copy cy] { try_dated_calls(outsider, office.id) }
 
     // If getting rid of a donor lowered the total, that would give them away.
@@ -156,6 +157,7 @@ test "an officer can't tell who gave to them by running another appeal with the 
       },
     )
     office.enter([1, 2, 3, 4, 5])
+    _ = make_run(olga, february(4))
     office.remove(3)
     if stage is not :open {
       office.close()
@@ -171,6 +173,7 @@ test "an officer can't tell who gave to them by running another appeal with the 
     rae.send(Server.donors.ask(toms.id, donor_ids + [rae_id], 10))
     for donor in everyone[..] + [rae] { donor.send(Server.giving.offer(toms.id, Seen.of(0), 5)) }
     toms.enter([1, 2, 3])
+    _ = make_run(olga, february(28))
     toms.remove(2)
     _ = rae.send(Server.donors.set_limit(toms.id, donor_ids[0], Edit.of(10, 1)))
     if stage is :opened_again {
