@@ -1,5 +1,6 @@
 #!/usr/bin/env python3
-"""Runs the built server with 1,000 colleagues in one appeal, and a year of absence entered at once."""
+"""Runs the built server with 1,000 colleagues in one appeal, and a year of absence entered at once.
+Then makes payroll runs for that year in 50 appeals."""
 import contextlib, datetime, json, os, subprocess, tempfile, time, urllib.error, urllib.request, uuid
 
 site = os.environ["URL"].rstrip("/")
@@ -13,6 +14,12 @@ def call(export, **arguments):
         return json.load(browser.open(request, timeout=30))
     except urllib.error.HTTPError as refusal:
         raise SystemExit(f"{export}: {refusal.code} {refusal.read().decode()}")
+
+
+def make_run(cutoff):
+    preview = call("payroll/preview", cutoff=cutoff)
+    call("payroll/confirm", cutoff=cutoff, fingerprint=preview["fingerprint"], payroll_had_it=False)
+    return preview["sheets"]
 
 
 @contextlib.contextmanager
@@ -48,8 +55,19 @@ with tempfile.TemporaryDirectory() as data:
         call("people/correct_address", id=recipient, change={"was": "c0@example.com", "now": longest})
         call("people/set_disabled", id=ids["Colleague 1"], is_disabled=True)
 
+        for number in range(2, 51):
+            other = call("appeals/open", recipient_id=ids[f"Colleague {number}"], details={"days_needed": 365, "message": ""})
+            call("donors/ask", id=other, donor_ids=[ids["Admin"]], limit=365)
+            call("giving/offer", id=other, offered=0, count=365)
+            call("absences/enter", id=other, dates=year)
+        first = make_run(year[0])
+        call("absences/remove", id=other, seen=call("absences/list", id=other)[0])
+        make_run(year[0])
+
     with serving(data):
         assert len(call("donors/list", id=appeal)) == 1000
         assert call("appeals/one", id=appeal)["totals"] == {"offered": 365, "used": 365, "available": 0, "released": 0}
         people = {person["name"]: person for person in call("people/list")}
         assert people["Colleague 0"]["email"] == longest and people["Colleague 1"]["is_disabled"]
+        assert [(run["deducted"], run["refunded"]) for run in call("payroll/list")] == [(0, 1), (50 * 365, 0)]
+        assert call("payroll/download", number=1) == first and len(first["recipients"]) == 50 * 365
