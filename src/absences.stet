@@ -4,7 +4,7 @@ import fields
 import time { Date }
 import server/backend { Now, User }
 import ../share/days { max_days_ago }
-import ./access { only_changes_pool, pool_at }
+import ./access { only_changes_pool, pool_at, sent_at }
 import ./account
 import ./appeal { Appeal }
 import ./pool { gives_back_a_day, only_changes_date }
@@ -28,7 +28,9 @@ export query list(user: User, db: State, id: Text) -> List<Absence> {
   claim if succeeds {
     result.size == saved.size and every date, giver in saved {
       any absence in result {
-        absence.date == date and db.names.row(giver) == absence.donor
+        absence.date == date
+          and db.names.row(giver) == absence.donor
+          and absence.is_sent == (sent_at(db, id).get(date) == giver)
       }
     }
   }
@@ -102,6 +104,12 @@ export mutation remove(user: User, edit db: State, id: Text, seen: Seen<Absence>
   }
 
   claim only_changes_pool(old db, db, id)
+
+  // An officer whose removal brings a refund had been shown that the absence was sent.
+  claim if succeeds {
+    seen.value.is_sent
+      == (sent_at(old db, id).get(seen.value.date) == was.covered.get(seen.value.date))
+  }
 
   var case = access.case(db, user, id)
   date = seen.value.date

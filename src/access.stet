@@ -24,11 +24,21 @@ pub spec fn pool_at(db: State, id: Text) -> Pool {
   saved_pool(stored)
 }
 
-// This appeal keeps its recipient and its details, and no other appeal changes at all.
+pub spec fn saved_sent(stored: Private<Appeal>) -> Map<Date, Text> {
+  stored.read(private_rows.read_as(stored.owner))?.sent else Map()
+}
+
+pub spec fn sent_at(db: State, id: Text) -> Map<Date, Text> {
+  stored = db.appeals.row(id) else return Map()
+  saved_sent(stored)
+}
+
+// This appeal keeps its recipient, its details and what was sent, and no other changes at all.
 pub spec fn only_changes_pool(was: State, now: State, id: Text) -> Bool {
   now.appeals.differs_only_at(was.appeals, id)
     and now.appeals.row(id)?.owner == was.appeals.row(id)?.owner
     and rules.details_stay(was.appeals.row(id), now.appeals.row(id))
+    and rules.sent_stays(was.appeals.row(id), now.appeals.row(id))
 }
 
 // ## Officers
@@ -153,13 +163,34 @@ pub fn payroll_is_for_another() -> CallError {
   calls.forbidden("You've had an appeal, so another officer must make and download payroll runs.")
 }
 
+pub spec fn may_do_payroll(db: State, user: User) -> Bool {
+  user.role >= Role.officer.rank() and every id: Text { db.appeals.row(id)?.owner != user.id }
+}
+
+pub spec fn saved_run(stored: Private<Run>) -> Run? {
+  stored.read(private_rows.read_as(stored.owner))
+}
+
+pub spec fn run_at(db: State, number: Int) -> Run? { saved_run(try db.runs.row(number)) }
+
 // A run covers every appeal, so even whether there is one to make could say who gave to them.
 pub fn check_may_do_payroll(db: State, user: User) {
+  claim succeeds == may_do_payroll(db, user)
+  claim if fails CallError(refusal) {
+    identical(
+      refusal,
+      if user.role < Role.officer.rank() { not_an_officer() } else { payroll_is_for_another() },
+    )
+  }
+
   check_officer(user)
   if db.has_appeal_for(user.id) { fail payroll_is_for_another() }
 }
 
 pub fn run(db: State, user: User, number: Int) -> Run {
+  claim succeeds == (may_do_payroll(db, user) and db.runs.row(number) is not none)
+  claim if succeeds { identical(run_at(db, number), some(result)) }
+
   check_may_do_payroll(db, user)
   stored = db.runs.get(number) else fail calls.not_found("There's no such run.")
   copy (stored.read(private_rows.read_as(stored.owner)) else panic("its owner can read it"))
@@ -185,6 +216,12 @@ pub fn as_donor(user: User, stored: Private<Appeal>) -> DonorView? {
     shown.days == Standing(saved, user.id)
       and shown.offered_in_all == standings(saved).sum(days => Int(days.offered))
       and shown.is_closed == saved.is_closed
+  }
+
+  claim if result is some(shown) {
+    shown.sent == saved_sent(stored).values().count(donor => donor == user.id)
+      and shown.awaiting_refund == saved_sent(stored)
+        .count((date, donor) => donor == user.id and saved.covered.get(date) != user.id)
   }
 
   if stored.owner == user.id { return none }

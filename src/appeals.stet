@@ -3,7 +3,7 @@ import calls { Edit, Seen }
 import fields
 import server/backend { Tx, User }
 import server/private_rows { Private }
-import ./access { Case, only_changes_pool, pool_at }
+import ./access { Case, only_changes_pool, pool_at, sent_at }
 import ./account
 import ./appeal { Appeal }
 import ./letters
@@ -116,6 +116,7 @@ export mutation update(user: User, edit db: State, id: Text, change: Edit<Detail
   claim identical(pool_at(db, id), pool_at(old db, id))
   claim db.appeals.differs_only_at(old db.appeals, id)
   claim db.appeals.row(id)?.owner == (old db).appeals.row(id)?.owner
+  claim identical(sent_at(db, id), sent_at(old db, id))
 
   var case = access.case(db, user, id)
   if case.appeal.pool.is_closed { fail refusals.explain(:closed) }

@@ -103,7 +103,9 @@ pub data Model {
 pub fn Model.absences(self) -> List<Entry> {
   var all = List<Entry>()
   for at, appeal in @appeals {
-    for gift in appeal.gifts { all.push(Entry { appeal: at, date: gift.date, donor: gift.donor }) }
+    for gift in appeal.gifts {
+      all.push(Entry { appeal: at, date: gift.date, donor: gift.donor })
+    }
   }
 
   all.sorted_by(it => (it.appeal, it.date))
@@ -112,7 +114,9 @@ pub fn Model.absences(self) -> List<Entry> {
 // What has been deducted, and not refunded since.
 pub fn Model.sent(self) -> List<Entry> {
   var sent = List<Entry>()
-  for run in @runs { sent = sent.filter(it => not run.refunds.has(it)) + run.deductions }
+  for run in @runs {
+    sent = sent.filter(it => not run.refunds.has(it)) + run.deductions
+  }
 
   sent.sorted_by(it => (it.appeal, it.date))
 }

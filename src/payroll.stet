@@ -6,10 +6,12 @@ import server/backend { Now, Tx, User }
 import server/members { Member }
 import server/private_rows { Private }
 import ./absences { has_begun }
-import ./access { Case }
+import ./access { Case, pool_at, run_at, sent_at }
 import ./account
-import ./changes { Changes }
+import ./books { in_absences, in_runs, in_sent, is_reconciled, is_settled }
+import ./changes { Changes, Party }
 import ./refusals { in_words }
+import ./rules
 import ./run { Run }
 import ./sheets { Contact, Sheets }
 import ./state { database, State }
@@ -18,6 +20,8 @@ pub data Preview { sheets: Sheets, fingerprint: Text }
 
 // This doesn't take `db`, since it reads people's addresses too.
 export query preview(user: User, now: Now, cutoff: Date) -> Preview {
+  claim if succeeds { access.check_may_do_payroll(user: user) returned _ }
+
   (db, everyone) = (database.state(), database.members())
   access.check_may_do_payroll(db, user)
   check_cutoff(db, user, cutoff, now)
@@ -39,6 +43,34 @@ export mutation confirm(
   fingerprint: Seen<Text>,
   payroll_had_it: Bool,
 ) -> Int {
+  claim if succeeds { access.may_do_payroll(old db, user) }
+  claim only_changes_sent(old db, db) and identical(db.names, old db.names)
+
+  // It adds the next run, and leaves the earlier ones alone.
+  claim if succeeds {
+    result == (old db).runs.size() + 1
+      and (old db).runs.row(result) is none
+      and db.runs.differs_only_at(old db.runs, result)
+      and run_at(db, result) is some(made)
+      and made.cutoff == cutoff
+      and made.payroll_had_it == payroll_had_it
+  }
+
+  claim if succeeds and result > 1 {
+    not payroll_had_it and run_at(old db, result - 1) is some(last) and last.cutoff <= cutoff
+  }
+
+  claim if succeeds {
+    every id: Text { is_settled(db, id, cutoff) }
+  }
+
+  // Over all runs, each donor has been charged for just the absences that they cover, and each
+  // recipient has been paid for just the dates that are covered.
+  claim if succeeds and is_reconciled(old db) {
+    is_reconciled(db)
+      and every party: Party { in_runs(db, party) == in_absences(db, party, cutoff) }
+  }
+
   access.check_may_do_payroll(db, user)
   check_cutoff(db, user, cutoff, tx.now)
   number = db.runs.size() + 1
@@ -63,6 +95,18 @@ export mutation confirm(
 
   db.runs.insert(number, Private(user.id, run))
   mark_as_sent(edit db, cases, cutoff)
+
+  prove every party: Party {
+    in_runs(db, party) == in_runs(old db, party) + party.owed(cases, cutoff)
+  } by {
+    books.after_adding(old db, db, number, party)
+  }
+
+  prove every id: Text { is_settled(db, id, cutoff) }
+  prove every party: Party { in_sent(db, party) == in_absences(db, party, cutoff) } by {
+    books.totals_agree(db, party, cutoff)
+  }
+
   number
 }
 
@@ -84,13 +128,59 @@ fn contact(db: State, found: Member?) -> Contact {
   Contact { name: account.name_of(db, member.id), email: member.name }
 }
 
+// Every appeal keeps its recipient, details, offers, limits and absences.
+spec fn only_changes_sent(was: State, now: State) -> Bool {
+  every id: Text {
+    now.appeals.row(id)?.owner == was.appeals.row(id)?.owner
+      and identical(pool_at(now, id), pool_at(was, id))
+      and rules.details_stay(was.appeals.row(id), now.appeals.row(id))
+  }
+}
+
 fn mark_as_sent(edit db: State, cases: [Case], cutoff: Date) {
-  for case in cases {
+  proved require cases.all_distinct(case => case.id)
+    and every case in cases { case.is_saved_in(db) }
+  claim only_changes_sent(old db, db)
+  claim identical(db.runs, old db.runs) and identical(db.names, old db.names)
+  claim every case in cases { is_settled(db, case.id, cutoff) }
+  claim every party: Party {
+    in_sent(db, party) == in_sent(old db, party) + party.owed(cases, cutoff)
+  }
+
+  for done, case in cases {
+    invariant only_changes_sent(old db, db)
+    invariant every i in done..cases.size { cases[i].is_saved_in(db) }
+    invariant every i in 0..done { is_settled(db, cases[i].id, cutoff) }
+    invariant every party: Party {
+      in_sent(db, party) == in_sent(old db, party) + party.owed(cases[..done], cutoff)
+    }
+
     due = case.appeal.due(cutoff)
-    if due == case.appeal.sent { continue }
+    prove case.is_saved_in(db)
+    if due == case.appeal.sent {
+      prove every party: Party { party.owed_in(case, cutoff) == 0 } by {
+        books.counts_agree(
+          party, case.recipient_id, case.appeal.sent, case.appeal.pool.covered, cutoff,
+        )
+      }
+
+      continue
+    }
+
+    spec earlier = db
     var marked = copy case
     marked.appeal.sent = due
     marked.save(edit db)
+    prove identical(sent_at(db, case.id), marked.appeal.sent)
+      and identical(sent_at(earlier, case.id), case.appeal.sent)
+    prove every party: Party {
+      in_sent(db, party) - in_sent(earlier, party) == party.owed_in(case, cutoff)
+    } by {
+      books.after_saving(earlier, db, case.id, case.recipient_id, party)
+      books.counts_agree(
+        party, case.recipient_id, marked.appeal.sent, case.appeal.pool.covered, cutoff,
+      )
+    }
   }
 }
 
@@ -108,6 +198,8 @@ pub Listing is fields.Fields
 
 // The newest comes first.
 export query list(user: User, db: State) -> List<Listing> {
+  claim if succeeds { access.may_do_payroll(db, user) }
+
   access.check_may_do_payroll(db, user)
   var listed = List<Listing>()
   for number in reverse 1..=db.runs.size() {
@@ -128,6 +220,13 @@ export query list(user: User, db: State) -> List<Listing> {
 }
 
 export query download(user: User, db: State, number: Int) -> Sheets {
+  claim if succeeds {
+    access.may_do_payroll(db, user)
+      and run_at(db, number) is some(saved)
+      and not saved.payroll_had_it
+      and identical(result, saved.sheets)
+  }
+
   run = access.run(db, user, number)
   if run.payroll_had_it {
     fail calls.invalid("Payroll already had what's in run {number}, so it has no downloads.")

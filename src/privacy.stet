@@ -1,5 +1,5 @@
-// Proves that no call which names someone's own appeal tells them anything about what's in it.
-// Nothing calls this code. What the other queries show is in their own claims.
+// Proves that no call which names someone's own appeal, or a payroll run, tells them anything about
+// what's in it. Nothing calls this code. What the other queries show is in their own claims.
 import calls { CallError, Edit, Seen }
 import time { Date }
 import server/backend { Now, Tx, User }
@@ -10,6 +10,7 @@ import ./appeal { Details }
 import ./appeals { Totals }
 import ./donors
 import ./giving
+import ./payroll
 import ./roles { Role }
 import ./state { State }
 
@@ -57,5 +58,32 @@ pub fn call_on_own_appeal(
     :remove(seen) => absences.remove(user, edit db, id, seen)
     :offer(offered, count) => giving.offer(user, edit db, id, offered, count)
     :withdraw(offered, count) => giving.withdraw(user, edit db, id, offered, count)
+  }
+}
+
+// A preview reads the store for itself, so it can't be given one here. It has a claim of its own.
+pub type PayrollCall =
+  | confirm(cutoff: Date, fingerprint: Seen<Text>, payroll_had_it: Bool)
+  | list
+  | download(number: Int)
+
+// Someone who has had an appeal is refused in words that depend only on their role.
+pub fn call_on_payroll(user: User, edit db: State, edit tx: Tx, call: PayrollCall) {
+  proved require db.has_appeal_for(user.id)
+  claim fails CallError(refusal)
+    and identical(
+      refusal,
+      if user.role >= Role.officer.rank() {
+        access.payroll_is_for_another()
+      } else {
+        access.not_an_officer()
+      },
+    )
+
+  match call {
+    :confirm(cutoff, fingerprint, payroll_had_it) =>
+      _ = payroll.confirm(user, edit db, edit tx, cutoff, fingerprint, payroll_had_it)
+    :list => _ = payroll.list(user, db)
+    :download(number) => _ = payroll.download(user, db, number)
   }
 }

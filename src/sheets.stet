@@ -2,7 +2,7 @@
 import fields
 import text_search
 import time { Date }
-import ./changes { Changes }
+import ./changes { Changes, Charge, Party }
 
 // Payroll needs the email address, since two people may share a name.
 pub data Contact { name: Text, email: Text }
@@ -16,7 +16,42 @@ pub RecipientLine is fields.Fields
 
 pub data Sheets { donors: List<DonorLine>, recipients: List<RecipientLine> }
 
+spec fn net_for(lines: [DonorLine], id: Text) -> Int {
+  lines.sum(line => if line.donor_id == id { line.net } else { 0 })
+}
+
+spec fn days_for(lines: [RecipientLine], id: Text, date: Date) -> Int {
+  lines.sum(line => if line.recipient_id == id and line.date == date { line.days } else { 0 })
+}
+
+// A donor's Net, or a recipient's Days for one date.
+pub spec fn Sheets.total(self, party: Party) -> Int {
+  match party {
+    :donor(id) => net_for(@donors, id)
+    :recipient(id, date) => days_for(@recipients, id, date)
+  }
+}
+
+// Each line is its donor's only one, and has something to say.
+spec fn are_right(lines: [DonorLine], changes: Changes) -> Bool {
+  lines.all_distinct(line => line.donor_id) and every line in lines {
+    line.deduct == Party.donor(line.donor_id).count(changes.deductions)
+      and line.refund == Party.donor(line.donor_id).count(changes.refunds)
+      and line.net == line.deduct - line.refund
+      and line.deduct + line.refund > 0
+  }
+}
+
+spec fn are_news(lines: [RecipientLine]) -> Bool {
+  lines.all_distinct(line => (line.recipient_id, line.date))
+    and every line in lines { line.days != 0 }
+}
+
 pub fn Sheets.new(changes: Changes, contact_of: fn(Str) -> Contact) -> Sheets {
+  claim every party: Party { result.total(party) == party.net(changes) }
+  claim result.donors.sum(line => line.net) == result.recipients.sum(line => line.days)
+  claim are_right(result.donors, changes) and are_news(result.recipients)
+
   Sheets {
     donors: donor_lines(changes, contact_of).sorted_by(line => line.contact.order()),
     recipients: recipient_lines(changes, contact_of)
@@ -29,10 +64,34 @@ fn Contact.order(self) -> (Text, Text, Text) { (text_search.fold(@name), @name, 
 
 data Tally { deduct: Int = 0, refund: Int = 0 }
 
+spec fn are_tallies(tallies: Map<Text, Tally>, deductions: [Charge], refunds: [Charge]) -> Bool {
+  are_counted = every id: Text {
+    (tallies.get(id)?.deduct else 0) == Party.donor(id).count(deductions)
+      and (tallies.get(id)?.refund else 0) == Party.donor(id).count(refunds)
+  }
+
+  are_counted
+    and tallies.values().sum(it => it.deduct - it.refund) == deductions.size - refunds.size
+    and every _, it in tallies { it.deduct + it.refund > 0 }
+}
+
 fn donor_lines(changes: Changes, contact_of: fn(Str) -> Contact) -> List<DonorLine> {
+  claim are_right(result, changes)
+  claim every id: Text { net_for(result, id) == Party.donor(id).net(changes) }
+  claim result.sum(line => line.net) == changes.deductions.size - changes.refunds.size
+
   var tallies = Map<Text, Tally>()
-  for charge in changes.deductions { tallies.get_or_insert(charge.donor_id, Tally {}).deduct += 1 }
-  for charge in changes.refunds { tallies.get_or_insert(charge.donor_id, Tally {}).refund += 1 }
+  for done, charge in changes.deductions {
+    invariant are_tallies(tallies, changes.deductions[..done], [])
+
+    tallies.get_or_insert(charge.donor_id, Tally {}).deduct += 1
+  }
+
+  for done, charge in changes.refunds {
+    invariant are_tallies(tallies, changes.deductions, changes.refunds[..done])
+
+    tallies.get_or_insert(charge.donor_id, Tally {}).refund += 1
+  }
 
   tallies.map((donor_id, tally) => DonorLine {
     donor_id,
@@ -43,14 +102,34 @@ fn donor_lines(changes: Changes, contact_of: fn(Str) -> Contact) -> List<DonorLi
   })
 }
 
+spec fn are_paid(paid: Map<(Text, Date), Int>, deductions: [Charge], refunds: [Charge]) -> Bool {
+  paid.values().sum() == deductions.size - refunds.size and every key: (Text, Date) {
+    party = Party.recipient(key.0, key.1)
+    (paid.get(key) else 0) == party.count(deductions) - party.count(refunds)
+  }
+}
+
 // A date that only changed donor or appeal is both deducted and refunded, so it has no line.
 fn recipient_lines(changes: Changes, contact_of: fn(Str) -> Contact) -> List<RecipientLine> {
+  claim are_news(result)
+  claim every id: Text {
+    every date: Date {
+      days_for(result, id, date) == Party.recipient(id, date).net(changes)
+    }
+  }
+
+  claim result.sum(line => line.days) == changes.deductions.size - changes.refunds.size
+
   var paid = Map<(Text, Date), Int>()
-  for charge in changes.deductions {
+  for done, charge in changes.deductions {
+    invariant are_paid(paid, changes.deductions[..done], [])
+
     paid.get_or_insert((charge.recipient_id, charge.date), 0) += 1
   }
 
-  for charge in changes.refunds {
+  for done, charge in changes.refunds {
+    invariant are_paid(paid, changes.deductions, changes.refunds[..done])
+
     paid.get_or_insert((charge.recipient_id, charge.date), 0) -= 1
   }
 
@@ -61,5 +140,15 @@ fn recipient_lines(changes: Changes, contact_of: fn(Str) -> Contact) -> List<Rec
     days,
   })
 
-  lines.filter(line => line.days != 0)
+  prove lines.sum(line => line.days) == paid.values().sum()
+  prove every id: Text {
+    every date: Date { days_for(lines, id, date) == (paid.get((id, date)) else 0) }
+  }
+
+  news = lines.filter(line => line.days != 0)
+  prove every id: Text {
+    every date: Date { days_for(news, id, date) == days_for(lines, id, date) }
+  }
+
+  news
 }
