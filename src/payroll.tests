@@ -7,7 +7,7 @@ import ./account { signed_in }
 import ./giving
 import ./main { play }
 import ./office { Office, make_run, open_for, rows }
-import ./people { id_of, invited }
+import ./people { id_of, invited, not_yet_joined }
 import ./pool { february }
 import ./roles { Role }
 import ./receiving
@@ -244,6 +244,54 @@ test "case 8: only the first run can be one that payroll already has, and it has
     expect story.run(2, february(28))
       == ["ann 1 0 1", "bo 0 1 -1", "rae 2027-01-29 -1", "rae 2027-02-01 1"]
     expect story.olga.send(Server.payroll.list()).map(it => it.payroll_had_it) == [false, true]
+  })
+}
+
+test "a cutoff can be a date that has begun anywhere, and a run finds an absence of any age" {
+  play(() => {
+    story = before_any_run()
+    march_2 = Server.payroll.preview(february(28).plus_days(2) else panic("that's a date"))
+    wait(50m)
+    expect story.olga.send(march_2) fails e and e.message.contains("hasn't come yet")
+    wait(10m)
+    _ = story.olga.send(march_2)
+
+    kill()
+    wait(24h * 400)
+    start([])
+    later = Story { ..story, olga: signed_in("olga") }
+    expect later.run(1, january(28)) == ["ann 1 0 1", "rae 2027-01-28 1"]
+  })
+}
+
+test "a correction after the preview doesn't stop a run, and one after the run doesn't change it" {
+  play(() => {
+    story = before_any_run()
+    sam_id = not_yet_joined("sam")
+    sams = Office { ..story.office, id: open_for(story.olga, sam_id) }
+    _ = sams.donor("cy", 1)
+    sams.enter([1])
+    seen = Seen.of(story.olga.send(Server.payroll.preview(february(1))).fingerprint)
+    _ = story.olga.send(Server.people.rename(sam_id, Edit.of("sam", "Sam")))
+    _ = story.olga.send(Server.payroll.confirm(february(1), seen, false))
+
+    correcting = Server.people.correct_address(sam_id, Edit.of("sam@example.com", "s@example.com"))
+    _ = signed_in("admin").send(correcting)
+    expect story.olga.send(Server.payroll.download(1)).recipients.last()?.contact
+      == Contact { name: "Sam", email: "sam@example.com" }
+  })
+}
+
+test "a run is saved once and whole, even if the server crashes or its disk fails" {
+  set_time_limit(2m)
+  play(() => {
+    story = before_any_run()
+    seen = Seen.of(story.olga.send(Server.payroll.preview(january(31))).fingerprint)
+    same_call = story.olga.with_header("idempotency-key", "first-run")
+    confirming = Server.payroll.confirm(january(31), seen, false)
+    _ = simulate(() => same_call.post_call(confirming))
+    expect same_call.send(confirming) == 1
+    expect story.history() == [(1, 2, 0)] and story.sent_dates() == [january(29), january(28)]
   })
 }
 
