@@ -2,7 +2,7 @@
 
 Coworkers offer vacation days to a colleague in need. Only the days that are used are taken, evenly across the donors, and the recipient is never shown who gave.
 
-A personnel officer opens an appeal, records how many days each colleague may give, and enters absences on a calendar. Colleagues offer days, watch them being used, and withdraw any that haven't been. Each month the officer downloads the deductions for payroll. NOTES.md has the rules, and who may see what.
+A personnel officer opens an appeal, records how many days each colleague may give, and enters absences on a calendar. Colleagues offer days, watch them being used, and withdraw any that haven't been. Under Deductions, the officer makes payroll runs. Each has two spreadsheets, which say what to deduct, refund and pay since the run before. NOTES.md has the rules, and who may see what.
 
 ## Starting it
 It's written in Stet. `stet run --watch` and the tests need Node 22.15 or later, and some of the tests need Chromium.
@@ -10,6 +10,8 @@ It's written in Stet. `stet run --watch` and the tests need Node 22.15 or later,
     ADMIN_EMAIL=you@example.com ADMIN_PASSWORD=a-long-password stet run --watch
 
 Open http://127.0.0.1:8081 and sign in. Invite a few people under People, and then open an appeal under Appeals. With no mail settings, `stet run` prints each invitation's link.
+
+If payroll was sent monthly files before there were runs, make the first run to the end of the last month that it was sent, and tick "Payroll already has these".
 
     stet prove --thorough             # proves the claims
     stet test --thorough --scripts    # runs the tests, and the built server
@@ -22,6 +24,7 @@ Open http://127.0.0.1:8081 and sign in. Invite a few people under People, and th
 - Only a donor can add to their own offer. Only an officer can change any other days, a limit, the message or the days needed.
 - Nobody opens, changes or gives to their own appeal. No appeal is deleted, or handed to someone else.
 - Closing changes no offer or absence. A closed appeal never reopens, covers no new date, takes no more days, and keeps every offer on record.
+- A run is never changed or removed. Only an officer or an admin who has never had an appeal adds one, and doing so changes no offer, limit or absence. What counts as sent changes only when a run is added.
 
 **Of today's mutations:**
 - An offer or a withdrawal is accepted exactly when the appeal is open and someone else's, the screen showed the current offer, and the days are within the limit or unused. It moves that offer by that many days, and changes no other days.
@@ -34,6 +37,14 @@ Open http://127.0.0.1:8081 and sign in. Invite a few people under People, and th
 - Nobody with an open appeal can disable or enable an account. An officer or an admin gets the same refusal whomever they name, and gets it only while their appeal is open.
 - Correcting an address changes no day, offer, absence or name, and no other call changes an address. It's accepted only from an admin who has never had an appeal, and only for someone who has one, hasn't accepted their invitation, and isn't disabled. It then queues a new invitation for them.
 
+**Of payroll runs:**
+- After a run, each donor's Net over all runs equals the absences that they cover up to its cutoff. A recipient's Days for a date, over all runs, equal the number of their appeals that cover it up to the cutoff. That's proved a run at a time: if the runs added up to what counted as sent before it, as they do when there are none, they do after it. That the number is never 2 is checked as it runs.
+- After a run, just the absences up to its cutoff count as sent, each for the donor who covers it.
+- Its deductions are just the absences up to the cutoff that weren't sent, and its refunds just the sent ones that are no longer among those absences with the same appeal and donor.
+- Each donor has at most one line, with their deductions, their refunds and the difference. Each recipient has at most one for a date. No line is empty, and Net and Days add up to the same total.
+- A run gets the next number, and its cutoff isn't before the last run's. Only the first can be marked "Payroll already has these", and that one has no downloads. Any other download is the sheets as they were saved.
+- The absences that are shown as sent are those that are, and one is only removed if the screen showed rightly whether it was. A donor's days sent, and awaiting a refund, are counted from the same record.
+
 **Of the draw,** in src/pool.stet:
 - It succeeds exactly when the appeal is open, no date is repeated or already covered by it, and there are enough days. It then takes one day for each date, and otherwise takes none.
 - A single day comes from a donor who has given the fewest and still has some on offer, and of those, from one with the most left.
@@ -41,12 +52,13 @@ Open http://127.0.0.1:8081 and sign in. Invite a few people under People, and th
 **Of the figures that the server sends:**
 - A donor's days used, remaining and released add up to their offer.
 - A recipient is sent each of their appeals. Its total available is the sum of the donors' remaining days, and its dates are those that were covered. Each of an officer's totals is the sum of the donors' figures too.
-- A donor's deduction for a month is the number of absences that they covered in that month, in every appeal but the officer's own. No donor who gave is left out or listed twice, and the report says exactly when it omits an appeal.
+- In the monthly table, a donor's figure is the number of absences that they covered in that month, in every appeal but the officer's own. No donor who gave is left out or listed twice, and the report says exactly when it omits an appeal.
 
 **Of what a recipient is told,** even if they're an officer or an admin:
 - For the same total and dates, their appeal looks the same whoever gave, and whatever its message says.
 - Each call that names their own appeal is refused, in words that depend only on the call and their role. That covers the calls listed in src/privacy.stet, which today are all that take an appeal's id.
 - Their own appeals aren't among those that they're shown as an officer or a donor, or counted in their report.
+- They can't preview, confirm, list or download runs. For the last three, the refusal depends only on their role. That a preview's is the same is tested.
 
 The proofs take Stet's store and sign-in on trust. They stop at what a query or a mutation returns, and say nothing of a call that panics, or of how long one takes.
 
@@ -59,22 +71,25 @@ The proofs take Stet's store and sign-in on trust. They stop at what a query or 
 - That the days of a longer absence are drawn earliest first, and that the donor who was added first settles a full tie.
 - Which dates may be entered. That an officer's other valid changes are accepted, and those from an old screen refused. That a limit or a message is saved as it was typed.
 - That a valid correction of an address is accepted and saved as typed, keeps their role, ends earlier links and frees the old address. That an invalid or taken address is refused. That if a correction races with the old link or another admin's, just one of them works.
-- The order of each list, and that a recipient's has no appeal twice.
+- That a valid run is accepted, and that one is refused if it's empty, its cutoff is in the future, or it differs from the preview. A SHA-256 hash of the deductions and refunds stands for the preview. That the preview shows what's then saved, with the right names and addresses, and the figures in the list of runs.
+- The order of each list and sheet, and that a recipient's has no appeal twice.
 - Races. Three changes are sent together with many timings, and the result has to match some order of them in a plain model.
-- The emails, lost replies, crashes and restarts, and everything that the page shows, including the file for payroll.
+- The emails, lost replies, crashes and restarts, and everything that the page shows, including the files for payroll.
 
 ## What it can't stop
 - A recipient can watch their total change, so in a very small office they may guess who gave.
 - An admin who corrects an invitee's address could choose one of their own, and sign in as that invitee.
 - The app knows a person only by their account, so two accounts still count as two people, and the same date can be covered in each. If a recipient's address was mistyped, correct it under People, and don't invite them at a second one.
-- A recipient sees who gave if they have a second account that's an officer's, from before their appeal or from another admin. So does one who handles payroll's file, or who can read the server's data, log or mail.
+- A recipient sees who gave if they have a second account that's an officer's, from before their appeal or from another admin. So does one who handles payroll's files, or who can read the server's data, log or mail.
 - An officer can name a donor in the message. The recipient isn't sent it, but the colleagues who were asked read it.
+- The app doesn't know what the old monthly files said. A first run that's marked "Payroll already has these" takes it that payroll has the absences as they stand, and has paid the recipients for them. So check its preview against those files, and settle any difference with payroll by hand.
+- A run counts as sent once it's confirmed. Getting its files to payroll, once each, is up to the officer.
 - Admins can demote or disable each other.
 
 ## Reading the code
-Start at src/pool.stet, which has all the arithmetic of days. src/state.stet and src/rules.stet have the rules that every change must pass, and src/access.stet is the only way for a query or a mutation to see inside an appeal. The other files in src/ export what the screens in site/src/ call, and each has its tests beside it. src/model.tests is a plain version of the rules, which src/agreement.tests compares with the server.
+Start at src/pool.stet, which has all the arithmetic of days. src/state.stet and src/rules.stet have the rules that every change must pass, and src/access.stet is the only way for a query or a mutation to see inside an appeal or a run. A payroll run is worked out in src/changes.stet, laid out in src/sheets.stet and saved by src/payroll.stet, and src/books.stet says what it means for the runs to add up. The other files in src/ export what the screens in site/src/ call, and each has its tests beside it. src/model.tests is a plain version of the rules, which src/agreement.tests compares with the server.
 
-The page uses Stet's look, data table, dialogs, menus, comboboxes, toasts, avatars and icons. The calendar and the marks for days are drawn by hand, since Stet has no part for them here. The tabs widget isn't used, so that an officer sees absences and donors change together.
+The page uses Stet's look, data table, dialogs, menus, comboboxes, toasts, avatars and icons. The calendar and the marks for days are drawn by hand, since Stet has no part for them here. The tabs widget isn't used, so that an officer sees absences and donors change together, and both of a run's sheets before confirming it.
 
 ## Putting it online
 Stet's pages are experimental, and `stet doc KNOWN.pages` lists their known bugs.
@@ -83,5 +98,5 @@ For a hosting service, run `stet release --verify --target x86_64-linux-gnu` and
 - HOST=0.0.0.0 serves other machines, and PORT is 8080 by default. HOSTS lists the names that people call it by, separated by commas, such as notes.example.com or a router's nas.lan or nas.fritz.box. The server refuses any other, apart from an address or a local name such as localhost.
 - STET_BEHIND_PROXY=https says that a proxy in front of it handles TLS. With no proxy, as on a local network, set it to `none`. Passwords and cookies then travel unencrypted.
 - DATA is the folder that it saves in, which has to be on a disk that lasts. After the first start, set DATA_THERE=1, so that it won't start empty if that disk is missing. Back it up with `out/backup --from FOLDER --to NEW_FOLDER`, and never with cp.
-- ADMIN_EMAIL and ADMIN_PASSWORD add an admin. Use an address that's yours, since its mail can reset the password. If no admin can sign in, or each has had an appeal and so can't appoint officers or correct an address, a new address adds another.
+- ADMIN_EMAIL and ADMIN_PASSWORD add an admin. Use an address that's yours, since its mail can reset the password. If no admin can sign in, or each has had an appeal and so can't appoint officers, correct an address or make payroll runs, a new address adds another.
 - SMTP is the mail relay's HOST:PORT, and SMTP_LOGIN is user:password@HOST if it needs a login. MAIL_FROM is the sender's address, and SITE_URL is where a mail's links lead.
