@@ -71,7 +71,7 @@ The proofs take Stet's store and sign-in on trust. They stop at what a query or 
 - That the days of a longer absence are drawn earliest first, and that the donor who was added first settles a full tie.
 - Which dates may be entered. That an officer's other valid changes are accepted, and those from an old screen refused. That a limit or a message is saved as it was typed.
 - That a valid correction of an address is accepted and saved as typed, keeps their role, ends earlier links and frees the old address. That an invalid or taken address is refused. That if a correction races with the old link or another admin's, just one of them works.
-- That a valid run is accepted, and that one is refused if it's empty, its cutoff is in the future, or it differs from the preview. A SHA-256 hash of the deductions and refunds stands for the preview. That the preview shows what's then saved, with the right names and addresses, and the figures in the list of runs.
+- That a valid run is accepted, and that one is refused if it's empty, its cutoff is in the future, or it differs from the preview. A SHA-256 hash of the deductions and refunds stands for the preview. That the preview shows what's then saved, with the right names and addresses, and the figures in the list of runs. That a donor whose Net is 0 still gets a line.
 - The order of each list and sheet, and that a recipient's has no appeal twice.
 - Races. Three changes are sent together with many timings, and the result has to match some order of them in a plain model.
 - The emails, lost replies, crashes and restarts, and everything that the page shows, including the files for payroll.
