@@ -117,4 +117,8 @@ export mutation remove(user: User, edit db: State, id: Text, seen: Seen<Absence>
   seen.check_unchanged(Absence(db, case.appeal, date, donor_id))
   case.appeal.pool.uncover(date) catch refusal { fail refusals.explain(refusal) }
   case.save(edit db)
+
+  // These steps keep the proof quick.
+  prove rules.details_stay((old db).appeals.row(id), db.appeals.row(id))
+  prove identical(sent_at(db, id), sent_at(old db, id))
 }
