@@ -1,7 +1,7 @@
 # Notes
 
 ## Open questions
-- Should a card stay on a donor's screen while they await a refund? It's hidden, as it was before payroll runs, if their limit is cut to 0, or if the appeal closes after they've withdrawn everything. The next run refunds them all the same.
+- Is it right that an officer or admin who has had an appeal goes without some of the promised days? The ticket gives both figures to every officer, but a total that counted their own appeal would show them who gave (rule 7), and one that left it out wouldn't match the donor's cards (rule 15). So they aren't shown On offer while their appeal is open, or Not yet sent ever again. They could be given totals that leave out their own appeals, as in the monthly table, if rule 15 allowed that.
 
 ## Rules that must always hold
 1. Nobody has more days used than they offered, or offers more than they're allowed.
@@ -18,6 +18,8 @@
 12. After each payroll run, each donor's Net over all runs equals the absences that they cover up to its cutoff, and each of those dates is paid to its recipient exactly once. A first run that payroll already had counts too.
 13. A run never changes, and making one changes no offer, limit or absence. Only a run changes what has been sent.
 14. No run tells a recipient anything about who gave. So nobody who has ever had an appeal can preview, confirm, list or download runs, and the refusal is the same whatever runs exist.
+15. Each figure that's shown for a person is what their own cards add up to: the days remaining for On offer, and the days used less the days sent for Not yet sent.
+16. A donor who awaits a refund can see that on a card.
 
 | Who | May see | May do |
 |-|-|-|
@@ -25,7 +27,7 @@
 | An employee | No appeal, unless it's theirs or they've been asked to give | Change their password |
 | A colleague who's been asked | Who it's for, its message, the days needed and offered in all, and their own days, with how many have been sent to payroll and how many of those await a refund. Not the other donors, or the dates of absence | Offer days, and withdraw unused ones |
 | The recipient | The dates that were covered, and while it's open, the days available. Not the message | Nothing more |
-| A personnel officer | Every appeal but their own, which of its absences have been sent, the monthly table, and the list of people. Payroll runs, if they've never had an appeal | Open, edit and close appeals, set limits, enter and remove absences, invite employees, and correct anyone's name. Disable and enable employees, unless they have an open appeal themselves. Make payroll runs, if they've never had an appeal |
+| A personnel officer | Every appeal but their own, which of its absences have been sent, the monthly table, and the list of people. Each person's On offer, unless they have an open appeal themselves. Each person's Not yet sent, and payroll runs, if they've never had an appeal | Open, edit and close appeals, set limits, enter and remove absences, invite employees, and correct anyone's name. Disable and enable employees, unless they have an open appeal themselves. Make payroll runs, if they've never had an appeal |
 | An admin | The same as an officer | The same, give roles, and correct a recipient's address. Once they've had an appeal, they can't make anyone an officer or an admin, or correct an address |
 
 ## Other rules
@@ -42,8 +44,16 @@
 - A disabled donor's offer stands, and is drawn from, until an officer lowers their limit. The officer sees a mark beside them.
 - The recipient's total changes at once.
 - The monthly table is for reference, and has no download. It counts a day in the month of the absence. It leaves out an officer's own appeals, and says so.
-- A colleague gets an email when they're asked, and another at closing if they had an offer. A closed appeal stays on their screen only if they had one.
-- Lowering a limit below an offer cuts the offer to match. A limit can't go below the days that were used, and a limit of 0 hides the appeal from that colleague.
+- A colleague gets an email when they're asked, and another at closing if they had an offer. A closed appeal stays on their screen only if they had one, or while they await a refund from it.
+- Lowering a limit below an offer cuts the offer to match. A limit can't go below the days that were used, and a limit of 0 hides the appeal from that colleague, except while they await a refund from it.
+- A card that only stays for a refund has nothing to offer or withdraw, and goes once they await none.
+
+## Promised days
+- On offer is a person's remaining days in open appeals. Not yet sent is the absences that they cover and that payroll hasn't been sent, whatever their date, less their days that await a refund. It counts closed appeals, and can be negative.
+- Both are columns under People, for everyone in the list, even if they're disabled or only invited. Someone with no such days shows 0. They sort as numbers and keep up to date, and the search doesn't look in them.
+- The dialog that changes a donor's limit shows the same two figures, with that appeal included.
+- They only inform. No limit or offer is refused because of them.
+- A figure that an officer may not see is left out for everyone, in the list and in the dialog, and they're told why.
 
 ## Payroll runs
 - A run covers every appeal, open or closed. It deducts each unsent absence up to and including its cutoff, however old. It refunds each sent absence that has been removed, to the donor who was charged, even one who has withdrawn everything or is disabled. A run with neither is refused.
