@@ -208,10 +208,19 @@ pub data DonorView {
   awaiting_refund: Int,  // those of them that the donor no longer covers
 }
 
+// Payroll has charged them for a date that they no longer cover.
+pub spec fn awaits_refund(stored: Private<Appeal>, donor_id: Text) -> Bool {
+  any date, charged in saved_sent(stored) {
+    charged == donor_id and saved_pool(stored).covered.get(date) != donor_id
+  }
+}
+
 pub fn as_donor(user: User, stored: Private<Appeal>) -> DonorView? {
   spec saved = saved_pool(stored)
-  claim if result is some(shown) { shown.days.allowed > 0 and user.id != stored.owner }
-  claim (result is not none) == (user.id != stored.owner and saved.share(user.id).allowed > 0)
+  claim (result is not none)
+    == (user.id != stored.owner
+      and (saved.share(user.id).allowed > 0 or awaits_refund(stored, user.id)))
+  claim if result is some(shown) { (shown.awaiting_refund > 0) == awaits_refund(stored, user.id) }
   claim if result is some(shown) {
     shown.days == Standing(saved, user.id)
       and shown.offered_in_all == standings(saved).sum(days => Int(days.offered))
@@ -227,16 +236,17 @@ pub fn as_donor(user: User, stored: Private<Appeal>) -> DonorView? {
   if stored.owner == user.id { return none }
   Appeal { details, pool, sent, .. } = try stored.read(private_rows.read_as(stored.owner))
   days = Standing(pool, user.id)
-  if days.allowed == 0 { return none }
+  awaiting_refund = sent.count(
+    (date, donor) => donor == user.id and pool.covered.get(date) != donor
+  )
+  if days.allowed == 0 and awaiting_refund == 0 { return none }
   DonorView {
     details,
     is_closed: pool.is_closed,
     offered_in_all: pool.offered(),
     days,
     sent: sent.count((_, donor) => donor == user.id),
-    awaiting_refund: sent.count(
-      (date, donor) => donor == user.id and pool.covered.get(date) != donor
-    ),
+    awaiting_refund,
   }
 }
 
@@ -251,6 +261,7 @@ pub type OfferChange = add(SomeDays) | withdraw(SomeDays)
 pub fn change_offer(edit db: State, user: User, id: Str, change: OfferChange) -> Int {
   stored = db.appeals.get(id) else fail not_asked()
   before = as_donor(user, stored) else fail not_asked()
+  if before.days.allowed == 0 { fail not_asked() }  // They only see it for their refund.
   var appeal = copy (stored.read(private_rows.read_as(stored.owner)) else fail not_asked())
   {
     match change {

@@ -160,7 +160,7 @@ fn Staff.check_screens(self, model: Model) {
     == model.appeals.map(it => (Text(it.recipient.name), it.is_closed, totals(it)))
   for at, summary in summaries { expect @ledger(summary.id) == ledger(model, at) }
   for person in Person.all {
-    check_home(@client(person), person, model.appeals.reversed())
+    check_home(@client(person), person, model)
     check_cards(@client(person), person, model, summaries.map(it => it.id))
   }
 
@@ -170,15 +170,13 @@ fn Staff.check_screens(self, model: Model) {
   check_deductions(@client(:rae), model.appeals.filter(it => it.recipient != :rae), omits_own: true)
 }
 
-fn check_home(client: TestClient, person: Person, newest_first: [PlainAppeal]) {
-  asked = newest_first.filter(
-    it => it.pledge(person).offered > 0 or (it.pledge(person).allowed > 0 and not it.is_closed)
-  )
+fn check_home(client: TestClient, person: Person, model: Model) {
+  asked = model.cards(person).reversed()
   expect client.send(Server.giving.mine())
       .map(it => (it.recipient, it.appeal.offered_in_all, it.appeal.days))
     == asked.map(it => (Text(it.recipient.name), it.offered(), days(it, person)))
 
-  own = newest_first.filter(it => it.recipient == person)
+  own = model.appeals.reversed().filter(it => it.recipient == person)
   expect client.send(Server.receiving.mine()).map(it => (it.is_closed, it.available, it.covered))
     == own.map(it => (it.is_closed, totals(it).available, it.gifts.map(gift => gift.date).sorted()))
 }

@@ -9,11 +9,14 @@ import ./state { State }
 
 pub data Request { key id: Text, recipient: Text, appeal: DonorView }
 
-// A closed appeal is only listed if the user had offered days to it.
+// A closed appeal is listed if the user had offered days to it, and any is while they await a
+// refund.
 spec fn is_listed(db: State, user: User, id: Text) -> Bool {
   share = pool_at(db, id).share(user.id)
-  db.appeals.row(id)?.owner != user.id
-    and if pool_at(db, id).is_closed { share.offered > 0 } else { share.allowed > 0 }
+  has_part = if pool_at(db, id).is_closed { share.offered > 0 } else { share.allowed > 0 }
+  db.appeals.row(id) is some(saved)
+    and saved.owner != user.id
+    and (has_part or access.awaits_refund(saved, user.id))
 }
 
 // The newest comes first.
@@ -45,7 +48,7 @@ export query mine(user: User, db: State) -> List<Request> {
 
     stored = row.value()
     appeal = access.as_donor(user, stored) else continue
-    if appeal.is_closed and appeal.days.offered == 0 { continue }
+    if appeal.is_closed and appeal.days.offered == 0 and appeal.awaiting_refund == 0 { continue }
     requests.push(Request { id: row.key(), recipient: account.name_of(db, stored.owner), appeal })
   }
 

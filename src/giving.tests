@@ -1,8 +1,9 @@
 import calls { Edit }
 import test_tabs { css }
-import server/scenarios { wait }
+import server/scenarios { becomes_true, wait }
 import ./main { play }
-import ./office { Office, days_of }
+import ./office { Office, days_of, make_run }
+import ./payroll { after_run_1, january }
 import ./people { id_of, invited }
 import ./donors
 import ./appeals
@@ -97,5 +98,46 @@ test "an offer is made once, whatever the network does" with test_tabs {
     tab.click("Offer to rae")
     wait(45s)
     expect days_of(ann).offered == 3 and tab.value("Days to offer") == ""
+  })
+}
+
+// ## A card that stays for a refund
+
+test "a limit of 0 leaves a card with no forms, until the refund is made" with test_tabs {
+  play(() => {
+    story = after_run_1()
+    (id, tab) = (story.office.id, story.bo.open_tab("/"))
+    story.remove(january(29))
+    _ = story.olga.send(Server.donors.set_limit(id, id_of(story.olga, "bo"), Edit.of(10, 0)))
+    for offered in [3, 0] {
+      expect story.bo.send(Server.giving.offer(id, Seen.of(offered), 1)) fails e
+        and e.kind is :not_found
+      expect story.bo.send(Server.giving.withdraw(id, Seen.of(offered), 1)) fails e
+        and e.kind is :not_found
+    }
+
+    expect becomes_true(15s, () => tab.is_visible("You're awaiting a refund"))
+    expect tab.texts(css(".payroll")) == ["1 day sent to payroll, with 1 awaiting a refund."]
+    expect tab.count(css(".card form")) == 0
+
+    expect make_run(story.olga, january(31)) == 2
+    expect becomes_true(15s, () => tab.count(css(".card")) == 0)
+  })
+}
+
+test "a closed appeal with no offer stays on the screen until the refund is made" with test_tabs {
+  play(() => {
+    story = after_run_1()
+    story.remove(january(29))
+    story.bo.send(Server.giving.withdraw(story.office.id, Seen.of(3), 3))
+    story.office.close()
+    tab = story.bo.open_tab("/")
+    expect tab.texts(css("section:has(.card) h2")) == ["Closed appeals"]
+    expect tab.texts(css(".card h4")) == ["You're awaiting a refund"]
+    expect tab.texts(css(".payroll")) == ["1 day sent to payroll, with 1 awaiting a refund."]
+    expect tab.count(css(".card form")) == 0
+
+    expect make_run(story.olga, january(31)) == 2
+    expect becomes_true(15s, () => tab.count(css(".card")) == 0)
   })
 }

@@ -121,6 +121,22 @@ pub fn Model.sent(self) -> List<Entry> {
   sent.sorted_by(it => (it.appeal, it.date))
 }
 
+pub fn Model.awaiting_refund(self) -> List<Entry> { @sent().filter(it => not @absences().has(it)) }
+
+// The appeals that are on a donor's screen.
+pub fn Model.cards(self, donor: Person) -> List<PlainAppeal> {
+  var shown = List<PlainAppeal>()
+  for at, appeal in @appeals {
+    pledge = appeal.pledge(donor)
+    is_owed = @awaiting_refund().any(it => it.appeal == at and it.donor == donor)
+    if is_owed or pledge.offered > 0 or (pledge.allowed > 0 and not appeal.is_closed) {
+      shown.push(appeal)
+    }
+  }
+
+  shown
+}
+
 // Returns none if the cutoff is refused.
 pub fn Model.preview(self, cutoff: Cutoff) -> PlainRun? {
   (last_day, absences, sent) = (date_of(cutoff.day()), @absences(), @sent())

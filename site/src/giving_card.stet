@@ -45,7 +45,9 @@ view OwnDays(request: Request) {
   live days = request.appeal.days
 
   <h4>
-    if @days.offered == 0 {
+    if @days.offered == 0 and (request.appeal.is_closed or @days.allowed == 0) {
+      "You're awaiting a refund"  // Nothing else keeps such a card on the screen.
+    } else if @days.offered == 0 {
       "You may give up to {in_days(@days.allowed)}"
     } else {
       "You offered {in_days(@days.offered)} of the {@days.allowed} allowed"
