@@ -157,6 +157,16 @@ pub fn case(db: State, user: User, id: Str) -> Case {
 
 pub fn Case.save(self, edit db: State) { db.appeals.put(@id, Private(@recipient_id, @appeal)) }
 
+// ## Promised days
+
+// A total that counted an officer's own appeal would say who gave to them, and one that left it out
+// would be wrong. A closed appeal has nothing on offer, but can always have days to send or refund.
+pub fn may_see_on_offer(db: State, user: User) -> Bool {
+  db.appeals.find(it => it.open_for, user.id) is none
+}
+
+pub fn may_see_not_yet_sent(db: State, user: User) -> Bool { not db.has_appeal_for(user.id) }
+
 // ## Payroll runs
 
 pub fn payroll_is_for_another() -> CallError {
@@ -220,7 +230,10 @@ pub fn as_donor(user: User, stored: Private<Appeal>) -> DonorView? {
   claim (result is not none)
     == (user.id != stored.owner
       and (saved.share(user.id).allowed > 0 or awaits_refund(stored, user.id)))
-  claim if result is some(shown) { (shown.awaiting_refund > 0) == awaits_refund(stored, user.id) }
+  claim if result is some(shown) {
+    (shown.awaiting_refund > 0) == awaits_refund(stored, user.id)
+  }
+
   claim if result is some(shown) {
     shown.days == Standing(saved, user.id)
       and shown.offered_in_all == standings(saved).sum(days => Int(days.offered))
@@ -236,9 +249,8 @@ pub fn as_donor(user: User, stored: Private<Appeal>) -> DonorView? {
   if stored.owner == user.id { return none }
   Appeal { details, pool, sent, .. } = try stored.read(private_rows.read_as(stored.owner))
   days = Standing(pool, user.id)
-  awaiting_refund = sent.count(
-    (date, donor) => donor == user.id and pool.covered.get(date) != donor
-  )
+  awaiting_refund =
+    sent.count((date, donor) => donor == user.id and pool.covered.get(date) != donor)
   if days.allowed == 0 and awaiting_refund == 0 { return none }
   DonorView {
     details,

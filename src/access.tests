@@ -67,7 +67,7 @@ test "a donor, the recipient and an officer who has left are refused all of an o
 
 const only_for_officers = """
   /_calls/absences/* /_calls/appeals/* /_calls/deductions/* /_calls/donors/* /_calls/people/*
-  /_calls/payroll/*
+  /_calls/payroll/* /_calls/promised/*
   """
 
 // List what a lower role may use after `except`, so that a route that's added later is refused too.

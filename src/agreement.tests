@@ -13,6 +13,7 @@ import ./model { Absent, Change, Cutoff, Model, Person, PlainAppeal, PlainRun, W
 import ./office { open_for }
 import ./payroll { lines }
 import ./people { invited, not_yet_joined }
+import ./promised
 import ./receiving
 import ./standing { Standing }
 
@@ -165,6 +166,7 @@ fn Staff.check_screens(self, model: Model) {
   }
 
   @check_runs(model)
+  @check_promised(model)
 
   check_deductions(@olga, model.appeals, omits_own: false)
   check_deductions(@client(:rae), model.appeals.filter(it => it.recipient != :rae), omits_own: true)
@@ -186,6 +188,28 @@ fn check_cards(client: TestClient, person: Person, model: Model, ids: [Text]) {
     sent = model.sent().filter(it => it.donor == person and ids[it.appeal] == card.id)
     expect card.appeal.sent == sent.size
     expect card.appeal.awaiting_refund == sent.count(it => not model.absences().has(it))
+  }
+}
+
+// Rae has had an appeal, so she only gets On offer, and only while she has none open.
+fn Staff.check_promised(self, model: Model) {
+  shown = @olga.send(Server.promised.totals())
+  for person in Person.all {
+    on_offer = shown.on_offer.map(days => days.get(@id(person)) else 0)
+    not_yet_sent = shown.not_yet_sent.map(days => days.get(@id(person)) else 0)
+    expect on_offer == model.on_offer(person) and not_yet_sent == model.not_yet_sent(person)
+
+    cards = @client(person).send(Server.giving.mine()).map(it => it.appeal)
+    expect on_offer == cards.sum(it => Int(it.days.remaining))
+    expect not_yet_sent == cards.sum(it => it.days.used - it.sent)
+  }
+
+  raes = @client(:rae).send(Server.promised.totals())
+  has_open_appeal = model.appeals.any(it => it.recipient == :rae and not it.is_closed)
+  expect raes.not_yet_sent is none
+  for person in Person.all {
+    expect raes.on_offer.map(days => days.get(@id(person)) else 0)
+      == if has_open_appeal { none } else { some(model.on_offer(person)) }
   }
 }
 

@@ -123,6 +123,15 @@ pub fn Model.sent(self) -> List<Entry> {
 
 pub fn Model.awaiting_refund(self) -> List<Entry> { @sent().filter(it => not @absences().has(it)) }
 
+pub fn Model.on_offer(self, donor: Person) -> Int {
+  @appeals.filter(it => not it.is_closed).sum(it => it.unused(donor))
+}
+
+pub fn Model.not_yet_sent(self, donor: Person) -> Int {
+  unsent = @absences().filter(it => not @sent().has(it))
+  unsent.count(it => it.donor == donor) - @awaiting_refund().count(it => it.donor == donor)
+}
+
 // The appeals that are on a donor's screen.
 pub fn Model.cards(self, donor: Person) -> List<PlainAppeal> {
   var shown = List<PlainAppeal>()

@@ -11,6 +11,7 @@ import ./giving
 import ./letters
 import ./payroll
 import ./people
+import ./promised
 import ./receiving
 import ./reset
 import ./state { database }
@@ -32,6 +33,7 @@ pub fn add(edit router: backend.Router) {
   giving.add_routes(edit router)
   payroll.add_routes(edit router)
   people.add_routes(edit router)
+  promised.add_routes(edit router)
   receiving.add_routes(edit router)
   reset.add_routes(edit router)
   backend.add_sign_out(edit router, database)

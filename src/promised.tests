@@ -1,0 +1,125 @@
+// The numbered cases are the ticket's. Figures are written as On offer, Not yet sent.
+import calls { Edit, Seen }
+import server/scenarios { TestClient }
+import ./account { signed_in }
+import ./donors
+import ./giving
+import ./main { play }
+import ./office { Office, make_run, open_for }
+import ./payroll { Story, after_run_1, before_any_run, january }
+import ./people { id_of, invited, not_yet_joined }
+import ./pool { february }
+import ./roles { Role }
+
+with scenarios
+
+// A figure that the officer isn't sent is "hidden".
+fn figures(officer: TestClient, names: [Str]) -> List<Text> {
+  shown = officer.send(Server.promised.totals())
+  names.map(name => {
+    id = id_of(officer, name)
+    [copy shown.on_offer, copy shown.not_yet_sent]
+      .map(column => column.map(days => "{days.get(id) else 0}") else "hidden")
+      .join(", ")
+  })
+}
+
+fn ann_and_bo(story: Story) -> List<Text> { figures(story.olga, ["ann", "bo"]) }
+
+// Ann offers all of her 10 days to Sam, and covers 28 February.
+fn with_sams_appeal(story: Story) -> Office {
+  sams = Office { ..story.office, id: open_for(story.olga, invited("sam").1) }
+  story.olga.send(Server.donors.ask(sams.id, [id_of(story.olga, "ann")], 10))
+  story.ann.send(Server.giving.offer(sams.id, Seen.of(0), 10))
+  sams.enter([28])
+  sams
+}
+
+test "case 1: an officer or an admin gets everyone's figures, and an employee is refused" {
+  play(() => {
+    story = before_any_run()
+    story.olga.send(Server.donors.ask(story.office.id, [not_yet_joined("dee")], 10))
+    for officer in [copy story.olga, signed_in("admin")] {
+      expect figures(officer, ["ann", "bo", "olga", "rae", "dee"])
+        == ["4, 2", "2, 1", "0, 0", "0, 0", "0, 0"]
+    }
+
+    for employee in [copy story.bo, copy story.office.rae] {
+      expect employee.send(Server.promised.totals()) fails e and e.kind is :forbidden
+    }
+  })
+}
+
+test "case 2: the figures count every appeal, and refuse no limit or offer" {
+  play(() => {
+    story = before_any_run()
+    sams = with_sams_appeal(story)
+    expect ann_and_bo(story) == ["13, 3", "2, 1"]
+    _ = story.olga.send(Server.donors.set_limit(sams.id, id_of(story.olga, "ann"), Edit.of(10, 20)))
+    story.ann.send(Server.giving.offer(sams.id, Seen.of(10), 10))
+    expect ann_and_bo(story) == ["23, 3", "2, 1"]
+  })
+}
+
+test "case 3: a run sends days, and a refund counts against those not yet sent" {
+  play(() => {
+    story = after_run_1()
+    expect ann_and_bo(story) == ["4, 1", "2, 0"]
+    story.remove(january(29))
+    expect ann_and_bo(story) == ["4, 1", "3, -1"]
+    expect make_run(story.olga, february(28)) == 2
+    expect ann_and_bo(story) == ["4, 0", "3, 0"]
+  })
+}
+
+test "case 4: an unsent day and a refund cancel out, after a run that payroll already had" {
+  play(() => {
+    story = before_any_run()
+    _ = make_run(story.olga, january(31), payroll_had_it: true)
+    story.remove(january(29))
+    story.enter([february(2)])
+    expect ann_and_bo(story) == ["4, 1", "2, 0"]
+  })
+}
+
+test "case 5: disabling changes no figure, and closing only ends the offers" {
+  play(() => {
+    story = before_any_run()
+    story.olga.send(Server.people.set_disabled(id_of(story.olga, "bo"), true))
+    expect ann_and_bo(story) == ["4, 2", "2, 1"]
+    story.office.close()
+    expect ann_and_bo(story) == ["0, 2", "0, 1"]
+  })
+}
+
+// giving.tests has the cards in these two.
+test "cases 6 and 7: a refund counts until it's made, with no limit or no offer left" {
+  is_cut = each(true, false)
+  play(() => {
+    story = after_run_1()
+    (id, bo_id) = (story.office.id, id_of(story.olga, "bo"))
+    story.remove(january(29))
+    if is_cut {
+      _ = story.olga.send(Server.donors.set_limit(id, bo_id, Edit.of(10, 0)))
+    } else {
+      story.bo.send(Server.giving.withdraw(id, Seen.of(3), 3))
+      story.office.close()
+    }
+
+    expect figures(story.olga, ["bo"]) == ["0, -1"]
+    expect make_run(story.olga, january(31)) == 2
+    expect figures(story.olga, ["bo"]) == ["0, 0"]
+  })
+}
+
+test "a recipient isn't sent a figure that their own appeal could be part of" {
+  rae_role = each(Role.officer, Role.admin)
+  play(() => {
+    story = before_any_run(rae_role)
+    _ = with_sams_appeal(story)
+    expect figures(story.office.rae, ["ann", "bo"]) == ["hidden, hidden", "hidden, hidden"]
+    story.office.close()
+    expect figures(story.office.rae, ["ann", "bo"]) == ["9, hidden", "0, hidden"]
+    expect ann_and_bo(story) == ["9, 3", "0, 1"]
+  })
+}
