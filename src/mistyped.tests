@@ -72,7 +72,7 @@ test "an admin corrects a recipient's address, and their absence is charged once
       expect own.map(it => (it.available, it.covered)) == [(1, [february(28)])]
       tab.reload()
       expect rows(tab, "main").filter(row => row.contains("Sam"))
-        == ["Sam | sam@example.com | Employee | Active"]
+        == ["Sam | sam@example.com | Employee | Active | 0 | 0"]
       expect office.enter([28]) fails e and e.message.contains("already covered")
       expect deductions_of(office.olga) == ["bo 1"]
       kill()

@@ -50,8 +50,8 @@ test "an admin invites someone as an officer, demotes them, and disables them"
     office.click("Change ann@example.com")
     office.click("Disable")
     expect rows(office, "main") == [
-      "Admin | admin@example.com | Admin | Active",
-      "ann | ann@example.com | Employee | Disabled",
+      "Admin | admin@example.com | Admin | Active | 0 | 0",
+      "ann | ann@example.com | Employee | Disabled | 0 | 0",
     ]
     expect ann.send(Server.people.list()) fails e and e.kind is :signed_out
   })

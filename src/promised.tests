@@ -1,11 +1,12 @@
 // The numbered cases are the ticket's. Figures are written as On offer, Not yet sent.
 import calls { Edit, Seen }
-import server/scenarios { TestClient }
+import test_tabs { BrowserTab, css }
+import server/scenarios { TestClient, becomes_true }
 import ./account { signed_in }
 import ./donors
 import ./giving
 import ./main { play }
-import ./office { Office, make_run, open_for }
+import ./office { Office, make_run, open_for, rows }
 import ./payroll { Story, after_run_1, before_any_run, january }
 import ./people { id_of, invited, not_yet_joined }
 import ./pool { february }
@@ -121,5 +122,70 @@ test "a recipient isn't sent a figure that their own appeal could be part of" {
     story.office.close()
     expect figures(story.office.rae, ["ann", "bo"]) == ["9, hidden", "0, hidden"]
     expect ann_and_bo(story) == ["9, 3", "0, 1"]
+  })
+}
+
+// ## Through the page
+
+fn names(tab: BrowserTab) -> List<Text> { tab.texts(css("tbody .name")) }
+
+test "case 1: everyone under People has both figures, which keep up to date" with test_tabs {
+  play(() => {
+    story = before_any_run()
+    story.olga.send(Server.donors.ask(story.office.id, [not_yet_joined("dee")], 10))
+    story.olga.send(Server.people.set_disabled(id_of(story.olga, "bo"), true))
+    tab = story.olga.open_tab("/people")
+    expect tab.texts(css("thead th"))[4..6] == ["On offer", "Not yet sent"]
+    expect rows(tab, "main") == [
+      "Admin | admin@example.com | Admin | Active | 0 | 0",
+      "ann | ann@example.com | Employee | Active | 4 | 2",
+      "bo | bo@example.com | Employee | Disabled | 2 | 1",
+      "dee | dee@example.com | Employee | Invited | 0 | 0",
+      "olga | olga@example.com | Personnel officer | Active | 0 | 0",
+      "rae | rae@example.com | Employee | Active | 0 | 0",
+    ]
+    expect tab.count(css(".alert")) == 0
+
+    story.ann.send(Server.giving.withdraw(story.office.id, Seen.of(6), 1))
+    expect becomes_true(15s, () => rows(tab, "main")[1].ends_with("Active | 3 | 2"))
+  })
+}
+
+// As text, 15 would come before 3, and -1 before -2.
+test "case 2: both columns sort as numbers, negative ones too" with test_tabs {
+  play(() => {
+    story = before_any_run()
+    _ = with_sams_appeal(story)
+    _ = make_run(story.olga, february(28))
+    for date in [january(28), january(29), february(1)] { story.remove(date) }
+    tab = story.olga.open_tab("/people")
+    expect rows(tab, "main")[1].ends_with("| 15 | -2")
+      and rows(tab, "main")[2].ends_with("| 3 | -1")
+
+    tab.click("On offer")
+    expect names(tab)[4..] == ["bo", "ann"]
+    tab.click("On offer")
+    expect names(tab)[..2] == ["ann", "bo"]
+    tab.click("Not yet sent")
+    expect names(tab)[..2] == ["ann", "bo"]
+    tab.click("Not yet sent")
+    expect names(tab)[4..] == ["bo", "ann"]
+  })
+}
+
+test "an officer's columns go when an appeal is opened for them, and they're told why"
+    with test_tabs {
+  play(() => {
+    (story, admin) = (before_any_run(), signed_in("admin"))
+    tab = story.olga.open_tab("/people")
+    tab.click("Not yet sent")
+    olgas = Office { ..story.office, olga: admin, id: open_for(admin, id_of(admin, "olga")) }
+    expect becomes_true(15s, () => tab.screen().contains("On offer and Not yet sent aren't shown"))
+    expect rows(tab, "main").has("ann | ann@example.com | Employee | Active")
+
+    olgas.close()
+    expect becomes_true(15s, () => tab.screen().contains("Not yet sent isn't shown"))
+    expect rows(tab, "main").has("ann | ann@example.com | Employee | Active | 4")
+    expect tab.texts(css("thead th"))[3..] == ["Account", "On offer", "Change"]
   })
 }

@@ -1,26 +1,32 @@
 // The officers' list of accounts. For anyone else the query is refused, and they get the error
 // page.
+import fields
 import icons { Icon }
 import extra/data_table { DataTable, column }
 import widgets/menus { Menu, MenuItem }
 import ../../src/account
 import ../../src/people { Person }
+import ../../src/promised { Promised }
 import ../../src/roles { Role }
 import ./layout { Shell }
 import ./parts { Named }
 import ./people_forms { AddressDialog, InviteDialog, RenameDialog, title_of }
+import ./promised_days { WithheldNote, days_for }
+
+data Line { person: Person, on_offer: Int?, not_yet_sent: Int? }
+
+Line is fields.Fields
 
 view PeopleScreen() at "/people" in Shell {
   live everyone = await Server.people.list()
   live is_admin = await Server.account.is_admin()
-  live columns = [
-    column("name", "Name"),
-    column("email", "Email"),
-    column("role", "Role"),
-    column("account", "Account", has_data: false),
-    data_table.actions_column("Change"),
-  ]
-  live table = data_table.table(@everyone, it => it.id, @columns, default_sort: "name")
+  live totals = await Server.promised.totals()
+  live lines = @everyone.map(person => Line {
+    person,
+    on_offer: days_for(@totals.on_offer, person.id),
+    not_yet_sent: days_for(@totals.not_yet_sent, person.id),
+  })
+  live table = data_table.table(@lines, it => it.person.id, columns(@totals), default_sort: "person.name")
   var is_inviting = false
   var renaming_id: Text? = none
   var correcting_id: Text? = none
@@ -32,15 +38,18 @@ view PeopleScreen() at "/people" in Shell {
       <Icon name={icons.user_plus}/>"Invite someone"
     </button>
   </header>
+  <WithheldNote totals={@totals}/>
   <DataTable table={@table} label="People">
-    view cell(person, field) {
+    view cell(line, field) {
+      person = line.person
       match field {
-        "name" => <Named name={person.name}/>
-        "email" => "{person.email}"
-        "role" => "{title_of(person.role)}"
+        "person.name" => <Named name={person.name}/>
+        "person.email" => "{person.email}"
+        "person.role" => "{title_of(person.role)}"
         "account" if person.is_disabled => <span class="badge">"Disabled"</span>
         "account" if person.is_invited => <span class="badge warning">"Invited"</span>
         "account" => <span class="badge success">"Active"</span>
+        "on_offer" | "not_yet_sent" => "{@table.cell_text(line, field)}"
         else => <PersonMenu
           person={person}
           is_admin={@is_admin}
@@ -59,6 +68,22 @@ view PeopleScreen() at "/people" in Shell {
   if @everyone.first_where(it => @correcting_id == it.id) is some(person) {
     <AddressDialog person={person} on.close={@correcting_id = none}/>
   }
+}
+
+fn columns(totals: Promised) -> List<data_table.Column> {
+  var all: List<data_table.Column> = [
+    column("person.name", "Name"),
+    column("person.email", "Email"),
+    column("person.role", "Role"),
+    column("account", "Account", has_data: false),
+  ]
+  if totals.on_offer is not none { all.push(column("on_offer", "On offer", searchable: false)) }
+  if totals.not_yet_sent is not none {
+    all.push(column("not_yet_sent", "Not yet sent", searchable: false))
+  }
+
+  all.push(data_table.actions_column("Change"))
+  all
 }
 
 view PersonMenu(person: Person, is_admin: Bool, on.rename, on.correct_address) {
