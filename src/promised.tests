@@ -189,3 +189,48 @@ test "an officer's columns go when an appeal is opened for them, and they're tol
     expect tab.texts(css("thead th"))[3..] == ["Account", "On offer", "Change"]
   })
 }
+
+fn limit_dialog(officer: TestClient, id: Str, donor: Str) -> BrowserTab {
+  tab = officer.open_tab("/appeals/{id}")
+  tab.click("Change the limit for {donor}")
+  tab
+}
+
+fn in_dialog(tab: BrowserTab) -> Text { tab.texts(css("dialog .stats div > *")).join(" ") }
+
+test "case 2: the dialog for a limit has the donor's figures, in either appeal" with test_tabs {
+  play(() => {
+    story = before_any_run()
+    sams = with_sams_appeal(story)
+    raes = limit_dialog(story.olga, story.office.id, "ann")
+    expect in_dialog(raes) == "On offer 13 Not yet sent 3"
+    expect in_dialog(limit_dialog(story.olga, story.office.id, "bo")) == "On offer 2 Not yet sent 1"
+
+    tab = limit_dialog(story.olga, sams.id, "ann")
+    expect in_dialog(tab) == "On offer 13 Not yet sent 3"
+    tab.type("Days that they may give", "20")
+    tab.click("Save")
+
+    // The dialog that's still open follows her offer, and keeps what was typed.
+    raes.type("Days that they may give", "8")
+    story.ann.send(Server.giving.offer(sams.id, Seen.of(10), 10))
+    expect becomes_true(15s, () => in_dialog(raes) == "On offer 23 Not yet sent 3")
+    expect raes.value("Days that they may give") == "8"
+  })
+}
+
+test "a recipient's dialog leaves out the same figures, and still saves a limit" with test_tabs {
+  play(() => {
+    story = before_any_run(rae_role: :officer)
+    sams = with_sams_appeal(story)
+    tab = limit_dialog(story.office.rae, sams.id, "ann")
+    expect in_dialog(tab) == "" and tab.screen().contains("On offer and Not yet sent aren't shown")
+
+    story.office.close()
+    expect becomes_true(15s, () => in_dialog(tab) == "On offer 9")
+    expect tab.screen().contains("Not yet sent isn't shown")
+    tab.type("Days that they may give", "5")
+    tab.click("Save")
+    expect figures(story.olga, ["ann"]) == ["4, 3"]
+  })
+}

@@ -8,6 +8,7 @@ import ../../src/donors { Donor }
 import ../../src/people
 import ./layout { Field }
 import ./parts { options_for }
+import ./promised_days { PromisedDays }
 
 pub view AskDialog(summary: Summary, donors: List<Donor>, on.close) {
   live everyone = Server.people.list()
@@ -70,6 +71,7 @@ pub view LimitDialog(id: Str, donor: Donor, on.close) {
       <p class="muted">
         "They've offered {in_days(donor.days.offered)}, with {donor.days.used} used. A limit below their offer hands the difference back to them."
       </p>
+      <PromisedDays person_id={donor.id}/>
       <footer>
         <button type="button" on.click={on.close()}>"Cancel"</button>
         <button class="primary">"Save"</button>
