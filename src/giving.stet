@@ -37,6 +37,17 @@ export query mine(user: User, db: State) -> List<Request> {
     }
   }
 
+  // Nobody whom payroll owes a day is left without a card that says so.
+  claim if succeeds {
+    every id: Text {
+      if db.appeals.row(id) is some(saved)
+          and saved.owner != user.id
+          and access.awaits_refund(saved, user.id) {
+        any request in result { request.id == id and request.appeal.awaiting_refund > 0 }
+      }
+    }
+  }
+
   var requests = List<Request>()
   for row in db.appeals.all().reversed() {
     invariant every request in requests { is_listed(db, user, request.id) }

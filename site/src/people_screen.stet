@@ -26,7 +26,9 @@ view PeopleScreen() at "/people" in Shell {
     on_offer: days_for(@totals.on_offer, person.id),
     not_yet_sent: days_for(@totals.not_yet_sent, person.id),
   })
-  live table = data_table.table(@lines, it => it.person.id, columns(@totals), default_sort: "person.name")
+
+  live table =
+    data_table.table(@lines, it => it.person.id, columns(@totals), default_sort: "person.name")
   var is_inviting = false
   var renaming_id: Text? = none
   var correcting_id: Text? = none
