@@ -11,7 +11,7 @@ pub data Request { key id: Text, recipient: Text, appeal: DonorView }
 
 // A closed appeal is listed if the user had offered days to it, and any is while they await a
 // refund.
-spec fn is_listed(db: State, user: User, id: Text) -> Bool {
+pub spec fn is_listed(db: State, user: User, id: Text) -> Bool {
   share = pool_at(db, id).share(user.id)
   has_part = if pool_at(db, id).is_closed { share.offered > 0 } else { share.allowed > 0 }
   db.appeals.row(id) is some(saved)
