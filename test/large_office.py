@@ -1,6 +1,6 @@
 #!/usr/bin/env python3
 """Runs the built server with 1,000 colleagues in one appeal, and a year of absence entered at once.
-Then makes payroll runs for that year in 50 appeals."""
+Then makes payroll runs for that year in 50 appeals, and adds up the days that were promised."""
 import contextlib, datetime, json, os, subprocess, tempfile, time, urllib.error, urllib.request, uuid
 
 site = os.environ["URL"].rstrip("/")
@@ -20,6 +20,11 @@ def make_run(cutoff):
     preview = call("payroll/preview", cutoff=cutoff)
     call("payroll/confirm", cutoff=cutoff, fingerprint=preview["fingerprint"], payroll_had_it=False)
     return preview["sheets"]
+
+
+def promised(person):
+    totals = call("promised/totals")
+    return totals["on_offer"][person], totals["not_yet_sent"][person]
 
 
 @contextlib.contextmanager
@@ -60,8 +65,11 @@ with tempfile.TemporaryDirectory() as data:
             call("donors/ask", id=other, donor_ids=[ids["Admin"]], limit=365)
             call("giving/offer", id=other, offered=0, count=365)
             call("absences/enter", id=other, dates=year)
+        assert promised(ids["Admin"]) == (0, 50 * 365)
         first = make_run(year[0])
         call("absences/remove", id=other, seen=call("absences/list", id=other)[0])
+        assert promised(ids["Admin"]) == (1, -1)
+        assert sum(card["appeal"]["awaiting_refund"] for card in call("giving/mine")) == 1
         make_run(year[0])
 
     with serving(data):
