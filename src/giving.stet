@@ -21,6 +21,8 @@ pub spec fn is_listed(db: State, user: User, id: Text) -> Bool {
 
 // The newest comes first.
 export query mine(user: User, db: State) -> List<Request> {
+  claim succeeds
+
   // It has just what `as_donor` shows of each appeal, which is nothing of the user's own.
   claim if succeeds { result.all_distinct(request => request.id) }
   claim if succeeds {
