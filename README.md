@@ -2,7 +2,7 @@
 
 Coworkers offer vacation days to a colleague in need. Only the days that are used are taken, evenly across the donors, and the recipient is never shown who gave.
 
-A personnel officer opens an appeal, records how many days each colleague may give, and enters absences on a calendar. Colleagues offer days, watch them being used, and withdraw any that haven't been. Under Deductions, the officer makes payroll runs. Each has two spreadsheets, which say what to deduct, refund and pay since the run before. NOTES.md has the rules, and who may see what.
+A personnel officer opens an appeal, records how many days each colleague may give, and enters absences on a calendar. Colleagues offer days, watch them being used, and withdraw any that haven't been. Under Deductions, the officer makes payroll runs. Each has two spreadsheets, which say what to deduct, refund and pay since the run before. Under People, and when changing a limit, they see the days that each colleague has on offer, and those not yet sent to payroll. NOTES.md has the rules, and who may see what.
 
 ## Starting it
 It's written in Stet. `stet run --watch` and the tests need Node 22.15 or later, and some of the tests need Chromium.
@@ -51,6 +51,8 @@ If payroll was sent monthly files before there were runs, make the first run to 
 
 **Of the figures that the server sends:**
 - A donor's days used, remaining and released add up to their offer.
+- A donor who awaits a refund is sent a card for that appeal, which counts it. Otherwise they get one just for an open appeal in which they have a limit, or a closed one in which they had an offer.
+- A person's On offer is the days remaining on their own cards, and their Not yet sent is those cards' days used less their days sent. That rests on the rule above, that nobody gives to their own appeal. Only officers and admins are sent these figures.
 - A recipient is sent each of their appeals. Its total available is the sum of the donors' remaining days, and its dates are those that were covered. Each of an officer's totals is the sum of the donors' figures too.
 - In the monthly table, a donor's figure is the number of absences that they covered in that month, in every appeal but the officer's own. No donor who gave is left out or listed twice, and the report says exactly when it omits an appeal.
 
@@ -58,6 +60,7 @@ If payroll was sent monthly files before there were runs, make the first run to 
 - For the same total and dates, their appeal looks the same whoever gave, and whatever its message says.
 - Each call that names their own appeal is refused, in words that depend only on the call and their role. That covers the calls listed in src/privacy.stet, which today are all that take an appeal's id.
 - Their own appeals aren't among those that they're shown as an officer or a donor, or counted in their report.
+- They aren't sent On offer while their appeal is open, or Not yet sent once they've had one. No other officer goes without either.
 - They can't preview, confirm, list or download runs. For the last three, the refusal depends only on their role. That a preview's is the same is tested.
 
 The proofs take Stet's store and sign-in on trust. They stop at what a query or a mutation returns, and say nothing of a call that panics, or of how long one takes.
@@ -74,7 +77,7 @@ The proofs take Stet's store and sign-in on trust. They stop at what a query or 
 - That a valid run is accepted, and that one is refused if it's empty, its cutoff is in the future, or it differs from the preview. A SHA-256 hash of the deductions and refunds stands for the preview. That the preview shows what's then saved, with the right names and addresses, and the figures in the list of runs. That a donor whose Net is 0 still gets a line.
 - The order of each list and sheet, and that a recipient's has no appeal twice.
 - Races. Three changes are sent together with many timings, and the result has to match some order of them in a plain model.
-- The emails, lost replies, crashes and restarts, and everything that the page shows, including the files for payroll.
+- The emails, lost replies, crashes and restarts, and everything that the page shows, including the files for payroll, and that each person is shown beside their own figures.
 
 ## What it can't stop
 - A recipient can watch their total change, so in a very small office they may guess who gave.
@@ -87,7 +90,7 @@ The proofs take Stet's store and sign-in on trust. They stop at what a query or 
 - Admins can demote or disable each other.
 
 ## Reading the code
-Start at src/pool.stet, which has all the arithmetic of days. src/state.stet and src/rules.stet have the rules that every change must pass, and src/access.stet is the only way for a query or a mutation to see inside an appeal or a run. A payroll run is worked out in src/changes.stet, laid out in src/sheets.stet and saved by src/payroll.stet, and src/books.stet says what it means for the runs to add up. The other files in src/ export what the screens in site/src/ call, and each has its tests beside it. src/model.tests is a plain version of the rules, which src/agreement.tests compares with the server.
+Start at src/pool.stet, which has all the arithmetic of days. src/state.stet and src/rules.stet have the rules that every change must pass, and src/access.stet is the only way for a query or a mutation to see inside an appeal or a run. A payroll run is worked out in src/changes.stet, laid out in src/sheets.stet and saved by src/payroll.stet, and src/books.stet says what it means for the runs to add up. src/promised.stet adds up each person's days across appeals. The other files in src/ export what the screens in site/src/ call, and each has its tests beside it. src/model.tests is a plain version of the rules, which src/agreement.tests compares with the server.
 
 The page uses Stet's look, data table, dialogs, menus, comboboxes, toasts, avatars and icons. The calendar and the marks for days are drawn by hand, since Stet has no part for them here. The tabs widget isn't used, so that an officer sees absences and donors change together, and both of a run's sheets before confirming it.
 
