@@ -18,52 +18,57 @@ If payroll was sent monthly files before there were runs, make the first run to 
     stet accept                       # records the saved types, after they change
 
 ## What's proved
-**Of every mutation,** including any that's added later:
+The proofs are about the server, and take Stet's store and sign-in on trust. They say nothing of a call that panics, or of how long one takes. Two more limits apply throughout:
+- They know a person only by their account. That a sheet has the right name and address for each account is only tested, and nothing shows that an account belongs to the person who was meant.
+- They stop at what the server is sent and what it answers. It's only tested that the page shows those answers, and tells the server truly what it showed.
+
+**Of every change to the data,** including any kind that's added later:
 - A donor's days used equal the absences that they covered in that appeal, and an absence keeps its donor until it's removed.
 - Nobody who has just given a day is more than one ahead of a donor who still has days on offer.
 - Only a donor can add to their own offer. Only an officer can change any other days, a limit, the message or the days needed.
-- Nobody opens, changes or gives to their own appeal. No appeal is deleted, or handed to someone else.
+- Nobody opens, changes or gives to their own appeal. No appeal is deleted, or moved to another account.
 - Closing changes no offer or absence. A closed appeal never reopens, covers no new date, takes no more days, and keeps every offer on record.
 - A run is never changed or removed. Only an officer or an admin who has never had an appeal adds one, and doing so changes no offer, limit or absence. What counts as sent changes only when a run is added.
 
-**Of today's mutations:**
+**Of the changes that people can make today:**
 - An offer or a withdrawal is accepted exactly when the appeal is open and someone else's, the screen showed the current offer, and the days are within the limit or unused. It moves that offer by that many days, and changes no other days.
 - Entering absences adds just the dates that were entered, and changes no offer. Earlier dates keep their donors.
 - Removing an absence removes just that date, and gives the day back to its own donor.
 - Opening adds an appeal for the chosen employee, with no donors, and changes no other.
 - Closing is accepted exactly when an officer may run that open appeal and saw its current totals. It releases to each donor just what they had remaining.
 - Setting a limit changes only that donor's, and cuts their offer if it's over. Asking colleagues, or editing the details, changes no offer or absence.
-- Nobody who has an appeal loses their account. Canceling an invitation is the only way to remove one.
+- Nobody who has an appeal loses their account. An account can only be removed by canceling its invitation.
 - Nobody with an open appeal can disable or enable an account. An officer or an admin gets the same refusal whomever they name, and gets it only while their appeal is open.
 - Correcting an address changes no day, offer, absence or name, and no other call changes an address. It's accepted only from an admin who has never had an appeal, and only for someone who has one, hasn't accepted their invitation, and isn't disabled. It then queues a new invitation for them.
 
 **Of payroll runs:**
-- After a run, each donor's Net over all runs equals the absences that they cover up to its cutoff. A recipient's Days for a date, over all runs, equal the number of their appeals that cover it up to the cutoff. That's proved a run at a time: if the runs added up to what counted as sent before it, as they do when there are none, they do after it. That the number is never 2 is checked as it runs.
+- After a run, each donor's Net over all runs equals the absences that they cover up to its cutoff. Each of those dates has been paid to its recipient once for each appeal that covers it, and no other date stays paid. That two appeals never cover the same absence is checked as it runs.
+- Those sums are proved a run at a time: the books balance before the first run, and each run keeps them balanced. A run that's marked "Payroll already has these" counts too.
 - After a run, just the absences up to its cutoff count as sent, each for the donor who covers it.
-- Its deductions are just the absences up to the cutoff that weren't sent, and its refunds just the sent ones that are no longer among those absences with the same appeal and donor.
-- Each donor has at most one line, with their deductions, their refunds and the difference. Each recipient has at most one for a date. No line is empty, and Net and Days add up to the same total.
-- A run gets the next number, and its cutoff isn't before the last run's. Only the first can be marked "Payroll already has these", and that one has no downloads. Any other download is the sheets as they were saved.
-- The absences that are shown as sent are those that are, and one is only removed if the screen showed rightly whether it was. A donor's days sent, and awaiting a refund, are counted from the same record.
+- A run gets the next number, and its cutoff isn't before the last run's. Only the first run can be marked "Payroll already has these", and a marked run has no downloads. Any other run downloads as it was saved.
+- An absence is shown as sent exactly when it has been. It can't be removed from a screen that had this wrong. A donor's days sent, and those awaiting a refund, are counted from the same record.
 
-**Of the draw,** in src/pool.stet:
+**Of the code that works out a run's sheets.** For the saved sheets, only the sums above are proved. That the preview and the saved run are just what this code works out, with its Deduct and Refund columns, is only tested.
+- It deducts just the absences up to the cutoff that weren't sent. It refunds just the sent ones that the same donor no longer covers in the same appeal.
+- Each donor has at most one line, with their deductions, their refunds and the difference. Each recipient has at most one for a date. No line is empty, and Net and Days add up to the same total.
+
+**Of the code that draws days,** in src/pool.stet. That entering an absence keeps the donors even is proved above. It's only tested that entering one follows this code in when it's accepted and how a tie is settled.
 - It succeeds exactly when the appeal is open, no date is repeated or already covered by it, and there are enough days. It then takes one day for each date, and otherwise takes none.
 - A single day comes from a donor who has given the fewest and still has some on offer, and of those, from one with the most left.
 
 **Of the figures that the server sends:**
 - A donor's days used, remaining and released add up to their offer.
 - A donor who awaits a refund is sent a card for that appeal, which counts it. Otherwise they get one just for an open appeal in which they have a limit, or a closed one in which they had an offer.
-- A person's On offer is the days remaining on their own cards, and their Not yet sent is those cards' days used less their days sent. That rests on the rule above, that nobody gives to their own appeal. Only officers and admins are sent these figures.
+- A person's On offer is the days remaining on their own cards, and their Not yet sent is those cards' days used less their days sent. The proof assumes that nobody gives to their own appeal, which is proved separately. Only officers and admins are sent these figures.
 - A recipient is sent each of their appeals. Its total available is the sum of the donors' remaining days, and its dates are those that were covered. Each of an officer's totals is the sum of the donors' figures too.
 - In the monthly table, a donor's figure is the number of absences that they covered in that month, in every appeal but the officer's own. No donor who gave is left out or listed twice, and the report says exactly when it omits an appeal.
 
-**Of what a recipient is told,** even if they're an officer or an admin:
+**Of what a recipient is told,** even if they're an officer or an admin. That nothing else shows them who gave is only tested.
 - For the same total and dates, their appeal looks the same whoever gave, and whatever its message says.
 - Each call that names their own appeal is refused, in words that depend only on the call and their role. That covers the calls listed in src/privacy.stet, which today are all that take an appeal's id.
 - Their own appeals aren't among those that they're shown as an officer or a donor, or counted in their report.
 - They aren't sent On offer while their appeal is open, or Not yet sent once they've had one. No other officer goes without either.
-- They can't preview, confirm, list or download runs. For the last three, the refusal depends only on their role. That a preview's is the same is tested.
-
-The proofs take Stet's store and sign-in on trust. They stop at what a query or a mutation returns, and say nothing of a call that panics, or of how long one takes.
+- They can't preview, confirm, list or download runs. The refusal depends only on their role, though for a preview that's only tested.
 
 ## What's checked as it runs
 - That days used never exceed days offered, nor an offer its limit. That's part of the saved type, so no row can break it.
@@ -83,6 +88,7 @@ The proofs take Stet's store and sign-in on trust. They stop at what a query or 
 - A recipient can watch their total change, so in a very small office they may guess who gave.
 - An admin who corrects an invitee's address could choose one of their own, and sign in as that invitee.
 - The app knows a person only by their account, so two accounts still count as two people, and the same date can be covered in each. If a recipient's address was mistyped, correct it under People, and don't invite them at a second one.
+- Inviting an address whose invitation is still waiting replaces that account's name and role, with no warning. If it's meant for a different person, they get the first one's appeals, and payroll's files name them. REVIEWS.md lists this as a bug.
 - A recipient sees who gave if they have a second account that's an officer's, from before their appeal or from another admin. So does one who handles payroll's files, or who can read the server's data, log or mail.
 - An officer can name a donor in the message. The recipient isn't sent it, but the colleagues who were asked read it.
 - The app doesn't know what the old monthly files said. A first run that's marked "Payroll already has these" takes it that payroll has the absences as they stand, and has paid the recipients for them. So check its preview against those files, and settle any difference with payroll by hand.
