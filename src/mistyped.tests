@@ -32,7 +32,7 @@ fn mistyped(role: Role = :employee) -> (Office, Text) {
 }
 
 // Returns whether the link worked.
-fn accept(code: Str) -> Bool {
+pub fn accept(code: Str) -> Bool {
   anonymous().post_call(Server.reset.set_password(code, "a-password")).status() == 200
 }
 
@@ -47,7 +47,7 @@ fn correction(id: Str, from: Str, to: Str) -> ExportCall<Text> {
 }
 
 // Returns the code in the new link.
-fn correct(admin: TestClient, id: Str, from: Str, to: Str) -> Text {
+pub fn correct(admin: TestClient, id: Str, from: Str, to: Str) -> Text {
   since = checkpoint()
   _ = admin.send(correction(id, "{from}@example.com", "{to}@example.com"))
   mailed_code(to, since)
