@@ -1,5 +1,6 @@
 // Inviting an address whose invitation is waiting. The numbered cases are the ticket's.
 import calls { Edit }
+import tasks
 import test_tabs
 import server/scenarios { TestClient, anonymous, checkpoint, wait }
 import ./account { mailed_code, signed_in }
@@ -8,10 +9,11 @@ import ./main { play }
 import ./mistyped { accept, correct }
 import ./office { Office, make_run, open_for, rows }
 import ./payroll
-import ./people { id_of, invited }
+import ./people { Person, id_of, invited }
 import ./pool { february }
 import ./receiving
 import ./roles { Role }
+import ./appeals { Details }
 
 with scenarios
 
@@ -110,5 +112,97 @@ test "case 4: someone who was renamed gets a new link only under their new name"
     new_code = invite(olga, "Dee Park", "dee")
     expect not accept(first_code) and accept(new_code)
     expect olga.send(Server.people.list()).map(it => it.name) == ["Admin", "olga", "Dee Park"]
+  })
+}
+
+// ## Any invitation, after anything else
+
+table Name  | typed: Str    | shown: Str {
+  smith     | "Sam Smith"   | "Sam Smith"
+  jones     | "Sam Jones"   | "Sam Jones"
+  lowercase | "sam smith"   | "sam smith"
+  spaced    | "Sam  Smith " | "Sam Smith"
+}
+
+type Event = rename(Name) | set_role(Role) | set_disabled(Bool) | open_appeal | correct | accept
+type History = List<Event> where it.size <= 4
+
+// Invites Sam, and returns how he's listed once these things have happened.
+fn sam_after(admin: TestClient, name: Name, role: Role, history: History) -> Person {
+  var code = invite(admin, name.typed, "sam", role)
+  id = id_of(admin, "sam")
+  for event in history {
+    sam = listed(admin, id)
+    match event {
+      :rename(to) => _ = admin.send(Server.people.rename(id, Edit.of(sam.name, to.typed)))
+      :set_role(to) => admin.send(Server.people.set_role(id, to))
+      :set_disabled(is_disabled) => admin.send(Server.people.set_disabled(id, is_disabled))
+      :open_appeal | :correct => {
+        _ = admin.post_call(Server.appeals.open(id, Details { days_needed: 5, message: "" }))
+        if event is :correct and sam.is_invited and not sam.is_disabled {
+          (from, _) = sam.email.cut('@')
+          code = correct(admin, id, from, "{from}y")
+        }
+      }
+      :accept => _ = accept(code)
+    }
+  }
+
+  listed(admin, id)
+}
+
+fn listed(staff: TestClient, id: Str) -> Person {
+  copy (staff.send(Server.people.list()).first_where(it => it.id == id) else panic("not listed"))
+}
+
+test "whatever came before, an invitation changes nobody, and goes to just whom People shows" (
+  first_name: Name,
+  first_role: Role,
+  history: History,
+  is_in_capitals: Bool,
+) {
+  set_time_limit(5m)
+  play(() => {
+    (Office { olga, rae, .. }, admin) = (Office(rae_role: :admin), signed_in("admin"))
+    sam = sam_after(admin, first_name, first_role, history)
+    shown = Name.all.first_where(it => it.typed == sam.name)?.shown else panic("it's one of them")
+    (mailbox, _) = (if is_in_capitals { sam.email.upper_ascii() } else { sam.email }).cut('@')
+    (everyone, is_waiting) =
+      (admin.send(Server.people.list()), sam.is_invited and not sam.is_disabled)
+
+    // Olga is only an officer, and Rae has had an appeal, so they can only invite employees.
+    for (staff, may_appoint) in [(copy admin, true), (olga, false), (rae, false)] {
+      for role in Role.all {
+        for name in Name.all {
+          is_allowed = is_waiting and (may_appoint or role is :employee)
+          if is_allowed and role == sam.role and (name.typed == shown or name.typed == sam.name) {
+            _ = invite(staff, name.typed, mailbox, role)
+          } else {
+            words = refusal(staff, name.typed, mailbox, role)
+            if is_allowed {
+              expect words.contains("{shown}, a") and words.contains(sam.role.name)
+            }
+          }
+
+          expect admin.send(Server.people.list()) == everyone
+        }
+      }
+    }
+  })
+}
+
+test "of two people who are invited at one address at once, the second is refused" {
+  lag = each(0ms, 1ms, 3ms)
+  play(() => {
+    (inviters, names) = ([signed_in("admin"), invited("olga", :officer).0], [Name.smith, :jones])
+    replies = simulate(only: [], () => tasks.map_index(2, i => {
+      wait(lag * i)
+      inviters[i].post_call(Server.people.invite(names[i].typed, "sam@example.com", :employee))
+    }))
+
+    winner = replies.find_where(it => it.status() == 200) else panic("both were refused")
+    expect replies[1 - winner].contains("{names[winner].typed}, an employee")
+    expect inviters[0].send(Server.people.list()).filter(it => it.is_invited).map(it => it.name)
+      == [names[winner].typed]
   })
 }

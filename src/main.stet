@@ -11,6 +11,7 @@ import server/config
 import server/earlier_pages
 import server/http
 import server/members
+import server/password_reset
 import server/private_rows
 import server/saved_state
 import ./access
@@ -33,6 +34,9 @@ claim never uses private_rows.read_as except [
 claim never uses members.withdraw_invitation except [people.withdraw]
 claim never uses members.remove_account
 claim never uses members.delete_account
+
+// Inviting an address again finds its account, so people.Invitation.save claims what that keeps.
+claim never uses password_reset.invite except [people.Invitation.save]
 
 // A donor who can't sign in can't withdraw, so people.set_disabled claims who may cause that.
 claim never uses members.disable except [people.set_disabled]

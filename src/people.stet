@@ -67,6 +67,13 @@ data Invitation { name: UserName, email: Text, role: Role }
 
 Invitation is backend.Change {
   fn save(self, staff: Staff, edit db: State, edit tx: Tx) {
+    // Every account has a name, so one that's already there keeps both that and its role.
+    claim every id: Text {
+      if (old db).names.row(id) is some(name) { db.names.row(id) == name }
+    }
+
+    claim before members.set_role(id: id) { (old db).names.row(id) is none }
+
     if @role is not :employee { roles.check_at_least(staff.role, :admin) }
     access.check_may_appoint(db, staff, @role)
     member = password_reset.invite(edit tx, @email, members.as_staff(staff), database)
