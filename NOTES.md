@@ -20,6 +20,7 @@
 14. No run tells a recipient anything about who gave. So nobody who has ever had an appeal can preview, confirm, list or download runs, and the refusal is the same whatever runs exist.
 15. Each figure that's shown for a person is what their own cards add up to: the days remaining for On offer, and the days used less the days sent for Not yet sent.
 16. A donor who awaits a refund can see that on a card.
+17. An invitation never changes the name or role of an account that's already there.
 
 | Who | May see | May do |
 |-|-|-|
@@ -31,7 +32,8 @@
 | An admin | The same as an officer | The same, give roles, and correct a recipient's address. Once they've had an appeal, they can't make anyone an officer or an admin, or correct an address |
 
 ## Other rules
-- People join only by invitation. One can't be canceled once that person has an appeal, even a closed one. Inviting the same address again sends a new link, and disabling the account stops the link from working.
+- People join only by invitation. One can't be canceled once that person has an appeal, even a closed one. Disabling the account stops the link from working.
+- Inviting an address whose invitation is waiting, or has run out, sends a new link only if the name and role are exactly those that People shows. Capitals count in the name and not in the address, and stray spaces in the saved name needn't be typed. Otherwise it's refused, saying whose address it is and in what role, unless the inviter may not give the role that they chose. A refusal changes nothing and sends no mail, and the earlier link still works.
 - An address can be corrected only for someone who has an appeal, open or closed, has never accepted their invitation, and isn't disabled. The new one has to be valid, and no other account's. They keep their account, name, role and appeals. Earlier links stop working, a new invitation goes to the new address, and the old address is free again. Saving the same address just sends a new link.
 - Days are whole. A limit or an estimate is at most 365 days.
 - A limit is for one appeal, so ten days in each of two is twenty. An officer may record their own, in anyone else's appeal.

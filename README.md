@@ -38,6 +38,7 @@ The proofs are about the server, and take Stet's store and sign-in on trust. The
 - Closing is accepted exactly when an officer may run that open appeal and saw its current totals. It releases to each donor just what they had remaining.
 - Setting a limit changes only that donor's, and cuts their offer if it's over. Asking colleagues, or editing the details, changes no offer or absence.
 - Nobody who has an appeal loses their account. An account can only be removed by canceling its invitation.
+- An invitation changes no name that's already saved, and gives a role only to an account that has no name yet, which is a new one. That Stet's own part of inviting leaves an invitee's role alone is only tested.
 - Nobody with an open appeal can disable or enable an account. An officer or an admin gets the same refusal whomever they name, and gets it only while their appeal is open.
 - Correcting an address changes no day, offer, absence or name, and no other call changes an address. It's accepted only from an admin who has never had an appeal, and only for someone who has one, hasn't accepted their invitation, and isn't disabled. It then queues a new invitation for them.
 
@@ -78,6 +79,7 @@ The proofs are about the server, and take Stet's store and sign-in on trust. The
 - That nothing else tells the recipient who gave, how many did, who was asked or what the message says, such as a list's order or what happens when they run another appeal. The tests play a scene twice with different donors or messages, and compare the replies. They do that with the appeal open, closed and followed by a second, and with absences removed.
 - That the days of a longer absence are drawn earliest first, and that the donor who was added first settles a full tie.
 - Which dates may be entered. That an officer's other valid changes are accepted, and those from an old screen refused. That a limit or a message is saved as it was typed.
+- That inviting a waiting address again sends a new link just when the name and role match, and that a refusal says whose address it is, sends no mail and leaves the earlier link working.
 - That a valid correction of an address is accepted and saved as typed, keeps their role, ends earlier links and frees the old address. That an invalid or taken address is refused. That if a correction races with the old link or another admin's, just one of them works.
 - That a valid run is accepted, and that one is refused if it's empty, its cutoff is in the future, or it differs from the preview. A SHA-256 hash of the deductions and refunds stands for the preview. That the preview shows what's then saved, with the right names and addresses, and the figures in the list of runs. That a donor whose Net is 0 still gets a line.
 - The order of each list and sheet, and that a recipient's has no appeal twice.
@@ -88,7 +90,7 @@ The proofs are about the server, and take Stet's store and sign-in on trust. The
 - A recipient can watch their total change, so in a very small office they may guess who gave.
 - An admin who corrects an invitee's address could choose one of their own, and sign in as that invitee.
 - The app knows a person only by their account, so two accounts still count as two people, and the same date can be covered in each. If a recipient's address was mistyped, correct it under People, and don't invite them at a second one.
-- Inviting an address whose invitation is still waiting replaces that account's name and role, with no warning. If it's meant for a different person, they get the first one's appeals, and payroll's files name them. REVIEWS.md lists this as a bug.
+- Two people with the same name and role can't be told apart by an invitation. If the second is invited at an address where the first one's invitation is waiting, they get a link to the first one's account, with its appeals.
 - A recipient sees who gave if they have a second account that's an officer's, from before their appeal or from another admin. So does one who handles payroll's files, or who can read the server's data, log or mail.
 - An officer can name a donor in the message. The recipient isn't sent it, but the colleagues who were asked read it.
 - The app doesn't know what the old monthly files said. A first run that's marked "Payroll already has these" takes it that payroll has the absences as they stand, and has paid the recipients for them. So check its preview against those files, and settle any difference with payroll by hand.

@@ -55,9 +55,9 @@ export query list(staff: Staff) -> List<Person> {
   })
 }
 
-// Adds a member, and mails them a link. Until they've used it, inviting them again sends a new one.
-// Checking the mail settings needs a port, which a transaction can't use. So this returns `After`,
-// and Invitation's `save` is the transaction.
+// Adds a member, and mails them a link. Until they've used it, inviting them again with the same
+// name and role sends a new one. Checking the mail settings needs a port, which a transaction can't
+// use. So this returns `After`, and Invitation's `save` is the transaction.
 export mutation invite(_: Staff, name: UserName, email: Text, role: Role) -> After<Invitation, ()> {
   account_mail.check_can_send()
   After(Invitation { name, email, role })
@@ -76,9 +76,26 @@ Invitation is backend.Change {
 
     if @role is not :employee { roles.check_at_least(staff.role, :admin) }
     access.check_may_appoint(db, staff, @role)
+    @check_is_for_same_person(db, tx)
     member = password_reset.invite(edit tx, @email, members.as_staff(staff), database)
+    if db.names.has(member.id) { return }  // They were invited before, and only get the link.
     members.set_role(edit tx, member.id, @role.rank(), members.as_staff(staff), database)
-    db.names.put(member.id, @name)
+    db.names.insert(member.id, @name)
+  }
+}
+
+// If an invitation is waiting at this address, a new link leads to that account and its appeals.
+fn Invitation.check_is_for_same_person(self, db: State, tx: Tx) {
+  // `by_name` would miss an address that an admin has corrected.
+  invitee = tx.members.any_by_name(@email) else return
+  if not invitee.invited or invitee.disabled { return }  // Inviting refuses these as taken.
+
+  (name, role) = (account.name_of(db, invitee.id), roles.with_rank(invitee.role))
+  shown = name.words().list().join(" ")  // A page doesn't show stray spaces.
+  if (@name != name and @name != shown) or @role != role {
+    fail calls.invalid(
+      "That address belongs to {shown}, {role.in_words()}, whose invitation is waiting. A new link can only be sent with that name and role."
+    )
   }
 }
 

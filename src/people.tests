@@ -110,6 +110,7 @@ test "a recipient whose invitation has run out still has their appeal when they'
     office.enter([1])
     wait(24h * 8)
     _ = admin.post_call(Server.people.withdraw(rae_id))
+    admin.send(Server.people.set_role(rae_id, :officer))
     (rae, joined_id) = invited("rae", :officer)
 
     expect rae.send(Server.donors.list(office.id)) fails e and e.message.contains("is for you")

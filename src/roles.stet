@@ -14,6 +14,12 @@ pub table Role.rank(self) -> Int {
 // The claims about officers compare ranks, and a new account's is 0.
 claim 0 == Role.employee.rank() and 0 < Role.officer.rank() < Role.admin.rank()
 
+pub table Role.in_words(self) -> Str {
+  :employee => "an employee"
+  :officer  => "a personnel officer"
+  :admin    => "an admin"
+}
+
 pub fn with_rank(rank: Int) -> Role {
   Role.all.filter(role => role.rank() <= rank).max_by(role => role.rank()) else :employee
 }
