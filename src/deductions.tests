@@ -73,7 +73,7 @@ test "whoever reads it, the table has all of the month's days or says that it ha
 // ## Payroll runs, through the page
 
 // Returns a file's lines, without the quotes that a spreadsheet ignores.
-fn downloaded(tab: BrowserTab, number: Int, sheet: Str) -> List<Text> {
+pub fn downloaded(tab: BrowserTab, number: Int, sheet: Str) -> List<Text> {
   tab.click("Download run {number}'s {sheet}")
   file = tab.downloads().last() else panic("nothing was downloaded")
   expect file.name == "payroll-run-{number}-{sheet}.csv"
