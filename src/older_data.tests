@@ -1,12 +1,18 @@
 // Today's server, on data that version 689eba9 saved in a scene. Ann offered 5 days to each of two
 // appeals, and covers 1 February in Di's, and 2 and 3 February in Rae's. Olga then canceled Di's
 // invitation, which can't be done any more, so Di has an appeal and no account.
+import calls { Edit }
 import test_tabs
+import time { Date }
 import server/scenarios { anonymous, kill, start, write_file }
 import ./account { signed_in }
 import ./deductions { downloaded }
 import ./main { play }
-import ./office { Office, rows }
+import ./office { Office, make_run, rows }
+import ./payroll
+import ./people
+import ./pool { february }
+import ./absences
 import ./appeals
 
 with scenarios
@@ -56,4 +62,61 @@ test "case 5: a run pays a recipient who has no account, and the next takes a da
     expect downloaded(tab, 2, "donors")[1..] == ["ann,ann@example.com,0,1,-1"]
     expect downloaded(tab, 2, "recipients")[1..] == ["di,,2027-02-01,-1"]
   })
+}
+
+type Day = Int where 1 <= it <= 4
+type Step = enter(Day) | remove(Day) | close | rename | invite_her_address | run(Day)
+type Steps = List<Step> where it.size <= 8
+
+test "whatever is done with her appeal, every screen opens and each absence is paid once" (
+  steps: Steps,
+) with test_tabs {
+  set_time_limit(5m)
+  play_on_older_data(() => {
+    (dis, raes) = (appeal_for("di"), appeal_for("rae"))
+    olga = dis.olga
+    var name: Text = "di"
+    for step in steps {
+      // Some are refused, as for a date that's already covered.
+      _ = {
+        match step {
+          :enter(day) => dis.enter([day])
+          :remove(day) => if covered(dis).has(february(day)) { dis.remove(day) }
+          :close => dis.close()
+          :rename => name = olga.send(Server.people.rename(dis.rae_id, Edit.of(name, "{name}a")))
+          :invite_her_address =>
+            olga.send(Server.people.invite("Dinah", "di@example.com", :employee))
+          :run(day) => _ = make_run(olga, february(day))
+        }
+      } catch refusal {
+        expect refusal.kind is :invalid
+      }
+    }
+
+    raes.enter([28])
+    _ = make_run(olga, february(28))
+    paid = olga.send(Server.payroll.list())
+      .flat_map(run => olga.send(Server.payroll.download(run.number)).recipients)
+    for (appeal, email) in [(copy dis, ""), (raes, "rae@example.com")] {
+      lines = paid.filter(it => it.recipient_id == appeal.rae_id)
+      expect lines.all(it => it.contact.email == email)
+      for day in [1, 2, 3, 4, 28] {
+        expect lines.filter(it => it.date == february(day)).sum(it => it.days)
+          == Int(covered(appeal).has(february(day)))
+      }
+    }
+
+    tab = olga.open_tab("/appeals/{dis.id}")
+    expect tab.title() == "Appeal for {name}"
+    for screen in ["Appeals", "Deductions", "People"] {
+      tab.click(screen)
+      expect tab.title() == screen
+    }
+
+    expect signed_in("ann").open_tab("/").screen().contains(name)
+  })
+}
+
+fn covered(appeal: Office) -> List<Date> {
+  appeal.olga.send(Server.absences.list(appeal.id)).map(it => it.date)
 }

@@ -124,6 +124,9 @@ fn check_cutoff(db: State, user: User, cutoff: Date, now: Moment) {
 
 // A donor has signed in, and a recipient has an appeal, so neither's invitation can be canceled.
 fn contact(db: State, found: Member?) -> Contact {
+  // Whatever has become of someone's account, it can't stop a run.
+  claim never panics except [account.name_of]
+
   member = found else panic("donors and recipients keep their accounts")
   Contact { name: account.name_of(db, member.id), email: member.name }
 }
