@@ -21,6 +21,7 @@
 15. Each figure that's shown for a person is what their own cards add up to: the days remaining for On offer, and the days used less the days sent for Not yet sent.
 16. A donor who awaits a refund can see that on a card.
 17. An invitation never changes the name or role of an account that's already there.
+18. Every covered absence can be sent to payroll, even if its recipient no longer has an account.
 
 | Who | May see | May do |
 |-|-|-|
@@ -63,6 +64,7 @@
 - The cutoff starts at the end of last month on the officer's own calendar, or at the last run's if that's later. It can't be before the last run's, and has to have begun somewhere on Earth. It may be over a year ago.
 - Confirming is refused if any deduction or refund differs from the preview in its appeal, date or donor, even if the sheets would read the same. Nothing else stops it, so a name that's corrected meanwhile goes into the run as corrected.
 - The donors' sheet has Name, Email, Deduct, Refund and Net, with one line for each donor who has a deduction or a refund, and doesn't say for whom. The recipients' has Name, Email, Date and Days, which is 1 for a date that's newly paid for and -1 for one that no longer is. A date that only changed donor or appeal has no line. Net and Days add up to the same total.
+- In older data, a recipient's invitation may have been canceled. A run covers their appeal like any other, and their lines have their name and an empty Email.
 - The sheets are sorted by name, then email, then date. Capitals and accents count only between names that are otherwise the same. The files are payroll-run-N-donors.csv and payroll-run-N-recipients.csv. Dates are written as 2027-01-28, and negative figures open as numbers.
 - Runs are numbered from 1, and listed newest first. Each keeps the names and addresses as they were when it was confirmed, including the officer's name.
 - Data from before there were runs opens with nothing sent. Only the first run can be marked "Payroll already has these". It counts as sent, and has no downloads.

@@ -37,7 +37,7 @@ The proofs are about the server, and take Stet's store and sign-in on trust. The
 - Opening adds an appeal for the chosen employee, with no donors, and changes no other.
 - Closing is accepted exactly when an officer may run that open appeal and saw its current totals. It releases to each donor just what they had remaining.
 - Setting a limit changes only that donor's, and cuts their offer if it's over. Asking colleagues, or editing the details, changes no offer or absence.
-- Nobody who has an appeal loses their account. An account can only be removed by canceling its invitation.
+- Nobody who has an appeal loses their account, though in older data they may have none. An account can only be removed by canceling its invitation.
 - An invitation changes no name that's already saved, and gives a role only to an account that has no name yet, which is a new one. That Stet's own part of inviting leaves an invitee's role alone is only tested.
 - Nobody with an open appeal can disable or enable an account. An officer or an admin gets the same refusal whomever they name, and gets it only while their appeal is open.
 - Correcting an address changes no day, offer, absence or name, and no other call changes an address. It's accepted only from an admin who has never had an appeal, and only for someone who has one, hasn't accepted their invitation, and isn't disabled. It then queues a new invitation for them.
@@ -51,6 +51,7 @@ The proofs are about the server, and take Stet's store and sign-in on trust. The
 
 **Of the code that works out a run's sheets.** For the saved sheets, only the sums above are proved. That the preview and the saved run are just what this code works out, with its Deduct and Refund columns, is only tested.
 - It deducts just the absences up to the cutoff that weren't sent. It refunds just the sent ones that the same donor no longer covers in the same appeal.
+- Looking up a line's name and address can't stop a run, whether or not that person still has an account, so long as their name is saved.
 - Each donor has at most one line, with their deductions, their refunds and the difference. Each recipient has at most one for a date. No line is empty, and Net and Days add up to the same total.
 
 **Of the code that draws days,** in src/pool.stet. That entering an absence keeps the donors even is proved above. It's only tested that entering one follows this code in when it's accepted and how a tie is settled.
@@ -82,6 +83,7 @@ The proofs are about the server, and take Stet's store and sign-in on trust. The
 - That inviting a waiting address again sends a new link just when the name and role match, and that a refusal says whose address it is, sends no mail and leaves the earlier link working.
 - That a valid correction of an address is accepted and saved as typed, keeps their role, ends earlier links and frees the old address. That an invalid or taken address is refused. That if a correction races with the old link or another admin's, just one of them works.
 - That a valid run is accepted, and that one is refused if it's empty, its cutoff is in the future, or it differs from the preview. A SHA-256 hash of the deductions and refunds stands for the preview. That the preview shows what's then saved, with the right names and addresses, and the figures in the list of runs. That a donor whose Net is 0 still gets a line.
+- That data which version 689eba9 saved still opens, and that a run pays a recipient in it whose invitation was canceled, with an empty Email.
 - The order of each list and sheet, and that a recipient's has no appeal twice.
 - Races. Three changes are sent together with many timings, and the result has to match some order of them in a plain model.
 - The emails, lost replies, crashes and restarts, and everything that the page shows, including the files for payroll, and that each person is shown beside their own figures.

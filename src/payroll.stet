@@ -3,7 +3,7 @@ import calls { Seen }
 import fields
 import time { Date }
 import server/backend { Now, Tx, User }
-import server/members { Member }
+import server/members { Members }
 import server/private_rows { Private }
 import ./absences { has_begun }
 import ./access { Case, pool_at, run_at, sent_at }
@@ -27,7 +27,7 @@ export query preview(user: User, now: Now, cutoff: Date) -> Preview {
   check_cutoff(db, user, cutoff, now)
   changes = Changes(access.cases(db, user), cutoff)
   Preview {
-    sheets: Sheets(changes, id => contact(db, everyone.get(id))),
+    sheets: Sheets(changes, id => contact(db, everyone, id)),
     fingerprint: changes.fingerprint(),
   }
 }
@@ -90,7 +90,7 @@ export mutation confirm(
     confirmed_by: account.name_of(db, user.id),
     confirmed_at: tx.now,
     payroll_had_it,
-    sheets: Sheets(changes, id => contact(db, tx.members.get(id))),
+    sheets: Sheets(changes, id => contact(db, tx.members, id)),
   }
 
   db.runs.insert(number, Private(user.id, run))
@@ -122,13 +122,12 @@ fn check_cutoff(db: State, user: User, cutoff: Date, now: Moment) {
   }
 }
 
-// A donor has signed in, and a recipient has an appeal, so neither's invitation can be canceled.
-fn contact(db: State, found: Member?) -> Contact {
+// In older data, a recipient's invitation may have been canceled, which left only their name.
+fn contact(db: State, everyone: Members, id: Str) -> Contact {
   // Whatever has become of someone's account, it can't stop a run.
   claim never panics except [account.name_of]
 
-  member = found else panic("donors and recipients keep their accounts")
-  Contact { name: account.name_of(db, member.id), email: member.name }
+  Contact { name: account.name_of(db, id), email: everyone.get(id)?.name else "" }
 }
 
 // Every appeal keeps its recipient, details, offers, limits and absences.
