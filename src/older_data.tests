@@ -2,7 +2,7 @@
 // appeals, and covers 1 February in Di's, and 2 and 3 February in Rae's. Olga then canceled Di's
 // invitation, which can't be done any more, so Di has an appeal and no account.
 import calls { Edit }
-import test_tabs
+import test_tabs { css }
 import time { Date }
 import server/scenarios { anonymous, kill, start, write_file }
 import ./account { signed_in }
@@ -14,6 +14,7 @@ import ./people
 import ./pool { february }
 import ./absences
 import ./appeals
+import ./giving
 
 with scenarios
 
@@ -68,9 +69,7 @@ type Day = Int where 1 <= it <= 4
 type Step = enter(Day) | remove(Day) | close | rename | invite_her_address | run(Day)
 type Steps = List<Step> where it.size <= 8
 
-test "whatever is done with her appeal, every screen opens and each absence is paid once" (
-  steps: Steps,
-) with test_tabs {
+test "whatever is done with her appeal, each absence is paid once" (steps: Steps) {
   set_time_limit(5m)
   play_on_older_data(() => {
     (dis, raes) = (appeal_for("di"), appeal_for("rae"))
@@ -106,14 +105,25 @@ test "whatever is done with her appeal, every screen opens and each absence is p
       }
     }
 
-    tab = olga.open_tab("/appeals/{dis.id}")
-    expect tab.title() == "Appeal for {name}"
+    expect olga.send(Server.appeals.one(dis.id)).recipient == name
+    expect signed_in("ann").send(Server.giving.mine())[0].recipient == name
+  })
+}
+
+test "every screen opens, with her appeal open or closed" with test_tabs {
+  set_time_limit(2m)
+  is_closed = each(false, true)
+  play_on_older_data(() => {
+    dis = appeal_for("di")
+    if is_closed { dis.close() }
+    tab = dis.olga.open_tab("/appeals/{dis.id}")
+    expect tab.title() == "Appeal for di" and rows(tab, "#absences") == ["Mon, Feb 1, 2027 | ann"]
     for screen in ["Appeals", "Deductions", "People"] {
       tab.click(screen)
       expect tab.title() == screen
     }
 
-    expect signed_in("ann").open_tab("/").screen().contains(name)
+    expect signed_in("ann").open_tab("/").count(css("h3", showing: "di")) == 1
   })
 }
 
