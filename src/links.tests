@@ -1,5 +1,6 @@
 import test_tabs { BrowserTab, css }
-import server/scenarios
+import server/scenarios { anonymous }
+import ./account { signed_in }
 import ./main { play }
 import ./office { Office }
 
@@ -24,6 +25,58 @@ test "case 6: Your days opens the first screen, on a phone too" {
       expect tab.address() == "/" and tab.texts(css("h1")) == ["Your days"]
       expect tab.texts(css("nav [aria-current]")) == ["Your days"]
       tab.close()
+    }
+  })
+}
+
+// The heading that a link leads to. That's its own name, unless it's listed here.
+fn heading_for(link: Str, is_signed_in: Bool) -> Str {
+  match link {
+    "Donated Days Off" | "Go to your days" | "Back" => if is_signed_in {
+      "Your days"
+    } else {
+      "Welcome"
+    }
+    "Get a new link" => "Forgot your password?"
+    "rae" => "Appeal for rae"
+    else => link
+  }
+}
+
+type Who = visitor | employee | recipient | officer | admin
+
+// This finds the links by itself, and goes on to each screen that they lead to. It starts from
+// those that no link does.
+test "every link opens the screen that it names, wherever it is and whoever clicks it" {
+  set_time_limit(5m)
+  who = each(Who.all)
+  play(() => {
+    office = Office(rae_role: :officer)
+    ann = office.donor("ann", 5)
+    client = match who {
+      :visitor => anonymous()
+      :employee => ann
+      :recipient => office.rae
+      :officer => office.olga
+      :admin => signed_in("admin")
+    }
+
+    var addresses: List<Text> = ["/", "/reset", "/nowhere", "/appeals/{office.id}"], done = 0
+    tab = client.open_tab("/")
+    while done < addresses.size {
+      address = copy addresses[done]
+      tab.visit(address)
+      links = tab.texts(css("a")).map(text => css("a", text: text))
+      expect not links.is_empty()
+      for link in links {
+        name = tab.name_of(link)
+        tab.click(link)
+        expect tab.texts(css("h1")) == [Text(heading_for(name, who is not :visitor))]
+        if not addresses.has(tab.address()) { addresses.push(tab.address()) }
+        tab.visit(address)
+      }
+
+      done += 1
     }
   })
 }
