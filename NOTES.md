@@ -22,6 +22,7 @@
 16. A donor who awaits a refund can see that on a card.
 17. An invitation never changes the name or role of an account that's already there.
 18. Every covered absence can be sent to payroll, even if its recipient no longer has an account.
+19. Every link in the app opens the screen that it names.
 
 | Who | May see | May do |
 |-|-|-|

@@ -85,6 +85,7 @@ The proofs are about the server, and take Stet's store and sign-in on trust. The
 - That a valid run is accepted, and that one is refused if it's empty, its cutoff is in the future, or it differs from the preview. A SHA-256 hash of the deductions and refunds stands for the preview. That the preview shows what's then saved, with the right names and addresses, and the figures in the list of runs. That a donor whose Net is 0 still gets a line.
 - That data which version 689eba9 saved still opens, and that a run pays a recipient in it whose invitation was canceled, with an empty Email.
 - The order of each list and sheet, and that a recipient's has no appeal twice.
+- That every link opens the screen that it names. A test finds the links, and clicks each of them in each role.
 - Races. Three changes are sent together with many timings, and the result has to match some order of them in a plain model.
 - The emails, lost replies, crashes and restarts, and everything that the page shows, including the files for payroll, and that each person is shown beside their own figures.
 

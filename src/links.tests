@@ -12,18 +12,19 @@ test "case 6: Your days opens the first screen, on a phone too" {
   play(() => {
     office = Office()
     ann = office.donor("ann", 5)
-    for (client, address) in [
-      (ann, Text("/account")),
-      (copy office.olga, Text("/appeals")),
-      (copy office.olga, Text("/appeals/{office.id}")),
-      (copy office.olga, Text("/deductions")),
-      (copy office.olga, Text("/people")),
+    for (client, address, current) in [
+      (ann, Text("/account"), ""),
+      (copy office.olga, Text("/appeals"), "Appeals"),
+      (copy office.olga, Text("/appeals/{office.id}"), "Appeals"),
+      (copy office.olga, Text("/deductions"), "Deductions"),
+      (copy office.olga, Text("/people"), "People"),
     ] {
       tab = client.open_tab(address)
+      expect tab.texts(css("header nav [aria-current=page]")).join(" ") == current
       tab.resize(width, 800)
       tab.click("Your days")
       expect tab.address() == "/" and tab.texts(css("h1")) == ["Your days"]
-      expect tab.texts(css("nav [aria-current]")) == ["Your days"]
+      expect tab.texts(css("header nav [aria-current=page]")) == ["Your days"]
       tab.close()
     }
   })
@@ -38,7 +39,7 @@ fn heading_for(link: Str, is_signed_in: Bool) -> Str {
       "Welcome"
     }
     "Get a new link" => "Forgot your password?"
-    "rae" => "Appeal for rae"
+    "rae rae" => "Appeal for rae"  // Her avatar is named too.
     else => link
   }
 }

@@ -45,11 +45,11 @@ pub view Shell(children: view()) in Layout {
     <header>
       <a class="brand" href="/"><Icon name={icons.calendar_heart}/>"Donated Days Off"</a>
       <nav>
-        <NavLink section=""><Icon name={icons.hand_heart}/>"Your days"</NavLink>
+        <NavLink href="/"><Icon name={icons.hand_heart}/>"Your days"</NavLink>
         if @is_officer {
-          <NavLink section="appeals"><Icon name={icons.clipboard_list}/>"Appeals"</NavLink>
-          <NavLink section="deductions"><Icon name={icons.calendar_minus}/>"Deductions"</NavLink>
-          <NavLink section="people"><Icon name={icons.users}/>"People"</NavLink>
+          <NavLink href="/appeals"><Icon name={icons.clipboard_list}/>"Appeals"</NavLink>
+          <NavLink href="/deductions"><Icon name={icons.calendar_minus}/>"Deductions"</NavLink>
+          <NavLink href="/people"><Icon name={icons.users}/>"People"</NavLink>
         }
       </nav>
       <div class="row">
@@ -65,10 +65,10 @@ pub view Shell(children: view()) in Layout {
   <toasts.ToastList/>
 }
 
-view NavLink(section: Str, children: view()) {
-  live is_current = (router.segments().first() else "") == section
+view NavLink(href: Href, children: view()) {
+  live is_current = "{href}" == "/{router.segments().first() else ""}"
 
-  <a href="/{section}" aria-current={if @is_current { "page" }}>
+  <a href={href} aria-current={if @is_current { "page" }}>
     children()
   </a>
 }
