@@ -1,8 +1,10 @@
-import test_tabs { css }
+import calls { Seen }
+import test_tabs { css, in_row }
 import server/scenarios
 import ./main { play }
-import ./office { Office }
-import ./people { invited }
+import ./office { Office, days_of, rows }
+import ./people { id_of, invited }
+import ./giving
 
 with scenarios
 
@@ -62,5 +64,42 @@ test "an officer asks one colleague and then the rest, and changes a limit" with
     office.olga.send(Server.people.set_disabled(bo_id, true))
     tab.reload()
     expect tab.texts(css("#donors .badge")) == ["Account disabled"]
+  })
+}
+
+// ## Donors who share a name
+
+fn rename(office: Office, mailbox: Text, name: Text) {
+  _ = office.olga.send(Server.people.rename(id_of(office.olga, mailbox), Edit.of(mailbox, name)))
+}
+
+test "case 7: an officer tells two donors called Ann Lee apart by their addresses" with test_tabs {
+  set_time_limit(2m)
+  play(() => {
+    office = Office()
+    (ann, alee) = (office.donor("ann", 5), office.donor("alee", 5))
+    for mailbox in ["ann", "alee"] { rename(office, mailbox, "Ann Lee") }
+    (tab, raes) = (office.olga.open_tab("/appeals/{office.id}"), office.rae.open_tab("/"))
+    expect rows(tab, "#donors") == [
+      "Ann Lee Gives next | ann@example.com | 10 | 5 | 0 | 5",
+      "Ann Lee | alee@example.com | 10 | 5 | 0 | 5",
+    ]
+
+    tab.click(in_row("alee@example.com", "Change the limit for Ann Lee"))
+    expect tab.count(css("dialog", showing: "alee@example.com")) == 1
+    tab.type("Days that they may give", "2")
+    tab.click("Save")
+    expect days_of(alee).offered == 2 and days_of(ann).offered == 5
+
+    office.close()
+    tab.reload()
+    expect rows(tab, "#donors") == [
+      "Ann Lee | ann@example.com | 10 | 5 | 0 | 5",
+      "Ann Lee | alee@example.com | 2 | 2 | 0 | 2",
+    ]
+
+    raes.visit("/appeals/{office.id}")
+    expect raes.is_visible("That's only for personnel officers.")
+    expect not ["ann@", "alee@"].any(address => raes.received_text().contains(address))
   })
 }
