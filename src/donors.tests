@@ -1,10 +1,12 @@
 import calls { Seen }
 import test_tabs { css, in_row }
-import server/scenarios
+import server/scenarios { TestClient }
+import ./account { signed_in }
 import ./main { play }
-import ./office { Office, days_of, rows }
-import ./people { id_of, invited }
+import ./office { Office, days_of, open_for, rows }
+import ./people { id_of, invited, not_yet_joined }
 import ./giving
+import ./mistyped { correct }
 
 with scenarios
 
@@ -101,5 +103,64 @@ test "case 7: an officer tells two donors called Ann Lee apart by their addresse
     raes.visit("/appeals/{office.id}")
     expect raes.is_visible("That's only for personnel officers.")
     expect not ["ann@", "alee@"].any(address => raes.received_text().contains(address))
+  })
+}
+
+// Whoever is `replaced` had their invitation canceled, and their address is now someone else's.
+table Account | email: Str {
+  active      | "active@example.com"
+  disabled    | "disabled@example.com"
+  waiting     | "waiting@example.com"
+  corrected   | "right@example.com"
+  canceled    | ""
+  replaced    | ""
+}
+
+// Asks a colleague called Lee for each kind of account, and gives them limits of 1, 2, 3 and so on.
+fn ask_namesakes(office: Office, admin: TestClient) {
+  for account in Account.all {
+    id = if account is :active | :disabled {
+      invited(account.name).1
+    } else {
+      not_yet_joined(account.name)
+    }
+
+    rename(office, account.name, "Lee")
+    admin.send(Server.donors.ask(office.id, [id], Int(account) + 1))
+    match account {
+      :active | :waiting => {}
+      :disabled => admin.send(Server.people.set_disabled(id, true))
+      :corrected => {
+        _ = open_for(admin, id)
+        _ = correct(admin, id, "corrected", "right")
+      }
+      :canceled | :replaced => admin.send(Server.people.withdraw(id))
+    }
+  }
+
+  _ = not_yet_joined("replaced")
+}
+
+test "whatever has become of a donor's account, their row and their dialog have just their address"
+    with test_tabs {
+  set_time_limit(2m)
+  is_closed = each(false, true)
+  play(() => {
+    office = Office()
+    ask_namesakes(office, signed_in("admin"))
+    if is_closed { office.close() }
+    tab = office.olga.open_tab("/appeals/{office.id}")
+    for order in [Account.all.map(it => it), Account.all.reversed()] {
+      tab.click("Limit")
+      expect tab.texts(css("#donors tbody tr > :nth-child(2)")) == order.map(it => Text(it.email))
+      if is_closed { continue }
+      for at, account in order {
+        tab.click(css("#donors tbody tr:nth-child({at + 1}) button"))
+        expect tab.value("Days that they may give") == "{Int(account) + 1}"
+        words = tab.texts(css("dialog")).join(" ").words().list().map(word => Text(word))
+        expect words.filter(word => word.has('@')).join(" ") == account.email
+        tab.click("Cancel")
+      }
+    }
   })
 }
