@@ -46,6 +46,7 @@
 - "Fewest so far" counts only this appeal, so someone who offers late gives each day until they've caught up. Of donors who are tied, the one with the most days still on offer gives, and then the one who was added to the appeal first.
 - Removing absences can leave the donors uneven.
 - A disabled donor's offer stands, and is drawn from, until an officer lowers their limit. The officer sees a mark beside them.
+- An appeal's Donors table, open or closed, shows each donor's current address under their name, and so does the dialog that changes their limit. Someone whose invitation was canceled shows none. Only officers and admins are sent addresses.
 - The recipient's total changes at once.
 - The monthly table is for reference, and has no download. It counts a day in the month of the absence. It leaves out an officer's own appeals, and says so.
 - A colleague gets an email when they're asked, and another at closing if they had an offer. A closed appeal stays on their screen only if they had one, or while they await a refund from it.

@@ -87,7 +87,7 @@ The proofs are about the server, and take Stet's store and sign-in on trust. The
 - The order of each list and sheet, and that a recipient's has no appeal twice.
 - That every link opens the screen that it names. A test finds the links, and clicks each of them in each role.
 - Races. Three changes are sent together with many timings, and the result has to match some order of them in a plain model.
-- The emails, lost replies, crashes and restarts, and everything that the page shows, including the files for payroll, and that each person is shown beside their own figures.
+- The emails, lost replies, crashes and restarts, and everything that the page shows, including the files for payroll, and that each person is shown beside their own address and figures.
 
 ## What it can't stop
 - A recipient can watch their total change, so in a very small office they may guess who gave.

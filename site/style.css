@@ -9,6 +9,7 @@
 }
 
 .person { display: inline-flex; align-items: center; gap: .6rem; color: inherit; text-decoration: none }
+.address { display: block; font-weight: normal; white-space: normal; overflow-wrap: anywhere }
 .message { max-width: 44rem; padding-inline-start: 1rem; border-inline-start: 3px solid var(--border); font: italic 1.1rem / 1.5 var(--font-heading); white-space: pre-line; overflow-wrap: anywhere }
 .problem { display: grid; gap: 1rem; padding: 20vh 1.5rem; text-align: center }
 .short-form { max-width: 28rem }

@@ -150,8 +150,11 @@ test "an officer picks days, and each figure follows the draw, a removal and clo
       "Wed, Feb 17, 2027 | cy",
       "Tue, Feb 16, 2027 | ann",
     ]
-    expect rows(tab, "#donors")
-      == ["ann | 10 | 7 | 2 | 5", "bo | 10 | 1 | 1 | 0", "cy Gives next | 10 | 3 | 1 | 2"]
+    expect rows(tab, "#donors") == [
+      "ann ann@example.com | 10 | 7 | 2 | 5",
+      "bo bo@example.com | 10 | 1 | 1 | 0",
+      "cy Gives next cy@example.com | 10 | 3 | 1 | 2",
+    ]
 
     tab.click("Remove Feb 19, 2027")
     tab.click("Remove absence")
@@ -163,8 +166,11 @@ test "an officer picks days, and each figure follows the draw, a removal and clo
     expect tab.screen().contains("get back the 8 days still unused")
     tab.click("Close and release")
     expect tab.texts(css(".stats dd")) == ["12", "11", "3", "8"]
-    expect rows(tab, "#donors")
-      == ["ann | 10 | 7 | 2 | 5", "bo | 10 | 1 | 0 | 1", "cy | 10 | 3 | 1 | 2"]
+    expect rows(tab, "#donors") == [
+      "ann ann@example.com | 10 | 7 | 2 | 5",
+      "bo bo@example.com | 10 | 1 | 0 | 1",
+      "cy cy@example.com | 10 | 3 | 1 | 2",
+    ]
     own = ann.open_tab("/")
     expect own.texts(css(".key dt, .key dd")) == ["Used", "2", "Released to you", "5"]
     expect own.count(css(".day-marks .used")) == 2 and own.count(css(".day-marks .released")) == 5

@@ -5,7 +5,6 @@ import ./account { signed_in }
 import ./main { play }
 import ./office { Office, days_of, open_for, rows }
 import ./people { id_of, invited, not_yet_joined }
-import ./giving
 import ./mistyped { correct }
 
 with scenarios
@@ -83,8 +82,8 @@ test "case 7: an officer tells two donors called Ann Lee apart by their addresse
     for mailbox in ["ann", "alee"] { rename(office, mailbox, "Ann Lee") }
     (tab, raes) = (office.olga.open_tab("/appeals/{office.id}"), office.rae.open_tab("/"))
     expect rows(tab, "#donors") == [
-      "Ann Lee Gives next | ann@example.com | 10 | 5 | 0 | 5",
-      "Ann Lee | alee@example.com | 10 | 5 | 0 | 5",
+      "Ann Lee Gives next ann@example.com | 10 | 5 | 0 | 5",
+      "Ann Lee alee@example.com | 10 | 5 | 0 | 5",
     ]
 
     tab.click(in_row("alee@example.com", "Change the limit for Ann Lee"))
@@ -95,10 +94,8 @@ test "case 7: an officer tells two donors called Ann Lee apart by their addresse
 
     office.close()
     tab.reload()
-    expect rows(tab, "#donors") == [
-      "Ann Lee | ann@example.com | 10 | 5 | 0 | 5",
-      "Ann Lee | alee@example.com | 2 | 2 | 0 | 2",
-    ]
+    expect rows(tab, "#donors")
+      == ["Ann Lee ann@example.com | 10 | 5 | 0 | 5", "Ann Lee alee@example.com | 2 | 2 | 0 | 2"]
 
     raes.visit("/appeals/{office.id}")
     expect raes.is_visible("That's only for personnel officers.")
@@ -141,6 +138,8 @@ fn ask_namesakes(office: Office, admin: TestClient) {
   _ = not_yet_joined("replaced")
 }
 
+fn addresses_in(text: Text) -> Text { text.words().list().filter(word => word.has('@')).join(" ") }
+
 test "whatever has become of a donor's account, their row and their dialog have just their address"
     with test_tabs {
   set_time_limit(2m)
@@ -152,13 +151,12 @@ test "whatever has become of a donor's account, their row and their dialog have 
     tab = office.olga.open_tab("/appeals/{office.id}")
     for order in [Account.all.map(it => it), Account.all.reversed()] {
       tab.click("Limit")
-      expect tab.texts(css("#donors tbody tr > :nth-child(2)")) == order.map(it => Text(it.email))
+      expect tab.texts(css("#donors tbody tr")).map(addresses_in) == order.map(it => Text(it.email))
       if is_closed { continue }
       for at, account in order {
         tab.click(css("#donors tbody tr:nth-child({at + 1}) button"))
         expect tab.value("Days that they may give") == "{Int(account) + 1}"
-        words = tab.texts(css("dialog")).join(" ").words().list().map(word => Text(word))
-        expect words.filter(word => word.has('@')).join(" ") == account.email
+        expect tab.texts(css("dialog")).map(addresses_in) == [Text(account.email)]
         tab.click("Cancel")
       }
     }

@@ -54,7 +54,7 @@ pub view AskDialog(summary: Summary, donors: List<Donor>, on.close) {
   </dialog.Dialog>
 }
 
-pub view LimitDialog(id: Str, donor: Donor, on.close) {
+pub view LimitDialog(id: Str, donor: Donor, email: Str, on.close) {
   var draft = Draft.of(donor.days.allowed)
 
   <dialog.Dialog aria-label="Change a limit" on.close={on.close()}>
@@ -66,7 +66,10 @@ pub view LimitDialog(id: Str, donor: Donor, on.close) {
         on.close()
       }
     >
-      <h2>"Limit for {donor.name}"</h2>
+      <hgroup>
+        <h2>"Limit for {donor.name}"</h2>
+        if not email.is_empty() { <p class="address">{email}</p> }
+      </hgroup>
       <Field label="Days that they may give" type="number" value={edit @draft} required/>
       <p class="muted">
         "They've offered {in_days(donor.days.offered)}, with {donor.days.used} used. A limit below their offer hands the difference back to them."

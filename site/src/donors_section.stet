@@ -1,16 +1,34 @@
 // The officer's table of an appeal's donors.
+import avatar { Avatar }
+import fields
 import icons { Icon }
 import extra/data_table { column }
 import ../../src/appeals { Summary }
 import ../../src/donors { Donor }
-import ../../src/people
+import ../../src/people { Person }
 import ./day_marks { DayMarks }
 import ./donor_forms { AskDialog, LimitDialog }
-import ./parts { Named }
+
+// It has the email address, since two donors may share a name.
+data Line { donor: Donor, email: Text, has_left: Bool }
+
+Line is fields.Fields
+
+// A donor whose invitation was canceled isn't among the people, and has no address.
+fn lines_for(donors: [Donor], everyone: [Person]) -> List<Line> {
+  people_by_id = Map.of(everyone, person => (person.id, person))
+  donors.map(donor => {
+    person = people_by_id.get(donor.id)
+    Line { donor, email: person?.email else "", has_left: person?.is_disabled else true }
+  })
+}
 
 pub view DonorsSection(summary: Summary, donors: List<Donor>) {
   live is_open = summary.status is :open
-  live table = data_table.table(donors, it => it.id, columns(@is_open), default_sort: "name")
+  live everyone = Server.people.list()
+  live lines = @everyone.map(all => lines_for(donors, all))
+  live table =
+    data_table.table(@lines, it => it.donor.id, columns(@is_open), default_sort: "donor.name")
   var is_asking = false
   var editing_id: Text? = none
 
@@ -26,10 +44,12 @@ pub view DonorsSection(summary: Summary, donors: List<Donor>) {
         </button>
       }
     </header>
+    if @everyone.failure is some(failure) { <p class="alert">{failure.message}</p> }
     <data_table.Table table={@table} label="Donors" empty="Nobody has been asked to give.">
-      view cell(donor, field) {
+      view cell(line, field) {
+        donor = line.donor
         match field {
-          "name" => <DonorName donor={donor} is_open={@is_open}/>
+          "donor.name" => <DonorName line={line} is_open={@is_open}/>
           "marks" => <DayMarks days={donor.days}/>
           "actions" => <button
             class="ghost icon small"
@@ -38,7 +58,7 @@ pub view DonorsSection(summary: Summary, donors: List<Donor>) {
           >
             <Icon name={icons.pencil}/>
           </button>
-          else => "{@table.cell_text(donor, field)}"
+          else => "{@table.cell_text(line, field)}"
         }
       }
     </data_table.Table>
@@ -49,36 +69,44 @@ pub view DonorsSection(summary: Summary, donors: List<Donor>) {
   if @is_asking {
     <AskDialog summary={summary} donors={donors} on.close={@is_asking = false}/>
   }
-  if donors.first_where(it => @editing_id == it.id) is some(donor) {
-    <LimitDialog id={summary.id} donor={donor} on.close={@editing_id = none}/>
+  if @lines?.first_where(it => @editing_id == it.donor.id) is some(line) {
+    <LimitDialog
+      id={summary.id}
+      donor={line.donor}
+      email={line.email}
+      on.close={@editing_id = none}
+    />
   }
 }
 
 fn columns(is_open: Bool) -> List<data_table.Column> {
   var all: List<data_table.Column> = [
-    column("name", "Colleague"),
+    column("donor.name", "Colleague"),
     column("marks", "Days", cell_class: "wide-only", has_data: false),
-    column("days.allowed", "Limit"),
-    column("days.offered", "Offered"),
-    column("days.used", "Used"),
+    column("donor.days.allowed", "Limit"),
+    column("donor.days.offered", "Offered"),
+    column("donor.days.used", "Used"),
   ]
   if is_open {
-    all.extend([column("days.remaining", "Remaining"), data_table.actions_column("Change")])
+    all.extend([column("donor.days.remaining", "Remaining"), data_table.actions_column("Change")])
   } else {
-    all.push(column("days.released", "Released"))
+    all.push(column("donor.days.released", "Released"))
   }
 
   all
 }
 
-view DonorName(donor: Donor, is_open: Bool) {
-  live everyone = Server.people.list()
-  live has_left =
-    @everyone is some(all) and not all.any(it => it.id == donor.id and not it.is_disabled)
-
-  <span class="person">
-    <Named name={donor.name}/>
-    if donor.is_next { <span class="badge primary">"Gives next"</span> }
-    if @has_left and is_open { <span class="badge warning">"Account disabled"</span> }
-  </span>
+// A column for the address would push the figures off the screen.
+view DonorName(line: Line, is_open: Bool) {
+  <div class="person">
+    <Avatar name={line.donor.name}/>
+    <div>
+      <span class="person">
+        <span class="name">{line.donor.name}</span>
+        if line.donor.is_next { <span class="badge primary">"Gives next"</span> }
+        if line.has_left and is_open { <span class="badge warning">"Account disabled"</span> }
+      </span>
+      if not line.email.is_empty() { <small class="address muted">{line.email}</small> }
+    </div>
+  </div>
 }
