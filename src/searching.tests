@@ -1,8 +1,8 @@
 import test_tabs { BrowserTab, css }
 import server/scenarios
 import ./main { play }
-import ./office { Office }
-import ./people { invited, not_yet_joined }
+import ./office { Office, open_for }
+import ./people { id_of, invited, not_yet_joined }
 
 with scenarios, test_tabs
 
@@ -27,5 +27,30 @@ test "case 8: People is searched by role and account as they're shown, and not b
     expect names_found(tab, "Disabled") == ["bo"] and names_found(tab, "Invited") == ["dee"]
     expect names_found(tab, "Active") == ["Admin", "ann", "olga", "rae"]
     expect names_found(tab, "6").is_empty()
+  })
+}
+
+const not_searched: [Str] = ["On offer", "Not yet sent", "Change"]
+
+// These are the screens that have a search box. Each has a row in every state that it can show.
+test "a search for what any cell shows finds its row" {
+  set_time_limit(2m)
+  screen = each("/people", "/appeals", "/deductions")
+  play(() => {
+    office = mixed_office()
+    office.enter([1])
+    _ = open_for(office.olga, id_of(office.olga, "dee"))
+    Office { ..office, id: open_for(office.olga, id_of(office.olga, "ann")) }.close()
+
+    tab = office.olga.open_tab(screen)
+    table: Text = if screen == "/deductions" { "#monthly" } else { "main" }
+    (headings, all_rows) = (tab.texts(css("{table} thead th")), tab.texts(css("{table} tbody tr")))
+    cells = tab.texts(css("{table} tbody tr > :not(:has(.name)), {table} tbody .name"))
+    expect not all_rows.is_empty() and cells.size == all_rows.size * headings.size
+    for at, cell in cells {
+      if not_searched.has(headings[at % headings.size]) { continue }
+      tab.type(css("[type=search]"), cell)
+      expect tab.texts(css("{table} tbody tr")).has(all_rows[at / headings.size])
+    }
   })
 }
