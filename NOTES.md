@@ -48,6 +48,7 @@
 - A disabled donor's offer stands, and is drawn from, until an officer lowers their limit. The officer sees a mark beside them.
 - An appeal's Donors table, open or closed, shows each donor's current address under their name, and so does the dialog that changes their limit. Someone whose invitation was canceled shows none. Only officers and admins are sent addresses.
 - The recipient's total changes at once.
+- The search under People looks in Name, Email, Role and Account, as each is shown. The one under Appeals finds a status as it's shown too, such as "Needs days".
 - The monthly table is for reference, and has no download. It counts a day in the month of the absence. It leaves out an officer's own appeals, and says so.
 - A colleague gets an email when they're asked, and another at closing if they had an offer. A closed appeal stays on their screen only if they had one, or while they await a refund from it.
 - Lowering a limit below an offer cuts the offer to match. A limit can't go below the days that were used, and a limit of 0 hides the appeal from that colleague, except while they await a refund from it.

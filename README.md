@@ -86,6 +86,7 @@ The proofs are about the server, and take Stet's store and sign-in on trust. The
 - That data which version 689eba9 saved still opens, and that a run pays a recipient in it whose invitation was canceled, with an empty Email.
 - The order of each list and sheet, and that a recipient's has no appeal twice.
 - That every link opens the screen that it names. A test finds the links, and clicks each of them in each role.
+- That a search finds each row by the words in its cells.
 - Races. Three changes are sent together with many timings, and the result has to match some order of them in a plain model.
 - The emails, lost replies, crashes and restarts, and everything that the page shows, including the files for payroll, and that each person is shown beside their own address and figures.
 

@@ -27,6 +27,10 @@ test "case 8: People is searched by role and account as they're shown, and not b
     expect names_found(tab, "Disabled") == ["bo"] and names_found(tab, "Invited") == ["dee"]
     expect names_found(tab, "Active") == ["Admin", "ann", "olga", "rae"]
     expect names_found(tab, "6").is_empty()
+
+    // Roles still sort by rank, and not by their titles.
+    tab.click("Role")
+    expect names_found(tab, "")[4..] == ["olga", "Admin"]
   })
 }
 

@@ -1,25 +1,40 @@
 // An officer's list of appeals.
+import fields
 import icons { Icon }
 import locale
 import extra/data_table { DataTable, column }
-import ../../src/appeals { Status }
+import ../../src/appeals { Status, Summary }
 import ./appeal_forms { OpenDialog }
 import ./layout { Shell }
 import ./parts { Named }
 
+// The search only reads a row's fields, so this has the words on its badge.
+data Line { summary: Summary, badge: Text }
+
+Line is fields.Fields
+
 view AppealsScreen() at "/appeals" in Shell {
   live summaries = await Server.appeals.list()
+  live lines = @summaries.map(summary => Line {
+    summary,
+    badge: status_in_words(summary.status, summary.totals.available),
+  })
+
   live columns = [
-    column("recipient", "For"),
-    column("status", "Status", cell_class: "card-top"),
-    column("opened_at", "Opened"),
-    column("details.days_needed", "Needed"),
-    column("totals.offered", "Offered"),
-    column("totals.used", "Used"),
-    column("totals.available", "Available"),
+    column("summary.recipient", "For"),
+    column("summary.status", "Status", cell_class: "card-top", also_shows: ["badge"]),
+    column("summary.opened_at", "Opened"),
+    column("summary.details.days_needed", "Needed"),
+    column("summary.totals.offered", "Offered"),
+    column("summary.totals.used", "Used"),
+    column("summary.totals.available", "Available"),
   ]
-  live table =
-    data_table.table(@summaries, it => it.id, @columns, default_sort: "status,-opened_at")
+  live table = data_table.table(
+    @lines,
+    it => it.summary.id,
+    @columns,
+    default_sort: "summary.status,-summary.opened_at",
+  )
   var is_opening = false
 
   <title>"Appeals"</title>
@@ -36,24 +51,34 @@ view AppealsScreen() at "/appeals" in Shell {
     label="Appeals"
     empty="There are no appeals yet. Open one when someone needs extra leave."
   >
-    view cell(summary, field) {
+    view cell(line, field) {
+      summary = line.summary
       match field {
-        "recipient" => <a class="row-link" href="/appeals/{summary.id}">
+        "summary.recipient" => <a class="row-link" href="/appeals/{summary.id}">
           <Named name={summary.recipient}/>
         </a>
-        "status" => <StatusBadge status={summary.status} available={summary.totals.available}/>
-        "opened_at" => "{locale.moment_date(summary.opened_at)}"
-        else => "{@table.cell_text(summary, field)}"
+        "summary.status" => <StatusBadge
+          status={summary.status}
+          available={summary.totals.available}
+        />
+        "summary.opened_at" => "{locale.moment_date(summary.opened_at)}"
+        else => "{@table.cell_text(line, field)}"
       }
     }
   </DataTable>
   if @is_opening { <OpenDialog on.close={@is_opening = false}/> }
 }
 
+fn status_in_words(status: Status, available: Int) -> Str {
+  if status is :closed { "Closed" } else if available == 0 { "Needs days" } else { "Open" }
+}
+
 pub view StatusBadge(status: Status, available: Int) {
+  live words = status_in_words(status, available)
+
   match status {
-    :open if available == 0 => <span class="badge warning">"Needs days"</span>
-    :open => <span class="badge success">"Open"</span>
-    :closed => <span class="badge">"Closed"</span>
+    :open if available == 0 => <span class="badge warning">{@words}</span>
+    :open => <span class="badge success">{@words}</span>
+    :closed => <span class="badge">{@words}</span>
   }
 }

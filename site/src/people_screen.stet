@@ -13,9 +13,14 @@ import ./parts { Named }
 import ./people_forms { AddressDialog, InviteDialog, RenameDialog, title_of }
 import ./promised_days { WithheldNote, days_for }
 
-data Line { person: Person, on_offer: Int?, not_yet_sent: Int? }
+// The search only reads a row's fields, so `title` and `account` are the words that are shown.
+data Line { person: Person, title: Text, account: Text, on_offer: Int?, not_yet_sent: Int? }
 
 Line is fields.Fields
+
+fn account_of(person: Person) -> Str {
+  if person.is_disabled { "Disabled" } else if person.is_invited { "Invited" } else { "Active" }
+}
 
 view PeopleScreen() at "/people" in Shell {
   live everyone = await Server.people.list()
@@ -23,6 +28,8 @@ view PeopleScreen() at "/people" in Shell {
   live totals = await Server.promised.totals()
   live lines = @everyone.map(person => Line {
     person,
+    title: title_of(person.role),
+    account: account_of(person),
     on_offer: days_for(@totals.on_offer, person.id),
     not_yet_sent: days_for(@totals.not_yet_sent, person.id),
   })
@@ -47,10 +54,10 @@ view PeopleScreen() at "/people" in Shell {
       match field {
         "person.name" => <Named name={person.name}/>
         "person.email" => "{person.email}"
-        "person.role" => "{title_of(person.role)}"
-        "account" if person.is_disabled => <span class="badge">"Disabled"</span>
-        "account" if person.is_invited => <span class="badge warning">"Invited"</span>
-        "account" => <span class="badge success">"Active"</span>
+        "person.role" => "{line.title}"
+        "account" if person.is_disabled => <span class="badge">{line.account}</span>
+        "account" if person.is_invited => <span class="badge warning">{line.account}</span>
+        "account" => <span class="badge success">{line.account}</span>
         "on_offer" | "not_yet_sent" => "{@table.cell_text(line, field)}"
         else => <PersonMenu
           person={person}
@@ -76,8 +83,8 @@ fn columns(totals: Promised) -> List<data_table.Column> {
   var all: List<data_table.Column> = [
     column("person.name", "Name"),
     column("person.email", "Email"),
-    column("person.role", "Role"),
-    column("account", "Account", has_data: false),
+    column("person.role", "Role", also_shows: ["title"]),
+    column("account", "Account", sortable: false),
   ]
   if totals.on_offer is not none { all.push(column("on_offer", "On offer", searchable: false)) }
   if totals.not_yet_sent is not none {
