@@ -1,7 +1,7 @@
 # Notes
 
 ## Open questions
-- Is it right that an officer or admin who has had an appeal goes without some of the promised days? The ticket gives both figures to every officer, but a total that counted their own appeal would show them who gave (rule 7), and one that left it out wouldn't match the donor's cards (rule 15). So they aren't shown On offer while their appeal is open, or Not yet sent ever again. They could be given totals that leave out their own appeals, as in the monthly table, if rule 15 allowed that.
+There are none.
 
 ## Rules that must always hold
 1. Nobody has more days used than they offered, or offers more than they're allowed.
@@ -59,7 +59,7 @@
 - Both are columns under People, for everyone in the list, even if they're disabled or only invited. Someone with no such days shows 0. They sort as numbers and keep up to date, and the search doesn't look in them.
 - The dialog that changes a donor's limit shows the same two figures, with that appeal included.
 - They only inform. No limit or offer is refused because of them.
-- A figure that an officer may not see is left out for everyone, in the list and in the dialog, and they're told why.
+- An officer or admin isn't shown On offer while they have an open appeal, or Not yet sent once they've had one. They get no partial totals, which would understate what someone has promised. The figure is left out for everyone, in the list and in the dialog, and they're told why.
 
 ## Payroll runs
 - A run covers every appeal, open or closed. It deducts each unsent absence up to and including its cutoff, however old. It refunds each sent absence that has been removed, to the donor who was charged, even one who has withdrawn everything or is disabled. A run with neither is refused.

@@ -1,4 +1,5 @@
 # Reviews
+The four bugs below have since been fixed, and an appeal now shows its donors' addresses. The owner has left the other things to decide as they are, apart from the role that a second invitation reset.
 
 ## 2027-01-08, of commit 5a20bf5
 One bug was found, in invitations. None was found in the days, the runs or the promised figures.
