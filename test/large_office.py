@@ -16,6 +16,14 @@ def call(export, **arguments):
         raise SystemExit(f"{export}: {refusal.code} {refusal.read().decode()}")
 
 
+def refusal(export, **arguments):
+    try:
+        call(export, **arguments)
+    except SystemExit as refused:
+        return str(refused)
+    raise SystemExit(f"{export} wasn't refused")
+
+
 def make_run(cutoff):
     preview = call("payroll/preview", cutoff=cutoff)
     call("payroll/confirm", cutoff=cutoff, fingerprint=preview["fingerprint"], payroll_had_it=False)
@@ -58,6 +66,8 @@ with tempfile.TemporaryDirectory() as data:
         call("absences/enter", id=appeal, dates=year)
         longest = f"{'s' * 64}@{'a' * 61}.{'b' * 61}.{'c' * 61}.com"  # 254 bytes
         call("people/correct_address", id=recipient, change={"was": "c0@example.com", "now": longest})
+        call("people/invite", name="Colleague 0", email=longest.upper(), role="employee")
+        assert "Colleague 0, an employee" in refusal("people/invite", name="é" * 100, email=longest, role="employee")
         call("people/set_disabled", id=ids["Colleague 1"], is_disabled=True)
 
         for number in range(2, 51):
