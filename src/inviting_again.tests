@@ -159,12 +159,14 @@ test "whatever came before, an invitation changes nobody, and goes to just whom 
   first_name: Name,
   first_role: Role,
   history: History,
+  has_run_out: Bool,
   is_in_capitals: Bool,
 ) {
   set_time_limit(5m)
   play(() => {
     (Office { olga, rae, .. }, admin) = (Office(rae_role: :admin), signed_in("admin"))
     sam = sam_after(admin, first_name, first_role, history)
+    if has_run_out { wait(24h * 8) }
     shown = Name.all.first_where(it => it.typed == sam.name)?.shown else panic("it's one of them")
     (mailbox, _) = (if is_in_capitals { sam.email.upper_ascii() } else { sam.email }).cut('@')
     (everyone, is_waiting) =

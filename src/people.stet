@@ -86,8 +86,7 @@ Invitation is backend.Change {
 
 // If an invitation is waiting at this address, a new link leads to that account and its appeals.
 fn Invitation.check_is_for_same_person(self, db: State, tx: Tx) {
-  // `by_name` would miss an address that an admin has corrected.
-  invitee = tx.members.any_by_name(@email) else return
+  invitee = tx.members.by_name(@email) else return
   if not invitee.invited or invitee.disabled { return }  // Inviting refuses these as taken.
 
   (name, role) = (account.name_of(db, invitee.id), roles.with_rank(invitee.role))
