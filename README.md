@@ -18,7 +18,7 @@ If payroll was sent monthly files before there were runs, make the first run to 
     stet accept                       # records the saved types, after they change
 
 ## What's proved
-The proofs are about the server, and take Stet's store and sign-in on trust. They say nothing of a call that panics, or of how long one takes. Two more limits apply throughout:
+The proofs are about the server, and take Stet's store and sign-in on trust. Unless a line says so, they say nothing of a call that panics, or of how long one takes. Two more limits apply throughout:
 - They know a person only by their account. That a sheet has the right name and address for each account is only tested, and nothing shows that an account belongs to the person who was meant.
 - They stop at what the server is sent and what it answers. It's only tested that the page shows those answers, and tells the server truly what it showed.
 
@@ -51,7 +51,7 @@ The proofs are about the server, and take Stet's store and sign-in on trust. The
 
 **Of the code that works out a run's sheets.** For the saved sheets, only the sums above are proved. That the preview and the saved run are just what this code works out, with its Deduct and Refund columns, is only tested.
 - It deducts just the absences up to the cutoff that weren't sent. It refunds just the sent ones that the same donor no longer covers in the same appeal.
-- Looking up a line's name and address can't stop a run, whether or not that person still has an account, so long as their name is saved.
+- Looking up a line's name and address never panics, whether or not that person still has an account, so long as their name is saved. That the rest of such a run goes through is only tested.
 - Each donor has at most one line, with their deductions, their refunds and the difference. Each recipient has at most one for a date. No line is empty, and Net and Days add up to the same total.
 
 **Of the code that draws days,** in src/pool.stet. That entering an absence keeps the donors even is proved above. It's only tested that entering one follows this code in when it's accepted and how a tie is settled.

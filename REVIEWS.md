@@ -1,5 +1,5 @@
 # Reviews
-The four bugs below have since been fixed, and an appeal now shows its donors' addresses. The owner has left the other things to decide as they are, apart from the role that a second invitation reset.
+The four bugs below have since been fixed. So have two of the things for the owner to decide: the role that a second invitation reset, and donors with one name. The owner has left the rest as they are.
 
 ## 2027-01-08, of commit 5a20bf5
 One bug was found, in invitations. None was found in the days, the runs or the promised figures.
