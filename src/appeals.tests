@@ -88,6 +88,28 @@ test "an officer opens an appeal, corrects it and closes it" with test_tabs {
   })
 }
 
+test "a message can have 600 characters, and no more" with test_tabs {
+  play(() => {
+    (olga, bo_id) = (Office().olga, invited("bo").1)
+    (too_long, refusal) = ("é".repeat(601), "Keep the message to 600 characters.")
+    details = `{"days_needed": 5, "message": "` + too_long + `"}`
+    opening = `{"recipient_id": "` + bo_id + `", "details": ` + details + "}"
+    expect olga.post("/_calls/appeals/open", opening).contains(refusal)
+
+    tab = olga.open_tab("/appeals")
+    tab.click("Open an appeal")
+    tab.type("Who needs leave?", "bo")
+    tab.click("bo (bo@example.com)")
+    tab.type("Days needed, roughly", "5")
+    tab.type("Message to colleagues", too_long)
+    tab.click("Open appeal")
+    expect tab.is_visible(refusal) and olga.send(Server.appeals.list()).size == 1
+    tab.type("Message to colleagues", "é".repeat(600))
+    tab.click("Open appeal")
+    expect tab.is_visible("Appeal for bo") and tab.texts(css(".message")) == ["é".repeat(600)]
+  })
+}
+
 test "wherever an officer writes the message, they're told who reads it, and to agree it"
     with test_tabs {
   play(() => {

@@ -1,7 +1,11 @@
-// A donor who is disabled can't withdraw, so their recipient mustn't be able to disable them.
-import calls { Seen }
-import test_tabs
-import server/scenarios { TestClient }
+// What becomes of a disabled donor's days. They can't withdraw them, so their recipient mustn't be
+// able to disable them.
+import calls { Edit, Seen }
+import test_tabs { css }
+import server/scenarios { TestClient, becomes_true, checkpoint, wait }
+import ./absences
+import ./account { sign_in_by_form }
+import ./donors
 import ./giving
 import ./main { play }
 import ./office { Office, open_for }
@@ -58,5 +62,47 @@ test "an old screen can't disable or enable either, until the appeal closes" wit
     }
 
     expect disabled_names(olga) == ["bo"]
+  })
+}
+
+test "a disabled donor's offer is drawn from until their limit is lowered, and they get no email" {
+  play(() => {
+    office = Office()
+    _ = (office.donor("ann", 3), office.donor("bo", 3))
+    bo_id = id_of(office.olga, "bo")
+    office.olga.send(Server.people.set_disabled(bo_id, true))
+    office.enter([1, 2])
+    _ = office.olga.send(Server.donors.set_limit(office.id, bo_id, Edit.of(10, 1)))
+    office.enter([3, 4])
+    expect office.enter([5]) fails e
+      and e.message == "No days are on offer, so nothing was entered."
+    expect office.olga.send(Server.absences.list(office.id)).map(it => "{it.date.day} {it.donor}")
+      == ["4 ann", "3 ann", "2 bo", "1 ann"]
+
+    wait(1m)
+    since = checkpoint()
+    office.close()
+    wait(5m)
+    expect since.outgoing_calls("MAIL ann@example.com").map(it => it.text.contains("has closed"))
+      == [true]
+    expect since.outgoing_calls("MAIL bo@example.com").is_empty()
+  })
+}
+
+test "a donor's card is hidden while they're disabled, and comes back with what they had typed"
+    with test_tabs {
+  play(() => {
+    office = Office()
+    (tab, ann_id) = (office.donor("ann", 6).open_tab("/"), id_of(office.olga, "ann"))
+    tab.type("Days to offer", "2")
+    office.olga.send(Server.people.set_disabled(ann_id, true))
+    expect becomes_true(1m, () => tab.is_visible("Your session has ended."))
+    expect tab.title() == "Sign in again" and not tab.is_visible(css("article.card"))
+
+    office.olga.send(Server.people.set_disabled(ann_id, false))
+    sign_in_by_form(tab, "ann", "a-password")
+    expect tab.is_visible(css("article.card"))
+      and tab.is_visible("You offered 6 days of the 10 allowed")
+    expect tab.value("Days to offer") == "2"
   })
 }

@@ -1,11 +1,13 @@
 import calls { Seen }
 import test_tabs { css, in_row }
-import server/scenarios { TestClient }
+import server/scenarios { TestClient, becomes_true, checkpoint, wait }
 import ./account { signed_in }
 import ./main { play }
 import ./office { Office, days_of, open_for, rows }
 import ./people { id_of, invited, not_yet_joined }
 import ./mistyped { correct }
+import ./absences
+import ./giving
 
 with scenarios
 
@@ -65,6 +67,52 @@ test "an officer asks one colleague and then the rest, and changes a limit" with
     office.olga.send(Server.people.set_disabled(bo_id, true))
     tab.reload()
     expect tab.texts(css("#donors .badge")) == ["Account disabled"]
+  })
+}
+
+test "a limit can be 365 days, and no more" with test_tabs {
+  play(() => {
+    office = Office()
+    (ann, ann_id) = (office.donor("ann", 0), id_of(office.olga, "ann"))
+    too_high =
+      `{"id": "` + office.id + `", "donor_id": "` + ann_id + `", "change": {"was": 10, "now": 366}}`
+    expect office.olga.post("/_calls/donors/set_limit", too_high).contains("from 0 to 365")
+
+    tab = office.olga.open_tab("/appeals/{office.id}")
+    tab.click("Change the limit for ann")
+    tab.type("Days that they may give", "366")
+    tab.click("Save")
+    expect tab.is_visible("Enter a whole number of days, from 0 to 365.")
+    expect days_of(ann).allowed == 10
+    tab.type("Days that they may give", "365")
+    tab.click("Save")
+    expect days_of(ann).allowed == 365
+  })
+}
+
+test "a donor whose limit was cut to 0 can be asked again, and keeps their place in a tie"
+    with test_tabs {
+  play(() => {
+    (office, since) = (Office(), checkpoint())
+    (ann, _) = (office.donor("ann", 3), office.donor("bo", 3))
+    (ann_id, anns) = (id_of(office.olga, "ann"), ann.open_tab("/"))
+    _ = office.olga.send(Server.donors.set_limit(office.id, ann_id, Edit.of(10, 0)))
+    expect becomes_true(15s, () => anns.count(css(".card")) == 0)
+
+    office.olga.send(Server.donors.ask(office.id, [ann_id], 4))
+    expect becomes_true(15s, () => anns.is_visible("You may give up to 4 days"))
+    expect days_of(ann).offered == 0
+    wait(1m)
+    letters =
+      since.outgoing_calls("MAIL ann@example.com").filter(it => it.text.contains("may offer"))
+    expect letters.size == 2 and letters[1].text.contains("up to 4 days")
+
+    ann.send(Server.giving.offer(office.id, Seen.of(0), 3))
+    office.enter([1])
+    tab = office.olga.open_tab("/appeals/{office.id}")
+    expect rows(tab, "#donors")
+      == ["ann ann@example.com | 4 | 3 | 1 | 2", "bo Gives next bo@example.com | 10 | 3 | 0 | 3"]
+    expect rows(tab, "#absences") == ["Mon, Feb 1, 2027 | ann"]
   })
 }
 

@@ -57,6 +57,26 @@ test "an admin invites someone as an officer, demotes them, and disables them"
   })
 }
 
+test "a name can have 100 characters, and can't be longer or blank" with scenarios, test_tabs {
+  play(() => {
+    (olga, refusal) = (invited("olga", :officer).0, "Enter a name of up to 100 characters.")
+    tab = olga.open_tab("/people")
+    tab.click("Invite someone")
+    tab.type("Their email", "di@example.com")
+    for name in ["é".repeat(101), "   "] {
+      inviting = `{"name": "` + name + `", "email": "di@example.com", "role": "employee"}`
+      expect olga.post("/_calls/people/invite", inviting).contains(refusal)
+      tab.type("Their name", name)
+      tab.click("Invite")
+      expect tab.is_visible(refusal)
+    }
+
+    tab.type("Their name", "é".repeat(100))
+    tab.click("Invite")
+    expect olga.send(Server.people.list()).map(it => it.name) == ["Admin", "olga", "é".repeat(100)]
+  })
+}
+
 test "an officer can't give a role, or change their equals or an admin" with scenarios {
   play(() => {
     ((ann, _), _) = (invited("ann", :officer), invited("bo", :officer))

@@ -37,6 +37,21 @@ test "the recipient sees the total and the dates as they change, and no names" w
   })
 }
 
+test "the recipient's days are drawn as marks only while there are 100 or fewer" with test_tabs {
+  play(() => {
+    (office, (ann, ann_id)) = (Office(), invited("ann"))
+    office.olga.send(Server.donors.ask(office.id, [ann_id], 365))
+    ann.send(Server.giving.offer(office.id, Seen.of(0), 101))
+    tab = office.rae.open_tab("/")
+    expect tab.texts(css(".available")) == ["101 days available to you"]
+    expect tab.count(css(".mark")) == 0
+
+    office.enter([1])
+    expect becomes_true(15s, () => tab.texts(css(".available")) == ["100 days available to you"])
+    expect tab.count(css(".mark")) == 100
+  })
+}
+
 test "a message that names a donor reaches the colleagues and the officer, and not the recipient"
     with test_tabs {
   rae_role = each(Role.employee, Role.admin)
