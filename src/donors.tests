@@ -6,7 +6,6 @@ import ./main { play }
 import ./office { Office, days_of, open_for, rows }
 import ./people { id_of, invited, not_yet_joined }
 import ./mistyped { correct }
-import ./absences
 import ./giving
 
 with scenarios
