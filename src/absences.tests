@@ -2,12 +2,13 @@ import calls { Edit }
 import tasks
 import test_tabs { css }
 import server/scenarios { becomes_true, kill, start, wait }
-import ./main { play }
-import ./office { Office, days_of, open_for, rows }
-import ./people { id_of }
-import ./pool { february }
-import ./giving
 import ./donors
+import ./giving
+import ./main { play }
+import ./helpers/accounts { id_of }
+import ./helpers/calendar { february }
+import ./helpers/office { Office, days_of, open_for }
+import ./helpers/screens { rows }
 
 with scenarios
 

@@ -2,17 +2,17 @@ import calls { Edit, Seen }
 import server/access_test { Customer }
 import server/scenarios { anonymous }
 import server/two_worlds
-import ./account { joined, signed_in }
-import ./main { play }
-import ./office { Office, open_for, try_dated_calls }
-import ./people { id_of, invited, not_yet_joined }
-import ./pool { february }
+import ./absences { Absence }
+import ./appeals
+import ./deductions
 import ./donors
 import ./giving
-import ./absences { Absence }
-import ./deductions
-import ./appeals
+import ./main { play }
 import ./payroll
+import ./people
+import ./helpers/accounts { id_of, invited, joined, not_yet_joined, signed_in }
+import ./helpers/calendar { february }
+import ./helpers/office { Office, open_for, try_dated_calls }
 
 // This fails if a user can see or change what's another's, or use what's only for staff. It finds
 // each export by itself. It knows a leak by a name in some text, and receiving.mine sends no text,

@@ -10,12 +10,14 @@ import ./donors
 import ./giving
 import ./main { play }
 import ./model { Absent, Change, Cutoff, Model, Person, PlainAppeal, PlainRun, Which, date_of }
-import ./office { open_for }
-import ./payroll { lines }
-import ./people { invited, not_yet_joined }
+import ./payroll
+import ./people
 import ./promised
 import ./receiving
 import ./standing { Standing }
+import ./helpers/accounts { invited, not_yet_joined }
+import ./helpers/office { open_for }
+import ./helpers/runs { lines }
 
 with scenarios
 

@@ -1,9 +1,10 @@
 import test_tabs { css }
 import server/scenarios { anonymous }
 import ./main { play }
-import ./office { Office, open_for }
-import ./people { invited }
+import ./people
 import ./roles { Role }
+import ./helpers/accounts { invited }
+import ./helpers/office { Office, open_for }
 
 with scenarios
 

@@ -1,5 +1,6 @@
 import ./appeal { Appeal, Details }
-import ./pool { february, pool_of }
+import ./helpers/calendar { february }
+import ./helpers/pools { pool_of }
 
 // In Rae's appeal, Ann covers the first of these days, Bo the second, and so on in turn.
 fn covering(days: [Int], sent: [(Int, Str)] = []) -> Case {

@@ -3,14 +3,16 @@ import test_tabs { BrowserTab, css }
 import time
 import server/scenarios { kill, start, wait }
 import ./absences
-import ./account { signed_in }
 import ./donors
 import ./giving
 import ./main { play }
-import ./office { Office, make_run, open_for, rows }
-import ./payroll { after_run_1, before_any_run, january }
-import ./people { id_of, invited }
-import ./pool { february }
+import ./payroll
+import ./people
+import ./helpers/accounts { id_of, invited, signed_in }
+import ./helpers/calendar { february, january }
+import ./helpers/office { Office, open_for }
+import ./helpers/runs { after_run_1, before_any_run, make_run }
+import ./helpers/screens { downloaded, rows }
 
 with scenarios
 
@@ -71,15 +73,6 @@ test "whoever reads it, the table has all of the month's days or says that it ha
 }
 
 // ## Payroll runs, through the page
-
-// Returns a file's lines, without the quotes that a spreadsheet ignores.
-pub fn downloaded(tab: BrowserTab, number: Int, sheet: Str) -> List<Text> {
-  tab.click("Download run {number}'s {sheet}")
-  file = tab.downloads().last() else panic("nothing was downloaded")
-  expect file.name == "payroll-run-{number}-{sheet}.csv"
-  expect file.body.starts_with("\u{feff}") and file.text().ends_with("\r\n")
-  file.text().replace("\u{feff}", "").replace("\"", "").lines().map(line => Text(line))
-}
 
 test "an officer previews runs, confirms them, and downloads their sheets" with test_tabs {
   set_time_limit(2m)

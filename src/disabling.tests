@@ -4,14 +4,14 @@ import calls { Edit, Seen }
 import test_tabs { css }
 import server/scenarios { TestClient, becomes_true, checkpoint, wait }
 import ./absences
-import ./account { sign_in_by_form }
 import ./donors
 import ./giving
 import ./main { play }
-import ./office { Office, open_for }
-import ./people { id_of, invited }
+import ./people
 import ./receiving
 import ./roles { Role }
+import ./helpers/accounts { id_of, invited, sign_in_by_form }
+import ./helpers/office { Office, open_for }
 
 with scenarios
 

@@ -1,12 +1,12 @@
 import calls { Seen }
 import test_tabs { css, in_row }
 import server/scenarios { TestClient, becomes_true, checkpoint, wait }
-import ./account { signed_in }
-import ./main { play }
-import ./office { Office, days_of, open_for, rows }
-import ./people { id_of, invited, not_yet_joined }
-import ./mistyped { correct }
 import ./giving
+import ./main { play }
+import ./people
+import ./helpers/accounts { correct, id_of, invited, not_yet_joined, signed_in }
+import ./helpers/office { Office, days_of, open_for }
+import ./helpers/screens { rows }
 
 with scenarios
 

@@ -1,12 +1,13 @@
 import calls { Edit }
 import test_tabs { css }
 import server/scenarios { becomes_true, wait }
-import ./main { play }
-import ./office { Office, days_of, make_run }
-import ./payroll { after_run_1, january }
-import ./people { id_of, invited }
-import ./donors
 import ./appeals
+import ./donors
+import ./main { play }
+import ./helpers/accounts { id_of, invited }
+import ./helpers/calendar { january }
+import ./helpers/office { Office, days_of }
+import ./helpers/runs { after_run_1, make_run }
 
 with scenarios
 

@@ -3,17 +3,19 @@ import calls { Edit }
 import tasks
 import test_tabs
 import server/scenarios { TestClient, anonymous, checkpoint, wait }
-import ./account { mailed_code, signed_in }
+import ./account
+import ./appeals { Details }
 import ./giving
 import ./main { play }
-import ./mistyped { accept, correct }
-import ./office { Office, make_run, open_for, rows }
 import ./payroll
-import ./people { Person, id_of, invited }
-import ./pool { february }
+import ./people { Person }
 import ./receiving
 import ./roles { Role }
-import ./appeals { Details }
+import ./helpers/accounts { accept, correct, id_of, invited, mailed_code, signed_in }
+import ./helpers/calendar { february }
+import ./helpers/office { Office, open_for }
+import ./helpers/runs { make_run }
+import ./helpers/screens { rows }
 
 with scenarios
 

@@ -1,6 +1,6 @@
 import server/scenarios { checkpoint, kill, last_as_reply, start, wait }
 import ./main { play }
-import ./office { Office }
+import ./helpers/office { Office }
 
 test "a colleague is told when they're asked, and a donor how their offer ended" with scenarios {
   play(() => {

@@ -1,8 +1,8 @@
 import test_tabs { BrowserTab, css }
 import server/scenarios { anonymous }
-import ./account { signed_in }
 import ./main { play }
-import ./office { Office }
+import ./helpers/accounts { signed_in }
+import ./helpers/office { Office }
 
 with scenarios, test_tabs
 

@@ -4,18 +4,21 @@ import calls { Edit, ExportCall, Seen }
 import tasks
 import test_tabs { BrowserTab }
 import server/scenarios { TestClient, anonymous, checkpoint, kill, set_peer, start, wait }
-import ./account { mailed_code, signed_in }
-import ./deductions
-import ./main { play }
-import ./office { Office, open_for, rows }
-import ./people { id_of, invited, not_yet_joined }
-import ./pool { february }
-import ./receiving
-import ./reset
-import ./roles { Role }
-import ./giving
-import ./donors
 import ./absences
+import ./account
+import ./deductions
+import ./donors
+import ./giving
+import ./main { play }
+import ./people
+import ./receiving
+import ./roles { Role }
+import ./helpers/accounts {
+  accept, correct, correction, id_of, invited, mailed_code, not_yet_joined, signed_in,
+}
+import ./helpers/calendar { february }
+import ./helpers/office { Office, open_for }
+import ./helpers/screens { rows }
 
 with scenarios
 
@@ -31,26 +34,10 @@ fn mistyped(role: Role = :employee) -> (Office, Text) {
   (office, mailed_code("sma", since))
 }
 
-// Returns whether the link worked.
-pub fn accept(code: Str) -> Bool {
-  anonymous().post_call(Server.reset.set_password(code, "a-password")).status() == 200
-}
-
 fn fill_in(tab: BrowserTab, from: Str, to: Str) {
   tab.click("Change {from}@example.com")
   tab.click("Correct address")
   tab.type("Their email", "{to}@example.com")
-}
-
-fn correction(id: Str, from: Str, to: Str) -> ExportCall<Text> {
-  Server.people.correct_address(id, Edit.of(Text(from), Text(to)))
-}
-
-// Returns the code in the new link.
-pub fn correct(admin: TestClient, id: Str, from: Str, to: Str) -> Text {
-  since = checkpoint()
-  _ = admin.send(correction(id, "{from}@example.com", "{to}@example.com"))
-  mailed_code(to, since)
 }
 
 fn deductions_of(officer: TestClient) -> List<Text> {

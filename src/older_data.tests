@@ -5,16 +5,17 @@ import calls { Edit }
 import test_tabs { css }
 import time { Date }
 import server/scenarios { anonymous, kill, start, write_file }
-import ./account { signed_in }
-import ./deductions { downloaded }
-import ./main { play }
-import ./office { Office, make_run, rows }
-import ./payroll
-import ./people
-import ./pool { february }
 import ./absences
 import ./appeals
 import ./giving
+import ./main { play }
+import ./payroll
+import ./people
+import ./helpers/accounts { signed_in }
+import ./helpers/calendar { february }
+import ./helpers/office { Office }
+import ./helpers/runs { make_run }
+import ./helpers/screens { downloaded, rows }
 
 with scenarios
 

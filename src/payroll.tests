@@ -3,45 +3,19 @@ import calls { Edit }
 import tasks
 import test_tabs { css }
 import server/scenarios { TestClient, becomes_true, kill, start, wait }
-import ./account { signed_in }
+import ./absences
+import ./donors
 import ./giving
 import ./main { play }
-import ./office { Office, make_run, open_for, rows }
-import ./people { id_of, invited, not_yet_joined }
-import ./pool { february }
-import ./roles { Role }
+import ./people
 import ./receiving
-import ./donors
+import ./helpers/accounts { id_of, invited, not_yet_joined, signed_in }
+import ./helpers/calendar { february, january }
+import ./helpers/office { Office, open_for }
+import ./helpers/runs { Story, after_run_1, before_any_run, lines, make_run }
+import ./helpers/screens { rows }
 
 with scenarios
-
-pub fn january(day: Int) -> Date { Date.of(2027, 1, day) else panic("that isn't in January") }
-
-pub data Story { office: Office, olga: TestClient, ann: TestClient, bo: TestClient }
-
-// Ann offered 6 days and Bo 3. Ann covers 28 January and 1 February, and Bo 29 January.
-pub fn before_any_run(rae_role: Role = :employee) -> Story {
-  office = Office(rae_role)
-  (ann, bo) = (office.donor("ann", 6), office.donor("bo", 3))
-  story = Story { olga: office.olga, office, ann, bo }
-  story.enter([january(28), january(29), february(1)])
-  story
-}
-
-// Where case 1 ends.
-pub fn after_run_1() -> Story {
-  story = before_any_run()
-  expect make_run(story.olga, january(31)) == 1
-  story
-}
-
-pub fn Story.enter(self, dates: List<Date>) { @olga.send(Server.absences.enter(@office.id, dates)) }
-
-pub fn Story.remove(self, date: Date) {
-  listed = @olga.send(Server.absences.list(@office.id))
-  absence = listed.first_where(it => it.date == date) else panic("it isn't covered")
-  @olga.send(Server.absences.remove(@office.id, Seen.of(absence)))
-}
 
 // Makes a run, and returns its sheets, which have to be those that were previewed.
 fn Story.run(self, number: Int, cutoff: Date) -> List<Text> {
@@ -49,11 +23,6 @@ fn Story.run(self, number: Int, cutoff: Date) -> List<Text> {
   expect make_run(@olga, cutoff) == number
   expect @olga.send(Server.payroll.download(number)) == shown
   lines(shown)
-}
-
-// Each run's number, and the days that it deducted and refunded.
-pub fn Story.history(self) -> List<(Int, Int, Int)> {
-  @olga.send(Server.payroll.list()).map(it => (it.number, it.deducted, it.refunded))
 }
 
 fn Story.sent_dates(self) -> List<Date> {
@@ -64,11 +33,6 @@ fn Story.sent_dates(self) -> List<Date> {
 fn cards(donor: TestClient) -> List<(Int, Int, Int)> {
   donor.send(Server.giving.mine())
     .map(it => (Int(it.appeal.days.used), it.appeal.sent, it.appeal.awaiting_refund))
-}
-
-pub fn lines(sheets: Sheets) -> List<Text> {
-  sheets.donors.map(it => "{it.contact.name} {it.deduct} {it.refund} {it.net}")
-    + sheets.recipients.map(it => "{it.contact.name} {it.date} {it.days}")
 }
 
 test "case 1: a run takes what's due, and an empty, earlier or future one is refused" {

@@ -1,34 +1,13 @@
 import test_tabs { css }
 import server/scenarios { TestClient, anonymous, checkpoint, wait }
-import ./account { mailed_code, signed_in }
-import ./main { play }
-import ./office { Office, open_for, rows }
-import ./people
-import ./receiving
-import ./reset
-import ./roles { Role }
 import ./appeals
 import ./donors
-
-// Returns someone whom the admin has invited, and their account's id.
-pub fn invited(name: Str, role: Role = :employee) -> (TestClient, Text) {
-  (admin, since) = (signed_in("admin"), checkpoint())
-  admin.send(Server.people.invite(name, "{name}@example.com", role))
-  anonymous().send(Server.reset.set_password(mailed_code(name, since), "a-password"))
-  (signed_in(name), id_of(admin, name))
-}
-
-// Returns the id of someone who has been invited, and hasn't accepted.
-pub fn not_yet_joined(name: Str) -> Text {
-  admin = signed_in("admin")
-  admin.send(Server.people.invite(name, "{name}@example.com", :employee))
-  id_of(admin, name)
-}
-
-pub fn id_of(staff: TestClient, name: Str) -> Text {
-  everyone = staff.send(Server.people.list())
-  copy (everyone.first_where(it => it.email == "{name}@example.com") else panic("not listed")).id
-}
+import ./main { play }
+import ./receiving
+import ./reset
+import ./helpers/accounts { id_of, invited, mailed_code, not_yet_joined, signed_in }
+import ./helpers/office { Office, open_for }
+import ./helpers/screens { rows }
 
 test "an admin invites someone as an officer, demotes them, and disables them"
     with scenarios, test_tabs {

@@ -1,15 +1,5 @@
-pub fn february(day: Int) -> Date { Date.of(2027, 2, day) else panic("that isn't in February") }
-
-// Each of these donors is allowed ten days, and offers some of them.
-pub fn pool_of(offers: [(Str, Int)]) -> Pool {
-  var pool = Pool()
-  for (donor, count) in offers {
-    pool.allow(donor, 10)
-    pool.offer(donor, count)
-  }
-
-  pool
-}
+import ./helpers/calendar { february }
+import ./helpers/pools { pool_of }
 
 fn givers(pool: Pool) -> Text {
   pool.covered.keys().sorted().map(date => Text(pool.covered.get(date) else "")).join(" ")

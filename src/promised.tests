@@ -2,15 +2,16 @@
 import calls { Edit, Seen }
 import test_tabs { BrowserTab, css }
 import server/scenarios { TestClient, becomes_true }
-import ./account { signed_in }
 import ./donors
 import ./giving
 import ./main { play }
-import ./office { Office, make_run, open_for, rows }
-import ./payroll { Story, after_run_1, before_any_run, january }
-import ./people { id_of, invited, not_yet_joined }
-import ./pool { february }
+import ./people
 import ./roles { Role }
+import ./helpers/accounts { id_of, invited, not_yet_joined, signed_in }
+import ./helpers/calendar { february, january }
+import ./helpers/office { Office, open_for }
+import ./helpers/runs { Story, after_run_1, before_any_run, make_run }
+import ./helpers/screens { rows }
 
 with scenarios
 

@@ -3,15 +3,16 @@ import test_tabs { css }
 import server/scenarios { becomes_true, checkpoint, wait }
 import server/two_worlds
 import ./absences { Absence }
-import ./account { signed_in }
 import ./appeals { Details }
 import ./donors
 import ./giving
 import ./main { play }
-import ./office { Office, make_run, open_for, try_dated_calls }
-import ./people { id_of, invited, not_yet_joined }
-import ./pool { february }
+import ./people
 import ./roles { Role }
+import ./helpers/accounts { id_of, invited, not_yet_joined, signed_in }
+import ./helpers/calendar { february }
+import ./helpers/office { Office, open_for, try_dated_calls }
+import ./helpers/runs { make_run }
 
 with scenarios
 

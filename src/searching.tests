@@ -1,8 +1,9 @@
 import test_tabs { BrowserTab, css }
 import server/scenarios
 import ./main { play }
-import ./office { Office, open_for }
-import ./people { id_of, invited, not_yet_joined }
+import ./people
+import ./helpers/accounts { id_of, invited, not_yet_joined }
+import ./helpers/office { Office, open_for }
 
 with scenarios, test_tabs
 

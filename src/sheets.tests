@@ -1,5 +1,6 @@
 import ./changes { Charge }
-import ./pool { february }
+import ./helpers/calendar { february }
+import ./helpers/runs { lines }
 
 fn charge(recipient_id: Str, day: Int, donor_id: Str, appeal_id: Str = "1") -> Charge {
   Charge { appeal_id, recipient_id, date: february(day), donor_id }
@@ -13,18 +14,12 @@ fn sheets_for(deductions: List<Charge>, refunds: List<Charge> = []) -> Sheets {
   })
 }
 
-// Both sheets, a line at a time, without the addresses.
-fn Sheets.lines(self) -> List<Text> {
-  @donors.map(it => "{it.contact.name} {it.deduct} {it.refund} {it.net}")
-    + @recipients.map(it => "{it.contact.name} {it.date} {it.days}")
-}
-
 test "a donor has one line across all appeals, even if it comes to nothing" {
   sheets = sheets_for(
     [charge("sam", 9, "ann", "2"), charge("rae", 2, "ann"), charge("rae", 3, "bo")],
     [charge("rae", 1, "ann"), charge("rae", 4, "bo")],
   )
-  expect sheets.lines() == [
+  expect lines(sheets) == [
     "ann 2 1 1", "bo 1 1 0",
     "rae 2027-02-01 -1", "rae 2027-02-02 1", "rae 2027-02-03 1", "rae 2027-02-04 -1",
     "sam 2027-02-09 1",
@@ -33,9 +28,9 @@ test "a donor has one line across all appeals, even if it comes to nothing" {
 
 test "a date that only changed donor or appeal has no line, but one that changed recipient has two" {
   refunds: List<Charge> = [charge("rae", 1, "ann")]
-  expect sheets_for([charge("rae", 1, "bo")], refunds).lines() == ["ann 0 1 -1", "bo 1 0 1"]
-  expect sheets_for([charge("rae", 1, "ann", "2")], refunds).lines() == ["ann 1 1 0"]
-  expect sheets_for([charge("sam", 1, "ann", "2")], refunds).lines()
+  expect lines(sheets_for([charge("rae", 1, "bo")], refunds)) == ["ann 0 1 -1", "bo 1 0 1"]
+  expect lines(sheets_for([charge("rae", 1, "ann", "2")], refunds)) == ["ann 1 1 0"]
+  expect lines(sheets_for([charge("sam", 1, "ann", "2")], refunds))
     == ["ann 1 1 0", "rae 2027-02-01 -1", "sam 2027-02-01 1"]
 }
 

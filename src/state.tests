@@ -1,8 +1,10 @@
 // These tests break each rule on purpose. The mutations never do, so nothing else would notice if
 // a rule were weakened or removed.
 import ./appeal { Details }
-import ./pool { Pool, february, pool_of }
+import ./pool { Pool }
 import ./sheets { Sheets }
+import ./helpers/calendar { february }
+import ./helpers/pools { pool_of }
 
 fn sample(pool: Pool = pool_of([("ann", 4), ("bo", 4)])) -> Appeal {
   Appeal { details: Details { days_needed: 9, message: "" }, opened_at: Moment.epoch(), pool }

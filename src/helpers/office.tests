@@ -1,18 +1,16 @@
-// What the scenes share.
+// The office that most scenes start in.
 import calls { Seen }
-import test_tabs { BrowserTab, css }
-import time { Date }
 import server/scenarios { TestClient }
-import ./appeals { Details, Totals }
-import ./people { invited }
-import ./pool { february }
-import ./roles { Role }
-import ./standing { Standing }
-import ./donors
-import ./giving
-import ./absences
-import ./deductions
-import ./payroll
+import ../absences
+import ../appeals { Details, Totals }
+import ../deductions
+import ../donors
+import ../giving
+import ../payroll
+import ../roles { Role }
+import ../standing { Standing }
+import ./accounts { invited }
+import ./calendar { february }
 
 // Olga is an officer, and has opened the appeal `id` for Rae.
 pub data Office { olga: TestClient, rae: TestClient, rae_id: Text, id: Text }
@@ -54,21 +52,6 @@ pub fn Office.remove(self, day: Int) {
   listed = @olga.send(Server.absences.list(@id))
   absence = listed.first_where(it => it.date == february(day)) else panic("it isn't covered")
   @olga.send(Server.absences.remove(@id, Seen.of(absence)))
-}
-
-// Previews a run and confirms it. Returns its number.
-pub fn make_run(officer: TestClient, cutoff: Date, payroll_had_it: Bool = false) -> Int {
-  shown = officer.send(Server.payroll.preview(cutoff))
-  officer.send(Server.payroll.confirm(cutoff, Seen.of(shown.fingerprint), payroll_had_it))
-}
-
-// Reads back the table inside an element, leaving out avatars' initials and empty cells.
-pub fn rows(tab: BrowserTab, inside: Str) -> List<Text> {
-  cells = tab.texts(css("{inside} tbody tr:not([aria-hidden]) > *"))
-  width = tab.count(css("{inside} thead th"))
-  lines = cells.chunks(width).map(row => row.filter(cell => not cell.is_blank()).join(" | "))
-  if tab.count(css("{inside} tbody .avatar")) == 0 { return lines }
-  lines.map(line => Text(line.cut(' ').1 else ""))
 }
 
 // The tests for leaks make every other call by themselves, but can't make up a date.
