@@ -10,7 +10,7 @@ import ./giving
 import ./main { play }
 import ./payroll
 import ./people
-import ./helpers/accounts { id_of, invited, joined, not_yet_joined, signed_in }
+import ./helpers/accounts { id_of, invite, joined, signed_in }
 import ./helpers/calendar { february }
 import ./helpers/office { Office, open_for, try_dated_calls }
 
@@ -30,7 +30,7 @@ test "each route keeps users apart" with scenarios {
 test "only staff can tell what a member's email address is" with scenarios {
   set_time_limit(5m)
   two_worlds.run(play, worlds => {
-    (admin, (bo, _)) = (signed_in("admin"), invited("bo"))
+    (admin, bo) = (signed_in("admin"), joined("bo"))
     _ = worlds.secretly_either(
       owner: admin,
       outsiders: [copy bo, anonymous()],
@@ -44,10 +44,10 @@ test "only staff can tell what a member's email address is" with scenarios {
 test "a donor, the recipient and an officer who has left are refused all of an officer's calls"
     with scenarios {
   play(() => {
-    (office, (leaver, leaver_id)) = (Office(rae_role: :officer), invited("lee", :officer))
+    (office, leaver) = (Office(rae_role: :officer), joined("lee", :officer))
     (id, ann, ann_id) = (office.id, office.donor("ann", 3), id_of(office.olga, "ann"))
     office.enter([1])
-    signed_in("admin").send(Server.people.set_disabled(leaver_id, true))
+    signed_in("admin").send(Server.people.set_disabled(id_of(office.olga, "lee"), true))
 
     absence = Seen.of(Absence { date: february(1), donor: "ann" })
     for (caller, status) in [(ann, 403), (copy office.rae, 403), (leaver, 401)] {
@@ -81,9 +81,9 @@ const only_for_admins = """
 fn set_up_users(name: Str) -> Customer {
   (user, signed_out, admin) = (joined(name), joined("old-{name}"), signed_in("admin"))
   expect signed_out.post("/_calls/sign_out", "").status() == 204
-  ((clerk, _), (leaver, leaver_id)) =
-    (invited("clerk-{name}", :officer), invited("left-{name}", :officer))
-  ((donor, donor_id), spare_id) = (invited("donor-{name}"), not_yet_joined("spare-{name}"))
+  (clerk, leaver) = (joined("clerk-{name}", :officer), joined("left-{name}", :officer))
+  (donor, spare_id) = (joined("donor-{name}"), invite("spare-{name}").id)
+  (donor_id, leaver_id) = (id_of(admin, donor.name), id_of(admin, leaver.name))
 
   // The first opening and asking are undone, so that they work again when the test copies them.
   spares = open_for(clerk, spare_id, message: "{name}'s colleague is unwell.")

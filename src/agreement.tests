@@ -15,7 +15,7 @@ import ./people
 import ./promised
 import ./receiving
 import ./standing { Standing }
-import ./helpers/accounts { invited, not_yet_joined }
+import ./helpers/accounts { id_of, invite, joined }
 import ./helpers/office { open_for }
 import ./helpers/runs { lines }
 
@@ -24,10 +24,10 @@ with scenarios
 data Step { which: Which, change: Change, from_old_screen: Bool = false }
 
 // Olga runs the appeals. Rae is an officer too, and she and Tom each give to the other.
-data Staff { olga: TestClient, people: List<(TestClient, Text)>, lee_id: Text }
+data Staff { olga: TestClient, clients: List<TestClient>, ids: List<Text>, lee_id: Text }
 
-fn Staff.client(self, person: Person) -> TestClient { @people[Int(person)].0 }
-fn Staff.id(self, person: Person) -> Text { @people[Int(person)].1 }
+fn Staff.client(self, person: Person) -> TestClient { @clients[Int(person)] }
+fn Staff.id(self, person: Person) -> Text { @ids[Int(person)] }
 
 // The oldest comes first, as in the model.
 fn Staff.appeal_ids(self) -> List<Text> {
@@ -53,12 +53,10 @@ fn campaign(which: Which, third_donor: Person, absent: Absent) -> List<Step> {
 
 // Rae has a closed appeal and an open one, and Tom has an open one. There has been one run.
 fn three_appeals() -> (Staff, Model) {
-  staff = Staff {
-    olga: invited("olga", :officer).0,
-    people: Person.all.map(it => invited(it.name, if it is :rae { :officer } else { :employee })),
-    lee_id: not_yet_joined("lee"),
-  }
-
+  olga = joined("olga", :officer)
+  clients = Person.all.map(it => joined(it.name, if it is :rae { :officer } else { :employee }))
+  ids = clients.map(it => id_of(olga, it.name))
+  staff = Staff { olga, clients, ids, lee_id: invite("lee").id }
   recipients = [Person.rae, Person.tom]
   for recipient in recipients { _ = open_for(staff.olga, staff.id(recipient)) }
   var model = Model { appeals: recipients.map(recipient => PlainAppeal { recipient }) }

@@ -3,15 +3,15 @@ import server/scenarios { anonymous }
 import ./main { play }
 import ./people
 import ./roles { Role }
-import ./helpers/accounts { invited }
+import ./helpers/accounts { id_of, joined }
 import ./helpers/office { Office, open_for }
 
 with scenarios
 
 test "only an officer opens an appeal, and only for someone else who works here" {
   play(() => {
-    ((olga, olga_id), (rae, rae_id), (_, leaver_id)) =
-      (invited("olga", :officer), invited("rae"), invited("lee"))
+    (olga, rae, _) = (joined("olga", :officer), joined("rae"), joined("lee"))
+    (olga_id, rae_id, leaver_id) = (id_of(olga, "olga"), id_of(olga, "rae"), id_of(olga, "lee"))
     olga.send(Server.people.set_disabled(leaver_id, true))
 
     expect open_for(anonymous(), rae_id) fails e and e.kind is :signed_out
@@ -62,8 +62,8 @@ test "an officer or an admin can't see into, edit or close their own appeal" {
 
 test "an officer opens an appeal, corrects it and closes it" with test_tabs {
   play(() => {
-    _ = invited("rae")
-    tab = invited("olga", :officer).0.open_tab("/appeals")
+    _ = joined("rae")
+    tab = joined("olga", :officer).open_tab("/appeals")
     expect tab.screen().contains("There are no appeals yet.")
     tab.click("Open an appeal")
     tab.type("Who needs leave?", "ra")
@@ -91,7 +91,8 @@ test "an officer opens an appeal, corrects it and closes it" with test_tabs {
 
 test "a message can have 600 characters, and no more" with test_tabs {
   play(() => {
-    (olga, bo_id) = (Office().olga, invited("bo").1)
+    olga = Office().olga
+    bo_id = id_of(olga, joined("bo").name)
     (too_long, refusal) = ("é".repeat(601), "Keep the message to 600 characters.")
     details = `{"days_needed": 5, "message": "` + too_long + `"}`
     opening = `{"recipient_id": "` + bo_id + `", "details": ` + details + "}"
@@ -126,7 +127,7 @@ test "wherever an officer writes the message, they're told who reads it, and to 
 
 test "an employee has no link to the appeals, and is told why at their address" with test_tabs {
   play(() => {
-    tab = invited("ann").0.open_tab("/")
+    tab = joined("ann").open_tab("/")
     expect not tab.is_visible("Appeals")
     tab.visit("/appeals")
     expect tab.is_visible("That's only for personnel officers.")

@@ -8,7 +8,7 @@ import ./giving
 import ./main { play }
 import ./payroll
 import ./people
-import ./helpers/accounts { id_of, invited, signed_in }
+import ./helpers/accounts { id_of, joined, signed_in }
 import ./helpers/calendar { february, january }
 import ./helpers/office { Office, open_for }
 import ./helpers/runs { after_run_1, before_any_run, make_run }
@@ -24,7 +24,7 @@ fn two_appeals() -> Office {
   office.enter([1, 2, 3])
   office.close()
 
-  toms = open_for(office.olga, invited("tom").1)
+  toms = open_for(office.olga, id_of(office.olga, joined("tom").name))
   office.olga.send(Server.donors.ask(toms, [id_of(office.olga, "ann")], 5))
   ann.send(Server.giving.offer(toms, Seen.of(0), 5))
   office.olga.send(Server.absences.enter(toms, [february(28), time.date(Clock.now())]))

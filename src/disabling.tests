@@ -10,7 +10,7 @@ import ./main { play }
 import ./people
 import ./receiving
 import ./roles { Role }
-import ./helpers/accounts { id_of, invited, sign_in_by_form }
+import ./helpers/accounts { id_of, joined, sign_in_by_form }
 import ./helpers/office { Office, open_for }
 
 with scenarios
@@ -26,7 +26,7 @@ test "a recipient can't lock a donor's days in, and is refused alike whoever the
   rae_role = each(Role.officer, Role.admin)
   play(() => {
     office = Office(rae_role)
-    (ann, _, _) = (office.donor("ann", 5), office.donor("bo", 0), invited("cy"))
+    (ann, _, _) = (office.donor("ann", 5), office.donor("bo", 0), joined("cy"))
     ids = ["ann", "bo", "cy", "olga", "rae"].map(name => id_of(office.olga, name))
     for id in ids + ["nobody"] {
       expect office.rae.send(Server.people.set_disabled(id, true)) fails e
@@ -41,8 +41,9 @@ test "a recipient can't lock a donor's days in, and is refused alike whoever the
 
 test "an old screen can't disable or enable either, until the appeal closes" with test_tabs {
   play(() => {
-    ((olga, _), (rae, rae_id)) = (invited("olga", :officer), invited("rae", :officer))
-    (_, (_, cy_id)) = (invited("bo"), invited("cy"))
+    (olga, rae) = (joined("olga", :officer), joined("rae", :officer))
+    _ = (joined("bo"), joined("cy"))
+    (rae_id, cy_id) = (id_of(olga, "rae"), id_of(olga, "cy"))
     tab = rae.open_tab("/people")
     tab.click("Change bo@example.com")
     office = Office { olga, rae, rae_id, id: open_for(olga, rae_id) }

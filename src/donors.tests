@@ -4,7 +4,7 @@ import server/scenarios { TestClient, becomes_true, checkpoint, wait }
 import ./giving
 import ./main { play }
 import ./people
-import ./helpers/accounts { correct, id_of, invited, not_yet_joined, signed_in }
+import ./helpers/accounts { accept, correct_address, id_of, invite, joined, signed_in }
 import ./helpers/office { Office, days_of, open_for }
 import ./helpers/screens { rows }
 
@@ -12,7 +12,8 @@ with scenarios
 
 test "nobody is asked if one of them is the recipient, unknown or already asked" {
   play(() => {
-    (Office { olga, id, rae_id, .. }, ann_id, bo_id) = (Office(), invited("ann").1, invited("bo").1)
+    Office { olga, id, rae_id, .. } = Office()
+    (ann_id, bo_id) = (id_of(olga, joined("ann").name), id_of(olga, joined("bo").name))
     olga.send(Server.donors.ask(id, [ann_id], 5))
     for (other, reason) in [
       (rae_id, "their own appeal"),
@@ -31,7 +32,8 @@ test "nobody is asked if one of them is the recipient, unknown or already asked"
 
 test "an old screen doesn't overwrite a limit" {
   play(() => {
-    (Office { olga, id, .. }, ann_id) = (Office(), invited("ann").1)
+    Office { olga, id, .. } = Office()
+    ann_id = id_of(olga, joined("ann").name)
     olga.send(Server.donors.ask(id, [ann_id], 5))
     _ = olga.send(Server.donors.set_limit(id, ann_id, Edit.of(5, 2)))
     expect olga.send(Server.donors.set_limit(id, ann_id, Edit.of(5, 9))) fails e
@@ -42,7 +44,7 @@ test "an old screen doesn't overwrite a limit" {
 test "an officer asks one colleague and then the rest, and changes a limit" with test_tabs {
   play(() => {
     office = Office()
-    (_, bo_id) = (invited("ann"), invited("bo").1)
+    _ = (joined("ann"), joined("bo"))
     tab = office.olga.open_tab("/appeals/{office.id}")
     tab.click("Ask colleagues")
     tab.type("Days that each may give", "5")
@@ -63,7 +65,7 @@ test "an officer asks one colleague and then the rest, and changes a limit" with
     expect tab.texts(css("#donors .name")) == ["Admin", "ann", "bo", "olga"]
     expect tab.texts(css("#donors tbody tr > :nth-child(3)")) == ["2", "5", "7", "2"]
 
-    office.olga.send(Server.people.set_disabled(bo_id, true))
+    office.olga.send(Server.people.set_disabled(id_of(office.olga, "bo"), true))
     tab.reload()
     expect tab.texts(css("#donors .badge")) == ["Account disabled"]
   })
@@ -163,12 +165,9 @@ table Account | email: Str {
 // Asks a colleague called Lee for each kind of account, and gives them limits of 1, 2, 3 and so on.
 fn ask_namesakes(office: Office, admin: TestClient) {
   for account in Account.all {
-    id = if account is :active | :disabled {
-      invited(account.name).1
-    } else {
-      not_yet_joined(account.name)
-    }
-
+    invitee = invite(account.name)
+    if account is :active | :disabled { expect accept(invitee.code()) }
+    id = invitee.id
     rename(office, account.name, "Lee")
     admin.send(Server.donors.ask(office.id, [id], Int(account) + 1))
     match account {
@@ -176,13 +175,13 @@ fn ask_namesakes(office: Office, admin: TestClient) {
       :disabled => admin.send(Server.people.set_disabled(id, true))
       :corrected => {
         _ = open_for(admin, id)
-        _ = correct(admin, id, "corrected", "right")
+        _ = correct_address(admin, id, "corrected", "right")
       }
       :canceled | :replaced => admin.send(Server.people.withdraw(id))
     }
   }
 
-  _ = not_yet_joined("replaced")
+  _ = invite("replaced")
 }
 
 fn addresses_in(text: Text) -> Text { text.words().list().filter(word => word.has('@')).join(" ") }

@@ -4,7 +4,7 @@ import server/scenarios { becomes_true, wait }
 import ./appeals
 import ./donors
 import ./main { play }
-import ./helpers/accounts { id_of, invited }
+import ./helpers/accounts { id_of, joined }
 import ./helpers/calendar { january }
 import ./helpers/office { Office, days_of }
 import ./helpers/runs { after_run_1, make_run }
@@ -14,7 +14,7 @@ with scenarios
 test "only a colleague who was asked can see an appeal, or offer days to it" {
   play(() => {
     office = Office()
-    for outsider in [invited("ann").0, copy office.rae, copy office.olga] {
+    for outsider in [joined("ann"), copy office.rae, copy office.olga] {
       expect outsider.send(Server.giving.mine()).is_empty()
       expect outsider.send(Server.giving.offer(office.id, Seen.of(0), 1)) fails e
         and e.kind is :not_found

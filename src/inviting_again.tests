@@ -11,20 +11,13 @@ import ./payroll
 import ./people { Person }
 import ./receiving
 import ./roles { Role }
-import ./helpers/accounts { accept, correct, id_of, invited, mailed_code, signed_in }
+import ./helpers/accounts { accept, correct_address, id_of, invite, joined, signed_in }
 import ./helpers/calendar { february }
 import ./helpers/office { Office, open_for }
 import ./helpers/runs { make_run }
 import ./helpers/screens { rows }
 
 with scenarios
-
-// Invites someone at MAILBOX@example.com, and returns the code in their link.
-fn invite(staff: TestClient, name: Text, mailbox: Str, role: Role = :employee) -> Text {
-  since = checkpoint()
-  staff.send(Server.people.invite(name, "{mailbox}@example.com", role))
-  mailed_code(mailbox, since)
-}
 
 // Returns the words of a refusal, which has to change nobody and send no mail.
 fn refusal(staff: TestClient, name: Text, mailbox: Str, role: Role = :employee) -> Text {
@@ -40,9 +33,8 @@ fn refusal(staff: TestClient, name: Text, mailbox: Str, role: Role = :employee) 
 // Sam Smith was invited at Sam Jones's address, and Ann covers two of his days. Jones has just been
 // refused. This also returns Ann.
 fn smiths_appeal() -> (Office, TestClient) {
-  olga = invited("olga", :officer).0
-  _ = invite(olga, "Sam Smith", "sam")
-  smith_id = id_of(olga, "sam")
+  olga = joined("olga", :officer)
+  smith_id = invite("Sam Smith", at: "sam", by: olga).id
   office = Office { olga, rae: anonymous(), rae_id: smith_id, id: open_for(olga, smith_id) }
   ann = office.donor("ann", 5)
   office.enter([1, 2])
@@ -73,8 +65,8 @@ test "case 1: a second person can't be invited at a recipient's address, and tak
 test "case 2: once the address is corrected, its owner joins with no appeal" {
   play(() => {
     Office { olga, rae_id, .. } = smiths_appeal().0
-    _ = correct(signed_in("admin"), rae_id, "sam", "smith")
-    expect accept(invite(olga, "Sam Jones", "sam"))
+    _ = correct_address(signed_in("admin"), rae_id, "sam", "smith")
+    expect accept(invite("Sam Jones", at: "sam", by: olga).code())
     jones = signed_in("sam")
     expect jones.send(Server.account.my_name()) == "Sam Jones"
     expect jones.send(Server.receiving.mine()).is_empty()
@@ -88,7 +80,7 @@ test "case 2: once the address is corrected, its owner joins with no appeal" {
 test "case 3: a waiting officer keeps their name, their role and their first link" with test_tabs {
   play(() => {
     admin = signed_in("admin")
-    first_code = invite(admin, "Pat", "pat", :officer)
+    first_code = invite("Pat", :officer, at: "pat", by: admin).code()
     expect refusal(admin, "Patricia", "pat", :officer).contains("Pat, a personnel officer")
 
     tab = admin.open_tab("/people")
@@ -106,12 +98,12 @@ test "case 3: a waiting officer keeps their name, their role and their first lin
 
 test "case 4: someone who was renamed gets a new link only under their new name" {
   play(() => {
-    olga = invited("olga", :officer).0
-    first_code = invite(olga, "Dee", "dee")
+    olga = joined("olga", :officer)
+    first_code = invite("Dee", at: "dee", by: olga).code()
     _ = olga.send(Server.people.rename(id_of(olga, "dee"), Edit.of("Dee", "Dee Park")))
     expect refusal(olga, "Dee", "dee").contains("Dee Park, an employee")
 
-    new_code = invite(olga, "Dee Park", "dee")
+    new_code = invite("Dee Park", at: "dee", by: olga).code()
     expect not accept(first_code) and accept(new_code)
     expect olga.send(Server.people.list()).map(it => it.name) == ["Admin", "olga", "Dee Park"]
   })
@@ -131,8 +123,9 @@ type History = List<Event> where it.size <= 4
 
 // Invites Sam, and returns how he's listed once these things have happened.
 fn sam_after(admin: TestClient, name: Name, role: Role, history: History) -> Person {
-  var code = invite(admin, name.typed, "sam", role)
-  id = id_of(admin, "sam")
+  invitee = invite(name.typed, role, at: "sam", by: admin)
+  id = invitee.id
+  var code = invitee.code()
   for event in history {
     sam = listed(admin, id)
     match event {
@@ -143,7 +136,7 @@ fn sam_after(admin: TestClient, name: Name, role: Role, history: History) -> Per
         _ = admin.post_call(Server.appeals.open(id, Details { days_needed: 5, message: "" }))
         if event is :correct and sam.is_invited and not sam.is_disabled {
           (from, _) = sam.email.cut('@')
-          code = correct(admin, id, from, "{from}y")
+          code = correct_address(admin, id, from, "{from}y")
         }
       }
       :accept => _ = accept(code)
@@ -180,7 +173,7 @@ test "whatever came before, an invitation changes nobody, and goes to just whom 
         for name in Name.all {
           is_allowed = is_waiting and (may_appoint or role is :employee)
           if is_allowed and role == sam.role and (name.typed == shown or name.typed == sam.name) {
-            _ = invite(staff, name.typed, mailbox, role)
+            _ = invite(name.typed, role, at: mailbox, by: staff).code()
           } else {
             words = refusal(staff, name.typed, mailbox, role)
             if is_allowed {
@@ -198,7 +191,7 @@ test "whatever came before, an invitation changes nobody, and goes to just whom 
 test "of two people who are invited at one address at once, the second is refused" {
   lag = each(0ms, 1ms, 3ms)
   play(() => {
-    (inviters, names) = ([signed_in("admin"), invited("olga", :officer).0], [Name.smith, :jones])
+    (inviters, names) = ([signed_in("admin"), joined("olga", :officer)], [Name.smith, :jones])
     replies = simulate(only: [], () => tasks.map_index(2, i => {
       wait(lag * i)
       inviters[i].post_call(Server.people.invite(names[i].typed, "sam@example.com", :employee))

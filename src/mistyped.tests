@@ -13,9 +13,7 @@ import ./main { play }
 import ./people
 import ./receiving
 import ./roles { Role }
-import ./helpers/accounts {
-  accept, correct, correction, id_of, invited, mailed_code, not_yet_joined, signed_in,
-}
+import ./helpers/accounts { accept, correct_address, id_of, invite, joined, mailed_code, signed_in }
 import ./helpers/calendar { february }
 import ./helpers/office { Office, open_for }
 import ./helpers/screens { rows }
@@ -25,19 +23,21 @@ with scenarios
 // Sam was invited as sma@example.com, and hasn't accepted. Bo has offered him 2 days, and yesterday
 // is covered. This also returns the code in his link.
 fn mistyped(role: Role = :employee) -> (Office, Text) {
-  (admin, (olga, _), since) = (signed_in("admin"), invited("olga", :officer), checkpoint())
-  admin.send(Server.people.invite("Sam", "sma@example.com", role))
-  sam_id = id_of(admin, "sma")
-  office = Office { olga, rae: anonymous(), rae_id: sam_id, id: open_for(olga, sam_id) }
+  (olga, sam) = (joined("olga", :officer), invite("Sam", role, at: "sma"))
+  office = Office { olga, rae: anonymous(), rae_id: sam.id, id: open_for(olga, sam.id) }
   _ = office.donor("bo", 2)
   office.enter([28])
-  (office, mailed_code("sma", since))
+  (office, sam.code())
 }
 
 fn fill_in(tab: BrowserTab, from: Str, to: Str) {
   tab.click("Change {from}@example.com")
   tab.click("Correct address")
   tab.type("Their email", "{to}@example.com")
+}
+
+fn correction(id: Str, from: Str, to: Str) -> ExportCall<Text> {
+  Server.people.correct_address(id, Edit.of(Text(from), Text(to)))
 }
 
 fn deductions_of(officer: TestClient) -> List<Text> {
@@ -90,14 +90,10 @@ test "whatever came before, a corrected recipient has one account, and each abse
     for step in steps {
       match step {
         :correct(to) => {
-          old_codes.push(correct(admin, office.rae_id, address.name, to.name))
+          old_codes.push(correct_address(admin, office.rae_id, address.name, to.name))
           address = to
         }
-        :invite_again => {
-          since = checkpoint()
-          admin.send(Server.people.invite("Sam", "{address.name}@example.com", role))
-          old_codes.push(mailed_code(address.name, since))
-        }
+        :invite_again => old_codes.push(invite("Sam", role, at: address.name, by: admin).code())
         :cancel => {
           expect admin.send(Server.people.withdraw(office.rae_id)) fails _
         }
@@ -115,7 +111,7 @@ test "whatever came before, a corrected recipient has one account, and each abse
     }
 
     if is_closed { office.close() }
-    code = correct(admin, office.rae_id, address.name, "samuel")
+    code = correct_address(admin, office.rae_id, address.name, "samuel")
     expect not old_codes.any(accept) and accept(code)
 
     sams = admin.send(Server.people.list()).filter(it => it.name == "Sam")
@@ -147,16 +143,15 @@ table Obstacle      | reason: Str {
 test "a correction that's refused says why, changes nothing and sends no mail" {
   obstacle = each(Obstacle.all)
   play(() => {
-    ((office, code), admin, di_id) = (mistyped(), signed_in("admin"), not_yet_joined("di"))
+    ((office, code), admin, di_id) = (mistyped(), signed_in("admin"), invite("di").id)
     var caller = copy admin, id = copy office.rae_id
     var from: Text = "sma@example.com", to: Text = "sam@example.com"
     match obstacle {
       :by_officer => caller = office.olga
       :by_recipient | :by_past_recipient => {
-        (al, al_id) = invited("al", :admin)
-        als = Office { ..office, id: open_for(office.olga, al_id) }
+        caller = joined("al", :admin)
+        als = Office { ..office, id: open_for(office.olga, id_of(admin, "al")) }
         if obstacle is :by_past_recipient { als.close() }
-        caller = al
       }
       :taken => to = "bo@example.com"
       :taken_by_invitee => to = "DI@example.com"
@@ -204,9 +199,10 @@ test "an officer is told of the way out when canceling is refused, but can't tak
 test "the old address is free for someone else, who gets none of the recipient's appeals" {
   play(() => {
     office = mistyped().0
-    _ = correct(signed_in("admin"), office.rae_id, "sma", "sam")
-    (other, other_id) = invited("sma")
-    expect other_id != office.rae_id and other.send(Server.receiving.mine()).is_empty()
+    _ = correct_address(signed_in("admin"), office.rae_id, "sma", "sam")
+    other = joined("sma")
+    expect id_of(office.olga, "sma") != office.rae_id
+      and other.send(Server.receiving.mine()).is_empty()
   })
 }
 
@@ -219,7 +215,7 @@ test "if the old link is used as two admins correct the address, just one of the
 ) {
   set_time_limit(5m)
   play(() => {
-    ((office, code), admin, (al, _)) = (mistyped(), signed_in("admin"), invited("al", :admin))
+    ((office, code), admin, al) = (mistyped(), signed_in("admin"), joined("al", :admin))
     won = simulate(only: [], () => tasks.map(Address.all, address => {
       wait(1ms * lags[Int(address)])
       correcting = correction(office.rae_id, "sma@example.com", "{address.name}@example.com")
@@ -243,11 +239,11 @@ test "a first invitation that's still on its way doesn't work once the address i
   play(() => {
     (admin, since) = (signed_in("admin"), checkpoint())
     set_peer("smtp", :slow(2s))
-    sam_id = not_yet_joined("sma")
-    _ = open_for(admin, sam_id)
+    sam = invite("sma")
+    _ = open_for(admin, sam.id)
     wait(1s * lag)
-    _ = admin.send(correction(sam_id, "sma@example.com", "sam@example.com"))
+    _ = admin.send(correction(sam.id, "sma@example.com", "sam@example.com"))
     wait(5m)
-    expect not accept(mailed_code("sma", since)) and accept(mailed_code("sam", since))
+    expect not accept(sam.code()) and accept(mailed_code("sam", since))
   })
 }

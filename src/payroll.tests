@@ -9,7 +9,7 @@ import ./giving
 import ./main { play }
 import ./people
 import ./receiving
-import ./helpers/accounts { id_of, invited, not_yet_joined, signed_in }
+import ./helpers/accounts { id_of, invite, joined, signed_in }
 import ./helpers/calendar { february, january }
 import ./helpers/office { Office, open_for }
 import ./helpers/runs { Story, after_run_1, before_any_run, lines, make_run }
@@ -93,7 +93,11 @@ test "case 4: a run covers closed appeals too, and gives a donor one line" {
     story = after_run_1()
     story.office.close()
     story.remove(january(28))
-    sams = Office { ..story.office, id: open_for(story.olga, invited("sam").1) }
+    sams = Office {
+      ..story.office,
+      id: open_for(story.olga, id_of(story.olga, joined("sam").name)),
+    }
+
     story.olga.send(Server.donors.ask(sams.id, [id_of(story.olga, "ann")], 2))
     story.ann.send(Server.giving.offer(sams.id, Seen.of(0), 2))
     sams.enter([28])
@@ -107,7 +111,7 @@ test "case 5: an old preview is refused, and two officers at once make one run" 
   set_time_limit(2m)
   lag = each(0ms, 1ms, 3ms)
   play(() => {
-    (story, oli) = (after_run_1(), invited("oli", :officer).0)
+    (story, oli) = (after_run_1(), joined("oli", :officer))
     previewing = Server.payroll.preview(february(28))
     earlier = story.olga.send(previewing)
     expect lines(earlier.sheets) == ["ann 1 0 1", "rae 2027-02-01 1"]
@@ -231,7 +235,7 @@ test "a cutoff can be a date that has begun anywhere, and a run finds an absence
 test "a correction after the preview doesn't stop a run, and one after the run doesn't change it" {
   play(() => {
     story = before_any_run()
-    sam_id = not_yet_joined("sam")
+    sam_id = invite("sam").id
     sams = Office { ..story.office, id: open_for(story.olga, sam_id) }
     _ = sams.donor("cy", 1)
     sams.enter([1])

@@ -5,7 +5,7 @@ import ./donors
 import ./main { play }
 import ./receiving
 import ./reset
-import ./helpers/accounts { id_of, invited, mailed_code, not_yet_joined, signed_in }
+import ./helpers/accounts { accept, id_of, invite, joined, mailed_code, signed_in }
 import ./helpers/office { Office, open_for }
 import ./helpers/screens { rows }
 
@@ -19,7 +19,7 @@ test "an admin invites someone as an officer, demotes them, and disables them"
     office.type("Their email", "ann@example.com")
     office.type("Their role", "officer")
     office.click("Invite")
-    anonymous().send(Server.reset.set_password(mailed_code("ann", since), "a-password"))
+    expect accept(mailed_code("ann", since))
 
     ann = signed_in("ann")
     expect ann.send(Server.people.list()).size == 2
@@ -38,7 +38,7 @@ test "an admin invites someone as an officer, demotes them, and disables them"
 
 test "a name can have 100 characters, and can't be longer or blank" with scenarios, test_tabs {
   play(() => {
-    (olga, refusal) = (invited("olga", :officer).0, "Enter a name of up to 100 characters.")
+    (olga, refusal) = (joined("olga", :officer), "Enter a name of up to 100 characters.")
     tab = olga.open_tab("/people")
     tab.click("Invite someone")
     tab.type("Their email", "di@example.com")
@@ -58,7 +58,7 @@ test "a name can have 100 characters, and can't be longer or blank" with scenari
 
 test "an officer can't give a role, or change their equals or an admin" with scenarios {
   play(() => {
-    ((ann, _), _) = (invited("ann", :officer), invited("bo", :officer))
+    (ann, _) = (joined("ann", :officer), joined("bo", :officer))
     inviting = Server.people.invite("cy", "cy@example.com", :officer)
     expect ann.send(inviting) fails e and e.kind is :forbidden
     for person in ann.send(Server.people.list()) {
@@ -69,10 +69,11 @@ test "an officer can't give a role, or change their equals or an admin" with sce
 
 test "an admin can disable another, even the first, but not themselves" with scenarios {
   play(() => {
-    ((ann, ann_id), first) = (invited("ann", :admin), signed_in("admin"))
+    (ann, first) = (joined("ann", :admin), signed_in("admin"))
     ann.send(Server.people.set_disabled(id_of(ann, "admin"), true))
     expect first.send(Server.people.list()) fails e and e.kind is :signed_out
-    expect ann.send(Server.people.set_disabled(ann_id, true)) fails e and e.kind is :forbidden
+    expect ann.send(Server.people.set_disabled(id_of(ann, "ann"), true)) fails e
+      and e.kind is :forbidden
   })
 }
 
@@ -80,9 +81,8 @@ test "an appeal shows a corrected name, and keeps that of a donor whose invitati
     with scenarios, test_tabs {
   play(() => {
     admin = signed_in("admin")
-    admin.send(Server.people.invite("Ray", "rae@example.com", :employee))
-    id = open_for(admin, id_of(admin, "rae"))
-    admin.send(Server.donors.ask(id, [not_yet_joined("di")], 5))
+    id = open_for(admin, invite("Ray", at: "rae").id)
+    admin.send(Server.donors.ask(id, [invite("di").id], 5))
     tab = admin.open_tab("/people")
     tab.click("Change rae@example.com")
     tab.click("Rename")
@@ -103,19 +103,19 @@ test "a recipient whose invitation has run out still has their appeal when they'
     with scenarios {
   play(() => {
     admin = signed_in("admin")
-    rae_id = not_yet_joined("rae")
+    rae_id = invite("rae").id
     var office = Office { olga: admin, rae: anonymous(), rae_id, id: open_for(admin, rae_id) }
     _ = office.donor("ann", 5)
     office.enter([1])
     wait(24h * 8)
     _ = admin.post_call(Server.people.withdraw(rae_id))
     admin.send(Server.people.set_role(rae_id, :officer))
-    (rae, joined_id) = invited("rae", :officer)
+    rae = joined("rae", :officer)
 
     expect rae.send(Server.donors.list(office.id)) fails e and e.message.contains("is for you")
     expect rae.send(Server.receiving.mine()).map(it => it.available) == [4]
     office.close()
-    office.id = open_for(admin, joined_id)
+    office.id = open_for(admin, id_of(admin, "rae"))
     _ = office.donor("bo", 5)
     expect office.enter([1]) fails e and e.message.contains("already covered")
   })
@@ -123,10 +123,9 @@ test "a recipient whose invitation has run out still has their appeal when they'
 
 test "disabling keeps out whoever got a recipient's invitation by mistake" with scenarios {
   play(() => {
-    (admin, since) = (signed_in("admin"), checkpoint())
-    rae_id = not_yet_joined("rae")
-    (code, _) = (mailed_code("rae", since), open_for(admin, rae_id))
-    admin.send(Server.people.set_disabled(rae_id, true))
+    (admin, rae) = (signed_in("admin"), invite("rae"))
+    (code, _) = (rae.code(), open_for(admin, rae.id))
+    admin.send(Server.people.set_disabled(rae.id, true))
     expect anonymous().send(Server.reset.set_password(code, "a-password")) fails e
       and e.kind is :invalid
   })

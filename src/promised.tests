@@ -7,7 +7,7 @@ import ./giving
 import ./main { play }
 import ./people
 import ./roles { Role }
-import ./helpers/accounts { id_of, invited, not_yet_joined, signed_in }
+import ./helpers/accounts { id_of, invite, joined, signed_in }
 import ./helpers/calendar { february, january }
 import ./helpers/office { Office, open_for }
 import ./helpers/runs { Story, after_run_1, before_any_run, make_run }
@@ -30,7 +30,7 @@ fn ann_and_bo(story: Story) -> List<Text> { figures(story.olga, ["ann", "bo"]) }
 
 // Ann offers all of her 10 days to Sam, and covers 28 February.
 fn with_sams_appeal(story: Story) -> Office {
-  sams = Office { ..story.office, id: open_for(story.olga, invited("sam").1) }
+  sams = Office { ..story.office, id: open_for(story.olga, id_of(story.olga, joined("sam").name)) }
   story.olga.send(Server.donors.ask(sams.id, [id_of(story.olga, "ann")], 10))
   story.ann.send(Server.giving.offer(sams.id, Seen.of(0), 10))
   sams.enter([28])
@@ -40,7 +40,7 @@ fn with_sams_appeal(story: Story) -> Office {
 test "case 1: an officer or an admin gets everyone's figures, and an employee is refused" {
   play(() => {
     story = before_any_run()
-    story.olga.send(Server.donors.ask(story.office.id, [not_yet_joined("dee")], 10))
+    story.olga.send(Server.donors.ask(story.office.id, [invite("dee").id], 10))
     for officer in [copy story.olga, signed_in("admin")] {
       expect figures(officer, ["ann", "bo", "olga", "rae", "dee"])
         == ["4, 2", "2, 1", "0, 0", "0, 0", "0, 0"]
@@ -133,7 +133,7 @@ fn names(tab: BrowserTab) -> List<Text> { tab.texts(css("tbody .name")) }
 test "case 1: everyone under People has both figures, which keep up to date" with test_tabs {
   play(() => {
     story = before_any_run()
-    story.olga.send(Server.donors.ask(story.office.id, [not_yet_joined("dee")], 10))
+    story.olga.send(Server.donors.ask(story.office.id, [invite("dee").id], 10))
     story.olga.send(Server.people.set_disabled(id_of(story.olga, "bo"), true))
     tab = story.olga.open_tab("/people")
     expect tab.texts(css("thead th"))[4..6] == ["On offer", "Not yet sent"]

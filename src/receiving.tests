@@ -9,7 +9,7 @@ import ./giving
 import ./main { play }
 import ./people
 import ./roles { Role }
-import ./helpers/accounts { id_of, invited, not_yet_joined, signed_in }
+import ./helpers/accounts { id_of, invite, joined, signed_in }
 import ./helpers/calendar { february }
 import ./helpers/office { Office, open_for, try_dated_calls }
 import ./helpers/runs { make_run }
@@ -40,8 +40,8 @@ test "the recipient sees the total and the dates as they change, and no names" w
 
 test "the recipient's days are drawn as marks only while there are 100 or fewer" with test_tabs {
   play(() => {
-    (office, (ann, ann_id)) = (Office(), invited("ann"))
-    office.olga.send(Server.donors.ask(office.id, [ann_id], 365))
+    (office, ann) = (Office(), joined("ann"))
+    office.olga.send(Server.donors.ask(office.id, [id_of(office.olga, "ann")], 365))
     ann.send(Server.giving.offer(office.id, Seen.of(0), 101))
     tab = office.rae.open_tab("/")
     expect tab.texts(css(".available")) == ["101 days available to you"]
@@ -107,7 +107,7 @@ test "nothing that the recipient reads or does says who gave, even if they're an
     _ = office.rae.post_call(Server.people.withdraw(ann_id))
 
     // Only an invitation that's still waiting can be withdrawn, so try one of those too.
-    di_id = not_yet_joined("di")
+    di_id = invite("di").id
     office.olga.send(Server.donors.ask(office.id, [di_id], 5))
     for outsider in [cy, copy office.rae] { _ = outsider.post_call(Server.people.withdraw(di_id)) }
   })
@@ -116,7 +116,8 @@ test "nothing that the recipient reads or does says who gave, even if they're an
 test "nor can the recipient find out who was asked" {
   set_time_limit(5m)
   two_worlds.run(play, worlds => {
-    (Office { olga, rae, id, .. }, ann_id) = (Office(rae_role: :admin), invited("ann").1)
+    Office { olga, rae, id, .. } = Office(rae_role: :admin)
+    ann_id = id_of(olga, joined("ann").name)
     asking = Server.donors.ask(id, [ann_id], 5)
     _ = worlds.secretly(owner: olga, outsiders: [copy rae], () => olga.post_call(asking))
     expect rae.send(asking) fails e and e.kind is :forbidden
@@ -144,7 +145,7 @@ test "nothing that the recipient is sent depends on the message" {
 
     // If this were refused for being out of date, she'd know that the message had changed.
     _ = office.rae.post_call(editing)
-    _ = office.rae.post_call(Server.people.withdraw(not_yet_joined("di")))
+    _ = office.rae.post_call(Server.people.withdraw(invite("di").id))
     try_dated_calls(office.rae, office.id)
     wait(1m)
     expect since.outgoing_calls("MAIL rae@example.com").is_empty()
@@ -185,7 +186,7 @@ test "an officer can't tell who gave to them by running another appeal with the 
 
     // Rae runs Tom's appeal from start to end, and gives to it too.
     everyone = [ann, bo, cy]
-    toms = Office { ..office, olga: rae, id: open_for(rae, invited("tom").1) }
+    toms = Office { ..office, olga: rae, id: open_for(rae, id_of(olga, joined("tom").name)) }
     rae.send(Server.donors.ask(toms.id, donor_ids + [rae_id], 10))
     for donor in everyone[..] + [rae] { donor.send(Server.giving.offer(toms.id, Seen.of(0), 5)) }
     toms.enter([1, 2, 3])
@@ -205,7 +206,7 @@ test "an officer can't tell who gave to them by running another appeal with the 
     _ = rae.post_call(Server.absences.remove(id, Seen.of(guess)))
     _ = rae.post_call(Server.donors.set_limit(id, donor_ids[0], Edit.of(10, 0)))
     for appeal_id in [id, toms.id] { try_dated_calls(rae, appeal_id) }
-    rae.send(Server.people.withdraw(not_yet_joined("di")))
+    rae.send(Server.people.withdraw(invite("di").id))
   })
 }
 
@@ -218,8 +219,7 @@ test "an admin who has had an appeal can't make a second account of theirs an of
       and e.kind is :forbidden
       and e.message.contains("another admin")
 
-    office.rae.send(Server.people.invite("Al", "al@example.com", :employee))
-    al_id = id_of(office.rae, "al")
+    al_id = invite("Al", at: "al", by: office.rae).id
     expect office.rae.send(Server.people.set_role(al_id, role)) fails e
       and e.kind is :forbidden
       and e.message.contains("another admin")

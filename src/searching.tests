@@ -2,7 +2,7 @@ import test_tabs { BrowserTab, css }
 import server/scenarios
 import ./main { play }
 import ./people
-import ./helpers/accounts { id_of, invited, not_yet_joined }
+import ./helpers/accounts { id_of, invite, joined }
 import ./helpers/office { Office, open_for }
 
 with scenarios, test_tabs
@@ -10,8 +10,8 @@ with scenarios, test_tabs
 // Bo is disabled, Dee is only invited, and Ann has 6 days on offer.
 fn mixed_office() -> Office {
   office = Office()
-  _ = (office.donor("ann", 6), not_yet_joined("dee"))
-  office.olga.send(Server.people.set_disabled(invited("bo").1, true))
+  _ = (office.donor("ann", 6), invite("dee"), joined("bo"))
+  office.olga.send(Server.people.set_disabled(id_of(office.olga, "bo"), true))
   office
 }
 

@@ -9,14 +9,15 @@ import ../giving
 import ../payroll
 import ../roles { Role }
 import ../standing { Standing }
-import ./accounts { invited }
+import ./accounts { id_of, joined }
 import ./calendar { february }
 
 // Olga is an officer, and has opened the appeal `id` for Rae.
 pub data Office { olga: TestClient, rae: TestClient, rae_id: Text, id: Text }
 
 pub fn Office.new(rae_role: Role = :employee) -> Office {
-  ((olga, _), (rae, rae_id)) = (invited("olga", :officer), invited("rae", rae_role))
+  (olga, rae) = (joined("olga", :officer), joined("rae", rae_role))
+  rae_id = id_of(olga, "rae")
   id = open_for(olga, rae_id)
   Office { olga, rae, rae_id, id }
 }
@@ -34,8 +35,8 @@ pub fn open_for(
 
 // Invites a colleague who is allowed ten days, and has them offer some.
 pub fn Office.donor(self, name: Str, offered: Int) -> TestClient {
-  (donor, donor_id) = invited(name)
-  @olga.send(Server.donors.ask(@id, [donor_id], 10))
+  donor = joined(name)
+  @olga.send(Server.donors.ask(@id, [id_of(@olga, name)], 10))
   if offered > 0 { donor.send(Server.giving.offer(@id, Seen.of(0), offered)) }
   donor
 }
