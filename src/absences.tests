@@ -15,13 +15,15 @@ with scenarios
 test "an absence is refused whole if it's too long, in the future, too old or already covered" {
   play(() => {
     office = Office()
-    expect office.enter([1]) fails e and e.message.contains("No days are on offer")
+    expect office.enter([february(1)]) fails e and e.message.contains("No days are on offer")
     _ = office.donor("ann", 3)
-    office.enter([1])
+    office.enter([february(1)])
     expect office.enter([]) fails e and e.message == "Pick the days that they were away."
-    expect office.enter([2, 3, 4]) fails e and e.message.contains("cover only 2 days")
-    expect office.enter([2, 1]) fails e and e.message.contains("Feb 1, 2027 is already covered")
-    expect office.enter([2, 2]) fails e and e.message.contains("Feb 2, 2027 is already covered")
+    expect office.enter([2, 3, 4].map(february)) fails e and e.message.contains("cover only 2 days")
+    expect office.enter([february(2), february(1)]) fails e
+      and e.message.contains("Feb 1, 2027 is already covered")
+    expect office.enter([february(2), february(2)]) fails e
+      and e.message.contains("Feb 2, 2027 is already covered")
     for (text, reason) in [("2027-03-02", "hasn't come yet"), ("2026-02-26", "over a year ago")] {
       dates: List<Date> = [february(2), Date.parse(text) else panic("that's a date")]
       expect office.olga.send(Server.absences.enter(office.id, dates)) fails e
@@ -56,12 +58,12 @@ test "a second appeal doesn't cover a date that the first did" {
   play(() => {
     var office = Office()
     _ = office.donor("ann", 3)
-    office.enter([1])
+    office.enter([february(1)])
     office.close()
     office.id = open_for(office.olga, office.rae_id)
     _ = office.donor("bo", 3)
-    expect office.enter([1]) fails e and e.message.contains("already covered")
-    office.enter([2])
+    expect office.enter([february(1)]) fails e and e.message.contains("already covered")
+    office.enter([february(2)])
   })
 }
 
@@ -69,7 +71,7 @@ test "a used day can't be withdrawn, or taken away by a lower limit" {
   play(() => {
     office = Office()
     ann = office.donor("ann", 4)
-    office.enter([1, 2, 3])
+    office.enter([1, 2, 3].map(february))
     expect ann.send(Server.giving.withdraw(office.id, Seen.of(4), 2)) fails e
       and e.message.contains("only 1 day still unused")
     lowering = Server.donors.set_limit(office.id, id_of(office.olga, "ann"), Edit.of(10, 2))
@@ -81,10 +83,10 @@ test "closing releases each donor's own days, and a mistake can still be undone"
   play(() => {
     office = Office()
     everyone = [office.donor("ann", 6), office.donor("bo", 1), office.donor("cy", 3)]
-    office.enter([1, 2, 3, 4])
+    office.enter([1, 2, 3, 4].map(february))
     office.close()
     expect everyone.map(donor => Int(days_of(donor).released)) == [4, 0, 2]
-    expect office.enter([5]) fails e and e.message.contains("has closed")
+    expect office.enter([february(5)]) fails e and e.message.contains("has closed")
 
     removal = Server.absences.remove(office.id, Seen.of(Absence { date: february(3), donor: "bo" }))
     office.olga.send(removal)
@@ -224,9 +226,9 @@ test "the days that an officer has picked stay picked, whatever others change" w
       2 => _ = office.olga.send(Server.donors.set_limit(office.id, ann_id, Edit.of(10, 0)))
       3 => _ = office.donor("bo", 2)
       else => {
-        office.enter([9])
+        office.enter([february(9)])
         wait(5s)
-        office.remove(9)
+        office.remove(february(9))
       }
     }
 
@@ -242,7 +244,7 @@ test "a donor whose screen is behind is told that their days have been used" wit
     tab.type("Days to withdraw", "4")
     tab.set_network(:late_request(2s))
     tab.click("Withdraw from rae")
-    office.enter([1, 2, 3])
+    office.enter([1, 2, 3].map(february))
     expect becomes_true(
       15s,
       () => tab.is_visible("You have only 1 day still unused, so nothing was withdrawn."),

@@ -46,7 +46,7 @@ test "a donor, the recipient and an officer who has left are refused all of an o
   play(() => {
     (office, leaver) = (Office(rae_role: :officer), joined("lee", :officer))
     (id, ann, ann_id) = (office.id, office.donor("ann", 3), id_of(office.olga, "ann"))
-    office.enter([1])
+    office.enter([february(1)])
     signed_in("admin").send(Server.people.set_disabled(id_of(office.olga, "lee"), true))
 
     absence = Seen.of(Absence { date: february(1), donor: "ann" })

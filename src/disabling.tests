@@ -11,6 +11,7 @@ import ./people
 import ./receiving
 import ./roles { Role }
 import ./helpers/accounts { id_of, joined, sign_in_by_form }
+import ./helpers/calendar { february }
 import ./helpers/office { Office, open_for }
 
 with scenarios
@@ -72,10 +73,10 @@ test "a disabled donor's offer is drawn from until their limit is lowered, and t
     _ = (office.donor("ann", 3), office.donor("bo", 3))
     bo_id = id_of(office.olga, "bo")
     office.olga.send(Server.people.set_disabled(bo_id, true))
-    office.enter([1, 2])
+    office.enter([february(1), february(2)])
     _ = office.olga.send(Server.donors.set_limit(office.id, bo_id, Edit.of(10, 1)))
-    office.enter([3, 4])
-    expect office.enter([5]) fails e
+    office.enter([february(3), february(4)])
+    expect office.enter([february(5)]) fails e
       and e.message == "No days are on offer, so nothing was entered."
     expect office.olga.send(Server.absences.list(office.id)).map(it => "{it.date.day} {it.donor}")
       == ["4 ann", "3 ann", "2 bo", "1 ann"]

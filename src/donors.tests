@@ -5,6 +5,7 @@ import ./giving
 import ./main { play }
 import ./people
 import ./helpers/accounts { accept, correct_address, id_of, invite, joined, signed_in }
+import ./helpers/calendar { february }
 import ./helpers/office { Office, days_of, open_for }
 import ./helpers/screens { rows }
 
@@ -109,7 +110,7 @@ test "a donor whose limit was cut to 0 can be asked again, and keeps their place
     expect letters.size == 2 and letters[1].text.contains("up to 4 days")
 
     ann.send(Server.giving.offer(office.id, Seen.of(0), 3))
-    office.enter([1])
+    office.enter([february(1)])
     tab = office.olga.open_tab("/appeals/{office.id}")
     expect rows(tab, "#donors")
       == ["ann ann@example.com | 4 | 3 | 1 | 2", "bo Gives next bo@example.com | 10 | 3 | 0 | 3"]

@@ -4,10 +4,10 @@ import server/scenarios { becomes_true, wait }
 import ./appeals
 import ./donors
 import ./main { play }
-import ./helpers/accounts { id_of, joined }
+import ./helpers/accounts { id_of, joined, signed_in }
 import ./helpers/calendar { january }
 import ./helpers/office { Office, days_of }
-import ./helpers/runs { after_run_1, make_run }
+import ./helpers/runs { after_january_run, make_run }
 
 with scenarios
 
@@ -106,14 +106,14 @@ test "an offer is made once, whatever the network does" with test_tabs {
 
 test "a limit of 0 leaves a card with no forms, until the refund is made" with test_tabs {
   play(() => {
-    story = after_run_1()
-    (id, tab) = (story.office.id, story.bo.open_tab("/"))
-    story.remove(january(29))
-    _ = story.olga.send(Server.donors.set_limit(id, id_of(story.olga, "bo"), Edit.of(10, 0)))
+    office = after_january_run()
+    bo = signed_in("bo")
+    (id, tab) = (office.id, bo.open_tab("/"))
+    office.remove(january(29))
+    _ = office.olga.send(Server.donors.set_limit(id, id_of(office.olga, "bo"), Edit.of(10, 0)))
     for offered in [3, 0] {
-      expect story.bo.send(Server.giving.offer(id, Seen.of(offered), 1)) fails e
-        and e.kind is :not_found
-      expect story.bo.send(Server.giving.withdraw(id, Seen.of(offered), 1)) fails e
+      expect bo.send(Server.giving.offer(id, Seen.of(offered), 1)) fails e and e.kind is :not_found
+      expect bo.send(Server.giving.withdraw(id, Seen.of(offered), 1)) fails e
         and e.kind is :not_found
     }
 
@@ -121,24 +121,25 @@ test "a limit of 0 leaves a card with no forms, until the refund is made" with t
     expect tab.texts(css(".payroll")) == ["1 day sent to payroll, with 1 awaiting a refund."]
     expect tab.count(css(".card form")) == 0
 
-    expect make_run(story.olga, january(31)) == 2
+    expect make_run(office.olga, january(31)) == 2
     expect becomes_true(15s, () => tab.count(css(".card")) == 0)
   })
 }
 
 test "a closed appeal with no offer stays on the screen until the refund is made" with test_tabs {
   play(() => {
-    story = after_run_1()
-    story.remove(january(29))
-    story.bo.send(Server.giving.withdraw(story.office.id, Seen.of(3), 3))
-    story.office.close()
-    tab = story.bo.open_tab("/")
+    office = after_january_run()
+    bo = signed_in("bo")
+    office.remove(january(29))
+    bo.send(Server.giving.withdraw(office.id, Seen.of(3), 3))
+    office.close()
+    tab = bo.open_tab("/")
     expect tab.texts(css("section:has(.card) h2")) == ["Closed appeals"]
     expect tab.texts(css(".card h4")) == ["You're awaiting a refund"]
     expect tab.texts(css(".payroll")) == ["1 day sent to payroll, with 1 awaiting a refund."]
     expect tab.count(css(".card form")) == 0
 
-    expect make_run(story.olga, january(31)) == 2
+    expect make_run(office.olga, january(31)) == 2
     expect becomes_true(15s, () => tab.count(css(".card")) == 0)
   })
 }

@@ -37,7 +37,7 @@ fn smiths_appeal() -> (Office, TestClient) {
   smith_id = invite("Sam Smith", at: "sam", by: olga).id
   office = Office { olga, rae: anonymous(), rae_id: smith_id, id: open_for(olga, smith_id) }
   ann = office.donor("ann", 5)
-  office.enter([1, 2])
+  office.enter([february(1), february(2)])
   for mailbox in ["sam", "SAM"] {
     expect refusal(olga, "Sam Jones", mailbox).contains("Sam Smith, an employee")
   }

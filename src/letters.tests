@@ -1,5 +1,6 @@
 import server/scenarios { checkpoint, kill, last_as_reply, start, wait }
 import ./main { play }
+import ./helpers/calendar { february }
 import ./helpers/office { Office }
 
 test "a colleague is told when they're asked, and a donor how their offer ended" with scenarios {
@@ -11,7 +12,7 @@ test "a colleague is told when they're asked, and a donor how their offer ended"
       .contains("up to 10 days")
 
     since_closing = checkpoint()
-    office.enter([1, 2])
+    office.enter([february(1), february(2)])
     office.close()
     kill()
     start([])

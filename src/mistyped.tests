@@ -26,7 +26,7 @@ fn mistyped(role: Role = :employee) -> (Office, Text) {
   (olga, sam) = (joined("olga", :officer), invite("Sam", role, at: "sma"))
   office = Office { olga, rae: anonymous(), rae_id: sam.id, id: open_for(olga, sam.id) }
   _ = office.donor("bo", 2)
-  office.enter([28])
+  office.enter([february(28)])
   (office, sam.code())
 }
 
@@ -60,7 +60,7 @@ test "an admin corrects a recipient's address, and their absence is charged once
       tab.reload()
       expect rows(tab, "main").filter(row => row.contains("Sam"))
         == ["Sam | sam@example.com | Employee | Active | 0 | 0"]
-      expect office.enter([28]) fails e and e.message.contains("already covered")
+      expect office.enter([february(28)]) fails e and e.message.contains("already covered")
       expect deductions_of(office.olga) == ["bo 1"]
       kill()
       start([])

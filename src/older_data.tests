@@ -58,7 +58,7 @@ test "case 5: a run pays a recipient who has no account, and the next takes a da
       "di,,2027-02-01,1", "rae,rae@example.com,2027-02-02,1", "rae,rae@example.com,2027-02-03,1",
     ]
 
-    dis.remove(1)
+    dis.remove(february(1))
     tab.reload()
     tab.click("Confirm run")
     expect downloaded(tab, 2, "donors")[1..] == ["ann,ann@example.com,0,1,-1"]
@@ -80,8 +80,8 @@ test "whatever is done with her appeal, each absence is paid once" (steps: Steps
       // Some are refused, as for a date that's already covered.
       _ = {
         match step {
-          :enter(day) => dis.enter([day])
-          :remove(day) => if covered(dis).has(february(day)) { dis.remove(day) }
+          :enter(day) => dis.enter([february(day)])
+          :remove(day) => if covered(dis).has(february(day)) { dis.remove(february(day)) }
           :close => dis.close()
           :rename => name = olga.send(Server.people.rename(dis.rae_id, Edit.of(name, "{name}a")))
           :invite_her_address =>
@@ -93,7 +93,7 @@ test "whatever is done with her appeal, each absence is paid once" (steps: Steps
       }
     }
 
-    raes.enter([28])
+    raes.enter([february(28)])
     _ = make_run(olga, february(28))
     paid = olga.send(Server.payroll.list())
       .flat_map(run => olga.send(Server.payroll.download(run.number)).recipients)

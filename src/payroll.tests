@@ -12,21 +12,21 @@ import ./receiving
 import ./helpers/accounts { id_of, invite, joined, signed_in }
 import ./helpers/calendar { february, january }
 import ./helpers/office { Office, open_for }
-import ./helpers/runs { Story, after_run_1, before_any_run, lines, make_run }
+import ./helpers/runs { after_january_run, before_any_run, history, lines, make_run }
 import ./helpers/screens { rows }
 
 with scenarios
 
 // Makes a run, and returns its sheets, which have to be those that were previewed.
-fn Story.run(self, number: Int, cutoff: Date) -> List<Text> {
-  shown = @olga.send(Server.payroll.preview(cutoff)).sheets
-  expect make_run(@olga, cutoff) == number
-  expect @olga.send(Server.payroll.download(number)) == shown
+fn run_lines(officer: TestClient, number: Int, cutoff: Date) -> List<Text> {
+  shown = officer.send(Server.payroll.preview(cutoff)).sheets
+  expect make_run(officer, cutoff) == number
+  expect officer.send(Server.payroll.download(number)) == shown
   lines(shown)
 }
 
-fn Story.sent_dates(self) -> List<Date> {
-  @olga.send(Server.absences.list(@office.id)).filter(it => it.is_sent).map(it => it.date)
+fn sent_dates(office: Office) -> List<Date> {
+  office.olga.send(Server.absences.list(office.id)).filter(it => it.is_sent).map(it => it.date)
 }
 
 // The days used, sent and awaiting a refund, on each of their cards.
@@ -37,73 +37,74 @@ fn cards(donor: TestClient) -> List<(Int, Int, Int)> {
 
 test "case 1: a run takes what's due, and an empty, earlier or future one is refused" {
   play(() => {
-    story = before_any_run()
-    expect story.run(1, january(31))
+    office = before_any_run()
+    expect run_lines(office.olga, 1, january(31))
       == ["ann 1 0 1", "bo 1 0 1", "rae 2027-01-28 1", "rae 2027-01-29 1"]
-    expect story.sent_dates() == [january(29), january(28)] and cards(story.ann) == [(2, 1, 0)]
+    expect sent_dates(office) == [january(29), january(28)]
+      and cards(signed_in("ann")) == [(2, 1, 0)]
 
-    expect make_run(story.olga, january(31)) fails e and e.message.contains("nothing to deduct")
+    expect make_run(office.olga, january(31)) fails e and e.message.contains("nothing to deduct")
     march_5 = february(28).plus_days(5) else panic("that's a date")
     for (cutoff, reason) in [(january(30), "earlier than the last"), (march_5, "hasn't come yet")] {
-      expect story.olga.send(Server.payroll.preview(cutoff)) fails e and e.message.contains(reason)
-      expect story.olga.send(Server.payroll.confirm(cutoff, Seen.of(""), false)) fails e
+      expect office.olga.send(Server.payroll.preview(cutoff)) fails e and e.message.contains(reason)
+      expect office.olga.send(Server.payroll.confirm(cutoff, Seen.of(""), false)) fails e
         and e.message.contains(reason)
     }
 
-    expect story.history() == [(1, 2, 0)]
+    expect history(office.olga) == [(1, 2, 0)]
   })
 }
 
 test "case 2: a donor who has left is refunded, and a late entry is deducted" {
   play(() => {
-    story = after_run_1()
-    story.remove(january(29))
-    expect cards(story.bo) == [(0, 1, 1)]
-    story.bo.send(Server.giving.withdraw(story.office.id, Seen.of(3), 3))
-    story.olga.send(Server.people.set_disabled(id_of(story.olga, "bo"), true))
-    story.enter([january(15)])
-    expect story.run(2, february(28))
+    office = after_january_run()
+    bo = signed_in("bo")
+    office.remove(january(29))
+    expect cards(bo) == [(0, 1, 1)]
+    bo.send(Server.giving.withdraw(office.id, Seen.of(3), 3))
+    office.olga.send(Server.people.set_disabled(id_of(office.olga, "bo"), true))
+    office.enter([january(15)])
+    expect run_lines(office.olga, 2, february(28))
       == ["ann 2 0 2", "bo 0 1 -1", "rae 2027-01-15 1", "rae 2027-01-29 -1", "rae 2027-02-01 1"]
-    expect story.history() == [(2, 2, 1), (1, 2, 0)]
+    expect history(office.olga) == [(2, 2, 1), (1, 2, 0)]
   })
 }
 
 test "case 3: an absence that's entered again needs nothing, unless it falls to another donor" {
   play(() => {
-    story = after_run_1()
-    story.remove(january(29))
-    story.enter([january(29)])
-    story.enter([january(20)])
-    story.remove(january(20))
-    expect story.sent_dates() == [january(29), january(28)] and cards(story.bo) == [(1, 1, 0)]
-    expect make_run(story.olga, january(31)) fails e and e.message.contains("nothing to deduct")
+    office = after_january_run()
+    bo = signed_in("bo")
+    office.remove(january(29))
+    office.enter([january(29)])
+    office.enter([january(20)])
+    office.remove(january(20))
+    expect sent_dates(office) == [january(29), january(28)] and cards(bo) == [(1, 1, 0)]
+    expect make_run(office.olga, january(31)) fails e and e.message.contains("nothing to deduct")
 
-    cy = story.office.donor("cy", 5)
-    story.remove(january(29))
-    story.enter([january(29)])
-    expect story.sent_dates() == [january(28)]
-    expect cards(story.bo) == [(0, 1, 1)] and cards(cy) == [(1, 0, 0)]
-    expect story.run(2, january(31)) == ["bo 0 1 -1", "cy 1 0 1"]
-    expect cards(story.bo) == [(0, 0, 0)] and cards(cy) == [(1, 1, 0)]
+    cy = office.donor("cy", 5)
+    office.remove(january(29))
+    office.enter([january(29)])
+    expect sent_dates(office) == [january(28)]
+    expect cards(bo) == [(0, 1, 1)] and cards(cy) == [(1, 0, 0)]
+    expect run_lines(office.olga, 2, january(31)) == ["bo 0 1 -1", "cy 1 0 1"]
+    expect cards(bo) == [(0, 0, 0)] and cards(cy) == [(1, 1, 0)]
   })
 }
 
 test "case 4: a run covers closed appeals too, and gives a donor one line" {
   play(() => {
-    story = after_run_1()
-    story.office.close()
-    story.remove(january(28))
-    sams = Office {
-      ..story.office,
-      id: open_for(story.olga, id_of(story.olga, joined("sam").name)),
-    }
+    office = after_january_run()
+    ann = signed_in("ann")
+    office.close()
+    office.remove(january(28))
+    sams = Office { ..office, id: open_for(office.olga, id_of(office.olga, joined("sam").name)) }
 
-    story.olga.send(Server.donors.ask(sams.id, [id_of(story.olga, "ann")], 2))
-    story.ann.send(Server.giving.offer(sams.id, Seen.of(0), 2))
-    sams.enter([28])
-    expect story.run(2, february(28))
+    office.olga.send(Server.donors.ask(sams.id, [id_of(office.olga, "ann")], 2))
+    ann.send(Server.giving.offer(sams.id, Seen.of(0), 2))
+    sams.enter([february(28)])
+    expect run_lines(office.olga, 2, february(28))
       == ["ann 2 1 1", "rae 2027-01-28 -1", "rae 2027-02-01 1", "sam 2027-02-28 1"]
-    expect cards(story.ann) == [(1, 1, 0), (1, 1, 0)]
+    expect cards(ann) == [(1, 1, 0), (1, 1, 0)]
   })
 }
 
@@ -111,20 +112,20 @@ test "case 5: an old preview is refused, and two officers at once make one run" 
   set_time_limit(2m)
   lag = each(0ms, 1ms, 3ms)
   play(() => {
-    (story, oli) = (after_run_1(), joined("oli", :officer))
+    (office, oli) = (after_january_run(), joined("oli", :officer))
     previewing = Server.payroll.preview(february(28))
-    earlier = story.olga.send(previewing)
+    earlier = office.olga.send(previewing)
     expect lines(earlier.sheets) == ["ann 1 0 1", "rae 2027-02-01 1"]
-    oli.send(Server.absences.enter(story.office.id, [february(2)]))
-    expect story.olga.send(
+    oli.send(Server.absences.enter(office.id, [february(2)]))
+    expect office.olga.send(
       Server.payroll.confirm(february(28), Seen.of(earlier.fingerprint), false)
     ) fails e and e.message == preview_changed
-    expect story.history() == [(1, 2, 0)]
+    expect history(office.olga) == [(1, 2, 0)]
 
-    officers = [copy story.olga, oli]
+    officers = [copy office.olga, oli]
     previews = officers.map(officer => officer.send(previewing))
     for shown in previews { expect lines(shown.sheets)[..2] == ["ann 1 0 1", "bo 1 0 1"] }
-    story.ann.send(Server.giving.withdraw(story.office.id, Seen.of(6), 1))
+    signed_in("ann").send(Server.giving.withdraw(office.id, Seen.of(6), 1))
     simulate(only: [], () => {
       replies = tasks.map_index(2, i => {
         wait(lag * i)
@@ -133,28 +134,28 @@ test "case 5: an old preview is refused, and two officers at once make one run" 
       })
 
       expect replies.count(reply => reply.status() == 200) == 1
-      expect story.history() == [(2, 2, 0), (1, 2, 0)]
+      expect history(office.olga) == [(2, 2, 0), (1, 2, 0)]
     })
   })
 }
 
 test "case 6: a run keeps its names, and a refunded absence is deducted again" {
   play(() => {
-    story = after_run_1()
-    first = story.olga.send(Server.payroll.download(1))
+    office = after_january_run()
+    first = office.olga.send(Server.payroll.download(1))
     for (was, now) in [("ann", "Anne"), ("olga", "Olive")] {
-      _ = story.olga.send(Server.people.rename(id_of(story.olga, was), Edit.of(was, now)))
+      _ = office.olga.send(Server.people.rename(id_of(office.olga, was), Edit.of(was, now)))
     }
 
-    story.remove(january(28))
+    office.remove(january(28))
     kill()
     start([])
-    expect story.olga.send(Server.payroll.download(1)) == first
+    expect office.olga.send(Server.payroll.download(1)) == first
       and first.donors[0].contact == Contact { name: "ann", email: "ann@example.com" }
-    expect story.run(2, january(31)) == ["Anne 0 1 -1", "rae 2027-01-28 -1"]
-    story.enter([january(28)])
-    expect story.run(3, january(31)) == ["Anne 1 0 1", "rae 2027-01-28 1"]
-    expect story.olga.send(Server.payroll.list()).map(it => it.confirmed_by)
+    expect run_lines(office.olga, 2, january(31)) == ["Anne 0 1 -1", "rae 2027-01-28 -1"]
+    office.enter([january(28)])
+    expect run_lines(office.olga, 3, january(31)) == ["Anne 1 0 1", "rae 2027-01-28 1"]
+    expect office.olga.send(Server.payroll.list()).map(it => it.confirmed_by)
       == ["Olive", "Olive", "olga"]
   })
 }
@@ -176,21 +177,21 @@ fn refusals_for(caller: TestClient, fingerprint: Text) -> List<Text> {
 
 test "case 7: an employee is refused, and so is anyone who has had an appeal, in the same words" {
   play(() => {
-    story = before_any_run(rae_role: :admin)
-    (rae, own) = (story.office.rae, story.office.rae.send(Server.receiving.mine()))
+    office = before_any_run(rae_role: :admin)
+    (rae, own) = (office.rae, office.rae.send(Server.receiving.mine()))
     told = refusals_for(rae, "")
     expect told.all(words => words == told[0]) and told[0].contains("another officer must")
 
-    _ = make_run(story.olga, january(31))
-    fingerprint = story.olga.send(Server.payroll.preview(february(28))).fingerprint
+    _ = make_run(office.olga, january(31))
+    fingerprint = office.olga.send(Server.payroll.preview(february(28))).fingerprint
     expect refusals_for(rae, fingerprint) == told and rae.send(Server.receiving.mine()) == own
-    story.office.close()
+    office.close()
     expect refusals_for(rae, fingerprint) == told
-    expect refusals_for(story.ann, fingerprint).all(it => it.contains("only for personnel"))
+    expect refusals_for(signed_in("ann"), fingerprint).all(it => it.contains("only for personnel"))
 
     admin = signed_in("admin")
     _ = open_for(admin, id_of(admin, "olga"))
-    expect refusals_for(story.olga, fingerprint) == told
+    expect refusals_for(office.olga, fingerprint) == told
     expect admin.send(Server.payroll.list()).size == 1
     expect admin.send(Server.payroll.download(9)) fails e and e.kind is :not_found
   })
@@ -198,54 +199,53 @@ test "case 7: an employee is refused, and so is anyone who has had an appeal, in
 
 test "case 8: only the first run can be one that payroll already has, and it has no downloads" {
   play(() => {
-    story = before_any_run()
-    expect story.history().is_empty() and story.sent_dates().is_empty()
-    expect make_run(story.olga, january(31), payroll_had_it: true) == 1
-    expect story.olga.send(Server.payroll.download(1)) fails e
+    office = before_any_run()
+    expect history(office.olga).is_empty() and sent_dates(office).is_empty()
+    expect make_run(office.olga, january(31), payroll_had_it: true) == 1
+    expect office.olga.send(Server.payroll.download(1)) fails e
       and e.message.contains("no downloads")
 
-    expect cards(story.ann) == [(2, 1, 0)]
+    expect cards(signed_in("ann")) == [(2, 1, 0)]
 
-    story.remove(january(29))
-    expect make_run(story.olga, february(28), payroll_had_it: true) fails e
+    office.remove(january(29))
+    expect make_run(office.olga, february(28), payroll_had_it: true) fails e
       and e.message.contains("Only the first run")
-    expect story.run(2, february(28))
+    expect run_lines(office.olga, 2, february(28))
       == ["ann 1 0 1", "bo 0 1 -1", "rae 2027-01-29 -1", "rae 2027-02-01 1"]
-    expect story.olga.send(Server.payroll.list()).map(it => it.payroll_had_it) == [false, true]
+    expect office.olga.send(Server.payroll.list()).map(it => it.payroll_had_it) == [false, true]
   })
 }
 
 test "a cutoff can be a date that has begun anywhere, and a run finds an absence of any age" {
   play(() => {
-    story = before_any_run()
+    office = before_any_run()
     march_2 = Server.payroll.preview(february(28).plus_days(2) else panic("that's a date"))
     wait(50m)
-    expect story.olga.send(march_2) fails e and e.message.contains("hasn't come yet")
+    expect office.olga.send(march_2) fails e and e.message.contains("hasn't come yet")
     wait(10m)
-    _ = story.olga.send(march_2)
+    _ = office.olga.send(march_2)
 
     kill()
     wait(24h * 400)
     start([])
-    later = Story { ..story, olga: signed_in("olga") }
-    expect later.run(1, january(28)) == ["ann 1 0 1", "rae 2027-01-28 1"]
+    expect run_lines(signed_in("olga"), 1, january(28)) == ["ann 1 0 1", "rae 2027-01-28 1"]
   })
 }
 
 test "a correction after the preview doesn't stop a run, and one after the run doesn't change it" {
   play(() => {
-    story = before_any_run()
+    office = before_any_run()
     sam_id = invite("sam").id
-    sams = Office { ..story.office, id: open_for(story.olga, sam_id) }
+    sams = Office { ..office, id: open_for(office.olga, sam_id) }
     _ = sams.donor("cy", 1)
-    sams.enter([1])
-    seen = Seen.of(story.olga.send(Server.payroll.preview(february(1))).fingerprint)
-    _ = story.olga.send(Server.people.rename(sam_id, Edit.of("sam", "Sam")))
-    _ = story.olga.send(Server.payroll.confirm(february(1), seen, false))
+    sams.enter([february(1)])
+    seen = Seen.of(office.olga.send(Server.payroll.preview(february(1))).fingerprint)
+    _ = office.olga.send(Server.people.rename(sam_id, Edit.of("sam", "Sam")))
+    _ = office.olga.send(Server.payroll.confirm(february(1), seen, false))
 
     correcting = Server.people.correct_address(sam_id, Edit.of("sam@example.com", "s@example.com"))
     _ = signed_in("admin").send(correcting)
-    expect story.olga.send(Server.payroll.download(1)).recipients.last()?.contact
+    expect office.olga.send(Server.payroll.download(1)).recipients.last()?.contact
       == Contact { name: "Sam", email: "sam@example.com" }
   })
 }
@@ -253,22 +253,22 @@ test "a correction after the preview doesn't stop a run, and one after the run d
 test "a run is saved once and whole, even if the server crashes or its disk fails" {
   set_time_limit(2m)
   play(() => {
-    story = before_any_run()
-    seen = Seen.of(story.olga.send(Server.payroll.preview(january(31))).fingerprint)
-    same_call = story.olga.with_header("idempotency-key", "first-run")
+    office = before_any_run()
+    seen = Seen.of(office.olga.send(Server.payroll.preview(january(31))).fingerprint)
+    same_call = office.olga.with_header("idempotency-key", "first-run")
     confirming = Server.payroll.confirm(january(31), seen, false)
     _ = simulate(() => same_call.post_call(confirming))
     expect same_call.send(confirming) == 1
-    expect story.history() == [(1, 2, 0)] and story.sent_dates() == [january(29), january(28)]
+    expect history(office.olga) == [(1, 2, 0)] and sent_dates(office) == [january(29), january(28)]
   })
 }
 
 test "an absence isn't removed from a screen that showed it as unsent, once it has been sent" {
   play(() => {
-    story = before_any_run()
-    seen = Seen.of(story.olga.send(Server.absences.list(story.office.id))[0])
-    _ = make_run(story.olga, february(1))
-    expect story.olga.send(Server.absences.remove(story.office.id, seen)) fails e
+    office = before_any_run()
+    seen = Seen.of(office.olga.send(Server.absences.list(office.id))[0])
+    _ = make_run(office.olga, february(1))
+    expect office.olga.send(Server.absences.remove(office.id, seen)) fails e
       and e.code == "changed_elsewhere"
   })
 }
@@ -276,8 +276,8 @@ test "an absence isn't removed from a screen that showed it as unsent, once it h
 test "the officer sees what's sent and is told of a refund, which the donor sees too"
     with test_tabs {
   play(() => {
-    story = after_run_1()
-    (tab, bos) = (story.olga.open_tab("/appeals/{story.office.id}"), story.bo.open_tab("/"))
+    office = after_january_run()
+    (tab, bos) = (office.olga.open_tab("/appeals/{office.id}"), signed_in("bo").open_tab("/"))
     expect rows(tab, "#absences") == [
       "Mon, Feb 1, 2027 | ann",
       "Fri, Jan 29, 2027 | bo | Sent",

@@ -6,6 +6,7 @@ import ./main { play }
 import ./receiving
 import ./reset
 import ./helpers/accounts { accept, id_of, invite, joined, mailed_code, signed_in }
+import ./helpers/calendar { february }
 import ./helpers/office { Office, open_for }
 import ./helpers/screens { rows }
 
@@ -106,7 +107,7 @@ test "a recipient whose invitation has run out still has their appeal when they'
     rae_id = invite("rae").id
     var office = Office { olga: admin, rae: anonymous(), rae_id, id: open_for(admin, rae_id) }
     _ = office.donor("ann", 5)
-    office.enter([1])
+    office.enter([february(1)])
     wait(24h * 8)
     _ = admin.post_call(Server.people.withdraw(rae_id))
     admin.send(Server.people.set_role(rae_id, :officer))
@@ -117,7 +118,7 @@ test "a recipient whose invitation has run out still has their appeal when they'
     office.close()
     office.id = open_for(admin, id_of(admin, "rae"))
     _ = office.donor("bo", 5)
-    expect office.enter([1]) fails e and e.message.contains("already covered")
+    expect office.enter([february(1)]) fails e and e.message.contains("already covered")
   })
 }
 

@@ -24,8 +24,8 @@ test "the recipient sees the total and the dates as they change, and no names" w
       and tab.is_visible("0 days covered")
 
     _ = (office.donor("annika", 5), office.donor("boris", 2), office.donor("cyril", 0))
-    office.enter([12])
-    office.enter([3, 4])
+    office.enter([february(12)])
+    office.enter([february(3), february(4)])
     expect becomes_true(15s, () => tab.texts(css(".available")) == ["4 days available to you"])
     expect tab.is_visible("3 days covered") and tab.count(css(".mark")) == 4
     expect tab.is_visible("February 2027")
@@ -47,7 +47,7 @@ test "the recipient's days are drawn as marks only while there are 100 or fewer"
     expect tab.texts(css(".available")) == ["101 days available to you"]
     expect tab.count(css(".mark")) == 0
 
-    office.enter([1])
+    office.enter([february(1)])
     expect becomes_true(15s, () => tab.texts(css(".available")) == ["100 days available to you"])
     expect tab.count(css(".mark")) == 100
   })
@@ -59,7 +59,7 @@ test "a message that names a donor reaches the colleagues and the officer, and n
   play(() => {
     office = Office(rae_role)
     (ann, bo) = (office.donor("ann", 5), office.donor("bo", 0))
-    office.enter([3])
+    office.enter([february(3)])
     olgas = office.olga.open_tab("/appeals/{office.id}")
     olgas.click("Edit")
     olgas.type("Message to colleagues", "Thank you, Ann!")
@@ -94,7 +94,7 @@ test "nothing that the recipient reads or does says who gave, even if they're an
       () => ann.post_call(offer),
       () => bo.post_call(offer),
     )
-    office.enter([1, 2])
+    office.enter([february(1), february(2)])
     _ = make_run(office.olga, february(1))
     for outsider in [copy office.rae, copy cy] { try_dated_calls(outsider, office.id) }
 
@@ -140,7 +140,7 @@ test "nothing that the recipient is sent depends on the message" {
       outsiders: [copy office.rae],
       () => office.olga.post_call(editing),
     )
-    office.enter([1])
+    office.enter([february(1)])
     if is_closed { office.close() }
 
     // If this were refused for being out of date, she'd know that the message had changed.
@@ -173,12 +173,12 @@ test "an officer can't tell who gave to them by running another appeal with the 
         cy.post_call(Server.giving.offer(id, Seen.of(0), 1))
       },
     )
-    office.enter([1, 2, 3, 4, 5])
+    office.enter([1, 2, 3, 4, 5].map(february))
     _ = make_run(olga, february(4))
-    office.remove(3)
+    office.remove(february(3))
     if stage is not :open {
       office.close()
-      office.remove(1)
+      office.remove(february(1))
     }
 
     wait(1m)
@@ -189,16 +189,16 @@ test "an officer can't tell who gave to them by running another appeal with the 
     toms = Office { ..office, olga: rae, id: open_for(rae, id_of(olga, joined("tom").name)) }
     rae.send(Server.donors.ask(toms.id, donor_ids + [rae_id], 10))
     for donor in everyone[..] + [rae] { donor.send(Server.giving.offer(toms.id, Seen.of(0), 5)) }
-    toms.enter([1, 2, 3])
+    toms.enter([1, 2, 3].map(february))
     _ = make_run(olga, february(28))
-    toms.remove(2)
+    toms.remove(february(2))
     _ = rae.send(Server.donors.set_limit(toms.id, donor_ids[0], Edit.of(10, 1)))
     if stage is :opened_again {
       toms.close()
       second = Office { ..office, id: open_for(olga, rae_id) }
       olga.send(Server.donors.ask(second.id, donor_ids, 10))
       for donor in everyone { donor.send(Server.giving.offer(second.id, Seen.of(0), 10)) }
-      second.enter([1, 6])
+      second.enter([february(1), february(6)])
     }
 
     // A refusal mustn't tell her that she has guessed a donor, or their days.

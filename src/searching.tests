@@ -3,6 +3,7 @@ import server/scenarios
 import ./main { play }
 import ./people
 import ./helpers/accounts { id_of, invite, joined }
+import ./helpers/calendar { february }
 import ./helpers/office { Office, open_for }
 
 with scenarios, test_tabs
@@ -43,7 +44,7 @@ test "a search for what any cell shows finds its row" {
   screen = each("/people", "/appeals", "/deductions")
   play(() => {
     office = mixed_office()
-    office.enter([1])
+    office.enter([february(1)])
     _ = open_for(office.olga, id_of(office.olga, "dee"))
     Office { ..office, id: open_for(office.olga, id_of(office.olga, "ann")) }.close()
 

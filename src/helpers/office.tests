@@ -1,5 +1,6 @@
 // The office that most scenes start in.
 import calls { Seen }
+import time { Date }
 import server/scenarios { TestClient }
 import ../absences
 import ../appeals { Details, Totals }
@@ -44,14 +45,11 @@ pub fn Office.donor(self, name: Str, offered: Int) -> TestClient {
 // Their days in the newest appeal that they've been asked to give to.
 pub fn days_of(donor: TestClient) -> Standing { donor.send(Server.giving.mine())[0].appeal.days }
 
-// A scene starts on the 1st of March, so its absences are on these days of February.
-pub fn Office.enter(self, days: [Int]) {
-  @olga.send(Server.absences.enter(@id, days.map(february)))
-}
+pub fn Office.enter(self, dates: List<Date>) { @olga.send(Server.absences.enter(@id, dates)) }
 
-pub fn Office.remove(self, day: Int) {
+pub fn Office.remove(self, date: Date) {
   listed = @olga.send(Server.absences.list(@id))
-  absence = listed.first_where(it => it.date == february(day)) else panic("it isn't covered")
+  absence = listed.first_where(it => it.date == date) else panic("it isn't covered")
   @olga.send(Server.absences.remove(@id, Seen.of(absence)))
 }
 
