@@ -1,36 +1,33 @@
-import calls { Edit }
+import calls
 import tasks
 import test_tabs { css }
 import server/scenarios { becomes_true, kill, start, wait }
-import ./donors
 import ./giving
 import ./main { play }
-import ./helpers/accounts { id_of }
 import ./helpers/calendar { february }
-import ./helpers/office { Office, days_of, open_for }
+import ./helpers/office { Office, days_of, open_appeal }
 import ./helpers/screens { rows }
 
 with scenarios
 
 test "an absence is refused whole if it's too long, in the future, too old or already covered" {
   play(() => {
-    office = Office()
-    expect office.enter([february(1)]) fails e and e.message.contains("No days are on offer")
-    _ = office.donor("ann", 3)
-    office.enter([february(1)])
-    expect office.enter([]) fails e and e.message == "Pick the days that they were away."
-    expect office.enter([2, 3, 4].map(february)) fails e and e.message.contains("cover only 2 days")
-    expect office.enter([february(2), february(1)]) fails e
+    appeal = Office().appeal
+    expect appeal.enter([february(1)]) fails e and e.message.contains("No days are on offer")
+    _ = appeal.new_donor("ann", 3)
+    appeal.enter([february(1)])
+    expect appeal.enter([]) fails e and e.message == "Pick the days that they were away."
+    expect appeal.enter([2, 3, 4].map(february)) fails e and e.message.contains("cover only 2 days")
+    expect appeal.enter([february(2), february(1)]) fails e
       and e.message.contains("Feb 1, 2027 is already covered")
-    expect office.enter([february(2), february(2)]) fails e
+    expect appeal.enter([february(2), february(2)]) fails e
       and e.message.contains("Feb 2, 2027 is already covered")
     for (text, reason) in [("2027-03-02", "hasn't come yet"), ("2026-02-26", "over a year ago")] {
       dates: List<Date> = [february(2), Date.parse(text) else panic("that's a date")]
-      expect office.olga.send(Server.absences.enter(office.id, dates)) fails e
-        and e.message.contains(reason)
+      expect appeal.enter(dates) fails e and e.message.contains(reason)
     }
 
-    expect office.totals().used == 1
+    expect appeal.totals().used == 1
   })
 }
 
@@ -56,41 +53,41 @@ test "a date can be entered from when it first begins anywhere, while it's 366 d
 
 test "a second appeal doesn't cover a date that the first did" {
   play(() => {
-    var office = Office()
-    _ = office.donor("ann", 3)
-    office.enter([february(1)])
-    office.close()
-    office.id = open_for(office.olga, office.rae_id)
-    _ = office.donor("bo", 3)
-    expect office.enter([february(1)]) fails e and e.message.contains("already covered")
-    office.enter([february(2)])
+    first = Office().appeal
+    _ = first.new_donor("ann", 3)
+    first.enter([february(1)])
+    first.close()
+    second = open_appeal(first.officer, "rae")
+    _ = second.new_donor("bo", 3)
+    expect second.enter([february(1)]) fails e and e.message.contains("already covered")
+    second.enter([february(2)])
   })
 }
 
 test "a used day can't be withdrawn, or taken away by a lower limit" {
   play(() => {
-    office = Office()
-    ann = office.donor("ann", 4)
-    office.enter([1, 2, 3].map(february))
-    expect ann.send(Server.giving.withdraw(office.id, Seen.of(4), 2)) fails e
+    appeal = Office().appeal
+    ann = appeal.new_donor("ann", 4)
+    appeal.enter([1, 2, 3].map(february))
+    expect ann.send(Server.giving.withdraw(appeal.id, Seen.of(4), 2)) fails e
       and e.message.contains("only 1 day still unused")
-    lowering = Server.donors.set_limit(office.id, id_of(office.olga, "ann"), Edit.of(10, 2))
-    expect office.olga.send(lowering) fails e and e.message.contains("already given 3 days")
+    expect appeal.set_limit("ann", from: 10, to: 2) fails e
+      and e.message.contains("already given 3 days")
   })
 }
 
 test "closing releases each donor's own days, and a mistake can still be undone" {
   play(() => {
-    office = Office()
-    everyone = [office.donor("ann", 6), office.donor("bo", 1), office.donor("cy", 3)]
-    office.enter([1, 2, 3, 4].map(february))
-    office.close()
+    Office { olga, appeal, .. } = Office()
+    everyone = [appeal.new_donor("ann", 6), appeal.new_donor("bo", 1), appeal.new_donor("cy", 3)]
+    appeal.enter([1, 2, 3, 4].map(february))
+    appeal.close()
     expect everyone.map(donor => Int(days_of(donor).released)) == [4, 0, 2]
-    expect office.enter([february(5)]) fails e and e.message.contains("has closed")
+    expect appeal.enter([february(5)]) fails e and e.message.contains("has closed")
 
-    removal = Server.absences.remove(office.id, Seen.of(Absence { date: february(3), donor: "bo" }))
-    office.olga.send(removal)
-    expect office.olga.send(removal) fails e and e.message.contains("already been removed")
+    removal = Server.absences.remove(appeal.id, Seen.of(Absence { date: february(3), donor: "bo" }))
+    olga.send(removal)
+    expect olga.send(removal) fails e and e.message.contains("already been removed")
     kill()
     start([])
     expect everyone.map(donor => Int(days_of(donor).released)) == [4, 1, 2]
@@ -101,15 +98,15 @@ test "closing releases each donor's own days, and a mistake can still be undone"
 test "when a withdrawal and absences race for three days, each day goes to just one of them" {
   (withdrawal_lag, entry_gap) = (1ms * each(0..8), each(0ms, 2ms))
   play(() => {
-    office = Office()
-    ann = office.donor("ann", 3)
+    Office { olga, appeal, .. } = Office()
+    ann = appeal.new_donor("ann", 3)
     simulate(only: [], () => {
       replies = tasks.map_index(4, i => if i == 0 {
         wait(withdrawal_lag)
-        ann.post_call(Server.giving.withdraw(office.id, Seen.of(3), 2))
+        ann.post_call(Server.giving.withdraw(appeal.id, Seen.of(3), 2))
       } else {
         wait(entry_gap * i)
-        office.olga.post_call(Server.absences.enter(office.id, [february(i)]))
+        olga.post_call(Server.absences.enter(appeal.id, [february(i)]))
       })
 
       kept = if replies[0].status() == 200 { 1 } else { 3 }
@@ -122,10 +119,10 @@ test "when a withdrawal and absences race for three days, each day goes to just 
 test "an absence is saved once, even if the server crashes or its disk fails" {
   set_time_limit(2m)
   play(() => {
-    office = Office()
-    (ann, bo) = (office.donor("ann", 5), office.donor("bo", 4))
-    same_call = office.olga.with_header("idempotency-key", "first-absence")
-    entry = Server.absences.enter(office.id, [1, 2, 3].map(february))
+    Office { olga, appeal, .. } = Office()
+    (ann, bo) = (appeal.new_donor("ann", 5), appeal.new_donor("bo", 4))
+    same_call = olga.with_header("idempotency-key", "first-absence")
+    entry = Server.absences.enter(appeal.id, [1, 2, 3].map(february))
     _ = simulate(() => same_call.post_call(entry))
     same_call.send(entry)
     expect days_of(ann).used == 2 and days_of(bo).used == 1
@@ -137,9 +134,9 @@ test "an absence is saved once, even if the server crashes or its disk fails" {
 test "an officer picks days, and each figure follows the draw, a removal and closing"
     with test_tabs {
   play(() => {
-    office = Office()
-    (ann, _, _) = (office.donor("ann", 7), office.donor("bo", 1), office.donor("cy", 3))
-    tab = office.olga.open_tab("/appeals/{office.id}")
+    Office { olga, appeal, .. } = Office()
+    (ann, _, _) = (appeal.new_donor("ann", 7), appeal.new_donor("bo", 1), appeal.new_donor("cy", 3))
+    tab = olga.open_tab("/appeals/{appeal.id}")
     tab.click("Previous month")
     for day in [22, 17, 18, 19, 16, 18] { tab.click("Feb {day}, 2027") }
     expect tab.is_visible("Feb 16, Feb 17, Feb 19, and Feb 22: that takes 4 days and leaves 7.")
@@ -183,10 +180,10 @@ test "an officer picks days, and each figure follows the draw, a removal and clo
 test "the calendar puts each date under its weekday, and offers a day once it has come"
     with test_tabs {
   play(() => {
-    office = Office()
-    _ = office.donor("ann", 1)
+    Office { olga, appeal, .. } = Office()
+    _ = appeal.new_donor("ann", 1)
     wait(14h + 50m)
-    tab = office.olga.open_tab("/appeals/{office.id}")
+    tab = olga.open_tab("/appeals/{appeal.id}")
     cells = tab.texts(css(".month > *"))
     expect cells[1] == "Mon" and cells[8] == "1" and cells.last() == "31"
     expect tab.is_disabled("Mar 2, 2027") and not tab.is_disabled("Mar 1, 2027")
@@ -200,35 +197,35 @@ test "the calendar puts each date under its weekday, and offers a day once it ha
 test "the oldest day that the calendar offers can still be entered in the afternoon"
     with test_tabs {
   play(() => {
-    office = Office()
-    _ = office.donor("ann", 1)
+    Office { olga, appeal, .. } = Office()
+    _ = appeal.new_donor("ann", 1)
     wait(6h)
-    tab = office.olga.open_tab("/appeals/{office.id}")
+    tab = olga.open_tab("/appeals/{appeal.id}")
     for _ in 0..13 { tab.click("Previous month") }
     expect tab.is_disabled("Feb 27, 2026")
     tab.click("Feb 28, 2026")
     tab.click("Enter absence")
-    expect office.totals().used == 1
+    expect appeal.totals().used == 1
   })
 }
 
 test "the days that an officer has picked stay picked, whatever others change" with test_tabs {
   set_time_limit(2m)
   play(() => {
-    office = Office()
-    (ann, ann_id) = (office.donor("ann", 4), id_of(office.olga, "ann"))
-    tab = office.olga.open_tab("/appeals/{office.id}")
+    Office { olga, appeal, .. } = Office()
+    ann = appeal.new_donor("ann", 4)
+    tab = olga.open_tab("/appeals/{appeal.id}")
     tab.click("Previous month")
     for day in [3, 4] { tab.click("Feb {day}, 2027") }
     match each(0..5) {
-      0 => ann.send(Server.giving.withdraw(office.id, Seen.of(4), 4))
-      1 => ann.send(Server.giving.withdraw(office.id, Seen.of(4), 3))
-      2 => _ = office.olga.send(Server.donors.set_limit(office.id, ann_id, Edit.of(10, 0)))
-      3 => _ = office.donor("bo", 2)
+      0 => ann.send(Server.giving.withdraw(appeal.id, Seen.of(4), 4))
+      1 => ann.send(Server.giving.withdraw(appeal.id, Seen.of(4), 3))
+      2 => appeal.set_limit("ann", from: 10, to: 0)
+      3 => _ = appeal.new_donor("bo", 2)
       else => {
-        office.enter([february(9)])
+        appeal.enter([february(9)])
         wait(5s)
-        office.remove(february(9))
+        appeal.remove(february(9))
       }
     }
 
@@ -239,12 +236,12 @@ test "the days that an officer has picked stay picked, whatever others change" w
 
 test "a donor whose screen is behind is told that their days have been used" with test_tabs {
   play(() => {
-    office = Office()
-    tab = office.donor("ann", 4).open_tab("/")
+    appeal = Office().appeal
+    tab = appeal.new_donor("ann", 4).open_tab("/")
     tab.type("Days to withdraw", "4")
     tab.set_network(:late_request(2s))
     tab.click("Withdraw from rae")
-    office.enter([1, 2, 3].map(february))
+    appeal.enter([1, 2, 3].map(february))
     expect becomes_true(
       15s,
       () => tab.is_visible("You have only 1 day still unused, so nothing was withdrawn."),

@@ -12,7 +12,7 @@ import ./payroll
 import ./people
 import ./helpers/accounts { id_of, invite, joined, signed_in }
 import ./helpers/calendar { february }
-import ./helpers/office { Office, open_for, try_dated_calls }
+import ./helpers/office { Office, open_appeal, try_dated_calls }
 
 // This fails if a user can see or change what's another's, or use what's only for staff. It finds
 // each export by itself. It knows a leak by a name in some text, and receiving.mine sends no text,
@@ -44,21 +44,21 @@ test "only staff can tell what a member's email address is" with scenarios {
 test "a donor, the recipient and an officer who has left are refused all of an officer's calls"
     with scenarios {
   play(() => {
-    (office, leaver) = (Office(rae_role: :officer), joined("lee", :officer))
-    (id, ann, ann_id) = (office.id, office.donor("ann", 3), id_of(office.olga, "ann"))
-    office.enter([february(1)])
-    signed_in("admin").send(Server.people.set_disabled(id_of(office.olga, "lee"), true))
+    (Office { olga, rae, appeal }, leaver) = (Office(rae_role: :officer), joined("lee", :officer))
+    (id, ann, ann_id) = (appeal.id, appeal.new_donor("ann", 3), id_of(olga, "ann"))
+    appeal.enter([february(1)])
+    signed_in("admin").send(Server.people.set_disabled(id_of(olga, "lee"), true))
 
     absence = Seen.of(Absence { date: february(1), donor: "ann" })
-    for (caller, status) in [(ann, 403), (copy office.rae, 403), (leaver, 401)] {
+    for (caller, status) in [(ann, 403), (copy rae, 403), (leaver, 401)] {
       replies = [
         caller.post_call(Server.donors.list(id)),
-        caller.post_call(Server.donors.ask(id, [id_of(office.olga, "olga")], 1)),
+        caller.post_call(Server.donors.ask(id, [id_of(olga, "olga")], 1)),
         caller.post_call(Server.donors.set_limit(id, ann_id, Edit.of(10, 20))),
         caller.post_call(Server.absences.list(id)),
         caller.post_call(Server.absences.enter(id, [february(2)])),
         caller.post_call(Server.absences.remove(id, absence)),
-        caller.post_call(Server.appeals.close(id, Seen.of(office.totals()))),
+        caller.post_call(Server.appeals.close(id, Seen.of(appeal.totals()))),
       ]
       expect replies.all(reply => reply.status() == status)
     }
@@ -82,17 +82,16 @@ fn set_up_users(name: Str) -> Customer {
   (user, signed_out, admin) = (joined(name), joined("old-{name}"), signed_in("admin"))
   expect signed_out.post("/_calls/sign_out", "").status() == 204
   (clerk, leaver) = (joined("clerk-{name}", :officer), joined("left-{name}", :officer))
-  (donor, spare_id) = (joined("donor-{name}"), invite("spare-{name}").id)
+  (donor, spare) = (joined("donor-{name}"), invite("spare-{name}"))
   (donor_id, leaver_id) = (id_of(admin, donor.name), id_of(admin, leaver.name))
 
   // The first opening and asking are undone, so that they work again when the test copies them.
-  spares = open_for(clerk, spare_id, message: "{name}'s colleague is unwell.")
-  clerk.send(Server.appeals.close(spares, Seen.of(clerk.send(Server.appeals.one(spares)).totals)))
-  donors_own = open_for(clerk, donor_id, message: "{name}'s donor is unwell too.")
-  clerk.send(Server.donors.ask(donors_own, [leaver_id], 5))
-  _ = clerk.send(Server.donors.set_limit(donors_own, leaver_id, Edit.of(5, 0)))
+  open_appeal(clerk, spare.mailbox, message: "{name}'s colleague is unwell.").close()
+  donors_own = open_appeal(clerk, donor.name, message: "{name}'s donor is unwell too.")
+  donors_own.ask(leaver.name, 5)
+  donors_own.set_limit(leaver.name, from: 5, to: 0)
 
-  id = open_for(clerk, id_of(admin, name), message: "{name} is unwell.")
+  id = open_appeal(clerk, name, message: "{name} is unwell.").id
   clerk.send(Server.donors.ask(id, [leaver_id, donor_id], 5))
   donor.send(Server.giving.offer(id, Seen.of(0), 4))
   donor.send(Server.giving.withdraw(id, Seen.of(4), 1))

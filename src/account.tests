@@ -1,4 +1,4 @@
-import test_tabs { BrowserTab, css, open_tab }
+import test_tabs { css, open_tab }
 import server/scenarios { anonymous, checkpoint, wait }
 import ./main { play }
 import ./helpers/accounts { joined, sign_in_by_form }

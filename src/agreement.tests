@@ -16,7 +16,7 @@ import ./promised
 import ./receiving
 import ./standing { Standing }
 import ./helpers/accounts { id_of, invite, joined }
-import ./helpers/office { open_for }
+import ./helpers/office { open_appeal }
 import ./helpers/runs { lines }
 
 with scenarios
@@ -58,7 +58,7 @@ fn three_appeals() -> (Staff, Model) {
   ids = clients.map(it => id_of(olga, it.name))
   staff = Staff { olga, clients, ids, lee_id: invite("lee").id }
   recipients = [Person.rae, Person.tom]
-  for recipient in recipients { _ = open_for(staff.olga, staff.id(recipient)) }
+  for recipient in recipients { _ = open_appeal(olga, recipient.name) }
   var model = Model { appeals: recipients.map(recipient => PlainAppeal { recipient }) }
   history = campaign(:raes, :tom, [0, 5])
     + campaign(:toms, :rae, [5, 6])

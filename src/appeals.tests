@@ -1,12 +1,17 @@
+import calls { ExportCall }
 import test_tabs { css }
 import server/scenarios { anonymous }
 import ./main { play }
 import ./people
 import ./roles { Role }
 import ./helpers/accounts { id_of, joined }
-import ./helpers/office { Office, open_for }
+import ./helpers/office { Office, open_appeal }
 
 with scenarios
+
+fn opening(recipient_id: Str) -> ExportCall<Text> {
+  Server.appeals.open(recipient_id, Details { days_needed: 12, message: "" })
+}
 
 test "only an officer opens an appeal, and only for someone else who works here" {
   play(() => {
@@ -14,47 +19,45 @@ test "only an officer opens an appeal, and only for someone else who works here"
     (olga_id, rae_id, leaver_id) = (id_of(olga, "olga"), id_of(olga, "rae"), id_of(olga, "lee"))
     olga.send(Server.people.set_disabled(leaver_id, true))
 
-    expect open_for(anonymous(), rae_id) fails e and e.kind is :signed_out
-    expect open_for(rae, olga_id) fails e and e.kind is :forbidden
-    expect open_for(olga, olga_id) fails e and e.message.contains("Another officer")
-    expect open_for(olga, leaver_id) fails e and e.message.contains("no longer has an account")
-    expect open_for(olga, "nobody") fails e and e.message.contains("no longer has an account")
-    _ = open_for(olga, rae_id)
+    expect anonymous().send(opening(rae_id)) fails e and e.kind is :signed_out
+    expect rae.send(opening(olga_id)) fails e and e.kind is :forbidden
+    expect olga.send(opening(olga_id)) fails e and e.message.contains("Another officer")
+    expect olga.send(opening(leaver_id)) fails e and e.message.contains("no longer has an account")
+    expect olga.send(opening("nobody")) fails e and e.message.contains("no longer has an account")
+    _ = olga.send(opening(rae_id))
   })
 }
 
 test "an employee has one open appeal at a time" {
   play(() => {
-    office = Office()
-    expect open_for(office.olga, office.rae_id) fails e
-      and e.message == "rae already has an open appeal."
-    office.close()
-    _ = open_for(office.olga, office.rae_id)
-    expect office.olga.send(Server.appeals.list()).map(it => it.status) == [:open, :closed]
+    Office { olga, appeal, .. } = Office()
+    expect open_appeal(olga, "rae") fails e and e.message == "rae already has an open appeal."
+    appeal.close()
+    _ = open_appeal(olga, "rae")
+    expect olga.send(Server.appeals.list()).map(it => it.status) == [:open, :closed]
   })
 }
 
 test "a closed appeal can't be edited, or closed again" {
   play(() => {
-    office = Office()
-    details = office.olga.send(Server.appeals.one(office.id)).details
-    office.close()
-    expect office.close() fails e and e.message.contains("has closed")
-    expect office.olga.send(Server.appeals.update(office.id, Edit.of(details, details))) fails e
+    Office { olga, appeal, .. } = Office()
+    details = olga.send(Server.appeals.one(appeal.id)).details
+    appeal.close()
+    expect appeal.close() fails e and e.message.contains("has closed")
+    expect olga.send(Server.appeals.update(appeal.id, Edit.of(details, details))) fails e
       and e.message.contains("has closed")
   })
 }
 
 test "an officer or an admin can't see into, edit or close their own appeal" {
   play(() => {
-    office = Office(rae_role: each(Role.officer, Role.admin))
-    Summary { id, details, totals, .. } = office.olga.send(Server.appeals.one(office.id))
-    expect office.rae.send(Server.appeals.list()).is_empty()
-    expect office.rae.send(Server.appeals.one(id)) fails e and e.message.contains("is for you")
-    expect office.rae.send(Server.appeals.update(id, Edit.of(details, details))) fails e
+    Office { olga, rae, appeal } = Office(rae_role: each(Role.officer, Role.admin))
+    Summary { id, details, totals, .. } = olga.send(Server.appeals.one(appeal.id))
+    expect rae.send(Server.appeals.list()).is_empty()
+    expect rae.send(Server.appeals.one(id)) fails e and e.message.contains("is for you")
+    expect rae.send(Server.appeals.update(id, Edit.of(details, details))) fails e
       and e.kind is :forbidden
-    expect office.rae.send(Server.appeals.close(id, Seen.of(totals))) fails e
-      and e.kind is :forbidden
+    expect rae.send(Server.appeals.close(id, Seen.of(totals))) fails e and e.kind is :forbidden
   })
 }
 
@@ -95,8 +98,8 @@ test "a message can have 600 characters, and no more" with test_tabs {
     bo_id = id_of(olga, joined("bo").name)
     (too_long, refusal) = ("é".repeat(601), "Keep the message to 600 characters.")
     details = `{"days_needed": 5, "message": "` + too_long + `"}`
-    opening = `{"recipient_id": "` + bo_id + `", "details": ` + details + "}"
-    expect olga.post("/_calls/appeals/open", opening).contains(refusal)
+    call = `{"recipient_id": "` + bo_id + `", "details": ` + details + "}"
+    expect olga.post("/_calls/appeals/open", call).contains(refusal)
 
     tab = olga.open_tab("/appeals")
     tab.click("Open an appeal")
@@ -115,9 +118,9 @@ test "a message can have 600 characters, and no more" with test_tabs {
 test "wherever an officer writes the message, they're told who reads it, and to agree it"
     with test_tabs {
   play(() => {
-    office = Office()
-    (address, button) = each((Text("/appeals"), "Open an appeal"), ("/appeals/{office.id}", "Edit"))
-    tab = office.olga.open_tab(address)
+    Office { olga, appeal, .. } = Office()
+    (address, button) = each((Text("/appeals"), "Open an appeal"), ("/appeals/{appeal.id}", "Edit"))
+    tab = olga.open_tab(address)
     tab.click(button)
     expect tab.is_visible(
       "The colleagues you ask will read this. The employee isn't shown it, so agree its wording with them first."

@@ -1,16 +1,13 @@
-import calls { Edit, Seen }
-import test_tabs { BrowserTab, css }
+import calls { Edit }
+import test_tabs { css }
 import time
 import server/scenarios { kill, start, wait }
-import ./absences
-import ./donors
-import ./giving
 import ./main { play }
 import ./payroll
 import ./people
 import ./helpers/accounts { id_of, joined, signed_in }
 import ./helpers/calendar { february, january }
-import ./helpers/office { Office, open_for }
+import ./helpers/office { Office, open_appeal }
 import ./helpers/runs { after_january_run, before_any_run, history, make_run }
 import ./helpers/screens { downloaded, rows }
 
@@ -20,14 +17,14 @@ with scenarios
 // to which Ann has given a day in February and a day in March, with three left on offer.
 fn two_appeals() -> Office {
   office = Office(rae_role: :officer)
-  (ann, _, _) = (office.donor("ann", 6), office.donor("bo", 2), office.donor("cy", 0))
-  office.enter([1, 2, 3].map(february))
-  office.close()
+  raes = office.appeal
+  (ann, _, _) = (raes.new_donor("ann", 6), raes.new_donor("bo", 2), raes.new_donor("cy", 0))
+  raes.enter([1, 2, 3].map(february))
+  raes.close()
 
-  toms = open_for(office.olga, id_of(office.olga, joined("tom").name))
-  office.olga.send(Server.donors.ask(toms, [id_of(office.olga, "ann")], 5))
-  ann.send(Server.giving.offer(toms, Seen.of(0), 5))
-  office.olga.send(Server.absences.enter(toms, [february(28), time.date(Clock.now())]))
+  toms = open_appeal(office.olga, joined("tom").name)
+  toms.add_donor(ann, 5, limit: 5)
+  toms.enter([february(28), time.date(Clock.now())])
   office
 }
 
@@ -77,21 +74,21 @@ test "whoever reads it, the table has all of the month's days or says that it ha
 test "an officer previews runs, confirms them, and downloads their sheets" with test_tabs {
   set_time_limit(2m)
   play(() => {
-    office = before_any_run()
-    tab = office.olga.open_tab("/deductions")
+    Office { olga, appeal, .. } = before_any_run()
+    tab = olga.open_tab("/deductions")
     expect tab.value("Cutoff date") == "2027-02-28" and tab.is_visible("No runs have been made.")
     tab.type("Cutoff date", "2027-01-31")
     expect rows(tab, "#donors-sheet")
       == ["ann | ann@example.com | 1 | 0 | 1", "bo | bo@example.com | 1 | 0 | 1"]
     tab.double_click("Confirm run")
-    expect history(office.olga) == [(1, 2, 0)] and tab.is_disabled("Confirm run")
+    expect history(olga) == [(1, 2, 0)] and tab.is_disabled("Confirm run")
     expect tab.is_visible("There's nothing to deduct or refund up to Jan 31, 2027.")
     for (cutoff, reason) in [("2027-01-30", "earlier than"), ("2027-03-05", "hasn't come yet")] {
       tab.type("Cutoff date", cutoff)
       expect tab.screen().contains(reason) and not tab.is_visible("Confirm run")
     }
 
-    office.remove(january(29))
+    appeal.remove(january(29))
     tab.type("Cutoff date", "2027-03-01")
     expect rows(tab, "#donors-sheet")
       == ["ann | ann@example.com | 1 | 0 | 1", "bo | bo@example.com | 0 | 1 | -1"]
@@ -118,14 +115,14 @@ test "an officer previews runs, confirms them, and downloads their sheets" with 
 test "a sheet downloads as it first did, and a name in it can't run as a formula" with test_tabs {
   set_time_limit(2m)
   play(() => {
-    office = after_january_run()
-    tab = office.olga.open_tab("/deductions")
+    Office { olga, appeal, .. } = after_january_run()
+    tab = olga.open_tab("/deductions")
     first = (downloaded(tab, 1, "donors"), downloaded(tab, 1, "recipients"))
-    _ = office.olga.send(Server.people.rename(id_of(office.olga, "bo"), Edit.of("bo", "=Bö")))
-    _ = office.donor("cy", 5)
-    office.remove(january(29))
-    office.enter([january(29)])
-    _ = make_run(office.olga, january(31))
+    _ = olga.send(Server.people.rename(id_of(olga, "bo"), Edit.of("bo", "=Bö")))
+    _ = appeal.new_donor("cy", 5)
+    appeal.remove(january(29))
+    appeal.enter([january(29)])
+    _ = make_run(olga, january(31))
     kill()
     start([])
     tab.reload()
@@ -140,26 +137,26 @@ test "a preview that has changed isn't confirmed, and the officer sees the new o
   set_time_limit(2m)
   has_reached_screen = each(false, true)
   play(() => {
-    office = after_january_run()
-    tab = office.olga.open_tab("/deductions")
+    Office { olga, appeal, .. } = after_january_run()
+    tab = olga.open_tab("/deductions")
     expect rows(tab, "#donors-sheet") == ["ann | ann@example.com | 1 | 0 | 1"]
     if has_reached_screen {
-      office.enter([february(2)])
+      appeal.enter([february(2)])
       wait(10s)
       tab.click("Confirm run")
     } else {
       tab.set_network(:late_request(2s))
       tab.click("Confirm run")
-      office.enter([february(2)])
+      appeal.enter([february(2)])
       tab.set_network(:ok)
       wait(10s)
     }
 
-    expect history(office.olga) == [(1, 2, 0)] and tab.screen().contains("changed")
+    expect history(olga) == [(1, 2, 0)] and tab.screen().contains("changed")
     expect rows(tab, "#donors-sheet")
       == ["ann | ann@example.com | 1 | 0 | 1", "bo | bo@example.com | 1 | 0 | 1"]
     tab.click("Confirm run")
-    expect history(office.olga) == [(2, 2, 0), (1, 2, 0)]
+    expect history(olga) == [(2, 2, 0), (1, 2, 0)]
   })
 }
 
@@ -167,8 +164,8 @@ test "a run that payroll already has is listed with that mark, and the next can'
     with test_tabs {
   set_time_limit(2m)
   play(() => {
-    office = before_any_run()
-    tab = office.olga.open_tab("/deductions")
+    olga = before_any_run().olga
+    tab = olga.open_tab("/deductions")
     tab.click("Payroll already has these")
     tab.type("Cutoff date", "2027-01-31")
     tab.click("Confirm run")
@@ -185,11 +182,11 @@ test "an open screen loses its runs when an appeal is opened for the officer" wi
   set_time_limit(2m)
   button = each("Download run 1's donors", "Confirm run")
   play(() => {
-    (office, admin) = (after_january_run(), signed_in("admin"))
-    (tab, olga_id) = (office.olga.open_tab("/deductions"), id_of(admin, "olga"))
+    (olga, admin) = (after_january_run().olga, signed_in("admin"))
+    tab = olga.open_tab("/deductions")
     tab.set_network(:late_request(2s), only: "/payroll/")
     tab.click(button)
-    _ = open_for(admin, olga_id)
+    _ = open_appeal(admin, "olga")
     tab.set_network(:ok)
     wait(15s)
     expect tab.downloads().is_empty() and admin.send(Server.payroll.list()).size == 1

@@ -1,10 +1,8 @@
 // What becomes of a disabled donor's days. They can't withdraw them, so their recipient mustn't be
 // able to disable them.
-import calls { Edit, Seen }
+import calls { Seen }
 import test_tabs { css }
 import server/scenarios { TestClient, becomes_true, checkpoint, wait }
-import ./absences
-import ./donors
 import ./giving
 import ./main { play }
 import ./people
@@ -12,7 +10,7 @@ import ./receiving
 import ./roles { Role }
 import ./helpers/accounts { id_of, joined, sign_in_by_form }
 import ./helpers/calendar { february }
-import ./helpers/office { Office, open_for }
+import ./helpers/office { Office, open_appeal }
 
 with scenarios
 
@@ -26,17 +24,17 @@ fn disabled_names(officer: TestClient) -> List<Text> {
 test "a recipient can't lock a donor's days in, and is refused alike whoever they try" {
   rae_role = each(Role.officer, Role.admin)
   play(() => {
-    office = Office(rae_role)
-    (ann, _, _) = (office.donor("ann", 5), office.donor("bo", 0), joined("cy"))
-    ids = ["ann", "bo", "cy", "olga", "rae"].map(name => id_of(office.olga, name))
+    Office { olga, rae, appeal } = Office(rae_role)
+    (ann, _, _) = (appeal.new_donor("ann", 5), appeal.new_donor("bo", 0), joined("cy"))
+    ids = ["ann", "bo", "cy", "olga", "rae"].map(name => id_of(olga, name))
     for id in ids + ["nobody"] {
-      expect office.rae.send(Server.people.set_disabled(id, true)) fails e
+      expect rae.send(Server.people.set_disabled(id, true)) fails e
         and e.kind is :forbidden
         and e.message == refusal
     }
 
-    ann.send(Server.giving.withdraw(office.id, Seen.of(5), 5))
-    expect office.rae.send(Server.receiving.mine()).map(it => it.available) == [0]
+    ann.send(Server.giving.withdraw(appeal.id, Seen.of(5), 5))
+    expect rae.send(Server.receiving.mine()).map(it => it.available) == [0]
   })
 }
 
@@ -44,11 +42,10 @@ test "an old screen can't disable or enable either, until the appeal closes" wit
   play(() => {
     (olga, rae) = (joined("olga", :officer), joined("rae", :officer))
     _ = (joined("bo"), joined("cy"))
-    (rae_id, cy_id) = (id_of(olga, "rae"), id_of(olga, "cy"))
     tab = rae.open_tab("/people")
     tab.click("Change bo@example.com")
-    office = Office { olga, rae, rae_id, id: open_for(olga, rae_id) }
-    olga.send(Server.people.set_disabled(cy_id, true))
+    appeal = open_appeal(olga, "rae")
+    olga.send(Server.people.set_disabled(id_of(olga, "cy"), true))
 
     tab.click("Disable")
     expect tab.screen().contains(refusal)
@@ -57,7 +54,7 @@ test "an old screen can't disable or enable either, until the appeal closes" wit
     tab.click("Enable")
     expect tab.screen().contains(refusal) and disabled_names(olga) == ["cy"]
 
-    office.close()
+    appeal.close()
     for (name, action) in [("bo", "Disable"), ("cy", "Enable")] {
       tab.click("Change {name}@example.com")
       tab.click(action)
@@ -69,21 +66,20 @@ test "an old screen can't disable or enable either, until the appeal closes" wit
 
 test "a disabled donor's offer is drawn from until their limit is lowered, and they get no email" {
   play(() => {
-    office = Office()
-    _ = (office.donor("ann", 3), office.donor("bo", 3))
-    bo_id = id_of(office.olga, "bo")
-    office.olga.send(Server.people.set_disabled(bo_id, true))
-    office.enter([february(1), february(2)])
-    _ = office.olga.send(Server.donors.set_limit(office.id, bo_id, Edit.of(10, 1)))
-    office.enter([february(3), february(4)])
-    expect office.enter([february(5)]) fails e
+    Office { olga, appeal, .. } = Office()
+    _ = (appeal.new_donor("ann", 3), appeal.new_donor("bo", 3))
+    olga.send(Server.people.set_disabled(id_of(olga, "bo"), true))
+    appeal.enter([february(1), february(2)])
+    appeal.set_limit("bo", from: 10, to: 1)
+    appeal.enter([february(3), february(4)])
+    expect appeal.enter([february(5)]) fails e
       and e.message == "No days are on offer, so nothing was entered."
-    expect office.olga.send(Server.absences.list(office.id)).map(it => "{it.date.day} {it.donor}")
+    expect appeal.absences().map(it => "{it.date.day} {it.donor}")
       == ["4 ann", "3 ann", "2 bo", "1 ann"]
 
     wait(1m)
     since = checkpoint()
-    office.close()
+    appeal.close()
     wait(5m)
     expect since.outgoing_calls("MAIL ann@example.com").map(it => it.text.contains("has closed"))
       == [true]
@@ -94,14 +90,14 @@ test "a disabled donor's offer is drawn from until their limit is lowered, and t
 test "a donor's card is hidden while they're disabled, and comes back with what they had typed"
     with test_tabs {
   play(() => {
-    office = Office()
-    (tab, ann_id) = (office.donor("ann", 6).open_tab("/"), id_of(office.olga, "ann"))
+    Office { olga, appeal, .. } = Office()
+    (tab, ann_id) = (appeal.new_donor("ann", 6).open_tab("/"), id_of(olga, "ann"))
     tab.type("Days to offer", "2")
-    office.olga.send(Server.people.set_disabled(ann_id, true))
+    olga.send(Server.people.set_disabled(ann_id, true))
     expect becomes_true(1m, () => tab.is_visible("Your session has ended."))
     expect tab.title() == "Sign in again" and not tab.is_visible(css("article.card"))
 
-    office.olga.send(Server.people.set_disabled(ann_id, false))
+    olga.send(Server.people.set_disabled(ann_id, false))
     sign_in_by_form(tab, "ann", "a-password")
     expect tab.is_visible(css("article.card"))
       and tab.is_visible("You offered 6 days of the 10 allowed")

@@ -6,16 +6,17 @@ import ./main { play }
 import ./people
 import ./helpers/accounts { accept, correct_address, id_of, invite, joined, signed_in }
 import ./helpers/calendar { february }
-import ./helpers/office { Office, days_of, open_for }
+import ./helpers/office { Office, TestAppeal, days_of, open_appeal }
 import ./helpers/screens { rows }
 
 with scenarios
 
 test "nobody is asked if one of them is the recipient, unknown or already asked" {
   play(() => {
-    Office { olga, id, rae_id, .. } = Office()
+    Office { olga, appeal, .. } = Office()
+    (id, rae_id) = (appeal.id, appeal.recipient_id)
     (ann_id, bo_id) = (id_of(olga, joined("ann").name), id_of(olga, joined("bo").name))
-    olga.send(Server.donors.ask(id, [ann_id], 5))
+    appeal.ask("ann", 5)
     for (other, reason) in [
       (rae_id, "their own appeal"),
       (Text("nobody"), "no longer has"),
@@ -33,20 +34,18 @@ test "nobody is asked if one of them is the recipient, unknown or already asked"
 
 test "an old screen doesn't overwrite a limit" {
   play(() => {
-    Office { olga, id, .. } = Office()
-    ann_id = id_of(olga, joined("ann").name)
-    olga.send(Server.donors.ask(id, [ann_id], 5))
-    _ = olga.send(Server.donors.set_limit(id, ann_id, Edit.of(5, 2)))
-    expect olga.send(Server.donors.set_limit(id, ann_id, Edit.of(5, 9))) fails e
-      and e.code == "changed_elsewhere"
+    appeal = Office().appeal
+    _ = appeal.new_donor("ann", 0, limit: 5)
+    appeal.set_limit("ann", from: 5, to: 2)
+    expect appeal.set_limit("ann", from: 5, to: 9) fails e and e.code == "changed_elsewhere"
   })
 }
 
 test "an officer asks one colleague and then the rest, and changes a limit" with test_tabs {
   play(() => {
-    office = Office()
+    Office { olga, appeal, .. } = Office()
     _ = (joined("ann"), joined("bo"))
-    tab = office.olga.open_tab("/appeals/{office.id}")
+    tab = olga.open_tab("/appeals/{appeal.id}")
     tab.click("Ask colleagues")
     tab.type("Days that each may give", "5")
     tab.click("Ask")
@@ -66,7 +65,7 @@ test "an officer asks one colleague and then the rest, and changes a limit" with
     expect tab.texts(css("#donors .name")) == ["Admin", "ann", "bo", "olga"]
     expect tab.texts(css("#donors tbody tr > :nth-child(3)")) == ["2", "5", "7", "2"]
 
-    office.olga.send(Server.people.set_disabled(id_of(office.olga, "bo"), true))
+    olga.send(Server.people.set_disabled(id_of(olga, "bo"), true))
     tab.reload()
     expect tab.texts(css("#donors .badge")) == ["Account disabled"]
   })
@@ -74,13 +73,13 @@ test "an officer asks one colleague and then the rest, and changes a limit" with
 
 test "a limit can be 365 days, and no more" with test_tabs {
   play(() => {
-    office = Office()
-    (ann, ann_id) = (office.donor("ann", 0), id_of(office.olga, "ann"))
+    Office { olga, appeal, .. } = Office()
+    (ann, ann_id) = (appeal.new_donor("ann", 0), id_of(olga, "ann"))
     too_high =
-      `{"id": "` + office.id + `", "donor_id": "` + ann_id + `", "change": {"was": 10, "now": 366}}`
-    expect office.olga.post("/_calls/donors/set_limit", too_high).contains("from 0 to 365")
+      `{"id": "` + appeal.id + `", "donor_id": "` + ann_id + `", "change": {"was": 10, "now": 366}}`
+    expect olga.post("/_calls/donors/set_limit", too_high).contains("from 0 to 365")
 
-    tab = office.olga.open_tab("/appeals/{office.id}")
+    tab = olga.open_tab("/appeals/{appeal.id}")
     tab.click("Change the limit for ann")
     tab.type("Days that they may give", "366")
     tab.click("Save")
@@ -95,13 +94,13 @@ test "a limit can be 365 days, and no more" with test_tabs {
 test "a donor whose limit was cut to 0 can be asked again, and keeps their place in a tie"
     with test_tabs {
   play(() => {
-    (office, since) = (Office(), checkpoint())
-    (ann, _) = (office.donor("ann", 3), office.donor("bo", 3))
-    (ann_id, anns) = (id_of(office.olga, "ann"), ann.open_tab("/"))
-    _ = office.olga.send(Server.donors.set_limit(office.id, ann_id, Edit.of(10, 0)))
+    (Office { olga, appeal, .. }, since) = (Office(), checkpoint())
+    (ann, _) = (appeal.new_donor("ann", 3), appeal.new_donor("bo", 3))
+    anns = ann.open_tab("/")
+    appeal.set_limit("ann", from: 10, to: 0)
     expect becomes_true(15s, () => anns.count(css(".card")) == 0)
 
-    office.olga.send(Server.donors.ask(office.id, [ann_id], 4))
+    appeal.ask("ann", 4)
     expect becomes_true(15s, () => anns.is_visible("You may give up to 4 days"))
     expect days_of(ann).offered == 0
     wait(1m)
@@ -109,9 +108,9 @@ test "a donor whose limit was cut to 0 can be asked again, and keeps their place
       since.outgoing_calls("MAIL ann@example.com").filter(it => it.text.contains("may offer"))
     expect letters.size == 2 and letters[1].text.contains("up to 4 days")
 
-    ann.send(Server.giving.offer(office.id, Seen.of(0), 3))
-    office.enter([february(1)])
-    tab = office.olga.open_tab("/appeals/{office.id}")
+    ann.send(Server.giving.offer(appeal.id, Seen.of(0), 3))
+    appeal.enter([february(1)])
+    tab = olga.open_tab("/appeals/{appeal.id}")
     expect rows(tab, "#donors")
       == ["ann ann@example.com | 4 | 3 | 1 | 2", "bo Gives next bo@example.com | 10 | 3 | 0 | 3"]
     expect rows(tab, "#absences") == ["Mon, Feb 1, 2027 | ann"]
@@ -120,17 +119,17 @@ test "a donor whose limit was cut to 0 can be asked again, and keeps their place
 
 // ## Donors who share a name
 
-fn rename(office: Office, mailbox: Text, name: Text) {
-  _ = office.olga.send(Server.people.rename(id_of(office.olga, mailbox), Edit.of(mailbox, name)))
+fn rename(officer: TestClient, mailbox: Text, name: Text) {
+  _ = officer.send(Server.people.rename(id_of(officer, mailbox), Edit.of(mailbox, name)))
 }
 
 test "case 7: an officer tells two donors called Ann Lee apart by their addresses" with test_tabs {
   set_time_limit(2m)
   play(() => {
-    office = Office()
-    (ann, alee) = (office.donor("ann", 5), office.donor("alee", 5))
-    for mailbox in ["ann", "alee"] { rename(office, mailbox, "Ann Lee") }
-    (tab, raes) = (office.olga.open_tab("/appeals/{office.id}"), office.rae.open_tab("/"))
+    Office { olga, rae, appeal } = Office()
+    (ann, alee) = (appeal.new_donor("ann", 5), appeal.new_donor("alee", 5))
+    for mailbox in ["ann", "alee"] { rename(olga, mailbox, "Ann Lee") }
+    (tab, raes) = (olga.open_tab("/appeals/{appeal.id}"), rae.open_tab("/"))
     expect rows(tab, "#donors") == [
       "Ann Lee Gives next ann@example.com | 10 | 5 | 0 | 5",
       "Ann Lee alee@example.com | 10 | 5 | 0 | 5",
@@ -142,12 +141,12 @@ test "case 7: an officer tells two donors called Ann Lee apart by their addresse
     tab.click("Save")
     expect days_of(alee).offered == 2 and days_of(ann).offered == 5
 
-    office.close()
+    appeal.close()
     tab.reload()
     expect rows(tab, "#donors")
       == ["Ann Lee ann@example.com | 10 | 5 | 0 | 5", "Ann Lee alee@example.com | 2 | 2 | 0 | 2"]
 
-    raes.visit("/appeals/{office.id}")
+    raes.visit("/appeals/{appeal.id}")
     expect raes.is_visible("That's only for personnel officers.")
     expect not ["ann@", "alee@"].any(address => raes.received_text().contains(address))
   })
@@ -164,18 +163,18 @@ table Account | email: Str {
 }
 
 // Asks a colleague called Lee for each kind of account, and gives them limits of 1, 2, 3 and so on.
-fn ask_namesakes(office: Office, admin: TestClient) {
+fn ask_namesakes(appeal: TestAppeal, admin: TestClient) {
   for account in Account.all {
     invitee = invite(account.name)
     if account is :active | :disabled { expect accept(invitee.code()) }
     id = invitee.id
-    rename(office, account.name, "Lee")
-    admin.send(Server.donors.ask(office.id, [id], Int(account) + 1))
+    rename(admin, account.name, "Lee")
+    appeal.ask(account.name, Int(account) + 1)
     match account {
       :active | :waiting => {}
       :disabled => admin.send(Server.people.set_disabled(id, true))
       :corrected => {
-        _ = open_for(admin, id)
+        _ = open_appeal(admin, account.name)
         _ = correct_address(admin, id, "corrected", "right")
       }
       :canceled | :replaced => admin.send(Server.people.withdraw(id))
@@ -192,10 +191,10 @@ test "whatever has become of a donor's account, their row and their dialog have 
   set_time_limit(2m)
   is_closed = each(false, true)
   play(() => {
-    office = Office()
-    ask_namesakes(office, signed_in("admin"))
-    if is_closed { office.close() }
-    tab = office.olga.open_tab("/appeals/{office.id}")
+    Office { olga, appeal, .. } = Office()
+    ask_namesakes(appeal, signed_in("admin"))
+    if is_closed { appeal.close() }
+    tab = olga.open_tab("/appeals/{appeal.id}")
     for order in [Account.all.map(it => it), Account.all.reversed()] {
       tab.click("Limit")
       expect tab.texts(css("#donors tbody tr")).map(addresses_in) == order.map(it => Text(it.email))

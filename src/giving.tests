@@ -1,10 +1,9 @@
-import calls { Edit }
+import calls
 import test_tabs { css }
 import server/scenarios { becomes_true, wait }
 import ./appeals
-import ./donors
 import ./main { play }
-import ./helpers/accounts { id_of, joined, signed_in }
+import ./helpers/accounts { joined, signed_in }
 import ./helpers/calendar { january }
 import ./helpers/office { Office, days_of }
 import ./helpers/runs { after_january_run, make_run }
@@ -13,10 +12,10 @@ with scenarios
 
 test "only a colleague who was asked can see an appeal, or offer days to it" {
   play(() => {
-    office = Office()
-    for outsider in [joined("ann"), copy office.rae, copy office.olga] {
+    Office { olga, rae, appeal } = Office()
+    for outsider in [joined("ann"), copy rae, copy olga] {
       expect outsider.send(Server.giving.mine()).is_empty()
-      expect outsider.send(Server.giving.offer(office.id, Seen.of(0), 1)) fails e
+      expect outsider.send(Server.giving.offer(appeal.id, Seen.of(0), 1)) fails e
         and e.kind is :not_found
     }
   })
@@ -24,12 +23,12 @@ test "only a colleague who was asked can see an appeal, or offer days to it" {
 
 test "an old screen can't offer or withdraw the same days a second time" {
   play(() => {
-    office = Office()
-    ann = office.donor("ann", 4)
-    expect ann.send(Server.giving.offer(office.id, Seen.of(0), 4)) fails e
+    appeal = Office().appeal
+    ann = appeal.new_donor("ann", 4)
+    expect ann.send(Server.giving.offer(appeal.id, Seen.of(0), 4)) fails e
       and e.message == offer_changed
-    ann.send(Server.giving.withdraw(office.id, Seen.of(4), 1))
-    expect ann.send(Server.giving.withdraw(office.id, Seen.of(4), 1)) fails e
+    ann.send(Server.giving.withdraw(appeal.id, Seen.of(4), 1))
+    expect ann.send(Server.giving.withdraw(appeal.id, Seen.of(4), 1)) fails e
       and e.message == offer_changed
     expect days_of(ann).offered == 3
   })
@@ -37,29 +36,29 @@ test "an old screen can't offer or withdraw the same days a second time" {
 
 test "a lower limit cuts an offer, a higher one doesn't restore it, and 0 hides the appeal" {
   play(() => {
-    office = Office()
-    (ann, ann_id) = (office.donor("ann", 6), id_of(office.olga, "ann"))
+    appeal = Office().appeal
+    ann = appeal.new_donor("ann", 6)
     for (from, to) in [(10, 2), (2, 9)] {
-      _ = office.olga.send(Server.donors.set_limit(office.id, ann_id, Edit.of(from, to)))
+      appeal.set_limit("ann", from, to)
       expect days_of(ann).offered == 2
     }
 
-    _ = office.olga.send(Server.donors.set_limit(office.id, ann_id, Edit.of(9, 0)))
+    appeal.set_limit("ann", from: 9, to: 0)
     expect ann.send(Server.giving.mine()).is_empty()
   })
 }
 
 test "an appeal isn't closed on old totals, and once it's closed no offer changes" {
   play(() => {
-    office = Office()
-    old_totals = office.totals()
-    ann = office.donor("ann", 4)
-    expect office.olga.send(Server.appeals.close(office.id, Seen.of(old_totals))) fails e
+    Office { olga, appeal, .. } = Office()
+    old_totals = appeal.totals()
+    ann = appeal.new_donor("ann", 4)
+    expect olga.send(Server.appeals.close(appeal.id, Seen.of(old_totals))) fails e
       and e.code == "changed_elsewhere"
-    office.close()
-    expect ann.send(Server.giving.offer(office.id, Seen.of(4), 1)) fails e
+    appeal.close()
+    expect ann.send(Server.giving.offer(appeal.id, Seen.of(4), 1)) fails e
       and e.message.contains("has closed")
-    expect ann.send(Server.giving.withdraw(office.id, Seen.of(4), 1)) fails e
+    expect ann.send(Server.giving.withdraw(appeal.id, Seen.of(4), 1)) fails e
       and e.message.contains("has closed")
   })
 }
@@ -68,9 +67,9 @@ test "an appeal isn't closed on old totals, and once it's closed no offer change
 
 test "a colleague offers days, is stopped at their limit, and withdraws some" with test_tabs {
   play(() => {
-    office = Office()
-    _ = office.donor("bo", 2)
-    tab = office.donor("ann", 0).open_tab("/")
+    appeal = Office().appeal
+    _ = appeal.new_donor("bo", 2)
+    tab = appeal.new_donor("ann", 0).open_tab("/")
     expect tab.is_visible("You may give up to 10 days") and not tab.is_visible("Withdraw from rae")
     expect tab.is_visible("Personnel can see who gave. rae is never told who did.")
     for _ in 0..2 {
@@ -92,7 +91,7 @@ test "a colleague offers days, is stopped at their limit, and withdraws some" wi
 
 test "an offer is made once, whatever the network does" with test_tabs {
   play(() => {
-    ann = Office().donor("ann", 0)
+    ann = Office().appeal.new_donor("ann", 0)
     tab = ann.open_tab("/")
     tab.type("Days to offer", "3")
     tab.set_network(each(:lost_request(1), :lost_reply(1), :repeat(5s)))
@@ -106,14 +105,15 @@ test "an offer is made once, whatever the network does" with test_tabs {
 
 test "a limit of 0 leaves a card with no forms, until the refund is made" with test_tabs {
   play(() => {
-    office = after_january_run()
+    Office { olga, appeal, .. } = after_january_run()
     bo = signed_in("bo")
-    (id, tab) = (office.id, bo.open_tab("/"))
-    office.remove(january(29))
-    _ = office.olga.send(Server.donors.set_limit(id, id_of(office.olga, "bo"), Edit.of(10, 0)))
+    tab = bo.open_tab("/")
+    appeal.remove(january(29))
+    appeal.set_limit("bo", from: 10, to: 0)
     for offered in [3, 0] {
-      expect bo.send(Server.giving.offer(id, Seen.of(offered), 1)) fails e and e.kind is :not_found
-      expect bo.send(Server.giving.withdraw(id, Seen.of(offered), 1)) fails e
+      expect bo.send(Server.giving.offer(appeal.id, Seen.of(offered), 1)) fails e
+        and e.kind is :not_found
+      expect bo.send(Server.giving.withdraw(appeal.id, Seen.of(offered), 1)) fails e
         and e.kind is :not_found
     }
 
@@ -121,25 +121,25 @@ test "a limit of 0 leaves a card with no forms, until the refund is made" with t
     expect tab.texts(css(".payroll")) == ["1 day sent to payroll, with 1 awaiting a refund."]
     expect tab.count(css(".card form")) == 0
 
-    expect make_run(office.olga, january(31)) == 2
+    expect make_run(olga, january(31)) == 2
     expect becomes_true(15s, () => tab.count(css(".card")) == 0)
   })
 }
 
 test "a closed appeal with no offer stays on the screen until the refund is made" with test_tabs {
   play(() => {
-    office = after_january_run()
+    Office { olga, appeal, .. } = after_january_run()
     bo = signed_in("bo")
-    office.remove(january(29))
-    bo.send(Server.giving.withdraw(office.id, Seen.of(3), 3))
-    office.close()
+    appeal.remove(january(29))
+    bo.send(Server.giving.withdraw(appeal.id, Seen.of(3), 3))
+    appeal.close()
     tab = bo.open_tab("/")
     expect tab.texts(css("section:has(.card) h2")) == ["Closed appeals"]
     expect tab.texts(css(".card h4")) == ["You're awaiting a refund"]
     expect tab.texts(css(".payroll")) == ["1 day sent to payroll, with 1 awaiting a refund."]
     expect tab.count(css(".card form")) == 0
 
-    expect make_run(office.olga, january(31)) == 2
+    expect make_run(olga, january(31)) == 2
     expect becomes_true(15s, () => tab.count(css(".card")) == 0)
   })
 }

@@ -2,7 +2,7 @@
 import calls { Edit }
 import tasks
 import test_tabs
-import server/scenarios { TestClient, anonymous, checkpoint, wait }
+import server/scenarios { TestClient, checkpoint, wait }
 import ./account
 import ./appeals { Details }
 import ./giving
@@ -13,7 +13,7 @@ import ./receiving
 import ./roles { Role }
 import ./helpers/accounts { accept, correct_address, id_of, invite, joined, signed_in }
 import ./helpers/calendar { february }
-import ./helpers/office { Office, open_for }
+import ./helpers/office { Office, TestAppeal, open_appeal }
 import ./helpers/runs { make_run }
 import ./helpers/screens { rows }
 
@@ -32,17 +32,17 @@ fn refusal(staff: TestClient, name: Text, mailbox: Str, role: Role = :employee) 
 
 // Sam Smith was invited at Sam Jones's address, and Ann covers two of his days. Jones has just been
 // refused. This also returns Ann.
-fn smiths_appeal() -> (Office, TestClient) {
+fn smiths_appeal() -> (TestAppeal, TestClient) {
   olga = joined("olga", :officer)
-  smith_id = invite("Sam Smith", at: "sam", by: olga).id
-  office = Office { olga, rae: anonymous(), rae_id: smith_id, id: open_for(olga, smith_id) }
-  ann = office.donor("ann", 5)
-  office.enter([february(1), february(2)])
+  _ = invite("Sam Smith", at: "sam", by: olga).code()
+  appeal = open_appeal(olga, "sam")
+  ann = appeal.new_donor("ann", 5)
+  appeal.enter([february(1), february(2)])
   for mailbox in ["sam", "SAM"] {
     expect refusal(olga, "Sam Jones", mailbox).contains("Sam Smith, an employee")
   }
 
-  (office, ann)
+  (appeal, ann)
 }
 
 // Makes a run to the end of February, and returns whom it pays.
@@ -53,7 +53,8 @@ fn paid(officer: TestClient) -> List<Text> {
 
 test "case 1: a second person can't be invited at a recipient's address, and take their pay" {
   play(() => {
-    (Office { olga, .. }, ann) = smiths_appeal()
+    (appeal, ann) = smiths_appeal()
+    olga = appeal.officer
     expect olga.send(Server.people.list()).filter(it => it.is_invited).map(it => it.name)
       == ["Sam Smith"]
     expect ann.send(Server.giving.mine()).map(it => it.recipient) == ["Sam Smith"]
@@ -64,8 +65,8 @@ test "case 1: a second person can't be invited at a recipient's address, and tak
 
 test "case 2: once the address is corrected, its owner joins with no appeal" {
   play(() => {
-    Office { olga, rae_id, .. } = smiths_appeal().0
-    _ = correct_address(signed_in("admin"), rae_id, "sam", "smith")
+    TestAppeal { recipient_id: smith_id, officer: olga, .. } = smiths_appeal().0
+    _ = correct_address(signed_in("admin"), smith_id, "sam", "smith")
     expect accept(invite("Sam Jones", at: "sam", by: olga).code())
     jones = signed_in("sam")
     expect jones.send(Server.account.my_name()) == "Sam Jones"

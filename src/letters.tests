@@ -5,15 +5,15 @@ import ./helpers/office { Office }
 
 test "a colleague is told when they're asked, and a donor how their offer ended" with scenarios {
   play(() => {
-    (office, since_asking) = (Office(), checkpoint())
-    _ = (office.donor("ann", 5), office.donor("bo", 0))
+    (appeal, since_asking) = (Office().appeal, checkpoint())
+    _ = (appeal.new_donor("ann", 5), appeal.new_donor("bo", 0))
     wait(1m)
     expect last_as_reply(since_asking.outgoing_calls("MAIL bo@example.com"))
       .contains("up to 10 days")
 
     since_closing = checkpoint()
-    office.enter([february(1), february(2)])
-    office.close()
+    appeal.enter([february(1), february(2)])
+    appeal.close()
     kill()
     start([])
     wait(5m)

@@ -1,4 +1,4 @@
-import test_tabs { BrowserTab, css }
+import test_tabs { css }
 import server/scenarios { anonymous }
 import ./main { play }
 import ./helpers/accounts { signed_in }
@@ -10,14 +10,14 @@ test "case 6: Your days opens the first screen, on a phone too" {
   set_time_limit(2m)
   width = each(1280, 390)
   play(() => {
-    office = Office()
-    ann = office.donor("ann", 5)
+    Office { olga, appeal, .. } = Office()
+    ann = appeal.new_donor("ann", 5)
     for (client, address, current) in [
       (ann, Text("/account"), ""),
-      (copy office.olga, Text("/appeals"), "Appeals"),
-      (copy office.olga, Text("/appeals/{office.id}"), "Appeals"),
-      (copy office.olga, Text("/deductions"), "Deductions"),
-      (copy office.olga, Text("/people"), "People"),
+      (copy olga, Text("/appeals"), "Appeals"),
+      (copy olga, Text("/appeals/{appeal.id}"), "Appeals"),
+      (copy olga, Text("/deductions"), "Deductions"),
+      (copy olga, Text("/people"), "People"),
     ] {
       tab = client.open_tab(address)
       expect tab.texts(css("header nav [aria-current=page]")).join(" ") == current
@@ -52,17 +52,17 @@ test "every link opens the screen that it names, wherever it is and whoever clic
   set_time_limit(5m)
   who = each(Who.all)
   play(() => {
-    office = Office(rae_role: :officer)
-    ann = office.donor("ann", 5)
+    Office { olga, rae, appeal } = Office(rae_role: :officer)
+    ann = appeal.new_donor("ann", 5)
     client = match who {
       :visitor => anonymous()
       :employee => ann
-      :recipient => office.rae
-      :officer => office.olga
+      :recipient => rae
+      :officer => olga
       :admin => signed_in("admin")
     }
 
-    var addresses: List<Text> = ["/", "/reset", "/nowhere", "/appeals/{office.id}"], done = 0
+    var addresses: List<Text> = ["/", "/reset", "/nowhere", "/appeals/{appeal.id}"], done = 0
     tab = client.open_tab("/")
     while done < addresses.size {
       address = copy addresses[done]

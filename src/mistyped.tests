@@ -3,11 +3,10 @@
 import calls { Edit, ExportCall, Seen }
 import tasks
 import test_tabs { BrowserTab }
-import server/scenarios { TestClient, anonymous, checkpoint, kill, set_peer, start, wait }
+import server/scenarios { TestClient, checkpoint, kill, set_peer, start, wait }
 import ./absences
 import ./account
 import ./deductions
-import ./donors
 import ./giving
 import ./main { play }
 import ./people
@@ -15,19 +14,19 @@ import ./receiving
 import ./roles { Role }
 import ./helpers/accounts { accept, correct_address, id_of, invite, joined, mailed_code, signed_in }
 import ./helpers/calendar { february }
-import ./helpers/office { Office, open_for }
+import ./helpers/office { TestAppeal, open_appeal }
 import ./helpers/screens { rows }
 
 with scenarios
 
 // Sam was invited as sma@example.com, and hasn't accepted. Bo has offered him 2 days, and yesterday
 // is covered. This also returns the code in his link.
-fn mistyped(role: Role = :employee) -> (Office, Text) {
+fn mistyped(role: Role = :employee) -> (TestAppeal, Text) {
   (olga, sam) = (joined("olga", :officer), invite("Sam", role, at: "sma"))
-  office = Office { olga, rae: anonymous(), rae_id: sam.id, id: open_for(olga, sam.id) }
-  _ = office.donor("bo", 2)
-  office.enter([february(28)])
-  (office, sam.code())
+  appeal = open_appeal(olga, "sma")
+  _ = appeal.new_donor("bo", 2)
+  appeal.enter([february(28)])
+  (appeal, sam.code())
 }
 
 fn fill_in(tab: BrowserTab, from: Str, to: Str) {
@@ -47,7 +46,7 @@ fn deductions_of(officer: TestClient) -> List<Text> {
 
 test "an admin corrects a recipient's address, and their absence is charged once" with test_tabs {
   play(() => {
-    (office, first_code) = mistyped()
+    (appeal, first_code) = mistyped()
     (tab, since) = (signed_in("admin").open_tab("/people"), checkpoint())
     fill_in(tab, "sma", "sam")
     tab.click("Save and invite")
@@ -60,8 +59,8 @@ test "an admin corrects a recipient's address, and their absence is charged once
       tab.reload()
       expect rows(tab, "main").filter(row => row.contains("Sam"))
         == ["Sam | sam@example.com | Employee | Active | 0 | 0"]
-      expect office.enter([february(28)]) fails e and e.message.contains("already covered")
-      expect deductions_of(office.olga) == ["bo 1"]
+      expect appeal.enter([february(28)]) fails e and e.message.contains("already covered")
+      expect deductions_of(appeal.officer) == ["bo 1"]
       kill()
       start([])
     }
@@ -84,44 +83,43 @@ test "whatever came before, a corrected recipient has one account, and each abse
     (first, first_code) = mistyped(role)
     if has_link_expired { wait(24h * 8) }
     (admin, bo) = (signed_in("admin"), signed_in("bo"))
-    var office = first, address = Address.sma, absent = Set.of([28])
+    var appeal = copy first, address = Address.sma, absent = Set.of([28])
     var old_codes: List<Text> = [first_code]
-    bo.send(Server.giving.offer(office.id, Seen.of(2), 1))
+    bo.send(Server.giving.offer(appeal.id, Seen.of(2), 1))
     for step in steps {
       match step {
         :correct(to) => {
-          old_codes.push(correct_address(admin, office.rae_id, address.name, to.name))
+          old_codes.push(correct_address(admin, first.recipient_id, address.name, to.name))
           address = to
         }
         :invite_again => old_codes.push(invite("Sam", role, at: address.name, by: admin).code())
         :cancel => {
-          expect admin.send(Server.people.withdraw(office.rae_id)) fails _
+          expect admin.send(Server.people.withdraw(first.recipient_id)) fails _
         }
         :open_another => {
-          office.close()
-          office.id = open_for(office.olga, id_of(admin, address.name))
-          office.olga.send(Server.donors.ask(office.id, [id_of(admin, "bo")], 3))
-          bo.send(Server.giving.offer(office.id, Seen.of(0), 3))
+          appeal.close()
+          appeal = open_appeal(appeal.officer, address.name)
+          appeal.add_donor(bo, 3, limit: 3)
         }
         :enter(day) => {
-          _ = office.olga.post_call(Server.absences.enter(office.id, [february(day)]))
+          _ = appeal.officer.post_call(Server.absences.enter(appeal.id, [february(day)]))
           absent.add(day)
         }
       }
     }
 
-    if is_closed { office.close() }
-    code = correct_address(admin, office.rae_id, address.name, "samuel")
+    if is_closed { appeal.close() }
+    code = correct_address(admin, first.recipient_id, address.name, "samuel")
     expect not old_codes.any(accept) and accept(code)
 
     sams = admin.send(Server.people.list()).filter(it => it.name == "Sam")
     expect sams.map(it => (it.id, it.email, it.role))
-      == [(office.rae_id, "samuel@example.com", role)]
+      == [(first.recipient_id, "samuel@example.com", role)]
     own = signed_in("samuel").send(Server.receiving.mine())
     expect own.size == 1 + steps.count(it => it is :open_another)
     expect own.flat_map(it => it.covered).sorted()
       == [26, 27, 28].filter(day => absent.has(day)).map(february)
-    expect deductions_of(office.olga) == ["bo {absent.size}"]
+    expect deductions_of(appeal.officer) == ["bo {absent.size}"]
   })
 }
 
@@ -143,14 +141,14 @@ table Obstacle      | reason: Str {
 test "a correction that's refused says why, changes nothing and sends no mail" {
   obstacle = each(Obstacle.all)
   play(() => {
-    ((office, code), admin, di_id) = (mistyped(), signed_in("admin"), invite("di").id)
-    var caller = copy admin, id = copy office.rae_id
+    ((appeal, code), admin, di_id) = (mistyped(), signed_in("admin"), invite("di").id)
+    var caller = copy admin, id = copy appeal.recipient_id
     var from: Text = "sma@example.com", to: Text = "sam@example.com"
     match obstacle {
-      :by_officer => caller = office.olga
+      :by_officer => caller = appeal.officer
       :by_recipient | :by_past_recipient => {
         caller = joined("al", :admin)
-        als = Office { ..office, id: open_for(office.olga, id_of(admin, "al")) }
+        als = open_appeal(appeal.officer, "al")
         if obstacle is :by_past_recipient { als.close() }
       }
       :taken => to = "bo@example.com"
@@ -188,7 +186,7 @@ test "someone who accepts while the form is open keeps the address that they acc
 test "an officer is told of the way out when canceling is refused, but can't take it"
     with test_tabs {
   play(() => {
-    tab = mistyped().0.olga.open_tab("/people")
+    tab = mistyped().0.officer.open_tab("/people")
     tab.click("Change sma@example.com")
     expect not tab.is_visible("Correct address")
     tab.click("Cancel invitation")
@@ -198,10 +196,10 @@ test "an officer is told of the way out when canceling is refused, but can't tak
 
 test "the old address is free for someone else, who gets none of the recipient's appeals" {
   play(() => {
-    office = mistyped().0
-    _ = correct_address(signed_in("admin"), office.rae_id, "sma", "sam")
+    appeal = mistyped().0
+    _ = correct_address(signed_in("admin"), appeal.recipient_id, "sma", "sam")
     other = joined("sma")
-    expect id_of(office.olga, "sma") != office.rae_id
+    expect id_of(appeal.officer, "sma") != appeal.recipient_id
       and other.send(Server.receiving.mine()).is_empty()
   })
 }
@@ -215,10 +213,10 @@ test "if the old link is used as two admins correct the address, just one of the
 ) {
   set_time_limit(5m)
   play(() => {
-    ((office, code), admin, al) = (mistyped(), signed_in("admin"), joined("al", :admin))
+    ((appeal, code), admin, al) = (mistyped(), signed_in("admin"), joined("al", :admin))
     won = simulate(only: [], () => tasks.map(Address.all, address => {
       wait(1ms * lags[Int(address)])
-      correcting = correction(office.rae_id, "sma@example.com", "{address.name}@example.com")
+      correcting = correction(appeal.recipient_id, "sma@example.com", "{address.name}@example.com")
       match address {
         :sma => accept(code)
         :sam => admin.post_call(correcting).status() == 200
@@ -227,7 +225,7 @@ test "if the old link is used as two admins correct the address, just one of the
     }))
 
     winners = Address.all.filter(it => won[Int(it)])
-    sams = admin.send(Server.people.list()).filter(it => it.id == office.rae_id)
+    sams = admin.send(Server.people.list()).filter(it => it.id == appeal.recipient_id)
     expect sams.map(it => (it.email, it.is_invited))
       == winners.map(it => (Text("{it.name}@example.com"), it is not :sma))
   })
@@ -240,7 +238,7 @@ test "a first invitation that's still on its way doesn't work once the address i
     (admin, since) = (signed_in("admin"), checkpoint())
     set_peer("smtp", :slow(2s))
     sam = invite("sma")
-    _ = open_for(admin, sam.id)
+    _ = open_appeal(admin, "sma")
     wait(1s * lag)
     _ = admin.send(correction(sam.id, "sma@example.com", "sam@example.com"))
     wait(5m)

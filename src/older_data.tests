@@ -4,8 +4,7 @@
 import calls { Edit }
 import test_tabs { css }
 import time { Date }
-import server/scenarios { anonymous, kill, start, write_file }
-import ./absences
+import server/scenarios { kill, start, write_file }
 import ./appeals
 import ./giving
 import ./main { play }
@@ -13,7 +12,7 @@ import ./payroll
 import ./people
 import ./helpers/accounts { signed_in }
 import ./helpers/calendar { february }
-import ./helpers/office { Office }
+import ./helpers/office { TestAppeal }
 import ./helpers/runs { make_run }
 import ./helpers/screens { downloaded, rows }
 
@@ -30,11 +29,11 @@ fn play_on_older_data(scene: fn()) {
   })
 }
 
-fn appeal_for(name: Str) -> Office {
+fn appeal_for(name: Str) -> TestAppeal {
   olga = signed_in("olga")
   found =
     olga.send(Server.appeals.list()).first_where(it => it.recipient == name) else panic("it's gone")
-  Office { olga, rae: anonymous(), rae_id: found.recipient_id, id: found.id }
+  TestAppeal { id: found.id, recipient_id: found.recipient_id, officer: olga }
 }
 
 test "case 5: a run pays a recipient who has no account, and the next takes a day back"
@@ -44,7 +43,7 @@ test "case 5: a run pays a recipient who has no account, and the next takes a da
   play_on_older_data(() => {
     dis = appeal_for("di")
     if is_closed { dis.close() }
-    tab = dis.olga.open_tab("/deductions")
+    tab = dis.officer.open_tab("/deductions")
     expect tab.value("Cutoff date") == "2027-02-28"
     expect rows(tab, "#donors-sheet") == ["ann | ann@example.com | 3 | 0 | 3"]
     expect rows(tab, "#recipients-sheet") == [
@@ -74,7 +73,7 @@ test "whatever is done with her appeal, each absence is paid once" (steps: Steps
   set_time_limit(5m)
   play_on_older_data(() => {
     (dis, raes) = (appeal_for("di"), appeal_for("rae"))
-    olga = dis.olga
+    olga = dis.officer
     var name: Text = "di"
     for step in steps {
       // Some are refused, as for a date that's already covered.
@@ -83,7 +82,8 @@ test "whatever is done with her appeal, each absence is paid once" (steps: Steps
           :enter(day) => dis.enter([february(day)])
           :remove(day) => if covered(dis).has(february(day)) { dis.remove(february(day)) }
           :close => dis.close()
-          :rename => name = olga.send(Server.people.rename(dis.rae_id, Edit.of(name, "{name}a")))
+          :rename =>
+            name = olga.send(Server.people.rename(dis.recipient_id, Edit.of(name, "{name}a")))
           :invite_her_address =>
             olga.send(Server.people.invite("Dinah", "di@example.com", :employee))
           :run(day) => _ = make_run(olga, february(day))
@@ -98,7 +98,7 @@ test "whatever is done with her appeal, each absence is paid once" (steps: Steps
     paid = olga.send(Server.payroll.list())
       .flat_map(run => olga.send(Server.payroll.download(run.number)).recipients)
     for (appeal, email) in [(copy dis, ""), (raes, "rae@example.com")] {
-      lines = paid.filter(it => it.recipient_id == appeal.rae_id)
+      lines = paid.filter(it => it.recipient_id == appeal.recipient_id)
       expect lines.all(it => it.contact.email == email)
       for day in [1, 2, 3, 4, 28] {
         expect lines.filter(it => it.date == february(day)).sum(it => it.days)
@@ -117,7 +117,7 @@ test "every screen opens, with her appeal open or closed" with test_tabs {
   play_on_older_data(() => {
     dis = appeal_for("di")
     if is_closed { dis.close() }
-    tab = dis.olga.open_tab("/appeals/{dis.id}")
+    tab = dis.officer.open_tab("/appeals/{dis.id}")
     expect tab.title() == "Appeal for di" and rows(tab, "#absences") == ["Mon, Feb 1, 2027 | ann"]
     for screen in ["Appeals", "Deductions", "People"] {
       tab.click(screen)
@@ -128,6 +128,4 @@ test "every screen opens, with her appeal open or closed" with test_tabs {
   })
 }
 
-fn covered(appeal: Office) -> List<Date> {
-  appeal.olga.send(Server.absences.list(appeal.id)).map(it => it.date)
-}
+fn covered(appeal: TestAppeal) -> List<Date> { appeal.absences().map(it => it.date) }

@@ -1,5 +1,5 @@
 import test_tabs { css }
-import server/scenarios { TestClient, anonymous, checkpoint, wait }
+import server/scenarios { anonymous, checkpoint, wait }
 import ./appeals
 import ./donors
 import ./main { play }
@@ -7,29 +7,29 @@ import ./receiving
 import ./reset
 import ./helpers/accounts { accept, id_of, invite, joined, mailed_code, signed_in }
 import ./helpers/calendar { february }
-import ./helpers/office { Office, open_for }
+import ./helpers/office { open_appeal }
 import ./helpers/screens { rows }
 
 test "an admin invites someone as an officer, demotes them, and disables them"
     with scenarios, test_tabs {
   play(() => {
-    (office, since) = (signed_in("admin").open_tab("/"), checkpoint())
-    office.click("People")
-    office.click("Invite someone")
-    office.type("Their name", "ann")
-    office.type("Their email", "ann@example.com")
-    office.type("Their role", "officer")
-    office.click("Invite")
+    (tab, since) = (signed_in("admin").open_tab("/"), checkpoint())
+    tab.click("People")
+    tab.click("Invite someone")
+    tab.type("Their name", "ann")
+    tab.type("Their email", "ann@example.com")
+    tab.type("Their role", "officer")
+    tab.click("Invite")
     expect accept(mailed_code("ann", since))
 
     ann = signed_in("ann")
     expect ann.send(Server.people.list()).size == 2
-    office.click("Change ann@example.com")
-    office.click("Make employee")
+    tab.click("Change ann@example.com")
+    tab.click("Make employee")
     expect ann.send(Server.people.list()) fails e and e.kind is :forbidden
-    office.click("Change ann@example.com")
-    office.click("Disable")
-    expect rows(office, "main") == [
+    tab.click("Change ann@example.com")
+    tab.click("Disable")
+    expect rows(tab, "main") == [
       "Admin | admin@example.com | Admin | Active | 0 | 0",
       "ann | ann@example.com | Employee | Disabled | 0 | 0",
     ]
@@ -82,8 +82,8 @@ test "an appeal shows a corrected name, and keeps that of a donor whose invitati
     with scenarios, test_tabs {
   play(() => {
     admin = signed_in("admin")
-    id = open_for(admin, invite("Ray", at: "rae").id)
-    admin.send(Server.donors.ask(id, [invite("di").id], 5))
+    appeal = open_appeal(admin, invite("Ray", at: "rae").mailbox)
+    appeal.ask(invite("di").mailbox, 5)
     tab = admin.open_tab("/people")
     tab.click("Change rae@example.com")
     tab.click("Rename")
@@ -95,8 +95,8 @@ test "an appeal shows a corrected name, and keeps that of a donor whose invitati
     tab.click("Change di@example.com")
     tab.click("Cancel invitation")
     expect tab.texts(css("tbody .name")) == ["Admin", "Rae Okafor"]
-    expect admin.send(Server.donors.list(id)).map(it => it.name) == ["di"]
-    expect admin.send(Server.appeals.one(id)).recipient == "Rae Okafor"
+    expect admin.send(Server.donors.list(appeal.id)).map(it => it.name) == ["di"]
+    expect admin.send(Server.appeals.one(appeal.id)).recipient == "Rae Okafor"
   })
 }
 
@@ -105,27 +105,27 @@ test "a recipient whose invitation has run out still has their appeal when they'
   play(() => {
     admin = signed_in("admin")
     rae_id = invite("rae").id
-    var office = Office { olga: admin, rae: anonymous(), rae_id, id: open_for(admin, rae_id) }
-    _ = office.donor("ann", 5)
-    office.enter([february(1)])
+    appeal = open_appeal(admin, "rae")
+    _ = appeal.new_donor("ann", 5)
+    appeal.enter([february(1)])
     wait(24h * 8)
     _ = admin.post_call(Server.people.withdraw(rae_id))
     admin.send(Server.people.set_role(rae_id, :officer))
     rae = joined("rae", :officer)
 
-    expect rae.send(Server.donors.list(office.id)) fails e and e.message.contains("is for you")
+    expect rae.send(Server.donors.list(appeal.id)) fails e and e.message.contains("is for you")
     expect rae.send(Server.receiving.mine()).map(it => it.available) == [4]
-    office.close()
-    office.id = open_for(admin, id_of(admin, "rae"))
-    _ = office.donor("bo", 5)
-    expect office.enter([february(1)]) fails e and e.message.contains("already covered")
+    appeal.close()
+    second = open_appeal(admin, "rae")
+    _ = second.new_donor("bo", 5)
+    expect second.enter([february(1)]) fails e and e.message.contains("already covered")
   })
 }
 
 test "disabling keeps out whoever got a recipient's invitation by mistake" with scenarios {
   play(() => {
     (admin, rae) = (signed_in("admin"), invite("rae"))
-    (code, _) = (rae.code(), open_for(admin, rae.id))
+    (code, _) = (rae.code(), open_appeal(admin, "rae"))
     admin.send(Server.people.set_disabled(rae.id, true))
     expect anonymous().send(Server.reset.set_password(code, "a-password")) fails e
       and e.kind is :invalid

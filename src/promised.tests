@@ -1,15 +1,14 @@
 // The numbered cases are the ticket's. Figures are written as On offer, Not yet sent.
-import calls { Edit, Seen }
+import calls { Seen }
 import test_tabs { BrowserTab, css }
 import server/scenarios { TestClient, becomes_true }
-import ./donors
 import ./giving
 import ./main { play }
 import ./people
 import ./roles { Role }
 import ./helpers/accounts { id_of, invite, joined, signed_in }
 import ./helpers/calendar { february, january }
-import ./helpers/office { Office, open_for }
+import ./helpers/office { Office, TestAppeal, open_appeal }
 import ./helpers/runs { after_january_run, before_any_run, make_run }
 import ./helpers/screens { rows }
 
@@ -29,24 +28,23 @@ fn figures(officer: TestClient, names: [Str]) -> List<Text> {
 fn ann_and_bo(officer: TestClient) -> List<Text> { figures(officer, ["ann", "bo"]) }
 
 // Ann offers all of her 10 days to Sam, and covers 28 February.
-fn with_sams_appeal(office: Office) -> Office {
-  sams = Office { ..office, id: open_for(office.olga, id_of(office.olga, joined("sam").name)) }
-  office.olga.send(Server.donors.ask(sams.id, [id_of(office.olga, "ann")], 10))
-  signed_in("ann").send(Server.giving.offer(sams.id, Seen.of(0), 10))
+fn open_sams_appeal(officer: TestClient) -> TestAppeal {
+  sams = open_appeal(officer, joined("sam").name)
+  sams.add_donor(signed_in("ann"), 10)
   sams.enter([february(28)])
   sams
 }
 
 test "case 1: an officer or an admin gets everyone's figures, and an employee is refused" {
   play(() => {
-    office = before_any_run()
-    office.olga.send(Server.donors.ask(office.id, [invite("dee").id], 10))
-    for officer in [copy office.olga, signed_in("admin")] {
+    Office { olga, rae, appeal } = before_any_run()
+    appeal.ask(invite("dee").mailbox, 10)
+    for officer in [copy olga, signed_in("admin")] {
       expect figures(officer, ["ann", "bo", "olga", "rae", "dee"])
         == ["4, 2", "2, 1", "0, 0", "0, 0", "0, 0"]
     }
 
-    for employee in [signed_in("bo"), copy office.rae] {
+    for employee in [signed_in("bo"), copy rae] {
       expect employee.send(Server.promised.totals()) fails e and e.kind is :forbidden
     }
   })
@@ -54,45 +52,43 @@ test "case 1: an officer or an admin gets everyone's figures, and an employee is
 
 test "case 2: the figures count every appeal, and refuse no limit or offer" {
   play(() => {
-    office = before_any_run()
-    sams = with_sams_appeal(office)
-    expect ann_and_bo(office.olga) == ["13, 3", "2, 1"]
-    _ = office.olga.send(
-      Server.donors.set_limit(sams.id, id_of(office.olga, "ann"), Edit.of(10, 20))
-    )
+    olga = before_any_run().olga
+    sams = open_sams_appeal(olga)
+    expect ann_and_bo(olga) == ["13, 3", "2, 1"]
+    sams.set_limit("ann", from: 10, to: 20)
     signed_in("ann").send(Server.giving.offer(sams.id, Seen.of(10), 10))
-    expect ann_and_bo(office.olga) == ["23, 3", "2, 1"]
+    expect ann_and_bo(olga) == ["23, 3", "2, 1"]
   })
 }
 
 test "case 3: a run sends days, and a refund counts against those not yet sent" {
   play(() => {
-    office = after_january_run()
-    expect ann_and_bo(office.olga) == ["4, 1", "2, 0"]
-    office.remove(january(29))
-    expect ann_and_bo(office.olga) == ["4, 1", "3, -1"]
-    expect make_run(office.olga, february(28)) == 2
-    expect ann_and_bo(office.olga) == ["4, 0", "3, 0"]
+    Office { olga, appeal, .. } = after_january_run()
+    expect ann_and_bo(olga) == ["4, 1", "2, 0"]
+    appeal.remove(january(29))
+    expect ann_and_bo(olga) == ["4, 1", "3, -1"]
+    expect make_run(olga, february(28)) == 2
+    expect ann_and_bo(olga) == ["4, 0", "3, 0"]
   })
 }
 
 test "case 4: an unsent day and a refund cancel out, after a run that payroll already had" {
   play(() => {
-    office = before_any_run()
-    _ = make_run(office.olga, january(31), payroll_had_it: true)
-    office.remove(january(29))
-    office.enter([february(2)])
-    expect ann_and_bo(office.olga) == ["4, 1", "2, 0"]
+    Office { olga, appeal, .. } = before_any_run()
+    _ = make_run(olga, january(31), payroll_had_it: true)
+    appeal.remove(january(29))
+    appeal.enter([february(2)])
+    expect ann_and_bo(olga) == ["4, 1", "2, 0"]
   })
 }
 
 test "case 5: disabling changes no figure, and closing only ends the offers" {
   play(() => {
-    office = before_any_run()
-    office.olga.send(Server.people.set_disabled(id_of(office.olga, "bo"), true))
-    expect ann_and_bo(office.olga) == ["4, 2", "2, 1"]
-    office.close()
-    expect ann_and_bo(office.olga) == ["0, 2", "0, 1"]
+    Office { olga, appeal, .. } = before_any_run()
+    olga.send(Server.people.set_disabled(id_of(olga, "bo"), true))
+    expect ann_and_bo(olga) == ["4, 2", "2, 1"]
+    appeal.close()
+    expect ann_and_bo(olga) == ["0, 2", "0, 1"]
   })
 }
 
@@ -100,31 +96,30 @@ test "case 5: disabling changes no figure, and closing only ends the offers" {
 test "cases 6 and 7: a refund counts until it's made, with no limit or no offer left" {
   is_cut = each(true, false)
   play(() => {
-    office = after_january_run()
-    (id, bo_id) = (office.id, id_of(office.olga, "bo"))
-    office.remove(january(29))
+    Office { olga, appeal, .. } = after_january_run()
+    appeal.remove(january(29))
     if is_cut {
-      _ = office.olga.send(Server.donors.set_limit(id, bo_id, Edit.of(10, 0)))
+      appeal.set_limit("bo", from: 10, to: 0)
     } else {
-      signed_in("bo").send(Server.giving.withdraw(id, Seen.of(3), 3))
-      office.close()
+      signed_in("bo").send(Server.giving.withdraw(appeal.id, Seen.of(3), 3))
+      appeal.close()
     }
 
-    expect figures(office.olga, ["bo"]) == ["0, -1"]
-    expect make_run(office.olga, january(31)) == 2
-    expect figures(office.olga, ["bo"]) == ["0, 0"]
+    expect figures(olga, ["bo"]) == ["0, -1"]
+    expect make_run(olga, january(31)) == 2
+    expect figures(olga, ["bo"]) == ["0, 0"]
   })
 }
 
 test "a recipient isn't sent a figure that their own appeal could be part of" {
   rae_role = each(Role.officer, Role.admin)
   play(() => {
-    office = before_any_run(rae_role)
-    _ = with_sams_appeal(office)
-    expect figures(office.rae, ["ann", "bo"]) == ["hidden, hidden", "hidden, hidden"]
-    office.close()
-    expect figures(office.rae, ["ann", "bo"]) == ["9, hidden", "0, hidden"]
-    expect ann_and_bo(office.olga) == ["9, 3", "0, 1"]
+    Office { olga, rae, appeal } = before_any_run(rae_role)
+    _ = open_sams_appeal(olga)
+    expect figures(rae, ["ann", "bo"]) == ["hidden, hidden", "hidden, hidden"]
+    appeal.close()
+    expect figures(rae, ["ann", "bo"]) == ["9, hidden", "0, hidden"]
+    expect ann_and_bo(olga) == ["9, 3", "0, 1"]
   })
 }
 
@@ -134,11 +129,11 @@ fn names(tab: BrowserTab) -> List<Text> { tab.texts(css("tbody .name")) }
 
 test "case 1: everyone under People has both figures, which keep up to date" with test_tabs {
   play(() => {
-    office = before_any_run()
+    Office { olga, appeal, .. } = before_any_run()
     ann = signed_in("ann")
-    office.olga.send(Server.donors.ask(office.id, [invite("dee").id], 10))
-    office.olga.send(Server.people.set_disabled(id_of(office.olga, "bo"), true))
-    tab = office.olga.open_tab("/people")
+    appeal.ask(invite("dee").mailbox, 10)
+    olga.send(Server.people.set_disabled(id_of(olga, "bo"), true))
+    tab = olga.open_tab("/people")
     expect tab.texts(css("thead th"))[4..6] == ["On offer", "Not yet sent"]
     expect rows(tab, "main") == [
       "Admin | admin@example.com | Admin | Active | 0 | 0",
@@ -150,7 +145,7 @@ test "case 1: everyone under People has both figures, which keep up to date" wit
     ]
     expect tab.count(css(".alert")) == 0
 
-    ann.send(Server.giving.withdraw(office.id, Seen.of(6), 1))
+    ann.send(Server.giving.withdraw(appeal.id, Seen.of(6), 1))
     expect becomes_true(15s, () => rows(tab, "main")[1].ends_with("Active | 3 | 2"))
   })
 }
@@ -158,11 +153,11 @@ test "case 1: everyone under People has both figures, which keep up to date" wit
 // As text, 15 would come before 3, and -1 before -2.
 test "case 2: both columns sort as numbers, negative ones too" with test_tabs {
   play(() => {
-    office = before_any_run()
-    _ = with_sams_appeal(office)
-    _ = make_run(office.olga, february(28))
-    for date in [january(28), january(29), february(1)] { office.remove(date) }
-    tab = office.olga.open_tab("/people")
+    Office { olga, appeal, .. } = before_any_run()
+    _ = open_sams_appeal(olga)
+    _ = make_run(olga, february(28))
+    for date in [january(28), january(29), february(1)] { appeal.remove(date) }
+    tab = olga.open_tab("/people")
     expect rows(tab, "main")[1].ends_with("| 15 | -2")
       and rows(tab, "main")[2].ends_with("| 3 | -1")
 
@@ -180,10 +175,10 @@ test "case 2: both columns sort as numbers, negative ones too" with test_tabs {
 test "an officer's columns go when an appeal is opened for them, and they're told why"
     with test_tabs {
   play(() => {
-    (office, admin) = (before_any_run(), signed_in("admin"))
-    tab = office.olga.open_tab("/people")
+    (olga, admin) = (before_any_run().olga, signed_in("admin"))
+    tab = olga.open_tab("/people")
     tab.click("Not yet sent")
-    olgas = Office { ..office, olga: admin, id: open_for(admin, id_of(admin, "olga")) }
+    olgas = open_appeal(admin, "olga")
     expect becomes_true(15s, () => tab.screen().contains("On offer and Not yet sent aren't shown"))
     expect rows(tab, "main").has("ann | ann@example.com | Employee | Active")
 
@@ -204,13 +199,13 @@ fn in_dialog(tab: BrowserTab) -> Text { tab.texts(css("dialog .stats div > *")).
 
 test "case 2: the dialog for a limit has the donor's figures, in either appeal" with test_tabs {
   play(() => {
-    office = before_any_run()
-    sams = with_sams_appeal(office)
-    raes = limit_dialog(office.olga, office.id, "ann")
+    Office { olga, appeal, .. } = before_any_run()
+    sams = open_sams_appeal(olga)
+    raes = limit_dialog(olga, appeal.id, "ann")
     expect in_dialog(raes) == "On offer 13 Not yet sent 3"
-    expect in_dialog(limit_dialog(office.olga, office.id, "bo")) == "On offer 2 Not yet sent 1"
+    expect in_dialog(limit_dialog(olga, appeal.id, "bo")) == "On offer 2 Not yet sent 1"
 
-    tab = limit_dialog(office.olga, sams.id, "ann")
+    tab = limit_dialog(olga, sams.id, "ann")
     expect in_dialog(tab) == "On offer 13 Not yet sent 3"
     tab.type("Days that they may give", "20")
     tab.click("Save")
@@ -225,16 +220,16 @@ test "case 2: the dialog for a limit has the donor's figures, in either appeal" 
 
 test "a recipient's dialog leaves out the same figures, and still saves a limit" with test_tabs {
   play(() => {
-    office = before_any_run(rae_role: :officer)
-    sams = with_sams_appeal(office)
-    tab = limit_dialog(office.rae, sams.id, "ann")
+    Office { olga, rae, appeal } = before_any_run(rae_role: :officer)
+    sams = open_sams_appeal(olga)
+    tab = limit_dialog(rae, sams.id, "ann")
     expect in_dialog(tab) == "" and tab.screen().contains("On offer and Not yet sent aren't shown")
 
-    office.close()
+    appeal.close()
     expect becomes_true(15s, () => in_dialog(tab) == "On offer 9")
     expect tab.screen().contains("Not yet sent isn't shown")
     tab.type("Days that they may give", "5")
     tab.click("Save")
-    expect figures(office.olga, ["ann"]) == ["4, 3"]
+    expect figures(olga, ["ann"]) == ["4, 3"]
   })
 }

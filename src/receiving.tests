@@ -11,28 +11,28 @@ import ./people
 import ./roles { Role }
 import ./helpers/accounts { id_of, invite, joined, signed_in }
 import ./helpers/calendar { february }
-import ./helpers/office { Office, open_for, try_dated_calls }
+import ./helpers/office { Office, open_appeal, try_dated_calls }
 import ./helpers/runs { make_run }
 
 with scenarios
 
 test "the recipient sees the total and the dates as they change, and no names" with test_tabs {
   play(() => {
-    office = Office()
-    tab = office.rae.open_tab("/")
+    Office { rae, appeal, .. } = Office()
+    tab = rae.open_tab("/")
     expect tab.texts(css(".available")) == ["0 days available to you"]
       and tab.is_visible("0 days covered")
 
-    _ = (office.donor("annika", 5), office.donor("boris", 2), office.donor("cyril", 0))
-    office.enter([february(12)])
-    office.enter([february(3), february(4)])
+    _ = (appeal.new_donor("annika", 5), appeal.new_donor("boris", 2), appeal.new_donor("cyril", 0))
+    appeal.enter([february(12)])
+    appeal.enter([february(3), february(4)])
     expect becomes_true(15s, () => tab.texts(css(".available")) == ["4 days available to you"])
     expect tab.is_visible("3 days covered") and tab.count(css(".mark")) == 4
     expect tab.is_visible("February 2027")
       and tab.texts(css(".leaf")) == ["Wed 3", "Thu 4", "Fri 12"]
     expect not ["annika", "boris", "cyril"].any(name => tab.screen().contains(name))
 
-    office.close()
+    appeal.close()
     expect becomes_true(15s, () => tab.is_visible("Your appeal has closed"))
     expect tab.is_visible("3 days covered") and not tab.screen().contains("available")
   })
@@ -40,14 +40,13 @@ test "the recipient sees the total and the dates as they change, and no names" w
 
 test "the recipient's days are drawn as marks only while there are 100 or fewer" with test_tabs {
   play(() => {
-    (office, ann) = (Office(), joined("ann"))
-    office.olga.send(Server.donors.ask(office.id, [id_of(office.olga, "ann")], 365))
-    ann.send(Server.giving.offer(office.id, Seen.of(0), 101))
-    tab = office.rae.open_tab("/")
+    Office { rae, appeal, .. } = Office()
+    _ = appeal.new_donor("ann", 101, limit: 365)
+    tab = rae.open_tab("/")
     expect tab.texts(css(".available")) == ["101 days available to you"]
     expect tab.count(css(".mark")) == 0
 
-    office.enter([february(1)])
+    appeal.enter([february(1)])
     expect becomes_true(15s, () => tab.texts(css(".available")) == ["100 days available to you"])
     expect tab.count(css(".mark")) == 100
   })
@@ -57,10 +56,10 @@ test "a message that names a donor reaches the colleagues and the officer, and n
     with test_tabs {
   rae_role = each(Role.employee, Role.admin)
   play(() => {
-    office = Office(rae_role)
-    (ann, bo) = (office.donor("ann", 5), office.donor("bo", 0))
-    office.enter([february(3)])
-    olgas = office.olga.open_tab("/appeals/{office.id}")
+    Office { olga, rae, appeal } = Office(rae_role)
+    (ann, bo) = (appeal.new_donor("ann", 5), appeal.new_donor("bo", 0))
+    appeal.enter([february(3)])
+    olgas = olga.open_tab("/appeals/{appeal.id}")
     olgas.click("Edit")
     olgas.type("Message to colleagues", "Thank you, Ann!")
     olgas.click("Save")
@@ -69,12 +68,12 @@ test "a message that names a donor reaches the colleagues and the officer, and n
     }
 
     for is_closed in [false, true] {
-      if is_closed { office.close() }
-      tab = office.rae.open_tab("/")
+      if is_closed { appeal.close() }
+      tab = rae.open_tab("/")
       expect not tab.screen().contains("Ann") and tab.texts(css(".leaf")) == ["Wed 3"]
       expect tab.texts(css(".available")).join("")
         == if is_closed { "" } else { "4 days available to you" }
-      expect not office.rae.post_call(Server.receiving.mine()).contains("Ann")
+      expect not rae.post_call(Server.receiving.mine()).contains("Ann")
     }
   })
 }
@@ -85,43 +84,44 @@ test "nothing that the recipient reads or does says who gave, even if they're an
   set_time_limit(5m)
   rae_role = each(Role.employee, Role.admin)
   two_worlds.run(play, worlds => {
-    office = Office(rae_role)
-    (ann, bo, cy) = (office.donor("ann", 0), office.donor("bo", 0), office.donor("cy", 1))
-    offer = Server.giving.offer(office.id, Seen.of(0), 3)
+    Office { olga, rae, appeal } = Office(rae_role)
+    (ann, bo, cy) =
+      (appeal.new_donor("ann", 0), appeal.new_donor("bo", 0), appeal.new_donor("cy", 1))
+    offer = Server.giving.offer(appeal.id, Seen.of(0), 3)
     _ = worlds.secretly_either(
-      owner: office.olga,
-      outsiders: [copy office.rae, copy cy],
+      owner: olga,
+      outsiders: [copy rae, copy cy],
       () => ann.post_call(offer),
       () => bo.post_call(offer),
     )
-    office.enter([february(1), february(2)])
-    _ = make_run(office.olga, february(1))
-    for outsider in [copy office.rae, copy cy] { try_dated_calls(outsider, office.id) }
+    appeal.enter([february(1), february(2)])
+    _ = make_run(olga, february(1))
+    for outsider in [copy rae, copy cy] { try_dated_calls(outsider, appeal.id) }
 
     // If getting rid of a donor lowered the total, that would give them away.
-    ann_id = id_of(office.olga, "ann")
-    for officer in [copy office.rae, copy office.olga] {
+    ann_id = id_of(olga, "ann")
+    for officer in [copy rae, copy olga] {
       _ = officer.post_call(Server.people.set_disabled(ann_id, true))
     }
 
-    _ = office.rae.post_call(Server.people.withdraw(ann_id))
+    _ = rae.post_call(Server.people.withdraw(ann_id))
 
     // Only an invitation that's still waiting can be withdrawn, so try one of those too.
     di_id = invite("di").id
-    office.olga.send(Server.donors.ask(office.id, [di_id], 5))
-    for outsider in [cy, copy office.rae] { _ = outsider.post_call(Server.people.withdraw(di_id)) }
+    appeal.ask("di", 5)
+    for outsider in [cy, copy rae] { _ = outsider.post_call(Server.people.withdraw(di_id)) }
   })
 }
 
 test "nor can the recipient find out who was asked" {
   set_time_limit(5m)
   two_worlds.run(play, worlds => {
-    Office { olga, rae, id, .. } = Office(rae_role: :admin)
+    Office { olga, rae, appeal } = Office(rae_role: :admin)
     ann_id = id_of(olga, joined("ann").name)
-    asking = Server.donors.ask(id, [ann_id], 5)
+    asking = Server.donors.ask(appeal.id, [ann_id], 5)
     _ = worlds.secretly(owner: olga, outsiders: [copy rae], () => olga.post_call(asking))
     expect rae.send(asking) fails e and e.kind is :forbidden
-    try_dated_calls(rae, id)
+    try_dated_calls(rae, appeal.id)
     _ = rae.post_call(Server.people.withdraw(ann_id))
   })
 }
@@ -130,23 +130,19 @@ test "nothing that the recipient is sent depends on the message" {
   set_time_limit(5m)
   (rae_role, is_closed) = each((Role.employee, false), (Role.admin, false), (Role.admin, true))
   two_worlds.run(play, worlds => {
-    (office, since) = (Office(rae_role), checkpoint())
-    _ = office.donor("ann", 5)
-    was = office.olga.send(Server.appeals.one(office.id)).details
+    (Office { olga, rae, appeal }, since) = (Office(rae_role), checkpoint())
+    _ = appeal.new_donor("ann", 5)
+    was = olga.send(Server.appeals.one(appeal.id)).details
     editing =
-      Server.appeals.update(office.id, Edit.of(was, Details { ..was, message: "Thank you, Ann!" }))
-    _ = worlds.secretly(
-      owner: office.olga,
-      outsiders: [copy office.rae],
-      () => office.olga.post_call(editing),
-    )
-    office.enter([february(1)])
-    if is_closed { office.close() }
+      Server.appeals.update(appeal.id, Edit.of(was, Details { ..was, message: "Thank you, Ann!" }))
+    _ = worlds.secretly(owner: olga, outsiders: [copy rae], () => olga.post_call(editing))
+    appeal.enter([february(1)])
+    if is_closed { appeal.close() }
 
     // If this were refused for being out of date, she'd know that the message had changed.
-    _ = office.rae.post_call(editing)
-    _ = office.rae.post_call(Server.people.withdraw(invite("di").id))
-    try_dated_calls(office.rae, office.id)
+    _ = rae.post_call(editing)
+    _ = rae.post_call(Server.people.withdraw(invite("di").id))
+    try_dated_calls(rae, appeal.id)
     wait(1m)
     expect since.outgoing_calls("MAIL rae@example.com").is_empty()
   })
@@ -160,10 +156,10 @@ test "an officer can't tell who gave to them by running another appeal with the 
   set_time_limit(10m)
   (rae_role, stage) = each((Role.officer, Stage.open), (:admin, :closed), (:officer, :opened_again))
   two_worlds.run(play, worlds => {
-    (office, since) = (Office(rae_role), checkpoint())
-    Office { olga, rae, rae_id, id } = office
-    (ann, bo, cy) = (office.donor("ann", 0), office.donor("bo", 0), office.donor("cy", 0))
-    donor_ids = ["ann", "bo", "cy"].map(name => id_of(olga, name))
+    (Office { olga, rae, appeal }, since) = (Office(rae_role), checkpoint())
+    id = appeal.id
+    (ann, bo, cy) =
+      (appeal.new_donor("ann", 0), appeal.new_donor("bo", 0), appeal.new_donor("cy", 0))
     _ = worlds.secretly_either(
       owner: olga,
       outsiders: [copy rae],
@@ -173,12 +169,12 @@ test "an officer can't tell who gave to them by running another appeal with the 
         cy.post_call(Server.giving.offer(id, Seen.of(0), 1))
       },
     )
-    office.enter([1, 2, 3, 4, 5].map(february))
+    appeal.enter([1, 2, 3, 4, 5].map(february))
     _ = make_run(olga, february(4))
-    office.remove(february(3))
+    appeal.remove(february(3))
     if stage is not :open {
-      office.close()
-      office.remove(february(1))
+      appeal.close()
+      appeal.remove(february(1))
     }
 
     wait(1m)
@@ -186,25 +182,23 @@ test "an officer can't tell who gave to them by running another appeal with the 
 
     // Rae runs Tom's appeal from start to end, and gives to it too.
     everyone = [ann, bo, cy]
-    toms = Office { ..office, olga: rae, id: open_for(rae, id_of(olga, joined("tom").name)) }
-    rae.send(Server.donors.ask(toms.id, donor_ids + [rae_id], 10))
-    for donor in everyone[..] + [rae] { donor.send(Server.giving.offer(toms.id, Seen.of(0), 5)) }
+    toms = open_appeal(rae, joined("tom").name)
+    for donor in everyone[..] + [rae] { toms.add_donor(donor, 5) }
     toms.enter([1, 2, 3].map(february))
     _ = make_run(olga, february(28))
     toms.remove(february(2))
-    _ = rae.send(Server.donors.set_limit(toms.id, donor_ids[0], Edit.of(10, 1)))
+    toms.set_limit("ann", from: 10, to: 1)
     if stage is :opened_again {
       toms.close()
-      second = Office { ..office, id: open_for(olga, rae_id) }
-      olga.send(Server.donors.ask(second.id, donor_ids, 10))
-      for donor in everyone { donor.send(Server.giving.offer(second.id, Seen.of(0), 10)) }
+      second = open_appeal(olga, "rae")
+      for donor in everyone { second.add_donor(donor, 10) }
       second.enter([february(1), february(6)])
     }
 
     // A refusal mustn't tell her that she has guessed a donor, or their days.
     guess = Absence { date: february(2), donor: "ann" }
     _ = rae.post_call(Server.absences.remove(id, Seen.of(guess)))
-    _ = rae.post_call(Server.donors.set_limit(id, donor_ids[0], Edit.of(10, 0)))
+    _ = rae.post_call(Server.donors.set_limit(id, id_of(olga, "ann"), Edit.of(10, 0)))
     for appeal_id in [id, toms.id] { try_dated_calls(rae, appeal_id) }
     rae.send(Server.people.withdraw(invite("di").id))
   })
@@ -213,19 +207,19 @@ test "an officer can't tell who gave to them by running another appeal with the 
 test "an admin who has had an appeal can't make a second account of theirs an officer" {
   (role, is_closed) = (each(Role.officer, Role.admin), each(false, true))
   play(() => {
-    office = Office(rae_role: :admin)
-    if is_closed { office.close() }
-    expect office.rae.send(Server.people.invite("Al", "al@example.com", role)) fails e
+    Office { rae, appeal, .. } = Office(rae_role: :admin)
+    if is_closed { appeal.close() }
+    expect rae.send(Server.people.invite("Al", "al@example.com", role)) fails e
       and e.kind is :forbidden
       and e.message.contains("another admin")
 
-    al_id = invite("Al", at: "al", by: office.rae).id
-    expect office.rae.send(Server.people.set_role(al_id, role)) fails e
+    al_id = invite("Al", at: "al", by: rae).id
+    expect rae.send(Server.people.set_role(al_id, role)) fails e
       and e.kind is :forbidden
       and e.message.contains("another admin")
 
     // Another admin can give the role, and Rae can still take it away.
     signed_in("admin").send(Server.people.set_role(al_id, role))
-    office.rae.send(Server.people.set_role(al_id, :employee))
+    rae.send(Server.people.set_role(al_id, :employee))
   })
 }

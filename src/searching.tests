@@ -4,14 +4,14 @@ import ./main { play }
 import ./people
 import ./helpers/accounts { id_of, invite, joined }
 import ./helpers/calendar { february }
-import ./helpers/office { Office, open_for }
+import ./helpers/office { Office, open_appeal }
 
 with scenarios, test_tabs
 
 // Bo is disabled, Dee is only invited, and Ann has 6 days on offer.
 fn mixed_office() -> Office {
   office = Office()
-  _ = (office.donor("ann", 6), invite("dee"), joined("bo"))
+  _ = (office.appeal.new_donor("ann", 6), invite("dee"), joined("bo"))
   office.olga.send(Server.people.set_disabled(id_of(office.olga, "bo"), true))
   office
 }
@@ -43,12 +43,12 @@ test "a search for what any cell shows finds its row" {
   set_time_limit(2m)
   screen = each("/people", "/appeals", "/deductions")
   play(() => {
-    office = mixed_office()
-    office.enter([february(1)])
-    _ = open_for(office.olga, id_of(office.olga, "dee"))
-    Office { ..office, id: open_for(office.olga, id_of(office.olga, "ann")) }.close()
+    Office { olga, appeal, .. } = mixed_office()
+    appeal.enter([february(1)])
+    _ = open_appeal(olga, "dee")
+    open_appeal(olga, "ann").close()
 
-    tab = office.olga.open_tab(screen)
+    tab = olga.open_tab(screen)
     table: Text = if screen == "/deductions" { "#monthly" } else { "main" }
     (headings, all_rows) = (tab.texts(css("{table} thead th")), tab.texts(css("{table} tbody tr")))
     cells = tab.texts(css("{table} tbody tr > :not(:has(.name)), {table} tbody .name"))

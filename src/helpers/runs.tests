@@ -11,8 +11,8 @@ import ./office { Office }
 // Ann offered 6 days and Bo 3. Ann covers 28 January and 1 February, and Bo 29 January.
 pub fn before_any_run(rae_role: Role = :employee) -> Office {
   office = Office(rae_role)
-  _ = (office.donor("ann", 6), office.donor("bo", 3))
-  office.enter([january(28), january(29), february(1)])
+  _ = (office.appeal.new_donor("ann", 6), office.appeal.new_donor("bo", 3))
+  office.appeal.enter([january(28), january(29), february(1)])
   office
 }
 
