@@ -1,5 +1,5 @@
-// What becomes of a disabled donor's days. They can't withdraw them, so their recipient mustn't be
-// able to disable them.
+// Disabling a donor's account. Their offer stands and they can't withdraw it, so their recipient
+// mustn't be the one to do it.
 import calls { Seen }
 import test_tabs { css }
 import server/scenarios { TestClient, becomes_true, checkpoint, wait }
@@ -38,7 +38,8 @@ test "a recipient can't lock a donor's days in, and is refused alike whoever the
   })
 }
 
-test "an old screen can't disable or enable either, until the appeal closes" with test_tabs {
+test "a recipient can't disable or enable from an old screen, until their appeal closes"
+    with test_tabs {
   play(() => {
     (olga, rae) = (joined("olga", :officer), joined("rae", :officer))
     _ = (joined("bo"), joined("cy"))

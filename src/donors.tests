@@ -123,7 +123,7 @@ fn rename(officer: TestClient, mailbox: Text, name: Text) {
   _ = officer.send(Server.people.rename(id_of(officer, mailbox), Edit.of(mailbox, name)))
 }
 
-test "case 7: an officer tells two donors called Ann Lee apart by their addresses" with test_tabs {
+test "an officer tells two donors called Ann Lee apart by their addresses" with test_tabs {
   set_time_limit(2m)
   play(() => {
     Office { olga, rae, appeal } = Office()

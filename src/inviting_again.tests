@@ -1,4 +1,4 @@
-// Inviting an address whose invitation is waiting. The numbered cases are the ticket's.
+// Inviting an address whose invitation is waiting.
 import calls { Edit }
 import tasks
 import test_tabs
@@ -51,7 +51,7 @@ fn paid(officer: TestClient) -> List<Text> {
   sheets.recipients.map(it => "{it.contact.name} {it.contact.email} {it.date}")
 }
 
-test "case 1: a second person can't be invited at a recipient's address, and take their pay" {
+test "a second person can't be invited at a recipient's address, and take their pay" {
   play(() => {
     (appeal, ann) = smiths_appeal()
     olga = appeal.officer
@@ -63,7 +63,7 @@ test "case 1: a second person can't be invited at a recipient's address, and tak
   })
 }
 
-test "case 2: once the address is corrected, its owner joins with no appeal" {
+test "once a mistaken address is corrected, its real owner joins with no appeal" {
   play(() => {
     TestAppeal { recipient_id: smith_id, officer: olga, .. } = smiths_appeal().0
     _ = correct_address(signed_in("admin"), smith_id, "sam", "smith")
@@ -78,7 +78,7 @@ test "case 2: once the address is corrected, its owner joins with no appeal" {
   })
 }
 
-test "case 3: a waiting officer keeps their name, their role and their first link" with test_tabs {
+test "a waiting officer keeps their name, their role and their first link" with test_tabs {
   play(() => {
     admin = signed_in("admin")
     first_code = invite("Pat", :officer, at: "pat", by: admin).code()
@@ -97,7 +97,7 @@ test "case 3: a waiting officer keeps their name, their role and their first lin
   })
 }
 
-test "case 4: someone who was renamed gets a new link only under their new name" {
+test "someone who was renamed gets a new link only under their new name" {
   play(() => {
     olga = joined("olga", :officer)
     first_code = invite("Dee", at: "dee", by: olga).code()

@@ -6,7 +6,7 @@ import ./helpers/office { Office }
 
 with scenarios, test_tabs
 
-test "case 6: Your days opens the first screen, on a phone too" {
+test "Your days opens the first screen, on a phone too" {
   set_time_limit(2m)
   width = each(1280, 390)
   play(() => {

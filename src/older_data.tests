@@ -36,8 +36,7 @@ fn appeal_for(name: Str) -> TestAppeal {
   TestAppeal { id: found.id, recipient_id: found.recipient_id, officer: olga }
 }
 
-test "case 5: a run pays a recipient who has no account, and the next takes a day back"
-    with test_tabs {
+test "a run pays a recipient who has no account, and the next takes a day back" with test_tabs {
   set_time_limit(2m)
   is_closed = each(false, true)
   play_on_older_data(() => {
@@ -69,7 +68,9 @@ type Day = Int where 1 <= it <= 4
 type Step = enter(Day) | remove(Day) | close | rename | invite_her_address | run(Day)
 type Steps = List<Step> where it.size <= 8
 
-test "whatever is done with her appeal, each absence is paid once" (steps: Steps) {
+test "whatever is done with an appeal whose recipient has no account, each absence is paid once" (
+  steps: Steps,
+) {
   set_time_limit(5m)
   play_on_older_data(() => {
     (dis, raes) = (appeal_for("di"), appeal_for("rae"))
@@ -111,7 +112,7 @@ test "whatever is done with her appeal, each absence is paid once" (steps: Steps
   })
 }
 
-test "every screen opens, with her appeal open or closed" with test_tabs {
+test "a recipient who has no account stops no screen from opening" with test_tabs {
   set_time_limit(2m)
   is_closed = each(false, true)
   play_on_older_data(() => {

@@ -1,8 +1,8 @@
-// The numbered cases are the ticket's. A scene starts on the 1st of March.
+// Payroll runs, through the server's calls. payroll_screen.tests has them through the page.
 import calls { Edit }
 import tasks
-import test_tabs { css }
-import server/scenarios { TestClient, becomes_true, kill, start, wait }
+import test_tabs
+import server/scenarios { TestClient, kill, start, wait }
 import ./absences
 import ./giving
 import ./main { play }
@@ -12,7 +12,6 @@ import ./helpers/accounts { id_of, invite, joined, signed_in }
 import ./helpers/calendar { february, january }
 import ./helpers/office { Office, TestAppeal, open_appeal }
 import ./helpers/runs { after_january_run, before_any_run, history, lines, make_run }
-import ./helpers/screens { rows }
 
 with scenarios
 
@@ -34,7 +33,7 @@ fn cards(donor: TestClient) -> List<(Int, Int, Int)> {
     .map(it => (Int(it.appeal.days.used), it.appeal.sent, it.appeal.awaiting_refund))
 }
 
-test "case 1: a run takes what's due, and an empty, earlier or future one is refused" {
+test "a run deducts the absences up to its cutoff, and an empty, earlier or future one is refused" {
   play(() => {
     Office { olga, appeal, .. } = before_any_run()
     expect run_lines(olga, 1, january(31))
@@ -54,7 +53,7 @@ test "case 1: a run takes what's due, and an empty, earlier or future one is ref
   })
 }
 
-test "case 2: a donor who has left is refunded, and a late entry is deducted" {
+test "a donor who has left is refunded, and a late entry is deducted" {
   play(() => {
     Office { olga, appeal, .. } = after_january_run()
     bo = signed_in("bo")
@@ -69,7 +68,7 @@ test "case 2: a donor who has left is refunded, and a late entry is deducted" {
   })
 }
 
-test "case 3: an absence that's entered again needs nothing, unless it falls to another donor" {
+test "an absence that's entered again needs nothing, unless it falls to another donor" {
   play(() => {
     Office { olga, appeal, .. } = after_january_run()
     bo = signed_in("bo")
@@ -90,7 +89,7 @@ test "case 3: an absence that's entered again needs nothing, unless it falls to 
   })
 }
 
-test "case 4: a run covers closed appeals too, and gives a donor one line" {
+test "a run covers closed appeals too, and gives a donor one line" {
   play(() => {
     Office { olga, appeal, .. } = after_january_run()
     ann = signed_in("ann")
@@ -105,7 +104,7 @@ test "case 4: a run covers closed appeals too, and gives a donor one line" {
   })
 }
 
-test "case 5: an old preview is refused, and two officers at once make one run" {
+test "an old preview is refused, and two officers at once make one run" {
   set_time_limit(2m)
   lag = each(0ms, 1ms, 3ms)
   play(() => {
@@ -136,7 +135,7 @@ test "case 5: an old preview is refused, and two officers at once make one run" 
   })
 }
 
-test "case 6: a run keeps its names, and a refunded absence is deducted again" {
+test "a run keeps its names, and a refunded absence is deducted again" {
   play(() => {
     Office { olga, appeal, .. } = after_january_run()
     first = olga.send(Server.payroll.download(1))
@@ -171,7 +170,7 @@ fn refusals_for(caller: TestClient, fingerprint: Text) -> List<Text> {
   replies.map(reply => reply.body)
 }
 
-test "case 7: an employee is refused, and so is anyone who has had an appeal, in the same words" {
+test "runs are refused to employees, and in the same words to anyone who has had an appeal" {
   play(() => {
     Office { olga, rae, appeal } = before_any_run(rae_role: :admin)
     own = rae.send(Server.receiving.mine())
@@ -193,7 +192,7 @@ test "case 7: an employee is refused, and so is anyone who has had an appeal, in
   })
 }
 
-test "case 8: only the first run can be one that payroll already has, and it has no downloads" {
+test "only the first run can be one that payroll already has, and it has no downloads" {
   play(() => {
     Office { olga, appeal, .. } = before_any_run()
     expect history(olga).is_empty() and sent_dates(appeal).is_empty()
@@ -265,31 +264,5 @@ test "an absence isn't removed from a screen that showed it as unsent, once it h
     _ = make_run(olga, february(1))
     expect olga.send(Server.absences.remove(appeal.id, seen)) fails e
       and e.code == "changed_elsewhere"
-  })
-}
-
-test "the officer sees what's sent and is told of a refund, which the donor sees too"
-    with test_tabs {
-  play(() => {
-    Office { olga, appeal, .. } = after_january_run()
-    (tab, bos) = (olga.open_tab("/appeals/{appeal.id}"), signed_in("bo").open_tab("/"))
-    expect rows(tab, "#absences") == [
-      "Mon, Feb 1, 2027 | ann",
-      "Fri, Jan 29, 2027 | bo | Sent",
-      "Thu, Jan 28, 2027 | ann | Sent",
-    ]
-    expect bos.texts(css(".payroll")) == ["1 day sent to payroll, with 0 awaiting a refund."]
-
-    for (date, is_sent) in [("Feb 1, 2027", false), ("Jan 29, 2027", true)] {
-      tab.click("Remove {date}")
-      expect tab.screen().contains("the next run refunds it") == is_sent
-      tab.click("Remove absence")
-    }
-
-    expect becomes_true(
-      15s,
-      () => bos.is_visible("1 day sent to payroll, with 1 awaiting a refund."),
-    )
-    expect bos.texts(css(".key dd"))[0] == "0"
   })
 }

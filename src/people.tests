@@ -5,9 +5,10 @@ import ./donors
 import ./main { play }
 import ./receiving
 import ./reset
+import ./roles { Role }
 import ./helpers/accounts { accept, id_of, invite, joined, mailed_code, signed_in }
 import ./helpers/calendar { february }
-import ./helpers/office { open_appeal }
+import ./helpers/office { Office, open_appeal }
 import ./helpers/screens { rows }
 
 test "an admin invites someone as an officer, demotes them, and disables them"
@@ -65,6 +66,27 @@ test "an officer can't give a role, or change their equals or an admin" with sce
     for person in ann.send(Server.people.list()) {
       expect ann.send(Server.people.set_disabled(person.id, true)) fails e and e.kind is :forbidden
     }
+  })
+}
+
+test "an admin who has had an appeal can't make a second account of theirs an officer"
+    with scenarios {
+  (role, is_closed) = (each(Role.officer, Role.admin), each(false, true))
+  play(() => {
+    Office { rae, appeal, .. } = Office(rae_role: :admin)
+    if is_closed { appeal.close() }
+    expect rae.send(Server.people.invite("Al", "al@example.com", role)) fails e
+      and e.kind is :forbidden
+      and e.message.contains("another admin")
+
+    al_id = invite("Al", at: "al", by: rae).id
+    expect rae.send(Server.people.set_role(al_id, role)) fails e
+      and e.kind is :forbidden
+      and e.message.contains("another admin")
+
+    // Another admin can give the role, and Rae can still take it away.
+    signed_in("admin").send(Server.people.set_role(al_id, role))
+    rae.send(Server.people.set_role(al_id, :employee))
   })
 }
 

@@ -1,4 +1,4 @@
-// The numbered cases are the ticket's. Figures are written as On offer, Not yet sent.
+// A person's two figures are written together, so "4, 2" is 4 On offer and 2 Not yet sent.
 import calls { Seen }
 import test_tabs { BrowserTab, css }
 import server/scenarios { TestClient, becomes_true }
@@ -35,7 +35,7 @@ fn open_sams_appeal(officer: TestClient) -> TestAppeal {
   sams
 }
 
-test "case 1: an officer or an admin gets everyone's figures, and an employee is refused" {
+test "an officer or an admin gets everyone's figures, and an employee is refused" {
   play(() => {
     Office { olga, rae, appeal } = before_any_run()
     appeal.ask(invite("dee").mailbox, 10)
@@ -50,7 +50,7 @@ test "case 1: an officer or an admin gets everyone's figures, and an employee is
   })
 }
 
-test "case 2: the figures count every appeal, and refuse no limit or offer" {
+test "the figures count every appeal, and refuse no limit or offer" {
   play(() => {
     olga = before_any_run().olga
     sams = open_sams_appeal(olga)
@@ -61,7 +61,7 @@ test "case 2: the figures count every appeal, and refuse no limit or offer" {
   })
 }
 
-test "case 3: a run sends days, and a refund counts against those not yet sent" {
+test "a run sends days, and a refund counts against those not yet sent" {
   play(() => {
     Office { olga, appeal, .. } = after_january_run()
     expect ann_and_bo(olga) == ["4, 1", "2, 0"]
@@ -72,7 +72,7 @@ test "case 3: a run sends days, and a refund counts against those not yet sent" 
   })
 }
 
-test "case 4: an unsent day and a refund cancel out, after a run that payroll already had" {
+test "an unsent day and a refund cancel out, after a run that payroll already had" {
   play(() => {
     Office { olga, appeal, .. } = before_any_run()
     _ = make_run(olga, january(31), payroll_had_it: true)
@@ -82,7 +82,7 @@ test "case 4: an unsent day and a refund cancel out, after a run that payroll al
   })
 }
 
-test "case 5: disabling changes no figure, and closing only ends the offers" {
+test "disabling changes no figure, and closing only ends the offers" {
   play(() => {
     Office { olga, appeal, .. } = before_any_run()
     olga.send(Server.people.set_disabled(id_of(olga, "bo"), true))
@@ -92,8 +92,8 @@ test "case 5: disabling changes no figure, and closing only ends the offers" {
   })
 }
 
-// giving.tests has the cards in these two.
-test "cases 6 and 7: a refund counts until it's made, with no limit or no offer left" {
+// giving.tests has the donor's card in both situations.
+test "a refund counts until it's made, with no limit or no offer left" {
   is_cut = each(true, false)
   play(() => {
     Office { olga, appeal, .. } = after_january_run()
@@ -127,7 +127,7 @@ test "a recipient isn't sent a figure that their own appeal could be part of" {
 
 fn names(tab: BrowserTab) -> List<Text> { tab.texts(css("tbody .name")) }
 
-test "case 1: everyone under People has both figures, which keep up to date" with test_tabs {
+test "everyone under People has both figures, which keep up to date" with test_tabs {
   play(() => {
     Office { olga, appeal, .. } = before_any_run()
     ann = signed_in("ann")
@@ -151,7 +151,7 @@ test "case 1: everyone under People has both figures, which keep up to date" wit
 }
 
 // As text, 15 would come before 3, and -1 before -2.
-test "case 2: both columns sort as numbers, negative ones too" with test_tabs {
+test "both columns sort as numbers, negative ones too" with test_tabs {
   play(() => {
     Office { olga, appeal, .. } = before_any_run()
     _ = open_sams_appeal(olga)
@@ -197,7 +197,7 @@ fn limit_dialog(officer: TestClient, id: Str, donor: Str) -> BrowserTab {
 
 fn in_dialog(tab: BrowserTab) -> Text { tab.texts(css("dialog .stats div > *")).join(" ") }
 
-test "case 2: the dialog for a limit has the donor's figures, in either appeal" with test_tabs {
+test "the dialog for a limit has the donor's figures, in either appeal" with test_tabs {
   play(() => {
     Office { olga, appeal, .. } = before_any_run()
     sams = open_sams_appeal(olga)

@@ -9,7 +9,7 @@ import ./giving
 import ./main { play }
 import ./people
 import ./roles { Role }
-import ./helpers/accounts { id_of, invite, joined, signed_in }
+import ./helpers/accounts { id_of, invite, joined }
 import ./helpers/calendar { february }
 import ./helpers/office { Office, open_appeal, try_dated_calls }
 import ./helpers/runs { make_run }
@@ -113,7 +113,7 @@ test "nothing that the recipient reads or does says who gave, even if they're an
   })
 }
 
-test "nor can the recipient find out who was asked" {
+test "nothing that the recipient reads or does says who was asked" {
   set_time_limit(5m)
   two_worlds.run(play, worlds => {
     Office { olga, rae, appeal } = Office(rae_role: :admin)
@@ -204,22 +204,3 @@ test "an officer can't tell who gave to them by running another appeal with the 
   })
 }
 
-test "an admin who has had an appeal can't make a second account of theirs an officer" {
-  (role, is_closed) = (each(Role.officer, Role.admin), each(false, true))
-  play(() => {
-    Office { rae, appeal, .. } = Office(rae_role: :admin)
-    if is_closed { appeal.close() }
-    expect rae.send(Server.people.invite("Al", "al@example.com", role)) fails e
-      and e.kind is :forbidden
-      and e.message.contains("another admin")
-
-    al_id = invite("Al", at: "al", by: rae).id
-    expect rae.send(Server.people.set_role(al_id, role)) fails e
-      and e.kind is :forbidden
-      and e.message.contains("another admin")
-
-    // Another admin can give the role, and Rae can still take it away.
-    signed_in("admin").send(Server.people.set_role(al_id, role))
-    rae.send(Server.people.set_role(al_id, :employee))
-  })
-}

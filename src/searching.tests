@@ -21,7 +21,7 @@ fn names_found(tab: BrowserTab, words: Str) -> List<Text> {
   tab.texts(css("tbody .name"))
 }
 
-test "case 8: People is searched by role and account as they're shown, and not by days" {
+test "People is searched by role and account as they're shown, and not by days" {
   play(() => {
     tab = mixed_office().olga.open_tab("/people")
     expect names_found(tab, "Personnel officer") == ["olga"]
