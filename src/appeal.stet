@@ -19,7 +19,7 @@ pub data Appeal {
 }
 
 // What payroll should have, once a run to this cutoff has been made.
-pub fn Appeal.due(self, cutoff: Date) -> Map<Date, Text> {
+pub fn Appeal.covered_up_to(self, cutoff: Date) -> Map<Date, Text> {
   claim every date: Date {
     result.get(date) == if date <= cutoff { @pool.covered.get(date) } else { none }
   }

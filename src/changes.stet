@@ -5,12 +5,13 @@ import sha256
 import time { Date }
 import ./access { Case }
 
-// One day of absence, and who pays for it.
-pub data Charge { appeal_id: Text, recipient_id: Text, date: Date, donor_id: Text }
+// One day of absence, and the donor whose vacation it comes out of.
+pub data Deduction { appeal_id: Text, recipient_id: Text, date: Date, donor_id: Text }
 
-pub data Changes { deductions: List<Charge>, refunds: List<Charge> }
+// A refund undoes an earlier deduction, and is given as that deduction.
+pub data Changes { deductions: List<Deduction>, refunds: List<Deduction> }
 
-Charge is Json
+Deduction is Json
 Changes is Json
 
 // Whose days a claim is counting: a donor's, or those of one recipient on one date.
@@ -23,8 +24,8 @@ pub spec fn Party.has(self, recipient_id: Text, date: Date, donor_id: Text) -> B
   }
 }
 
-pub spec fn Party.count(self, charges: [Charge]) -> Int {
-  charges.count(it => @has(it.recipient_id, it.date, it.donor_id))
+pub spec fn Party.count(self, deductions: [Deduction]) -> Int {
+  deductions.count(it => @has(it.recipient_id, it.date, it.donor_id))
 }
 
 pub spec fn Party.net(self, changes: Changes) -> Int {
@@ -51,48 +52,48 @@ pub spec fn Party.owed(self, cases: [Case], cutoff: Date) -> Int {
 }
 
 // Whether the absence stands, and whether payroll has it.
-spec fn Charge.is_due(self, case: Case, cutoff: Date) -> Bool {
+spec fn Deduction.is_covered(self, case: Case, cutoff: Date) -> Bool {
   @date <= cutoff and case.appeal.pool.covered.get(@date) == @donor_id
 }
 
-spec fn Charge.is_sent(self, case: Case) -> Bool { case.appeal.sent.get(@date) == @donor_id }
+spec fn Deduction.is_sent(self, case: Case) -> Bool { case.appeal.sent.get(@date) == @donor_id }
 
-spec fn Charge.is_in(self, case: Case) -> Bool {
+spec fn Deduction.is_in(self, case: Case) -> Bool {
   @appeal_id == case.id and @recipient_id == case.recipient_id
 }
 
 pub fn Changes.new(cases: [Case], cutoff: Date) -> Changes {
-  claim every charge: Charge {
-    result.deductions.has(charge) == any case in cases {
-      charge.is_in(case) and charge.is_due(case, cutoff) and not charge.is_sent(case)
+  claim every it: Deduction {
+    result.deductions.has(it) == any case in cases {
+      it.is_in(case) and it.is_covered(case, cutoff) and not it.is_sent(case)
     }
   }
 
-  claim every charge: Charge {
-    result.refunds.has(charge) == any case in cases {
-      charge.is_in(case) and charge.is_sent(case) and not charge.is_due(case, cutoff)
+  claim every it: Deduction {
+    result.refunds.has(it) == any case in cases {
+      it.is_in(case) and it.is_sent(case) and not it.is_covered(case, cutoff)
     }
   }
 
   // Nobody ends up charged or paid for more or fewer days than there are.
   claim every party: Party { party.net(result) == party.owed(cases, cutoff) }
 
-  var deductions = List<Charge>(), refunds = List<Charge>()
+  var deductions = List<Deduction>(), refunds = List<Deduction>()
   for done, case in cases {
     invariant every party: Party {
       party.count(deductions) - party.count(refunds) == party.owed(cases[..done], cutoff)
     }
 
-    due = case.appeal.due(cutoff)
+    covered = case.appeal.covered_up_to(cutoff)
     prove every party: Party {
-      party.days_in_both(case.recipient_id, due, case.appeal.sent)
-        == party.days_in_both(case.recipient_id, case.appeal.sent, due)
+      party.days_in_both(case.recipient_id, covered, case.appeal.sent)
+        == party.days_in_both(case.recipient_id, case.appeal.sent, covered)
     } by {
-      both_ways(party, case.recipient_id, due, case.appeal.sent)
+      both_ways(party, case.recipient_id, covered, case.appeal.sent)
     }
 
-    deductions.append(only_in(case, due, case.appeal.sent))
-    refunds.append(only_in(case, case.appeal.sent, due))
+    deductions.append(only_in(case, covered, case.appeal.sent))
+    refunds.append(only_in(case, case.appeal.sent, covered))
   }
 
   Changes { deductions, refunds }
@@ -141,12 +142,12 @@ proof fn both_ways(
 
 // The days that `others` lacks, or has from another donor. They're sorted so that removing a day
 // and entering it again doesn't change the fingerprint.
-fn only_in(case: Case, days: Map<Date, Text>, others: Map<Date, Text>) -> List<Charge> {
-  claim every charge: Charge {
-    result.has(charge)
-      == (charge.is_in(case)
-        and days.get(charge.date) == charge.donor_id
-        and others.get(charge.date) != charge.donor_id)
+fn only_in(case: Case, days: Map<Date, Text>, others: Map<Date, Text>) -> List<Deduction> {
+  claim every it: Deduction {
+    result.has(it)
+      == (it.is_in(case)
+        and days.get(it.date) == it.donor_id
+        and others.get(it.date) != it.donor_id)
   }
 
   claim every party: Party {
@@ -155,7 +156,7 @@ fn only_in(case: Case, days: Map<Date, Text>, others: Map<Date, Text>) -> List<C
         - party.days_in_both(case.recipient_id, days, others)
   }
 
-  all = days.map((date, donor_id) => Charge {
+  all = days.map((date, donor_id) => Deduction {
     appeal_id: case.id,
     recipient_id: case.recipient_id,
     date,

@@ -1,11 +1,13 @@
-// The monthly table of each donor's days, which is for reference. Payroll is told by payroll.stet.
+// The monthly table of each donor's days, which is for reference. It deducts nothing, and is named
+// for the screen that it's on. Payroll is told by payroll.stet.
 import time { YearMonth }
 import server/backend { User }
 import ./access { Case }
 import ./account
 import ./state { State }
 
-pub data Deduction {
+// One donor's days.
+pub data MonthlyRow {
   donor_id: Text,
   name: Text,
   in_month: Int = 0,
@@ -14,12 +16,12 @@ pub data Deduction {
 }
 
 // An officer's own appeals are left out, since the figures would show them who gave.
-pub data Report { rows: List<Deduction>, omits_own: Bool }
+pub data Report { rows: List<MonthlyRow>, omits_own: Bool }
 
 spec data Figures { in_month: Int, in_all: Int, on_offer: Int }
 
 // What the table should say of a donor, counted from the absences themselves.
-spec fn due(cases: [Case], donor: Text, month: YearMonth) -> Figures {
+spec fn recounted(cases: [Case], donor: Text, month: YearMonth) -> Figures {
   Figures {
     in_month: cases.sum(case => {
       case.appeal.pool.covered.count((date, giver) => giver == donor and date.year_month() == month)
@@ -29,7 +31,7 @@ spec fn due(cases: [Case], donor: Text, month: YearMonth) -> Figures {
   }
 }
 
-spec fn figures(row: Deduction?) -> Figures {
+spec fn figures(row: MonthlyRow?) -> Figures {
   Figures {
     in_month: row?.in_month else 0,
     in_all: row?.in_all else 0,
@@ -39,14 +41,15 @@ spec fn figures(row: Deduction?) -> Figures {
 
 export query report(user: User, db: State, month: YearMonth) -> Report {
   claim if access.cases(db, user) returns all {
-    succeeds and every row in result.rows { figures(row) == due(all, row.donor_id, month) }
+    succeeds and every row in result.rows { figures(row) == recounted(all, row.donor_id, month) }
   }
 
-  // Nobody is charged twice, and nobody is left out.
+  // Nobody is listed twice, and nobody is left out.
   claim if succeeds { result.rows.all_distinct(row => row.donor_id) }
   claim if succeeds and access.cases(db, user) returns all {
     every donor: Text {
-      due(all, donor, month) == figures(none) or any row in result.rows { row.donor_id == donor }
+      recounted(all, donor, month) == figures(none)
+        or any row in result.rows { row.donor_id == donor }
     }
   }
 
@@ -55,12 +58,12 @@ export query report(user: User, db: State, month: YearMonth) -> Report {
     result.omits_own == any id: Text { db.appeals.row(id)?.owner == user.id }
   }
 
-  var by_donor = Map<Text, Deduction>()
+  var by_donor = Map<Text, MonthlyRow>()
   cases = access.cases(db, user)
   for done, case in cases {
     invariant every donor, row in by_donor { row.donor_id == donor }
     invariant every donor: Text {
-      figures(by_donor.get(donor)) == due(cases[..done], donor, month)
+      figures(by_donor.get(donor)) == recounted(cases[..done], donor, month)
     }
 
     pool = case.appeal.pool
@@ -68,10 +71,10 @@ export query report(user: User, db: State, month: YearMonth) -> Report {
       invariant every donor, row in by_donor { row.donor_id == donor }
       invariant every donor: Text {
         figures(by_donor.get(donor))
-          == due(cases[..if _rest.has(donor) { done } else { done + 1 }], donor, month)
+          == recounted(cases[..if _rest.has(donor) { done } else { done + 1 }], donor, month)
       }
 
-      edit row = by_donor.get_or_insert(donor_id, Deduction {
+      edit row = by_donor.get_or_insert(donor_id, MonthlyRow {
         donor_id,
         name: account.name_of(db, donor_id),
       })
@@ -86,7 +89,7 @@ export query report(user: User, db: State, month: YearMonth) -> Report {
 
   // So a row that's filtered out has no days in the month.
   prove every donor: Text {
-    0 <= due(cases, donor, month).in_month <= due(cases, donor, month).in_all
+    0 <= recounted(cases, donor, month).in_month <= recounted(cases, donor, month).in_all
   }
 
   Report {

@@ -7,7 +7,8 @@ import ./account
 import ./pool { only_changes }
 import ./state { State }
 
-pub data Request { key id: Text, recipient: Text, appeal: DonorView }
+// An appeal on a colleague's first screen.
+pub data Card { key id: Text, recipient: Text, appeal: DonorView }
 
 // A closed appeal is listed if the user had offered days to it, and any is while they await a
 // refund.
@@ -20,22 +21,22 @@ pub spec fn is_listed(db: State, user: User, id: Text) -> Bool {
 }
 
 // The newest comes first.
-export query mine(user: User, db: State) -> List<Request> {
+export query mine(user: User, db: State) -> List<Card> {
   claim succeeds
 
   // It has just what `as_donor` shows of each appeal, which is nothing of the user's own.
-  claim if succeeds { result.all_distinct(request => request.id) }
+  claim if succeeds { result.all_distinct(card => card.id) }
   claim if succeeds {
-    every request in result {
-      db.appeals.row(request.id) is some(saved)
-        and access.as_donor(user, saved) == request.appeal
-        and db.names.row(saved.owner) == request.recipient
+    every card in result {
+      db.appeals.row(card.id) is some(saved)
+        and access.as_donor(user, saved) == card.appeal
+        and db.names.row(saved.owner) == card.recipient
     }
   }
 
   claim if succeeds {
     every id: Text {
-      is_listed(db, user, id) == any request in result { request.id == id }
+      is_listed(db, user, id) == any card in result { card.id == id }
     }
   }
 
@@ -45,27 +46,27 @@ export query mine(user: User, db: State) -> List<Request> {
       if db.appeals.row(id) is some(saved)
           and saved.owner != user.id
           and access.awaits_refund(saved, user.id) {
-        any request in result { request.id == id and request.appeal.awaiting_refund > 0 }
+        any card in result { card.id == id and card.appeal.awaiting_refund > 0 }
       }
     }
   }
 
-  var requests = List<Request>()
+  var cards = List<Card>()
   for row in db.appeals.all().reversed() {
-    invariant every request in requests { is_listed(db, user, request.id) }
+    invariant every card in cards { is_listed(db, user, card.id) }
     invariant every id: Text {
       if is_listed(db, user, id) and not _rest.rows_left().has(id) {
-        any request in requests { request.id == id }
+        any card in cards { card.id == id }
       }
     }
 
     stored = row.value()
     appeal = access.as_donor(user, stored) else continue
     if appeal.is_closed and appeal.days.offered == 0 and appeal.awaiting_refund == 0 { continue }
-    requests.push(Request { id: row.key(), recipient: account.name_of(db, stored.owner), appeal })
+    cards.push(Card { id: row.key(), recipient: account.name_of(db, stored.owner), appeal })
   }
 
-  requests
+  cards
 }
 
 const offer_changed = "Your offer has changed since this screen showed it. Check it, and try again."

@@ -157,9 +157,9 @@ fn mark_as_sent(edit db: State, cases: [Case], cutoff: Date) {
       in_sent(db, party) == in_sent(old db, party) + party.owed(cases[..done], cutoff)
     }
 
-    due = case.appeal.due(cutoff)
+    covered = case.appeal.covered_up_to(cutoff)
     prove case.is_saved_in(db)
-    if due == case.appeal.sent {
+    if covered == case.appeal.sent {
       prove every party: Party { party.owed_in(case, cutoff) == 0 } by {
         books.counts_agree(
           party, case.recipient_id, case.appeal.sent, case.appeal.pool.covered, cutoff,
@@ -171,7 +171,7 @@ fn mark_as_sent(edit db: State, cases: [Case], cutoff: Date) {
 
     spec earlier = db
     var marked = copy case
-    marked.appeal.sent = due
+    marked.appeal.sent = covered
     marked.save(edit db)
     prove identical(sent_at(db, case.id), marked.appeal.sent)
       and identical(sent_at(earlier, case.id), case.appeal.sent)

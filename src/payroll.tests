@@ -1,7 +1,6 @@
 // Payroll runs, through the server's calls. payroll_screen.tests has them through the page.
 import calls { Edit }
 import tasks
-import test_tabs
 import server/scenarios { TestClient, kill, start, wait }
 import ./absences
 import ./giving

@@ -5,7 +5,7 @@ import server/backend { User }
 import server/private_rows { Private }
 import ./access { Case, pool_at, saved_pool, saved_sent, sent_at }
 import ./appeal { Appeal }
-import ./giving { Request }
+import ./giving { Card }
 import ./roles { Role }
 import ./state { State }
 
@@ -117,7 +117,7 @@ pub proof fn matches_cards(
   officer: User,
   donor: User,
   shown: Promised,
-  cards: List<Request>,
+  cards: List<Card>,
 ) {
   require totals(officer, db) returns sent and identical(sent, shown)
   require giving.mine(donor, db) returns theirs and identical(theirs, cards)

@@ -203,4 +203,3 @@ test "an officer can't tell who gave to them by running another appeal with the 
     rae.send(Server.people.withdraw(invite("di").id))
   })
 }
-

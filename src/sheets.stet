@@ -2,7 +2,7 @@
 import fields
 import text_search
 import time { Date }
-import ./changes { Changes, Charge, Party }
+import ./changes { Changes, Deduction, Party }
 
 // Payroll needs the email address, since two people may share a name.
 pub data Contact { name: Text, email: Text }
@@ -64,7 +64,11 @@ fn Contact.order(self) -> (Text, Text, Text) { (text_search.fold(@name), @name, 
 
 data Tally { deduct: Int = 0, refund: Int = 0 }
 
-spec fn are_tallies(tallies: Map<Text, Tally>, deductions: [Charge], refunds: [Charge]) -> Bool {
+spec fn are_tallies(
+  tallies: Map<Text, Tally>,
+  deductions: [Deduction],
+  refunds: [Deduction],
+) -> Bool {
   are_counted = every id: Text {
     (tallies.get(id)?.deduct else 0) == Party.donor(id).count(deductions)
       and (tallies.get(id)?.refund else 0) == Party.donor(id).count(refunds)
@@ -81,16 +85,16 @@ fn donor_lines(changes: Changes, contact_of: fn(Str) -> Contact) -> List<DonorLi
   claim result.sum(line => line.net) == changes.deductions.size - changes.refunds.size
 
   var tallies = Map<Text, Tally>()
-  for done, charge in changes.deductions {
+  for done, deduction in changes.deductions {
     invariant are_tallies(tallies, changes.deductions[..done], [])
 
-    tallies.get_or_insert(charge.donor_id, Tally {}).deduct += 1
+    tallies.get_or_insert(deduction.donor_id, Tally {}).deduct += 1
   }
 
-  for done, charge in changes.refunds {
+  for done, refund in changes.refunds {
     invariant are_tallies(tallies, changes.deductions, changes.refunds[..done])
 
-    tallies.get_or_insert(charge.donor_id, Tally {}).refund += 1
+    tallies.get_or_insert(refund.donor_id, Tally {}).refund += 1
   }
 
   tallies.map((donor_id, tally) => DonorLine {
@@ -102,7 +106,11 @@ fn donor_lines(changes: Changes, contact_of: fn(Str) -> Contact) -> List<DonorLi
   })
 }
 
-spec fn are_paid(paid: Map<(Text, Date), Int>, deductions: [Charge], refunds: [Charge]) -> Bool {
+spec fn are_paid(
+  paid: Map<(Text, Date), Int>,
+  deductions: [Deduction],
+  refunds: [Deduction],
+) -> Bool {
   paid.values().sum() == deductions.size - refunds.size and every key: (Text, Date) {
     party = Party.recipient(key.0, key.1)
     (paid.get(key) else 0) == party.count(deductions) - party.count(refunds)
@@ -121,16 +129,16 @@ fn recipient_lines(changes: Changes, contact_of: fn(Str) -> Contact) -> List<Rec
   claim result.sum(line => line.days) == changes.deductions.size - changes.refunds.size
 
   var paid = Map<(Text, Date), Int>()
-  for done, charge in changes.deductions {
+  for done, deduction in changes.deductions {
     invariant are_paid(paid, changes.deductions[..done], [])
 
-    paid.get_or_insert((charge.recipient_id, charge.date), 0) += 1
+    paid.get_or_insert((deduction.recipient_id, deduction.date), 0) += 1
   }
 
-  for done, charge in changes.refunds {
+  for done, refund in changes.refunds {
     invariant are_paid(paid, changes.deductions, changes.refunds[..done])
 
-    paid.get_or_insert((charge.recipient_id, charge.date), 0) -= 1
+    paid.get_or_insert((refund.recipient_id, refund.date), 0) -= 1
   }
 
   lines = paid.map(((recipient_id, date), days) => RecipientLine {

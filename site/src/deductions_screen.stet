@@ -2,7 +2,7 @@
 import fields
 import locale
 import extra/data_table { DataTable, column }
-import ../../src/deductions { Deduction }
+import ../../src/deductions { MonthlyRow }
 import ../../src/people
 import ./calendar { MonthStepper, local_today }
 import ./layout { Shell }
@@ -11,7 +11,7 @@ import ./past_runs_section { PastRunsSection }
 import ../../src/payroll
 
 // It has the email address, since two people may share a name.
-data Line { email: Text, days: Deduction }
+data Line { email: Text, days: MonthlyRow }
 
 Line is fields.Fields
 

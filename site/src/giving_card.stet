@@ -4,17 +4,17 @@ import calls
 import icons { Icon }
 import widgets/toasts
 import ../../share/days { SomeDays, in_days }
-import ../../src/giving { Request }
+import ../../src/giving { Card }
 import ./day_marks { DayMarks }
 
-pub view GivingCard(request: Request) {
-  live appeal = request.appeal
+pub view GivingCard(card: Card) {
+  live appeal = card.appeal
   live needed = @appeal.details.days_needed
 
   <article class="card halves">
     <div class="stack">
       <h3 class="person">
-        <Avatar name={request.recipient}/><span class="name">{request.recipient}</span>
+        <Avatar name={card.recipient}/><span class="name">{card.recipient}</span>
       </h3>
       if @appeal.is_closed {
         <p>
@@ -31,21 +31,21 @@ pub view GivingCard(request: Request) {
       }
       <p class="aside">
         <Icon name={icons.eye_off}/>
-        "Personnel can see who gave. {request.recipient} is never told who did."
+        "Personnel can see who gave. {card.recipient} is never told who did."
       </p>
     </div>
     <div class="stack">
-      <OwnDays request={request}/>
-      if not @appeal.is_closed { <OfferForms request={request}/> }
+      <OwnDays card={card}/>
+      if not @appeal.is_closed { <OfferForms card={card}/> }
     </div>
   </article>
 }
 
-view OwnDays(request: Request) {
-  live days = request.appeal.days
+view OwnDays(card: Card) {
+  live days = card.appeal.days
 
   <h4>
-    if @days.offered == 0 and (request.appeal.is_closed or @days.allowed == 0) {
+    if @days.offered == 0 and (card.appeal.is_closed or @days.allowed == 0) {
       "You're awaiting a refund"  // Nothing else keeps such a card on the screen.
     } else if @days.offered == 0 {
       "You may give up to {in_days(@days.allowed)}"
@@ -56,7 +56,7 @@ view OwnDays(request: Request) {
   <DayMarks days={@days}/>
   <dl class="key">
     <div><dt><i class="mark used"></i>"Used"</dt><dd>"{@days.used}"</dd></div>
-    if request.appeal.is_closed {
+    if card.appeal.is_closed {
       <div><dt><i class="mark released"></i>"Released to you"</dt><dd>"{@days.released}"</dd></div>
     } else {
       <div><dt><i class="mark remaining"></i>"Remaining"</dt><dd>"{@days.remaining}"</dd></div>
@@ -67,22 +67,22 @@ view OwnDays(request: Request) {
   </dl>
   <p class="aside payroll">
     <Icon name={icons.send}/>
-    "{in_days(request.appeal.sent)} sent to payroll, with {request.appeal.awaiting_refund} awaiting a refund."
+    "{in_days(card.appeal.sent)} sent to payroll, with {card.appeal.awaiting_refund} awaiting a refund."
   </p>
 }
 
 // The fields have no `max`, since the figures may be out of date. The server decides, and says why.
-view OfferForms(request: Request) {
-  live days = request.appeal.days
+view OfferForms(card: Card) {
+  live days = card.appeal.days
   live decision = calls.deciding_on(Int(@days.offered))
 
   fn offer(count: SomeDays) {
-    await Server.giving.offer(request.id, @decision.seen, count)
+    await Server.giving.offer(card.id, @decision.seen, count)
     toasts.show("You've offered {in_days(count)}. Thank you.", kind: :success)
   }
 
   fn withdraw(count: SomeDays) {
-    await Server.giving.withdraw(request.id, @decision.seen, count)
+    await Server.giving.withdraw(card.id, @decision.seen, count)
     toasts.show("You've withdrawn {in_days(count)}.")
   }
 
@@ -95,7 +95,7 @@ view OfferForms(request: Request) {
         }
       >
         <label>"Days to offer" <input name="count" type="number" min="1" required/></label>
-        <button class="primary" aria-label="Offer to {request.recipient}">"Offer"</button>
+        <button class="primary" aria-label="Offer to {card.recipient}">"Offer"</button>
       </form>
     }
     if @days.remaining > 0 {
@@ -106,7 +106,7 @@ view OfferForms(request: Request) {
         }
       >
         <label>"Days to withdraw" <input name="count" type="number" min="1" required/></label>
-        <button aria-label="Withdraw from {request.recipient}">"Withdraw"</button>
+        <button aria-label="Withdraw from {card.recipient}">"Withdraw"</button>
       </form>
     }
   </div>

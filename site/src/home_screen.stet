@@ -6,9 +6,9 @@ import ./layout { Shell }
 import ./receiving_card { ReceivingCard }
 
 view HomeScreen() at "/" in Shell {
-  live requests = await Server.giving.mine()
-  live current = @requests.filter(it => not it.appeal.is_closed)
-  live past = @requests.filter(it => it.appeal.is_closed)
+  live cards = await Server.giving.mine()
+  live current = @cards.filter(it => not it.appeal.is_closed)
+  live past = @cards.filter(it => it.appeal.is_closed)
   live own = await Server.receiving.mine()
   live own_current = @own.first_where(it => not it.is_closed)
   live own_past = @own.filter(it => it.is_closed)
@@ -24,7 +24,7 @@ view HomeScreen() at "/" in Shell {
       if @current.is_empty() {
         <p class="empty">"You aren't being asked for any days right now."</p>
       }
-      for request in @current { <GivingCard request={request}/> }
+      for card in @current { <GivingCard card={card}/> }
     </section>
     <HowItWorks/>
   }
@@ -32,7 +32,7 @@ view HomeScreen() at "/" in Shell {
     <section>
       <h2>"Closed appeals"</h2>
       for i, appeal in @own_past key i { <ReceivingCard appeal={appeal}/> }
-      for request in @past { <GivingCard request={request}/> }
+      for card in @past { <GivingCard card={card}/> }
     </section>
   }
 }
