@@ -7,8 +7,9 @@ import ../share/days { max_days_ago }
 import ./access { only_changes_pool, pool_at, sent_at }
 import ./account
 import ./appeal { Appeal }
+import ./dates { has_begun, in_words }
 import ./pool { gives_back_a_day, only_changes_date }
-import ./refusals { in_words }
+import ./refusals
 import ./rules
 import ./state { State }
 
@@ -78,9 +79,6 @@ export mutation enter(user: User, now: Now, edit db: State, id: Text, dates: Lis
   prove rules.is_drawn_evenly(was, case.appeal.pool)
   case.save(edit db)
 }
-
-// The server doesn't know the office's time zone, so it accepts a date that would do in any.
-pub fn has_begun(date: Date, now: Moment) -> Bool { date <= time.date(now + 14h) }
 
 fn check_has_happened(date: Date, now: Moment) {
   if not has_begun(date, now) {

@@ -5,12 +5,11 @@ import time { Date }
 import server/backend { Now, Tx, User }
 import server/members { Members }
 import server/private_rows { Private }
-import ./absences { has_begun }
 import ./access { Case, pool_at, run_at, sent_at }
 import ./account
 import ./books { in_absences, in_runs, in_sent, is_reconciled, is_settled }
 import ./changes { Changes, Party }
-import ./refusals { in_words }
+import ./dates { has_begun, in_words }
 import ./rules
 import ./run { Run }
 import ./sheets { Contact, Sheets }

@@ -1,9 +1,8 @@
 // The pool's refusals, in words for whoever was refused. They've often acted on an old screen, so
 // each says how things stand now.
 import calls { CallError }
-import time { Date }
-import zone
 import ../share/days { in_days }
+import ./dates { in_words }
 import ./pool { Refusal }
 
 pub fn explain(refusal: Refusal) -> CallError {
@@ -20,5 +19,3 @@ pub fn explain(refusal: Refusal) -> CallError {
     :not_covered => "That absence has already been removed."
   })
 }
-
-pub fn in_words(date: Date) -> Text { zone.format("%b %-d, %Y", date.start_of_day()) }
