@@ -50,15 +50,15 @@ pub fn own_appeal() -> CallError {
 }
 
 pub fn check_officer(user: User) {
-  if user.role < Role.officer.rank() { fail not_an_officer() }
+  if not roles.is_officer(user.role) { fail not_an_officer() }
 }
 
 // An officer sees all of an appeal, unless it's their own.
 pub fn as_officer(user: User, stored: Private<Appeal>) -> read Appeal? {
   from stored
-  claim (result is not none) == (user.role >= Role.officer.rank() and user.id != stored.owner)
+  claim (result is not none) == (roles.is_officer(user.role) and user.id != stored.owner)
 
-  if user.role < Role.officer.rank() or stored.owner == user.id { return none }
+  if not roles.is_officer(user.role) or stored.owner == user.id { return none }
   stored.read(private_rows.read_as(stored.owner))
 }
 
@@ -71,14 +71,14 @@ pub fn check_may_open(user: User, recipient_id: Str) {
 
 // Otherwise an admin could read their own appeal from a second account.
 pub fn check_may_appoint(db: State, staff: Staff, role: Role) {
-  if role.rank() >= Role.officer.rank() and db.has_appeal_for(staff.id) {
+  if roles.is_officer(role.rank()) and db.has_appeal_for(staff.id) {
     fail calls.forbidden("That role can see who gave to you, so another admin has to give it.")
   }
 }
 
 // Whoever chooses an invitee's address can sign in as them, and they may be an officer.
 pub fn check_may_correct_address(db: State, staff: Staff) {
-  if staff.role < Role.admin.rank() {
+  if not roles.is_admin(staff.role) {
     fail calls.forbidden("Only an admin can correct an address.")
   }
 
@@ -102,7 +102,7 @@ pub fn may_not_disable() -> CallError {
 // A disabled donor can't withdraw. This isn't told whose account it is, since refusing only for
 // donors would name them.
 pub fn check_may_disable(db: State, staff: Staff) {
-  if db.appeals.find(it => it.open_for, staff.id) is not none { fail may_not_disable() }
+  if db.has_open_appeal_for(staff.id) { fail may_not_disable() }
 }
 
 // An appeal that an officer may run.
@@ -113,12 +113,12 @@ pub spec fn Case.is_saved_in(self, db: State) -> Bool {
 }
 
 pub spec fn may_run(db: State, user: User, id: Text) -> Bool {
-  user.role >= Role.officer.rank() and db.appeals.row(id) is some(row) and row.owner != user.id
+  roles.is_officer(user.role) and db.appeals.row(id) is some(row) and row.owner != user.id
 }
 
 // The newest comes first.
 pub fn cases(db: State, user: User) -> List<Case> {
-  claim succeeds == (user.role >= Role.officer.rank())
+  claim succeeds == (roles.is_officer(user.role))
 
   // It has every appeal but their own, once each.
   claim if succeeds {
@@ -161,9 +161,7 @@ pub fn Case.save(self, edit db: State) { db.appeals.put(@id, Private(@recipient_
 
 // A total that counted an officer's own appeal would say who gave to them, and one that left it out
 // would be wrong. A closed appeal has nothing on offer, but can always have days to send or refund.
-pub fn may_see_on_offer(db: State, user: User) -> Bool {
-  db.appeals.find(it => it.open_for, user.id) is none
-}
+pub fn may_see_on_offer(db: State, user: User) -> Bool { not db.has_open_appeal_for(user.id) }
 
 pub fn may_see_not_yet_sent(db: State, user: User) -> Bool { not db.has_appeal_for(user.id) }
 
@@ -174,7 +172,7 @@ pub fn payroll_is_for_another() -> CallError {
 }
 
 pub spec fn may_do_payroll(db: State, user: User) -> Bool {
-  user.role >= Role.officer.rank() and every id: Text { db.appeals.row(id)?.owner != user.id }
+  roles.is_officer(user.role) and every id: Text { db.appeals.row(id)?.owner != user.id }
 }
 
 pub spec fn saved_run(stored: Private<Run>) -> Run? {
@@ -189,7 +187,7 @@ pub fn check_may_do_payroll(db: State, user: User) {
   claim if fails CallError(refusal) {
     identical(
       refusal,
-      if user.role < Role.officer.rank() { not_an_officer() } else { payroll_is_for_another() },
+      if roles.is_officer(user.role) { payroll_is_for_another() } else { not_an_officer() },
     )
   }
 

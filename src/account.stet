@@ -1,7 +1,7 @@
 // Signing in, and a user's own account.
 import calls
 import server/backend { Password, Session, User }
-import ./roles { Role }
+import ./roles
 import ./state { database, State }
 
 pub type UserName = state.UserName
@@ -12,8 +12,8 @@ pub fn name_of(db: State, user_id: Str) -> UserName {
 
 export query my_name(user: User, db: State) -> Text { name_of(db, user.id) }
 
-export query is_officer(user: User) -> Bool { user.role >= Role.officer.rank() }
-export query is_admin(user: User) -> Bool { user.role >= Role.admin.rank() }
+export query is_officer(user: User) -> Bool { roles.is_officer(user.role) }
+export query is_admin(user: User) -> Bool { roles.is_admin(user.role) }
 
 // People join by invitation (people.invite), so this refuses everyone. The page never calls it.
 // allow(unread): the parameters decide what a caller sends, and how the refusal is served.

@@ -102,7 +102,7 @@ export mutation open(
 
   access.check_may_open(user, recipient_id)
   people.check_works_here(tx, recipient_id)
-  if db.appeals.find(it => it.open_for, recipient_id) is not none {
+  if db.has_open_appeal_for(recipient_id) {
     fail calls.invalid("{account.name_of(db, recipient_id)} already has an open appeal.")
   }
 

@@ -51,7 +51,7 @@ export query list(staff: Staff) -> List<Person> {
     is_invited: member.invited,
     is_disabled: member.disabled,
     may_change: member.role < staff.role
-      or (member.role == staff.role and staff.role >= Role.admin.rank() and member.id != staff.id),
+      or (member.role == staff.role and roles.is_admin(staff.role) and member.id != staff.id),
   })
 }
 
@@ -146,7 +146,7 @@ Correction is backend.Change {
 
     // Nobody whom colleagues may have given to gets a way into someone else's account.
     claim if succeeds {
-      staff.role >= Role.admin.rank() and every id: Text { db.appeals.row(id)?.owner != staff.id }
+      roles.is_admin(staff.role) and every id: Text { db.appeals.row(id)?.owner != staff.id }
     }
 
     access.check_may_correct_address(db, staff)

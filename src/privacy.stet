@@ -11,7 +11,7 @@ import ./appeals { Totals }
 import ./donors
 import ./giving
 import ./payroll
-import ./roles { Role }
+import ./roles
 import ./state { State }
 
 // Every export that takes an appeal's id, with its other arguments. Add a case for each new one.
@@ -31,7 +31,7 @@ pub type AppealCall =
 // This isn't given the appeal, so it can't depend on who gave.
 spec fn refusal_for(user: User, call: AppealCall) -> CallError {
   if call is :offer(_, _) | :withdraw(_, _) { return access.not_asked() }
-  if user.role >= Role.officer.rank() { access.own_appeal() } else { access.not_an_officer() }
+  if roles.is_officer(user.role) { access.own_appeal() } else { access.not_an_officer() }
 }
 
 // The recipient is refused, whatever their role and whatever they send.
@@ -73,7 +73,7 @@ pub fn call_on_payroll(user: User, edit db: State, edit tx: Tx, call: PayrollCal
   claim fails CallError(refusal)
     and identical(
       refusal,
-      if user.role >= Role.officer.rank() {
+      if roles.is_officer(user.role) {
         access.payroll_is_for_another()
       } else {
         access.not_an_officer()

@@ -6,14 +6,14 @@ import server/private_rows { Private }
 import ./access { Case, pool_at, saved_pool, saved_sent, sent_at }
 import ./appeal { Appeal }
 import ./giving { Card }
-import ./roles { Role }
+import ./roles
 import ./state { State }
 
 // Days by person's id, where someone who is missing has 0. It's none if the officer may not see it.
 pub data Promised { on_offer: Map<Text, Int>?, not_yet_sent: Map<Text, Int>? }
 
 export query totals(user: User, db: State) -> Promised {
-  claim succeeds == (user.role >= Role.officer.rank())
+  claim succeeds == (roles.is_officer(user.role))
 
   // A figure is withheld just when the officer's own appeal could be part of it.
   claim if succeeds {

@@ -24,6 +24,19 @@ pub fn with_rank(rank: Int) -> Role {
   Role.all.filter(role => role.rank() <= rank).max_by(role => role.rank()) else :employee
 }
 
+// An admin counts as an officer. Other claims use these two, so each has a claim of its own.
+pub fn is_officer(rank: Int) -> Bool {
+  claim result == (with_rank(rank) is :officer | :admin)
+
+  rank >= Role.officer.rank()
+}
+
+pub fn is_admin(rank: Int) -> Bool {
+  claim result == (with_rank(rank) is :admin)
+
+  rank >= Role.admin.rank()
+}
+
 pub fn check_at_least(rank: Int, least: Role) {
   if rank < least.rank() { fail calls.forbidden("You aren't allowed to do that.") }
 }

@@ -62,6 +62,12 @@ pub fn State.has_appeal_for(self, user_id: Str) -> Bool {
   @appeals.count_by(it => it.recipient, user_id) > 0
 }
 
+pub fn State.has_open_appeal_for(self, user_id: Str) -> Bool {
+  claim result == access.has_open_appeal(self, user_id)
+
+  @appeals.count_by(it => it.open_for, user_id) > 0
+}
+
 pub const database = saved_state.Database<State>.new()
 
 // Users sign in with an email address that they've shown is theirs. Their session is in a cookie.
@@ -84,13 +90,13 @@ pub State is saved_state.Stored {
   // nothing is saved.
   fn rules(before: State, after: State, edit tx: saved_state.Tx) {
     State { names, appeals, runs } = after
-    (user_id, is_officer) = (Text(tx.user_id), tx.role >= Role.officer.rank())
+    (user_id, is_officer) = (Text(tx.user_id), roles.is_officer(tx.role))
 
     only_own_name = names.all_changes(before.names, (member_id, _, _) => member_id == user_id)
     tx.guard_rule("only an officer can set someone else's name", only_own_name or is_officer)
 
     // An officer whom a recipient appoints could be a second account of their own.
-    appoints = tx.members.new_roles().any(it => it.role >= Role.officer.rank())
+    appoints = tx.members.new_roles().any(it => roles.is_officer(it.role))
     tx.guard_rule(
       "no recipient appoints an officer",
       not (appoints and after.has_appeal_for(user_id)),
