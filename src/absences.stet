@@ -4,13 +4,14 @@ import fields
 import time { Date }
 import server/backend { Now, User }
 import ../share/days { max_days_ago }
-import ./access { only_changes_pool, pool_at, sent_at }
+import ./access
 import ./account
 import ./appeal { Appeal }
 import ./dates { has_begun, in_words }
 import ./pool { gives_back_a_day, only_changes_date }
 import ./refusals
 import ./rules
+import ./saved_rows { only_changes_pool, pool_at, sent_at }
 import ./state { State }
 
 // A removal is given this as it was seen, so it's refused if the officer wasn't told of a refund.

@@ -6,40 +6,14 @@ import server/backend { Staff, User }
 import server/private_rows { Private }
 import ../share/days { SomeDays }
 import ./appeal { Appeal, Details }
-import ./pool { Pool }
+import ./pool
 import ./refusals
 import ./roles { Role }
 import ./rules
 import ./run { Run }
+import ./saved_rows { awaits_refund, run_at, saved_pool, saved_sent }
 import ./standing { Standing, standings }
 import ./state { State }
-
-// What's in a row, whoever is asking. Only a claim can call this.
-pub spec fn saved_pool(stored: Private<Appeal>) -> Pool {
-  stored.read(private_rows.read_as(stored.owner))?.pool else Pool()
-}
-
-pub spec fn pool_at(db: State, id: Text) -> Pool {
-  stored = db.appeals.row(id) else return Pool()
-  saved_pool(stored)
-}
-
-pub spec fn saved_sent(stored: Private<Appeal>) -> Map<Date, Text> {
-  stored.read(private_rows.read_as(stored.owner))?.sent else Map()
-}
-
-pub spec fn sent_at(db: State, id: Text) -> Map<Date, Text> {
-  stored = db.appeals.row(id) else return Map()
-  saved_sent(stored)
-}
-
-// This appeal keeps its recipient, its details and what was sent, and no other changes at all.
-pub spec fn only_changes_pool(was: State, now: State, id: Text) -> Bool {
-  now.appeals.differs_only_at(was.appeals, id)
-    and now.appeals.row(id)?.owner == was.appeals.row(id)?.owner
-    and rules.details_stay(was.appeals.row(id), now.appeals.row(id))
-    and rules.sent_stays(was.appeals.row(id), now.appeals.row(id))
-}
 
 // ## Officers
 
@@ -87,12 +61,6 @@ pub fn check_may_correct_address(db: State, staff: Staff) {
   }
 }
 
-pub spec fn has_open_appeal(db: State, user_id: Text) -> Bool {
-  any id: Text {
-    db.appeals.row(id)?.owner == user_id and not pool_at(db, id).is_closed
-  }
-}
-
 pub fn may_not_disable() -> CallError {
   calls.forbidden(
     "While you have an open appeal, another officer or admin has to disable or enable accounts."
@@ -118,7 +86,7 @@ pub spec fn may_run(db: State, user: User, id: Text) -> Bool {
 
 // The newest comes first.
 pub fn cases(db: State, user: User) -> List<Case> {
-  claim succeeds == (roles.is_officer(user.role))
+  claim succeeds == roles.is_officer(user.role)
 
   // It has every appeal but their own, once each.
   claim if succeeds {
@@ -175,12 +143,6 @@ pub spec fn may_do_payroll(db: State, user: User) -> Bool {
   roles.is_officer(user.role) and every id: Text { db.appeals.row(id)?.owner != user.id }
 }
 
-pub spec fn saved_run(stored: Private<Run>) -> Run? {
-  stored.read(private_rows.read_as(stored.owner))
-}
-
-pub spec fn run_at(db: State, number: Int) -> Run? { saved_run(try db.runs.row(number)) }
-
 // A run covers every appeal, so even whether there is one to make could say who gave to them.
 pub fn check_may_do_payroll(db: State, user: User) {
   claim succeeds == may_do_payroll(db, user)
@@ -214,13 +176,6 @@ pub data DonorView {
   days: Standing,
   sent: Int,             // the days that payroll has been told to take, less the refunds made
   awaiting_refund: Int,  // those of them that the donor no longer covers
-}
-
-// Payroll has charged them for a date that they no longer cover.
-pub spec fn awaits_refund(stored: Private<Appeal>, donor_id: Text) -> Bool {
-  any date, charged in saved_sent(stored) {
-    charged == donor_id and saved_pool(stored).covered.get(date) != donor_id
-  }
 }
 
 pub fn as_donor(user: User, stored: Private<Appeal>) -> DonorView? {

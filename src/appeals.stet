@@ -3,13 +3,14 @@ import calls { Edit, Seen }
 import fields
 import server/backend { Tx, User }
 import server/private_rows { Private }
-import ./access { Case, only_changes_pool, pool_at, sent_at }
+import ./access { Case }
 import ./account
 import ./appeal { Appeal }
 import ./letters
 import ./people
 import ./pool { Pool, used_adds_up }
 import ./refusals
+import ./saved_rows { only_changes_pool, pool_at, sent_at }
 import ./standing { Standing, standings }
 import ./state { State }
 

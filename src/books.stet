@@ -1,8 +1,9 @@
 // What it means for payroll's books to be right, and the lemmas that prove a run keeps them so.
 // None of this runs.
 import time { Date }
-import ./access { pool_at, run_at, saved_pool, saved_run, saved_sent, sent_at }
+import ./access
 import ./changes { Party }
+import ./saved_rows { pool_at, run_at, saved_pool, saved_run, saved_sent, sent_at }
 import ./state { State }
 
 // A donor's Net over all runs, or the Days that they've paid a recipient for one date.

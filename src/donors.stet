@@ -3,13 +3,14 @@ import calls { Edit }
 import fields
 import server/backend { Tx, User }
 import ../share/days { Days, SomeDays }
-import ./access { only_changes_pool, pool_at }
+import ./access
 import ./account
 import ./letters
 import ./people
 import ./pool { Pool, only_changes }
 import ./refusals
 import ./rules
+import ./saved_rows { only_changes_pool, pool_at }
 import ./standing { Standing }
 import ./state { State }
 

@@ -2,9 +2,10 @@
 import calls { Seen }
 import server/backend { User }
 import ../share/days { SomeDays }
-import ./access { DonorView, only_changes_pool, pool_at }
+import ./access { DonorView }
 import ./account
 import ./pool { only_changes }
+import ./saved_rows { awaits_refund, only_changes_pool, pool_at }
 import ./state { State }
 
 // An appeal on a colleague's first screen.
@@ -17,7 +18,7 @@ pub spec fn is_listed(db: State, user: User, id: Text) -> Bool {
   has_part = if pool_at(db, id).is_closed { share.offered > 0 } else { share.allowed > 0 }
   db.appeals.row(id) is some(saved)
     and saved.owner != user.id
-    and (has_part or access.awaits_refund(saved, user.id))
+    and (has_part or awaits_refund(saved, user.id))
 }
 
 // The newest comes first.
@@ -45,7 +46,7 @@ export query mine(user: User, db: State) -> List<Card> {
     every id: Text {
       if db.appeals.row(id) is some(saved)
           and saved.owner != user.id
-          and access.awaits_refund(saved, user.id) {
+          and awaits_refund(saved, user.id) {
         any card in result { card.id == id and card.appeal.awaiting_refund > 0 }
       }
     }

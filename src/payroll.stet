@@ -5,13 +5,14 @@ import time { Date }
 import server/backend { Now, Tx, User }
 import server/members { Members }
 import server/private_rows { Private }
-import ./access { Case, pool_at, run_at, sent_at }
+import ./access { Case }
 import ./account
 import ./books { in_absences, in_runs, in_sent, is_reconciled, is_settled }
 import ./changes { Changes, Party }
 import ./dates { has_begun, in_words }
 import ./rules
 import ./run { Run }
+import ./saved_rows { pool_at, run_at, sent_at }
 import ./sheets { Contact, Sheets }
 import ./state { database, State }
 

@@ -10,12 +10,13 @@ import fields
 import server/backend { After, Staff, Tx }
 import server/members
 import server/password_reset
-import ./access { pool_at }
+import ./access
 import ./account
 import ./account { UserName }
 import ./account_mail
-import ./roles
 import ./roles { Role }
+import ./roles
+import ./saved_rows { has_open_appeal, pool_at }
 import ./state { database, State }
 
 // If the role went to whoever joined first, a stranger could take over a new server. If no admin
@@ -193,7 +194,7 @@ export mutation set_disabled(
   is_disabled: Bool,
 ) {
   // Whoever has an open appeal gets one refusal, whomever they name. Anyone else is judged by rank.
-  claim if access.has_open_appeal(old db, staff.id) {
+  claim if has_open_appeal(old db, staff.id) {
     fails CallError(refusal) and identical(refusal, access.may_not_disable())
   } else {
     succeeds or members.disable failed or members.enable failed

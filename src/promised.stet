@@ -3,21 +3,22 @@
 import time { Date }
 import server/backend { User }
 import server/private_rows { Private }
-import ./access { Case, pool_at, saved_pool, saved_sent, sent_at }
+import ./access { Case }
 import ./appeal { Appeal }
 import ./giving { Card }
 import ./roles
+import ./saved_rows { awaits_refund, has_open_appeal, pool_at, saved_pool, saved_sent, sent_at }
 import ./state { State }
 
 // Days by person's id, where someone who is missing has 0. It's none if the officer may not see it.
 pub data Promised { on_offer: Map<Text, Int>?, not_yet_sent: Map<Text, Int>? }
 
 export query totals(user: User, db: State) -> Promised {
-  claim succeeds == (roles.is_officer(user.role))
+  claim succeeds == roles.is_officer(user.role)
 
   // A figure is withheld just when the officer's own appeal could be part of it.
   claim if succeeds {
-    (result.on_offer is none) == access.has_open_appeal(db, user.id)
+    (result.on_offer is none) == has_open_appeal(db, user.id)
       and (result.not_yet_sent is none) == any id: Text { db.appeals.row(id)?.owner == user.id }
   }
 
@@ -186,7 +187,7 @@ pub proof fn matches_cards(
 }
 
 proof fn nothing_unsent(stored: Private<Appeal>, donor: Text) {
-  require saved_pool(stored).share(donor).offered == 0 and not access.awaits_refund(stored, donor)
+  require saved_pool(stored).share(donor).offered == 0 and not awaits_refund(stored, donor)
   claim count_for(saved_pool(stored).covered, donor) == 0
   claim count_for(saved_sent(stored), donor) == 0
 

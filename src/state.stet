@@ -5,11 +5,12 @@ import server/members
 import server/private_rows { Private }
 import server/saved_state
 import server/store
-import ./access { saved_pool }
+import ./access
 import ./appeal { Appeal }
 import ./roles { Role }
 import ./rules
 import ./run { Run }
+import ./saved_rows { has_open_appeal, saved_pool }
 
 // A form shows the message that follows each `where`.
 pub type UserName = Text
@@ -63,7 +64,7 @@ pub fn State.has_appeal_for(self, user_id: Str) -> Bool {
 }
 
 pub fn State.has_open_appeal_for(self, user_id: Str) -> Bool {
-  claim result == access.has_open_appeal(self, user_id)
+  claim result == has_open_appeal(self, user_id)
 
   @appeals.count_by(it => it.open_for, user_id) > 0
 }
