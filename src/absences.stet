@@ -8,6 +8,7 @@ import ./access
 import ./account
 import ./appeal { Appeal }
 import ./dates { has_begun, in_words }
+import ./permissions
 import ./pool { gives_back_a_day, only_changes_date }
 import ./refusals
 import ./rules
@@ -26,7 +27,7 @@ fn Absence.new(db: State, appeal: Appeal, date: Date, donor_id: Str) -> Absence 
 // The latest comes first.
 export query list(user: User, db: State, id: Text) -> List<Absence> {
   spec saved = pool_at(db, id).covered
-  claim succeeds == access.may_run(db, user, id)
+  claim succeeds == permissions.may_run(db, user, id)
   claim if succeeds {
     result.size == saved.size and every date, giver in saved {
       any absence in result {

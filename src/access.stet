@@ -1,14 +1,15 @@
-// Who may see and do what. Appeals and runs are private rows, so queries and mutations can only get
-// at them through these functions.
-import calls { CallError }
+// The only code through which a query or a mutation can look inside an appeal or a run, which are
+// private rows. main.stet claims that, and lists the functions here that open one.
+import calls
 import time { Date }
-import server/backend { Staff, User }
+import server/backend { User }
 import server/private_rows { Private }
 import ../share/days { SomeDays }
 import ./appeal { Appeal, Details }
+import ./permissions { not_asked }
 import ./pool
 import ./refusals
-import ./roles { Role }
+import ./roles
 import ./rules
 import ./run { Run }
 import ./saved_rows { awaits_refund, run_at, saved_pool, saved_sent }
@@ -16,16 +17,6 @@ import ./standing { Standing, standings }
 import ./state { State }
 
 // ## Officers
-
-pub fn not_an_officer() -> CallError { calls.forbidden("That's only for personnel officers.") }
-
-pub fn own_appeal() -> CallError {
-  calls.forbidden("This appeal is for you, so another officer looks after it.")
-}
-
-pub fn check_officer(user: User) {
-  if not roles.is_officer(user.role) { fail not_an_officer() }
-}
 
 // An officer sees all of an appeal, unless it's their own.
 pub fn as_officer(user: User, stored: Private<Appeal>) -> read Appeal? {
@@ -36,52 +27,11 @@ pub fn as_officer(user: User, stored: Private<Appeal>) -> read Appeal? {
   stored.read(private_rows.read_as(stored.owner))
 }
 
-pub fn check_may_open(user: User, recipient_id: Str) {
-  check_officer(user)
-  if recipient_id == user.id {
-    fail calls.forbidden("Another officer has to open an appeal for you.")
-  }
-}
-
-// Otherwise an admin could read their own appeal from a second account.
-pub fn check_may_appoint(db: State, staff: Staff, role: Role) {
-  if roles.is_officer(role.rank()) and db.has_appeal_for(staff.id) {
-    fail calls.forbidden("That role can see who gave to you, so another admin has to give it.")
-  }
-}
-
-// Whoever chooses an invitee's address can sign in as them, and they may be an officer.
-pub fn check_may_correct_address(db: State, staff: Staff) {
-  if not roles.is_admin(staff.role) {
-    fail calls.forbidden("Only an admin can correct an address.")
-  }
-
-  if db.has_appeal_for(staff.id) {
-    fail calls.forbidden("You've had an appeal, so another admin has to correct an address.")
-  }
-}
-
-pub fn may_not_disable() -> CallError {
-  calls.forbidden(
-    "While you have an open appeal, another officer or admin has to disable or enable accounts."
-  )
-}
-
-// A disabled donor can't withdraw. This isn't told whose account it is, since refusing only for
-// donors would name them.
-pub fn check_may_disable(db: State, staff: Staff) {
-  if db.has_open_appeal_for(staff.id) { fail may_not_disable() }
-}
-
 // An appeal that an officer may run.
 pub data Case { id: Text, recipient_id: Text, appeal: Appeal }
 
 pub spec fn Case.is_saved_in(self, db: State) -> Bool {
   identical(db.appeals.row(@id), some(Private(@recipient_id, @appeal)))
-}
-
-pub spec fn may_run(db: State, user: User, id: Text) -> Bool {
-  roles.is_officer(user.role) and db.appeals.row(id) is some(row) and row.owner != user.id
 }
 
 // The newest comes first.
@@ -102,7 +52,7 @@ pub fn cases(db: State, user: User) -> List<Case> {
     }
   }
 
-  check_officer(user)
+  permissions.check_officer(user)
   var found = List<Case>()
   for row in db.appeals.all().reversed() {
     stored = row.value()
@@ -114,54 +64,24 @@ pub fn cases(db: State, user: User) -> List<Case> {
 }
 
 pub fn case(db: State, user: User, id: Str) -> Case {
-  claim succeeds == may_run(db, user, id)
+  claim succeeds == permissions.may_run(db, user, id)
   claim if succeeds { result.id == id and result.is_saved_in(db) }
 
-  check_officer(user)
+  permissions.check_officer(user)
   stored = db.appeals.get(id) else fail calls.not_found("There's no such appeal.")
-  appeal = as_officer(user, stored) else fail own_appeal()
+  appeal = as_officer(user, stored) else fail permissions.own_appeal()
   Case { id, recipient_id: stored.owner, appeal }
 }
 
 pub fn Case.save(self, edit db: State) { db.appeals.put(@id, Private(@recipient_id, @appeal)) }
 
-// ## Promised days
-
-// A total that counted an officer's own appeal would say who gave to them, and one that left it out
-// would be wrong. A closed appeal has nothing on offer, but can always have days to send or refund.
-pub fn may_see_on_offer(db: State, user: User) -> Bool { not db.has_open_appeal_for(user.id) }
-
-pub fn may_see_not_yet_sent(db: State, user: User) -> Bool { not db.has_appeal_for(user.id) }
-
 // ## Payroll runs
 
-pub fn payroll_is_for_another() -> CallError {
-  calls.forbidden("You've had an appeal, so another officer must make and download payroll runs.")
-}
-
-pub spec fn may_do_payroll(db: State, user: User) -> Bool {
-  roles.is_officer(user.role) and every id: Text { db.appeals.row(id)?.owner != user.id }
-}
-
-// A run covers every appeal, so even whether there is one to make could say who gave to them.
-pub fn check_may_do_payroll(db: State, user: User) {
-  claim succeeds == may_do_payroll(db, user)
-  claim if fails CallError(refusal) {
-    identical(
-      refusal,
-      if roles.is_officer(user.role) { payroll_is_for_another() } else { not_an_officer() },
-    )
-  }
-
-  check_officer(user)
-  if db.has_appeal_for(user.id) { fail payroll_is_for_another() }
-}
-
 pub fn run(db: State, user: User, number: Int) -> Run {
-  claim succeeds == (may_do_payroll(db, user) and db.runs.row(number) is not none)
+  claim succeeds == (permissions.may_do_payroll(db, user) and db.runs.row(number) is not none)
   claim if succeeds { identical(run_at(db, number), some(result)) }
 
-  check_may_do_payroll(db, user)
+  permissions.check_may_do_payroll(db, user)
   stored = db.runs.get(number) else fail calls.not_found("There's no such run.")
   copy (stored.read(private_rows.read_as(stored.owner)) else panic("its owner can read it"))
 }
@@ -213,10 +133,6 @@ pub fn as_donor(user: User, stored: Private<Appeal>) -> DonorView? {
     sent: sent.count((_, donor) => donor == user.id),
     awaiting_refund,
   }
-}
-
-pub fn not_asked() -> CallError {
-  calls.not_found("You aren't on the list of colleagues who may give to that appeal.")
 }
 
 pub type OfferChange = add(SomeDays) | withdraw(SomeDays)

@@ -8,6 +8,7 @@ import ./account
 import ./appeal { Appeal }
 import ./letters
 import ./people
+import ./permissions
 import ./pool { Pool, used_adds_up }
 import ./refusals
 import ./saved_rows { only_changes_pool, pool_at, sent_at }
@@ -81,7 +82,7 @@ export query list(user: User, db: State) -> List<Summary> {
 }
 
 export query one(user: User, db: State, id: Text) -> Summary {
-  claim succeeds == access.may_run(db, user, id)
+  claim succeeds == permissions.may_run(db, user, id)
   claim if succeeds { result.describes(access.case(db, user, id)) }
 
   Summary(db, access.case(db, user, id))
@@ -101,7 +102,7 @@ export mutation open(
       and db.appeals.differs_only_at(old db.appeals, result)
   }
 
-  access.check_may_open(user, recipient_id)
+  permissions.check_may_open(user, recipient_id)
   people.check_works_here(tx, recipient_id)
   if db.has_open_appeal_for(recipient_id) {
     fail calls.invalid("{account.name_of(db, recipient_id)} already has an open appeal.")
@@ -130,7 +131,7 @@ export mutation update(user: User, edit db: State, id: Text, change: Edit<Detail
 export mutation close(user: User, edit db: State, edit tx: Tx, id: Text, seen: Seen<Totals>) {
   spec was = pool_at(old db, id)
   claim succeeds
-    == (access.may_run(old db, user, id) and not was.is_closed and seen.value == Totals(was))
+    == (permissions.may_run(old db, user, id) and not was.is_closed and seen.value == Totals(was))
   claim if succeeds {
     pool_at(db, id).is_closed
       and every donor: Text { pool_at(db, id).released(donor) == was.remaining(donor) }

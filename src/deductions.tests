@@ -3,6 +3,7 @@ import calls
 import test_tabs { css }
 import time
 import server/scenarios
+import ./permissions
 import ./main { play }
 import ./people
 import ./helpers/accounts { id_of, joined, signed_in }
@@ -47,7 +48,7 @@ test "an officer's report leaves out the days that were given to them" with test
     tab = two_appeals().rae.open_tab("/deductions")
     expect rows(tab, "#monthly") == ["ann | ann@example.com | 1 | 2 | 3"]
     expect tab.screen().contains("This leaves out the days given to you.")
-    expect tab.is_visible(access.payroll_is_for_another().message)
+    expect tab.is_visible(permissions.payroll_is_for_another().message)
       and tab.count(css("section")) == 1
   })
 }

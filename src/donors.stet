@@ -7,6 +7,7 @@ import ./access
 import ./account
 import ./letters
 import ./people
+import ./permissions
 import ./pool { Pool, only_changes }
 import ./refusals
 import ./rules
@@ -20,7 +21,7 @@ pub Donor is fields.Fields
 
 export query list(user: User, db: State, id: Text) -> List<Donor> {
   spec saved = pool_at(db, id)
-  claim succeeds == access.may_run(db, user, id)
+  claim succeeds == permissions.may_run(db, user, id)
   claim if succeeds {
     result.map(donor => donor.id) == saved.shares.keys() and every donor in result {
       db.names.row(donor.id) == donor.name

@@ -10,6 +10,7 @@ import ./account
 import ./books { in_absences, in_runs, in_sent, is_reconciled, is_settled }
 import ./changes { Changes, Party }
 import ./dates { has_begun, in_words }
+import ./permissions
 import ./rules
 import ./run { Run }
 import ./saved_rows { pool_at, run_at, sent_at }
@@ -20,10 +21,10 @@ pub data Preview { sheets: Sheets, fingerprint: Text }
 
 // This doesn't take `db`, since it reads people's addresses too.
 export query preview(user: User, now: Now, cutoff: Date) -> Preview {
-  claim if succeeds { access.check_may_do_payroll(user: user) returned _ }
+  claim if succeeds { permissions.check_may_do_payroll(user: user) returned _ }
 
   (db, everyone) = (database.state(), database.members())
-  access.check_may_do_payroll(db, user)
+  permissions.check_may_do_payroll(db, user)
   check_cutoff(db, user, cutoff, now)
   changes = Changes(access.cases(db, user), cutoff)
   Preview {
@@ -43,7 +44,7 @@ export mutation confirm(
   fingerprint: Seen<Text>,
   payroll_had_it: Bool,
 ) -> Int {
-  claim if succeeds { access.may_do_payroll(old db, user) }
+  claim if succeeds { permissions.may_do_payroll(old db, user) }
   claim only_changes_sent(old db, db) and identical(db.names, old db.names)
 
   // It adds the next run, and leaves the earlier ones alone.
@@ -71,7 +72,7 @@ export mutation confirm(
       and every party: Party { in_runs(db, party) == in_absences(db, party, cutoff) }
   }
 
-  access.check_may_do_payroll(db, user)
+  permissions.check_may_do_payroll(db, user)
   check_cutoff(db, user, cutoff, tx.now)
   number = db.runs.size() + 1
   if payroll_had_it and number > 1 {
@@ -200,9 +201,9 @@ pub Listing is fields.Fields
 
 // The newest comes first.
 export query list(user: User, db: State) -> List<Listing> {
-  claim if succeeds { access.may_do_payroll(db, user) }
+  claim if succeeds { permissions.may_do_payroll(db, user) }
 
-  access.check_may_do_payroll(db, user)
+  permissions.check_may_do_payroll(db, user)
   var listed = List<Listing>()
   for number in reverse 1..=db.runs.size() {
     Run { cutoff, confirmed_by, confirmed_at, payroll_had_it, sheets } =
@@ -223,7 +224,7 @@ export query list(user: User, db: State) -> List<Listing> {
 
 export query download(user: User, db: State, number: Int) -> Sheets {
   claim if succeeds {
-    access.may_do_payroll(db, user)
+    permissions.may_do_payroll(db, user)
       and run_at(db, number) is some(saved)
       and not saved.payroll_had_it
       and identical(result, saved.sheets)

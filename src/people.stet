@@ -11,9 +11,10 @@ import server/backend { After, Staff, Tx }
 import server/members
 import server/password_reset
 import ./access
-import ./account
 import ./account { UserName }
+import ./account
 import ./account_mail
+import ./permissions
 import ./roles { Role }
 import ./roles
 import ./saved_rows { has_open_appeal, pool_at }
@@ -76,7 +77,7 @@ Invitation is backend.Change {
     claim before members.set_role(id: id) { (old db).names.row(id) is none }
 
     if @role is not :employee { roles.check_at_least(staff.role, :admin) }
-    access.check_may_appoint(db, staff, @role)
+    permissions.check_may_appoint(db, staff, @role)
     @check_is_for_same_person(db, tx)
     member = password_reset.invite(edit tx, @email, members.as_staff(staff), database)
     if db.names.has(member.id) { return }  // They were invited before, and only get the link.
@@ -150,7 +151,7 @@ Correction is backend.Change {
       roles.is_admin(staff.role) and every id: Text { db.appeals.row(id)?.owner != staff.id }
     }
 
-    access.check_may_correct_address(db, staff)
+    permissions.check_may_correct_address(db, staff)
     member = tx.members.get(@id) else fail calls.not_found("They no longer have an account here.")
     if not member.invited {
       fail calls.invalid("They've accepted their invitation, so their address can't be changed.")
@@ -181,7 +182,7 @@ export mutation rename(_: Staff, edit db: State, id: Text, change: Edit<UserName
 
 export mutation set_role(staff: Staff, edit db: State, edit tx: Tx, id: Text, role: Role) {
   roles.check_at_least(staff.role, :admin)
-  access.check_may_appoint(db, staff, role)
+  permissions.check_may_appoint(db, staff, role)
   members.set_role(edit tx, id, role.rank(), members.as_staff(staff), database)
 }
 
@@ -195,7 +196,7 @@ export mutation set_disabled(
 ) {
   // Whoever has an open appeal gets one refusal, whomever they name. Anyone else is judged by rank.
   claim if has_open_appeal(old db, staff.id) {
-    fails CallError(refusal) and identical(refusal, access.may_not_disable())
+    fails CallError(refusal) and identical(refusal, permissions.may_not_disable())
   } else {
     succeeds or members.disable failed or members.enable failed
   }
@@ -207,7 +208,7 @@ export mutation set_disabled(
     }
   }
 
-  access.check_may_disable(db, staff)
+  permissions.check_may_disable(db, staff)
   if is_disabled {
     members.disable(edit tx, id, members.as_staff(staff), database)
   } else {

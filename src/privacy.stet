@@ -11,6 +11,7 @@ import ./appeals { Totals }
 import ./donors
 import ./giving
 import ./payroll
+import ./permissions
 import ./roles
 import ./state { State }
 
@@ -30,8 +31,8 @@ pub type AppealCall =
 
 // This isn't given the appeal, so it can't depend on who gave.
 spec fn refusal_for(user: User, call: AppealCall) -> CallError {
-  if call is :offer(_, _) | :withdraw(_, _) { return access.not_asked() }
-  if roles.is_officer(user.role) { access.own_appeal() } else { access.not_an_officer() }
+  if call is :offer(_, _) | :withdraw(_, _) { return permissions.not_asked() }
+  if roles.is_officer(user.role) { permissions.own_appeal() } else { permissions.not_an_officer() }
 }
 
 // The recipient is refused, whatever their role and whatever they send.
@@ -74,9 +75,9 @@ pub fn call_on_payroll(user: User, edit db: State, edit tx: Tx, call: PayrollCal
     and identical(
       refusal,
       if roles.is_officer(user.role) {
-        access.payroll_is_for_another()
+        permissions.payroll_is_for_another()
       } else {
-        access.not_an_officer()
+        permissions.not_an_officer()
       },
     )
 

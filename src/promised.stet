@@ -6,6 +6,7 @@ import server/private_rows { Private }
 import ./access { Case }
 import ./appeal { Appeal }
 import ./giving { Card }
+import ./permissions
 import ./roles
 import ./saved_rows { awaits_refund, has_open_appeal, pool_at, saved_pool, saved_sent, sent_at }
 import ./state { State }
@@ -32,8 +33,8 @@ export query totals(user: User, db: State) -> Promised {
 
   cases = access.cases(db, user)
   Promised {
-    on_offer: if access.may_see_on_offer(db, user) { on_offer(cases) } else { none },
-    not_yet_sent: if access.may_see_not_yet_sent(db, user) { not_yet_sent(cases) } else { none },
+    on_offer: if permissions.may_see_on_offer(db, user) { on_offer(cases) } else { none },
+    not_yet_sent: if permissions.may_see_not_yet_sent(db, user) { not_yet_sent(cases) } else { none },
   }
 }
 

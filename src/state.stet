@@ -50,7 +50,7 @@ pub type State {
   // By id. Each row's owner is its recipient, and access.stet says who may see what's inside.
   pub appeals: store.Table<Text, Private<Appeal>, store.InMemory, AppealIndexes> = store.Table(),
 
-  // By number, from 1. A run says who gave, so access.stet keeps it from every recipient.
+  // By number, from 1. A run says who gave, so access.run keeps it from every recipient.
   pub runs: store.Table<Int, Private<Run>> = store.Table(),
 }
 
