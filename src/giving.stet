@@ -2,11 +2,12 @@
 import calls { Seen }
 import server/backend { User }
 import ../share/days { SomeDays }
-import ./access { DonorView }
+import ./access
 import ./account
 import ./pool { only_changes }
 import ./saved_rows { awaits_refund, only_changes_pool, pool_at }
 import ./state { State }
+import ./views { DonorView }
 
 // An appeal on a colleague's first screen.
 pub data Card { key id: Text, recipient: Text, appeal: DonorView }

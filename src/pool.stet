@@ -121,6 +121,15 @@ pub fn Pool.withdraw(edit self, donor: Str, count: SomeDays) {
   @shares[donor] = Share { ..share, offered: share.offered - count }
 }
 
+pub type OfferChange = add(SomeDays) | withdraw(SomeDays)
+
+pub fn Pool.change_offer(edit self, donor: Str, change: OfferChange) {
+  match change {
+    :add(count) => @offer(donor, count)
+    :withdraw(count) => @withdraw(donor, count)
+  }
+}
+
 // Of those who have given the fewest, the one with the most left goes first.
 pub fn Pool.next_donor(self) -> Text? {
   claim (result is none) == (every donor: Text { @remaining(donor) == 0 })

@@ -1,12 +1,14 @@
-// Proves that no call which names someone's own appeal, or a payroll run, tells them anything about
-// what's in it. Nothing calls this code. What the other queries show is in their own claims.
+// Proves that a recipient's own appeal doesn't show who gave, and that no call which names it, or a
+// payroll run, tells them what's inside. Nothing calls this code. What the other queries show is in
+// their own claims.
 import calls { CallError, Edit, Seen }
 import time { Date }
 import server/backend { Now, Tx, User }
+import server/private_rows { Private }
 import ../share/days { Days, SomeDays }
 import ./absences { Absence }
 import ./access
-import ./appeal { Details }
+import ./appeal { Appeal, Details }
 import ./appeals { Totals }
 import ./donors
 import ./giving
@@ -14,6 +16,20 @@ import ./payroll
 import ./permissions
 import ./roles
 import ./state { State }
+
+// Two appeals that have the same days available and the same dates covered look the same to their
+// recipient, whoever gave and whatever an officer wrote. Nor can the recipient read one in any
+// other role.
+pub proof fn hides_donors(user: User, appeal: Appeal, other_appeal: Appeal) {
+  require other_appeal.pool.available() == appeal.pool.available()
+  require is_permutation(other_appeal.pool.covered.keys(), appeal.pool.covered.keys())
+  require other_appeal.pool.is_closed == appeal.pool.is_closed
+
+  spec own = Private(user.id, appeal)
+  spec other = Private(user.id, other_appeal)
+  claim access.as_recipient(user, own) == access.as_recipient(user, other)
+  claim access.as_officer(user, own) is none and access.as_donor(user, own) is none
+}
 
 // Every export that takes an appeal's id, with its other arguments. Add a case for each new one.
 pub type AppealCall =

@@ -1,7 +1,8 @@
 // What someone sees of their own appeals.
 import server/backend { User }
-import ./access { RecipientView }
+import ./access
 import ./state { State }
+import ./views { RecipientView }
 
 // The newest comes first.
 export query mine(user: User, db: State) -> List<RecipientView> {

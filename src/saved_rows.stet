@@ -8,6 +8,10 @@ import ./rules
 import ./run { Run }
 import ./state { State }
 
+pub spec fn saved_appeal(stored: Private<Appeal>) -> Appeal? {
+  stored.read(private_rows.read_as(stored.owner))
+}
+
 pub spec fn saved_pool(stored: Private<Appeal>) -> Pool {
   stored.read(private_rows.read_as(stored.owner))?.pool else Pool()
 }

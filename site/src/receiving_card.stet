@@ -3,7 +3,7 @@ import icons { Icon }
 import locale
 import time { Date }
 import ../../share/days { in_days }
-import ../../src/access { RecipientView }
+import ../../src/views { RecipientView }
 
 pub view ReceivingCard(appeal: RecipientView) {
   <article class="card halves">
