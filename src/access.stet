@@ -90,7 +90,10 @@ pub fn as_donor(user: User, stored: Private<Appeal>) -> DonorView? {
   claim (result is not none)
     == (user.id != stored.owner
       and (saved_pool(stored).share(user.id).allowed > 0 or awaits_refund(stored, user.id)))
-  claim if result is some(shown) { (shown.awaiting_refund > 0) == awaits_refund(stored, user.id) }
+  claim if result is some(shown) {
+    (shown.awaiting_refund > 0) == awaits_refund(stored, user.id)
+  }
+
   claim if result is not none {
     saved_appeal(stored) is some(appeal) and identical(result, views.for_donor(appeal, user.id))
   }

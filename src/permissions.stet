@@ -1,5 +1,5 @@
-// Who may do what, and the words in which others are refused. Nothing here looks inside an appeal or
-// a run, which is for access.stet.
+// Who may do what, and the words in which others are refused. Nothing here looks inside an appeal
+// or a run, which is for access.stet.
 import calls { CallError }
 import server/backend { Staff, User }
 import ./roles { Role }
@@ -98,4 +98,3 @@ pub fn check_may_do_payroll(db: State, user: User) {
   check_officer(user)
   if db.has_appeal_for(user.id) { fail payroll_is_for_another() }
 }
-

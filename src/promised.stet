@@ -34,7 +34,11 @@ export query totals(user: User, db: State) -> Promised {
   cases = access.cases(db, user)
   Promised {
     on_offer: if permissions.may_see_on_offer(db, user) { on_offer(cases) } else { none },
-    not_yet_sent: if permissions.may_see_not_yet_sent(db, user) { not_yet_sent(cases) } else { none },
+    not_yet_sent: if permissions.may_see_not_yet_sent(db, user) {
+      not_yet_sent(cases)
+    } else {
+      none
+    },
   }
 }
 

@@ -1,4 +1,4 @@
-// What State.rules asks of an appeal that has changed. These are written apart from pool.stet, and
+// What State.rules asks of a change. These are written apart from pool.stet, and
 // call none of its methods, so that one slip can't be in both.
 import time { Date }
 import server/private_rows { Private }
@@ -6,9 +6,23 @@ import ./appeal { Appeal, Details }
 import ./pool { Pool }
 import ./state { State }
 
+// Tests each appeal that has changed, as it was and as it is now. It's none if it isn't there.
+pub fn all_appeal_changes(
+  before: State,
+  after: State,
+  rule: fn(Private<Appeal>?, Private<Appeal>?) -> Bool,
+) -> Bool {
+  after.appeals.all_changes(before.appeals, (_, was, now) => rule(was, now))
+}
+
 // Tests each pool that has changed, as it was and as it is now. A new appeal's was empty.
 pub fn all_pool_changes(before: State, after: State, rule: fn(Pool, Pool) -> Bool) -> Bool {
   after.appeals.all_changes(before.appeals, (_, was, now) => rule(pool_in(was), pool_in(now)))
+}
+
+// Another rule forbids editing or removing a run, so any change to that table adds one.
+pub fn makes_a_run(before: State, after: State) -> Bool {
+  not after.runs.all_changes(before.runs, (_, _, _) => false)
 }
 
 fn pool_in(row: Private<Appeal>?) -> Pool {

@@ -56,4 +56,3 @@ pub spec fn only_changes_pool(was: State, now: State, id: Text) -> Bool {
     and rules.details_stay(was.appeals.row(id), now.appeals.row(id))
     and rules.sent_stays(was.appeals.row(id), now.appeals.row(id))
 }
-

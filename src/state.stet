@@ -3,7 +3,7 @@
 import time { Date }
 import server/members
 import server/private_rows { Private }
-import server/saved_state
+import server/saved_state { Tx }
 import server/store
 import ./access
 import ./appeal { Appeal }
@@ -87,94 +87,140 @@ pub State is saved_state.Stored {
   keeps_jobs = true
   staff_role = Role.officer.rank()  // The lowest rank for an export that takes `Staff`.
 
-  // This runs after every change, whichever mutation or job made it. If a rule is broken,
-  // nothing is saved.
-  fn rules(before: State, after: State, edit tx: saved_state.Tx) {
-    State { names, appeals, runs } = after
-    (user_id, is_officer) = (Text(tx.user_id), roles.is_officer(tx.role))
+  // This runs after every change, whichever mutation or job made it, and nothing is saved if a rule
+  // is broken. Each `keeps_rule` is also proved of every change, by the `proved require` after it.
+  fn rules(before: State, after: State, edit tx: Tx) {
+    State { names, appeals: _, runs: _ } = after  // A new table won't compile until it's listed.
 
-    only_own_name = names.all_changes(before.names, (member_id, _, _) => member_id == user_id)
-    tx.guard_rule("only an officer can set someone else's name", only_own_name or is_officer)
+    officers_rename = tx.keeps_rule(
+      "only an officer can set someone else's name",
+      roles.is_officer(tx.role) or names.all_changes(before.names, (id, _, _) => id == tx.user_id),
+    )
+    proved require officers_rename
 
-    // An officer whom a recipient appoints could be a second account of their own.
+    // An officer whom a recipient appoints could be a second account of their own. This rule is
+    // only checked as it runs. Roles are in Stet's accounts and not in State, and the prover finds
+    // no proof about `new_roles` here, even for a change that sets no role.
     appoints = tx.members.new_roles().any(it => roles.is_officer(it.role))
     tx.guard_rule(
       "no recipient appoints an officer",
-      not (appoints and after.has_appeal_for(user_id)),
+      not (appoints and after.has_appeal_for(tx.user_id)),
     )
 
-    same_recipient = appeals.all_changes(before.appeals, (_, was, now) => {
-      was is none or was?.owner == now?.owner
-    })
+    keep_recipient_rules(before, after, edit tx)
+    keep_role_rules(before, after, edit tx)
+    keep_day_rules(before, after, edit tx)
+    keep_payroll_rules(before, after, edit tx)
+  }
+}
 
-    kept_same_recipient =
-      tx.keeps_rule("an appeal is never deleted, or handed to someone else", same_recipient)
-    proved require kept_same_recipient
+// An appeal stays its recipient's, and they have no hand in it.
+fn keep_recipient_rules(before: State, after: State, edit tx: Tx) {
+  user_id = Text(tx.user_id)
 
-    not_own = appeals.all_changes(before.appeals, (_, _, now) => now?.owner != user_id)
-    kept_not_own = tx.keeps_rule("nobody opens or changes their own appeal", not_own)
-    proved require kept_not_own
+  recipients_stay = tx.keeps_rule(
+    "an appeal is never deleted, or handed to someone else",
+    rules.all_appeal_changes(before, after, (was, now) => was is none or was?.owner == now?.owner),
+  )
+  proved require recipients_stay
 
-    not_a_donor =
-      appeals.all_changes(before.appeals, (_, was, now) => rules.recipient_is_not_added(was, now))
-    kept_not_a_donor = tx.keeps_rule("nobody gives to their own appeal", not_a_donor)
-    proved require kept_not_a_donor
+  others_change_it = tx.keeps_rule(
+    "nobody opens or changes their own appeal",
+    rules.all_appeal_changes(before, after, (_, now) => now?.owner != user_id),
+  )
+  proved require others_change_it
 
-    by_officer = is_officer
-      or rules.all_pool_changes(
+  others_give_to_it = tx.keeps_rule(
+    "nobody gives to their own appeal",
+    rules.all_appeal_changes(before, after, rules.recipient_is_not_added),
+  )
+  proved require others_give_to_it
+}
+
+// An employee can only change their own offer, and not even an officer can add to another's.
+fn keep_role_rules(before: State, after: State, edit tx: Tx) {
+  user_id = Text(tx.user_id)
+  if not roles.is_officer(tx.role) {
+    only_own_offer_changes = tx.keeps_rule(
+      "only an officer changes more than their own offer",
+      rules.all_pool_changes(
         before,
         after,
         (was, now) => rules.only_own_offer_changes(was, now, user_id),
-      )
-    kept_by_officer = tx.keeps_rule("only an officer changes more than their own offer", by_officer)
-    proved require kept_by_officer
+      ),
+    )
+    proved require only_own_offer_changes
 
-    details_by_officer = is_officer
-      or appeals.all_changes(before.appeals, (_, was, now) => rules.details_stay(was, now))
-    kept_details_by_officer = tx.keeps_rule("only an officer edits the details", details_by_officer)
-    proved require kept_details_by_officer
+    details_stay = tx.keeps_rule(
+      "only an officer edits the details",
+      rules.all_appeal_changes(before, after, rules.details_stay),
+    )
+    proved require details_stay
+  }
 
-    is_willing = rules.all_pool_changes(
+  only_own_offer_rises = tx.keeps_rule(
+    "only a donor can add to their own offer",
+    rules.all_pool_changes(
       before,
       after,
       (was, now) => rules.only_own_offer_rises(was, now, user_id),
+    ),
+  )
+  proved require only_own_offer_rises
+}
+
+// How days are drawn and released, whoever makes the change.
+fn keep_day_rules(before: State, after: State, edit tx: Tx) {
+  is_drawn_evenly = tx.keeps_rule(
+    "days are drawn evenly",
+    rules.all_pool_changes(before, after, rules.is_drawn_evenly),
+  )
+  proved require is_drawn_evenly
+
+  dates_keep_donors = tx.keeps_rule(
+    "an absence keeps its donor",
+    rules.all_pool_changes(before, after, rules.dates_keep_donors),
+  )
+  proved require dates_keep_donors
+
+  closing_moves_no_day = tx.keeps_rule(
+    "closing changes no offer or absence",
+    rules.all_pool_changes(before, after, rules.closing_moves_no_day),
+  )
+  proved require closing_moves_no_day
+
+  stays_closed = tx.keeps_rule(
+    "a closed appeal never reopens or takes a day",
+    rules.all_pool_changes(before, after, rules.stays_closed),
+  )
+  proved require stays_closed
+}
+
+// A change either makes a run and moves no day, or leaves what has been sent alone.
+fn keep_payroll_rules(before: State, after: State, edit tx: Tx) {
+  runs_stay = tx.keeps_rule(
+    "a run is never changed or removed",
+    after.runs.all_old_rows(before.runs, _ => false),  // This fails for any row that's touched.
+  )
+  proved require runs_stay
+
+  if rules.makes_a_run(before, after) {
+    may_make_it = tx.keeps_rule(
+      "only an officer who has never had an appeal makes a run",
+      roles.is_officer(tx.role) and not before.has_appeal_for(tx.user_id),
     )
-    kept_is_willing = tx.keeps_rule("only a donor can add to their own offer", is_willing)
-    proved require kept_is_willing
+    proved require may_make_it
 
-    is_even = rules.all_pool_changes(before, after, rules.is_drawn_evenly)
-    kept_is_even = tx.keeps_rule("days are drawn evenly", is_even)
-    proved require kept_is_even
-
-    same_donors = rules.all_pool_changes(before, after, rules.dates_keep_donors)
-    kept_same_donors = tx.keeps_rule("an absence keeps its donor", same_donors)
-    proved require kept_same_donors
-
-    only_closes = rules.all_pool_changes(before, after, rules.closing_moves_no_day)
-    kept_only_closes = tx.keeps_rule("closing changes no offer or absence", only_closes)
-    proved require kept_only_closes
-
-    stays_closed = rules.all_pool_changes(before, after, rules.stays_closed)
-    kept_stays_closed = tx.keeps_rule("a closed appeal never reopens or takes a day", stays_closed)
-    proved require kept_stays_closed
-
-    runs_stay = runs.all_old_rows(before.runs, _ => false)
-    kept_runs_stay = tx.keeps_rule("a run is never changed or removed", runs_stay)
-    proved require kept_runs_stay
-
-    no_run = runs.all_changes(before.runs, (_, _, _) => false)
-    by_outsider = no_run or (is_officer and not before.has_appeal_for(user_id))
-    kept_by_outsider =
-      tx.keeps_rule("only an officer who has never had an appeal makes a run", by_outsider)
-    proved require kept_by_outsider
-
-    only_sends = no_run or rules.all_pool_changes(before, after, (was, now) => was == now)
-    kept_only_sends = tx.keeps_rule("a run changes no offer, limit or absence", only_sends)
-    proved require kept_only_sends
-
-    sent_by_run =
-      not no_run or appeals.all_changes(before.appeals, (_, was, now) => rules.sent_stays(was, now))
-    kept_sent_by_run = tx.keeps_rule("only a run changes what has been sent", sent_by_run)
-    proved require kept_sent_by_run
+    pools_stay = tx.keeps_rule(
+      "a run changes no offer, limit or absence",
+      rules.all_pool_changes(before, after, (was, now) => was == now),
+    )
+    proved require pools_stay
+  } else {
+    sent_stays = tx.keeps_rule(
+      "only a run changes what has been sent",
+      rules.all_appeal_changes(before, after, rules.sent_stays),
+    )
+    proved require sent_stays
   }
 }

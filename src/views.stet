@@ -24,8 +24,9 @@ pub fn for_donor(appeal: Appeal, donor_id: Str) -> DonorView? {
 
   claim if result is some(shown) {
     shown.sent == appeal.sent.values().count(donor => donor == donor_id)
-      and shown.awaiting_refund == appeal.sent
-        .count((date, donor) => donor == donor_id and appeal.pool.covered.get(date) != donor_id)
+      and shown.awaiting_refund == appeal.sent.count(
+        (date, donor) => donor == donor_id and appeal.pool.covered.get(date) != donor_id
+      )
   }
 
   Appeal { details, pool, sent, .. } = appeal
