@@ -2,6 +2,7 @@
 // None of this runs.
 import time { Date }
 import ./access
+import ./access { Case }
 import ./changes { Party }
 import ./saved_rows { pool_at, run_at, saved_pool, saved_run, saved_sent, sent_at }
 import ./state { State }
@@ -64,7 +65,8 @@ spec fn dates_up_to(
   )
 }
 
-pub proof fn counts_agree(
+// In a settled appeal, the days that were sent are as many as the absences up to the cutoff.
+proof fn counts_agree(
   party: Party,
   recipient_id: Text,
   sent: Map<Date, Text>,
@@ -81,7 +83,8 @@ pub proof fn counts_agree(
   prove party.days_in(recipient_id, sent) == party.days_up_to(recipient_id, sent, cutoff)
 }
 
-pub proof fn totals_agree(db: State, party: Party, cutoff: Date) {
+// The same, over all appeals.
+proof fn totals_agree(db: State, party: Party, cutoff: Date) {
   require every id: Text { is_settled(db, id, cutoff) }
   claim in_sent(db, party) == in_absences(db, party, cutoff)
 
@@ -115,14 +118,59 @@ pub proof fn totals_agree(db: State, party: Party, cutoff: Date) {
   prove every it in rows { identical(db.appeals.row(it.key), some(it.value)) }
 }
 
-pub proof fn after_saving(was: State, now: State, id: Text, recipient_id: Text, party: Party) {
+// If one appeal is settled, what has been sent moves by what payroll was owed in it.
+pub proof fn settling_adds_what_was_owed(was: State, now: State, case: Case, cutoff: Date) {
+  require case.is_saved_in(was) and now.appeals.differs_only_at(was.appeals, case.id)
+  require now.appeals.row(case.id)?.owner == case.recipient_id
+  require is_sent_up_to(sent_at(now, case.id), case.appeal.pool.covered, cutoff)
+  claim every party: Party {
+    in_sent(now, party) == in_sent(was, party) + party.owed_in(case, cutoff)
+  }
+
+  prove identical(sent_at(was, case.id), case.appeal.sent)
+  prove every party: Party {
+    in_sent(now, party) == in_sent(was, party) + party.owed_in(case, cutoff)
+  } by {
+    after_saving(was, now, case.id, case.recipient_id, party)
+    counts_agree(party, case.recipient_id, sent_at(now, case.id), case.appeal.pool.covered, cutoff)
+  }
+}
+
+// Saving one appeal moves the total only by that appeal's part of it.
+proof fn after_saving(was: State, now: State, id: Text, recipient_id: Text, party: Party) {
   require now.appeals.differs_only_at(was.appeals, id)
   require was.appeals.row(id)?.owner == recipient_id and now.appeals.row(id)?.owner == recipient_id
   claim in_sent(now, party) - in_sent(was, party)
     == party.days_in(recipient_id, sent_at(now, id)) - party.days_in(recipient_id, sent_at(was, id))
 }
 
-pub proof fn after_adding(was: State, now: State, number: Int, party: Party) {
+// If a new run's sheets say just how much more has been sent, and every appeal is now settled, then
+// books that balanced still do, and they match the absences.
+pub proof fn run_keeps_balance(was: State, now: State, number: Int, cutoff: Date) {
+  require now.runs.differs_only_at(was.runs, number) and was.runs.row(number) is none
+  require every party: Party {
+    in_sent(now, party) == in_sent(was, party) + (run_at(now, number)?.sheets.total(party) else 0)
+  }
+
+  require every id: Text { is_settled(now, id, cutoff) }
+  claim if is_reconciled(was) {
+    is_reconciled(now)
+      and every party: Party { in_runs(now, party) == in_absences(now, party, cutoff) }
+  }
+
+  prove every party: Party {
+    in_runs(now, party) - in_runs(was, party) == in_sent(now, party) - in_sent(was, party)
+  } by {
+    after_adding(was, now, number, party)
+  }
+
+  prove every party: Party { in_sent(now, party) == in_absences(now, party, cutoff) } by {
+    totals_agree(now, party, cutoff)
+  }
+}
+
+// Adding a run moves the total only by that run's sheets.
+proof fn after_adding(was: State, now: State, number: Int, party: Party) {
   require now.runs.differs_only_at(was.runs, number) and was.runs.row(number) is none
   claim in_runs(now, party)
     == in_runs(was, party) + (run_at(now, number)?.sheets.total(party) else 0)

@@ -85,6 +85,8 @@ pub fn Changes.new(cases: [Case], cutoff: Date) -> Changes {
     }
 
     covered = case.appeal.covered_up_to(cutoff)
+
+    // A day that's both covered and sent cancels out, whichever side it's counted from.
     prove every party: Party {
       party.days_in_both(case.recipient_id, covered, case.appeal.sent)
         == party.days_in_both(case.recipient_id, case.appeal.sent, covered)

@@ -13,7 +13,7 @@ import ./dates { has_begun, in_words }
 import ./permissions
 import ./rules
 import ./run { Run }
-import ./saved_rows { pool_at, run_at, sent_at }
+import ./saved_rows { pool_at, run_at }
 import ./sheets { Contact, Sheets }
 import ./state { database, State }
 
@@ -97,17 +97,8 @@ export mutation confirm(
   db.runs.insert(number, Private(user.id, run))
   mark_as_sent(edit db, cases, cutoff)
 
-  prove every party: Party {
-    in_runs(db, party) == in_runs(old db, party) + party.owed(cases, cutoff)
-  } by {
-    books.after_adding(old db, db, number, party)
-  }
-
-  prove every id: Text { is_settled(db, id, cutoff) }
-  prove every party: Party { in_sent(db, party) == in_absences(db, party, cutoff) } by {
-    books.totals_agree(db, party, cutoff)
-  }
-
+  // The runs and what has been sent have both moved by this run's sheets, so they still agree.
+  proof books.run_keeps_balance(old db, db, number, cutoff)
   number
 }
 
@@ -140,6 +131,7 @@ spec fn only_changes_sent(was: State, now: State) -> Bool {
   }
 }
 
+// Records in each appeal that payroll now has its absences up to the cutoff, and no others.
 fn mark_as_sent(edit db: State, cases: [Case], cutoff: Date) {
   proved require cases.all_distinct(case => case.id)
     and every case in cases { case.is_saved_in(db) }
@@ -151,6 +143,7 @@ fn mark_as_sent(edit db: State, cases: [Case], cutoff: Date) {
   }
 
   for done, case in cases {
+    // The claims hold of the appeals so far, and the rest are still as they were read.
     invariant only_changes_sent(old db, db)
     invariant every i in done..cases.size { cases[i].is_saved_in(db) }
     invariant every i in 0..done { is_settled(db, cases[i].id, cutoff) }
@@ -158,32 +151,16 @@ fn mark_as_sent(edit db: State, cases: [Case], cutoff: Date) {
       in_sent(db, party) == in_sent(old db, party) + party.owed(cases[..done], cutoff)
     }
 
-    covered = case.appeal.covered_up_to(cutoff)
-    prove case.is_saved_in(db)
-    if covered == case.appeal.sent {
-      prove every party: Party { party.owed_in(case, cutoff) == 0 } by {
-        books.counts_agree(
-          party, case.recipient_id, case.appeal.sent, case.appeal.pool.covered, cutoff,
-        )
-      }
-
-      continue
-    }
-
     spec earlier = db
-    var marked = copy case
-    marked.appeal.sent = covered
-    marked.save(edit db)
-    prove identical(sent_at(db, case.id), marked.appeal.sent)
-      and identical(sent_at(earlier, case.id), case.appeal.sent)
-    prove every party: Party {
-      in_sent(db, party) - in_sent(earlier, party) == party.owed_in(case, cutoff)
-    } by {
-      books.after_saving(earlier, db, case.id, case.recipient_id, party)
-      books.counts_agree(
-        party, case.recipient_id, marked.appeal.sent, case.appeal.pool.covered, cutoff,
-      )
+    covered = case.appeal.covered_up_to(cutoff)
+    if covered != case.appeal.sent {
+      var marked = copy case
+      marked.appeal.sent = covered
+      marked.save(edit db)
     }
+
+    // Settling one appeal adds just what it was owed to each party's total.
+    proof books.settling_adds_what_was_owed(earlier, db, case, cutoff)
   }
 }
 
