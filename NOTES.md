@@ -9,7 +9,7 @@ There are none.
 3. Each day of absence takes one day, from a donor who has given the fewest so far and still has some on offer.
 4. A day is only taken for an absence, and nobody's absence is covered twice, even by two appeals. An absence keeps its donor until it's removed. Removing it returns the day to that donor, even after closing, and redraws nothing, so a correction never costs someone else a day.
 5. Closing an appeal releases every unused day to its own donor, and changes no offer or absence. It never reopens, and never takes another day.
-6. Only an officer runs an appeal, and nobody runs or gives to their own.
+6. Only an officer runs an appeal, and nobody runs or gives to their own. An employee has one open appeal at a time, and appeals are never deleted.
 7. The recipient is never shown who gave or who was asked, even if the recipient is an officer or an admin. Nothing that they're sent about their appeal depends on its message, or on who gave. So the last two rows of the table below always hold too, even if the appeal was opened by mistake.
 8. Someone who has had an appeal keeps their account. An invitation never changes the name or role of an account that's already there. Correcting an address changes no day, offer or absence, and never touches an account whose invitation was accepted.
 9. Every covered absence can be sent to payroll, even if its recipient no longer has an account. After each run, each donor's Net over all runs equals the absences that they cover up to its cutoff, and each of those dates is paid to its recipient exactly once. A first run that payroll already had counts too.
@@ -31,7 +31,7 @@ There are none.
 ## Other rules
 
 ### People
-- People join only by invitation. One can't be canceled once that person has an appeal, even a closed one. Disabling the account stops the link from working.
+- An invitation can't be canceled once that person has an appeal, even a closed one. Disabling the account stops the link from working.
 - Inviting an address whose invitation is waiting, or has run out, sends a new link only if the name and role are exactly those that People shows. Capitals count in the name and not in the address, and stray spaces in the saved name needn't be typed. Otherwise it's refused, saying whose address it is and in what role, unless the inviter may not give the role that they chose. A refusal changes nothing and sends no mail, and the earlier link still works.
 - An address can be corrected only for someone who has an appeal, open or closed, has never accepted their invitation, and isn't disabled. The new one has to be valid, and no other account's. They keep their account, name, role and appeals. Earlier links stop working, a new invitation goes to the new address, and the old address is free again. Saving the same address just sends a new link.
 - A name can't be blank, and has at most 100 characters.
@@ -40,7 +40,6 @@ There are none.
 - The search under People looks in Name, Email, Role and Account, as each is shown. The one under Appeals finds a status as it's shown too, such as "Needs days".
 
 ### Appeals and days
-- An employee has one open appeal at a time, and appeals are never deleted.
 - Days are whole. A limit or an estimate is at most 365 days, and a message at most 600 characters. The days needed are an estimate, and limit neither offers nor absences.
 - A limit is for one appeal, and an officer may record their own, in anyone else's. Lowering a limit below an offer cuts the offer to match, and it can't go below the days that were used.
 - A colleague has a card while the appeal is open and their limit is above 0, and after it closes if they had an offer. One whose limit is 0 can be asked again, and keeps their place among the donors.

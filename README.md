@@ -1,108 +1,92 @@
 # Donated Days Off
 
-Coworkers offer vacation days to a colleague in need. Only the days that are used are taken, evenly across the donors, and the recipient is never shown who gave.
+This is a web app in which coworkers give vacation days to a colleague who needs extra leave. A personnel officer opens an *appeal* for that colleague, the *recipient*, and sets a limit on how many days each *donor* may give. Donors offer days, and the officer enters absences as they happen. Each absence takes one day from the donor who has given the fewest so far, and days that aren't used stay with their donors. A *payroll run* then makes two spreadsheets, which say whose vacation to deduct and whom to pay. The recipient is never shown who gave.
 
-A personnel officer opens an appeal, records how many days each colleague may give, and enters absences on a calendar. Colleagues offer days, watch them being used, and withdraw any that haven't been. Under Deductions, the officer makes payroll runs. Each has two spreadsheets, which say what to deduct, refund and pay since the run before. Under People, and when changing a limit, they see the days that each colleague has on offer, and those not yet sent to payroll. NOTES.md has the rules, and who may see what.
+NOTES.md has the exact rules, and says who may see what.
 
-## Starting it
-It's written in Stet. `stet run --watch` and the tests need Node 22.15 or later, and some of the tests need Chromium.
+## Trying it
+The app is written in Stet, and needs Node 22.15 or later. Start the server from this folder. It saves everything in data/, which it creates.
 
-    ADMIN_EMAIL=you@example.com ADMIN_PASSWORD=a-long-password stet run --watch
+    ADMIN_EMAIL=you@example.com ADMIN_PASSWORD=a-long-password stet run
 
-Open http://127.0.0.1:8081 and sign in. Invite a few people under People, and then open an appeal under Appeals. With no mail settings, `stet run` prints each invitation's link.
+1. **Sign in.** Open http://127.0.0.1:8080, and use that address and password. You're an admin, who can do all that an officer can.
+2. **Invite three people,** since nobody can join without an invitation. Under People, press "Invite someone" for Rae at rae@example.com, Ann at ann@example.com and Bo at bo@example.com. No mail is set up, so the terminal prints each person's link.
+3. **Open an appeal.** Under Appeals, press "Open an appeal", choose Rae, and enter 5 as the days needed. On the appeal's screen, press "Ask colleagues", choose Ann and Bo, and let each give 10 days.
+4. **Offer days.** In a private window, open Ann's link without its quotation marks. Choose a password, sign in as her, and offer 6 days. Do the same with Bo's link, and offer 3. Then sign in from Rae's link, and she sees "9 days available to you".
+5. **Enter an absence.** Go back to the appeal in your own window. Turn the calendar to last month, pick the 10th, 11th and 12th, and press "Enter absence". The appeal now has 9 days offered, 3 used and 6 available. Ann has used 2 and has 4 remaining, and Bo has used 1 and has 2 remaining. Rae sees "6 days available to you" and her three dates, but no names.
+6. **Make a payroll run.** Under Deductions, the cutoff starts at the end of last month. The recipients' sheet pays Rae 1 day for each of her dates, and the donors' sheet is the one below. Press "Confirm run", and download both files under "Past runs".
 
-If payroll was sent monthly files before there were runs, make the first run to the end of the last month that it was sent, and tick "Payroll already has these".
+   | Name | Email | Deduct | Refund | Net |
+   |-|-|-|-|-|
+   | Ann | ann@example.com | 2 | 0 | 2 |
+   | Bo | bo@example.com | 1 | 0 | 1 |
 
+7. **Close the appeal** from its screen. That releases 4 days to Ann and 2 to Bo.
+
+If your payroll was sent monthly files before there were runs, make the first run to the end of the last month that it was sent, and tick "Payroll already has these".
+
+## What's proved and what's only tested
+The proofs cover what the server is sent, saves and answers, and `stet prove --list-claims` lists them. They take Stet's store and sign-in on trust, know a person only by their account, and say nothing of a call that panics.
+
+**These are proved:**
+- A donor is charged one day for each absence that they cover. Nobody who has just given a day is more than one ahead of a donor who still has days on offer.
+- Only a donor can add to their own offer, and they can withdraw only unused days, even from an old screen. Only an officer changes a limit or an absence, and nobody runs or gives to their own appeal.
+- Closing releases to each donor just the days that they had remaining. A closed appeal never reopens or takes another day.
+- The books balance before the first payroll run, and each run keeps them so. After it, a donor's Net over all runs equals the absences that they cover up to the cutoff, and each of those dates has been paid once for each appeal that covers it. A saved run never changes.
+- A donor's own days, the recipient's total, an appeal's totals, the monthly table and the two figures under People are counted correctly from the saved appeals.
+- For the same total and dates, a recipient's appeal looks the same to them whoever gave. They're refused payroll runs, and each of today's calls that names their appeal, even if they're an admin.
+- Nobody with an open appeal can disable an account, and nobody who has had one can have their invitation canceled. Inviting someone changes no saved name, and correcting an address changes no day.
+
+**These are checked as it runs,** and nothing that breaks one is saved. Days used never exceed days offered, nor an offer its limit. An employee has one open appeal at a time, and two appeals never cover the same absence. Nobody who has had an appeal appoints an officer or an admin.
+
+**These are only tested:**
+- Nothing else tells the recipient who gave. The tests play a scene twice with different donors, and compare the replies.
+- An entered absence follows the rules on which dates are allowed, which is drawn first and how a tie is settled.
+- A saved run matches its preview, and has the right names, addresses, and Deduct and Refund columns.
+- An officer's valid changes are accepted and those from an old screen are refused. Invitations and corrected addresses work as NOTES.md says.
+- The page, the emails and the downloaded files say the right things.
+- Races, lost replies, crashes and restarts do no harm, and older data still opens.
+
+## What it can't stop
+**Officers and admins are trusted.**
+- An officer who gives can remove an absence that they covered, withdraw the day, and enter the absence again so that it falls to someone else.
+- An officer with a second address can use it to run their own appeal, or to read its message.
+- An officer with an open appeal can't enable a disabled invitee, but can cancel the invitation and invite them afresh.
+- Any officer can open an appeal for an admin, which takes payroll from that admin for good.
+- Admins can demote or disable each other, so an admin with an appeal can demote everyone who could run it.
+- An admin who corrects an invitee's address could choose one of their own, and sign in as that invitee.
+
+**A recipient may still find out who gave.**
+- They can watch their total change, so in a very small office they may guess.
+- They see who gave if they have a second account that's an officer's, from before their appeal or from another admin. So does one who handles payroll's files, or who can read the server's data, log or mail.
+- An officer can name a donor in the message. The recipient isn't sent it, but the colleagues who were asked read it.
+
+**The app knows a person only by their account.**
+- Two accounts count as two people, and the same date can be covered in each. If a recipient's address was mistyped, correct it under People, and don't invite them at a second one.
+- A stranger who accepts a mistyped invitation keeps the appeal, since the address can't be corrected after that.
+- Two people with the same name and role can't be told apart by an invitation. If the second is invited at an address where the first one's invitation is waiting, they get a link to the first one's account, with its appeals.
+- Only the server's log says that an invitation couldn't be mailed.
+
+**Some things have to be settled with payroll by hand.**
+- An absence that's removed after closing can't be put back in that appeal.
+- A corrected address differs between runs' files, and nothing in them says that it's the same person.
+- A run counts as sent once it's confirmed. Getting its files to payroll, once each, is up to the officer.
+- The app doesn't know what the old monthly files said. A first run that's marked "Payroll already has these" takes it that payroll has the absences as they stand, and has paid the recipients for them. So check its preview against those files.
+
+## Working on it
+Some of the tests need Chromium. AGENTS.md says what to keep in mind when you change the code.
+
+    stet run --watch                  # serves the app at http://127.0.0.1:8081, and follows your edits
     stet prove --thorough             # proves the claims
     stet test --thorough --scripts    # runs the tests, and the built server
     stet accept                       # records the saved types, after they change
 
-## What's proved
-The proofs are about the server, and take Stet's store and sign-in on trust. Unless a line says so, they say nothing of a call that panics, or of how long one takes. Two more limits apply throughout:
-- They know a person only by their account. That a sheet has the right name and address for each account is only tested, and nothing shows that an account belongs to the person who was meant.
-- They stop at what the server is sent and what it answers. It's only tested that the page shows those answers, and tells the server truly what it showed.
-
-**Of every change to the data,** including any kind that's added later:
-- A donor's days used equal the absences that they covered in that appeal, and an absence keeps its donor until it's removed.
-- Nobody who has just given a day is more than one ahead of a donor who still has days on offer.
-- Only a donor can add to their own offer. Only an officer can change any other days, a limit, the message or the days needed.
-- Nobody opens, changes or gives to their own appeal. No appeal is deleted, or moved to another account.
-- Closing changes no offer or absence. A closed appeal never reopens, covers no new date, takes no more days, and keeps every offer on record.
-- A run is never changed or removed. Only an officer or an admin who has never had an appeal adds one, and doing so changes no offer, limit or absence. What counts as sent changes only when a run is added.
-
-**Of the changes that people can make today:**
-- An offer or a withdrawal is accepted exactly when the appeal is open and someone else's, the screen showed the current offer, and the days are within the limit or unused. It moves that offer by that many days, and changes no other days.
-- Entering absences adds just the dates that were entered, and changes no offer. Earlier dates keep their donors.
-- Removing an absence removes just that date, and gives the day back to its own donor.
-- Opening adds an appeal for the chosen employee, with no donors, and changes no other.
-- Closing is accepted exactly when an officer may run that open appeal and saw its current totals. It releases to each donor just what they had remaining.
-- Setting a limit changes only that donor's, and cuts their offer if it's over. Asking colleagues, or editing the details, changes no offer or absence.
-- Nobody who has an appeal loses their account, though in older data they may have none. An account can only be removed by canceling its invitation.
-- An invitation changes no name that's already saved, and gives a role only to an account that has no name yet, which is a new one. That Stet's own part of inviting leaves an invitee's role alone is only tested.
-- Nobody with an open appeal can disable or enable an account. An officer or an admin gets the same refusal whomever they name, and gets it only while their appeal is open.
-- Correcting an address changes no day, offer, absence or name, and no other call changes an address. It's accepted only from an admin who has never had an appeal, and only for someone who has one, hasn't accepted their invitation, and isn't disabled. It then queues a new invitation for them.
-
-**Of payroll runs:**
-- After a run, each donor's Net over all runs equals the absences that they cover up to its cutoff. Each of those dates has been paid to its recipient once for each appeal that covers it, and no other date stays paid. That two appeals never cover the same absence is checked as it runs.
-- Those sums are proved a run at a time: the books balance before the first run, and each run keeps them balanced. A run that's marked "Payroll already has these" counts too.
-- After a run, just the absences up to its cutoff count as sent, each for the donor who covers it.
-- A run gets the next number, and its cutoff isn't before the last run's. Only the first run can be marked "Payroll already has these", and a marked run has no downloads. Any other run downloads as it was saved.
-- An absence is shown as sent exactly when it has been. It can't be removed from a screen that had this wrong. A donor's days sent, and those awaiting a refund, are counted from the same record.
-
-**Of the code that works out a run's sheets.** For the saved sheets, only the sums above are proved. That the preview and the saved run are just what this code works out, with its Deduct and Refund columns, is only tested.
-- It deducts just the absences up to the cutoff that weren't sent. It refunds just the sent ones that the same donor no longer covers in the same appeal.
-- Looking up a line's name and address never panics, whether or not that person still has an account, so long as their name is saved. That the rest of such a run goes through is only tested.
-- Each donor has at most one line, with their deductions, their refunds and the difference. Each recipient has at most one for a date. No line is empty, and Net and Days add up to the same total.
-
-**Of the code that draws days,** in src/pool.stet. That entering an absence keeps the donors even is proved above. It's only tested that entering one follows this code in when it's accepted and how a tie is settled.
-- It succeeds exactly when the appeal is open, no date is repeated or already covered by it, and there are enough days. It then takes one day for each date, and otherwise takes none.
-- A single day comes from a donor who has given the fewest and still has some on offer, and of those, from one with the most left.
-
-**Of the figures that the server sends:**
-- A donor's days used, remaining and released add up to their offer.
-- A donor who awaits a refund is sent a card for that appeal, which counts it. Otherwise they get one just for an open appeal in which they have a limit, or a closed one in which they had an offer.
-- A person's On offer is the days remaining on their own cards, and their Not yet sent is those cards' days used less their days sent. The proof assumes that nobody gives to their own appeal, which is proved separately. Only officers and admins are sent these figures.
-- A recipient is sent each of their appeals. Its total available is the sum of the donors' remaining days, and its dates are those that were covered. Each of an officer's totals is the sum of the donors' figures too.
-- In the monthly table, a donor's figure is the number of absences that they covered in that month, in every appeal but the officer's own. No donor who gave is left out or listed twice, and the report says exactly when it omits an appeal.
-
-**Of what a recipient is told,** even if they're an officer or an admin. That nothing else shows them who gave is only tested.
-- For the same total and dates, their appeal looks the same whoever gave, and whatever its message says.
-- Each call that names their own appeal is refused, in words that depend only on the call and their role. That covers the calls listed in src/privacy.stet, which today are all that take an appeal's id.
-- Their own appeals aren't among those that they're shown as an officer or a donor, or counted in their report.
-- They aren't sent On offer while their appeal is open, or Not yet sent once they've had one. No other officer goes without either.
-- They can't preview, confirm, list or download runs. The refusal depends only on their role, though for a preview that's only tested.
-
-## What's checked as it runs
-- That days used never exceed days offered, nor an offer its limit. That's part of the saved type, so no row can break it.
-- That an employee has one open appeal, that two appeals never cover the same absence, that only an officer sets someone else's name, and that nobody who has had an appeal appoints an officer or an admin. The store refuses any save that breaks those.
-
-## What's only tested
-- That nothing else tells the recipient who gave, how many did, who was asked or what the message says, such as a list's order or what happens when they run another appeal. The tests play a scene twice with different donors or messages, and compare the replies. They do that with the appeal open, closed and followed by a second, and with absences removed.
-- That the days of a longer absence are drawn earliest first, and that the donor who was added first settles a full tie.
-- Which dates may be entered. That an officer's other valid changes are accepted, and those from an old screen refused. That a limit or a message is saved as it was typed.
-- That inviting a waiting address again sends a new link just when the name and role match, and that a refusal says whose address it is, sends no mail and leaves the earlier link working.
-- That a valid correction of an address is accepted and saved as typed, keeps their role, ends earlier links and frees the old address. That an invalid or taken address is refused. That if a correction races with the old link or another admin's, just one of them works.
-- That a valid run is accepted, and that one is refused if it's empty, its cutoff is in the future, or it differs from the preview. A SHA-256 hash of the deductions and refunds stands for the preview. That the preview shows what's then saved, with the right names and addresses, and the figures in the list of runs. That a donor whose Net is 0 still gets a line.
-- That data which version 689eba9 saved still opens, and that a run pays a recipient in it whose invitation was canceled, with an empty Email.
-- The order of each list and sheet, and that a recipient's has no appeal twice.
-- That every link opens the screen that it names. A test finds the links, and clicks each of them in each role.
-- That a search finds each row by the words in its cells.
-- Races. Three changes are sent together with many timings, and the result has to match some order of them in a plain model.
-- The emails, lost replies, crashes and restarts, and everything that the page shows, including the files for payroll, and that each person is shown beside their own address and figures.
-
-## What it can't stop
-- A recipient can watch their total change, so in a very small office they may guess who gave.
-- An admin who corrects an invitee's address could choose one of their own, and sign in as that invitee.
-- The app knows a person only by their account, so two accounts still count as two people, and the same date can be covered in each. If a recipient's address was mistyped, correct it under People, and don't invite them at a second one.
-- Two people with the same name and role can't be told apart by an invitation. If the second is invited at an address where the first one's invitation is waiting, they get a link to the first one's account, with its appeals.
-- A recipient sees who gave if they have a second account that's an officer's, from before their appeal or from another admin. So does one who handles payroll's files, or who can read the server's data, log or mail.
-- An officer can name a donor in the message. The recipient isn't sent it, but the colleagues who were asked read it.
-- The app doesn't know what the old monthly files said. A first run that's marked "Payroll already has these" takes it that payroll has the absences as they stand, and has paid the recipients for them. So check its preview against those files, and settle any difference with payroll by hand.
-- A run counts as sent once it's confirmed. Getting its files to payroll, once each, is up to the officer.
-- Admins can demote or disable each other.
-
-## Reading the code
-Start at src/pool.stet, which has all the arithmetic of days. src/state.stet and src/rules.stet have the rules that every change must pass, and src/access.stet is the only way for a query or a mutation to see inside an appeal or a run. A payroll run is worked out in src/changes.stet, laid out in src/sheets.stet and saved by src/payroll.stet, and src/books.stet says what it means for the runs to add up. src/promised.stet adds up each person's days across appeals. The other files in src/ export what the screens in site/src/ call, and each has its tests beside it. src/model.tests is a plain version of the rules, which src/agreement.tests compares with the server.
+The page is in site/src/, and the server is in src/.
+- Start at pool.stet, which has all the arithmetic of days. state.stet and rules.stet have the rules that every change must pass.
+- permissions.stet says who may do what. access.stet is the only way for a query or a mutation to see inside an appeal or a run, and views.stet has the parts that a donor and a recipient get. Claims look inside through saved_rows.stet.
+- A payroll run is worked out in changes.stet, laid out in sheets.stet and saved by payroll.stet. books.stet says what it means for the runs to add up.
+- routes.stet lists the files that export what the screens call.
+- Each .tests file is named for a file or a feature, and what they share is in helpers/. model.tests is a plain version of the rules, which agreement.tests compares with the server.
 
 The page uses Stet's look, data table, dialogs, menus, comboboxes, toasts, avatars and icons. The calendar and the marks for days are drawn by hand, since Stet has no part for them here. The tabs widget isn't used, so that an officer sees absences and donors change together, and both of a run's sheets before confirming it.
 
