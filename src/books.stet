@@ -66,7 +66,7 @@ spec fn dates_up_to(
 }
 
 // In a settled appeal, the days that were sent are as many as the absences up to the cutoff.
-proof fn counts_agree(
+pub proof fn counts_agree(
   party: Party,
   recipient_id: Text,
   sent: Map<Date, Text>,
@@ -84,7 +84,7 @@ proof fn counts_agree(
 }
 
 // The same, over all appeals.
-proof fn totals_agree(db: State, party: Party, cutoff: Date) {
+pub proof fn totals_agree(db: State, party: Party, cutoff: Date) {
   require every id: Text { is_settled(db, id, cutoff) }
   claim in_sent(db, party) == in_absences(db, party, cutoff)
 
@@ -137,7 +137,7 @@ pub proof fn settling_adds_what_was_owed(was: State, now: State, case: Case, cut
 }
 
 // Saving one appeal moves the total only by that appeal's part of it.
-proof fn after_saving(was: State, now: State, id: Text, recipient_id: Text, party: Party) {
+pub proof fn after_saving(was: State, now: State, id: Text, recipient_id: Text, party: Party) {
   require now.appeals.differs_only_at(was.appeals, id)
   require was.appeals.row(id)?.owner == recipient_id and now.appeals.row(id)?.owner == recipient_id
   claim in_sent(now, party) - in_sent(was, party)
@@ -170,7 +170,7 @@ pub proof fn run_keeps_balance(was: State, now: State, number: Int, cutoff: Date
 }
 
 // Adding a run moves the total only by that run's sheets.
-proof fn after_adding(was: State, now: State, number: Int, party: Party) {
+pub proof fn after_adding(was: State, now: State, number: Int, party: Party) {
   require now.runs.differs_only_at(was.runs, number) and was.runs.row(number) is none
   claim in_runs(now, party)
     == in_runs(was, party) + (run_at(now, number)?.sheets.total(party) else 0)
