@@ -105,7 +105,7 @@ test "a run covers closed appeals too, and gives a donor one line" {
 
 test "an old preview is refused, and two officers at once make one run" {
   set_time_limit(2m)
-  lag = each(0ms, 1ms, 3ms)
+  lag = 1ms * each(0..4)
   play(() => {
     (Office { olga, appeal, .. }, oli) = (after_january_run(), joined("oli", :officer))
     previewing = Server.payroll.preview(february(28))
