@@ -8,10 +8,8 @@ import ./permissions { not_asked }
 import ./pool { OfferChange }
 import ./refusals
 import ./roles
-import ./rules
 import ./run { Run }
 import ./saved_rows { awaits_refund, run_at, saved_appeal, saved_pool }
-import ./standing
 import ./state { State }
 import ./views { DonorView, RecipientView }
 

@@ -1,7 +1,6 @@
 // What it means for payroll's books to be right, and the lemmas that prove a run keeps them so.
 // None of this runs.
 import time { Date }
-import ./access
 import ./access { Case }
 import ./changes { Party }
 import ./saved_rows { pool_at, run_at, saved_pool, saved_run, saved_sent, sent_at }

@@ -1,5 +1,4 @@
 // The monthly table, which is on the Deductions screen below the payroll runs.
-import calls
 import test_tabs { css }
 import time
 import server/scenarios

@@ -1,4 +1,3 @@
-import calls
 import test_tabs { css }
 import server/scenarios { becomes_true, wait }
 import ./appeals

@@ -10,7 +10,6 @@ import fields
 import server/backend { After, Staff, Tx }
 import server/members
 import server/password_reset
-import ./access
 import ./account { UserName }
 import ./account
 import ./account_mail

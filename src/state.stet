@@ -5,7 +5,6 @@ import server/members
 import server/private_rows { Private }
 import server/saved_state { Tx }
 import server/store
-import ./access
 import ./appeal { Appeal }
 import ./roles { Role }
 import ./rules
