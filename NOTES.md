@@ -26,7 +26,7 @@ There are none.
 | A personnel officer | The appeals, which absences have been sent, the monthly table, payroll runs, and each person's address, On offer and Not yet sent | Open, edit and close appeals, set limits, enter and remove absences, make payroll runs, invite, disable and enable employees, and correct anyone's name |
 | An admin | The same as an officer | The same, give roles, and correct a recipient's address |
 | Anyone who has had an appeal, whatever their role | Of that appeal, only the dates that were covered. The monthly table leaves it out, and says so. They aren't shown anyone's Not yet sent, even as a partial total, and are told why | They can't appoint an officer or an admin, or correct an address. Nor can they preview, confirm, list or download runs, and that refusal is the same whatever runs exist |
-| Anyone whose appeal is still open | The same, and the days available, which change at once. They aren't shown anyone's On offer either | The same, and they can't disable or enable an account. The refusal is the same whoever's account it is |
+| Anyone whose appeal is still open | As in the row above, and also the days available, which change at once. They aren't shown anyone's On offer either | As in the row above. Nor can they disable or enable an account, and that refusal is the same whoever's account it is |
 
 ## Other rules
 
@@ -45,7 +45,7 @@ There are none.
 - A colleague has a card while the appeal is open and their limit is above 0, and after it closes if they had an offer. One whose limit is 0 can be asked again, and keeps their place among the donors.
 - A colleague gets an email each time they're asked, and another at closing if they had an offer.
 - A disabled donor gets neither email. Their offer stands, and is drawn from, until an officer lowers their limit. The officer sees a mark beside them.
-- An appeal's Donors table, open or closed, shows each donor's current address under their name, and so does the dialog that changes their limit. Someone whose invitation was canceled shows none.
+- An appeal's Donors table, open or closed, shows each donor's current address under their name, and so does the dialog that changes their limit. Someone whose invitation was canceled shows none. Only officers and admins are sent addresses.
 - An absence can be on any day of the week. Its date has to have begun somewhere on Earth, and be at most 366 days ago somewhere.
 - If an absence is longer than the days available, none of it is entered, and the officer is told how many days can be covered.
 - "Fewest so far" counts only this appeal, so someone who offers late gives each day until they've caught up. Of donors who are tied, the one with the most days still on offer gives, and then the one who was added to the appeal first.
